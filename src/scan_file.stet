@@ -1,0 +1,128 @@
+// Reads the readings in a scan's file. They're never scaled, not even by a PGM's maximum value.
+import ./grid { Extent, Grid }
+
+pub type Problem =
+  | not_pgm
+  | bad_header
+  | bad_reading(Size)
+  | wrong_amount(views: Extent, detectors: Extent)
+  | partial_view(detectors: Extent)
+
+Problem is Shown {
+  fn text(self) -> LogLine {
+    match self {
+      :not_pgm => "it isn't a PGM file. If it has no header, give its width with --raw"
+      :bad_header => "its header needs a width, a height and a maximum from 1 to 65535"
+      :bad_reading(index) => "reading {index + 1} isn't a whole number from 0 to 65535"
+      :wrong_amount(views, detectors) => {
+        "it doesn't hold the {views} views of {detectors} readings that its header gives"
+      }
+      :partial_view(detectors) => "it doesn't hold a whole number of views of {detectors} readings"
+    }
+  }
+}
+
+pub table Encoding | size: Extent {
+  byte             | 1
+  big_endian       | 2
+  little_endian    | 2
+}
+
+// The integer that's stored at this position, counted in readings.
+spec fn stored(bytes: [u8], encoding: Encoding, index: Int) -> Int {
+  match encoding {
+    :byte => Int(bytes[index])
+    :big_endian => 256 * Int(bytes[2 * index]) + Int(bytes[2 * index + 1])
+    :little_endian => Int(bytes[2 * index]) + 256 * Int(bytes[2 * index + 1])
+  }
+}
+
+// Returns none unless the bytes are one or more whole views.
+fn unpack(bytes: [u8], encoding: Encoding, detectors: Extent) -> Grid? {
+  claim (result is not none) == (bytes.size > 0 and bytes.size % (detectors * encoding.size) == 0)
+  claim if result is some(scan) {
+    scan.width == detectors and scan.rows.size * detectors * encoding.size == bytes.size
+  }
+
+  claim if result is some(scan) {
+    every view in 0..scan.rows.size {
+      every detector in 0..detectors {
+        scan.rows[view][detector] == stored(bytes, encoding, view * detectors + detector)
+      }
+    }
+  }
+
+  view_size = detectors * encoding.size
+  if bytes.is_empty() or bytes.size % view_size != 0 { return none }
+  Grid.new(detectors, List.filled_by(bytes.size / view_size, view => {
+    List.filled_by(detectors, detector => load(bytes, encoding, view * detectors + detector))
+  }))
+}
+
+fn load(bytes: [u8], encoding: Encoding, index: Size) -> u16 {
+  match encoding {
+    :byte => bytes[index]
+    :big_endian => bytes.load_be16(2 * index)
+    :little_endian => bytes.load_le16(2 * index)
+  }
+}
+
+// Reads 16-bit little-endian readings that have no header.
+pub fn read_raw(bytes: [u8], detectors: Extent) -> Grid {
+  unpack(bytes, :little_endian, detectors) else fail Problem.partial_view(detectors)
+}
+
+// Reads a PGM, either binary (P5) or plain (P2).
+pub fn read_pgm(bytes: [u8]) -> Grid {
+  is_plain = bytes.starts_with("P2")
+  if not (is_plain or bytes.starts_with("P5")) { fail Problem.not_pgm }
+
+  var at: Size = 2
+  detectors = header_number(bytes, edit at)
+  views = header_number(bytes, edit at)
+  maximum = header_number(bytes, edit at)
+  if maximum > 65535 or not (bytes.get(at) is some(gap) and blank.has(gap)) {
+    fail Problem.bad_header
+  }
+
+  body = bytes[at + 1..]
+  found = if is_plain {
+    parse_plain(body, detectors)
+  } else {
+    unpack(body, if maximum < 256 { :byte } else { :big_endian }, detectors)
+  }
+
+  // Spare bytes are refused too, since they may have shifted every reading.
+  scan = found else fail Problem.wrong_amount(views, detectors)
+  if scan.height() != views { fail Problem.wrong_amount(views, detectors) }
+  scan
+}
+
+const blank = ascii_set(" \t\r\n\x0b\x0c")
+const digits = ascii_set("0123456789")
+const line_ends = ascii_set("\r\n")
+
+// Skips blanks and comments, and reads the number that follows them.
+fn header_number(bytes: [u8], edit at: Size) -> Extent {
+  at = bytes.skip(at, blank)
+  while bytes.get(at) == some('#') {
+    at = bytes.skip(at + bytes[at..].find_in_or_end(line_ends), blank)
+  }
+
+  start = at
+  at = bytes.skip(at, digits)
+  number = bytes[start..at].parse_digits(10) else fail Problem.bad_header
+  Extent.of(number) else fail Problem.bad_header
+}
+
+// Returns none unless the numbers make one or more whole views.
+fn parse_plain(body: [u8], detectors: Extent) -> Grid? {
+  var readings = List<u16>()
+  for word in body.words() {
+    number = word.parse_digits(10) else fail Problem.bad_reading(readings.size)
+    readings.push(u16.of(number) else fail Problem.bad_reading(readings.size))
+  }
+
+  if readings.is_empty() or readings.size % detectors != 0 { return none }
+  Grid.new(detectors, readings.chunks(detectors).map(view => copy view))
+}
