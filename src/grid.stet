@@ -1,4 +1,5 @@
 // A rectangle of readings, exactly as they were stored. Nothing can change one once it's made.
+import parallel
 
 pub type Extent = Size where it >= 1
 
@@ -16,3 +17,12 @@ pub fn Grid.new(width: Extent, take rows: List<List<u16>>) -> Grid {
 }
 
 pub fn Grid.height(self) -> Extent { @rows.size }
+
+pub fn Grid.transposed(self) -> Grid {
+  claim result.width == @rows.size and result.rows.size == @width
+  claim every row in 0..@rows.size {
+    every column in 0..@width { result.rows[column][row] == @rows[row][column] }
+  }
+
+  Grid.new(@height(), parallel.filled_by(@width, column => @rows.map(row => row[column])))
+}

@@ -1,0 +1,44 @@
+// Returns the lines that disagree, in a grid that has one reading in each line.
+fn odd_lines(readings: [u16]) -> List<Int> {
+  lines = Grid.new(1, readings.map(reading => [reading]))
+  verdicts = judge(lines, List.filled_by(readings.size, line => line))
+  List.filled_by(readings.size, line => line).filter(line => verdicts[line].disagreements > 0)
+}
+
+test "a spike or a dip disagrees wherever it is, and its neighbors don't" {
+  var readings = List.filled(15, u16(100))
+  line = each(0..15)
+  readings[line] = each(0, 98, 102, 65535)
+  expect odd_lines(readings) == [line]
+}
+
+test "a difference of one count is only rounding" {
+  expect odd_lines([5, 5, 5, 5, 5, 6, 5, 5, 5, 5, 5]).is_empty()
+}
+
+test "a slope and a sharp edge agree" {
+  expect odd_lines(List.filled_by(12, line => u16(1000 * line))).is_empty()
+  expect odd_lines([9, 9, 9, 9, 9, 9, 900, 900, 900, 900, 900, 900]).is_empty()
+}
+
+test "the tolerance grows with the noise" {
+  var readings = List.filled_by(31, line => u16(1000 + 10 * (line % 2)))
+
+  // The medians on both sides are 1000, and the usual bend is 20.
+  readings[15] = 1031
+  expect odd_lines(readings).is_empty()
+  readings[15] = 1032
+  expect odd_lines(readings) == [15]
+}
+
+test "a line is held against the nearest trusted lines, and never against itself" {
+  verdicts = judge(Grid.new(1, List.filled(10, [u16(7)])), [0, 1, 2, 3, 5, 7, 8, 9])
+  expect verdicts[5].yardstick?.neighbors == Neighbors.around([3, 2, 1], [7, 8, 9])
+  expect verdicts[6].yardstick?.neighbors == Neighbors.around([5, 3, 2], [7, 8, 9])
+  expect verdicts[1].yardstick?.neighbors == Neighbors.around([0, 0, 0], [2, 3, 5])
+  expect verdicts[9].yardstick?.neighbors == Neighbors.beside([8, 7, 5], [3, 2, 1])
+}
+
+test "a line with no neighbors has nothing to disagree with" {
+  expect judge(Grid.new(2, [[1, 900]]), [0]) == [Verdict { yardstick: none, disagreements: 0 }]
+}
