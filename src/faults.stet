@@ -1,0 +1,100 @@
+// Picks out a scan's suspect detectors and bad views.
+import parallel
+import ./agreement { Verdict }
+import ./grid { Grid }
+import ./scan { Quantity, Scan }
+
+pub data Faults {
+  suspects: List<Size>,
+  bad_views: List<Size>,
+  // One for each detector, and one for each view.
+  detector_verdicts: List<Verdict>,
+  view_verdicts: List<Verdict>,
+}
+
+pub fn find(scan: Scan) -> Faults {
+  (bad_views, view_verdicts) = find_bad_views(scan.readings)
+  (suspects, detector_verdicts) = find_suspects(scan, bad_views)
+  Faults { suspects, bad_views, detector_verdicts, view_verdicts }
+}
+
+// A dropped view has the same reading all the way across.
+pub fn is_dropped(view: [u16]) -> Bool { view.size > 1 and view.all(reading => reading == view[0]) }
+
+fn find_bad_views(views: Grid) -> (List<Size>, List<Verdict>) {
+  is_flat = find_flat(parallel.map(views.rows, view => range_of(view, [])))
+
+  // Much of a row can be air, where a fault may not show, so a quarter of it is enough.
+  verdicts = judge_twice(views, is_flat, views.width / 4)
+  bad = lines_where(views.height(), view => {
+    is_dropped(views.rows[view]) or verdicts[view].disagreements > views.width / 4
+  })
+
+  (bad, verdicts)
+}
+
+fn find_suspects(scan: Scan, bad_views: [Size]) -> (List<Size>, List<Verdict>) {
+  detectors = scan.readings.transposed()
+  ranges = parallel.map(detectors.rows, detector => range_of(detector, bad_views))
+  half = scan.readings.height() / 2
+  verdicts = judge_twice(detectors, find_stuck(ranges, scan.quantity), half)
+  (lines_where(detectors.height(), detector => verdicts[detector].disagreements > half), verdicts)
+}
+
+// Faulty lines that are side by side can hide each other, and make a sound one look odd. So those
+// that fail a first judgment don't serve as neighbors in the second, and doubtful ones never do.
+fn judge_twice(lines: Grid, is_doubtful: [Bool], allowed: Size) -> List<Verdict> {
+  trusted = lines_where(lines.height(), line => not is_doubtful[line])
+  first = agreement.judge(lines, trusted)
+  agreement.judge(lines, trusted.filter(line => first[line].disagreements <= allowed))
+}
+
+fn lines_where(count: Size, is_chosen: fn(Size) -> Bool) -> List<Size> {
+  var chosen = List<Size>()
+  for line in 0..count {
+    if is_chosen(line) { chosen.push(line) }
+  }
+
+  chosen
+}
+
+data Range { lowest: u16, highest: u16 }
+
+fn Range.spread(self) -> Int { Int(@highest) - Int(@lowest) }
+
+// Leaves out the skipped places, which are in order. The spread is negative if that's all of them.
+fn range_of(line: [u16], skipped: [Size]) -> Range {
+  var range = Range { lowest: 65535, highest: 0 }, passed = 0
+  for at, reading in line {
+    if skipped.get(passed) == some(at) {
+      passed += 1
+    } else {
+      range = Range { lowest: min(range.lowest, reading), highest: max(range.highest, reading) }
+    }
+  }
+
+  range
+}
+
+// A line is flat, or dark, if it has this many times less spread, or light, than others do.
+const negligible = 20
+
+// Flat lines would agree with each other, however many of them there were in a row.
+fn find_flat(ranges: [Range]) -> List<Bool> {
+  spreads = ranges.map(range => range.spread())
+  usual = spreads.sorted()[spreads.size / 2]
+  spreads.map(spread => spread * negligible <= usual)
+}
+
+// A detector that only ever sees air may be flat too, but those are all toward the ends of the row,
+// and their counts are high.
+fn find_stuck(ranges: [Range], quantity: Quantity) -> List<Bool> {
+  is_flat = find_flat(ranges)
+  first_live = is_flat.find(false) else is_flat.size
+  last_live = is_flat.find_last_where(flat => not flat) else 0
+  usual_light = ranges.map(range => range.highest).sorted()[ranges.size / 2]
+  List.filled_by(ranges.size, detector => {
+    is_dark = quantity == :counts and Int(ranges[detector].highest) * negligible < usual_light
+    is_flat[detector] and (first_live < detector < last_live or is_dark)
+  })
+}

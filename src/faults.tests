@@ -1,0 +1,126 @@
+import ./geometry { Arc, Geometry, Point }
+import ./phantom { Disk, Fault }
+
+const small = Geometry { views: 72, detectors: 96, arc: :full }
+
+fn faults_with(planted: [Fault]) -> Faults {
+  find(phantom.scan_of(phantom.test_object, small, planted, 7))
+}
+
+fn scan_by(views: Size, detectors: Size, reading: fn(Int, Int) -> u16) -> Scan {
+  rows =
+    List.filled_by(views, view => List.filled_by(detectors, detector => reading(view, detector)))
+  Scan { readings: Grid.new(detectors, rows) }
+}
+
+fn run_of(first: Size, count: Size) -> List<Size> {
+  List.filled_by(count, step => Size(first + step))
+}
+
+test "a made-up scan's faults are found, and no others" (seed: Int, arc: Arc, extra: u8) {
+  shape = Geometry { views: 64 + Int(extra) % 16, detectors: 64 + Int(extra) / 4, arc }
+  var detectors = List<Size>(), views = List<Size>()
+  for fault in phantom.choose_faults(shape, seed) {
+    match fault {
+      :detector_gain(detector, _) | :detector_flicker(detector) => detectors.push(detector)
+      :view_gain(view, _) => views.push(view)
+    }
+  }
+
+  found = find(phantom.make_up(shape, seed))
+  expect found.suspects == detectors.sorted() and found.bad_views == views.sorted()
+}
+
+test "a sound scanner has no faults" {
+  found = faults_with([])
+  expect found.suspects.is_empty() and found.bad_views.is_empty()
+}
+
+test "the edge of a centered cylinder isn't a fault, though it's in one place in every view" {
+  cylinder = Disk { center: Point { x: 0.0, y: 0.0 }, radius: each(0.3, 0.7, 0.95), density: 1.0 }
+  found = find(phantom.scan_of([cylinder], small, [], 3))
+  expect found.suspects.is_empty() and found.bad_views.is_empty()
+}
+
+test "a pin isn't a fault, though it lingers where its track turns" {
+  pin = Disk { center: Point { x: each(0.1, 0.5), y: 0.0 }, radius: 0.015, density: 30.0 }
+  found = find(phantom.scan_of([pin], small, [], 3))
+  expect found.suspects.is_empty() and found.bad_views.is_empty()
+}
+
+test "a detector is suspected only if it's off in more than half of the views" {
+  (views, wrong, is_suspect) = each((10, 5, false), (10, 6, true), (11, 5, false), (11, 6, true))
+  found = find(scan_by(views, 20, (view, detector) => {
+    u16(1000 + 10 * detector + if detector == 8 and view < wrong { 500 } else { 0 })
+  }))
+
+  expect found.detector_verdicts[8].disagreements == wrong
+  expect found.suspects == if is_suspect { [8] } else { [] }
+  expect found.bad_views.is_empty()
+}
+
+test "a view is bad only if it's off at more than a quarter of the detectors" {
+  (wrong, is_bad) = each((5, false), (6, true), (20, true))
+  found = find(scan_by(15, 20, (view, detector) => {
+    u16(1000 + 10 * detector + if view == 4 and detector < wrong { 500 } else { 0 })
+  }))
+
+  expect found.bad_views == if is_bad { [4] } else { [] }
+  expect found.suspects.is_empty()
+}
+
+test "whatever one row holds, no detector is blamed for it" (row: [u16; 16], place: u8) {
+  found = find(scan_by(12, 16, (view, detector) => {
+    if view == Int(place) % 12 { row[detector] } else { u16(1000 + 10 * detector + view) }
+  }))
+
+  expect found.suspects.is_empty()
+}
+
+test "dead detectors are found, side by side and at the ends of the row" {
+  dead = run_of(each(0, 30, 84), each(1, 2, 12))
+  found = faults_with(dead.map(detector => Fault.detector_gain(detector, 0.0)))
+  expect found.suspects == dead and found.bad_views.is_empty()
+}
+
+test "up to three weak detectors side by side are found, and their neighbors aren't blamed" {
+  weak = run_of(each(25, 48), each(1, 2, 3))
+  expect faults_with(weak.map(detector => Fault.detector_gain(detector, 0.7))).suspects == weak
+}
+
+test "a run of dropped or dark views is found, even at the ends of the scan" {
+  dropped = run_of(each(0, 30, 64), each(1, 8))
+  gain = each(0.0, 0.002)
+  found = faults_with(dropped.map(view => Fault.view_gain(view, gain)))
+  expect found.bad_views == dropped and found.suspects.is_empty()
+}
+
+test "a dead block is found although a dropped view crosses it" {
+  found = find(scan_by(12, 30, (view, detector) => {
+    if view == 3 {
+      0
+    } else if 10 <= detector < 16 {
+      777
+    } else {
+      u16(5000 + 100 * view + detector)
+    }
+  }))
+
+  expect found.suspects == run_of(10, 6) and found.bad_views == [3]
+}
+
+test "air that reads zero in a scan of attenuations isn't a dead block" {
+  scan = scan_by(12, 40, (view, detector) => {
+    if 8 <= detector < 32 { u16(5000 + 10 * view) } else { 0 }
+  })
+
+  expect find(Scan { ..scan, quantity: :attenuation }).suspects.is_empty()
+}
+
+test "a scan of any size can be searched, even if it's blank" {
+  views = each(1..5)
+  detectors = each(1..5)
+  found = find(scan_by(views, detectors, (_, _) => 0))
+  expect found.suspects.is_empty()
+  expect found.bad_views == run_of(0, if detectors > 1 { views } else { 0 })
+}
