@@ -1,0 +1,117 @@
+// Reconstructs a small picture of the object, by filtered back projection.
+import math { pi }
+import parallel
+import ./geometry { Direction, Point }
+import ./grid { Extent, Grid }
+import ./scan { Quantity, Scan }
+import ./stretch { Stretch }
+
+// The slice is this many pixels each way.
+pub const size = 128
+
+// A picture of that size has no use for more angles, so the views are averaged down to this many.
+const max_angles = 360
+
+// Returns the center of a pixel. Row 0 is at the top.
+pub fn point_at(column: Size, row: Size) -> Point {
+  Point {
+    x: (2.0 * F64(column) + 1.0) / F64(size) - 1.0,
+    y: 1.0 - (2.0 * F64(row) + 1.0) / F64(size),
+  }
+}
+
+// Returns the picture, in which 0 is black and 65535 is white.
+pub fn reconstruct(scan: Scan) -> Grid {
+  rows = densities(scan)
+  sorted = rows.join([]).sorted_by(density => density)
+
+  // A few pixels on a harsh ring may be far brighter than anything in the object.
+  white = 1.15 * sorted[sorted.size * 99 / 100]
+  Grid.new(size, rows.map(row => row.map(density => {
+    if white > 0.0 { u16((65535.0 * density / white).to_int_clamped(0, 65535)) } else { 0 }
+  })))
+}
+
+type Projection { direction: Direction, filtered: List<F64> }
+
+// Returns the attenuation per unit of length at each pixel, and 0 where the scanner can't see.
+fn densities(scan: Scan) -> List<List<F64>> {
+  projections = project(scan)
+  parallel.filled_by(size, row => List.filled_by(size, column => {
+    point = point_at(column, row)
+    if point.x.hypot(point.y) > 1.0 { return 0.0 }
+    var total = 0.0
+    for projection in projections {
+      total += sample(projection.filtered, projection.direction.shadow(point))
+    }
+
+    total * pi / F64(projections.size)
+  }))
+}
+
+fn project(scan: Scan) -> List<Projection> {
+  geometry = scan.geometry()
+  attenuations = List.filled_by(65536, reading => attenuation(reading, scan.quantity))
+  groups = Stretch { start: 0, end: geometry.views }.parts(min(geometry.views, max_angles))
+  parallel.map(groups, group => {
+    var profile = List.filled(geometry.detectors, 0.0)
+    for view in scan.readings.rows[group.start..group.end] {
+      for detector, reading in view {
+        profile[detector] += attenuations[reading] / F64(group.size())
+      }
+    }
+
+    Projection {
+      direction: Direction((geometry.degrees(group.start) + geometry.degrees(group.end - 1)) / 2.0),
+      filtered: sharpen(shrink(profile, min(geometry.detectors, size))),
+    }
+  })
+}
+
+// This is off by a constant for counts, which `sharpen` removes. A count of 0 is taken as 1, since
+// it has no logarithm.
+fn attenuation(reading: Int, quantity: Quantity) -> F64 {
+  match quantity {
+    :counts => -F64(max(reading, 1)).ln()
+    :attenuation => F64(reading)
+  }
+}
+
+// Averages the profile into equal bins. A detector that straddles two is shared between them, since
+// uneven bins would draw rings of their own.
+fn shrink(profile: [F64], bins: Extent) -> List<F64> {
+  var shrunk = List.filled(bins, 0.0)
+  for detector, value in profile {
+    start = detector * bins
+    bin = start / profile.size
+    inside = min(bins, (bin + 1) * profile.size - start)
+    shrunk[bin] += value * F64(inside) / F64(profile.size)
+    if inside < bins {
+      shrunk[bin + 1] += value * F64(bins - inside) / F64(profile.size)
+    }
+  }
+
+  shrunk
+}
+
+// Applies Shepp and Logan's ramp filter. The clearer end of the profile is taken to be air.
+fn sharpen(profile: [F64]) -> List<F64> {
+  air = min(profile[0], profile[profile.size - 1])
+  weights = List.filled_by(profile.size, distance => {
+    F64(profile.size) / (pi * pi * F64(1 - 4 * distance * distance))
+  })
+
+  List.filled_by(profile.size, bin => {
+    var total = 0.0
+    for other, value in profile { total += (value - air) * weights[(bin - other).abs()] }
+    total
+  })
+}
+
+// Interpolates at an offset from -1 to 1. The outer half of each end bin has that bin's value.
+fn sample(profile: [F64], offset: F64) -> F64 {
+  last = profile.size - 1
+  position = ((offset + 1.0) / 2.0 * F64(profile.size) - 0.5).clamp(0.0, F64(last))
+  bin = position.to_int_clamped(0, last)
+  profile[bin] + (position - F64(bin)) * (profile[min(bin + 1, last)] - profile[bin])
+}

@@ -1,0 +1,62 @@
+import ./geometry { Arc, Geometry }
+import ./phantom
+
+// Returns the mean distance from the test object's true density, away from its edges.
+fn mean_error(found: List<List<F64>>) -> F64 {
+  var total = 0.0, count = 0
+  for row in 0..size {
+    for column in 0..size {
+      point = point_at(column, row)
+      var truth = 0.0, is_near_edge = point.x.hypot(point.y) > 0.95
+      for disk in phantom.test_object {
+        distance = (point.x - disk.center.x).hypot(point.y - disk.center.y)
+        if distance < disk.radius { truth += disk.density }
+        if (distance - disk.radius).abs() < 0.04 { is_near_edge = true }
+      }
+
+      if is_near_edge { continue }
+      total += (found[row][column] - truth).abs()
+      count += 1
+    }
+  }
+
+  total / F64(count)
+}
+
+test "the slice has the object's densities, in the right places" {
+  set_time_limit(120s)
+  (views, detectors, arc) = each((120, 96, Arc.half), (400, 200, Arc.full))
+  scan = phantom.scan_of(phantom.test_object, Geometry { views, detectors, arc }, [], 1)
+
+  // The plastic's density is 0.6.
+  expect mean_error(densities(scan)) < 0.025
+}
+
+test "a scan of attenuations gives the same slice as its counts" {
+  geometry = Geometry { views: 120, detectors: 96, arc: :half }
+  counts = phantom.scan_of(phantom.test_object, geometry, [], 1)
+  rows = counts.readings.rows.map(view => view.map(count => {
+    u16((10_000.0 * (65535.0 / F64(count)).ln()).to_int_clamped(0, 65535))
+  }))
+
+  scan = Scan { readings: Grid.new(96, rows), arc: :half, quantity: :attenuation }
+  expect mean_error(densities(scan).map(row => row.map(density => density / 10_000.0))) < 0.025
+}
+
+test "a weak detector draws a bright ring at its distance from the axis" {
+  geometry = Geometry { views: 120, detectors: 128, arc: :full }
+  found = densities(phantom.scan_of([], geometry, [:detector_gain(84, 0.5)], 1))
+  expect found[63][64..].find_max_by(density => density) == 20
+  expect found[63][..64].find_max_by(density => density) == 43
+}
+
+test "shrinking shares a detector that straddles two bins" {
+  shrunk = shrink([3.0, 6.0, 9.0], 2)
+  expect shrunk[0].is_near(4.0, 1e-9) and shrunk[1].is_near(8.0, 1e-9)
+}
+
+test "a scan of nothing is black, however small it is" {
+  detectors = each(1, 2, 3)
+  picture = reconstruct(Scan { readings: Grid.new(detectors, [List.filled(detectors, u16(0))]) })
+  expect picture.rows == List.filled(size, List.filled(size, u16(0)))
+}
