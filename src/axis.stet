@@ -1,0 +1,68 @@
+// The cursor and the part that's on the screen, along the views or along the detectors. Both are
+// counted in readings, so neither depends on the size of the terminal.
+import ./grid { Extent }
+import ./stretch { Stretch }
+
+// The closest zoom shows this many readings.
+const closest = 8
+
+// A stride takes the cursor across what's shown in about this many keys.
+const strides = 48
+
+pub type Axis { pub readonly total: Extent, pub readonly shown: Stretch, pub readonly cursor: Size }
+  // The cursor is always on a reading that's shown.
+  claim @shown.start <= @cursor < @shown.end <= @total
+
+pub fn Axis.new(total: Extent) -> Axis {
+  claim result.total == total and result.shown == Stretch { start: 0, end: total }
+
+  Axis { total, shown: Stretch { start: 0, end: total }, cursor: total / 2 }
+}
+
+// Stops at either end, and scrolls no further than it has to.
+pub fn Axis.move_by(edit self, distance: Int) {
+  claim @cursor == (old @cursor + distance).clamp(0, @total - 1)
+  claim @total == old @total and @shown.size() == (old @shown).size()
+
+  cursor = (@cursor + distance).clamp(0, @total - 1)
+  @place(cursor, @shown.start, @shown.size())
+}
+
+pub fn Axis.stride(self) -> Size { @shown.size().ceil_div(strides) }
+
+// Slides what's shown by this many quarters of its size, and takes the cursor along.
+pub fn Axis.pan(edit self, quarters: Int) {
+  claim @total == old @total and @shown.size() == (old @shown).size()
+
+  wanted = quarters * @shown.size().ceil_div(4)
+  distance = wanted.clamp(-@shown.start, @total - @shown.end)
+  @place(@cursor + distance, @shown.start + distance, @shown.size())
+}
+
+// Moves the cursor, and brings it to the middle.
+pub fn Axis.jump_to(edit self, index: Size) {
+  require index < @total
+
+  claim @cursor == index and @total == old @total
+
+  @place(index, index - @shown.size() / 2, @shown.size())
+}
+
+// Shows one part in `magnification` of the readings, around the cursor.
+pub fn Axis.magnify(edit self, magnification: Extent) {
+  claim @cursor == old @cursor and @total == old @total
+
+  size = max(@total.ceil_div(magnification), min(@total, closest))
+  @place(@cursor, @cursor - size / 2, size)
+}
+
+pub fn Axis.is_closest(self) -> Bool { @shown.size() <= closest }
+
+// Starts as near to `wanted_start` as it can, with the cursor in sight and nothing past the ends.
+fn Axis.place(edit self, cursor: Size, wanted_start: Int, size: Extent) {
+  require cursor < @total, size <= @total
+
+  start = wanted_start.clamp(max(cursor + 1 - size, 0), min(cursor, @total - size))
+  @shown = Stretch { start, end: start + size }
+  @cursor = cursor
+}
