@@ -1,5 +1,4 @@
 // Draws part of a grid in a box of terminal cells. Each cell is two pixels, one above the other.
-import parallel
 import extra/tui { Color, Frame, Style }
 import ./contrast { Contrast }
 import ./grid { Extent, Grid }
@@ -28,7 +27,7 @@ pub fn Picture.new(
 ) -> Picture {
   rows = shown_rows.parts(2 * height)
   columns = shown_columns.parts(width)
-  shades = parallel.map(rows, band => columns.map(strip => contrast.shade(mean(grid, band, strip))))
+  shades = rows.map(band => columns.map(strip => contrast.shade(mean(grid, band, strip))))
   Picture { rows, columns, shades }
 }
 

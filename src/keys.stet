@@ -1,0 +1,31 @@
+// What each key does.
+import extra/tui { Key, Mods }
+import ./app { Command }
+
+pub table command_for(key: Key, mods: Mods) -> Command? {
+  :left                    | :plain => :move(:left, :stride)
+  :right                   | :plain => :move(:right, :stride)
+  :up                      | :plain => :move(:up, :stride)
+  :down                    | :plain => :move(:down, :stride)
+  :char('h')               | :plain => :move(:left, :step)
+  :char('l')               | :plain => :move(:right, :step)
+  :char('k')               | :plain => :move(:up, :step)
+  :char('j')               | :plain => :move(:down, :step)
+  :left                    | :shift => :pan(:left)
+  :right                   | :shift => :pan(:right)
+  :up                      | :shift => :pan(:up)
+  :down                    | :shift => :pan(:down)
+  :char('H')               | :plain => :pan(:left)
+  :char('L')               | :plain => :pan(:right)
+  :char('K') or :page_up   | :plain => :pan(:up)
+  :char('J') or :page_down | :plain => :pan(:down)
+  :char('+') or :char('=') | :plain => :zoom_in
+  :char('-')               | :plain => :zoom_out
+  :char(']')               | :plain => :adjust(:harder)
+  :char('[')               | :plain => :adjust(:softer)
+  :char('.')               | :plain => :adjust(:brighter)
+  :char(',')               | :plain => :adjust(:darker)
+  :char('c')               | :plain => :fit_contrast
+  :char('0')               | :plain => :show_all
+  _                        | _      => none
+}

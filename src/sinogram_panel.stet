@@ -1,0 +1,45 @@
+// The sinogram, with the detectors' numbers above it and the views' numbers on its left.
+import extra/tui { Frame, Style }
+import ./app { App }
+import ./grid { Extent }
+import ./picture { Ink, Picture }
+
+const cursor_color = tui.Color.cyan
+const ruler_style = Style { dim: true }
+
+// The rulers have a number in every so many cells.
+const columns_per_number = 12
+const rows_per_number = 4
+
+pub fn draw(edit frame: Frame, app: App, ink: Ink) {
+  left = "{app.views.total - 1}".size + 1
+  width = Extent.of(frame.columns - left) else return
+  height = Extent.of(frame.rows - 1) else return
+
+  readings = app.study.scan.readings
+  shown = Picture.new(readings, app.views.shown, app.detectors.shown, app.contrast, width, height)
+  frame.put_frame(
+    left,
+    1,
+    shown.to_frame((app.views.cursor, app.detectors.cursor), cursor_color, ink),
+  )
+  draw_rulers(edit frame, shown, left)
+}
+
+// Each number starts at the cell that shows its view or its detector.
+fn draw_rulers(edit frame: Frame, shown: Picture, left: Size) {
+  for place in 0..shown.columns.size by columns_per_number {
+    detector = shown.columns[place].start
+    label = "{detector}"
+    if shown.cell_column(detector) is some(column) and column + label.size <= shown.columns.size {
+      frame.put(left + column, 0, label, ruler_style)
+    }
+  }
+
+  for place in 0..shown.rows.size by 2 * rows_per_number {
+    view = shown.rows[place].start
+    if shown.cell_row(view) is some(row) {
+      frame.put(0, 1 + row, "{view}".pad_start(left - 1), ruler_style)
+    }
+  }
+}
