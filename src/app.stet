@@ -1,8 +1,10 @@
 // What the engineer is looking at, and what she can do to it. This knows nothing about the screen.
 import ./axis { Axis }
 import ./contrast { Adjustment, Contrast }
-import ./grid { Extent }
+import ./geometry { Point }
+import ./grid { Extent, Grid }
 import ./scan { Scan }
+import ./slice
 
 pub table Heading | x: Int | y: Int {
   left            | -1     | 0
@@ -14,6 +16,13 @@ pub table Heading | x: Int | y: Int {
 // A stride is a small share of what's shown, and a step is a single reading.
 pub type Pace = stride | step
 
+fn Pace.along(self, axis: Axis) -> Size {
+  match self {
+    :stride => axis.stride()
+    :step => 1
+  }
+}
+
 pub type Command =
   | move(Heading, Pace)
   | pan(Heading)
@@ -22,11 +31,17 @@ pub type Command =
   | adjust(Adjustment)
   | fit_contrast
   | show_all
+  | move_point(Heading, Pace)
+  | go_to_track
+  | toggle_highlights
 
 // A scan, and all that's worked out from it before the screen opens.
-pub data Study { name: Text, scan: Scan }
+pub data Study { name: Text, scan: Scan, picture: Grid }
 
-pub fn Study.new(name: Text, take scan: Scan) -> Study { Study { name, scan } }
+pub fn Study.new(name: Text, take scan: Scan) -> Study {
+  picture = slice.reconstruct(scan)
+  Study { name, scan, picture }
+}
 
 pub type App {
   // This is frozen because the App is copied for each key.
@@ -35,6 +50,10 @@ pub type App {
   pub readonly detectors: Axis,
   pub readonly magnification: Extent = 1,
   pub readonly contrast: Contrast,
+  // The slice's cursor. It starts off the axis, where its track is wavy.
+  pub readonly slice_column: Axis = Axis.at(30, slice.size),
+  pub readonly slice_row: Axis = Axis.at(73, slice.size),
+  pub readonly shows_highlights: Bool = true,
 }
   claim @views.total == @study.scan.readings.rows.size
   claim @detectors.total == @study.scan.readings.width
@@ -49,6 +68,14 @@ pub fn App.new(take study: Study) -> App {
 // The stored integer under the cursor.
 pub fn App.reading(self) -> u16 { @study.scan.readings.rows[@views.cursor][@detectors.cursor] }
 
+// The point under the slice's cursor.
+pub fn App.point(self) -> Point { slice.point_at(@slice_column.cursor, @slice_row.cursor) }
+
+// Returns the detector at which the point's track crosses this view, if it does.
+pub fn App.track_at(self, view: Size) -> Size? {
+  @study.scan.geometry().detector_behind(@point(), view)
+}
+
 pub fn App.apply(edit self, command: Command) {
   // No key changes the scan.
   claim identical(@study, old @study)
@@ -62,8 +89,8 @@ pub fn App.apply(edit self, command: Command) {
 
   match command {
     :move(heading, pace) => {
-      @views.move_by(heading.y * if pace == :stride { @views.stride() } else { 1 })
-      @detectors.move_by(heading.x * if pace == :stride { @detectors.stride() } else { 1 })
+      @views.move_by(heading.y * pace.along(@views))
+      @detectors.move_by(heading.x * pace.along(@detectors))
     }
     :pan(heading) => {
       @views.pan(heading.y)
@@ -79,6 +106,12 @@ pub fn App.apply(edit self, command: Command) {
       @magnify(1)
       @fit_contrast()
     }
+    :move_point(heading, pace) => {
+      @slice_row.move_by(heading.y * pace.along(@slice_row))
+      @slice_column.move_by(heading.x * pace.along(@slice_column))
+    }
+    :go_to_track => if @track_at(@views.cursor) is some(detector) { @detectors.jump_to(detector) }
+    :toggle_highlights => @shows_highlights = not @shows_highlights
   }
 }
 

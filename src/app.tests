@@ -1,13 +1,15 @@
 import ./grid { Grid }
 
 // Each reading says where it is: 1203 is in view 12, at detector 3.
-fn numbered() -> App {
+fn numbered_study() -> Study {
   rows = List.filled_by(60, view => List.filled_by(100, detector => u16(100 * view + detector)))
-  App.new(Study.new("test", Scan { readings: Grid.new(100, rows) }))
+  Study.new("test", Scan { readings: Grid.new(100, rows) })
 }
 
+const numbered = numbered_study()
+
 fn after(commands: [Command]) -> App {
-  var app = numbered()
+  var app = App.new(numbered)
   for command in commands { app.apply(command) }
   app
 }
@@ -35,4 +37,15 @@ test "the contrast can be fitted to what's shown, and put back" {
   expect 2300 < fitted.black < 2400 and 3700 < fitted.white < 3800
   expect after([:zoom_in, :adjust(:harder), :show_all]).contrast == after([]).contrast
   expect after([:zoom_in, :show_all]).views == after([]).views
+}
+
+test "the slice's cursor moves by itself, and stops at the slice's edge" {
+  app = after([:move_point(:right, :stride), :move_point(:up, :step)])
+  expect app.slice_column.cursor == 33 and app.slice_row.cursor == 72 and app.reading() == 3050
+  expect after(List.filled(50, Command.move_point(:right, :stride))).point().x < 1.0
+}
+
+test "the cursor can go to the track, and stays in its view" {
+  // The point is 26.2 detectors left of the axis, and view 30 sees it from behind.
+  expect after([:go_to_track]).reading() == 3076
 }

@@ -13,10 +13,14 @@ pub type Axis { pub readonly total: Extent, pub readonly shown: Stretch, pub rea
   // The cursor is always on a reading that's shown.
   claim @shown.start <= @cursor < @shown.end <= @total
 
-pub fn Axis.new(total: Extent) -> Axis {
+pub fn Axis.new(total: Extent) -> Axis { Axis.at(total / 2, total) }
+
+pub fn Axis.at(cursor: Size, total: Extent) -> Axis {
+  require cursor < total
+
   claim result.total == total and result.shown == Stretch { start: 0, end: total }
 
-  Axis { total, shown: Stretch { start: 0, end: total }, cursor: total / 2 }
+  Axis { total, shown: Stretch { start: 0, end: total }, cursor }
 }
 
 // Stops at either end, and scrolls no further than it has to.

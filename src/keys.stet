@@ -27,5 +27,15 @@ pub table command_for(key: Key, mods: Mods) -> Command? {
   :char(',')               | :plain => :adjust(:darker)
   :char('c')               | :plain => :fit_contrast
   :char('0')               | :plain => :show_all
+  :char('a')               | :plain => :move_point(:left, :stride)
+  :char('d')               | :plain => :move_point(:right, :stride)
+  :char('w')               | :plain => :move_point(:up, :stride)
+  :char('s')               | :plain => :move_point(:down, :stride)
+  :char('A')               | :plain => :move_point(:left, :step)
+  :char('D')               | :plain => :move_point(:right, :step)
+  :char('W')               | :plain => :move_point(:up, :step)
+  :char('S')               | :plain => :move_point(:down, :step)
+  :enter                   | :plain => :go_to_track
+  :char('t')               | :plain => :toggle_highlights
   _                        | _      => none
 }

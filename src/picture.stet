@@ -1,4 +1,5 @@
 // Draws part of a grid in a box of terminal cells. Each cell is two pixels, one above the other.
+import arrays
 import extra/tui { Color, Frame, Style }
 import ./contrast { Contrast }
 import ./grid { Extent, Grid }
@@ -9,11 +10,19 @@ pub type Ink = grays | characters
 
 const by_density = [" ", ".", ":", "-", "=", "o", "x", "%", "#", "@"]
 
+// A line that's lit on top of the picture. A tint keeps the shades under it apart.
+pub table Highlight | darkest: [u8; 3] | brightest: [u8; 3] | character: Str {
+  track             | [190, 90, 0]     | [255, 205, 40]     | "*"
+  ray               | [0, 70, 100]     | [150, 235, 255]    | "~"
+}
+
+data Pixel { shade: u8, highlight: Highlight? = none }
+
 pub type Picture {
   // The rows and the columns of the grid that each pixel covers.
   pub readonly rows: List<Stretch>,
   pub readonly columns: List<Stretch>,
-  shades: List<List<u8>>,
+  pixels: List<List<Pixel>>,
 }
 
 // A pixel that covers several readings shows their mean.
@@ -27,8 +36,11 @@ pub fn Picture.new(
 ) -> Picture {
   rows = shown_rows.parts(2 * height)
   columns = shown_columns.parts(width)
-  shades = rows.map(band => columns.map(strip => contrast.shade(mean(grid, band, strip))))
-  Picture { rows, columns, shades }
+  pixels = rows.map(band => columns.map(strip => {
+    Pixel { shade: contrast.shade(mean(grid, band, strip)) }
+  }))
+
+  Picture { rows, columns, pixels }
 }
 
 fn mean(grid: Grid, rows: Stretch, columns: Stretch) -> u16 {
@@ -38,6 +50,21 @@ fn mean(grid: Grid, rows: Stretch, columns: Stretch) -> u16 {
   }
 
   u16(total / (rows.size() * columns.size()))
+}
+
+// Lights every pixel that covers this place in the grid.
+pub fn Picture.light(edit self, row: Size, column: Size, highlight: Highlight) {
+  (down, across) = (pixels_covering(@rows, row), pixels_covering(@columns, column))
+  for edit line in @pixels[down.start..down.end] {
+    for edit pixel in line[across.start..across.end] { pixel.highlight = highlight }
+  }
+}
+
+fn pixels_covering(pixels: [Stretch], index: Size) -> Stretch {
+  Stretch {
+    start: pixels.partition_point(pixel => pixel.end <= index),
+    end: pixels.partition_point(pixel => pixel.start <= index),
+  }
 }
 
 // Returns the column of cells that shows this column of the grid, or none if it's out of sight.
@@ -55,12 +82,11 @@ pub fn Picture.to_frame(self, cursor: (Size, Size), cursor_color: Color, ink: In
   var frame = Frame.new((@columns.size, @rows.size / 2))
   for row in 0..frame.rows {
     for column in 0..frame.columns {
-      (upper, lower) = (@shades[2 * row][column], @shades[2 * row + 1][column])
+      (upper, lower) = (@pixels[2 * row][column], @pixels[2 * row + 1][column])
       match ink {
-        :grays => frame.put(column, row, "▀", Style { color: gray(upper), background: gray(lower) })
-        :characters => {
-          frame.put(column, row, by_density[(Int(upper) + lower) * by_density.size / 511], Style {})
-        }
+        :grays =>
+          frame.put(column, row, "▀", Style { color: upper.color(), background: lower.color() })
+        :characters => frame.put(column, row, character_for(upper, lower), Style {})
       }
     }
   }
@@ -72,4 +98,16 @@ pub fn Picture.to_frame(self, cursor: (Size, Size), cursor_color: Color, ink: In
   frame
 }
 
-fn gray(shade: u8) -> Color { :rgb(shade, shade, shade) }
+fn Pixel.color(self) -> Color {
+  tint = @highlight else return :rgb(@shade, @shade, @shade)
+  [red, green, blue] = arrays.map([0, 1, 2], channel => {
+    u8((Int(tint.darkest[channel]) * (255 - @shade) + Int(tint.brightest[channel]) * @shade) / 255)
+  })
+
+  :rgb(red, green, blue)
+}
+
+fn character_for(upper: Pixel, lower: Pixel) -> Str {
+  if (upper.highlight else lower.highlight) is some(highlight) { return highlight.character }
+  by_density[(Int(upper.shade) + lower.shade) * by_density.size / 511]
+}

@@ -9,6 +9,8 @@ fn whole(rows: List<List<u16>>, width: Extent, height: Extent) -> Picture {
   )
 }
 
+fn Picture.shades(self) -> List<List<u8>> { @pixels.map(line => line.map(pixel => pixel.shade)) }
+
 const out_of_sight: (Size, Size) = (99, 99)
 
 test "a cell shows one pixel above another" {
@@ -18,7 +20,7 @@ test "a cell shows one pixel above another" {
 }
 
 test "a pixel shows the mean of the readings that it covers" {
-  expect whole([[0, 514, 65535, 65535], [257, 771, 0, 0]], 2, 1).shades == [[1, 255], [2, 0]]
+  expect whole([[0, 514, 65535, 65535], [257, 771, 0, 0]], 2, 1).shades() == [[1, 255], [2, 0]]
 }
 
 test "a small grid is magnified, with the cursor in the middle of its reading" {
@@ -36,6 +38,14 @@ test "only the part that's asked for is shown" {
     2,
     1,
   )
-  expect picture.shades == [[255, 1], [255, 1]]
+  expect picture.shades() == [[255, 1], [255, 1]]
   expect [Size(0), 1, 2, 3].map(column => picture.cell_column(column)) == [none, 0, 1, none]
+}
+
+test "lighting a reading lights all of its pixels, and no others" {
+  var picture = whole([[65535, 65535], [65535, 65535]], 4, 2)
+  picture.light(1, 0, :track)
+  picture.light(0, 2, :ray)  // This is out of sight.
+  expect picture.to_frame(out_of_sight, :cyan, :characters).text().lines() == ["@@@@", "**@@"]
+  expect picture.pixels[2][0].color() == :rgb(255, 205, 40)
 }

@@ -17,13 +17,21 @@ pub fn draw(edit frame: Frame, app: App, ink: Ink) {
   height = Extent.of(frame.rows - 1) else return
 
   readings = app.study.scan.readings
-  shown = Picture.new(readings, app.views.shown, app.detectors.shown, app.contrast, width, height)
+  var shown =
+    Picture.new(readings, app.views.shown, app.detectors.shown, app.contrast, width, height)
+  if app.shows_highlights { light_track(edit shown, app) }
   frame.put_frame(
     left,
     1,
     shown.to_frame((app.views.cursor, app.detectors.cursor), cursor_color, ink),
   )
   draw_rulers(edit frame, shown, left)
+}
+
+fn light_track(edit shown: Picture, app: App) {
+  for view in app.views.shown.start..app.views.shown.end {
+    if app.track_at(view) is some(detector) { shown.light(view, detector, :track) }
+  }
 }
 
 // Each number starts at the cell that shows its view or its detector.

@@ -1,7 +1,9 @@
 // A Session runs the view with no terminal.
 import extra/tui { Frame }
 import ./app { Study }
+import ./geometry { Point }
 import ./grid { Grid }
+import ./phantom
 import ./scan { Scan }
 
 const right = "\x1b[C"
@@ -45,7 +47,29 @@ test "zoom and contrast change the picture, and not the reading" {
 
 // Draws keys that do something, which random text seldom has.
 fn keys_for(choices: [u8]) -> Text {
-  all = ["h", "j", "k", "l", "H", "J", "K", "L", "+", "+", "-", "[", "]", ",", ".", "c", "0", right]
+  all = [
+    "w",
+    "a",
+    "\r",
+    "h",
+    "j",
+    "k",
+    "l",
+    "H",
+    "J",
+    "K",
+    "L",
+    "+",
+    "+",
+    "-",
+    "[",
+    "]",
+    ",",
+    ".",
+    "c",
+    "0",
+    right,
+  ]
   choices.map(choice => all[choice % all.size]).join("")
 }
 
@@ -65,4 +89,46 @@ test "after any keys, the screen has the cursor and its stored integer" (choices
 test "a screen of any size can be drawn" (columns: u8, rows: u8, ink: Ink) {
   var app = App.new(numbered), session = ui.Session.new((Int(columns), Int(rows) / 4))
   expect render(edit session, edit app, ink).columns == columns
+}
+
+// A scan of one pin, whose shadow is the only thing in the sinogram.
+fn pin_study(center: Point) -> Study {
+  pin = phantom.Disk { center, radius: 0.06, density: 30.0 }
+  shape = geometry.Geometry { views: 34, detectors: 48, arc: :full }
+  Study.new("pin", phantom.scan_of([pin], shape, [], 1))
+}
+
+// Returns the characters in each row of the screen, from one column up to another.
+fn cells(screen: Str, start: Size, end: Size) -> List<Char> {
+  screen.lines()[2..20].flat_map(line => copy line.char_list()[start..end])
+}
+
+test "with the slice's cursor on a pin, the lit track lies in the pin's shadow" {
+  (typed, center) = each(
+    ("", Point { x: -0.52, y: -0.15 }),
+    ("d".repeat(15) + "w".repeat(16), Point { x: 0.18, y: 0.6 }),
+  )
+  study = pin_study(center)
+  lit = cells(screen_after(study, typed), 1, 53)
+  unlit = cells(screen_after(study, "{typed}t"), 1, 53)
+  expect lit.count(cell => cell == '*') >= 16 and not unlit.has('*')
+  for at, cell in lit {
+    // Air is drawn as @ or #.
+    if cell == '*' { expect unlit[at] is not '@' | '#' }
+  }
+}
+
+test "the ray of a reading on the track goes through the slice's cursor" {
+  // Views 10 and 20 are a quarter and half of the way around.
+  down = screen_after(numbered, "\r").lines()[2..14].map(line => copy line.char_list()[55..79])
+  expect down.count(row => row[5] == '~') == 11 and down[6][5] == '+'
+  across = screen_after(numbered, "{"k".repeat(10)}\r").lines()[8]
+  expect across.contains("~~~~~+~~~~~~~~~~~~~~~~~~")
+}
+
+test "the screen says where the point's track crosses the cursor's view" {
+  expect screen_after(numbered, "")
+    .contains("Point (-26.2, -7.4) is behind detector 76 in this view")
+  corner = "a".repeat(20) + "w".repeat(30) + "k".repeat(5)
+  expect screen_after(numbered, corner).contains("Point (-49.6, 49.6) is out of sight in this view")
 }
