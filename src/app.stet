@@ -1,8 +1,10 @@
 // What the engineer is looking at, and what she can do to it. This knows nothing about the screen.
 import ./axis { Axis }
 import ./contrast { Adjustment, Contrast }
+import ./faults { Faults }
 import ./geometry { Point }
 import ./grid { Extent, Grid }
+import ./jump { Way }
 import ./scan { Scan }
 import ./slice
 
@@ -34,13 +36,16 @@ pub type Command =
   | move_point(Heading, Pace)
   | go_to_track
   | toggle_highlights
+  | jump_to_suspect(Way)
+  | jump_to_bad_view(Way)
 
 // A scan, and all that's worked out from it before the screen opens.
-pub data Study { name: Text, scan: Scan, picture: Grid }
+pub data Study { name: Text, scan: Scan, faults: Faults, picture: Grid }
 
 pub fn Study.new(name: Text, take scan: Scan) -> Study {
+  found = faults.find(scan)
   picture = slice.reconstruct(scan)
-  Study { name, scan, picture }
+  Study { name, scan, faults: found, picture }
 }
 
 pub type App {
@@ -87,6 +92,17 @@ pub fn App.apply(edit self, command: Command) {
       and @reading() == (old self).reading()
   }
 
+  claim if command is :jump_to_suspect(way) {
+    @detectors.cursor
+      == (jump.target(@study.faults.suspects, old @detectors.cursor, way)
+        else old @detectors.cursor)
+  }
+
+  claim if command is :jump_to_bad_view(way) {
+    @views.cursor
+      == (jump.target(@study.faults.bad_views, old @views.cursor, way) else old @views.cursor)
+  }
+
   match command {
     :move(heading, pace) => {
       @views.move_by(heading.y * pace.along(@views))
@@ -112,6 +128,8 @@ pub fn App.apply(edit self, command: Command) {
     }
     :go_to_track => if @track_at(@views.cursor) is some(detector) { @detectors.jump_to(detector) }
     :toggle_highlights => @shows_highlights = not @shows_highlights
+    :jump_to_suspect(way) => @detectors.jump_among(@study.faults.suspects, way)
+    :jump_to_bad_view(way) => @views.jump_among(@study.faults.bad_views, way)
   }
 }
 

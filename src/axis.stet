@@ -1,6 +1,7 @@
 // The cursor and the part that's on the screen, along the views or along the detectors. Both are
 // counted in readings, so neither depends on the size of the terminal.
 import ./grid { Extent }
+import ./jump { Way }
 import ./stretch { Stretch }
 
 // The closest zoom shows this many readings.
@@ -50,6 +51,11 @@ pub fn Axis.jump_to(edit self, index: Size) {
   claim @cursor == index and @total == old @total
 
   @place(index, index - @shown.size() / 2, @shown.size())
+}
+
+// Stays where it is if there's nowhere to go.
+pub fn Axis.jump_among(edit self, places: [Size], way: Way) {
+  if jump.target(places, @cursor, way) is some(index) { @jump_to(index) }
 }
 
 // Shows one part in `magnification` of the readings, around the cursor.

@@ -37,5 +37,9 @@ pub table command_for(key: Key, mods: Mods) -> Command? {
   :char('S')               | :plain => :move_point(:down, :step)
   :enter                   | :plain => :go_to_track
   :char('t')               | :plain => :toggle_highlights
+  :char('n')               | :plain => :jump_to_suspect(:next)
+  :char('N')               | :plain => :jump_to_suspect(:previous)
+  :char('v')               | :plain => :jump_to_bad_view(:next)
+  :char('V')               | :plain => :jump_to_bad_view(:previous)
   _                        | _      => none
 }

@@ -1,11 +1,15 @@
-// The sinogram, with the detectors' numbers above it and the views' numbers on its left.
+// The sinogram, with the detectors' numbers above it and the views' numbers on its left. Arrows
+// below it and on its right point at the faults.
 import extra/tui { Frame, Style }
 import ./app { App }
+import ./faults { Faults }
 import ./grid { Extent }
 import ./picture { Ink, Picture }
 
 const cursor_color = tui.Color.cyan
 const ruler_style = Style { dim: true }
+pub const suspect_style = Style { color: :red, bold: true }
+pub const bad_view_style = Style { color: :magenta, bold: true }
 
 // The rulers have a number in every so many cells.
 const columns_per_number = 12
@@ -13,8 +17,8 @@ const rows_per_number = 4
 
 pub fn draw(edit frame: Frame, app: App, ink: Ink) {
   left = "{app.views.total - 1}".size + 1
-  width = Extent.of(frame.columns - left) else return
-  height = Extent.of(frame.rows - 1) else return
+  width = Extent.of(frame.columns - left - 1) else return
+  height = Extent.of(frame.rows - 2) else return
 
   readings = app.study.scan.readings
   var shown =
@@ -26,6 +30,7 @@ pub fn draw(edit frame: Frame, app: App, ink: Ink) {
     shown.to_frame((app.views.cursor, app.detectors.cursor), cursor_color, ink),
   )
   draw_rulers(edit frame, shown, left)
+  point_at_faults(edit frame, shown, left, app.study.faults)
 }
 
 fn light_track(edit shown: Picture, app: App) {
@@ -49,5 +54,19 @@ fn draw_rulers(edit frame: Frame, shown: Picture, left: Size) {
     if shown.cell_row(view) is some(row) {
       frame.put(0, 1 + row, "{view}".pad_start(left - 1), ruler_style)
     }
+  }
+}
+
+// A fault is one reading wide, so in a picture of the whole scan it may be too faint to see.
+fn point_at_faults(edit frame: Frame, shown: Picture, left: Size, found: Faults) {
+  (right, bottom) = (frame.columns - 1, frame.rows - 1)
+  for detector in found.suspects {
+    if shown.cell_column(detector) is some(column) {
+      frame.put(left + column, bottom, "▲", suspect_style)
+    }
+  }
+
+  for view in found.bad_views {
+    if shown.cell_row(view) is some(row) { frame.put(right, 1 + row, "◀", bad_view_style) }
   }
 }

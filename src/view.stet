@@ -1,19 +1,22 @@
 // The screen's layout and its text.
 import extra/term_ui as ui
-import extra/tui { Style }
+import extra/tui { Run, Style }
 import ./app { App }
 import ./keys
 import ./picture { Ink }
 import ./sinogram_panel
 import ./slice_panel
+import ./status
+
+const hints = " arrows move  wasd point  +- zoom  [] contrast  n suspect  v bad view  q quit"
 
 // This runs again after every key, so the state changes only inside a handler.
 pub fn show(edit app: App, ink: Ink) {
   ui.label(heading(app), style: Style { bold: true })
   ui.with_size((columns, rows) => panels(app, ink, columns, rows))
-  ui.label(readout(app), style: Style { color: :cyan, bold: true })
-  ui.label(point_readout(app), style: Style { color: :yellow })
-  ui.label(" arrows cursor  wasd point  +- zoom  [],. contrast  q quit", style: Style { dim: true })
+  ui.label(status.reading(app), style: Style { color: :cyan, bold: true })
+  ui.label(status.point(app), style: Style { color: :yellow })
+  findings_or_hints(app)
 
   if ui.is_pressed(:char('q')) { ui.quit() }
   ui.on_event(event => {
@@ -35,7 +38,42 @@ fn panels(app: App, ink: Ink, columns: Size, rows: Size) {
       ui.panel("Slice", height: :fixed(slice_rows + 2), () => {
         ui.canvas((edit frame) => slice_panel.draw(edit frame, app, ink))
       })
+
+      ui.panel("Faults", height: :fill, () => {
+        found = app.study.faults
+        fault_list(
+          found.suspects,
+          "suspect detector",
+          app.detectors.cursor,
+          sinogram_panel.suspect_style,
+        )
+        fault_list(found.bad_views, "bad view", app.views.cursor, sinogram_panel.bad_view_style)
+      })
     })
+  })
+}
+
+fn fault_list(places: [Size], noun: Str, cursor: Size, style: Style) {
+  ui.label(
+    places.size.with_noun(noun, "{noun}s"),
+    style: if places.is_empty() { Style {} } else { style },
+  )
+  var runs = List<Run>()
+  for place in places {
+    runs.push(Run { text: "{place}", style: Style { reverse: place == cursor } })
+    runs.push(Run { text: " " })
+  }
+
+  ui.column(height: :fill, () => ui.styled_text(runs))
+}
+
+// These always take two rows, so that the pictures keep their size.
+fn findings_or_hints(app: App) {
+  findings = status.findings(app)
+  ui.column(height: :fixed(2), () => {
+    for line in findings { ui.label(line, style: Style { color: :red, bold: true }) }
+    ui.spacer()
+    if findings.size < 2 { ui.label(hints, style: Style { dim: true }) }
   })
 }
 
@@ -48,19 +86,4 @@ fn heading(app: App) -> Text {
 
 fn sinogram_title(app: App) -> Text {
   "Sinogram ×{app.magnification}, black {app.contrast.black}, white {app.contrast.white}"
-}
-
-fn readout(app: App) -> Text {
-  degrees = app.study.scan.geometry().degrees(app.views.cursor).to_fixed(1)
-  " Reading {app.reading()} at detector {app.detectors.cursor}, view {app.views.cursor} ({degrees}°)"
-}
-
-// The point is measured from the axis, in detectors.
-fn point_readout(app: App) -> Text {
-  scale = F64(app.detectors.total) / 2.0
-  place = "({(app.point().x * scale).to_fixed(1)}, {(app.point().y * scale).to_fixed(1)})"
-  match app.track_at(app.views.cursor) {
-    some(detector) => " Point {place} is behind detector {detector} in this view"
-    none => " Point {place} is out of sight in this view"
-  }
 }

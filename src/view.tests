@@ -48,6 +48,8 @@ test "zoom and contrast change the picture, and not the reading" {
 // Draws keys that do something, which random text seldom has.
 fn keys_for(choices: [u8]) -> Text {
   all = [
+    "n",
+    "V",
     "w",
     "a",
     "\r",
@@ -100,7 +102,7 @@ fn pin_study(center: Point) -> Study {
 
 // Returns the characters in each row of the screen, from one column up to another.
 fn cells(screen: Str, start: Size, end: Size) -> List<Char> {
-  screen.lines()[2..20].flat_map(line => copy line.char_list()[start..end])
+  screen.lines()[2..19].flat_map(line => copy line.char_list()[start..end])
 }
 
 test "with the slice's cursor on a pin, the lit track lies in the pin's shadow" {
@@ -109,9 +111,9 @@ test "with the slice's cursor on a pin, the lit track lies in the pin's shadow" 
     ("d".repeat(15) + "w".repeat(16), Point { x: 0.18, y: 0.6 }),
   )
   study = pin_study(center)
-  lit = cells(screen_after(study, typed), 1, 53)
-  unlit = cells(screen_after(study, "{typed}t"), 1, 53)
-  expect lit.count(cell => cell == '*') >= 16 and not unlit.has('*')
+  lit = cells(screen_after(study, typed), 1, 55)
+  unlit = cells(screen_after(study, "{typed}t"), 1, 55)
+  expect lit.count(cell => cell == '*') >= 14 and not unlit.has('*')
   for at, cell in lit {
     // Air is drawn as @ or #.
     if cell == '*' { expect unlit[at] is not '@' | '#' }
@@ -120,10 +122,10 @@ test "with the slice's cursor on a pin, the lit track lies in the pin's shadow" 
 
 test "the ray of a reading on the track goes through the slice's cursor" {
   // Views 10 and 20 are a quarter and half of the way around.
-  down = screen_after(numbered, "\r").lines()[2..14].map(line => copy line.char_list()[55..79])
-  expect down.count(row => row[5] == '~') == 11 and down[6][5] == '+'
+  down = screen_after(numbered, "\r").lines()[2..13].map(line => copy line.char_list()[57..79])
+  expect down.count(row => row[5] == '~') == 10 and down[6][5] == '+'
   across = screen_after(numbered, "{"k".repeat(10)}\r").lines()[8]
-  expect across.contains("~~~~~+~~~~~~~~~~~~~~~~~~")
+  expect across.contains("│~~~~~+~~~~~~~~~~~~~~~~│")
 }
 
 test "the screen says where the point's track crosses the cursor's view" {
@@ -131,4 +133,55 @@ test "the screen says where the point's track crosses the cursor's view" {
     .contains("Point (-26.2, -7.4) is behind detector 76 in this view")
   corner = "a".repeat(20) + "w".repeat(30) + "k".repeat(5)
   expect screen_after(numbered, corner).contains("Point (-49.6, 49.6) is out of sight in this view")
+}
+
+// Detectors 20 and 70 are stuck, view 5 is dropped, and half of view 30 is too bright.
+fn faulty_scan() -> Scan {
+  var rows = numbered_scan().readings.rows
+  for edit view in rows { (view[20], view[70]) = (9999, 9999) }
+  rows[5].fill(0)
+  rows[30][..50].fill(9999)
+  Scan { readings: Grid.new(100, rows) }
+}
+
+const faulty = Study.new("faulty.pgm", faulty_scan())
+
+test "faults are listed, and pointed at while they're in sight" {
+  screen = screen_after(faulty, "")
+  expect screen.contains("2 suspect detectors") and screen.contains("│20 70 ")
+  expect screen.contains("2 bad views") and screen.contains("│5 30 ")
+  expect screen.count("▲") == 2 and screen.count("◀") == 2
+  closer = screen_after(faulty, "+++n")
+  expect closer.count("▲") == 1 and closer.count("◀") == 0
+}
+
+test "a suspect's arrow is under the cursor that has jumped to it" {
+  lines = screen_after(faulty, each("n", "++n")).lines()[3..19].map(line => line.char_list())
+  column = lines.filter_map(line => line[..55].find('+'))[0]
+  expect lines[15][column] == '▲'
+}
+
+test "n and N go around the suspects, and v and V around the bad views" {
+  (typed, place) = each(
+    ("n", "detector 70, view 20"),
+    ("nn", "detector 20, view 20"),
+    ("N", "detector 20, view 20"),
+    ("v", "detector 50, view 30"),
+    ("vv", "detector 50, view 5"),
+    ("++++VN", "detector 20, view 5"),
+  )
+  expect screen_after(faulty, typed).contains("at {place} ")
+}
+
+test "the screen says what's wrong under the cursor" {
+  both = screen_after(faulty, "nV")
+  expect both.contains("Suspect 2 of 2: disagrees in 39 of 40 views, ring radius 20.5")
+  expect both.contains("Bad view 1 of 2: dropped, every reading is 0")
+  expect screen_after(faulty, "v").contains("Bad view 2 of 2: disagrees at 49 of 100 detectors")
+  expect not screen_after(faulty, "").contains("disagrees")
+}
+
+test "with no faults, the jump keys do nothing" {
+  expect screen_after(numbered, "nNvV") == screen_after(numbered, "")
+  expect screen_after(numbered, "").contains("0 suspect detectors")
 }

@@ -1,0 +1,44 @@
+// The lines of text that say what's under the cursors.
+import ./app { App }
+import ./faults
+
+pub fn reading(app: App) -> Text {
+  degrees = app.study.scan.geometry().degrees(app.views.cursor).to_fixed(1)
+  " Reading {app.reading()} at detector {app.detectors.cursor}, view {app.views.cursor} ({degrees}°)"
+}
+
+// The point is measured from the axis, in detectors.
+pub fn point(app: App) -> Text {
+  scale = F64(app.detectors.total) / 2.0
+  place = "({(app.point().x * scale).to_fixed(1)}, {(app.point().y * scale).to_fixed(1)})"
+  match app.track_at(app.views.cursor) {
+    some(detector) => " Point {place} is behind detector {detector} in this view"
+    none => " Point {place} is out of sight in this view"
+  }
+}
+
+// Returns a line for the cursor's detector if it's a suspect, and one for its view if that's bad.
+pub fn findings(app: App) -> List<Text> {
+  found = app.study.faults
+  (view, detector) = (app.views.cursor, app.detectors.cursor)
+  var lines = List<Text>()
+  if found.suspects.find(detector) is some(rank) {
+    count = found.detector_verdicts[detector].disagreements
+    radius = (F64(detector) - F64(app.detectors.total - 1) / 2.0).abs().to_fixed(1)
+    lines.push(
+      " Suspect {rank + 1} of {found.suspects.size}: disagrees in {count} of {app.views.total} views, ring radius {radius}"
+    )
+  }
+
+  if found.bad_views.find(view) is some(rank) {
+    reason = if faults.is_dropped(app.study.scan.readings.rows[view]) {
+      "dropped, every reading is {app.reading()}"
+    } else {
+      "disagrees at {found.view_verdicts[view].disagreements} of {app.detectors.total} detectors"
+    }
+
+    lines.push(" Bad view {rank + 1} of {found.bad_views.size}: {reason}")
+  }
+
+  lines
+}
