@@ -36,16 +36,19 @@ pub type Command =
   | move_point(Heading, Pace)
   | go_to_track
   | toggle_highlights
+  | toggle_mended
   | jump_to_suspect(Way)
   | jump_to_bad_view(Way)
 
 // A scan, and all that's worked out from it before the screen opens.
-pub data Study { name: Text, scan: Scan, faults: Faults, picture: Grid }
+pub data Study { name: Text, scan: Scan, faults: Faults, picture: Grid, mended_picture: Grid }
 
 pub fn Study.new(name: Text, take scan: Scan) -> Study {
   found = faults.find(scan)
   picture = slice.reconstruct(scan)
-  Study { name, scan, faults: found, picture }
+  omitted = slice.Omitted { detectors: Set.of(found.suspects), views: Set.of(found.bad_views) }
+  mended_picture = slice.reconstruct(scan, omitted)
+  Study { name, scan, faults: found, picture, mended_picture }
 }
 
 pub type App {
@@ -59,6 +62,8 @@ pub type App {
   pub readonly slice_column: Axis = Axis.at(30, slice.size),
   pub readonly slice_row: Axis = Axis.at(73, slice.size),
   pub readonly shows_highlights: Bool = true,
+  // Whether the slice does without the faults. The sinogram never does.
+  pub readonly is_mended: Bool = false,
 }
   claim @views.total == @study.scan.readings.rows.size
   claim @detectors.total == @study.scan.readings.width
@@ -128,6 +133,7 @@ pub fn App.apply(edit self, command: Command) {
     }
     :go_to_track => if @track_at(@views.cursor) is some(detector) { @detectors.jump_to(detector) }
     :toggle_highlights => @shows_highlights = not @shows_highlights
+    :toggle_mended => @is_mended = not @is_mended
     :jump_to_suspect(way) => @detectors.jump_among(@study.faults.suspects, way)
     :jump_to_bad_view(way) => @views.jump_among(@study.faults.bad_views, way)
   }

@@ -37,6 +37,7 @@ pub table command_for(key: Key, mods: Mods) -> Command? {
   :char('S')               | :plain => :move_point(:down, :step)
   :enter                   | :plain => :go_to_track
   :char('t')               | :plain => :toggle_highlights
+  :char('m')               | :plain => :toggle_mended
   :char('n')               | :plain => :jump_to_suspect(:next)
   :char('N')               | :plain => :jump_to_suspect(:previous)
   :char('v')               | :plain => :jump_to_bad_view(:next)

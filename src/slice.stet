@@ -20,9 +20,12 @@ pub fn point_at(column: Size, row: Size) -> Point {
   }
 }
 
+// The detectors and views whose readings a picture does without.
+pub data Omitted { detectors: Set<Size> = Set(), views: Set<Size> = Set() }
+
 // Returns the picture, in which 0 is black and 65535 is white.
-pub fn reconstruct(scan: Scan) -> Grid {
-  rows = densities(scan)
+pub fn reconstruct(scan: Scan, omitted: Omitted = Omitted {}) -> Grid {
+  rows = densities(scan, omitted)
   sorted = rows.join([]).sorted_by(density => density)
 
   // A few pixels on a harsh ring may be far brighter than anything in the object.
@@ -35,11 +38,11 @@ pub fn reconstruct(scan: Scan) -> Grid {
 type Projection { direction: Direction, filtered: List<F64> }
 
 // Returns the attenuation per unit of length at each pixel, and 0 where the scanner can't see.
-fn densities(scan: Scan) -> List<List<F64>> {
-  projections = project(scan)
+fn densities(scan: Scan, omitted: Omitted = Omitted {}) -> List<List<F64>> {
+  projections = project(scan, omitted)
   parallel.filled_by(size, row => List.filled_by(size, column => {
     point = point_at(column, row)
-    if point.x.hypot(point.y) > 1.0 { return 0.0 }
+    if point.x.hypot(point.y) > 1.0 or projections.is_empty() { return 0.0 }
     var total = 0.0
     for projection in projections {
       total += sample(projection.filtered, projection.direction.shadow(point))
@@ -49,23 +52,46 @@ fn densities(scan: Scan) -> List<List<F64>> {
   }))
 }
 
-fn project(scan: Scan) -> List<Projection> {
+fn project(scan: Scan, omitted: Omitted) -> List<Projection> {
   geometry = scan.geometry()
   attenuations = List.filled_by(65536, reading => attenuation(reading, scan.quantity))
   groups = Stretch { start: 0, end: geometry.views }.parts(min(geometry.views, max_angles))
-  parallel.map(groups, group => {
+    .map(group => kept_in(group, omitted.views))
+    .filter(views => not views.is_empty())
+  sound = kept_in(Stretch { start: 0, end: geometry.detectors }, omitted.detectors)
+
+  parallel.map(groups, views => {
     var profile = List.filled(geometry.detectors, 0.0)
-    for view in scan.readings.rows[group.start..group.end] {
-      for detector, reading in view {
-        profile[detector] += attenuations[reading] / F64(group.size())
+    for view in views {
+      for detector, reading in scan.readings.rows[view] {
+        profile[detector] += attenuations[reading] / F64(views.size)
       }
     }
 
+    for detector in omitted.detectors { bridge(edit profile, detector, sound) }
     Projection {
-      direction: Direction((geometry.degrees(group.start) + geometry.degrees(group.end - 1)) / 2.0),
+      direction: Direction(views.sum(view => geometry.degrees(view)) / F64(views.size)),
       filtered: sharpen(shrink(profile, min(geometry.detectors, size))),
     }
   })
+}
+
+fn kept_in(stretch: Stretch, omitted: Set<Size>) -> List<Size> {
+  var kept = List<Size>()
+  for index in stretch.start..stretch.end {
+    if not omitted.has(index) { kept.push(index) }
+  }
+
+  kept
+}
+
+// Fills in a detector from the nearest sound ones on each side, or on the one side that has any.
+fn bridge(edit profile: [F64], detector: Size, sound: [Size]) {
+  if sound.is_empty() { return }
+  place = sound.partition_point(other => other < detector)
+  (before, after) = (sound[max(place - 1, 0)], sound[min(place, sound.size - 1)])
+  share = if before == after { 0.0 } else { F64(detector - before) / F64(after - before) }
+  profile[detector] = profile[before] + share * (profile[after] - profile[before])
 }
 
 // This is off by a constant for counts, which `sharpen` removes. A count of 0 is taken as 1, since

@@ -60,3 +60,29 @@ test "a scan of nothing is black, however small it is" {
   picture = reconstruct(Scan { readings: Grid.new(detectors, [List.filled(detectors, u16(0))]) })
   expect picture.rows == List.filled(size, List.filled(size, u16(0)))
 }
+
+test "omitting the faults takes the rings away" {
+  set_time_limit(120s)
+  scan = phantom.scan_of(
+    phantom.test_object,
+    Geometry { views: 120, detectors: 96, arc: :half },
+    [:detector_gain(0, 0.0), :detector_gain(30, 0.1), :detector_gain(31, 0.1), :view_gain(9, 0.0)],
+    1,
+  )
+
+  expect mean_error(densities(scan)) > 0.1
+  omitted = Omitted { detectors: Set.of([0, 30, 31]), views: Set.of([9]) }
+  expect mean_error(densities(scan, omitted)) < 0.025
+}
+
+test "a gap is bridged by a straight line, or by a level one at an end" {
+  var profile = [99.0, 4.0, 99.0, 99.0, 99.0, 8.0, 99.0]
+  for detector in [Size(0), 2, 3, 4, 6] { bridge(edit profile, detector, [1, 5]) }
+  expect profile == [4.0, 4.0, 5.0, 6.0, 7.0, 8.0, 8.0]
+}
+
+test "with every view omitted, the picture is black" {
+  scan = Scan { readings: Grid.new(3, [[900, 5, 900]]) }
+  picture = reconstruct(scan, Omitted { views: Set.of([0]) })
+  expect picture.rows == List.filled(size, List.filled(size, u16(0)))
+}

@@ -12,9 +12,9 @@ pub fn draw(edit frame: Frame, app: App, ink: Ink) {
   width = Extent.of(frame.columns) else return
   height = Extent.of(frame.rows) else return
 
+  grid = if app.is_mended { app.study.mended_picture } else { app.study.picture }
   (rows, columns) = (app.slice_row, app.slice_column)
-  var shown =
-    Picture.new(app.study.picture, rows.shown, columns.shown, Contrast.full(), width, height)
+  var shown = Picture.new(grid, rows.shown, columns.shown, Contrast.full(), width, height)
   if app.shows_highlights { light_ray(edit shown, app) }
   frame.put_frame(0, 0, shown.to_frame((rows.cursor, columns.cursor), cursor_color, ink))
 }

@@ -35,7 +35,8 @@ fn panels(app: App, ink: Ink, columns: Size, rows: Size) {
     })
 
     ui.column(width: :fixed(2 * slice_rows + 2), () => {
-      ui.panel("Slice", height: :fixed(slice_rows + 2), () => {
+      title = if app.is_mended { "Slice, mended" } else { "Slice" }
+      ui.panel(title, height: :fixed(slice_rows + 2), () => {
         ui.canvas((edit frame) => slice_panel.draw(edit frame, app, ink))
       })
 

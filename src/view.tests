@@ -48,6 +48,7 @@ test "zoom and contrast change the picture, and not the reading" {
 // Draws keys that do something, which random text seldom has.
 fn keys_for(choices: [u8]) -> Text {
   all = [
+    "m",
     "n",
     "V",
     "w",
@@ -184,4 +185,12 @@ test "the screen says what's wrong under the cursor" {
 test "with no faults, the jump keys do nothing" {
   expect screen_after(numbered, "nNvV") == screen_after(numbered, "")
   expect screen_after(numbered, "").contains("0 suspect detectors")
+}
+
+test "m mends the slice, and leaves the sinogram and its readings alone" {
+  (raw, mended) = (screen_after(faulty, "n"), screen_after(faulty, "nm"))
+  expect mended.contains("Slice, mended") and mended.contains("Reading 9999 at")
+  expect cells(mended, 57, 79) != cells(raw, 57, 79)
+  expect cells(mended, 1, 55) == cells(raw, 1, 55)
+  expect screen_after(faulty, "nmm") == raw
 }
