@@ -37,6 +37,7 @@ pub type Command =
   | go_to_track
   | toggle_highlights
   | toggle_mended
+  | toggle_help
   | jump_to_suspect(Way)
   | jump_to_bad_view(Way)
 
@@ -64,6 +65,7 @@ pub type App {
   pub readonly shows_highlights: Bool = true,
   // Whether the slice does without the faults. The sinogram never does.
   pub readonly is_mended: Bool = false,
+  pub readonly shows_help: Bool = false,
 }
   claim @views.total == @study.scan.readings.rows.size
   claim @detectors.total == @study.scan.readings.width
@@ -134,6 +136,7 @@ pub fn App.apply(edit self, command: Command) {
     :go_to_track => if @track_at(@views.cursor) is some(detector) { @detectors.jump_to(detector) }
     :toggle_highlights => @shows_highlights = not @shows_highlights
     :toggle_mended => @is_mended = not @is_mended
+    :toggle_help => @shows_help = not @shows_help
     :jump_to_suspect(way) => @detectors.jump_among(@study.faults.suspects, way)
     :jump_to_bad_view(way) => @views.jump_among(@study.faults.bad_views, way)
   }

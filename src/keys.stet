@@ -38,9 +38,30 @@ pub table command_for(key: Key, mods: Mods) -> Command? {
   :enter                   | :plain => :go_to_track
   :char('t')               | :plain => :toggle_highlights
   :char('m')               | :plain => :toggle_mended
+  :char('?')               | :plain => :toggle_help
   :char('n')               | :plain => :jump_to_suspect(:next)
   :char('N')               | :plain => :jump_to_suspect(:previous)
   :char('v')               | :plain => :jump_to_bad_view(:next)
   :char('V')               | :plain => :jump_to_bad_view(:previous)
   _                        | _      => none
 }
+
+// The keys, and what they do.
+pub const help: List<(Text, Text)> = [
+  ("arrows", "move the cursor in the sinogram"),
+  ("h j k l", "move it by one reading"),
+  ("Shift-arrows", "pan, as do H J K L"),
+  ("+ -", "zoom in, zoom out"),
+  ("] [", "more contrast, less contrast"),
+  (". ,", "brighter, darker"),
+  ("c", "fit the contrast to what's shown"),
+  ("0", "show the whole scan again"),
+  ("w a s d", "move the point in the slice"),
+  ("W A S D", "move it finely"),
+  ("Enter", "put the cursor on the point's track"),
+  ("t", "hide or show the track and the ray"),
+  ("n N", "next, previous suspect detector"),
+  ("v V", "next, previous bad view"),
+  ("m", "mend the slice by omitting the faults"),
+  ("q", "quit"),
+]

@@ -8,7 +8,7 @@ import ./sinogram_panel
 import ./slice_panel
 import ./status
 
-const hints = " arrows move  wasd point  +- zoom  [] contrast  n suspect  v bad view  q quit"
+const hints = " wasd point  +- zoom  n suspect  v bad view  m mend  ? keys  q quit"
 
 // This runs again after every key, so the state changes only inside a handler.
 pub fn show(edit app: App, ink: Ink) {
@@ -23,6 +23,16 @@ pub fn show(edit app: App, ink: Ink) {
     :key(key, mods) = event else return false
     app.apply(keys.command_for(key, mods) else return false)
     true
+  })
+
+  if app.shows_help { help_dialog(edit app) }
+}
+
+fn help_dialog(edit app: App) {
+  ui.dialog("help", "Keys (Esc closes this)", width: :fixed(58), () => {
+    for (key, meaning) in keys.help { ui.label("{key.pad_end(14)}{meaning}") }
+    if ui.is_pressed(:escape) or ui.is_pressed(:char('?')) { app.apply(:toggle_help) }
+    if ui.is_pressed(:char('q')) { ui.quit() }
   })
 }
 

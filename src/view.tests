@@ -194,3 +194,15 @@ test "m mends the slice, and leaves the sinogram and its readings alone" {
   expect cells(mended, 1, 55) == cells(raw, 1, 55)
   expect screen_after(faulty, "nmm") == raw
 }
+
+test "? lists the keys, which rest until it's closed" {
+  expect screen_after(numbered, "?").contains("n N           next, previous suspect detector")
+  expect screen_after(numbered, each("?l?", "?l\x1b")) == screen_after(numbered, "")
+}
+
+test "q quits, even from the list of keys" {
+  var app = App.new(numbered), session = ui.Session.new((80, 24))
+  session.send_keys(each("q", "?q"))
+  _ = render(edit session, edit app)
+  expect session.has_quit()
+}
