@@ -3,7 +3,7 @@ import ./axis { Axis }
 import ./contrast { Adjustment, Contrast }
 import ./faults { Faults }
 import ./geometry { Point }
-import ./grid { Extent, Grid }
+import ./grid { Extent }
 import ./jump { Way }
 import ./scan { Scan }
 import ./slice
@@ -42,14 +42,13 @@ pub type Command =
   | jump_to_bad_view(Way)
 
 // A scan, and all that's worked out from it before the screen opens.
-pub data Study { name: Text, scan: Scan, faults: Faults, picture: Grid, mended_picture: Grid }
+pub data Study { name: Text, scan: Scan, faults: Faults, pictures: slice.Pictures }
 
 pub fn Study.new(name: Text, take scan: Scan) -> Study {
   found = faults.find(scan)
-  picture = slice.reconstruct(scan)
   omitted = slice.Omitted { detectors: Set.of(found.suspects), views: Set.of(found.bad_views) }
-  mended_picture = slice.reconstruct(scan, omitted)
-  Study { name, scan, faults: found, picture, mended_picture }
+  pictures = slice.reconstruct(scan, omitted)
+  Study { name, scan, faults: found, pictures }
 }
 
 pub type App {

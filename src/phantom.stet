@@ -42,9 +42,9 @@ pub fn choose_faults(geometry: Geometry, seed: Int) -> List<Fault> {
   detectors = spread(edit rng, 4, geometry.detectors / 5, geometry.detectors * 4 / 5)
   views = spread(edit rng, 3, 0, geometry.views)
   [
-    :detector_gain(detectors[0], 0.5),
-    :detector_gain(detectors[1], 0.8),
-    :detector_gain(detectors[2], 1.25),
+    :detector_gain(detectors[0], 0.0),
+    :detector_gain(detectors[1], 0.25),
+    :detector_gain(detectors[2], 1.3),
     :detector_flicker(detectors[3]),
     :view_gain(views[0], 0.0),
     :view_gain(views[1], 0.0),

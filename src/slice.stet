@@ -23,15 +23,26 @@ pub fn point_at(column: Size, row: Size) -> Point {
 // The detectors and views whose readings a picture does without.
 pub data Omitted { detectors: Set<Size> = Set(), views: Set<Size> = Set() }
 
-// Returns the picture, in which 0 is black and 65535 is white.
-pub fn reconstruct(scan: Scan, omitted: Omitted = Omitted {}) -> Grid {
-  rows = densities(scan, omitted)
-  sorted = rows.join([]).sorted_by(density => density)
+// In each picture, 0 is black and 65535 is white.
+pub data Pictures { as_scanned: Grid, mended: Grid }
 
-  // A few pixels on a harsh ring may be far brighter than anything in the object.
-  white = 1.15 * sorted[sorted.size * 99 / 100]
+// Both have the mended picture's scale, so that a harsh ring doesn't dim the object.
+pub fn reconstruct(scan: Scan, omitted: Omitted) -> Pictures {
+  (as_scanned, mended) = (densities(scan), densities(scan, omitted))
+  white = white_level(mended) else white_level(as_scanned)
+  Pictures { as_scanned: shades(as_scanned, white), mended: shades(mended, white) }
+}
+
+// Lets the densest 1% of the pixels saturate. Returns none if there's nothing to see.
+fn white_level(rows: [List<F64>]) -> F64? {
+  sorted = rows.join([]).sorted_by(density => density)
+  level = sorted[sorted.size * 99 / 100]
+  if level > 0.0 { level } else { none }
+}
+
+fn shades(rows: [List<F64>], white: F64?) -> Grid {
   Grid.new(size, rows.map(row => row.map(density => {
-    if white > 0.0 { u16((65535.0 * density / white).to_int_clamped(0, 65535)) } else { 0 }
+    if white is some(level) { u16((65535.0 * density / level).to_int_clamped(0, 65535)) } else { 0 }
   })))
 }
 

@@ -57,8 +57,9 @@ test "shrinking shares a detector that straddles two bins" {
 
 test "a scan of nothing is black, however small it is" {
   detectors = each(1, 2, 3)
-  picture = reconstruct(Scan { readings: Grid.new(detectors, [List.filled(detectors, u16(0))]) })
-  expect picture.rows == List.filled(size, List.filled(size, u16(0)))
+  scan = Scan { readings: Grid.new(detectors, [List.filled(detectors, u16(0))]) }
+  expect reconstruct(scan, Omitted {}).as_scanned.rows
+    == List.filled(size, List.filled(size, u16(0)))
 }
 
 test "omitting the faults takes the rings away" {
@@ -81,8 +82,9 @@ test "a gap is bridged by a straight line, or by a level one at an end" {
   expect profile == [4.0, 4.0, 5.0, 6.0, 7.0, 8.0, 8.0]
 }
 
-test "with every view omitted, the picture is black" {
+test "with every view omitted, only the mended picture is black" {
   scan = Scan { readings: Grid.new(3, [[900, 5, 900]]) }
-  picture = reconstruct(scan, Omitted { views: Set.of([0]) })
-  expect picture.rows == List.filled(size, List.filled(size, u16(0)))
+  pictures = reconstruct(scan, Omitted { views: Set.of([0]) })
+  expect pictures.mended.rows == List.filled(size, List.filled(size, u16(0)))
+  expect pictures.as_scanned.rows[64][64] > 60_000
 }

@@ -12,7 +12,7 @@ pub fn draw(edit frame: Frame, app: App, ink: Ink) {
   width = Extent.of(frame.columns) else return
   height = Extent.of(frame.rows) else return
 
-  grid = if app.is_mended { app.study.mended_picture } else { app.study.picture }
+  grid = if app.is_mended { app.study.pictures.mended } else { app.study.pictures.as_scanned }
   (rows, columns) = (app.slice_row, app.slice_column)
   var shown = Picture.new(grid, rows.shown, columns.shown, Contrast.full(), width, height)
   if app.shows_highlights { light_ray(edit shown, app) }
