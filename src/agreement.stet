@@ -18,11 +18,66 @@ pub data Yardstick { neighbors: Neighbors, tolerance: Size }
 // A line has no yardstick if there's no other line to trust.
 pub data Verdict { yardstick: Yardstick?, disagreements: Size }
 
+// The rule, as claims state it. A reading is odd if it's above most of the three lines on each side
+// by more than the tolerance, or below most of them by that much.
+pub spec fn is_odd(lines: Grid, line: Int, at: Int, yardstick: Yardstick) -> Bool {
+  reading = reading_at(lines, line, at)
+  (low, high) = (reading - yardstick.tolerance, reading + yardstick.tolerance)
+  match yardstick.neighbors {
+    :around(before, after) => {
+      (most_are_below(lines, before, at, low) and most_are_below(lines, after, at, low))
+        or (most_are_above(lines, before, at, high) and most_are_above(lines, after, at, high))
+    }
+    :beside(near, far) => {
+      (level, farther) = (middle_of(lines, near, at), middle_of(lines, far, at))
+      (reading - level).abs() > yardstick.tolerance + 2 * (level - farther).abs()
+    }
+  }
+}
+
+// The number of odd readings in a line.
+pub spec fn odd_count(lines: Grid, line: Int, yardstick: Yardstick?) -> Int {
+  chosen = yardstick else return 0
+  range_list(0, lines.width).count(at => is_odd(lines, line, at, chosen))
+}
+
+spec fn reading_at(lines: Grid, line: Int, at: Int) -> Int {
+  if 0 <= line < lines.rows.size and 0 <= at < lines.rows[line].size {
+    lines.rows[line][at]
+  } else {
+    0
+  }
+}
+
+spec fn readings_at(lines: Grid, trio: Trio, at: Int) -> (Int, Int, Int) {
+  (reading_at(lines, trio[0], at), reading_at(lines, trio[1], at), reading_at(lines, trio[2], at))
+}
+
+spec fn most_are_below(lines: Grid, trio: Trio, at: Int, limit: Int) -> Bool {
+  (a, b, c) = readings_at(lines, trio, at)
+  Int(a < limit) + Int(b < limit) + Int(c < limit) >= 2
+}
+
+spec fn most_are_above(lines: Grid, trio: Trio, at: Int, limit: Int) -> Bool {
+  (a, b, c) = readings_at(lines, trio, at)
+  Int(a > limit) + Int(b > limit) + Int(c > limit) >= 2
+}
+
+spec fn middle_of(lines: Grid, trio: Trio, at: Int) -> Int {
+  (a, b, c) = readings_at(lines, trio, at)
+  a + b + c - min(a, min(b, c)) - max(a, max(b, c))
+}
+
 // The tolerance follows the noise in this many lines on each side.
 const noise_reach = 12
 
 // Only the trusted lines serve as neighbors. They have to be in order.
 pub fn judge(lines: Grid, trusted: [Size]) -> List<Verdict> {
+  claim result.size == lines.rows.size
+  claim every line, verdict in result {
+    verdict.disagreements == odd_count(lines, line, verdict.yardstick)
+  }
+
   bends = parallel.filled_by(max(trusted.size - 2, 0), first => {
     bend(lines.rows[trusted[first]], lines.rows[trusted[first + 1]], lines.rows[trusted[first + 2]])
   })
@@ -85,8 +140,12 @@ fn tolerance(bends: [F64]) -> Size {
 }
 
 fn count_disagreements(lines: Grid, line: Size, yardstick: Yardstick) -> Size {
+  claim result == odd_count(lines, line, yardstick)
+
   var count: Size = 0
   for at in 0..lines.width {
+    invariant count == range_list(0, at).count(done => is_odd(lines, line, done, yardstick))
+
     if disagrees(lines, line, at, yardstick) { count += 1 }
   }
 
@@ -95,6 +154,8 @@ fn count_disagreements(lines: Grid, line: Size, yardstick: Yardstick) -> Size {
 
 // A reading between those on its two sides agrees with them, so an object's sharp edge is no fault.
 fn disagrees(lines: Grid, line: Size, at: Size, yardstick: Yardstick) -> Bool {
+  claim result == is_odd(lines, line, at, yardstick)
+
   (low, high) = match yardstick.neighbors {
     :around(before, after) => {
       (first, second) = (median(lines, before, at), median(lines, after, at))

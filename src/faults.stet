@@ -1,6 +1,6 @@
 // Picks out a scan's suspect detectors and bad views.
 import parallel
-import ./agreement { Verdict }
+import ./agreement { Verdict, odd_count }
 import ./grid { Grid }
 import ./scan { Quantity, Scan }
 
@@ -13,9 +13,41 @@ pub data Faults {
 }
 
 pub fn find(scan: Scan) -> Faults {
+  spec views = scan.readings
+  spec detectors = scan.readings.transposed()
+
+  claim result.detector_verdicts.size == views.width
+    and result.view_verdicts.size == views.rows.size
+  claim every detector in result.suspects { detector < views.width }
+  claim every view in result.bad_views { view < views.rows.size }
+
+  // A detector is suspected exactly when it's odd in more than half of the views.
+  claim every detector, verdict in result.detector_verdicts {
+    result.suspects.has(detector)
+      == (2 * odd_count(detectors, detector, verdict.yardstick) > views.rows.size)
+  }
+
+  // A view is bad exactly when it's blank, or odd at more than a quarter of the detectors.
+  claim every view, verdict in result.view_verdicts {
+    result.bad_views.has(view)
+      == (is_blank(views.rows[view]) or 4 * odd_count(views, view, verdict.yardstick) > views.width)
+  }
+
+  // Nobody replaces a detector on the evidence of one view, unless that's the whole scan.
+  claim every detector in result.suspects {
+    views.rows.size == 1
+      or odd_count(detectors, detector, result.detector_verdicts[detector].yardstick) >= 2
+  }
+
   (bad_views, view_verdicts) = find_bad_views(scan.readings)
   (suspects, detector_verdicts) = find_suspects(scan, bad_views)
   Faults { suspects, bad_views, detector_verdicts, view_verdicts }
+}
+
+spec fn is_blank(view: [u16]) -> Bool {
+  view.size >= 2 and every a in view {
+    every b in view { a == b }
+  }
 }
 
 // A dropped view has the same reading all the way across.
@@ -50,12 +82,7 @@ fn judge_twice(lines: Grid, is_doubtful: [Bool], allowed: Size) -> List<Verdict>
 }
 
 fn lines_where(count: Size, is_chosen: fn(Size) -> Bool) -> List<Size> {
-  var chosen = List<Size>()
-  for line in 0..count {
-    if is_chosen(line) { chosen.push(line) }
-  }
-
-  chosen
+  List.filled_by(count, line => Size(line)).filter(is_chosen)
 }
 
 data Range { lowest: u16, highest: u16 }

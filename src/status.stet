@@ -3,6 +3,10 @@ import ./app { App }
 import ./faults
 
 pub fn reading(app: App) -> Text {
+  claim result.starts_with(
+    " Reading {app.study.scan.readings.rows[app.views.cursor][app.detectors.cursor]} at detector {app.detectors.cursor}, view {app.views.cursor} "
+  )
+
   degrees = app.study.scan.geometry().degrees(app.views.cursor).to_fixed(1)
   " Reading {app.reading()} at detector {app.detectors.cursor}, view {app.views.cursor} ({degrees}°)"
 }
