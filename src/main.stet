@@ -8,7 +8,6 @@ import terminal
 import extra/term_ui as ui
 import ./app { App, Study }
 import ./geometry { Arc, Geometry }
-import ./grid { Extent }
 import ./phantom { Side }
 import ./picture { Ink }
 import ./scan { Scan }
@@ -19,13 +18,15 @@ import ./view
 // with a row for each view and a column for each detector. With no FILE, a scan is made up.
 data Options {
   file: cli.File?,
-  raw: Extent?,       // FILE has no header, and rows of this many 16-bit little-endian readings
+  raw: Width?,        // FILE has no header, and rows of this many 16-bit little-endian readings
   attenuation: Bool,  // FILE holds attenuations, in which air is dark, and not counts
   arc: Arc = :full,   // whether the views cover half a turn or a full one
   seed: Int?,         // which scan to make up (default: a new one)
   detectors: Side?,   // the width of the made-up scan (default: 512)
   views: Side?,       // the height of the made-up scan (default: 720)
 }
+
+type Width = Int where 1 <= it <= Size.largest(), "has to be a width of 1 or more"
 
 Options is cli.Cli { file as "FILE", raw as "--raw DETECTORS", arc as "--arc" }
 

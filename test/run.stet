@@ -1,7 +1,8 @@
 // Types into the built program, PROGRAM, on a terminal of its own, and checks what it draws.
 //
-// Keep this to starting, a key or two and quitting. Test whole screens with a ui.Session.
+// This is for real files and real sizes. Whole screens are tested in src/view.tests.
 import exec
+import io
 import net
 import settings
 import tasks
@@ -10,13 +11,13 @@ import extra/tui
 // Plays the program's output on `screen`, which is a terminal emulator, until that shows `text`.
 fn wait_for(terminal: net.Conn, edit screen: tui.Pane, text: Str) {
   while not screen.frame(0).text().contains(text) {
-    output = tasks.limit_waits(10s, () => terminal.next()) catch _ { none }
+    output = tasks.limit_waits(120s, () => terminal.next()) catch _ { none }
     _ = screen.push(output else panic("it didn't show {text}, but {screen.frame(0).text()}"))
   }
 }
 
-fn main() {
-  program = settings.program("PROGRAM") else panic("PROGRAM isn't set")
+// Each step is some keys to type, and the text that should then be on the screen.
+fn play(command: exec.Command, steps: [(Str, Str)]) {
   options = exec.Start {
     input: :terminal,
     output: :terminal,
@@ -25,15 +26,48 @@ fn main() {
     input_permit: exec.any_input(),
   }
 
-  :started(child) = exec.start(program, options) else panic("it didn't start")
+  :started(child) = exec.start(command, options) else panic("it didn't start")
   terminal = Exec.stream(child, :input) else panic("it has no terminal")
   var screen = tui.Pane.new(80, 24, 0)
-  wait_for(terminal, edit screen, "at detector 256, view 360")
-  terminal.add("l".bytes)
-  wait_for(terminal, edit screen, "at detector 257, view 360")
+  for (keys, text) in steps {
+    terminal.add(keys.bytes)
+    wait_for(terminal, edit screen, text)
+  }
+
   terminal.add("q".bytes)
 
   // Read to the end, since it can't end while the terminal's buffer is full.
   while tasks.limit_waits(10s, () => terminal.next()) is not none {}
   if not exec.wait_for_end(child) is :exited(0) { panic("it didn't end cleanly") }
+}
+
+// Each reading is 10 times its detector plus its view, but detector 3000 is stuck and view 123 is
+// dropped.
+fn large_pgm() -> List<u8> {
+  var file = copy "P5 4096 3600 65535\n".bytes
+  for view in 0..3600 {
+    for detector in 0..4096 {
+      reading = if view == 123 { 0 } else if detector == 3000 { 777 } else { 10 * detector + view }
+      file.put_be16(u16(reading))
+    }
+  }
+
+  file
+}
+
+fn main() {
+  program = settings.program("PROGRAM") else panic("PROGRAM isn't set")
+  play("{program}", [("", "4 suspect detectors"), ("l", "at detector 257, view 360")])
+
+  file = large_pgm()
+  io.save("large.pgm", file)
+  play("{program} large.pgm", [
+    ("", "Reading 22280 at detector 2048, view 1800"),
+    ("n", "Reading 777 at detector 3000, view 1800"),
+    ("", "Suspect 1 of 1: disagrees in 3599 of 3600 views"),
+    ("v", "Bad view 1 of 1: dropped"),
+    ("+++]]lj", "Reading 30134 at detector 3001, view 124"),
+  ])
+
+  if io.read("large.pgm") != file { panic("the file has changed") }
 }

@@ -1,0 +1,35 @@
+#!/usr/bin/env python3
+"""Makes up the largest scan that the options allow, and jumps to one of its faults."""
+import os
+import pty
+import select
+import subprocess
+import termios
+
+ours, theirs = pty.openpty()
+termios.tcsetwinsize(theirs, (50, 200))
+program = subprocess.Popen(
+    [os.environ["PROGRAM"], "--seed", "1", "--detectors", "16384", "--views", "16384"],
+    stdin=theirs,
+    stdout=theirs,
+    env={**os.environ, "TERM": "xterm-256color"},
+)
+os.close(theirs)
+
+
+def wait_for(*texts):
+    drawn = b""
+    while not all(text in drawn for text in texts):
+        assert select.select([ours], [], [], 180)[0], f"it didn't show {texts}"
+        drawn += os.read(ours, 1 << 16)
+
+
+try:
+    wait_for(b"4 suspect detectors", b"3 bad views")
+    os.write(ours, b"n")
+    wait_for(b"of 4: disagrees in 16382 of 16384 views")
+    os.write(ours, b"q")
+    wait_for(b"\x1b[?1049l")  # This puts the shell's screen back.
+    assert program.wait(30) == 0
+finally:
+    program.kill()
