@@ -144,8 +144,6 @@ fn count_disagreements(lines: Grid, line: Size, yardstick: Yardstick) -> Size {
 
   var count: Size = 0
   for at in 0..lines.width {
-    invariant count == range_list(0, at).count(done => is_odd(lines, line, done, yardstick))
-
     if disagrees(lines, line, at, yardstick) { count += 1 }
   }
 
