@@ -1,6 +1,5 @@
 // Measures how often each row of a grid disagrees with its neighbors. A row is called a line here,
 // since it's a view in a scan, and a detector in a transposed one.
-import arrays
 import parallel
 import ./grid { Grid }
 
@@ -128,7 +127,11 @@ fn choose_yardstick(line: Size, trusted: [Size], bends: [F64]) -> Yardstick? {
 // Takes three lines from `start` on, and repeats the last if they run out.
 fn trio(nearest_first: [Size], start: Size) -> Trio {
   last = nearest_first.size - 1
-  arrays.map([0, 1, 2], step => nearest_first[min(start + step, last)])
+  [
+    nearest_first[min(start, last)],
+    nearest_first[min(start + 1, last)],
+    nearest_first[min(start + 2, last)],
+  ]
 }
 
 // That's about three standard deviations of the noise, and one count for rounding. The median

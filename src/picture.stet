@@ -1,5 +1,4 @@
 // Draws part of a grid in a box of terminal cells. Each cell is two pixels, one above the other.
-import arrays
 import extra/tui { Color, Frame, Style }
 import ./contrast { Contrast }
 import ./grid { Extent, Grid }
@@ -100,11 +99,12 @@ pub fn Picture.to_frame(self, cursor: (Size, Size), cursor_color: Color, ink: In
 
 fn Pixel.color(self) -> Color {
   tint = @highlight else return :rgb(@shade, @shade, @shade)
-  [red, green, blue] = arrays.map([0, 1, 2], channel => {
-    u8((Int(tint.darkest[channel]) * (255 - @shade) + Int(tint.brightest[channel]) * @shade) / 255)
-  })
+  :rgb(tint.level(0, @shade), tint.level(1, @shade), tint.level(2, @shade))
+}
 
-  :rgb(red, green, blue)
+// The channels are red, green and blue.
+fn Highlight.level(self, channel: Size, shade: u8) -> u8 {
+  u8((Int(@darkest[channel]) * (255 - shade) + Int(@brightest[channel]) * shade) / 255)
 }
 
 fn character_for(upper: Pixel, lower: Pixel) -> Str {
