@@ -30,13 +30,13 @@ To look closely at a fault, press `n`, then `+` a few times, then `c`. NOTES.md 
 
 ## What's proved
 - The status line gives the grid's own integer at the cursor's detector and view. No key changes the scan, and zoom and contrast don't move the cursor.
-- The readings of a binary PGM or a raw file are unpacked as exactly the integers that are stored. Reading a PGM's header, and a plain PGM's numbers, is only tested.
+- The readings of a binary PGM or a raw file are unpacked as exactly the integers that are stored. Reading a PGM's header, which gives its shape and the size of a reading, is only tested, and so is reading a plain PGM.
 - A detector is suspected exactly when it differs from its neighbors by more than its tolerance in more than half of the views. So one view is never enough, unless it's the whole scan.
 - A view is bad exactly when it's blank, or differs from its neighbors by more than its tolerance at more than a quarter of the detectors. For both rules, choosing the neighbors and the tolerance is only tested.
 - A jump goes to a suspect or a bad view if there's any, and passes over none.
 - The cursor stays inside the part of the scan that's shown. Drawing it there is only tested.
 
 ## What's only tested
-The track, the ray, the slice, the made-up scan, which key does what, and all of the drawing. The tests check that planted faults are found and no others, that the slice has the object's densities, and that the track lies in a pin's shadow. No scan from a real scanner has been tried.
+The track, the ray, the slice, the made-up scan, which key does what, how the options and the file reach the code above, and all of the drawing. The tests check that planted faults are found and no others, that the slice has the object's densities, and that the track lies in a pin's shadow. No scan from a real scanner has been tried.
 
 At run time, the program is only allowed to read the file that it's given, and can't write any.

@@ -45,6 +45,8 @@ pub type Command =
 pub data Study { name: Text, scan: Scan, faults: Faults, pictures: slice.Pictures }
 
 pub fn Study.new(name: Text, take scan: Scan) -> Study {
+  claim identical(result.scan, old scan)
+
   found = faults.find(scan)
   omitted = slice.Omitted { detectors: Set.of(found.suspects), views: Set.of(found.bad_views) }
   pictures = slice.reconstruct(scan, omitted)
@@ -70,6 +72,8 @@ pub type App {
   claim @detectors.total == @study.scan.readings.width
 
 pub fn App.new(take study: Study) -> App {
+  claim identical(result.study.value, old study)
+
   views = Axis.new(study.scan.readings.height())
   detectors = Axis.new(study.scan.readings.width)
   contrast = Contrast.fitted(study.scan.readings, views.shown, detectors.shown)

@@ -37,20 +37,19 @@ spec fn stored(bytes: [u8], encoding: Encoding, index: Int) -> Int {
   }
 }
 
+// Whether the scan is these bytes, view after view, with none left over.
+spec fn holds(scan: Grid, bytes: [u8], encoding: Encoding) -> Bool {
+  scan.rows.size * scan.width * encoding.size == bytes.size and every view in 0..scan.rows.size {
+    every detector in 0..scan.width {
+      scan.rows[view][detector] == stored(bytes, encoding, view * scan.width + detector)
+    }
+  }
+}
+
 // Returns none unless the bytes are one or more whole views.
 fn unpack(bytes: [u8], encoding: Encoding, detectors: Extent) -> Grid? {
   claim (result is not none) == (bytes.size > 0 and bytes.size % (detectors * encoding.size) == 0)
-  claim if result is some(scan) {
-    scan.width == detectors and scan.rows.size * detectors * encoding.size == bytes.size
-  }
-
-  claim if result is some(scan) {
-    every view in 0..scan.rows.size {
-      every detector in 0..detectors {
-        scan.rows[view][detector] == stored(bytes, encoding, view * detectors + detector)
-      }
-    }
-  }
+  claim if result is some(scan) { scan.width == detectors and holds(scan, bytes, encoding) }
 
   view_size = detectors * encoding.size
   if bytes.is_empty() or bytes.size % view_size != 0 { return none }
@@ -69,11 +68,23 @@ fn load(bytes: [u8], encoding: Encoding, index: Size) -> u16 {
 
 // Reads 16-bit little-endian readings that have no header.
 pub fn read_raw(bytes: [u8], detectors: Extent) -> Grid {
+  claim succeeds == (bytes.size > 0 and bytes.size % (2 * detectors) == 0)
+  claim if succeeds {
+    result.width == detectors and holds(result, bytes, :little_endian)
+  }
+
   unpack(bytes, :little_endian, detectors) else fail Problem.partial_view(detectors)
 }
 
 // Reads a PGM, either binary (P5) or plain (P2).
 pub fn read_pgm(bytes: [u8]) -> Grid {
+  // A binary PGM's readings are the last bytes of the file.
+  claim if succeeds and bytes.starts_with("P5") {
+    count = result.rows.size * result.width
+    holds(result, bytes.last_items(count), :byte)
+      or holds(result, bytes.last_items(2 * count), :big_endian)
+  }
+
   is_plain = bytes.starts_with("P2")
   if not (is_plain or bytes.starts_with("P5")) { fail Problem.not_pgm }
 
