@@ -1,5 +1,6 @@
 import ./geometry { Arc, Geometry, Point }
 import ./phantom { Disk, Fault }
+import ./plain_scan { Setup }
 
 const small = Geometry { views: 72, detectors: 96, arc: :full }
 
@@ -123,4 +124,17 @@ test "a scan of any size can be searched, even if it's blank" {
   found = find(scan_by(views, detectors, (_, _) => 0))
   expect found.suspects.is_empty()
   expect found.bad_views == run_of(0, if detectors > 1 { views } else { 0 })
+}
+
+fn listed(scan: Scan) -> (List<Size>, List<Size>) {
+  found = find(scan)
+  (found.suspects, found.bad_views)
+}
+
+test "dropped views are found although a stuck detector crosses them" {
+  faults: List<plain_scan.Fault> = [
+    :in_views(100, 107, :set_to(0.0)),
+    :in_detectors(60, 60, :set_to(65535.0)),
+  ]
+  expect listed(Setup { faults, seed: each(none, 1) }.scan()) == ([60], run_of(100, 8))
 }

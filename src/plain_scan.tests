@@ -1,0 +1,69 @@
+// A scan of one cylinder, from 256 detectors and 180 views, for tests to plant faults in.
+import random
+import ./grid { Grid }
+import ./scan { Scan }
+
+pub const detectors = 256
+pub const views = 180
+
+pub type Harm = times(F64) | set_to(F64)
+
+// The first and the last line are both included.
+pub type Fault = in_detectors(Size, Size, Harm) | in_views(Size, Size, Harm)
+
+// The faults are put in in order, after the noise. Without a seed there's no noise.
+pub data Setup {
+  faults: List<Fault> = [],
+  seed: Int? = none,
+  radius: F64 = 100.0,
+  offset: F64 = 10.0,
+}
+
+pub fn Setup.scan(self) -> Scan {
+  var rng = random.new(@seed else 0)
+  var rows = List<List<u16>>()
+  for view in 0..views {
+    center = 127.5 + @offset * F64(2 * view).to_radians().cos()
+    var counts = List.filled_by(detectors, detector => {
+      miss = F64(detector) - center
+      40_000.0 * (-0.01 * max(0.0, @radius * @radius - miss * miss).sqrt()).exp()
+    })
+
+    if @seed is not none {
+      for edit count in counts { count += count.sqrt() * rng.normal() }
+    }
+
+    for fault in @faults {
+      match fault {
+        :in_detectors(first, last, harm) => spoil(edit counts[first..=last], harm)
+        :in_views(first, last, harm) => if first <= view <= last { spoil(edit counts, harm) }
+      }
+    }
+
+    rows.push(counts.map(count => u16(count.round().to_int_clamped(0, 65535))))
+  }
+
+  Scan { readings: Grid.new(detectors, rows) }
+}
+
+fn spoil(edit counts: [F64], harm: Harm) {
+  for edit count in counts {
+    count = match harm {
+      :times(gain) => count * gain
+      :set_to(reading) => reading
+    }
+  }
+}
+
+// Returns the detectors and the views that have faults.
+pub fn Setup.planted(self) -> (List<Size>, List<Size>) {
+  var faulty_detectors = Set<Size>(), faulty_views = Set<Size>()
+  for fault in @faults {
+    match fault {
+      :in_detectors(first, last, _) => for line in first..=last { faulty_detectors.add(line) }
+      :in_views(first, last, _) => for line in first..=last { faulty_views.add(line) }
+    }
+  }
+
+  (faulty_detectors.keys().sorted(), faulty_views.keys().sorted())
+}
