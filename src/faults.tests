@@ -1,6 +1,6 @@
 import ./geometry { Arc, Geometry, Point }
 import ./phantom { Disk, Fault }
-import ./plain_scan { Setup }
+import ./plain_scan { Harm, Place, Setup }
 
 const small = Geometry { views: 72, detectors: 96, arc: :full }
 
@@ -137,4 +137,26 @@ test "dropped views are found although a stuck detector crosses them" {
     :in_detectors(60, 60, :set_to(65535.0)),
   ]
   expect listed(Setup { faults, seed: each(none, 1) }.scan()) == ([60], run_of(100, 8))
+}
+
+table Failure | harm: Harm {
+  dead        | :set_to(0.0)
+  stuck       | :set_to(12345.0)
+  stuck_high  | :set_to(65535.0)
+  dark        | :times(0.002)
+}
+
+test "any failed run of views is found, whatever failed block crosses it" (
+  run: (Place, Failure),
+  block: (Place, Failure),
+  is_run_first: Bool,
+  seed: Int?,
+) {
+  var faults: List<plain_scan.Fault> = [
+    run.0.in_views(80, run.1.harm),
+    block.0.in_detectors(64, block.1.harm),
+  ]
+  if not is_run_first { faults.reverse() }
+  setup = Setup { faults, seed }
+  expect find(setup.scan()).bad_views == setup.planted().1
 }

@@ -67,3 +67,24 @@ pub fn Setup.planted(self) -> (List<Size>, List<Size>) {
 
   (faulty_detectors.keys().sorted(), faulty_views.keys().sorted())
 }
+
+// Where a generated block lies. One in four is pushed up against an end.
+pub data Place { seed: u16, size: u8 }
+
+pub fn Place.in_detectors(self, widest: Size, harm: Harm) -> Fault {
+  (first, last) = @among(detectors, widest)
+  :in_detectors(first, last, harm)
+}
+
+pub fn Place.in_views(self, longest: Size, harm: Harm) -> Fault {
+  (first, last) = @among(views, longest)
+  :in_views(first, last, harm)
+}
+
+pub fn Place.among(self, lines: Size, largest: Size) -> (Size, Size) {
+  size = 1 + Int(@size) % largest
+  room = lines - size
+  var rng = random.new(@seed)
+  first = rng.between(-room / 6, room + room / 6).clamp(0, room)
+  (first, first + size - 1)
+}
