@@ -39,8 +39,9 @@ pub fn find(scan: Scan) -> Faults {
       or odd_count(detectors, detector, result.detector_verdicts[detector].yardstick) >= 2
   }
 
-  (bad_views, view_verdicts) = find_bad_views(scan.readings)
-  (suspects, detector_verdicts) = find_suspects(scan, bad_views)
+  transposed = scan.readings.transposed()
+  (bad_views, view_verdicts) = find_bad_views(scan.readings, transposed)
+  (suspects, detector_verdicts) = find_suspects(transposed, bad_views, scan.quantity)
   Faults { suspects, bad_views, detector_verdicts, view_verdicts }
 }
 
@@ -53,8 +54,13 @@ spec fn is_blank(view: [u16]) -> Bool {
 // A dropped view has the same reading all the way across.
 pub fn is_dropped(view: [u16]) -> Bool { view.size > 1 and view.all(reading => reading == view[0]) }
 
-fn find_bad_views(views: Grid) -> (List<Size>, List<Verdict>) {
-  is_flat = find_flat(parallel.map(views.rows, view => range_of(view, [])))
+fn find_bad_views(views: Grid, detectors: Grid) -> (List<Size>, List<Verdict>) {
+  // A stuck detector would give a dropped view some spread. But if nearly all of them are flat,
+  // it's because the object looks the same from every side.
+  is_stuck = find_flat(ranges_of(detectors, []))
+  stuck = lines_where(views.width, detector => is_stuck[detector])
+  skipped = if views.width - stuck.size > views.width / 8 { stuck } else { [] }
+  is_flat = find_flat(ranges_of(views, skipped))
 
   // Much of a row can be air, where a fault may not show, so a quarter of it is enough.
   verdicts = judge_twice(views, is_flat, views.width / 4)
@@ -65,11 +71,14 @@ fn find_bad_views(views: Grid) -> (List<Size>, List<Verdict>) {
   (bad, verdicts)
 }
 
-fn find_suspects(scan: Scan, bad_views: [Size]) -> (List<Size>, List<Verdict>) {
-  detectors = scan.readings.transposed()
-  ranges = parallel.map(detectors.rows, detector => range_of(detector, bad_views))
-  half = scan.readings.height() / 2
-  verdicts = judge_twice(detectors, find_stuck(ranges, scan.quantity), half)
+fn find_suspects(
+  detectors: Grid,
+  bad_views: [Size],
+  quantity: Quantity,
+) -> (List<Size>, List<Verdict>) {
+  ranges = ranges_of(detectors, bad_views)
+  half = detectors.width / 2
+  verdicts = judge_twice(detectors, find_stuck(ranges, quantity), half)
   (lines_where(detectors.height(), detector => verdicts[detector].disagreements > half), verdicts)
 }
 
@@ -88,6 +97,10 @@ fn lines_where(count: Size, is_chosen: fn(Size) -> Bool) -> List<Size> {
 data Range { lowest: u16, highest: u16 }
 
 fn Range.spread(self) -> Int { Int(@highest) - Int(@lowest) }
+
+fn ranges_of(lines: Grid, skipped: [Size]) -> List<Range> {
+  parallel.map(lines.rows, line => range_of(line, skipped))
+}
 
 // Leaves out the skipped places, which are in order. The spread is negative if that's all of them.
 fn range_of(line: [u16], skipped: [Size]) -> Range {
