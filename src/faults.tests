@@ -160,3 +160,8 @@ test "any failed run of views is found, whatever failed block crosses it" (
   setup = Setup { faults, seed }
   expect find(setup.scan()).bad_views == setup.planted().1
 }
+
+test "sound views aren't blamed beside a long stuck run" {
+  setup = Setup { faults: [:in_views(90, 127, :set_to(12345.0))] }
+  expect listed(setup.scan()) == ([], run_of(90, 38))
+}
