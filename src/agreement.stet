@@ -34,6 +34,23 @@ pub spec fn is_odd(lines: Grid, line: Int, at: Int, yardstick: Yardstick) -> Boo
   }
 }
 
+// Whether a line is one of the neighbors in a yardstick.
+pub spec fn consults(yardstick: Yardstick?, line: Int) -> Bool {
+  chosen = yardstick else return false
+  match chosen.neighbors {
+    :around(one, other) | :beside(one, other) => is_among(line, one, other)
+  }
+}
+
+spec fn is_among(line: Int, one: Trio, other: Trio) -> Bool {
+  line == one[0]
+    or line == one[1]
+    or line == one[2]
+    or line == other[0]
+    or line == other[1]
+    or line == other[2]
+}
+
 // The number of odd readings in a line.
 pub spec fn odd_count(lines: Grid, line: Int, yardstick: Yardstick?) -> Int {
   chosen = yardstick else return 0

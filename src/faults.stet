@@ -1,6 +1,6 @@
 // Picks out a scan's suspect detectors and bad views.
 import parallel
-import ./agreement { Verdict, odd_count }
+import ./agreement { Verdict, consults, odd_count }
 import ./grid { Grid }
 import ./scan { Quantity, Scan }
 
@@ -37,6 +37,15 @@ pub fn find(scan: Scan) -> Faults {
   claim every detector in result.suspects {
     views.rows.size == 1
       or odd_count(detectors, detector, result.detector_verdicts[detector].yardstick) >= 2
+  }
+
+  // Nothing is held against a neighbor that's itself reported as faulty.
+  claim every verdict in result.detector_verdicts {
+    every suspect in result.suspects { not consults(verdict.yardstick, suspect) }
+  }
+
+  claim every verdict in result.view_verdicts {
+    every view in result.bad_views { not consults(verdict.yardstick, view) }
   }
 
   transposed = scan.readings.transposed()

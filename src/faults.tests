@@ -165,3 +165,18 @@ test "sound views aren't blamed beside a long stuck run" {
   setup = Setup { faults: [:in_views(90, 127, :set_to(12345.0))] }
   expect listed(setup.scan()) == ([], run_of(90, 38))
 }
+
+test "nothing sound is blamed beside a dead block or a dropped run" (
+  place: Place,
+  is_run: Bool,
+  seed: Int?,
+) {
+  fault = if is_run {
+    place.in_views(80, :set_to(0.0))
+  } else {
+    place.in_detectors(100, :set_to(0.0))
+  }
+
+  setup = Setup { faults: [fault], seed }
+  expect listed(setup.scan()) == setup.planted()
+}
