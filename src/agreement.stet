@@ -94,12 +94,18 @@ pub fn judge(lines: Grid, trusted: [Size]) -> List<Verdict> {
     verdict.disagreements == odd_count(lines, line, verdict.yardstick)
   }
 
+  claim every verdict in result {
+    every other: Size {
+      if consults(verdict.yardstick, other) { trusted.has(other) }
+    }
+  }
+
   bends = parallel.filled_by(max(trusted.size - 2, 0), first => {
     bend(lines.rows[trusted[first]], lines.rows[trusted[first + 1]], lines.rows[trusted[first + 2]])
   })
 
   parallel.filled_by(lines.height(), line => {
-    yardstick = choose_yardstick(line, trusted, bends)
+    yardstick = choose_yardstick(lines, line, trusted, bends)
     disagreements = if yardstick is some(chosen) {
       count_disagreements(lines, line, chosen)
     } else {
@@ -123,7 +129,11 @@ fn bend(first: [u16], second: [u16], third: [u16]) -> F64 {
   F64(total) / F64(first.size)
 }
 
-fn choose_yardstick(line: Size, trusted: [Size], bends: [F64]) -> Yardstick? {
+fn choose_yardstick(lines: Grid, line: Size, trusted: [Size], bends: [F64]) -> Yardstick? {
+  claim every other: Size {
+    if consults(result, other) { trusted.has(other) }
+  }
+
   place = trusted.partition_point(other => other < line)
   before = trusted[..place].last_items(6).reversed()
   after = trusted[trusted.partition_point(other => other <= line)..].first_items(6)
@@ -138,7 +148,39 @@ fn choose_yardstick(line: Size, trusted: [Size], bends: [F64]) -> Yardstick? {
   }
 
   nearby = bends[max(place - noise_reach - 1, 0)..min(place + noise_reach, bends.size)]
-  Yardstick { neighbors, tolerance: tolerance(nearby) }
+  noise = tolerance(nearby)
+
+  // Neighbors that lie beyond a block say little about a line that seems sound.
+  sides = [before[..], after].filter(side => not side.is_empty())
+  cut_off = sides.count(side => is_distant(line, trio(side, 0)))
+  if cut_off == 0 or trusted.get(place) != some(line) {
+    return Yardstick { neighbors, tolerance: noise }
+  }
+
+  if cut_off == sides.size { return none }
+  Yardstick { neighbors, tolerance: max(noise, one_sided_tolerance(lines, trusted, place)) }
+}
+
+// The middle of a trio is two lines away, and passing over a single fault does no harm.
+fn is_distant(line: Size, trio: Trio) -> Bool { (trio[1] - line).abs() > 3 }
+
+// With close neighbors on just one side, a line on a slope or a gentle curve isn't between two
+// levels. So this allows three times the usual slope there, or a thirtieth of its own level.
+fn one_sided_tolerance(lines: Grid, trusted: [Size], place: Size) -> Size {
+  nearby = trusted[max(place - 3, 0)..].first_items(7)
+  slopes = List.filled_by(nearby.size - 1, at => {
+    mean_difference(lines.rows[nearby[at]], lines.rows[nearby[at + 1]])
+  })
+
+  max(3 * slopes.sorted()[(slopes.size - 1) / 2], mean(lines.rows[trusted[place]]) / 30)
+}
+
+fn mean(line: [u16]) -> Int { line.sum(reading => Int(reading)) / line.size }
+
+fn mean_difference(first: [u16], second: [u16]) -> Int {
+  var total = 0
+  for at, reading in first { total += (Int(reading) - Int(second[at])).abs() }
+  total / first.size
 }
 
 // Takes three lines from `start` on, and repeats the last if they run out.

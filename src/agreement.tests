@@ -42,3 +42,8 @@ test "a line is held against the nearest trusted lines, and never against itself
 test "a line with no neighbors has nothing to disagree with" {
   expect judge(Grid.new(2, [[1, 900]]), [0]) == [Verdict { yardstick: none, disagreements: 0 }]
 }
+
+test "a trusted line whose neighbors all lie beyond a gap isn't judged by them" {
+  lines = Grid.new(1, List.filled_by(12, line => [u16(if line == 0 { 900 } else { 7 })]))
+  expect judge(lines, [0, 6, 7, 8, 9, 10, 11])[0] == Verdict { yardstick: none, disagreements: 0 }
+}

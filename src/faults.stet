@@ -70,9 +70,11 @@ fn find_bad_views(views: Grid, detectors: Grid) -> (List<Size>, List<Verdict>) {
   stuck = lines_where(views.width, detector => is_stuck[detector])
   skipped = if views.width - stuck.size > views.width / 8 { stuck } else { [] }
   is_flat = find_flat(ranges_of(views, skipped))
+  is_doubtful =
+    List.filled_by(views.height(), view => is_flat[view] or is_dropped(views.rows[view]))
 
   // Much of a row can be air, where a fault may not show, so a quarter of it is enough.
-  verdicts = judge_twice(views, is_flat, views.width / 4)
+  verdicts = judge(views, is_doubtful, views.width / 4)
   bad = lines_where(views.height(), view => {
     is_dropped(views.rows[view]) or verdicts[view].disagreements > views.width / 4
   })
@@ -87,16 +89,34 @@ fn find_suspects(
 ) -> (List<Size>, List<Verdict>) {
   ranges = ranges_of(detectors, bad_views)
   half = detectors.width / 2
-  verdicts = judge_twice(detectors, find_stuck(ranges, quantity), half)
+  verdicts = judge(detectors, find_stuck(ranges, quantity), half)
   (lines_where(detectors.height(), detector => verdicts[detector].disagreements > half), verdicts)
 }
 
-// Faulty lines that are side by side can hide each other, and make a sound one look odd. So those
-// that fail a first judgment don't serve as neighbors in the second, and doubtful ones never do.
-fn judge_twice(lines: Grid, is_doubtful: [Bool], allowed: Size) -> List<Verdict> {
-  trusted = lines_where(lines.height(), line => not is_doubtful[line])
-  first = agreement.judge(lines, trusted)
-  agreement.judge(lines, trusted.filter(line => first[line].disagreements <= allowed))
+// Faulty lines that are side by side can hide each other, and make a sound one look odd. So a line
+// serves as a neighbor only for as long as it passes, and a doubtful one never does.
+fn judge(lines: Grid, is_doubtful: [Bool], allowed: Size) -> List<Verdict> {
+  claim result.size == lines.rows.size
+  claim every line, verdict in result {
+    verdict.disagreements == odd_count(lines, line, verdict.yardstick)
+  }
+
+  claim every verdict in result {
+    every other in 0..result.size {
+      if consults(verdict.yardstick, other) {
+        not is_doubtful[other] and result[other].disagreements <= allowed
+      }
+    }
+  }
+
+  var trusted = lines_where(lines.height(), line => not is_doubtful[line])
+  loop {
+    invariant every line in trusted { not is_doubtful[line] }
+
+    verdicts = agreement.judge(lines, trusted)
+    if trusted.all(line => verdicts[line].disagreements <= allowed) { return verdicts }
+    trusted.retain(line => verdicts[line].disagreements <= allowed)
+  }
 }
 
 fn lines_where(count: Size, is_chosen: fn(Size) -> Bool) -> List<Size> {
@@ -135,15 +155,28 @@ fn find_flat(ranges: [Range]) -> List<Bool> {
   spreads.map(spread => spread * negligible <= usual)
 }
 
+// The spread dwindles toward the middle of a round object, but a fault cuts it off all at once. So
+// a flat detector is live after all if it has over a quarter of the spread of a live one beside it.
+fn find_live(ranges: [Range]) -> List<Size> {
+  var is_flat = find_flat(ranges)
+  rightward = List.filled_by(ranges.size - 1, left => (left, left + 1))
+  for (from, to) in rightward + rightward.reversed().map(((left, right)) => (right, left)) {
+    if not is_flat[from] and 4 * (ranges[to].spread() + 1) > ranges[from].spread() {
+      is_flat[to] = false
+    }
+  }
+
+  lines_where(ranges.size, detector => not is_flat[detector])
+}
+
 // A detector that only ever sees air may be flat too, but those are all toward the ends of the row,
 // and their counts are high.
 fn find_stuck(ranges: [Range], quantity: Quantity) -> List<Bool> {
-  is_flat = find_flat(ranges)
-  first_live = is_flat.find(false) else is_flat.size
-  last_live = is_flat.find_last_where(flat => not flat) else 0
+  live = find_live(ranges)
   usual_light = ranges.map(range => range.highest).sorted()[ranges.size / 2]
   List.filled_by(ranges.size, detector => {
     is_dark = quantity == :counts and Int(ranges[detector].highest) * negligible < usual_light
-    is_flat[detector] and (first_live < detector < last_live or is_dark)
+    place = live.partition_point(other => other < detector)
+    live.get(place) != some(detector) and (0 < place < live.size or is_dark)
   })
 }
