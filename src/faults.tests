@@ -180,3 +180,8 @@ test "nothing sound is blamed beside a dead block or a dropped run" (
   setup = Setup { faults: [fault], seed }
   expect listed(setup.scan()) == setup.planted()
 }
+
+test "a dead block doesn't make a bad view of the one where the shadow turns back" {
+  setup = Setup { faults: [:in_detectors(13, 28, :set_to(0.0))] }
+  expect listed(setup.scan()) == (run_of(13, 16), [])
+}
