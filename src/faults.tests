@@ -185,3 +185,8 @@ test "a dead block doesn't make a bad view of the one where the shadow turns bac
   setup = Setup { faults: [:in_detectors(13, 28, :set_to(0.0))] }
   expect listed(setup.scan()) == (run_of(13, 16), [])
 }
+
+test "a sound cylinder has no bad views, even without noise" (radius: u8, offset: u8) {
+  setup = Setup { radius: F64(10 + Int(radius) % 140), offset: F64(offset % 64) }
+  expect find(setup.scan()).bad_views.is_empty()
+}
