@@ -148,7 +148,7 @@ fn choose_yardstick(lines: Grid, line: Size, trusted: [Size], bends: [F64]) -> Y
   }
 
   nearby = bends[max(place - noise_reach - 1, 0)..min(place + noise_reach, bends.size)]
-  noise = tolerance(nearby)
+  noise = tolerance(nearby, mean(lines.rows[line]))
 
   // Neighbors that lie beyond a block say little about a line that seems sound.
   sides = [before[..], after].filter(side => not side.is_empty())
@@ -195,10 +195,14 @@ fn trio(nearest_first: [Size], start: Size) -> Trio {
 
 // That's about three standard deviations of the noise, and one count for rounding. The median
 // ignores the few bends that a faulty line makes.
-fn tolerance(bends: [F64]) -> Size {
+fn tolerance(bends: [F64], level: Int) -> Size {
   if bends.is_empty() { return 1 }
   usual = bends.sorted_by(bend => bend)[(bends.size - 1) / 2]
-  1 + ((1.5 * usual).round().to_int() else panic("a bend is the mean of some small integers"))
+
+  // No count is as exact as a thousandth. Bends that small are the object's own curve, which takes
+  // a line twice as far from its neighbors where it turns.
+  margin = max(1.5 * usual, min(3.0 * usual, F64(level) / 1000.0))
+  1 + (margin.round().to_int() else panic("a bend is the mean of some small integers"))
 }
 
 fn count_disagreements(lines: Grid, line: Size, yardstick: Yardstick) -> Size {
