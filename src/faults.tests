@@ -190,3 +190,39 @@ test "a sound cylinder has no bad views, even without noise" (radius: u8, offset
   setup = Setup { radius: F64(10 + Int(radius) % 140), offset: F64(offset % 64) }
   expect find(setup.scan()).bad_views.is_empty()
 }
+
+fn check(faults: [plain_scan.Fault]) {
+  setup = Setup { faults, seed: each(none, 1) }
+  expect listed(setup.scan()) == setup.planted()
+}
+
+test "a weak module is found" { check([:in_detectors(80, 95, :times(0.8))]) }
+
+test "a narrow weak block and a wide strong one are found" {
+  check([:in_detectors(70, 73, :times(0.5)), :in_detectors(144, 175, :times(1.1))])
+}
+
+test "runs of dim views are found" {
+  check([:in_views(0, 4, :times(0.6)), :in_views(100, 107, :times(0.6))])
+}
+
+test "a stuck module at the end of the row is found" {
+  check([:in_detectors(240, 255, :set_to(12345.0))])
+}
+
+test "a weak module and a dim run that crosses it are found" {
+  check([:in_detectors(80, 95, :times(0.8)), :in_views(100, 107, :times(0.6))])
+}
+
+test "a sound scan of a cylinder or a pin has no faults, even if it's centered" {
+  (radius, offset) = each((100.0, 10.0), (100.0, 0.0), (12.0, 60.0))
+  expect listed(Setup { radius, offset, seed: each(none, 1) }.scan()) == ([], [])
+}
+
+test "a tube that slowly fades is no fault" {
+  faults = List.filled_by(
+    180,
+    view => plain_scan.Fault.in_views(view, view, :times(1.0 - F64(view) / 1800.0)),
+  )
+  expect listed(Setup { faults, seed: each(none, 1) }.scan()) == ([], [])
+}

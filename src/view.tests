@@ -4,7 +4,9 @@ import ./app { Study }
 import ./geometry { Point }
 import ./grid { Grid }
 import ./phantom
+import ./plain_scan { Setup }
 import ./scan { Scan }
+import ./slice
 
 const right = "\x1b[C"
 const shift_down = "\x1b[1;2B"
@@ -180,6 +182,21 @@ test "the screen says what's wrong under the cursor" {
   expect both.contains("Bad view 1 of 2: dropped, every reading is 0")
   expect screen_after(faulty, "v").contains("Bad view 2 of 2: disagrees at 49 of 100 detectors")
   expect not screen_after(faulty, "").contains("disagrees")
+}
+
+test "each member of a block is listed, marked, jumped to and left out of the mended slice" {
+  setup = Setup { faults: [:in_detectors(80, 95, :times(0.8)), :in_views(100, 107, :times(0.6))] }
+  study = Study.new("blocks.pgm", setup.scan())
+  screen = screen_after(study, "n")
+  expect screen.contains("Reading 12663 at detector 80, view 90 ")
+  expect screen.contains("Suspect 1 of 16: disagrees in 180 of 180 views")
+  expect screen.contains("16 suspect detectors") and screen.contains("8 bad views")
+  expect screen.count("▲") == 4 and screen.count("◀") == 1
+  expect screen_after(study, "n".repeat(16) + "v".repeat(8)).contains("at detector 95, view 107 ")
+
+  (detectors, views) = setup.planted()
+  omitted = slice.Omitted { detectors: Set.of(detectors), views: Set.of(views) }
+  expect study.pictures.mended.rows == slice.reconstruct(study.scan, omitted).mended.rows
 }
 
 test "with no faults, the jump keys do nothing" {
