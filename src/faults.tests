@@ -226,3 +226,59 @@ test "a tube that slowly fades is no fault" {
   )
   expect listed(Setup { faults, seed: each(none, 1) }.scan()) == ([], [])
 }
+
+table Drift     | harm: Harm {
+  half          | :times(0.5)
+  weak          | :times(0.8)
+  barely_weak   | :times(0.9)
+  barely_strong | :times(1.1)
+  strong        | :times(1.5)
+}
+
+test "any weak or strong block, and any such run across it, are found whole and alone" (
+  block: (Place, Drift),
+  run: (Place, Drift),
+  seed: Int?,
+) {
+  setup = Setup {
+    faults: [block.0.in_detectors(32, block.1.harm), run.0.in_views(22, run.1.harm)],
+    seed,
+  }
+
+  expect listed(setup.scan()) == setup.planted()
+}
+
+test "a failed block or run is found whole and alone, even if it's most of the scan" (
+  place: Place,
+  failure: Failure,
+  is_run: Bool,
+  seed: Int?,
+) {
+  fault = if is_run {
+    place.in_views(150, failure.harm)
+  } else {
+    place.in_detectors(220, failure.harm)
+  }
+
+  setup = Setup { faults: [fault], seed }
+  expect listed(setup.scan()) == setup.planted()
+}
+
+test "the sound lines between two weak or strong blocks aren't blamed" (
+  place: Place,
+  drifts: (Drift, Drift),
+  gap: u8,
+  is_run: Bool,
+  seed: Int?,
+) {
+  (first, last) = place.among(if is_run { 150 } else { 226 }, 22)
+  next = last + 1 + Int(gap) % 8
+  faults: List<plain_scan.Fault> = if is_run {
+    [:in_views(first, last, drifts.0.harm), :in_views(next, next + 15, drifts.1.harm)]
+  } else {
+    [:in_detectors(first, last, drifts.0.harm), :in_detectors(next, next + 15, drifts.1.harm)]
+  }
+
+  setup = Setup { faults, seed }
+  expect listed(setup.scan()) == setup.planted()
+}
