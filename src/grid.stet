@@ -26,3 +26,8 @@ pub fn Grid.transposed(self) -> Grid {
 
   Grid.new(@height(), parallel.filled_by(@width, column => @rows.map(row => row[column])))
 }
+
+// Returns the numbers of the chosen rows or columns, in order.
+pub fn lines_where(count: Size, is_chosen: fn(Size) -> Bool) -> List<Size> {
+  List.filled_by(count, line => Size(line)).filter(is_chosen)
+}

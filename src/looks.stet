@@ -1,0 +1,138 @@
+// Says how each line of a scan looks by itself. Flat lines would agree with each other, however
+// many of them there were in a row, so they have to be told from live ones first.
+import parallel
+import ./grid { Grid, lines_where }
+import ./scan { Quantity }
+
+pub type Look =
+  | live
+  // It's flat, but it may only be seeing air.
+  | still
+  // It's flat where a sound line wouldn't be: dead, stuck or dark.
+  | stuck
+  // It's at an end of the row, and mostly reads saturated air, or an attenuation of nothing.
+  | air
+
+// The second grid is the first, transposed.
+pub fn of_views(views: Grid, detectors: Grid) -> List<Look> {
+  // A stuck detector would give a dropped view some spread. But if nearly all of them are flat,
+  // it's because the object looks the same from every side.
+  is_stuck = find_flat(ranges_of(detectors, []))
+  stuck = lines_where(views.width, detector => is_stuck[detector])
+  skipped = if views.width - stuck.size > views.width / 8 { stuck } else { [] }
+  find_flat(ranges_of(views, skipped)).map(is_flat => if is_flat { Look.stuck } else { :live })
+}
+
+pub fn of_detectors(detectors: Grid, bad_views: [Size], quantity: Quantity) -> List<Look> {
+  ranges = ranges_of(detectors, bad_views)
+  var looks = find_stuck(ranges, quantity)
+  air = match quantity {
+    :counts => find_saturated_air(detectors, ranges, looks)
+    :attenuation => find_empty_air(detectors, ranges, looks)
+  }
+
+  for detector in air { looks[detector] = :air }
+  looks
+}
+
+data Range { lowest: u16, highest: u16 }
+
+fn Range.spread(self) -> Int { Int(@highest) - Int(@lowest) }
+
+fn ranges_of(lines: Grid, skipped: [Size]) -> List<Range> {
+  parallel.map(lines.rows, line => range_of(line, skipped))
+}
+
+// Leaves out the skipped places, which are in order. The spread is negative if that's all of them.
+fn range_of(line: [u16], skipped: [Size]) -> Range {
+  var range = Range { lowest: 65535, highest: 0 }, passed = 0
+  for at, reading in line {
+    if skipped.get(passed) == some(at) {
+      passed += 1
+    } else {
+      range = Range { lowest: min(range.lowest, reading), highest: max(range.highest, reading) }
+    }
+  }
+
+  range
+}
+
+// A line is flat, or dark, if it has this many times less spread, or light, than others do.
+const negligible = 20
+
+// Returns what a sound line has, even if most lines have less and an eighth of them have more.
+fn ample(amounts: [Int]) -> Int {
+  amounts.sorted()[max(amounts.size / 2, (amounts.size - 1) * 7 / 8)]
+}
+
+fn find_flat(ranges: [Range]) -> List<Bool> {
+  spreads = ranges.map(range => range.spread())
+  usual = ample(spreads)
+  spreads.map(spread => spread * negligible <= usual)
+}
+
+// The spread dwindles toward the middle of a round object, but a fault cuts it off all at once. So
+// a flat detector is live after all if it has over a quarter of the spread of a live one beside it.
+fn find_live(ranges: [Range]) -> List<Size> {
+  var is_flat = find_flat(ranges)
+  rightward = List.filled_by(ranges.size - 1, left => (left, left + 1))
+  for (from, to) in rightward + rightward.reversed().map(((left, right)) => (right, left)) {
+    if not is_flat[from] and 4 * (ranges[to].spread() + 1) > ranges[from].spread() {
+      is_flat[to] = false
+    }
+  }
+
+  lines_where(ranges.size, detector => not is_flat[detector])
+}
+
+// A detector that only ever sees air may be flat too, but those are all toward the ends of the row,
+// and their counts are high.
+fn find_stuck(ranges: [Range], quantity: Quantity) -> List<Look> {
+  live = find_live(ranges)
+  dimmest = if quantity == :counts { dimmest_air(ranges, live) } else { 0 }
+  List.filled_by(ranges.size, detector => {
+    range = ranges[detector]
+    place = live.partition_point(other => other < detector)
+    if live.get(place) == some(detector) { return Look.live }
+    if 0 < place < live.size or range.highest < dimmest { return :stuck }
+
+    // Without noise, a centered cylinder's shadow is flat, but it differs from one to the next.
+    is_repeated = ranges.get(detector - 1) == some(range) or ranges.get(detector + 1) == some(range)
+    if is_repeated { :still } else { :live }
+  })
+}
+
+// Air isn't dark. If most of the row is live, air isn't a tenth dimmer than its usual shadow
+// either.
+fn dimmest_air(ranges: [Range], live: [Size]) -> Int {
+  dark = ample(ranges.map(range => Int(range.highest))).ceil_div(negligible)
+  if live.size <= ranges.size / 2 { return dark }
+  shadow = live.map(detector => Int(ranges[detector].lowest)).sorted()[live.size / 2]
+  max(dark, shadow * 9 / 10)
+}
+
+// Air that saturates the detectors can look just like a stuck block. It's taken for air if both
+// ends of the working row give the highest reading of all.
+fn find_saturated_air(detectors: Grid, ranges: [Range], looks: [Look]) -> List<Size> {
+  working = lines_where(looks.size, detector => looks[detector] != :stuck)
+  highest = working.map(detector => ranges[detector].highest).max() else return []
+  (left, right) =
+    (leading(detectors, working, highest), leading(detectors, working.reversed(), highest))
+  if left.is_empty() or right.is_empty() { [] } else { left + right }
+}
+
+fn find_empty_air(detectors: Grid, ranges: [Range], looks: [Look]) -> List<Size> {
+  row = lines_where(
+    looks.size,
+    detector => looks[detector] == :live or ranges[detector].lowest == 0,
+  )
+  leading(detectors, row, 0) + leading(detectors, row.reversed(), 0)
+}
+
+// Returns the detectors at the start of a row that give this reading in half of the views or more.
+fn leading(detectors: Grid, row: [Size], reading: u16) -> List<Size> {
+  end = row.find_where(
+    detector => 2 * detectors.rows[detector].count(own => own == reading) < detectors.width
+  )
+  copy row[..end else row.size]
+}

@@ -1,0 +1,35 @@
+// Takes the range of each detector. Returns the first letter of its look, or x if it's stuck.
+fn looks_of(ranges: [(u16, u16)], quantity: Quantity = :counts) -> Text {
+  detectors = Grid.new(3, ranges.map(((low, high)) => [low, (low + high) / 2, high]))
+  of_detectors(detectors, [], quantity)
+    .map(look => if look == :stuck { "x" } else { look.name.first_bytes(1) })
+    .join("")
+}
+
+const shadow: List<(u16, u16)> = List.filled(5, (2000, 3000))
+
+fn pair_at(reading: u16) -> List<(u16, u16)> { List.filled(2, (reading, reading)) }
+
+test "flat detectors between live ones are stuck, however bright they are" {
+  expect looks_of(shadow + pair_at(each(0, 2500, 4095)) + shadow) == "lllllxxlllll"
+}
+
+test "flat detectors at an end are stuck if they're too dim for air" {
+  expect looks_of(shadow + pair_at(1000)) == "lllllxx"
+  expect looks_of(shadow + pair_at(4095)) == "lllllss"
+}
+
+test "saturated air has to reach both ends of the working row" {
+  expect looks_of(pair_at(4095) + shadow + pair_at(4095)) == "aalllllaa"
+  expect looks_of(pair_at(4095) + shadow + pair_at(4095) + pair_at(0)) == "aalllllaaxx"
+  expect looks_of(pair_at(3500) + shadow + pair_at(4095)) == "sslllllss"
+}
+
+test "an attenuation of 0 is air at either end, even behind a stuck block" {
+  expect looks_of(pair_at(9000) + pair_at(0) + shadow, :attenuation) == "ssaalllll"
+}
+
+test "a spread that dwindles by degrees isn't a fault" {
+  spreads: List<u16> = [900, 900, 300, 100, 30, 10, 30, 100, 300, 900, 800]
+  expect looks_of(spreads.map(spread => (2000, 2000 + spread))) == "l".repeat(11)
+}
