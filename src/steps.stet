@@ -1,0 +1,199 @@
+// Measures the step in level from each line of a grid to the next. An object's edges move as it
+// turns, but the ends of a faulty block stay put, so they leave a step along much of a line.
+//
+// A step is the logarithm of a ratio. So 0.1 is about a tenth, and the steps into a weak block and
+// out of it add up to nothing.
+import parallel
+import ./grid { Grid, lines_where }
+
+// What a grid's lines are.
+pub type Kind = detectors | views
+
+// A fault has to show in more than this many of a line's readings.
+pub fn Kind.allowed(self, readings: Size) -> Size {
+  match self {
+    :detectors => readings / 2
+    // Much of a row can be air, where a fault may not show, so a quarter of it is enough.
+    :views => readings / 4
+  }
+}
+
+pub data Step {
+  // The likeliest size, and the range that the noise and the object's own slopes leave open.
+  size: F64 = 0.0,
+  least: F64 = 0.0,
+  most: F64 = 0.0,
+  // How much the size varies along the line.
+  scatter: F64 = 0.0,
+}
+
+// The part of a step that only a fault can account for.
+pub fn Step.certain(self) -> F64 { 0.0.clamp(@least, @most).abs() }
+
+pub fn Step.plus(self, other: Step) -> Step {
+  Step {
+    size: @size + other.size,
+    least: @least + other.least,
+    most: @most + other.most,
+    scatter: max(@scatter, other.scatter),
+  }
+}
+
+// Levels that are closer than this count as the same. It's well short of the tenth that's a fault.
+pub const slight = 0.04
+
+// At a cylinder's rim, the change can overshoot the slope inside by this many times the difference
+// between that and the slope outside.
+const rim_overshoot = 2.3
+
+// This many readings are enough to size a step. It's a prime, so as not to beat with a pattern.
+const max_samples = 1021
+
+// Returns the step into each line from the one before it. There's none into the first.
+pub fn measure(lines: Grid, kind: Kind) -> List<Step> {
+  changes = without_flicker(parallel.filled_by(lines.height(), line => {
+    change_between(lines.rows[max(line - 1, 0)], lines.rows[line], kind)
+  }))
+
+  // No two lines are quite alike, and that's no fault.
+  jitter = median(List.filled_by(changes.size, line => {
+    (changes[line].size - changes[max(line - 1, 0)].size).abs()
+  }))
+
+  calm = lines_where(changes.size, line => is_calm(changes, line))
+  slopes = List.filled_by(changes.size, line => slope_at(changes, calm, line, kind))
+  steps = List.filled_by(changes.size, line => step_into(changes, line, slopes[line], jitter))
+  if kind == :views { return steps }
+
+  // A centered object has the same slopes on both sides of the axis, which sizes a step on its rim.
+  List.filled_by(changes.size, detector => {
+    twin = changes.size - detector
+    if not is_steep_and_mirrored(changes, twin) or steps[twin].certain() > 0.0 {
+      return steps[detector]
+    }
+
+    slope = Slope { ..slopes[detector], likeliest: -changes[twin].size }
+    step_into(changes, detector, slope, jitter)
+  })
+}
+
+fn step_into(changes: [Change], line: Size, slope: Slope, jitter: F64) -> Step {
+  if line == 0 { return Step {} }
+  change = changes[line]
+  usual_scatter = median(around(changes, line, 3).map(other => other.scatter))
+  noise = max(3.0 * jitter, max(usual_scatter, change.flicker))
+  Step {
+    size: change.size - slope.likeliest,
+    least: change.size - max(slope.likeliest, slope.most) - noise,
+    most: change.size - min(slope.likeliest, slope.least) + noise,
+    scatter: change.scatter,
+  }
+}
+
+pub fn are_level(first: [u16], second: [u16], kind: Kind) -> Bool {
+  change_between(first, second, kind).size.abs() < slight
+}
+
+// How one line differs from another, whether by a fault or by the object's shape. The flicker is
+// how far it goes both ways at once.
+data Change { size: F64, scatter: F64, flicker: F64 }
+
+fn change_between(from: [u16], to: [u16], kind: Kind) -> Change {
+  samples = min(from.size, max_samples)
+  var ratios = List.filled_by(samples, sample => {
+    at = sample * from.size / samples
+    (F64(to[at]) + 1.0) / (F64(from[at]) + 1.0)  // The 1 gives a reading of 0 a logarithm.
+  })
+
+  ratios.sort()
+  (low, high) = ranked(ratios, samples / 4)
+
+  // The greatest fall, and the greatest rise, that enough of the line shows. They cross if exactly
+  // half of a detector's readings change, which isn't enough.
+  (fall, rise) = ranked(ratios, kind.allowed(samples))
+  Change {
+    size: if fall > rise { in_common([fall, rise]) } else { (fall + rise) / 2.0 },
+    scatter: (high - low) / 2.0,
+    flicker: max(min(-low, high), 0.0),
+  }
+}
+
+// Returns the logarithms of the ratios that are this far from the lowest, and from the highest.
+fn ranked(ratios: [F64], rank: Size) -> (F64, F64) {
+  (ratios[rank].ln(), ratios[ratios.size - 1 - rank].ln())
+}
+
+// A line that flickers against both of its neighbors has no one level, so it makes no step.
+fn without_flicker(changes: [Change]) -> List<Change> {
+  List.filled_by(changes.size, line => {
+    change = changes[line]
+    flicker = min(change.flicker, median(around(changes, line, 1).map(other => other.flicker)))
+    Change { ..change, size: if flicker > slight { 0.0 } else { change.size }, flicker }
+  })
+}
+
+fn is_calm(changes: [Change], line: Size) -> Bool {
+  around(changes, line, 2).all(change => change.size.abs() < slight)
+}
+
+// How much of a change the object itself may account for.
+data Slope { likeliest: F64, least: F64, most: F64 }
+
+fn slope_at(changes: [Change], calm: [Size], line: Size, kind: Kind) -> Slope {
+  place = calm.partition_point(other => other < line)
+  nearest = calm[max(place - 1, 0)..min(place + 1, calm.size)]
+  likeliest = in_common(nearest.map(other => {
+    median(around(changes, other, 2).map(change => change.size))
+  }))
+
+  // Turning an object hides none of it, so between calm views even a smooth dip is a fault.
+  if kind == :views and nearest.size == 2 {
+    return Slope { likeliest, least: likeliest, most: likeliest }
+  }
+
+  sides = slopes_beside(changes, line).sorted_by(side => side.abs())
+  (flatter, steeper) = (sides[0], sides[1])
+  is_at_edge = line <= 2 or line >= changes.size - 2
+  steepest = if is_at_edge and steeper.abs() >= slight {
+    // Readings that climb from nothing start as steeply as you like.
+    steeper * F64.infinity()
+  } else if kind == :detectors and line > 0 and may_be_rim(changes, line) {
+    steeper + rim_overshoot * (steeper - flatter)
+  } else {
+    steeper
+  }
+
+  Slope { likeliest, least: min(flatter, steepest), most: max(flatter, steepest) }
+}
+
+// It takes two changes that go the same way to make a slope.
+fn slopes_beside(changes: [Change], line: Size) -> List<F64> {
+  [changes[..line].last_items(2), changes[line + 1..].first_items(2)].map(side => {
+    if side is [first, second] { in_common([first.size, second.size]) } else { 0.0 }
+  })
+}
+
+// The rim of a centered cylinder stays put too, but it has a twin across the axis, unless stuck
+// detectors hide that.
+fn may_be_rim(changes: [Change], detector: Size) -> Bool {
+  twin = changes.size - detector
+  not is_calm(changes, twin) or (changes[twin].size == 0.0 and changes[twin].scatter == 0.0)
+}
+
+fn is_steep_and_mirrored(changes: [Change], detector: Size) -> Bool {
+  if is_calm(changes, detector) or not (2 < detector < changes.size - 2) { return false }
+  misfits = [-2, -1, 0, 1, 2].map(offset => {
+    (changes[detector + offset].size + changes[changes.size - detector - offset].size).abs()
+  })
+
+  median(misfits) < slight / 4.0
+}
+
+// Returns the value that's nearest to 0 if they all have the same sign, and otherwise 0.
+fn in_common(values: [F64]) -> F64 { 0.0.clamp(values.min() else 0.0, values.max() else 0.0) }
+
+fn median(values: [F64]) -> F64 { values.sorted()[(values.size - 1) / 2] }
+
+fn around<T>(items: [T], at: Size, reach: Size) -> [T] {
+  items[max(at - reach, 0)..min(at + reach + 1, items.size)]
+}
