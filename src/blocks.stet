@@ -1,0 +1,172 @@
+// Finds the blocks of faulty lines that best explain the steps in a grid. A step doesn't say which
+// of its sides is at fault, so each way of explaining them all has a cost, and the cheapest wins.
+// These are only proposals. It's for src/agreement.stet to count how often they disagree.
+import ./grid { Grid }
+import ./looks { Look }
+import ./steps { Kind, Step, slight }
+import ./stretch { Stretch }
+
+// Leaving a certain step unexplained costs 1, and the other costs are in proportion to that. This
+// one is for a guess, such as where a block ends when no step there is certain.
+const guess = 0.33
+
+// For a block whose steps could add up to nothing, but don't seem to.
+const loose_fit = 0.1
+
+// A block that reaches an edge of the grid has just one step, and the other edge to go by. It's
+// likely if the edges differ. If they're level, it's unlikely, and more so without one at each.
+const at_unlike_edge = 0.05
+const at_both_edges = 0.45
+const at_one_level_edge = 0.7
+
+// What it would cost to blame the whole grid, if all of its lines had this look.
+table cost_of_blame(look: Look) -> F64 {
+  :live  => 2.0
+  :still => 0.001
+  :stuck => -0.001
+  :air   => F64.infinity()
+}
+
+// This keeps the search linear. A block of any width has just two steps, unless it's uneven.
+const max_steps_in_block = 128
+
+// The blocks are in order, and none touches another.
+pub fn find(lines: Grid, kind: Kind, measured: [Step], seen: [Look]) -> List<Stretch> {
+  search = Search { lines, kind, steps: measured, looks: seen }
+  search.blocks_in(Stretch { start: 0, end: lines.height() })
+}
+
+type Search { lines: read Grid, kind: Kind, steps: [Step], looks: [Look] }
+
+// A place where a block may start or end. The lines from one cut to the next are all alike.
+data Cut {
+  line: Size,
+  step: Step = Step {},
+  // The sum of the steps so far.
+  level: F64 = 0.0,
+  cost_to_ignore: F64 = 0.0,
+  cost_as_end: F64 = 0.0,
+}
+
+fn Search.blocks_in(self, span: Stretch) -> List<Stretch> {
+  cuts = @cuts_in(span)
+  is_level = steps.are_level(@lines.rows[span.end - 1], @lines.rows[span.start], @kind)
+  var blocks = @cheapest(cuts, if is_level { at_both_edges } else { at_unlike_edge })
+  if is_level and blocks.count(block => block.start == span.start or block.end == span.end) == 1 {
+    blocks = @cheapest(cuts, at_one_level_edge)
+  }
+
+  // If a block has over a quarter of the lines, and they're live, they may be the sound ones.
+  blocks.flat_map(block => {
+    live = @looks[block.start..block.end].count(look => look == :live)
+    if live > @looks.size / 4 { @blocks_in(block) } else { [block] }
+  })
+}
+
+// The first cut and the last are the edges of the span.
+fn Search.cuts_in(self, span: Stretch) -> List<Cut> {
+  var cuts: List<Cut> = [Cut { line: span.start }], level = 0.0
+  for line in span.start + 1..span.end {
+    if @steps[line].size.abs() > slight / 2.0 or @looks[line] != @looks[line - 1] {
+      level += @steps[line].size
+      cuts.push(@cut_at(line, level))
+    }
+  }
+
+  cuts + [Cut { line: span.end }]
+}
+
+fn Search.cut_at(self, line: Size, level: F64) -> Cut {
+  var step = @steps[line]
+  sides = @looks[line - 1..=line]
+
+  // Air reads the same through a fault, so it can hide a step of any size.
+  if sides.count(look => look == :air) == 1 and step.certain() < slight {
+    (step.least, step.most) = (-F64.infinity(), F64.infinity())
+  }
+
+  certainty = weight(step.certain())
+
+  // A step out of the air may be the object's own edge, so it isn't worth a guess.
+  cost_to_ignore = if sides.has(:air) { 0.9 * guess * certainty } else { certainty }
+  is_end_of_stuck = sides.count(look => look == :stuck) == 1
+  cost_as_end = if is_end_of_stuck { 0.0 } else { guess * (1.0 - certainty) }
+  Cut { line, step, level, cost_to_ignore, cost_as_end }
+}
+
+// Goes from 0 for a step that's too slight to matter, to 1 for one that's most of a tenth.
+fn weight(size: F64) -> F64 { (size / slight - 0.75).clamp(0.0, 1.0) }
+
+fn Search.cheapest(self, cuts: [Cut], cost_at_edge: F64) -> List<Stretch> {
+  // For each cut, the least that it and those after it can cost, and the cut that ends the block
+  // that then starts there, if one does.
+  var costs = List.filled(cuts.size + 1, 0.0)
+  var ends: List<Size?> = List.filled(cuts.size, none)
+  for first in reverse 0..cuts.size {
+    costs[first] = cuts[first].cost_to_ignore + costs[first + 1]
+    var block = Candidate { total: cuts[first].step, largest: cuts[first].step.size.abs() }
+    for last in first + 1..min(first + max_steps_in_block, cuts.size) {
+      (start, end) = (cuts[last - 1].line, cuts[last].line)
+      block.extend(@looks[start], F64(end - start) / F64(@looks.size), cuts[last].step)
+      guesses = cuts[first].cost_as_end + cuts[last].cost_as_end
+      is_at_edge = first == 0 or last == cuts.size - 1
+
+      // At an edge, one end has to stand for both, and can't be a pure guess.
+      if is_at_edge and guesses >= guess { continue }
+      fit = if is_at_edge { cost_at_edge + 2.0 * guesses } else { block.misfit() + guesses }
+      cost = block.blame + fit + costs[last + 1]
+      if cost < costs[first] and stands_out(cuts, first, last) {
+        (costs[first], ends[first]) = (cost, last)
+      }
+    }
+  }
+
+  var blocks = List<Stretch>(), first = 0
+  while first < cuts.size {
+    if ends[first] is some(last) {
+      blocks.push(Stretch { start: cuts[first].line, end: cuts[last].line })
+      first = last
+    }
+
+    first += 1
+  }
+
+  blocks
+}
+
+// Whether each line between two cuts differs in level from the lines outside, on one side at least.
+fn stands_out(cuts: [Cut], first: Size, last: Size) -> Bool {
+  cuts[first..last].all(cut => {
+    (first > 0 and (cut.level - cuts[first - 1].level).abs() >= slight)
+      or (last < cuts.size - 1 and (cut.level - cuts[last].level).abs() >= slight)
+  })
+}
+
+// A possible block. The total is of its steps, from the one that leads in to the one that leads
+// out.
+type Candidate {
+  total: Step,
+  largest: F64,
+  blame: F64 = 0.0,
+  has_live: Bool = false,
+  has_flat: Bool = false,
+}
+
+// Takes in a further share of the grid's lines.
+fn Candidate.extend(edit self, look: Look, share: F64, step_out: Step) {
+  @total = @total.plus(step_out)
+  @largest = max(@largest, step_out.size.abs())
+  @blame += cost_of_blame(look) * share
+  if look == :live { @has_live = true } else { @has_flat = true }
+}
+
+// What it costs that the steps don't add up to nothing. Those of flat lines needn't, since they
+// hide the object's slope.
+fn Candidate.misfit(self) -> F64 {
+  if not @has_live { return 0.0 }
+  if @has_flat { return guess * weight(@total.size.abs()) }
+
+  // To be out by the largest step, or by a fifth, is as bad as leaving a step unexplained.
+  @total.certain() / @largest.clamp(slight, 0.2)
+    + loose_fit * weight(@total.size.abs() - @total.scatter)
+}
