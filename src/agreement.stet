@@ -2,6 +2,7 @@
 // since it's a view in a scan, and a detector in a transposed one.
 import parallel
 import ./grid { Grid }
+import ./stretch { Stretch }
 
 // Three lines. Their median is sound even if one of them is faulty.
 pub type Trio = [Size; 3]
@@ -10,6 +11,12 @@ pub type Neighbors =
   | around(before: Trio, after: Trio)
   // At the edge of the grid, the farther lines say how steeply the readings change.
   | beside(near: Trio, far: Trio)
+  // The lines of a block agree with each other, so they're all judged by its ends. At the edge of
+  // the grid it has just one, which is given twice.
+  | outside(first: End, last: End)
+
+// The line at one end of a block, and the lines that lie beyond it.
+pub data End { line: Size, near: Trio, far: Trio }
 
 // What a line is held against. It may differ from its neighbors by as much as the tolerance.
 pub data Yardstick { neighbors: Neighbors, tolerance: Size }
@@ -31,7 +38,20 @@ pub spec fn is_odd(lines: Grid, line: Int, at: Int, yardstick: Yardstick) -> Boo
       (level, farther) = (middle_of(lines, near, at), middle_of(lines, far, at))
       (reading - level).abs() > yardstick.tolerance + 2 * (level - farther).abs()
     }
+    :outside(first, last) => {
+      is_break(lines, first, at, yardstick.tolerance)
+        or is_break(lines, last, at, yardstick.tolerance)
+    }
   }
+}
+
+// A block breaks with its neighbors if its end is above both their level and where their slope
+// leads, by more than the tolerance, or below both.
+spec fn is_break(lines: Grid, end: End, at: Int, tolerance: Int) -> Bool {
+  rise = reading_at(lines, end.line, at) - middle_of(lines, end.near, at)
+  slope = middle_of(lines, end.near, at) - middle_of(lines, end.far, at)
+  (rise > tolerance and rise - slope > tolerance)
+    or (rise < -tolerance and rise - slope < -tolerance)
 }
 
 // Whether a line is one of the neighbors in a yardstick.
@@ -39,6 +59,8 @@ pub spec fn consults(yardstick: Yardstick?, line: Int) -> Bool {
   chosen = yardstick else return false
   match chosen.neighbors {
     :around(one, other) | :beside(one, other) => is_among(line, one, other)
+    :outside(first, last) =>
+      is_among(line, first.near, first.far) or is_among(line, last.near, last.far)
   }
 }
 
@@ -84,11 +106,19 @@ spec fn middle_of(lines: Grid, trio: Trio, at: Int) -> Int {
   a + b + c - min(a, min(b, c)) - max(a, max(b, c))
 }
 
+// What's known of a grid before its lines are judged. The blocks are in order.
+pub data Layout { blocks: List<Stretch> }
+
+pub fn Layout.block_with(self, line: Size) -> Stretch? {
+  block = try @blocks.get(@blocks.partition_point(other => other.end <= line))
+  if block.has(line) { block } else { none }
+}
+
 // The tolerance follows the noise in this many lines on each side.
 const noise_reach = 12
 
-// Only the trusted lines serve as neighbors. They have to be in order.
-pub fn judge(lines: Grid, trusted: [Size]) -> List<Verdict> {
+// Only the trusted lines serve as neighbors. They have to be in order, and outside of the blocks.
+pub fn judge(lines: Grid, trusted: [Size], layout: Layout) -> List<Verdict> {
   claim result.size == lines.rows.size
   claim every line, verdict in result {
     verdict.disagreements == odd_count(lines, line, verdict.yardstick)
@@ -105,7 +135,7 @@ pub fn judge(lines: Grid, trusted: [Size]) -> List<Verdict> {
   })
 
   parallel.filled_by(lines.height(), line => {
-    yardstick = choose_yardstick(lines, line, trusted, bends)
+    yardstick = choose_yardstick(lines, line, trusted, bends, layout)
     disagreements = if yardstick is some(chosen) {
       count_disagreements(lines, line, chosen)
     } else {
@@ -129,36 +159,72 @@ fn bend(first: [u16], second: [u16], third: [u16]) -> F64 {
   F64(total) / F64(first.size)
 }
 
-fn choose_yardstick(lines: Grid, line: Size, trusted: [Size], bends: [F64]) -> Yardstick? {
+fn choose_yardstick(
+  lines: Grid,
+  line: Size,
+  trusted: [Size],
+  bends: [F64],
+  layout: Layout,
+) -> Yardstick? {
   claim every other: Size {
     if consults(result, other) { trusted.has(other) }
   }
 
-  place = trusted.partition_point(other => other < line)
-  before = trusted[..place].last_items(6).reversed()
-  after = trusted[trusted.partition_point(other => other <= line)..].first_items(6)
-  if before.is_empty() and after.is_empty() { return none }
-
-  neighbors: Neighbors = if before.is_empty() {
-    :beside(trio(after, 0), trio(after, 3))
-  } else if after.is_empty() {
-    :beside(trio(before, 0), trio(before, 3))
-  } else {
-    :around(trio(before, 0), trio(after, 0))
+  block = layout.block_with(line)
+  ends = match block {
+    some(found) => ends_of(found, trusted_near(found, trusted))
+    none => ends_of(Stretch { start: line, end: line + 1 }, trusted)
   }
 
+  (first, last) = (try ends.first(), try ends.last())
+  place = trusted.partition_point(other => other < line)
   nearby = bends[max(place - noise_reach - 1, 0)..min(place + noise_reach, bends.size)]
   noise = tolerance(nearby, mean(lines.rows[line]))
+  if block is some(found) and (found.size() > 1 or ends.any(end => is_distant(line, end.near))) {
+    return Yardstick { neighbors: :outside(first, last), tolerance: noise }
+  }
+
+  neighbors: Neighbors = if ends.size == 1 {
+    :beside(first.near, first.far)
+  } else {
+    :around(first.near, last.near)
+  }
 
   // Neighbors that lie beyond a block say little about a line that seems sound.
-  sides = [before[..], after].filter(side => not side.is_empty())
-  cut_off = sides.count(side => is_distant(line, trio(side, 0)))
+  cut_off = ends.count(end => is_distant(line, end.near))
   if cut_off == 0 or trusted.get(place) != some(line) {
     return Yardstick { neighbors, tolerance: noise }
   }
 
-  if cut_off == sides.size { return none }
+  if cut_off == ends.size { return none }
   Yardstick { neighbors, tolerance: max(noise, one_sided_tolerance(lines, trusted, place)) }
+}
+
+// Leaves out the lines that lie beyond some other block, unless there are no closer ones.
+fn trusted_near(block: Stretch, trusted: [Size]) -> [Size] {
+  start = trusted.partition_point(line => line < block.start - 8)
+  end = trusted.partition_point(line => line < block.end + 8)
+  if start < end { trusted[start..end] } else { trusted }
+}
+
+// Returns the ends that have any trusted lines beyond them.
+fn ends_of(block: Stretch, trusted: [Size]) -> List<End> {
+  claim every end in result {
+    every other: Size {
+      if is_among(other, end.near, end.far) { trusted.has(other) }
+    }
+  }
+
+  before = trusted[..trusted.partition_point(line => line < block.start)].last_items(6).reversed()
+  after = trusted[trusted.partition_point(line => line < block.end)..].first_items(6)
+  var ends = List<End>()
+  if not before.is_empty() { ends.push(End(block.start, before)) }
+  if not after.is_empty() { ends.push(End(block.end - 1, after)) }
+  ends
+}
+
+fn End.new(line: Size, nearest_first: [Size]) -> End {
+  End { line, near: trio(nearest_first, 0), far: trio(nearest_first, 3) }
 }
 
 // The middle of a trio is two lines away, and passing over a single fault does no harm.
@@ -230,10 +296,23 @@ fn disagrees(lines: Grid, line: Size, at: Size, yardstick: Yardstick) -> Bool {
       drift = 2 * (level - median(lines, far, at)).abs()
       (level - drift, level + drift)
     }
+    :outside(first, last) => {
+      return breaks(lines, first, at, yardstick.tolerance)
+        or breaks(lines, last, at, yardstick.tolerance)
+    }
   }
 
   reading = Int(lines.rows[line][at])
   reading < low - yardstick.tolerance or reading > high + yardstick.tolerance
+}
+
+fn breaks(lines: Grid, end: End, at: Size, tolerance: Size) -> Bool {
+  claim result == is_break(lines, end, at, tolerance)
+
+  level = median(lines, end.near, at)
+  ahead = 2 * level - median(lines, end.far, at)
+  reading = Int(lines.rows[end.line][at])
+  reading < min(level, ahead) - tolerance or reading > max(level, ahead) + tolerance
 }
 
 fn median(lines: Grid, trio: Trio, at: Size) -> Int {

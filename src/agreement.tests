@@ -1,7 +1,11 @@
+fn judge_singly(lines: Grid, trusted: [Size]) -> List<Verdict> {
+  judge(lines, trusted, Layout { blocks: [] })
+}
+
 // Returns the lines that disagree, in a grid that has one reading in each line.
 fn odd_lines(readings: [u16]) -> List<Int> {
   lines = Grid.new(1, readings.map(reading => [reading]))
-  verdicts = judge(lines, List.filled_by(readings.size, line => line))
+  verdicts = judge_singly(lines, List.filled_by(readings.size, line => line))
   List.filled_by(readings.size, line => line).filter(line => verdicts[line].disagreements > 0)
 }
 
@@ -32,7 +36,7 @@ test "the tolerance grows with the noise" {
 }
 
 test "a line is held against the nearest trusted lines, and never against itself" {
-  verdicts = judge(Grid.new(1, List.filled(10, [u16(7)])), [0, 1, 2, 3, 5, 7, 8, 9])
+  verdicts = judge_singly(Grid.new(1, List.filled(10, [u16(7)])), [0, 1, 2, 3, 5, 7, 8, 9])
   expect verdicts[5].yardstick?.neighbors == Neighbors.around([3, 2, 1], [7, 8, 9])
   expect verdicts[6].yardstick?.neighbors == Neighbors.around([5, 3, 2], [7, 8, 9])
   expect verdicts[1].yardstick?.neighbors == Neighbors.around([0, 0, 0], [2, 3, 5])
@@ -40,10 +44,25 @@ test "a line is held against the nearest trusted lines, and never against itself
 }
 
 test "a line with no neighbors has nothing to disagree with" {
-  expect judge(Grid.new(2, [[1, 900]]), [0]) == [Verdict { yardstick: none, disagreements: 0 }]
+  expect judge_singly(Grid.new(2, [[1, 900]]), [0])
+    == [Verdict { yardstick: none, disagreements: 0 }]
 }
 
 test "a trusted line whose neighbors all lie beyond a gap isn't judged by them" {
   lines = Grid.new(1, List.filled_by(12, line => [u16(if line == 0 { 900 } else { 7 })]))
-  expect judge(lines, [0, 6, 7, 8, 9, 10, 11])[0] == Verdict { yardstick: none, disagreements: 0 }
+  expect judge_singly(lines, [0, 6, 7, 8, 9, 10, 11])[0]
+    == Verdict { yardstick: none, disagreements: 0 }
+}
+
+test "a block's lines disagree wherever one of its ends breaks with the slope outside" {
+  // The block is on the slope in the first column, and between its two sides in the second.
+  stuck = each(1000, 1500, 1900)
+  lines = Grid.new(2, List.filled_by(30, line => {
+    [u16(100 * line), u16(if 10 <= line < 20 { stuck } else { 100 * line })]
+  }))
+
+  trusted = grid.lines_where(30, line => not (10 <= line < 20))
+  verdicts = judge(lines, trusted, Layout { blocks: [Stretch { start: 10, end: 20 }] })
+  expect verdicts.map(verdict => Int(verdict.disagreements))
+    == List.filled_by(30, line => Int(10 <= line < 20))
 }

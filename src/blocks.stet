@@ -27,6 +27,9 @@ table cost_of_blame(look: Look) -> F64 {
   :air   => F64.infinity()
 }
 
+// The lines of a block differ from sound ones by at least this much, which is half of a tenth.
+const least_contrast = 0.05
+
 // This keeps the search linear. A block of any width has just two steps, unless it's uneven.
 const max_steps_in_block = 128
 
@@ -137,8 +140,8 @@ fn Search.cheapest(self, cuts: [Cut], cost_at_edge: F64) -> List<Stretch> {
 // Whether each line between two cuts differs in level from the lines outside, on one side at least.
 fn stands_out(cuts: [Cut], first: Size, last: Size) -> Bool {
   cuts[first..last].all(cut => {
-    (first > 0 and (cut.level - cuts[first - 1].level).abs() >= slight)
-      or (last < cuts.size - 1 and (cut.level - cuts[last].level).abs() >= slight)
+    (first > 0 and (cut.level - cuts[first - 1].level).abs() >= least_contrast)
+      or (last < cuts.size - 1 and (cut.level - cuts[last].level).abs() >= least_contrast)
   })
 }
 
@@ -161,9 +164,10 @@ fn Candidate.extend(edit self, look: Look, share: F64, step_out: Step) {
 }
 
 // What it costs that the steps don't add up to nothing. Those of flat lines needn't, since they
-// hide the object's slope.
+// hide the object's slope, unless it's perfectly level on both sides of them.
 fn Candidate.misfit(self) -> F64 {
-  if not @has_live { return 0.0 }
+  is_on_the_level = @total.scatter == 0.0 and @total.most - @total.least < slight / 10.0
+  if not @has_live and not is_on_the_level { return 0.0 }
   if @has_flat { return guess * weight(@total.size.abs()) }
 
   // To be out by the largest step, or by a fifth, is as bad as leaving a step unexplained.

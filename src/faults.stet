@@ -1,8 +1,10 @@
 // Picks out a scan's suspect detectors and bad views.
-import ./agreement { Verdict, consults, odd_count }
+import ./agreement { Layout, Verdict, consults, odd_count }
+import ./blocks
 import ./grid { Grid, lines_where }
-import ./looks
+import ./looks { Look }
 import ./scan { Quantity, Scan }
+import ./steps { Kind }
 
 pub data Faults {
   suspects: List<Size>,
@@ -68,10 +70,10 @@ fn find_bad_views(views: Grid, detectors: Grid) -> (List<Size>, List<Verdict>) {
   is_doubtful =
     List.filled_by(views.height(), view => seen[view] == :stuck or is_dropped(views.rows[view]))
 
-  // Much of a row can be air, where a fault may not show, so a quarter of it is enough.
-  verdicts = judge(views, is_doubtful, views.width / 4)
+  quarter = Kind.views.allowed(views.width)
+  verdicts = judge(views, survey(views, :views, seen), is_doubtful, quarter)
   bad = lines_where(views.height(), view => {
-    is_dropped(views.rows[view]) or verdicts[view].disagreements > views.width / 4
+    is_dropped(views.rows[view]) or verdicts[view].disagreements > quarter
   })
 
   (bad, verdicts)
@@ -83,14 +85,20 @@ fn find_suspects(
   quantity: Quantity,
 ) -> (List<Size>, List<Verdict>) {
   seen = looks.of_detectors(detectors, bad_views, quantity)
-  half = detectors.width / 2
-  verdicts = judge(detectors, seen.map(look => look == :stuck), half)
+  half = Kind.detectors.allowed(detectors.width)
+  is_doubtful = seen.map(look => look == :stuck)
+  verdicts = judge(detectors, survey(detectors, :detectors, seen), is_doubtful, half)
   (lines_where(detectors.height(), detector => verdicts[detector].disagreements > half), verdicts)
 }
 
+fn survey(lines: Grid, kind: Kind, seen: [Look]) -> Layout {
+  measured = steps.measure(lines, kind)
+  Layout { blocks: blocks.find(lines, kind, measured, seen) }
+}
+
 // Faulty lines that are side by side can hide each other, and make a sound one look odd. So a line
-// serves as a neighbor only for as long as it passes, and a doubtful one never does.
-fn judge(lines: Grid, is_doubtful: [Bool], allowed: Size) -> List<Verdict> {
+// serves as a neighbor only for as long as it passes, and never if it's doubtful or in a block.
+fn judge(lines: Grid, layout: Layout, is_doubtful: [Bool], allowed: Size) -> List<Verdict> {
   claim result.size == lines.rows.size
   claim every line, verdict in result {
     verdict.disagreements == odd_count(lines, line, verdict.yardstick)
@@ -104,11 +112,12 @@ fn judge(lines: Grid, is_doubtful: [Bool], allowed: Size) -> List<Verdict> {
     }
   }
 
-  var trusted = lines_where(lines.height(), line => not is_doubtful[line])
+  var trusted =
+    lines_where(lines.height(), line => not is_doubtful[line] and layout.block_with(line) is none)
   loop {
     invariant every line in trusted { not is_doubtful[line] }
 
-    verdicts = agreement.judge(lines, trusted)
+    verdicts = agreement.judge(lines, trusted, layout)
     if trusted.all(line => verdicts[line].disagreements <= allowed) { return verdicts }
     trusted.retain(line => verdicts[line].disagreements <= allowed)
   }

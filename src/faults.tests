@@ -282,3 +282,107 @@ test "the sound lines between two weak or strong blocks aren't blamed" (
   setup = Setup { faults, seed }
   expect listed(setup.scan()) == setup.planted()
 }
+
+test "a run of views is found if the tube dips by degrees" {
+  gains =
+    each([0.9, 0.8, 0.7, 0.6, 0.6, 0.7, 0.8, 0.9], [0.5, 0.6, 0.7, 0.75, 0.8, 0.84, 0.87, 0.9])
+  check(
+    List.filled_by(8, step => plain_scan.Fault.in_views(40 + step, 40 + step, :times(gains[step])))
+  )
+}
+
+test "a module is found if its detectors are weak by different amounts" {
+  gains = [0.8, 0.6, 0.85, 0.7, 0.5, 0.9, 0.65, 0.75]
+  check(
+    List.filled_by(
+      8,
+      step => plain_scan.Fault.in_detectors(70 + step, 70 + step, :times(gains[step])),
+    )
+  )
+}
+
+test "a block is found if it's stuck between the levels on its two sides, or touches a dead one" {
+  check([
+    :in_detectors(40, 71, :set_to(20000.0)),
+    :in_detectors(150, 159, :set_to(0.0)),
+    :in_detectors(160, 175, :times(0.8)),
+  ])
+}
+
+test "a block is found on a centered cylinder, and in the air around a pin" {
+  (radius, offset) = each((100.0, 0.0), (12.0, 60.0))
+  first = each(0, 20, 112)
+  setup = Setup {
+    faults: [:in_detectors(first, first + 31, :times(0.9))],
+    radius,
+    offset,
+    seed: each(none, 1),
+  }
+
+  expect listed(setup.scan()) == setup.planted()
+}
+
+// Returns the plain scan, with each reading passed through a function of its view and detector.
+fn plain_with(seed: Int?, change: fn(Int, Int, u16) -> u16) -> Scan {
+  plain = Setup { seed }.scan()
+  scan_by(180, 256, (view, detector) => change(view, detector, plain.readings.rows[view][detector]))
+}
+
+test "a block is suspected only if it's off in more than half of the views" {
+  (wrong, is_suspect) = each((90, false), (91, true))
+  scan = plain_with(each(none, 1), (view, detector, reading) => {
+    if view < wrong and 80 <= detector < 96 { reading / 2 } else { reading }
+  })
+
+  expect listed(scan) == (if is_suspect { run_of(80, 16) } else { [] }, [])
+}
+
+test "a run of views is bad only if it's off at more than a quarter of the detectors" {
+  (wrong, is_bad) = each((64, false), (65, true))
+  scan = scan_by(80, 256, (view, detector) => {
+    u16(5000 + 10 * detector - if 30 <= view < 38 and detector < wrong { 2000 } else { 0 })
+  })
+
+  expect listed(scan) == ([], if is_bad { run_of(30, 8) } else { [] })
+}
+
+test "saturated air isn't suspected, even beside a sharp edge" {
+  is_sharp = each(false, true)
+  scan = plain_with(each(none, 1), (_, detector, reading) => {
+    if is_sharp and not (30 <= detector < 226) { 65535 } else { min(reading, 36000) }
+  })
+
+  expect listed(scan) == ([], [])
+}
+
+test "a scan of attenuations has its blocks found, and its air left alone" {
+  scan = plain_with(none, (_, detector, reading) => {
+    attenuation = 40000 - reading
+    if detector >= 240 {
+      12345
+    } else if 80 <= detector < 96 {
+      attenuation / 2
+    } else {
+      attenuation
+    }
+  })
+
+  expect listed(Scan { ..scan, quantity: :attenuation }) == (run_of(80, 16) + run_of(240, 16), [])
+}
+
+test "any readings at all can be searched" (readings: [u16; 60], width: u8, quantity: Quantity) {
+  detectors = 1 + Int(width) % 60
+  scan =
+    scan_by(60 / detectors, detectors, (view, detector) => readings[view * detectors + detector])
+  expect find(Scan { ..scan, quantity }).suspects.is_sorted()
+}
+
+test "blocks that lie close together in the air are told apart" {
+  check([:in_detectors(0, 0, :times(0.9)), :in_detectors(1, 16, :times(1.1))])
+  check([:in_detectors(0, 6, :times(0.9)), :in_detectors(13, 28, :times(1.1))])
+  check([:in_detectors(0, 10, :times(1.1)), :in_detectors(15, 30, :times(0.5))])
+}
+
+test "a dark block is found although it hides nearly all of the object" {
+  check([:in_detectors(43, 230, :times(0.002))])
+}

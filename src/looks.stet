@@ -71,10 +71,20 @@ fn find_flat(ranges: [Range]) -> List<Bool> {
   spreads.map(spread => spread * negligible <= usual)
 }
 
+// A line that stays below this is dark, which counts as flat.
+fn dark_level(ranges: [Range]) -> Int {
+  ample(ranges.map(range => Int(range.highest))).ceil_div(negligible)
+}
+
 // The spread dwindles toward the middle of a round object, but a fault cuts it off all at once. So
 // a flat detector is live after all if it has over a quarter of the spread of a live one beside it.
 fn find_live(ranges: [Range]) -> List<Size> {
   var is_flat = find_flat(ranges)
+  dark = dark_level(ranges)
+  for detector, range in ranges {
+    if range.highest < dark { is_flat[detector] = true }
+  }
+
   rightward = List.filled_by(ranges.size - 1, left => (left, left + 1))
   for (from, to) in rightward + rightward.reversed().map(((left, right)) => (right, left)) {
     if not is_flat[from] and 4 * (ranges[to].spread() + 1) > ranges[from].spread() {
@@ -105,7 +115,7 @@ fn find_stuck(ranges: [Range], quantity: Quantity) -> List<Look> {
 // Air isn't dark. If most of the row is live, air isn't a tenth dimmer than its usual shadow
 // either.
 fn dimmest_air(ranges: [Range], live: [Size]) -> Int {
-  dark = ample(ranges.map(range => Int(range.highest))).ceil_div(negligible)
+  dark = dark_level(ranges)
   if live.size <= ranges.size / 2 { return dark }
   shadow = live.map(detector => Int(ranges[detector].lowest)).sorted()[live.size / 2]
   max(dark, shadow * 9 / 10)
