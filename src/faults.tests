@@ -386,3 +386,13 @@ test "blocks that lie close together in the air are told apart" {
 test "a dark block is found although it hides nearly all of the object" {
   check([:in_detectors(43, 230, :times(0.002))])
 }
+
+fn blames_nothing_sound(setup: Setup) -> Bool {
+  (suspects, bad_views) = listed(setup.scan())
+  (detectors, views) = setup.planted()
+  suspects.all(suspect => detectors.has(suspect)) and bad_views.all(view => views.has(view))
+}
+
+test "sound detectors aren't blamed beside a block that's too faint to report" {
+  expect blames_nothing_sound(Setup { faults: [:in_detectors(80, 95, :times(0.97))] })
+}
