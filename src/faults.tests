@@ -396,3 +396,14 @@ fn blames_nothing_sound(setup: Setup) -> Bool {
 test "sound detectors aren't blamed beside a block that's too faint to report" {
   expect blames_nothing_sound(Setup { faults: [:in_detectors(80, 95, :times(0.97))] })
 }
+
+test "nothing sound is blamed beside a faint block, or one that takes half of the scan" (
+  place: Place,
+  percent: u8,
+  is_run: Bool,
+  seed: Int?,
+) {
+  harm: Harm = :times(F64(80 + Int(percent) % 41) / 100.0)
+  fault = if is_run { place.in_views(89, harm) } else { place.in_detectors(127, harm) }
+  expect blames_nothing_sound(Setup { faults: [fault], seed })
+}
