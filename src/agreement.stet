@@ -106,12 +106,18 @@ spec fn middle_of(lines: Grid, trio: Trio, at: Int) -> Int {
   a + b + c - min(a, min(b, c)) - max(a, max(b, c))
 }
 
-// What's known of a grid before its lines are judged. The blocks are in order.
-pub data Layout { blocks: List<Stretch> }
+// What's known of a grid before its lines are judged. The blocks are in order. A seam is a line at
+// which the level shifts, as it does at the end of a block that's too faint or too wide to be
+// found.
+pub data Layout { blocks: List<Stretch>, is_seam: List<Bool> }
 
 pub fn Layout.block_with(self, line: Size) -> Stretch? {
   block = try @blocks.get(@blocks.partition_point(other => other.end <= line))
   if block.has(line) { block } else { none }
+}
+
+fn Layout.has_seam_between(self, line: Size, trio: Trio) -> Bool {
+  @is_seam[min(line, trio[1]) + 1..=max(line, trio[1])].has(true)
 }
 
 // The tolerance follows the noise in this many lines on each side.
@@ -190,8 +196,8 @@ fn choose_yardstick(
     :around(first.near, last.near)
   }
 
-  // Neighbors that lie beyond a block say little about a line that seems sound.
-  cut_off = ends.count(end => is_distant(line, end.near))
+  // Neighbors that lie beyond a block or a seam say little about a line that seems sound.
+  cut_off = ends.count(end => is_distant(line, end.near) or layout.has_seam_between(line, end.near))
   if cut_off == 0 or trusted.get(place) != some(line) {
     return Yardstick { neighbors, tolerance: noise }
   }

@@ -1,5 +1,5 @@
 fn judge_singly(lines: Grid, trusted: [Size]) -> List<Verdict> {
-  judge(lines, trusted, Layout { blocks: [] })
+  judge(lines, trusted, Layout { blocks: [], is_seam: List.filled(lines.height(), false) })
 }
 
 // Returns the lines that disagree, in a grid that has one reading in each line.
@@ -62,7 +62,8 @@ test "a block's lines disagree wherever one of its ends breaks with the slope ou
   }))
 
   trusted = grid.lines_where(30, line => not (10 <= line < 20))
-  verdicts = judge(lines, trusted, Layout { blocks: [Stretch { start: 10, end: 20 }] })
+  layout = Layout { blocks: [Stretch { start: 10, end: 20 }], is_seam: List.filled(30, false) }
+  verdicts = judge(lines, trusted, layout)
   expect verdicts.map(verdict => Int(verdict.disagreements))
     == List.filled_by(30, line => Int(10 <= line < 20))
 }

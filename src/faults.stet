@@ -93,7 +93,7 @@ fn find_suspects(
 
 fn survey(lines: Grid, kind: Kind, seen: [Look]) -> Layout {
   measured = steps.measure(lines, kind)
-  Layout { blocks: blocks.find(lines, kind, measured, seen) }
+  Layout { blocks: blocks.find(lines, kind, measured, seen), is_seam: steps.find_seams(measured) }
 }
 
 // Faulty lines that are side by side can hide each other, and make a sound one look odd. So a line

@@ -407,3 +407,17 @@ test "nothing sound is blamed beside a faint block, or one that takes half of th
   fault = if is_run { place.in_views(89, harm) } else { place.in_detectors(127, harm) }
   expect blames_nothing_sound(Setup { faults: [fault], seed })
 }
+
+test "a faint single fault is found, even at an edge" {
+  (detector, view) = each((0, 0), (1, 1), (130, 90), (254, 178), (255, 179))
+  check([:in_detectors(detector, detector, :times(0.96)), :in_views(view, view, :times(0.96))])
+}
+
+test "a garbled first view is bad, and no detector is blamed for it" {
+  row: [u16; 16] = [0, 15, 16, 58816, 59671, 60299, 60700, 0, 17, 62236, 17, 17, 17, 17, 0, 0]
+  scan = scan_by(12, 16, (view, detector) => {
+    if view == 0 { row[detector] } else { u16(1000 + 10 * detector + view) }
+  })
+
+  expect listed(scan) == ([], [0])
+}

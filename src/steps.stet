@@ -25,6 +25,8 @@ pub data Step {
   most: F64 = 0.0,
   // How much the size varies along the line.
   scatter: F64 = 0.0,
+  // Whether it stands out from the slopes on both sides, however small it is.
+  is_abrupt: Bool = false,
 }
 
 // The part of a step that only a fault can account for.
@@ -82,12 +84,33 @@ fn step_into(changes: [Change], line: Size, slope: Slope, jitter: F64) -> Step {
   change = changes[line]
   usual_scatter = median(around(changes, line, 3).map(other => other.scatter))
   noise = max(3.0 * jitter, max(usual_scatter, change.flicker))
+  excesses = slopes_beside(changes, line).map(side => change.size - side)
   Step {
     size: change.size - slope.likeliest,
     least: change.size - max(slope.likeliest, slope.most) - noise,
     most: change.size - min(slope.likeliest, slope.least) + noise,
     scatter: change.scatter,
+    is_abrupt: in_common(excesses).abs() > noise,
   }
+}
+
+// Says at which lines the level shifts and stays shifted, as it doesn't around a single fault.
+pub fn find_seams(steps: [Step]) -> List<Bool> {
+  var is_seam = List.filled_by(steps.size, line => {
+    lasting = around(steps, line, 3).sum(step => step.size)
+    steps[line].is_abrupt and 2.0 * lasting.abs() > steps[line].size.abs()
+  })
+
+  // A single fault at an edge has just one step too. So that's a seam only if another undoes it.
+  inner = lines_where(steps.size - 1, line => line > 1 and is_seam[line])
+  for line in [min(1, steps.size - 1), steps.size - 1] {
+    size = steps[line].size
+    if inner.all(other => 2.0 * (size + steps[other].size).abs() >= size.abs()) {
+      is_seam[line] = false
+    }
+  }
+
+  is_seam
 }
 
 pub fn are_level(first: [u16], second: [u16], kind: Kind) -> Bool {
