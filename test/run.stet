@@ -42,12 +42,16 @@ fn play(command: exec.Command, steps: [(Str, Str)]) {
 }
 
 // Each reading is 10 times its detector plus its view, but detector 3000 is stuck and view 123 is
-// dropped.
+// dropped. Detectors 3500 to 3531, and views 200 to 231, are a tenth too weak.
 fn large_pgm() -> List<u8> {
   var file = copy "P5 4096 3600 65535\n".bytes
   for view in 0..3600 {
     for detector in 0..4096 {
-      reading = if view == 123 { 0 } else if detector == 3000 { 777 } else { 10 * detector + view }
+      var reading = 10 * detector + view
+      if 3500 <= detector <= 3531 { reading = reading * 9 / 10 }
+      if 200 <= view <= 231 { reading = reading * 9 / 10 }
+      if detector == 3000 { reading = 777 }
+      if view == 123 { reading = 0 }
       file.put_be16(u16(reading))
     }
   }
@@ -64,9 +68,11 @@ fn main() {
   play("{program} large.pgm", [
     ("", "Reading 22280 at detector 2048, view 1800"),
     ("n", "Reading 777 at detector 3000, view 1800"),
-    ("", "Suspect 1 of 1: disagrees in 3599 of 3600 views"),
-    ("v", "Bad view 1 of 1: dropped"),
+    ("", "Suspect 1 of 33: disagrees in 3599 of 3600 views"),
+    ("v", "Bad view 1 of 33: dropped"),
     ("+++]]lj", "Reading 30134 at detector 3001, view 124"),
+    ("nv", "Reading 28512 at detector 3500, view 200"),
+    ("NNVV", "at detector 3531, view 231"),
   ])
 
   if io.read("large.pgm") != file { panic("the file has changed") }
