@@ -1,25 +1,27 @@
 # Notes
 
 ## Open questions
-- **Which files does the scanner write?** SPEC.md names no format. The program reads PGM, and 16-bit readings with no header.
-- **What's the scanner's geometry?** The program takes the rays to be parallel, the views to be evenly spaced, and the object to turn about the middle of the row of detectors. With a fan beam or an axis that's off center, the slice and the track would be wrong, but not the readings or the faults.
-- **How much of a row does a fault have to cover?** The program takes more than a quarter, since much of a row can be empty air, where a fault may not show.
-- **May a test object be a tube that's centered exactly on the axis?** Its wall stays at the same detectors in every view, just as a fault does, so they may be suspected. They then come in pairs, at equal distances from the middle.
+- **Should a fault be reported when other faults hide most of it?** The shares below are of the whole scan. So a dead detector isn't suspected if half of the views are dropped too, and a dropped view can be missed if three quarters of the row is stuck.
+- **Is a guess better than silence when a block's end doesn't show?** The program takes the likeliest answer, so in the unsettled scans that README.md lists it can break rule 8.
 
 ## Rules that must always hold
 1. The value under the cursor is the integer in the file, whatever the zoom or the contrast.
-2. A detector is suspected only when it disagrees with its neighbors in more than half of the views.
-3. A fault across one row is reported as a bad view, and no detector is blamed for it.
+2. A detector is suspected only when it disagrees with its working neighbors in more than half of the views.
+3. A fault across a row is reported as a bad view, also when the rows next to it have the same fault, and no detector is blamed for it.
 4. The jump keys reach every suspect detector and every bad view, and stop nowhere else.
 5. The lit track goes through the readings whose rays cross the point under the slice's cursor.
 6. The cursor is always on a reading that's on the screen.
 7. Looking at a scan never changes its file.
+8. A sound detector or view isn't blamed for lying next to a faulty block.
 
 ## Other rules
 - Detectors and views are numbered from 0. A point and a ring's radius are measured from the axis, in detectors.
+- Rays are parallel, views are evenly spaced, and the axis is at the middle of the row.
 - A reading disagrees if it's above the medians of the three neighbors on both sides, or below both, by more than the tolerance. At an edge of the scan it's held against the one side, with an allowance for the slope there.
 - The tolerance is about three times the noise nearby. A fault that's fainter than that, or than a steep slope that it lies on, is missed.
-- Neighbors are the nearest detectors or views that seem to work. So a block of any width is found if it's dead, stuck or dark, but one that's only too weak or too strong may be missed if it's more than three wide.
+- Neighbors are the nearest detectors or views that seem to work. Beside a block the tolerance is wider, and one that seems sound isn't judged at all if blocks cut it off on both sides.
+- The members of a block disagree wherever either of its ends breaks with the level and the slope outside it. So the status line gives them all the same count. Faults that touch make one block.
+- A weak or strong block is reported up to a quarter of the row or of the scan. A tube that slowly fades is no fault.
 - A bad view is called dropped if all of its readings are the same. A view that repeats the one before it isn't reported.
 - The jump keys start again from the other end after the last fault.
 - A pixel that covers several readings shows their mean. The closest zoom shows 8 readings each way.
