@@ -421,3 +421,20 @@ test "a garbled first view is bad, and no detector is blamed for it" {
 
   expect listed(scan) == ([], [0])
 }
+
+// This cylinder stays to one side of the axis all through its half turn, so its rims hardly move,
+// and don't mirror each other.
+const lopsided = Setup {
+  shape: Geometry { views: 90, detectors: 128, arc: :half },
+  radius: 50.75,
+  offset: 2.0,
+  bearing: 90.0,
+  density: 0.025,
+}
+
+test "a single fault doesn't make a block with a rim that stays put for half a turn" {
+  faults: List<plain_scan.Fault> =
+    each([], [:in_detectors(100, 100, :times(0.5))], [:in_detectors(0, 0, :set_to(0.0))])
+  setup = Setup { ..lopsided, faults, seed: each(1..4) }
+  expect listed(setup.scan()) == setup.planted()
+}

@@ -1,5 +1,6 @@
-// A scan of one cylinder, from 256 detectors and 180 views, for tests to plant faults in.
+// A scan of one cylinder, for tests to plant faults in.
 import random
+import ./geometry { Geometry }
 import ./grid { Grid }
 import ./scan { Scan }
 
@@ -16,17 +17,22 @@ pub data Setup {
   faults: List<Fault> = [],
   seed: Int? = none,
   radius: F64 = 100.0,
+  // How far the cylinder is from the axis, and at which angle, in degrees.
   offset: F64 = 10.0,
+  bearing: F64 = 0.0,
+  density: F64 = 0.01,
+  shape: Geometry = Geometry { views, detectors, arc: :full },
 }
 
 pub fn Setup.scan(self) -> Scan {
   var rng = random.new(@seed else 0)
   var rows = List<List<u16>>()
-  for view in 0..views {
-    center = 127.5 + @offset * F64(2 * view).to_radians().cos()
-    var counts = List.filled_by(detectors, detector => {
+  for view in 0..@shape.views {
+    angle = (@shape.degrees(view) - @bearing).to_radians()
+    center = F64(@shape.detectors - 1) / 2.0 + @offset * angle.cos()
+    var counts = List.filled_by(@shape.detectors, detector => {
       miss = F64(detector) - center
-      40_000.0 * (-0.01 * max(0.0, @radius * @radius - miss * miss).sqrt()).exp()
+      40_000.0 * (-@density * max(0.0, @radius * @radius - miss * miss).sqrt()).exp()
     })
 
     if @seed is not none {
@@ -43,7 +49,7 @@ pub fn Setup.scan(self) -> Scan {
     rows.push(counts.map(count => u16(count.round().to_int_clamped(0, 65535))))
   }
 
-  Scan { readings: Grid.new(detectors, rows) }
+  Scan { readings: Grid.new(@shape.detectors, rows), arc: @shape.arc }
 }
 
 fn spoil(edit counts: [F64], harm: Harm) {

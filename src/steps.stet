@@ -48,6 +48,10 @@ pub const slight = 0.04
 // between that and the slope outside.
 const rim_overshoot = 2.3
 
+// In half a turn a cylinder can keep to one side of the axis, so a rim's twin may be this many
+// detectors from its mirror image. Farther off than that, a rim moves too much to leave a step.
+const twin_reach = 12
+
 // This many readings are enough to size a step. It's a prime, so as not to beat with a pattern.
 const max_samples = 1021
 
@@ -200,7 +204,10 @@ fn slopes_beside(changes: [Change], line: Size) -> List<F64> {
 // detectors hide that.
 fn may_be_rim(changes: [Change], detector: Size) -> Bool {
   twin = changes.size - detector
-  not is_calm(changes, twin) or (changes[twin].size == 0.0 and changes[twin].scatter == 0.0)
+  is_hidden = changes[twin].size == 0.0 and changes[twin].scatter == 0.0
+  is_displaced = around(changes, twin, twin_reach)
+    .any(other => in_common([changes[detector].size, -other.size]).abs() >= slight)
+  not is_calm(changes, twin) or is_hidden or is_displaced
 }
 
 fn is_steep_and_mirrored(changes: [Change], detector: Size) -> Bool {
