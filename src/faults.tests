@@ -438,3 +438,23 @@ test "a single fault doesn't make a block with a rim that stays put for half a t
   setup = Setup { ..lopsided, faults, seed: each(1..4) }
   expect listed(setup.scan()) == setup.planted()
 }
+
+test "a single fault on a rim is found alone" {
+  detector = each(10, 108) + each(0..10)
+  harm: Harm = each(:set_to(0.0), :times(0.5), :times(1.5))
+  setup = Setup { ..lopsided, faults: [:in_detectors(detector, detector, harm)], seed: 1 }
+  expect listed(setup.scan()) == setup.planted()
+}
+
+test "a faint single fault on a slope isn't taken for a shift in level" {
+  setup = Setup {
+    faults: [:in_detectors(61, 61, :times(0.9))],
+    shape: Geometry { views: 90, detectors: 64, arc: :half },
+    radius: 14.8,
+    offset: 15.4,
+    bearing: 126.0,
+    density: 0.12,
+  }
+
+  expect listed(setup.scan()) == ([61], [])
+}

@@ -66,9 +66,11 @@ pub fn measure(lines: Grid, kind: Kind) -> List<Step> {
     (changes[line].size - changes[max(line - 1, 0)].size).abs()
   }))
 
-  calm = lines_where(changes.size, line => is_calm(changes, line))
-  slopes = List.filled_by(changes.size, line => slope_at(changes, calm, line, kind))
-  steps = List.filled_by(changes.size, line => step_into(changes, line, slopes[line], jitter))
+  shape = without_spikes(changes)
+  calm = lines_where(changes.size, line => is_calm(shape, line))
+  slopes = List.filled_by(changes.size, line => slope_at(shape, calm, line, kind))
+  steps =
+    List.filled_by(changes.size, line => step_into(changes, shape, line, slopes[line], jitter))
   if kind == :views { return steps }
 
   // A centered object has the same slopes on both sides of the axis, which sizes a step on its rim.
@@ -79,16 +81,16 @@ pub fn measure(lines: Grid, kind: Kind) -> List<Step> {
     }
 
     slope = Slope { ..slopes[detector], likeliest: -changes[twin].size }
-    step_into(changes, detector, slope, jitter)
+    step_into(changes, shape, detector, slope, jitter)
   })
 }
 
-fn step_into(changes: [Change], line: Size, slope: Slope, jitter: F64) -> Step {
+fn step_into(changes: [Change], shape: [Change], line: Size, slope: Slope, jitter: F64) -> Step {
   if line == 0 { return Step {} }
   change = changes[line]
   usual_scatter = median(around(changes, line, 3).map(other => other.scatter))
   noise = max(3.0 * jitter, max(usual_scatter, change.flicker))
-  excesses = slopes_beside(changes, line).map(side => change.size - side)
+  excesses = slopes_beside(shape, line).map(side => shape[line].size - side)
   Step {
     size: change.size - slope.likeliest,
     least: change.size - max(slope.likeliest, slope.most) - noise,
@@ -157,6 +159,31 @@ fn without_flicker(changes: [Change]) -> List<Change> {
     flicker = min(change.flicker, median(around(changes, line, 1).map(other => other.flicker)))
     Change { ..change, size: if flicker > slight { 0.0 } else { change.size }, flicker }
   })
+}
+
+// A single fault would hide the slope that it lies on from the lines beside it. So this puts each
+// such line halfway between its neighbors.
+fn without_spikes(changes: [Change]) -> List<Change> {
+  var shape = copy changes
+  for line in 1..changes.size - 1 {
+    if is_spike(shape, line) {
+      shape[line].size = (shape[line].size + shape[line + 1].size) / 2.0
+      shape[line + 1].size = shape[line].size
+    }
+  }
+
+  shape
+}
+
+// The changes into a spike and out of it depart from the slope by about the same height. That has
+// to dwarf the roughness nearby, or the members of an uneven block would count.
+fn is_spike(changes: [Change], line: Size) -> Bool {
+  near = List.filled_by(6, at => changes.get(line + at - 2)?.size else 0.0)
+  into = in_common([near[2] - near[1], near[2] - near[4]])
+  out = in_common([near[3] - near[1], near[3] - near[4]])
+  roughness = max((near[1] - near[0]).abs(), (near[5] - near[4]).abs())
+  height = in_common([into, -out]).abs()
+  height > slight / 2.0 and height > 2.0 * (into + out).abs() and height > 1.5 * roughness
 }
 
 fn is_calm(changes: [Change], line: Size) -> Bool {
