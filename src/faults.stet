@@ -51,8 +51,9 @@ pub fn find(scan: Scan) -> Faults {
   }
 
   transposed = scan.readings.transposed()
-  (bad_views, view_verdicts) = find_bad_views(scan.readings, transposed)
-  (suspects, detector_verdicts) = find_suspects(transposed, bad_views, scan.quantity)
+  floor = looks.noise_floor(transposed, scan.quantity)
+  (bad_views, view_verdicts) = find_bad_views(scan.readings, transposed, floor)
+  (suspects, detector_verdicts) = find_suspects(transposed, bad_views, scan.quantity, floor)
   Faults { suspects, bad_views, detector_verdicts, view_verdicts }
 }
 
@@ -65,13 +66,13 @@ spec fn is_blank(view: [u16]) -> Bool {
 // A dropped view has the same reading all the way across.
 pub fn is_dropped(view: [u16]) -> Bool { view.size > 1 and view.all(reading => reading == view[0]) }
 
-fn find_bad_views(views: Grid, detectors: Grid) -> (List<Size>, List<Verdict>) {
+fn find_bad_views(views: Grid, detectors: Grid, floor: Int) -> (List<Size>, List<Verdict>) {
   seen = looks.of_views(views, detectors)
   is_doubtful =
     List.filled_by(views.height(), view => seen[view] == :stuck or is_dropped(views.rows[view]))
 
   quarter = Kind.views.allowed(views.width)
-  verdicts = judge(views, survey(views, :views, seen), is_doubtful, quarter)
+  verdicts = judge(views, survey(views, :views, seen, floor), is_doubtful, quarter)
   bad = lines_where(views.height(), view => {
     is_dropped(views.rows[view]) or verdicts[view].disagreements > quarter
   })
@@ -83,16 +84,17 @@ fn find_suspects(
   detectors: Grid,
   bad_views: [Size],
   quantity: Quantity,
+  floor: Int,
 ) -> (List<Size>, List<Verdict>) {
   seen = looks.of_detectors(detectors, bad_views, quantity)
   half = Kind.detectors.allowed(detectors.width)
   is_doubtful = seen.map(look => look == :stuck)
-  verdicts = judge(detectors, survey(detectors, :detectors, seen), is_doubtful, half)
+  verdicts = judge(detectors, survey(detectors, :detectors, seen, floor), is_doubtful, half)
   (lines_where(detectors.height(), detector => verdicts[detector].disagreements > half), verdicts)
 }
 
-fn survey(lines: Grid, kind: Kind, seen: [Look]) -> Layout {
-  measured = steps.measure(lines, kind)
+fn survey(lines: Grid, kind: Kind, seen: [Look], floor: Int) -> Layout {
+  measured = steps.measure(lines, kind, floor)
   Layout { blocks: blocks.find(lines, kind, measured, seen), is_seam: steps.find_seams(measured) }
 }
 

@@ -458,3 +458,18 @@ test "a faint single fault on a slope isn't taken for a shift in level" {
 
   expect listed(setup.scan()) == ([61], [])
 }
+
+test "noise in the air of a scan of attenuations makes no run of bad views" {
+  faults: List<plain_scan.Fault> =
+    each([], [:in_views(62, 62, :times(0.5))], [:in_views(62, 69, :times(0.8))])
+  setup = Setup {
+    faults,
+    seed: each(1..9),
+    shape: Geometry { views: 180, detectors: 128, arc: :full },
+    radius: 30.0,
+    density: 0.055,
+    quantity: :attenuation,
+  }
+
+  expect listed(setup.scan()) == setup.planted()
+}

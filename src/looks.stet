@@ -35,6 +35,15 @@ pub fn of_detectors(detectors: Grid, bad_views: [Size], quantity: Quantity) -> L
   looks
 }
 
+// Returns the reading below which there's only noise. Air's attenuation is next to nothing, so the
+// ratio of two such readings can be anything. The ends of the row show that noise, if they're dark.
+pub fn noise_floor(detectors: Grid, quantity: Quantity) -> Int {
+  if quantity == :counts { return 0 }
+  ends = detectors.rows.first_items(3) + detectors.rows.last_items(3)
+  levels = ends.map(end => ample(end.map(reading => Int(reading)))).sorted()
+  min(3 * levels[(levels.size - 1) / 2], dark_level(ranges_of(detectors, [])))
+}
+
 data Range { lowest: u16, highest: u16 }
 
 fn Range.spread(self) -> Int { Int(@highest) - Int(@lowest) }

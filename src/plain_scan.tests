@@ -2,7 +2,7 @@
 import random
 import ./geometry { Geometry }
 import ./grid { Grid }
-import ./scan { Scan }
+import ./scan { Quantity, Scan }
 
 pub const detectors = 256
 pub const views = 180
@@ -22,6 +22,7 @@ pub data Setup {
   bearing: F64 = 0.0,
   density: F64 = 0.01,
   shape: Geometry = Geometry { views, detectors, arc: :full },
+  quantity: Quantity = :counts,
 }
 
 pub fn Setup.scan(self) -> Scan {
@@ -39,6 +40,10 @@ pub fn Setup.scan(self) -> Scan {
       for edit count in counts { count += count.sqrt() * rng.normal() }
     }
 
+    if @quantity == :attenuation {
+      for edit count in counts { count = max(0.0, -15_000.0 * (count / 40_000.0).ln()) }
+    }
+
     for fault in @faults {
       match fault {
         :in_detectors(first, last, harm) => spoil(edit counts[first..=last], harm)
@@ -49,7 +54,7 @@ pub fn Setup.scan(self) -> Scan {
     rows.push(counts.map(count => u16(count.round().to_int_clamped(0, 65535))))
   }
 
-  Scan { readings: Grid.new(@shape.detectors, rows), arc: @shape.arc }
+  Scan { readings: Grid.new(@shape.detectors, rows), arc: @shape.arc, quantity: @quantity }
 }
 
 fn spoil(edit counts: [F64], harm: Harm) {

@@ -55,10 +55,11 @@ const twin_reach = 12
 // This many readings are enough to size a step. It's a prime, so as not to beat with a pattern.
 const max_samples = 1021
 
-// Returns the step into each line from the one before it. There's none into the first.
-pub fn measure(lines: Grid, kind: Kind) -> List<Step> {
+// Returns the step into each line from the one before it. There's none into the first. Readings
+// that are below the floor count as equal.
+pub fn measure(lines: Grid, kind: Kind, floor: Int = 0) -> List<Step> {
   changes = without_flicker(parallel.filled_by(lines.height(), line => {
-    change_between(lines.rows[max(line - 1, 0)], lines.rows[line], kind)
+    change_between(lines.rows[max(line - 1, 0)], lines.rows[line], kind, floor)
   }))
 
   // No two lines are quite alike, and that's no fault.
@@ -127,11 +128,13 @@ pub fn are_level(first: [u16], second: [u16], kind: Kind) -> Bool {
 // how far it goes both ways at once.
 data Change { size: F64, scatter: F64, flicker: F64 }
 
-fn change_between(from: [u16], to: [u16], kind: Kind) -> Change {
+fn change_between(from: [u16], to: [u16], kind: Kind, floor: Int = 0) -> Change {
   samples = min(from.size, max_samples)
   var ratios = List.filled_by(samples, sample => {
     at = sample * from.size / samples
-    (F64(to[at]) + 1.0) / (F64(from[at]) + 1.0)  // The 1 gives a reading of 0 a logarithm.
+
+    // The 1 gives a reading of 0 a logarithm.
+    (F64(max(to[at], floor)) + 1.0) / (F64(max(from[at], floor)) + 1.0)
   })
 
   ratios.sort()
