@@ -1,7 +1,7 @@
 # Notes
 
 ## Open questions
-- **Should a fault be reported when other faults hide most of it?** The shares below are of the whole scan. So a dead detector isn't suspected if half of the views are dropped too, and a dropped view can be missed if three quarters of the row is stuck.
+- **Should a fault be reported when other faults hide most of it?** The shares below are of the whole scan, and rule 3 lets no bad view count against a detector. So no detector is suspected if half of the views are bad, and a dropped view can be missed if three quarters of the row is stuck.
 - **Is a guess better than silence when a block's end doesn't show?** The program takes the likeliest answer, so in the unsettled scans that README.md lists it can break rule 8.
 
 ## Rules that must always hold
@@ -22,6 +22,7 @@
 - Neighbors are the nearest detectors or views that seem to work. Beside a block the tolerance is wider, and one that seems sound isn't judged at all if blocks cut it off on both sides.
 - The members of a block disagree wherever either of its ends breaks with the level and the slope outside it. So the status line gives them all the same count. Faults that touch make one block.
 - A weak or strong block is reported up to a quarter of the row or of the scan. A tube that slowly fades is no fault.
+- Detectors are judged on the good views alone. The count of views that the status line gives for a suspect has no bad ones in it.
 - A bad view is called dropped if all of its readings are the same. A view that repeats the one before it isn't reported.
 - The jump keys start again from the other end after the last fault.
 - A pixel that covers several readings shows their mean. The closest zoom shows 8 readings each way.

@@ -1,7 +1,9 @@
 // Picks out a scan's suspect detectors and bad views.
+part bad_view_proof
+
 import ./agreement { Layout, Verdict, consults, odd_count }
 import ./blocks
-import ./grid { Grid, lines_where }
+import ./grid { Grid, is_rising, lines_where }
 import ./looks { Look }
 import ./scan { Quantity, Scan }
 import ./steps { Kind }
@@ -9,25 +11,21 @@ import ./steps { Kind }
 pub data Faults {
   suspects: List<Size>,
   bad_views: List<Size>,
-  // One for each detector, and one for each view.
+  good_views: List<Size>,
+  // One for each detector, unless no view is good, and one for each view.
   detector_verdicts: List<Verdict>,
   view_verdicts: List<Verdict>,
+  // The readings that the detectors were judged on, with a row for each detector.
+  evidence: ProofOnly<Grid>,
 }
 
 pub fn find(scan: Scan) -> Faults {
   spec views = scan.readings
-  spec detectors = scan.readings.transposed()
 
-  claim result.detector_verdicts.size == views.width
-    and result.view_verdicts.size == views.rows.size
+  claim result.view_verdicts.size == views.rows.size
   claim every detector in result.suspects { detector < views.width }
   claim every view in result.bad_views { view < views.rows.size }
-
-  // A detector is suspected exactly when it's odd in more than half of the views.
-  claim every detector, verdict in result.detector_verdicts {
-    result.suspects.has(detector)
-      == (2 * odd_count(detectors, detector, verdict.yardstick) > views.rows.size)
-  }
+  claim every view in result.good_views { view < views.rows.size }
 
   // A view is bad exactly when it's blank, or odd at more than a quarter of the detectors.
   claim every view, verdict in result.view_verdicts {
@@ -35,10 +33,27 @@ pub fn find(scan: Scan) -> Faults {
       == (is_blank(views.rows[view]) or 4 * odd_count(views, view, verdict.yardstick) > views.width)
   }
 
+  // The good views are all of the others, once each.
+  claim is_rising(result.good_views) and every view: Size {
+    result.good_views.has(view) == (view < views.rows.size and not result.bad_views.has(view))
+  }
+
+  // A detector is suspected exactly when the good views in which it's odd are more than half of all
+  // the views.
+  claim if result.good_views.is_empty() {
+    result.suspects.is_empty()
+  } else {
+    result.detector_verdicts.size == views.width
+      and every detector, verdict in result.detector_verdicts {
+        result.suspects.has(detector)
+          == (2 * odd_count(result.evidence, detector, verdict.yardstick) > views.rows.size)
+      }
+  }
+
   // Nobody replaces a detector on the evidence of one view, unless that's the whole scan.
   claim every detector in result.suspects {
     views.rows.size == 1
-      or odd_count(detectors, detector, result.detector_verdicts[detector].yardstick) >= 2
+      or odd_count(result.evidence, detector, result.detector_verdicts[detector].yardstick) >= 2
   }
 
   // Nothing is held against a neighbor that's itself reported as faulty.
@@ -50,11 +65,47 @@ pub fn find(scan: Scan) -> Faults {
     every view in result.bad_views { not consults(verdict.yardstick, view) }
   }
 
+  // The suspects are worked out from the good views alone.
+  claim if not result.good_views.is_empty() {
+    is_taken_from(result.evidence, views, result.good_views)
+      and result.suspects == find_suspects(result.evidence, views.height(), scan.quantity).0
+  }
+
   transposed = scan.readings.transposed()
-  floor = looks.noise_floor(transposed, scan.quantity)
-  (bad_views, view_verdicts) = find_bad_views(scan.readings, transposed, floor)
-  (suspects, detector_verdicts) = find_suspects(transposed, bad_views, scan.quantity, floor)
-  Faults { suspects, bad_views, detector_verdicts, view_verdicts }
+  (is_bad, view_verdicts) = find_bad_views(scan.readings, transposed, scan.quantity)
+  bad_views = lines_where(is_bad.size, view => is_bad[view])
+  good_views = lines_where(is_bad.size, view => not is_bad[view])
+  if good_views.is_empty() {
+    return Faults {
+      suspects: [],
+      bad_views,
+      good_views,
+      detector_verdicts: [],
+      view_verdicts,
+      evidence: proof_only(transposed),
+    }
+  }
+
+  evidence = transposed.with_columns(good_views)
+  (suspects, detector_verdicts) = find_suspects(evidence, scan.readings.height(), scan.quantity)
+  Faults {
+    suspects,
+    bad_views,
+    good_views,
+    detector_verdicts,
+    view_verdicts,
+    evidence: proof_only(evidence),
+  }
+}
+
+// Whether the first grid has a row for each of the scan's detectors, of its readings in these
+// views.
+spec fn is_taken_from(detectors: Grid, scan: Grid, views: [Size]) -> Bool {
+  detectors.rows.size == scan.width and detectors.width == views.size and every at, view in views {
+    view < scan.rows.size and every detector in 0..scan.width {
+      detectors.rows[detector][at] == scan.rows[view][detector]
+    }
+  }
 }
 
 spec fn is_blank(view: [u16]) -> Bool {
@@ -66,29 +117,38 @@ spec fn is_blank(view: [u16]) -> Bool {
 // A dropped view has the same reading all the way across.
 pub fn is_dropped(view: [u16]) -> Bool { view.size > 1 and view.all(reading => reading == view[0]) }
 
-fn find_bad_views(views: Grid, detectors: Grid, floor: Int) -> (List<Size>, List<Verdict>) {
+// Says of each view whether it's bad.
+fn find_bad_views(views: Grid, detectors: Grid, quantity: Quantity) -> (List<Bool>, List<Verdict>) {
+  claim result.0.size == views.rows.size and result.1.size == views.rows.size
+  claim every view, verdict in result.1 {
+    result.0[view]
+      == (is_blank(views.rows[view]) or 4 * odd_count(views, view, verdict.yardstick) > views.width)
+  }
+
+  claim every verdict in result.1 {
+    every view, is_bad in result.0 { not (is_bad and consults(verdict.yardstick, view)) }
+  }
+
   seen = looks.of_views(views, detectors)
   is_doubtful =
     List.filled_by(views.height(), view => seen[view] == :stuck or is_dropped(views.rows[view]))
 
   quarter = Kind.views.allowed(views.width)
+  floor = looks.noise_floor(detectors, quantity)
   verdicts = judge(views, survey(views, :views, seen, floor), is_doubtful, quarter)
-  bad = lines_where(views.height(), view => {
+  is_bad = List.filled_by(views.height(), view => {
     is_dropped(views.rows[view]) or verdicts[view].disagreements > quarter
   })
 
-  (bad, verdicts)
+  (is_bad, verdicts)
 }
 
-fn find_suspects(
-  detectors: Grid,
-  bad_views: [Size],
-  quantity: Quantity,
-  floor: Int,
-) -> (List<Size>, List<Verdict>) {
-  seen = looks.of_detectors(detectors, bad_views, quantity)
-  half = Kind.detectors.allowed(detectors.width)
+// The grid has only the good views, but `views` counts them all.
+fn find_suspects(detectors: Grid, views: Size, quantity: Quantity) -> (List<Size>, List<Verdict>) {
+  seen = looks.of_detectors(detectors, quantity)
+  half = Kind.detectors.allowed(views)
   is_doubtful = seen.map(look => look == :stuck)
+  floor = looks.noise_floor(detectors, quantity)
   verdicts = judge(detectors, survey(detectors, :detectors, seen, floor), is_doubtful, half)
   (lines_where(detectors.height(), detector => verdicts[detector].disagreements > half), verdicts)
 }

@@ -473,3 +473,27 @@ test "noise in the air of a scan of attenuations makes no run of bad views" {
 
   expect listed(setup.scan()) == setup.planted()
 }
+
+test "a bad view doesn't tip a detector that's off in half of the views into suspicion" {
+  scan = scan_by(20, 20, (view, detector) => {
+    if view == 15 {
+      return if detector % 4 == 0 { 3000 } else { 0 }
+    }
+
+    u16(1000 + 10 * detector + if detector == 8 and view < 10 { 500 } else { 0 })
+  })
+
+  expect listed(scan) == ([], [15])
+}
+
+test "whatever a bad view holds, it neither makes a suspect nor clears one" (row: [u16; 20]) {
+  (wrong, is_suspect) = each((10, false), (11, true))
+  (suspects, bad_views) = listed(scan_by(20, 20, (view, detector) => {
+    if view == 15 { return row[detector] }
+    u16(1000 + 10 * detector + if detector == 8 and view < wrong { 500 } else { 0 })
+  }))
+
+  if bad_views == [15] {
+    expect suspects == if is_suspect { [8] } else { [] }
+  }
+}

@@ -27,7 +27,38 @@ pub fn Grid.transposed(self) -> Grid {
   Grid.new(@height(), parallel.filled_by(@width, column => @rows.map(row => row[column])))
 }
 
+// This reuses the grid's rows, since a large scan leaves no room for another copy.
+pub fn Grid.with_columns(take self, columns: [Size]) -> Grid {
+  require columns.size >= 1
+
+  claim result.width == columns.size and result.rows.size == (old @rows).size
+  claim every row in 0..result.rows.size {
+    every at in 0..columns.size { result.rows[row][at] == (old @rows)[row][columns[at]] }
+  }
+
+  var rows = take @rows
+  rows.parallel_each((_, edit row) => { row = columns.map(column => row[column]) })
+  Grid.new(columns.size, rows)
+}
+
+pub proof fn same_readings(one: Grid, other: Grid) {
+  require one.width == other.width, one.rows.size == other.rows.size
+
+  claim identical(one, other) or any row in 0..one.rows.size {
+    any column in 0..one.width { one.rows[row][column] != other.rows[row][column] }
+  }
+}
+
 // Returns the numbers of the chosen rows or columns, in order.
 pub fn lines_where(count: Size, is_chosen: fn(Size) -> Bool) -> List<Size> {
+  claim is_rising(result)
+  claim every line: Size { result.has(line) == (line < count and is_chosen(line)) }
+
   List.filled_by(count, line => Size(line)).filter(is_chosen)
+}
+
+pub spec fn is_rising(lines: [Size]) -> Bool {
+  every later in 0..lines.size {
+    every earlier in 0..later { lines[earlier] < lines[later] }
+  }
 }

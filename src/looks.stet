@@ -23,8 +23,8 @@ pub fn of_views(views: Grid, detectors: Grid) -> List<Look> {
   find_flat(ranges_of(views, skipped)).map(is_flat => if is_flat { Look.stuck } else { :live })
 }
 
-pub fn of_detectors(detectors: Grid, bad_views: [Size], quantity: Quantity) -> List<Look> {
-  ranges = ranges_of(detectors, bad_views)
+pub fn of_detectors(detectors: Grid, quantity: Quantity) -> List<Look> {
+  ranges = ranges_of(detectors, [])
   var looks = find_stuck(ranges, quantity)
   air = match quantity {
     :counts => find_saturated_air(detectors, ranges, looks)

@@ -1,7 +1,7 @@
 // Takes the range of each detector. Returns the first letter of its look, or x if it's stuck.
 fn looks_of(ranges: [(u16, u16)], quantity: Quantity = :counts) -> Text {
   detectors = Grid.new(3, ranges.map(((low, high)) => [low, (low + high) / 2, high]))
-  of_detectors(detectors, [], quantity)
+  of_detectors(detectors, quantity)
     .map(look => if look == :stuck { "x" } else { look.name.first_bytes(1) })
     .join("")
 }

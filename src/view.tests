@@ -178,7 +178,7 @@ test "n and N go around the suspects, and v and V around the bad views" {
 
 test "the screen says what's wrong under the cursor" {
   both = screen_after(faulty, "nV")
-  expect both.contains("Suspect 2 of 2: disagrees in 39 of 40 views, ring radius 20.5")
+  expect both.contains("Suspect 2 of 2: disagrees in 38 of 40 views, ring radius 20.5")
   expect both.contains("Bad view 1 of 2: dropped, every reading is 0")
   expect screen_after(faulty, "v").contains("Bad view 2 of 2: disagrees at 49 of 100 detectors")
   expect not screen_after(faulty, "").contains("disagrees")
@@ -189,7 +189,7 @@ test "each member of a block is listed, marked, jumped to and left out of the me
   study = Study.new("blocks.pgm", setup.scan())
   screen = screen_after(study, "n")
   expect screen.contains("Reading 12663 at detector 80, view 90 ")
-  expect screen.contains("Suspect 1 of 16: disagrees in 180 of 180 views")
+  expect screen.contains("Suspect 1 of 16: disagrees in 172 of 180 views")
   expect screen.contains("16 suspect detectors") and screen.contains("8 bad views")
   expect screen.count("▲") == 4 and screen.count("◀") == 1
   expect screen_after(study, "n".repeat(16) + "v".repeat(8)).contains("at detector 95, view 107 ")

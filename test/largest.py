@@ -27,7 +27,7 @@ def wait_for(*texts):
 try:
     wait_for(b"4 suspect detectors", b"3 bad views")
     os.write(ours, b"n")
-    wait_for(b"of 4: disagrees in 16382 of 16384 views")
+    wait_for(b"of 4: disagrees in 16381 of 16384 views")
     os.write(ours, b"q")
     wait_for(b"\x1b[?1049l")  # This puts the shell's screen back.
     assert program.wait(30) == 0

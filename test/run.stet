@@ -68,7 +68,7 @@ fn main() {
   play("{program} large.pgm", [
     ("", "Reading 22280 at detector 2048, view 1800"),
     ("n", "Reading 777 at detector 3000, view 1800"),
-    ("", "Suspect 1 of 33: disagrees in 3599 of 3600 views"),
+    ("", "Suspect 1 of 33: disagrees in 3567 of 3600 views"),
     ("v", "Bad view 1 of 33: dropped"),
     ("+++]]lj", "Reading 30134 at detector 3001, view 124"),
     ("nv", "Reading 28512 at detector 3500, view 200"),
