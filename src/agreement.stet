@@ -1,7 +1,8 @@
 // Measures how often each row of a grid disagrees with its neighbors. A row is called a line here,
 // since it's a view in a scan, and a detector in a transposed one.
 import parallel
-import ./grid { Grid }
+import ./fairness
+import ./grid { Grid, is_rising }
 import ./stretch { Stretch }
 
 // Three lines. Their median is sound even if one of them is faulty.
@@ -112,6 +113,8 @@ spec fn middle_of(lines: Grid, trio: Trio, at: Int) -> Int {
 pub data Layout { blocks: List<Stretch>, is_seam: List<Bool> }
 
 pub fn Layout.block_with(self, line: Size) -> Stretch? {
+  claim if result is some(found) { found.has(line) and @blocks.has(found) }
+
   block = try @blocks.get(@blocks.partition_point(other => other.end <= line))
   if block.has(line) { block } else { none }
 }
@@ -123,9 +126,15 @@ fn Layout.has_seam_between(self, line: Size, trio: Trio) -> Bool {
 // The tolerance follows the noise in this many lines on each side.
 const noise_reach = 12
 
-// Only the trusted lines serve as neighbors. They have to be in order, and outside of the blocks.
+// Only the trusted lines serve as neighbors. They have to be outside of the blocks.
 pub fn judge(lines: Grid, trusted: [Size], layout: Layout) -> List<Verdict> {
+  proved require is_rising(trusted)
+
   claim result.size == lines.rows.size
+  claim every line, verdict in result {
+    fairness.has_fair_neighbors(line, verdict.yardstick, trusted, layout)
+  }
+
   claim every line, verdict in result {
     verdict.disagreements == odd_count(lines, line, verdict.yardstick)
   }
@@ -172,18 +181,17 @@ fn choose_yardstick(
   bends: [F64],
   layout: Layout,
 ) -> Yardstick? {
+  proved require is_rising(trusted)
+
+  claim fairness.has_fair_neighbors(line, result, trusted, layout)
   claim every other: Size {
     if consults(result, other) { trusted.has(other) }
   }
 
   block = layout.block_with(line)
-  ends = match block {
-    some(found) => ends_of(found, trusted_near(found, trusted))
-    none => ends_of(Stretch { start: line, end: line + 1 }, trusted)
-  }
-
+  ends = ends_of(line, trusted, layout)
   (first, last) = (try ends.first(), try ends.last())
-  place = trusted.partition_point(other => other < line)
+  place = place_of(line, trusted)
   nearby = bends[max(place - noise_reach - 1, 0)..min(place + noise_reach, bends.size)]
   noise = tolerance(nearby, mean(lines.rows[line]))
   if block is some(found) and (found.size() > 1 or ends.any(end => is_distant(line, end.near))) {
@@ -206,26 +214,52 @@ fn choose_yardstick(
   Yardstick { neighbors, tolerance: max(noise, one_sided_tolerance(lines, trusted, place)) }
 }
 
-// Leaves out the lines that lie beyond some other block, unless there are no closer ones.
-fn trusted_near(block: Stretch, trusted: [Size]) -> [Size] {
-  start = trusted.partition_point(line => line < block.start - 8)
-  end = trusted.partition_point(line => line < block.end + 8)
-  if start < end { trusted[start..end] } else { trusted }
+// Returns where a line is among the trusted ones, or where it would go.
+fn place_of(line: Int, trusted: [Size]) -> Size {
+  proved require is_rising(trusted)
+
+  claim result == fairness.rank(trusted, line) and result <= trusted.size
+
+  place = trusted.partition_point(other => other < line)
+  prove trusted[..place].count(other => other < line) == place
+  prove trusted[place..].count(other => other < line) == 0
+  place
 }
 
-// Returns the ends that have any trusted lines beyond them.
-fn ends_of(block: Stretch, trusted: [Size]) -> List<End> {
+// Lines that are farther than this from a block lie beyond some other block.
+const block_reach = 8
+
+// Returns the ends of a line's block, or of the line alone, that have trusted lines beyond them.
+fn ends_of(line: Size, trusted: [Size], layout: Layout) -> List<End> {
+  proved require is_rising(trusted)
+
+  spec extent = fairness.extent_of(line, layout)
+  spec sides = fairness.sides_of(line, trusted, layout)
+
+  claim result.size == Int(not sides.0.is_empty()) + Int(not sides.1.is_empty())
+  claim sides.0.is_empty() or fairness.is_end(result[0], extent.0, sides.0)
+  claim sides.1.is_empty() or fairness.is_end(result[result.size - 1], extent.1, sides.1)
   claim every end in result {
     every other: Size {
       if is_among(other, end.near, end.far) { trusted.has(other) }
     }
   }
 
-  before = trusted[..trusted.partition_point(line => line < block.start)].last_items(6).reversed()
-  after = trusted[trusted.partition_point(line => line < block.end)..].first_items(6)
+  block = layout.block_with(line)
+  own = block else Stretch { start: line, end: line + 1 }
+  (low, high) = (place_of(own.start, trusted), place_of(own.end, trusted))
+  var start: Size = 0, end = trusted.size
+  if block is not none {
+    close = (place_of(own.start - block_reach, trusted), place_of(own.end + block_reach, trusted))
+    if close.0 < low or high < close.1 { (start, end) = close }
+  }
+
   var ends = List<End>()
-  if not before.is_empty() { ends.push(End(block.start, before)) }
-  if not after.is_empty() { ends.push(End(block.end - 1, after)) }
+  if start < low {
+    ends.push(End(own.start, trusted[start..low].last_items(6).reversed()))
+  }
+
+  if high < end { ends.push(End(own.end - 1, trusted[high..end])) }
   ends
 }
 

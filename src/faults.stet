@@ -177,6 +177,7 @@ fn judge(lines: Grid, layout: Layout, is_doubtful: [Bool], allowed: Size) -> Lis
   var trusted =
     lines_where(lines.height(), line => not is_doubtful[line] and layout.block_with(line) is none)
   loop {
+    invariant is_rising(trusted)
     invariant every line in trusted { not is_doubtful[line] }
 
     verdicts = agreement.judge(lines, trusted, layout)

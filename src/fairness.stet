@@ -1,0 +1,81 @@
+// Says, for claims, what a line has to be held against. A count of odd readings means nothing
+// without this, since far-off neighbors could make it anything, and none would make it 0.
+import ./agreement { End, Layout, Trio, Yardstick }
+
+// Whether a line is held against the nearest trusted lines on each side of it, or of its own block.
+// It may go unjudged only if neither side has anything to say about it.
+pub spec fn has_fair_neighbors(
+  line: Size,
+  yardstick: Yardstick?,
+  trusted: [Size],
+  layout: Layout,
+) -> Bool {
+  (first, last) = extent_of(line, layout)
+  (before, after) = sides_of(line, trusted, layout)
+  chosen = yardstick
+    else return (before.is_empty() or is_cut_off(line, before, trusted, layout))
+      and (after.is_empty() or is_cut_off(line, after, trusted, layout))
+
+  match chosen.neighbors {
+    :around(one, other) => first == last and is_trio(one, before, 0) and is_trio(other, after, 0)
+    :beside(near, far) => {
+      side = if before.is_empty() { after } else { before }
+      first == last
+        and (before.is_empty() or after.is_empty())
+        and is_trio(near, side, 0)
+        and is_trio(far, side, 3)
+    }
+    :outside(one, other) => {
+      layout.block_with(line) is not none
+        and first <= line <= last
+        and (if before.is_empty() { one == other } else { is_end(one, first, before) })
+        and (if after.is_empty() {
+          is_end(other, first, before)
+        } else {
+          is_end(other, last, after)
+        })
+    }
+  }
+}
+
+// The first and the last line of a line's block, or the line itself if it's in none.
+pub spec fn extent_of(line: Size, layout: Layout) -> (Int, Int) {
+  if layout.block_with(line) is some(block) { (block.start, block.end - 1) } else { (line, line) }
+}
+
+// The trusted lines before a line's extent and after it, with the nearest first. A block makes do
+// with those within 8 lines of it, if there are any.
+pub spec fn sides_of(line: Size, trusted: [Size], layout: Layout) -> ([Size], [Size]) {
+  (first, last) = extent_of(line, layout)
+  (low, high) = (rank(trusted, first), rank(trusted, last + 1))
+  (start, end) = (min(rank(trusted, first - 8), low), max(rank(trusted, last + 9), high))
+  if layout.block_with(line) is not none and (start < low or high < end) {
+    (trusted[start..low].reversed(), trusted[high..end])
+  } else {
+    (trusted[..low].reversed(), trusted[high..])
+  }
+}
+
+pub spec fn rank(trusted: [Size], line: Int) -> Int { trusted.count(other => other < line) }
+
+pub spec fn is_end(end: End, line: Int, side: [Size]) -> Bool {
+  end.line == line and is_trio(end.near, side, 0) and is_trio(end.far, side, 3)
+}
+
+spec fn is_trio(trio: Trio, side: [Size], start: Size) -> Bool {
+  not side.is_empty()
+    and trio[0] == nth(side, start)
+    and trio[1] == nth(side, start + 1)
+    and trio[2] == nth(side, start + 2)
+}
+
+// The farthest line of a side stands in for any that it lacks.
+spec fn nth(side: [Size], index: Int) -> Int { side.get(min(index, side.size - 1)) else 0 }
+
+// A trusted line is cut off from a side whose second line is over 3 away, or is beyond a seam.
+pub spec fn is_cut_off(line: Size, side: [Size], trusted: [Size], layout: Layout) -> Bool {
+  (low, high) = (min(line, nth(side, 1)), max(line, nth(side, 1)))
+  not side.is_empty()
+    and trusted.has(line)
+    and (high - low > 3 or any seam in low + 1..=high { layout.is_seam.get(seam) == some(true) })
+}
