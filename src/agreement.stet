@@ -131,10 +131,7 @@ pub fn judge(lines: Grid, trusted: [Size], layout: Layout) -> List<Verdict> {
   proved require is_rising(trusted)
 
   claim result.size == lines.rows.size
-  claim every line, verdict in result {
-    fairness.has_fair_neighbors(line, verdict.yardstick, trusted, layout)
-  }
-
+  claim fairness.is_fair_round(lines, layout, trusted, result)
   claim every line, verdict in result {
     verdict.disagreements == odd_count(lines, line, verdict.yardstick)
   }

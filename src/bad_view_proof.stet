@@ -17,7 +17,10 @@ pub proof fn bad_views_blame_no_detector(one: Scan, other: Scan) {
       and first.good_views == second.good_views
       and are_alike_in(first.good_views, one.readings, other.readings)
       and not first.good_views.is_empty() {
-    same_evidence(first.evidence, second.evidence, one.readings, other.readings, first.good_views)
+    same_evidence(
+      first.detector_trial.lines, second.detector_trial.lines, one.readings, other.readings,
+      first.good_views,
+    )
   }
 }
 

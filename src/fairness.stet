@@ -1,6 +1,67 @@
 // Says, for claims, what a line has to be held against. A count of odd readings means nothing
 // without this, since far-off neighbors could make it anything, and none would make it 0.
-import ./agreement { End, Layout, Trio, Yardstick }
+import ./agreement { End, Layout, Trio, Verdict, Yardstick, odd_count }
+import ./grid { Grid, is_rising }
+
+// How a grid's verdicts came about. A line passes a round if it has no more than the allowed number
+// of odd readings.
+pub spec data Trial {
+  lines: Grid,
+  layout: Layout,
+  is_doubtful: List<Bool>,
+  allowed: Int,
+  rounds: List<Round>,
+}
+
+pub spec data Round { trusted: List<Size>, verdicts: List<Verdict> }
+
+// Whether these are the last round's verdicts, and every round was fair.
+pub spec fn Trial.reaches(self, verdicts: [Verdict]) -> Bool {
+  @rounds.size >= 1 and @rounds[@rounds.size - 1].verdicts == verdicts and @is_fair()
+}
+
+// A line is trusted until it fails a round, unless it's doubtful or in a block.
+pub spec fn Trial.is_fair(self) -> Bool {
+  every at, round in @rounds {
+    is_fair_round(@lines, @layout, round.trusted, round.verdicts)
+      and if at == 0 {
+        are_candidates(round.trusted, @lines, @layout, @is_doubtful)
+      } else {
+        round.trusted == @rounds[at - 1].survivors(@allowed)
+      }
+  }
+}
+
+pub spec fn are_candidates(
+  trusted: [Size],
+  lines: Grid,
+  layout: Layout,
+  is_doubtful: [Bool],
+) -> Bool {
+  every line: Size {
+    trusted.has(line)
+      == (line < lines.rows.size
+        and is_doubtful.get(line) == some(false)
+        and layout.block_with(line) is none)
+  }
+}
+
+pub spec fn Round.survivors(self, allowed: Int) -> [Size] {
+  @trusted.filter(line => line < @verdicts.size and @verdicts[line].disagreements <= allowed)
+}
+
+pub spec fn is_fair_round(
+  lines: Grid,
+  layout: Layout,
+  trusted: [Size],
+  verdicts: [Verdict],
+) -> Bool {
+  opaque
+  is_rising(trusted) and verdicts.size == lines.rows.size and every line, verdict in verdicts {
+    verdict.disagreements == odd_count(lines, line, verdict.yardstick)
+      and has_fair_neighbors(line, verdict.yardstick, trusted, layout)
+  }
+}
 
 // Whether a line is held against the nearest trusted lines on each side of it, or of its own block.
 // It may go unjudged only if neither side has anything to say about it.

@@ -3,6 +3,7 @@ part bad_view_proof
 
 import ./agreement { Layout, Verdict, consults, odd_count }
 import ./blocks
+import ./fairness { Round, Trial }
 import ./grid { Grid, is_rising, lines_where }
 import ./looks { Look }
 import ./scan { Quantity, Scan }
@@ -15,8 +16,8 @@ pub data Faults {
   // One for each detector, unless no view is good, and one for each view.
   detector_verdicts: List<Verdict>,
   view_verdicts: List<Verdict>,
-  // The readings that the detectors were judged on, with a row for each detector.
-  evidence: ProofOnly<Grid>,
+  detector_trial: ProofOnly<Trial>,
+  view_trial: ProofOnly<Trial>,
 }
 
 pub fn find(scan: Scan) -> Faults {
@@ -46,14 +47,19 @@ pub fn find(scan: Scan) -> Faults {
     result.detector_verdicts.size == views.width
       and every detector, verdict in result.detector_verdicts {
         result.suspects.has(detector)
-          == (2 * odd_count(result.evidence, detector, verdict.yardstick) > views.rows.size)
+          == (2 * odd_count(result.detector_trial.lines, detector, verdict.yardstick)
+            > views.rows.size)
       }
   }
 
   // Nobody replaces a detector on the evidence of one view, unless that's the whole scan.
   claim every detector in result.suspects {
     views.rows.size == 1
-      or odd_count(result.evidence, detector, result.detector_verdicts[detector].yardstick) >= 2
+      or odd_count(
+        result.detector_trial.lines,
+        detector,
+        result.detector_verdicts[detector].yardstick,
+      ) >= 2
   }
 
   // Nothing is held against a neighbor that's itself reported as faulty.
@@ -65,14 +71,24 @@ pub fn find(scan: Scan) -> Faults {
     every view in result.bad_views { not consults(verdict.yardstick, view) }
   }
 
+  // The yardsticks in those rules are fair ones.
+  claim result.view_trial.reaches(result.view_verdicts)
+    and identical(result.view_trial.lines, views)
+    and result.view_trial.allowed == views.width / 4
+  claim if not result.good_views.is_empty() {
+    result.detector_trial.reaches(result.detector_verdicts)
+      and result.detector_trial.allowed == views.rows.size / 2
+  }
+
   // The suspects are worked out from the good views alone.
   claim if not result.good_views.is_empty() {
-    is_taken_from(result.evidence, views, result.good_views)
-      and result.suspects == find_suspects(result.evidence, views.height(), scan.quantity).0
+    is_taken_from(result.detector_trial.lines, views, result.good_views)
+      and result.suspects
+        == find_suspects(result.detector_trial.lines, views.height(), scan.quantity).0
   }
 
   transposed = scan.readings.transposed()
-  (is_bad, view_verdicts) = find_bad_views(scan.readings, transposed, scan.quantity)
+  (is_bad, view_verdicts, view_trial) = find_bad_views(scan.readings, transposed, scan.quantity)
   bad_views = lines_where(is_bad.size, view => is_bad[view])
   good_views = lines_where(is_bad.size, view => not is_bad[view])
   if good_views.is_empty() {
@@ -82,19 +98,22 @@ pub fn find(scan: Scan) -> Faults {
       good_views,
       detector_verdicts: [],
       view_verdicts,
-      evidence: proof_only(transposed),
+      detector_trial: proof_only(Trial { ..view_trial, rounds: [] }),
+      view_trial,
     }
   }
 
   evidence = transposed.with_columns(good_views)
-  (suspects, detector_verdicts) = find_suspects(evidence, scan.readings.height(), scan.quantity)
+  (suspects, detector_verdicts, detector_trial) =
+    find_suspects(evidence, scan.readings.height(), scan.quantity)
   Faults {
     suspects,
     bad_views,
     good_views,
     detector_verdicts,
     view_verdicts,
-    evidence: proof_only(evidence),
+    detector_trial,
+    view_trial,
   }
 }
 
@@ -118,7 +137,14 @@ spec fn is_blank(view: [u16]) -> Bool {
 pub fn is_dropped(view: [u16]) -> Bool { view.size > 1 and view.all(reading => reading == view[0]) }
 
 // Says of each view whether it's bad.
-fn find_bad_views(views: Grid, detectors: Grid, quantity: Quantity) -> (List<Bool>, List<Verdict>) {
+fn find_bad_views(
+  views: Grid,
+  detectors: Grid,
+  quantity: Quantity,
+) -> (List<Bool>, List<Verdict>, ProofOnly<Trial>) {
+  claim result.2.reaches(result.1)
+    and identical(result.2.lines, views)
+    and result.2.allowed == views.width / 4
   claim result.0.size == views.rows.size and result.1.size == views.rows.size
   claim every view, verdict in result.1 {
     result.0[view]
@@ -135,22 +161,31 @@ fn find_bad_views(views: Grid, detectors: Grid, quantity: Quantity) -> (List<Boo
 
   quarter = Kind.views.allowed(views.width)
   floor = looks.noise_floor(detectors, quantity)
-  verdicts = judge(views, survey(views, :views, seen, floor), is_doubtful, quarter)
+  (verdicts, trial) = judge(views, survey(views, :views, seen, floor), is_doubtful, quarter)
   is_bad = List.filled_by(views.height(), view => {
     is_dropped(views.rows[view]) or verdicts[view].disagreements > quarter
   })
 
-  (is_bad, verdicts)
+  (is_bad, verdicts, trial)
 }
 
 // The grid has only the good views, but `views` counts them all.
-fn find_suspects(detectors: Grid, views: Size, quantity: Quantity) -> (List<Size>, List<Verdict>) {
+fn find_suspects(
+  detectors: Grid,
+  views: Size,
+  quantity: Quantity,
+) -> (List<Size>, List<Verdict>, ProofOnly<Trial>) {
   seen = looks.of_detectors(detectors, quantity)
   half = Kind.detectors.allowed(views)
   is_doubtful = seen.map(look => look == :stuck)
   floor = looks.noise_floor(detectors, quantity)
-  verdicts = judge(detectors, survey(detectors, :detectors, seen, floor), is_doubtful, half)
-  (lines_where(detectors.height(), detector => verdicts[detector].disagreements > half), verdicts)
+  (verdicts, trial) =
+    judge(detectors, survey(detectors, :detectors, seen, floor), is_doubtful, half)
+  (
+    lines_where(detectors.height(), detector => verdicts[detector].disagreements > half),
+    verdicts,
+    trial,
+  )
 }
 
 fn survey(lines: Grid, kind: Kind, seen: [Look], floor: Int) -> Layout {
@@ -160,28 +195,46 @@ fn survey(lines: Grid, kind: Kind, seen: [Look], floor: Int) -> Layout {
 
 // Faulty lines that are side by side can hide each other, and make a sound one look odd. So a line
 // serves as a neighbor only for as long as it passes, and never if it's doubtful or in a block.
-fn judge(lines: Grid, layout: Layout, is_doubtful: [Bool], allowed: Size) -> List<Verdict> {
-  claim result.size == lines.rows.size
-  claim every line, verdict in result {
+fn judge(
+  lines: Grid,
+  layout: Layout,
+  is_doubtful: [Bool],
+  allowed: Size,
+) -> (List<Verdict>, ProofOnly<Trial>) {
+  claim result.1.reaches(result.0)
+    and identical(result.1, Trial { lines, layout, is_doubtful, allowed, rounds: result.1.rounds })
+  claim result.0.size == lines.rows.size
+  claim every line, verdict in result.0 {
     verdict.disagreements == odd_count(lines, line, verdict.yardstick)
   }
 
-  claim every verdict in result {
-    every other in 0..result.size {
+  claim every verdict in result.0 {
+    every other in 0..result.0.size {
       if consults(verdict.yardstick, other) {
-        not is_doubtful[other] and result[other].disagreements <= allowed
+        not is_doubtful[other] and result.0[other].disagreements <= allowed
       }
     }
   }
 
   var trusted =
     lines_where(lines.height(), line => not is_doubtful[line] and layout.block_with(line) is none)
+  spec var rounds: List<Round> = []
   loop {
     invariant is_rising(trusted)
-    invariant every line in trusted { not is_doubtful[line] }
+    invariant every line in trusted { line < lines.rows.size and not is_doubtful[line] }
+    invariant Trial { lines, layout, is_doubtful, allowed, rounds }.is_fair()
+    invariant if rounds.is_empty() {
+      fairness.are_candidates(trusted, lines, layout, is_doubtful)
+    } else {
+      trusted == rounds[rounds.size - 1].survivors(allowed)
+    }
 
     verdicts = agreement.judge(lines, trusted, layout)
-    if trusted.all(line => verdicts[line].disagreements <= allowed) { return verdicts }
+    spec rounds += [Round { trusted, verdicts }]
+    if trusted.all(line => verdicts[line].disagreements <= allowed) {
+      return (verdicts, proof_only(Trial { lines, layout, is_doubtful, allowed, rounds }))
+    }
+
     trusted.retain(line => verdicts[line].disagreements <= allowed)
   }
 }
