@@ -2,7 +2,7 @@
 // since it's a view in a scan, and a detector in a transposed one.
 import parallel
 import ./fairness
-import ./grid { Grid, is_rising }
+import ./grid { Extent, Grid, is_rising }
 import ./stretch { Stretch }
 
 // Three lines. Their median is sound even if one of them is faulty.
@@ -80,7 +80,7 @@ pub spec fn odd_count(lines: Grid, line: Int, yardstick: Yardstick?) -> Int {
   range_list(0, lines.width).count(at => is_odd(lines, line, at, chosen))
 }
 
-spec fn reading_at(lines: Grid, line: Int, at: Int) -> Int {
+pub spec fn reading_at(lines: Grid, line: Int, at: Int) -> Int {
   if 0 <= line < lines.rows.size and 0 <= at < lines.rows[line].size {
     lines.rows[line][at]
   } else {
@@ -143,7 +143,7 @@ pub fn judge(lines: Grid, trusted: [Size], layout: Layout) -> List<Verdict> {
   }
 
   bends = parallel.filled_by(max(trusted.size - 2, 0), first => {
-    bend(lines.rows[trusted[first]], lines.rows[trusted[first + 1]], lines.rows[trusted[first + 2]])
+    bend(lines, [trusted[first], trusted[first + 1], trusted[first + 2]])
   })
 
   parallel.filled_by(lines.height(), line => {
@@ -158,29 +158,36 @@ pub fn judge(lines: Grid, trusted: [Size], layout: Layout) -> List<Verdict> {
   })
 }
 
-// Returns the mean size of the second difference across three lines. A steady slope adds nothing to
-// it, and noise adds about twice its standard deviation.
-fn bend(first: [u16], second: [u16], third: [u16]) -> F64 {
-  require second.size == first.size, third.size == first.size
+// Adds up the size of the second difference across three lines. A steady slope adds nothing to it,
+// and noise adds about twice its standard deviation for each reading.
+fn bend(lines: Grid, trio: Trio) -> Int {
+  claim result == fairness.bend_across(lines, trio[0], trio[1], trio[2]) and result >= 0
 
+  first = lines.rows[trio[0]][..lines.width]
+  second = lines.rows[trio[1]][..lines.width]
+  third = lines.rows[trio[2]][..lines.width]
   var total = 0
-  for at in 0..first.size {
+  for at in 0..lines.width {
     total += (Int(first[at]) - 2 * Int(second[at]) + Int(third[at])).abs()
   }
 
-  F64(total) / F64(first.size)
+  total
 }
 
 fn choose_yardstick(
   lines: Grid,
   line: Size,
   trusted: [Size],
-  bends: [F64],
+  bends: [Int],
   layout: Layout,
 ) -> Yardstick? {
   proved require is_rising(trusted)
+  proved require bends.size == max(trusted.size - 2, 0) and every first, total in bends {
+    total == fairness.bend_across(lines, trusted[first], trusted[first + 1], trusted[first + 2])
+  }
 
   claim fairness.has_fair_neighbors(line, result, trusted, layout)
+  claim fairness.has_fair_tolerance(lines, line, result, trusted, layout)
   claim every other: Size {
     if consults(result, other) { trusted.has(other) }
   }
@@ -190,7 +197,8 @@ fn choose_yardstick(
   (first, last) = (try ends.first(), try ends.last())
   place = place_of(line, trusted)
   nearby = bends[max(place - noise_reach - 1, 0)..min(place + noise_reach, bends.size)]
-  noise = tolerance(nearby, mean(lines.rows[line]))
+  prove nearby == fairness.bends_near(lines, trusted, place)
+  noise = tolerance(usual(nearby), lines.width, mean(lines.rows[line]))
   if block is some(found) and (found.size() > 1 or ends.any(end => is_distant(line, end.near))) {
     return Yardstick { neighbors: :outside(first, last), tolerance: noise }
   }
@@ -270,20 +278,41 @@ fn is_distant(line: Size, trio: Trio) -> Bool { (trio[1] - line).abs() > 3 }
 // With close neighbors on just one side, a line on a slope or a gentle curve isn't between two
 // levels. So this allows three times the usual slope there, or a thirtieth of its own level.
 fn one_sided_tolerance(lines: Grid, trusted: [Size], place: Size) -> Size {
-  nearby = trusted[max(place - 3, 0)..].first_items(7)
-  slopes = List.filled_by(nearby.size - 1, at => {
-    mean_difference(lines.rows[nearby[at]], lines.rows[nearby[at + 1]])
-  })
+  claim result == max(
+    3 * fairness.median_of(fairness.slopes_near(lines, trusted, place)),
+    fairness.mean_of(lines, trusted[place]) / 30,
+  )
 
-  max(3 * slopes.sorted()[(slopes.size - 1) / 2], mean(lines.rows[trusted[place]]) / 30)
+  nearby = trusted[max(place - 3, 0)..].first_items(7)
+  slopes = List.filled_by(nearby.size - 1, at => mean_difference(lines, nearby[at], nearby[at + 1]))
+  prove slopes == fairness.slopes_near(lines, trusted, place)
+  max(3 * usual(slopes), mean(lines.rows[trusted[place]]) / 30)
+}
+
+fn usual(amounts: [Int]) -> Int {
+  claim result == fairness.median_of(amounts)
+
+  if amounts.is_empty() { return 0 }
+  (sorted, at) = (amounts.sorted(), (amounts.size - 1) / 2)
+  middle = sorted[at]
+  prove sorted[at..].count(value => value < middle) == 0
+  prove sorted[..at + 1].count(value => value <= middle) == at + 1
+  prove fairness.is_median(middle, sorted)
+  proof fairness.median_is_unique(middle, amounts)
+  middle
 }
 
 fn mean(line: [u16]) -> Int { line.sum(reading => Int(reading)) / line.size }
 
-fn mean_difference(first: [u16], second: [u16]) -> Int {
+fn mean_difference(lines: Grid, first: Size, second: Size) -> Int {
+  claim result == fairness.slope_between(lines, first, second)
+
   var total = 0
-  for at, reading in first { total += (Int(reading) - Int(second[at])).abs() }
-  total / first.size
+  for at in 0..lines.width {
+    total += (Int(lines.rows[first][at]) - Int(lines.rows[second][at])).abs()
+  }
+
+  total / lines.width
 }
 
 // Takes three lines from `start` on, and repeats the last if they run out.
@@ -298,15 +327,18 @@ fn trio(nearest_first: [Size], start: Size) -> Trio {
 
 // That's about three standard deviations of the noise, and one count for rounding. The median
 // ignores the few bends that a faulty line makes.
-fn tolerance(bends: [F64], level: Int) -> Size {
-  if bends.is_empty() { return 1 }
-  usual = bends.sorted_by(bend => bend)[(bends.size - 1) / 2]
+fn tolerance(usual_bend: Int, width: Extent, level: Int) -> Size {
+  spec noise = 1 + (3 * usual_bend + width) / (2 * width)
+
+  claim noise <= result <= max(noise, 2 + level / 1000)
 
   // No count is as exact as a thousandth. Bends that small are the object's own curve, which takes
   // a line twice as far from its neighbors where it turns.
-  margin = max(1.5 * usual, min(3.0 * usual, F64(level) / 1000.0))
-  1 + (margin.round().to_int() else panic("a bend is the mean of some small integers"))
+  curve = min(rounded(3 * usual_bend, width), rounded(level, 1000))
+  1 + max(rounded(3 * usual_bend, 2 * width), curve)
 }
+
+fn rounded(dividend: Int, divisor: Int) -> Int { (dividend + divisor / 2) / divisor }
 
 fn count_disagreements(lines: Grid, line: Size, yardstick: Yardstick) -> Size {
   claim result == odd_count(lines, line, yardstick)

@@ -1,6 +1,7 @@
 // Says, for claims, what a line has to be held against. A count of odd readings means nothing
-// without this, since far-off neighbors could make it anything, and none would make it 0.
-import ./agreement { End, Layout, Trio, Verdict, Yardstick, odd_count }
+// without this, since far-off neighbors could make it anything, and a wide tolerance could make
+// it 0.
+import ./agreement { End, Layout, Trio, Verdict, Yardstick, odd_count, reading_at }
 import ./grid { Grid, is_rising }
 
 // How a grid's verdicts came about. A line passes a round if it has no more than the allowed number
@@ -60,6 +61,7 @@ pub spec fn is_fair_round(
   is_rising(trusted) and verdicts.size == lines.rows.size and every line, verdict in verdicts {
     verdict.disagreements == odd_count(lines, line, verdict.yardstick)
       and has_fair_neighbors(line, verdict.yardstick, trusted, layout)
+      and has_fair_tolerance(lines, line, verdict.yardstick, trusted, layout)
   }
 }
 
@@ -139,4 +141,95 @@ pub spec fn is_cut_off(line: Size, side: [Size], trusted: [Size], layout: Layout
   not side.is_empty()
     and trusted.has(line)
     and (high - low > 3 or any seam in low + 1..=high { layout.is_seam.get(seam) == some(true) })
+}
+
+// Whether the tolerance is one count more than one and a half of the usual bend nearby. It may be
+// as much as a thousandth of the line's level, and beyond that only if the line is cut off on a
+// side.
+pub spec fn has_fair_tolerance(
+  lines: Grid,
+  line: Size,
+  yardstick: Yardstick?,
+  trusted: [Size],
+  layout: Layout,
+) -> Bool {
+  chosen = yardstick else return true
+  (before, after) = sides_of(line, trusted, layout)
+  is_one_sided =
+    is_cut_off(line, before, trusted, layout) or is_cut_off(line, after, trusted, layout)
+  level = mean_of(lines, line)
+  place = rank(trusted, line)
+  noise = 1 + (3 * median_of(bends_near(lines, trusted, place)) + lines.width) / (2 * lines.width)
+  slope = if is_one_sided {
+    max(3 * median_of(slopes_near(lines, trusted, place)), level / 30)
+  } else {
+    0
+  }
+
+  noise <= chosen.tolerance <= max(noise, max(2 + level / 1000, slope))
+}
+
+// The bends at the trusted lines that are within 12 places of this one.
+pub spec fn bends_near(lines: Grid, trusted: [Size], place: Int) -> [Int] {
+  range_list(max(place - 12, 1), min(place + 13, trusted.size - 1)).map(middle => {
+    bend_across(lines, nth(trusted, middle - 1), nth(trusted, middle), nth(trusted, middle + 1))
+  })
+}
+
+// This is a total over the line, and not a mean.
+pub spec fn bend_across(lines: Grid, first: Int, second: Int, third: Int) -> Int {
+  range_list(0, lines.width).sum(at => {
+    (
+      reading_at(lines, first, at)
+        - 2 * reading_at(lines, second, at)
+        + reading_at(lines, third, at)
+    ).abs()
+  })
+}
+
+// The slopes between seven trusted lines, from three places before this one.
+pub spec fn slopes_near(lines: Grid, trusted: [Size], place: Int) -> [Int] {
+  start = max(place - 3, 0)
+  range_list(start, min(start + 6, trusted.size - 1))
+    .map(from => slope_between(lines, nth(trusted, from), nth(trusted, from + 1)))
+}
+
+pub spec fn slope_between(lines: Grid, first: Int, second: Int) -> Int {
+  range_list(0, lines.width)
+      .sum(at => (reading_at(lines, first, at) - reading_at(lines, second, at)).abs())
+    / lines.width
+}
+
+pub spec fn mean_of(lines: Grid, line: Int) -> Int {
+  row = lines.rows.get(line) else return 0
+  row.sum(reading => Int(reading)) / lines.width
+}
+
+pub spec fn median_of(values: [Int]) -> Int {
+  opaque
+  if values.find_where(value => is_median(value, values)) is some(at) { values[at] } else { 0 }
+}
+
+// Of two values in the middle, this is the lower one.
+pub spec fn is_median(middle: Int, values: [Int]) -> Bool {
+  2 * values.count(value => value < middle)
+    < values.size
+    <= 2 * values.count(value => value <= middle)
+}
+
+pub proof fn median_is_unique(middle: Int, values: [Int]) {
+  require values.has(middle), is_median(middle, values)
+
+  claim median_of(values) == middle
+
+  if values.find_where(value => is_median(value, values)) is some(at) {
+    other = values[at]
+    prove if other < middle {
+      values.count(value => value <= other) <= values.count(value => value < middle)
+    }
+
+    prove if middle < other {
+      values.count(value => value <= middle) <= values.count(value => value < other)
+    }
+  }
 }
