@@ -1,6 +1,8 @@
 // Says, for claims, what a line has to be held against. A count of odd readings means nothing
 // without this, since far-off neighbors could make it anything, and a wide tolerance could make
 // it 0.
+part fairness_proof
+
 import ./agreement { End, Layout, Trio, Verdict, Yardstick, odd_count, reading_at }
 import ./grid { Grid, is_rising }
 
@@ -215,21 +217,4 @@ pub spec fn is_median(middle: Int, values: [Int]) -> Bool {
   2 * values.count(value => value < middle)
     < values.size
     <= 2 * values.count(value => value <= middle)
-}
-
-pub proof fn median_is_unique(middle: Int, values: [Int]) {
-  require values.has(middle), is_median(middle, values)
-
-  claim median_of(values) == middle
-
-  if values.find_where(value => is_median(value, values)) is some(at) {
-    other = values[at]
-    prove if other < middle {
-      values.count(value => value <= other) <= values.count(value => value < middle)
-    }
-
-    prove if middle < other {
-      values.count(value => value <= middle) <= values.count(value => value < other)
-    }
-  }
 }

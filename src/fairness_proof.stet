@@ -1,0 +1,97 @@
+part of fairness
+
+// No fair round lets a glaring reading pass, where a line has working neighbors and no block or
+// seam has been found. Here most bends nearby are at most `roughness` for each reading.
+pub proof fn glaring_reading_is_odd(
+  lines: Grid,
+  layout: Layout,
+  trusted: [Size],
+  verdicts: [Verdict],
+  line: Size,
+  at: Size,
+  roughness: Size,
+) {
+  spec neighbors = [line - 3, line - 2, line - 1, line + 1, line + 2, line + 3]
+  spec bends = bends_near(lines, trusted, rank(trusted, line))
+  spec margin = 2 + 2 * roughness + mean_of(lines, line) / 1000
+  spec reading = reading_at(lines, line, at)
+
+  require is_fair_round(lines, layout, trusted, verdicts), 3 <= line < verdicts.size - 3
+  require layout.block_with(line) is none
+  require every seam in line - 1..=line + 2 { layout.is_seam.get(seam) != some(true) }
+  require every other in neighbors { trusted.has(other) }
+  require 2 * bends.count(bend => bend <= roughness * lines.width) > bends.size
+  require (every other in neighbors { reading > reading_at(lines, other, at) + margin })
+    or every other in neighbors { reading < reading_at(lines, other, at) - margin }
+
+  claim verdicts[line].yardstick is some(chosen) and agreement.is_odd(lines, line, at, chosen)
+
+  prove is_rising(trusted)
+  prove every other in neighbors {
+    trusted.get(rank(trusted, other)) == some(other)
+      and rank(trusted, other + 1) == rank(trusted, other) + 1
+  } by {
+    is_at_its_rank(trusted, other)
+  }
+
+  is_at_its_rank(trusted, line - 3)
+  is_at_its_rank(trusted, line - 2)
+  is_at_its_rank(trusted, line - 1)
+  is_at_its_rank(trusted, line + 1)
+  is_at_its_rank(trusted, line + 2)
+  is_at_its_rank(trusted, line + 3)
+  (before, after) = sides_of(line, trusted, layout)
+  prove before.size >= 3
+    and before[0] == line - 1
+    and before[1] == line - 2
+    and before[2] == line - 3
+  prove after.size >= 3 and after[0] == line + 1 and after[1] == line + 2 and after[2] == line + 3
+  prove not is_cut_off(line, before, trusted, layout)
+    and not is_cut_off(line, after, trusted, layout)
+  median_is_at_most(roughness * lines.width, bends)
+  prove (3 * median_of(bends) + lines.width) / (2 * lines.width) <= 2 * roughness
+  prove has_fair_neighbors(line, verdicts[line].yardstick, trusted, layout)
+  prove has_fair_tolerance(lines, line, verdicts[line].yardstick, trusted, layout)
+  prove verdicts[line].yardstick is some(chosen) and chosen.tolerance <= margin
+}
+
+proof fn is_at_its_rank(trusted: [Size], line: Int) {
+  require is_rising(trusted), trusted.has(line)
+
+  claim rank(trusted, line) < trusted.size and trusted[rank(trusted, line)] == line
+  claim rank(trusted, line + 1) == rank(trusted, line) + 1
+
+  if trusted.find_where(other => other == line) is some(at) {
+    prove trusted[..at].count(other => other < line) == at
+    prove trusted[at..].count(other => other < line) == 0
+    prove trusted[..at + 1].count(other => other < line + 1) == at + 1
+    prove trusted[at + 1..].count(other => other < line + 1) == 0
+  }
+}
+
+proof fn median_is_at_most(limit: Int, values: [Int]) {
+  require limit >= 0, 2 * values.count(value => value <= limit) > values.size
+
+  claim median_of(values) <= limit
+
+  if values.find_where(value => is_median(value, values)) is some(at) and values[at] > limit {
+    prove values.count(value => value <= limit) <= values.count(value => value < values[at])
+  }
+}
+
+pub proof fn median_is_unique(middle: Int, values: [Int]) {
+  require values.has(middle), is_median(middle, values)
+
+  claim median_of(values) == middle
+
+  if values.find_where(value => is_median(value, values)) is some(at) {
+    other = values[at]
+    prove if other < middle {
+      values.count(value => value <= other) <= values.count(value => value < middle)
+    }
+
+    prove if middle < other {
+      values.count(value => value <= middle) <= values.count(value => value < other)
+    }
+  }
+}
