@@ -1,5 +1,6 @@
 // Reads the readings in a scan's file. They're never scaled, not even by a PGM's maximum value.
 import ./grid { Extent, Grid }
+import ./pgm_header { header_of }
 
 pub type Problem =
   | not_pgm
@@ -78,11 +79,24 @@ pub fn read_raw(bytes: [u8], detectors: Extent) -> Grid {
 
 // Reads a PGM, either binary (P5) or plain (P2).
 pub fn read_pgm(bytes: [u8]) -> Grid {
-  // A binary PGM's readings are the last bytes of the file.
-  claim if succeeds and bytes.starts_with("P5") {
-    count = result.rows.size * result.width
-    holds(result, bytes.last_items(count), :byte)
-      or holds(result, bytes.last_items(2 * count), :big_endian)
+  // Either kind has the shape that its header gives.
+  claim if succeeds {
+    header_of(bytes) is some(header)
+      and result.width == header.detectors
+      and result.rows.size == header.views
+  }
+
+  // A binary one is accepted exactly when the rest of the file is that many readings, of the size
+  // that its maximum calls for, and those are the readings that it gives.
+  claim if bytes.starts_with("P5") and header_of(bytes) is some(header) {
+    (encoding, size) = if header.maximum <= 255 {
+      (Encoding.byte, 1)
+    } else {
+      (Encoding.big_endian, 2)
+    }
+
+    succeeds == (header.body.size == header.views * header.detectors * size)
+      and if succeeds { holds(result, header.body, encoding) }
   }
 
   is_plain = bytes.starts_with("P2")
@@ -115,15 +129,53 @@ const line_ends = ascii_set("\r\n")
 
 // Skips blanks and comments, and reads the number that follows them.
 fn header_number(bytes: [u8], edit at: Size) -> Extent {
-  at = bytes.skip(at, blank)
-  while bytes.get(at) == some('#') {
-    at = bytes.skip(at + bytes[at..].find_in_or_end(line_ends), blank)
+  require at <= bytes.size
+
+  claim if pgm_header.field_after(bytes, old at) is some(field) {
+    succeeds and result == field.number and at == field.end
+  } else {
+    fails
   }
 
+  proof skips_agree(bytes, at)
+  at = bytes.skip(at, blank)
+  while bytes.get(at) == some('#') {
+    invariant at <= bytes.size and at == bytes.skip(at, blank)
+    invariant pgm_header.field_start(bytes, at, false)
+      == pgm_header.field_start(bytes, old at, false)
+
+    line_end = at + bytes[at..].find_in_or_end(line_ends)
+    proof comment_is_skipped(bytes, at + 1, line_end)
+    proof skips_agree(bytes, line_end)
+    at = bytes.skip(line_end, blank)
+  }
+
+  proof skips_agree(bytes, at)
   start = at
   at = bytes.skip(at, digits)
   number = bytes[start..at].parse_digits(10) else fail Problem.bad_header
   Extent.of(number) else fail Problem.bad_header
+}
+
+proof fn skips_agree(bytes: [u8], at: Int) {
+  require 0 <= at <= bytes.size
+  decreases bytes.size - at
+
+  claim pgm_header.field_start(bytes, at, false)
+    == pgm_header.field_start(bytes, bytes.skip(at, blank), false)
+  claim pgm_header.digits_end(bytes, at) == bytes.skip(at, digits)
+
+  if at < bytes.size { skips_agree(bytes, at + 1) }
+}
+
+proof fn comment_is_skipped(bytes: [u8], at: Int, end: Int) {
+  require 0 <= at <= end <= bytes.size, end == bytes.size or line_ends.has(bytes[end])
+  require every inside in at..end { not line_ends.has(bytes[inside]) }
+  decreases end - at
+
+  claim pgm_header.field_start(bytes, at, true) == pgm_header.field_start(bytes, end, false)
+
+  if at < end { comment_is_skipped(bytes, at + 1, end) }
 }
 
 // Returns none unless the numbers make one or more whole views.
