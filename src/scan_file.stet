@@ -47,6 +47,15 @@ spec fn holds(scan: Grid, bytes: [u8], encoding: Encoding) -> Bool {
   }
 }
 
+// Whether the scan is these numbers, view after view, with none left over.
+spec fn spells(scan: Grid, words: [List<u8>]) -> Bool {
+  scan.rows.size * scan.width == words.size and every view in 0..scan.rows.size {
+    every detector in 0..scan.width {
+      words[view * scan.width + detector].parse_digits(10) == some(Int(scan.rows[view][detector]))
+    }
+  }
+}
+
 // Returns none unless the bytes are one or more whole views.
 fn unpack(bytes: [u8], encoding: Encoding, detectors: Extent) -> Grid? {
   claim (result is not none) == (bytes.size > 0 and bytes.size % (detectors * encoding.size) == 0)
@@ -97,6 +106,11 @@ pub fn read_pgm(bytes: [u8]) -> Grid {
 
     succeeds == (header.body.size == header.views * header.detectors * size)
       and if succeeds { holds(result, header.body, encoding) }
+  }
+
+  // A plain one's readings are the words after its header.
+  claim if succeeds and bytes.starts_with("P2") and header_of(bytes) is some(header) {
+    spells(result, header.body.word_list())
   }
 
   is_plain = bytes.starts_with("P2")
@@ -180,12 +194,21 @@ proof fn comment_is_skipped(bytes: [u8], at: Int, end: Int) {
 
 // Returns none unless the numbers make one or more whole views.
 fn parse_plain(body: [u8], detectors: Extent) -> Grid? {
+  spec words = body.word_list()
+
+  claim if succeeds and result is some(scan) { scan.width == detectors and spells(scan, words) }
+
   var readings = List<u16>()
   for word in body.words() {
+    invariant readings.size <= words.size and _rest.remaining() == words[readings.size..]
+    invariant every at, reading in readings { words[at].parse_digits(10) == some(Int(reading)) }
+
     number = word.parse_digits(10) else fail Problem.bad_reading(readings.size)
     readings.push(u16.of(number) else fail Problem.bad_reading(readings.size))
   }
 
   if readings.is_empty() or readings.size % detectors != 0 { return none }
-  Grid.new(detectors, readings.chunks(detectors).map(view => copy view))
+  Grid.new(detectors, List.filled_by(readings.size / detectors, view => {
+    List.filled_by(detectors, detector => readings[view * detectors + detector])
+  }))
 }
