@@ -2,7 +2,7 @@
 import ./axis { Axis }
 import ./contrast { Adjustment, Contrast }
 import ./faults { Faults }
-import ./geometry { Point }
+import ./geometry { Geometry, Point }
 import ./grid { Extent }
 import ./jump { Way }
 import ./scan { Scan }
@@ -88,6 +88,13 @@ pub fn App.point(self) -> Point { slice.point_at(@slice_column.cursor, @slice_ro
 
 // Returns the detector at which the point's track crosses this view, if it does.
 pub fn App.track_at(self, view: Size) -> Size? {
+  spec shape = Geometry { views: @views.total, detectors: @detectors.total, arc: @study.scan.arc }
+  spec point = slice.point_at(@slice_column.cursor, @slice_row.cursor)
+
+  claim if shape.detectors <= geometry.widest {
+    shape.is_behind(result, shape.shadow_of(point, view))
+  }
+
   @study.scan.geometry().detector_behind(@point(), view)
 }
 
@@ -111,6 +118,11 @@ pub fn App.apply(edit self, command: Command) {
   claim if command is :jump_to_bad_view(way) {
     @views.cursor
       == (jump.target(@study.faults.bad_views, old @views.cursor, way) else old @views.cursor)
+  }
+
+  claim if command is :go_to_track {
+    @views.cursor == old @views.cursor
+      and @detectors.cursor == ((old self).track_at(@views.cursor) else old @detectors.cursor)
   }
 
   match command {

@@ -29,6 +29,12 @@ pub fn Direction.shadow(self, point: Point) -> F64 { point.x * @cos + point.y * 
 
 // Returns how far the center of a detector is from the middle of the row.
 pub fn Geometry.offset(self, detector: Size) -> F64 {
+  spec half_row = F64(@detectors) / 2.0
+
+  claim if detector < @detectors <= widest {
+    (half_row + result * half_row - (F64(detector) + 0.5)).abs() <= 1e-5
+  }
+
   (2.0 * F64(detector) + 1.0) / F64(@detectors) - 1.0
 }
 
@@ -36,7 +42,38 @@ pub fn Geometry.offset(self, detector: Size) -> F64 {
 // the views, these make the point's track.
 pub fn Geometry.detector_behind(self, point: Point, view: Size) -> Size? {
   claim if result is some(detector) { detector < @detectors }
+  claim if @detectors <= widest { @is_behind(result, @shadow_of(point, view)) }
 
-  position = (@direction(view).shadow(point) + 1.0) / 2.0 * F64(@detectors)
+  @detector_at(@direction(view).shadow(point))
+}
+
+fn Geometry.detector_at(self, shadow: F64) -> Size? {
+  claim if result is some(detector) { detector < @detectors }
+  claim if @detectors <= widest { @is_behind(result, shadow) }
+
+  position = (shadow + 1.0) / 2.0 * F64(@detectors)
+  prove if @detectors <= widest and shadow > 2.0 { position >= F64(@detectors) }
+  prove if shadow < -2.0 { position < 0.0 }
   position.floor().to_int(0, @detectors - 1)
+}
+
+// The claims on rounding cover rows of up to this many detectors.
+pub const widest = 1_000_000_000
+
+// Where the ray through a point meets the row, as claims state it.
+pub spec fn Geometry.shadow_of(self, point: Point, view: Size) -> F64 {
+  turn = if @arc == :half { 180.0 } else { 360.0 }
+  angle = (turn * F64(view) / F64(@views)).to_radians()
+  point.x * angle.cos() + point.y * angle.sin()
+}
+
+// Whether the shadow falls on this detector, or else outside of the row. Rounding may put it out by
+// a hundred-thousandth of a detector.
+pub spec fn Geometry.is_behind(self, found: Size?, shadow: F64) -> Bool {
+  half_row = F64(@detectors) / 2.0
+  place = half_row + shadow * half_row
+  match found {
+    some(detector) => F64(detector) - 1e-5 <= place <= F64(detector) + 1.0 + 1e-5
+    none => shadow.is_nan() or shadow.abs() >= 1.0 - 1e-14
+  }
 }

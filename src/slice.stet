@@ -14,6 +14,12 @@ const max_angles = 360
 
 // Returns the center of a pixel. Row 0 is at the top.
 pub fn point_at(column: Size, row: Size) -> Point {
+  // The slice spans -1 to 1 each way.
+  claim if column < size and row < size {
+    ((1.0 + result.x) / 2.0 * F64(size) - (F64(column) + 0.5)).abs() <= 1e-9
+      and ((1.0 - result.y) / 2.0 * F64(size) - (F64(row) + 0.5)).abs() <= 1e-9
+  }
+
   Point {
     x: (2.0 * F64(column) + 1.0) / F64(size) - 1.0,
     y: 1.0 - (2.0 * F64(row) + 1.0) / F64(size),
