@@ -2,7 +2,7 @@
 import extra/tui { Color, Frame, Style }
 import ./contrast { Contrast }
 import ./grid { Extent, Grid }
-import ./stretch { Stretch }
+import ./stretch { Stretch, are_in_order }
 
 // A terminal that has no grays gets characters that are more or less dense.
 pub type Ink = grays | characters
@@ -23,6 +23,12 @@ pub type Picture {
   pub readonly columns: List<Stretch>,
   pixels: List<List<Pixel>>,
 }
+  claim are_in_order(@rows) and are_in_order(@columns)
+  claim @pixels.size == @rows.size and every line in @pixels { line.size == @columns.size }
+
+pub spec fn Picture.highlight_at(self, y: Int, x: Int) -> Highlight? {
+  if 0 <= y < @pixels.size and 0 <= x < @pixels[y].size { @pixels[y][x].highlight } else { none }
+}
 
 // A pixel that covers several readings shows their mean.
 pub fn Picture.new(
@@ -33,6 +39,11 @@ pub fn Picture.new(
   width: Extent,
   height: Extent,
 ) -> Picture {
+  claim result.rows == shown_rows.parts(2 * height) and result.columns == shown_columns.parts(width)
+  claim every y in 0..result.rows.size {
+    every x in 0..width { result.highlight_at(y, x) is none }
+  }
+
   rows = shown_rows.parts(2 * height)
   columns = shown_columns.parts(width)
   pixels = rows.map(band => columns.map(strip => {
@@ -53,6 +64,18 @@ fn mean(grid: Grid, rows: Stretch, columns: Stretch) -> u16 {
 
 // Lights every pixel that covers this place in the grid.
 pub fn Picture.light(edit self, row: Size, column: Size, highlight: Highlight) {
+  claim @rows == old @rows and @columns == old @columns
+  claim every y, band in @rows {
+    every x, strip in @columns {
+      @highlight_at(y, x)
+        == if band.has(row) and strip.has(column) {
+          some(highlight)
+        } else {
+          (old self).highlight_at(y, x)
+        }
+    }
+  }
+
   (down, across) = (pixels_covering(@rows, row), pixels_covering(@columns, column))
   for edit line in @pixels[down.start..down.end] {
     for edit pixel in line[across.start..across.end] { pixel.highlight = highlight }
@@ -60,6 +83,10 @@ pub fn Picture.light(edit self, row: Size, column: Size, highlight: Highlight) {
 }
 
 fn pixels_covering(pixels: [Stretch], index: Size) -> Stretch {
+  proved require are_in_order(pixels)
+
+  claim every at, pixel in pixels { result.has(at) == pixel.has(index) }
+
   Stretch {
     start: pixels.partition_point(pixel => pixel.end <= index),
     end: pixels.partition_point(pixel => pixel.start <= index),

@@ -22,7 +22,18 @@ pub fn Stretch.part(self, index: Size, parts: Extent) -> Stretch {
 }
 
 pub fn Stretch.parts(self, parts: Extent) -> List<Stretch> {
+  claim result.size == parts and are_in_order(result)
+
   List.filled_by(parts, index => @part(index, parts))
+}
+
+pub spec fn are_in_order(stretches: [Stretch]) -> Bool {
+  every later in 0..stretches.size {
+    every earlier in 0..later {
+      stretches[earlier].start <= stretches[later].start
+        and stretches[earlier].end <= stretches[later].end
+    }
+  }
 }
 
 // Returns the part that covers the index, or the middle one if several do.
