@@ -497,3 +497,7 @@ test "whatever a bad view holds, it neither makes a suspect nor clears one" (row
     expect suspects == if is_suspect { [8] } else { [] }
   }
 }
+
+test "the middle of a nearly centered cylinder isn't stuck, even without noise" {
+  expect listed(Setup { ..lopsided, radius: 25.86, offset: 1.04, bearing: 82.7 }.scan()) == ([], [])
+}

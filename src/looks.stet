@@ -87,6 +87,7 @@ fn dark_level(ranges: [Range]) -> Int {
 
 // The spread dwindles toward the middle of a round object, but a fault cuts it off all at once. So
 // a flat detector is live after all if it has over a quarter of the spread of a live one beside it.
+// The fall is steepest at the very middle, so a sixteenth will do once it has begun.
 fn find_live(ranges: [Range]) -> List<Size> {
   var is_flat = find_flat(ranges)
   dark = dark_level(ranges)
@@ -94,9 +95,11 @@ fn find_live(ranges: [Range]) -> List<Size> {
     if range.highest < dark { is_flat[detector] = true }
   }
 
+  has_dwindled = copy is_flat
   rightward = List.filled_by(ranges.size - 1, left => (left, left + 1))
   for (from, to) in rightward + rightward.reversed().map(((left, right)) => (right, left)) {
-    if not is_flat[from] and 4 * (ranges[to].spread() + 1) > ranges[from].spread() {
+    ratio = if has_dwindled[from] { 16 } else { 4 }
+    if not is_flat[from] and ratio * (ranges[to].spread() + 1) > ranges[from].spread() {
       is_flat[to] = false
     }
   }
