@@ -501,3 +501,9 @@ test "whatever a bad view holds, it neither makes a suspect nor clears one" (row
 test "the middle of a nearly centered cylinder isn't stuck, even without noise" {
   expect listed(Setup { ..lopsided, radius: 25.86, offset: 1.04, bearing: 82.7 }.scan()) == ([], [])
 }
+
+test "a single fault just inside a nearly centered rim is found alone" {
+  faults: List<plain_scan.Fault> = [:in_detectors(28, 28, :times(0.8))]
+  setup = Setup { ..lopsided, faults, radius: 37.475, offset: 0.732, bearing: 91.4 }
+  expect listed(setup.scan()) == ([28], [])
+}

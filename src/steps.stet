@@ -179,14 +179,14 @@ fn without_spikes(changes: [Change]) -> List<Change> {
 }
 
 // The changes into a spike and out of it depart from the slope by about the same height. That has
-// to dwarf the roughness nearby, or the members of an uneven block would count.
+// to exceed the roughness nearby, or the members of an uneven block would count.
 fn is_spike(changes: [Change], line: Size) -> Bool {
   near = List.filled_by(6, at => changes.get(line + at - 2)?.size else 0.0)
   into = in_common([near[2] - near[1], near[2] - near[4]])
   out = in_common([near[3] - near[1], near[3] - near[4]])
-  roughness = max((near[1] - near[0]).abs(), (near[5] - near[4]).abs())
+  roughness = (near[1] - near[0]).abs() + (near[5] - near[4]).abs()
   height = in_common([into, -out]).abs()
-  height > slight / 2.0 and height > 2.0 * (into + out).abs() and height > 1.5 * roughness
+  height > slight / 2.0 and height > 2.0 * (into + out).abs() and height > roughness
 }
 
 fn is_calm(changes: [Change], line: Size) -> Bool {
