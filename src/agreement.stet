@@ -198,7 +198,8 @@ fn choose_yardstick(
   place = place_of(line, trusted)
   nearby = bends[max(place - noise_reach - 1, 0)..min(place + noise_reach, bends.size)]
   prove nearby == fairness.bends_near(lines, trusted, place)
-  noise = tolerance(usual(nearby), lines.width, mean(lines.rows[line]))
+  (usual_bend, level) = (usual(nearby), mean(lines.rows[line]))
+  noise = tolerance(usual_bend, lines.width, level)
   if block is some(found) and (found.size() > 1 or ends.any(end => is_distant(line, end.near))) {
     return Yardstick { neighbors: :outside(first, last), tolerance: noise }
   }
@@ -211,12 +212,18 @@ fn choose_yardstick(
 
   // Neighbors that lie beyond a block or a seam say little about a line that seems sound.
   cut_off = ends.count(end => is_distant(line, end.near) or layout.has_seam_between(line, end.near))
+  margin = if ends.size == 1 {
+    max(noise, edge_tolerance(usual_bend, lines.width, level))
+  } else {
+    noise
+  }
+
   if cut_off == 0 or trusted.get(place) != some(line) {
-    return Yardstick { neighbors, tolerance: noise }
+    return Yardstick { neighbors, tolerance: margin }
   }
 
   if cut_off == ends.size { return none }
-  Yardstick { neighbors, tolerance: max(noise, one_sided_tolerance(lines, trusted, place)) }
+  Yardstick { neighbors, tolerance: max(margin, one_sided_tolerance(lines, trusted, place)) }
 }
 
 // Returns where a line is among the trusted ones, or where it would go.
@@ -336,6 +343,12 @@ fn tolerance(usual_bend: Int, width: Extent, level: Int) -> Size {
   // a line twice as far from its neighbors where it turns.
   curve = min(rounded(3 * usual_bend, width), rounded(level, 1000))
   1 + max(rounded(3 * usual_bend, 2 * width), curve)
+}
+
+// A curve that turns between the near and the far neighbors shows no slope, but takes the line at
+// the edge about five bends away from them. The cap keeps noise from being multiplied like that.
+fn edge_tolerance(usual_bend: Int, width: Extent, level: Int) -> Int {
+  min(rounded(10 * usual_bend, width), level / 200)
 }
 
 fn rounded(dividend: Int, divisor: Int) -> Int { (dividend + divisor / 2) / divisor }

@@ -145,9 +145,9 @@ pub spec fn is_cut_off(line: Size, side: [Size], trusted: [Size], layout: Layout
     and (high - low > 3 or any seam in low + 1..=high { layout.is_seam.get(seam) == some(true) })
 }
 
-// Whether the tolerance is one count more than one and a half of the usual bend nearby. It may be
-// as much as a thousandth of the line's level, and beyond that only if the line is cut off on a
-// side.
+// Whether the tolerance is one count more than one and a half of the usual bend nearby. For the
+// object's curve it may be as much as a thousandth of the line's level, or five at an edge. It may
+// go beyond that only if the line is cut off on a side.
 pub spec fn has_fair_tolerance(
   lines: Grid,
   line: Size,
@@ -168,7 +168,8 @@ pub spec fn has_fair_tolerance(
     0
   }
 
-  noise <= chosen.tolerance <= max(noise, max(2 + level / 1000, slope))
+  curve = 2 + if chosen.neighbors is :beside(_, _) { level / 200 } else { level / 1000 }
+  noise <= chosen.tolerance <= max(noise, max(curve, slope))
 }
 
 // The bends at the trusted lines that are within 12 places of this one.

@@ -507,3 +507,9 @@ test "a single fault just inside a nearly centered rim is found alone" {
   setup = Setup { ..lopsided, faults, radius: 37.475, offset: 0.732, bearing: 91.4 }
   expect listed(setup.scan()) == ([28], [])
 }
+
+test "the first or last view isn't bad because the shadow turns back near it" {
+  shape = Geometry { ..lopsided.shape, arc: :full }
+  setup = Setup { ..lopsided, shape, offset: each(2.0, 7.0), bearing: each(14.0, 342.0) }
+  expect listed(setup.scan()) == ([], [])
+}
