@@ -212,8 +212,9 @@ fn choose_yardstick(
 
   // Neighbors that lie beyond a block or a seam say little about a line that seems sound.
   cut_off = ends.count(end => is_distant(line, end.near) or layout.has_seam_between(line, end.near))
-  margin = if ends.size == 1 {
-    max(noise, edge_tolerance(usual_bend, lines.width, level))
+  is_lopsided = ends.size == 1 or first.near[1] < line - 2 or last.near[1] > line + 2
+  margin = if is_lopsided {
+    max(noise, lopsided_tolerance(usual_bend, lines.width, level))
   } else {
     noise
   }
@@ -345,9 +346,9 @@ fn tolerance(usual_bend: Int, width: Extent, level: Int) -> Size {
   1 + max(rounded(3 * usual_bend, 2 * width), curve)
 }
 
-// A curve that turns between the near and the far neighbors shows no slope, but takes the line at
-// the edge about five bends away from them. The cap keeps noise from being multiplied like that.
-fn edge_tolerance(usual_bend: Int, width: Extent, level: Int) -> Int {
+// At an edge, or beside a line that's passed over, the object's curve can take a line about five
+// bends away from its neighbors. The cap keeps noise from being multiplied like that.
+fn lopsided_tolerance(usual_bend: Int, width: Extent, level: Int) -> Int {
   min(rounded(10 * usual_bend, width), level / 200)
 }
 

@@ -146,8 +146,8 @@ pub spec fn is_cut_off(line: Size, side: [Size], trusted: [Size], layout: Layout
 }
 
 // Whether the tolerance is one count more than one and a half of the usual bend nearby. For the
-// object's curve it may be as much as a thousandth of the line's level, or five at an edge. It may
-// go beyond that only if the line is cut off on a side.
+// object's curve it may be as much as a thousandth of the line's level, or five at an edge or
+// beside a gap. It may go beyond that only if the line is cut off on a side.
 pub spec fn has_fair_tolerance(
   lines: Grid,
   line: Size,
@@ -168,7 +168,13 @@ pub spec fn has_fair_tolerance(
     0
   }
 
-  curve = 2 + if chosen.neighbors is :beside(_, _) { level / 200 } else { level / 1000 }
+  is_lopsided = match chosen.neighbors {
+    :around(one, other) => line - one[1] > 2 or other[1] - line > 2
+    :beside(_, _) => true
+    :outside(_, _) => false
+  }
+
+  curve = 2 + if is_lopsided { level / 200 } else { level / 1000 }
   noise <= chosen.tolerance <= max(noise, max(curve, slope))
 }
 

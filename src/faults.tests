@@ -1,3 +1,4 @@
+import random
 import ./geometry { Arc, Geometry, Point }
 import ./phantom { Disk, Fault }
 import ./plain_scan { Harm, Place, Setup }
@@ -512,4 +513,55 @@ test "the first or last view isn't bad because the shadow turns back near it" {
   shape = Geometry { ..lopsided.shape, arc: :full }
   setup = Setup { ..lopsided, shape, offset: each(2.0, 7.0), bearing: each(14.0, 342.0) }
   expect listed(setup.scan()) == ([], [])
+}
+
+// Draws a cylinder that's only a little off center, since those leave the most misleading steps.
+fn near_the_axis(edit rng: random.Rng, arc: Arc) -> Setup {
+  Setup {
+    ..lopsided,
+    shape: Geometry { ..lopsided.shape, arc },
+    radius: 24.0 + 32.0 * rng.float(),
+    offset: 2.0 + 6.0 * rng.float(),
+    bearing: 360.0 * rng.float(),
+    seed: if rng.chance(0.8) { rng.below(1000) } else { none },
+  }
+}
+
+// A fault on the rim itself is left to the plain tests above, since README.md allows it to go
+// wrong.
+test "a single fault is found alone, on any cylinder near the axis" (seed: Int, arc: Arc) {
+  var rng = random.new(seed)
+  var setup = near_the_axis(edit rng, arc)
+  harms = Drift.all.map(drift => drift.harm)
+    + [Failure.dead, :stuck_high, :dark].map(failure => failure.harm)
+  harm = harms[rng.below(harms.size)]
+  off_the_rim = lines_where(128, detector => {
+    ((F64(detector) - 63.5).abs() - setup.radius).abs() > setup.offset + 4.0
+  })
+
+  detector = off_the_rim[rng.between(-10, off_the_rim.size + 10).clamp(0, off_the_rim.size - 1)]
+  view = rng.between(-10, 100).clamp(0, 89)
+  setup.faults = [each(:in_detectors(detector, detector, harm), :in_views(view, view, harm))]
+
+  // Toward the rim the slope nears a tenth for each detector, and may hide a fault of that size.
+  is_on_a_slope = 0.6 < (F64(detector) - 63.5).abs() / setup.radius < 1.0
+  if is_on_a_slope and setup.faults is [:in_detectors(_, _, :times(gain))] and 0.85 < gain < 1.15 {
+    expect blames_nothing_sound(setup)
+  } else {
+    expect listed(setup.scan()) == setup.planted()
+  }
+}
+
+test "each detector of a half turn is found alone when it's dead or halved" {
+  detector = each(0..128)
+  harm: Harm = each(:set_to(0.0), :times(0.5))
+  setup = Setup { ..lopsided, faults: [:in_detectors(detector, detector, harm)], seed: 2 }
+  expect listed(setup.scan()) == ([detector], [])
+}
+
+test "the views where the shadow turns back aren't blamed for a dropped one beside them" {
+  faults: List<plain_scan.Fault> = [:in_views(86, 86, :set_to(0.0))]
+  shape = Geometry { ..lopsided.shape, arc: :full }
+  setup = Setup { ..lopsided, faults, shape, radius: 45.0, offset: 6.1, bearing: 338.0 }
+  expect listed(setup.scan()) == ([], [86])
 }
