@@ -33,3 +33,9 @@ test "a spread that dwindles by degrees isn't a fault" {
   spreads: List<u16> = [900, 900, 300, 100, 30, 10, 30, 100, 300, 900, 800]
   expect looks_of(spreads.map(spread => (2000, 2000 + spread))) == "l".repeat(11)
 }
+
+test "the noise floor is that of the air, and never hides an object that fills the row" {
+  (air, floor) = each((0, 0), (20, 60), (2500, 150))
+  detectors = Grid.new(1, List.filled_by(12, at => [u16(if 3 <= at < 9 { 3000 } else { air })]))
+  expect noise_floor(detectors, :attenuation) == floor and noise_floor(detectors, :counts) == 0
+}

@@ -7,7 +7,15 @@ fn disk_with_scans() -> FakeDisk {
   var disk = FakeDisk.new()
   disk.files["scan.pgm"] = copy "P2 3 3 4095\n1 2 3\n4 1234 6\n7 8 9\n".bytes
   disk.files["scan.raw"] = [1, 0, 2, 1, 3, 0]
+  disk.files["rod.pgm"] = rod_pgm().into_bytes()
   disk
+}
+
+// The two detectors at each end read 0, which is air in attenuations, and dead in counts.
+fn rod_pgm() -> Text {
+  var file = "P2 20 12 9999\n"
+  for view in 0..12 { file.add("0 0 {"{5000 + 10 * view} ".repeat(16)}0 0\n") }
+  file
 }
 
 with Env = FakeEnv { vars: Map(), arguments: ["scan.pgm"] },
@@ -43,6 +51,15 @@ test "a raw file is shown with the width and the arc that are given" {
 test "a scan is made up if there's no file" {
   expect run("--seed 5 --detectors 70 --views 64") == 0
   expect Stdout.out.contains("Made-up scan, seed 5: 70 detectors, 64 views")
+}
+
+test "a made-up scan has the arc that's given" {
+  expect run("--detectors 64 --views 64 --arc half") == 0 and Stdout.out.contains("over 180°")
+}
+
+test "--attenuation decides whether a reading of 0 can be air" {
+  (arguments, count) = each(("rod.pgm", 4), ("rod.pgm --attenuation", 0))
+  expect run(arguments) == 0 and Stdout.out.contains("{count} suspect detectors")
 }
 
 test "a file that can't be read is reported before the screen opens" {

@@ -41,6 +41,37 @@ test "keys move the cursor, and pan" {
   expect screen_after(numbered, "+{shift_down}H").contains("Reading 2537 at")
 }
 
+fn app_after(typed: Str) -> App {
+  var app = App.new(numbered), session = ui.Session.new((80, 24))
+  session.send_keys(typed)
+  _ = render(edit session, edit app)
+  app
+}
+
+// Each set of keys below is in this order: left, right, up and down.
+const headings: List<(Int, Int)> = [(-1, 0), (1, 0), (0, -1), (0, 1)]
+
+test "each key that moves or pans the sinogram goes its own way, at its own pace" {
+  (typed, across, down) = each(
+    (["h", "l", "k", "j"], 1, 1),
+    (["\x1b[D", "\x1b[C", "\x1b[A", "\x1b[B"], 2, 1),
+    (["H", "L", "K", "J"], 13, 5),
+    (["\x1b[1;2D", "\x1b[1;2C", "\x1b[1;2A", "\x1b[1;2B"], 13, 5),
+  )
+  way = each(0..4)
+  app = app_after("+{typed[way]}")
+  expect app.detectors.cursor == 50 + across * headings[way].0
+  expect app.views.cursor == 20 + down * headings[way].1
+}
+
+test "each key that moves the slice's point goes its own way, at its own pace" {
+  (typed, pace) = each((["a", "d", "w", "s"], 3), (["A", "D", "W", "S"], 1))
+  way = each(0..4)
+  app = app_after(typed[way])
+  expect app.slice_column.cursor == 30 + pace * headings[way].0
+  expect app.slice_row.cursor == 73 + pace * headings[way].1
+}
+
 test "zoom and contrast change the picture, and not the reading" {
   screen = screen_after(numbered, each("+", "++++", "++-", "]", "[", ",", ".", "++c"))
   expect screen.lines()[2..19] != screen_after(numbered, "").lines()[2..19]
@@ -162,6 +193,11 @@ test "a suspect's arrow is under the cursor that has jumped to it" {
   lines = screen_after(faulty, each("n", "++n")).lines()[3..19].map(line => line.char_list())
   column = lines.filter_map(line => line[..55].find('+'))[0]
   expect lines[15][column] == '▲'
+}
+
+test "a bad view's arrow is beside the cursor that has jumped to it" {
+  lines = screen_after(faulty, each("v", "++v")).lines()[3..19].map(line => line.char_list())
+  expect lines.filter(line => line[..55].has('+')).map(line => line.has('◀')) == [true]
 }
 
 test "n and N go around the suspects, and v and V around the bad views" {
