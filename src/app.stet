@@ -46,6 +46,7 @@ pub data Study { name: Text, scan: Scan, faults: Faults, pictures: slice.Picture
 
 pub fn Study.new(name: Text, take scan: Scan) -> Study {
   claim identical(result.scan, old scan)
+  claim identical(result.faults, faults.find(old scan))
 
   found = faults.find(scan)
   omitted = slice.Omitted { detectors: Set.of(found.suspects), views: Set.of(found.bad_views) }
@@ -118,6 +119,17 @@ pub fn App.apply(edit self, command: Command) {
   claim if command is :jump_to_bad_view(way) {
     @views.cursor
       == (jump.target(@study.faults.bad_views, old @views.cursor, way) else old @views.cursor)
+  }
+
+  // A jump stops at a fault if there's any, and leaves the cursor's other line as it was.
+  claim if command is :jump_to_suspect(_) {
+    @views.cursor == old @views.cursor
+      and (@study.faults.suspects.is_empty() or @study.faults.suspects.has(@detectors.cursor))
+  }
+
+  claim if command is :jump_to_bad_view(_) {
+    @detectors.cursor == old @detectors.cursor
+      and (@study.faults.bad_views.is_empty() or @study.faults.bad_views.has(@views.cursor))
   }
 
   claim if command is :go_to_track {
