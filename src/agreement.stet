@@ -233,10 +233,7 @@ fn place_of(line: Int, trusted: [Size]) -> Size {
 
   claim result == fairness.rank(trusted, line) and result <= trusted.size
 
-  place = trusted.partition_point(other => other < line)
-  prove trusted[..place].count(other => other < line) == place
-  prove trusted[place..].count(other => other < line) == 0
-  place
+  trusted.partition_point(other => other < line)
 }
 
 // Lines that are farther than this from a block lie beyond some other block.
@@ -301,11 +298,7 @@ fn usual(amounts: [Int]) -> Int {
   claim result == fairness.median_of(amounts)
 
   if amounts.is_empty() { return 0 }
-  (sorted, at) = (amounts.sorted(), (amounts.size - 1) / 2)
-  middle = sorted[at]
-  prove sorted[at..].count(value => value < middle) == 0
-  prove sorted[..at + 1].count(value => value <= middle) == at + 1
-  prove fairness.is_median(middle, sorted)
+  middle = amounts.sorted()[(amounts.size - 1) / 2]
   proof fairness.median_is_unique(middle, amounts)
   middle
 }

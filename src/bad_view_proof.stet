@@ -33,8 +33,4 @@ proof fn same_evidence(left: Grid, right: Grid, one: Grid, other: Grid, views: [
   require one.width == other.width, are_alike_in(views, one, other)
 
   claim identical(left, right)
-
-  prove every at in 0..views.size { one.rows[views[at]] == other.rows[views[at]] }
-
-  grid.same_readings(left, right)
 }

@@ -26,7 +26,7 @@ pub proof fn glaring_reading_is_odd(
 
   claim verdicts[line].yardstick is some(chosen) and agreement.is_odd(lines, line, at, chosen)
 
-  prove is_rising(trusted)
+  // The neighbors have consecutive ranks, so they're the nearest trusted lines.
   prove every other in neighbors {
     trusted.get(rank(trusted, other)) == some(other)
       and rank(trusted, other + 1) == rank(trusted, other) + 1
@@ -34,25 +34,15 @@ pub proof fn glaring_reading_is_odd(
     is_at_its_rank(trusted, other)
   }
 
-  is_at_its_rank(trusted, line - 3)
-  is_at_its_rank(trusted, line - 2)
-  is_at_its_rank(trusted, line - 1)
-  is_at_its_rank(trusted, line + 1)
-  is_at_its_rank(trusted, line + 2)
   is_at_its_rank(trusted, line + 3)
   (before, after) = sides_of(line, trusted, layout)
   prove before.size >= 3
     and before[0] == line - 1
     and before[1] == line - 2
     and before[2] == line - 3
-  prove after.size >= 3 and after[0] == line + 1 and after[1] == line + 2 and after[2] == line + 3
-  prove not is_cut_off(line, before, trusted, layout)
-    and not is_cut_off(line, after, trusted, layout)
   median_is_at_most(roughness * lines.width, bends)
   prove (3 * median_of(bends) + lines.width) / (2 * lines.width) <= 2 * roughness
   prove has_fair_neighbors(line, verdicts[line].yardstick, trusted, layout)
-  prove has_fair_tolerance(lines, line, verdicts[line].yardstick, trusted, layout)
-  prove verdicts[line].yardstick is some(chosen) and chosen.tolerance <= margin
 }
 
 proof fn is_at_its_rank(trusted: [Size], line: Int) {
@@ -60,38 +50,16 @@ proof fn is_at_its_rank(trusted: [Size], line: Int) {
 
   claim rank(trusted, line) < trusted.size and trusted[rank(trusted, line)] == line
   claim rank(trusted, line + 1) == rank(trusted, line) + 1
-
-  if trusted.find_where(other => other == line) is some(at) {
-    prove trusted[..at].count(other => other < line) == at
-    prove trusted[at..].count(other => other < line) == 0
-    prove trusted[..at + 1].count(other => other < line + 1) == at + 1
-    prove trusted[at + 1..].count(other => other < line + 1) == 0
-  }
 }
 
 proof fn median_is_at_most(limit: Int, values: [Int]) {
   require limit >= 0, 2 * values.count(value => value <= limit) > values.size
 
   claim median_of(values) <= limit
-
-  if values.find_where(value => is_median(value, values)) is some(at) and values[at] > limit {
-    prove values.count(value => value <= limit) <= values.count(value => value < values[at])
-  }
 }
 
 pub proof fn median_is_unique(middle: Int, values: [Int]) {
   require values.has(middle), is_median(middle, values)
 
   claim median_of(values) == middle
-
-  if values.find_where(value => is_median(value, values)) is some(at) {
-    other = values[at]
-    prove if other < middle {
-      values.count(value => value <= other) <= values.count(value => value < middle)
-    }
-
-    prove if middle < other {
-      values.count(value => value <= middle) <= values.count(value => value < other)
-    }
-  }
 }

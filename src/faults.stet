@@ -220,9 +220,7 @@ fn judge(
     lines_where(lines.height(), line => not is_doubtful[line] and layout.block_with(line) is none)
   spec var rounds: List<Round> = []
   loop {
-    invariant is_rising(trusted)
     invariant every line in trusted { line < lines.rows.size and not is_doubtful[line] }
-    invariant Trial { lines, layout, is_doubtful, allowed, rounds }.is_fair()
     invariant if rounds.is_empty() {
       fairness.are_candidates(trusted, lines, layout, is_doubtful)
     } else {

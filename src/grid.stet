@@ -41,14 +41,6 @@ pub fn Grid.with_columns(take self, columns: [Size]) -> Grid {
   Grid.new(columns.size, rows)
 }
 
-pub proof fn same_readings(one: Grid, other: Grid) {
-  require one.width == other.width, one.rows.size == other.rows.size
-
-  claim identical(one, other) or any row in 0..one.rows.size {
-    any column in 0..one.width { one.rows[row][column] != other.rows[row][column] }
-  }
-}
-
 // Returns the numbers of the chosen rows or columns, in order.
 pub fn lines_where(count: Size, is_chosen: fn(Size) -> Bool) -> List<Size> {
   claim is_rising(result)

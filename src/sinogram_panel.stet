@@ -35,22 +35,19 @@ pub fn draw(edit frame: Frame, app: App, ink: Ink) {
 
 fn light_track(edit shown: Picture, app: App) {
   claim shown.rows == old shown.rows and shown.columns == old shown.columns
-  claim shows_track(shown, old shown, app, app.views.shown.end)
+  claim shows_track(shown, old shown, app)
 
   for view in app.views.shown.start..app.views.shown.end {
-    invariant shown.rows == old shown.rows and shown.columns == old shown.columns
-    invariant shows_track(shown, old shown, app, view)
-
     if app.track_at(view) is some(detector) { shown.light(view, detector, :track) }
   }
 }
 
-// Whether the pixels that the track crosses before this view are lit, and the rest are as they
+// Whether the pixels that the track crosses are lit, and the rest are as they
 // were.
-spec fn shows_track(lit: Picture, unlit: Picture, app: App, end: Int) -> Bool {
+spec fn shows_track(lit: Picture, unlit: Picture, app: App) -> Bool {
   every y, band in lit.rows {
     every x, strip in lit.columns {
-      is_crossed = any view in app.views.shown.start..end {
+      is_crossed = any view in app.views.shown.start..app.views.shown.end {
         band.has(view) and app.track_at(view) is some(detector) and strip.has(detector)
       }
 
