@@ -23,7 +23,7 @@
 - The members of a block disagree wherever either of its ends breaks with the level and the slope outside it. So the status line gives them all the same count. Faults that touch make one block.
 - A weak or strong block is reported up to a quarter of the row or of the scan. A tube that slowly fades is no fault.
 - Detectors are judged on the good views alone. The count of views that the status line gives for a suspect has no bad ones in it.
-- In a scan of attenuations, a weak or strong block that sees only air isn't reported, since its readings are only noise.
+- In a scan of attenuations, a weak or strong block that sees only air may be missed, since its readings are only noise.
 - A bad view is called dropped if all of its readings are the same. A view that repeats the one before it isn't reported.
 - The jump keys start again from the other end after the last fault.
 - A pixel that covers several readings shows their mean. The closest zoom shows 8 readings each way.

@@ -51,7 +51,7 @@ These cover the calls that return. It isn't proved that the program never panics
 - A detector is suspected exactly when the good views in which it differs like that are more than half of all the views. So one view is never enough, unless it's the whole scan.
 - A bad view blames no detector. Two scans that have the same bad views, and differ only in those, have the same suspects.
 - A line's neighbors are the nearest trusted lines on each side. Every line is trusted until it fails, unless it looks stuck or lies in a block. No suspect or bad view is ever a neighbor.
-- A member of a block may be judged by that block's ends instead, and never by another's.
+- A member of a block may be judged by that block's ends instead, and never by another's. If a block has trusted lines within 8 of it, it uses only those.
 - The tolerance is one count more than 1.5 times the median second difference nearby, which is about three times the noise. It may be as much as two counts more than 0.1% of the line's mean, or 0.5% at an edge or beside an untrusted line. Only for a line that's cut off on one side can it be more: up to three times the usual slope, or a thirtieth of the mean.
 - Every line is judged, unless each side of it has no trusted line or is cut off. A trusted line is cut off from neighbors that lie beyond two or more untrusted lines, or beyond a lasting shift in level.
 

@@ -71,6 +71,7 @@ pub type App {
 }
   claim @views.total == @study.scan.readings.rows.size
   claim @detectors.total == @study.scan.readings.width
+  claim @slice_column.total == slice.size and @slice_row.total == slice.size
 
 pub fn App.new(take study: Study) -> App {
   claim identical(result.study.value, old study)

@@ -42,8 +42,7 @@ fn light_track(edit shown: Picture, app: App) {
   }
 }
 
-// Whether the pixels that the track crosses are lit, and the rest are as they
-// were.
+// Whether the pixels that the track crosses are lit, and the rest are as they were.
 spec fn shows_track(lit: Picture, unlit: Picture, app: App) -> Bool {
   every y, band in lit.rows {
     every x, strip in lit.columns {
