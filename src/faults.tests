@@ -565,3 +565,10 @@ test "the views where the shadow turns back aren't blamed for a dropped one besi
   setup = Setup { ..lopsided, faults, shape, radius: 45.0, offset: 6.1, bearing: 338.0 }
   expect listed(setup.scan()) == ([], [86])
 }
+
+test "a centered cylinder's rims and air aren't suspected in a scan of attenuations" {
+  (radius, offset, arc) = each((45.8, 0.75, Arc.full), (46.1, 0.34, Arc.half))
+  shape = Geometry { ..lopsided.shape, arc }
+  setup = Setup { ..lopsided, shape, radius, offset, quantity: :attenuation, seed: each(none, 1) }
+  expect listed(setup.scan()) == ([], [])
+}
