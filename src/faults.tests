@@ -572,3 +572,13 @@ test "a centered cylinder's rims and air aren't suspected in a scan of attenuati
   setup = Setup { ..lopsided, shape, radius, offset, quantity: :attenuation, seed: each(none, 1) }
   expect listed(setup.scan()) == ([], [])
 }
+
+test "a sound cylinder has no suspects, in counts or attenuations, however well it's centered" (
+  seed: Int,
+  arc: Arc,
+  quantity: Quantity,
+) {
+  var rng = random.new(seed)
+  setup = Setup { ..near_the_axis(edit rng, arc), offset: 3.0 * rng.float(), quantity }
+  expect find(setup.scan()).suspects.is_empty()
+}
