@@ -161,7 +161,8 @@ fn find_bad_views(
 
   quarter = Kind.views.allowed(views.width)
   floor = looks.noise_floor(detectors, quantity)
-  (verdicts, trial) = judge(views, survey(views, :views, seen, floor), is_doubtful, quarter)
+  (verdicts, trial) =
+    judge(views, survey(views, :views, seen, quantity, floor), is_doubtful, quarter)
   is_bad = List.filled_by(views.height(), view => {
     is_dropped(views.rows[view]) or verdicts[view].disagreements > quarter
   })
@@ -180,7 +181,7 @@ fn find_suspects(
   is_doubtful = seen.map(look => look == :stuck)
   floor = looks.noise_floor(detectors, quantity)
   (verdicts, trial) =
-    judge(detectors, survey(detectors, :detectors, seen, floor), is_doubtful, half)
+    judge(detectors, survey(detectors, :detectors, seen, quantity, floor), is_doubtful, half)
   (
     lines_where(detectors.height(), detector => verdicts[detector].disagreements > half),
     verdicts,
@@ -188,8 +189,8 @@ fn find_suspects(
   )
 }
 
-fn survey(lines: Grid, kind: Kind, seen: [Look], floor: Int) -> Layout {
-  measured = steps.measure(lines, kind, floor)
+fn survey(lines: Grid, kind: Kind, seen: [Look], quantity: Quantity, floor: Int) -> Layout {
+  measured = steps.measure(lines, kind, quantity, floor)
   Layout { blocks: blocks.find(lines, kind, measured, seen), is_seam: steps.find_seams(measured) }
 }
 

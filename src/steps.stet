@@ -5,6 +5,7 @@
 // out of it add up to nothing.
 import parallel
 import ./grid { Grid, lines_where }
+import ./scan { Quantity }
 
 // What a grid's lines are.
 pub type Kind = detectors | views
@@ -57,7 +58,12 @@ const max_samples = 1021
 
 // Returns the step into each line from the one before it. There's none into the first. Readings
 // that are below the floor count as equal.
-pub fn measure(lines: Grid, kind: Kind, floor: Int = 0) -> List<Step> {
+pub fn measure(
+  lines: Grid,
+  kind: Kind,
+  quantity: Quantity = :counts,
+  floor: Int = 0,
+) -> List<Step> {
   changes = without_flicker(parallel.filled_by(lines.height(), line => {
     change_between(lines.rows[max(line - 1, 0)], lines.rows[line], kind, floor)
   }))
@@ -69,7 +75,7 @@ pub fn measure(lines: Grid, kind: Kind, floor: Int = 0) -> List<Step> {
 
   shape = without_spikes(changes)
   calm = lines_where(changes.size, line => is_calm(shape, line))
-  slopes = List.filled_by(changes.size, line => slope_at(shape, calm, line, kind))
+  slopes = List.filled_by(changes.size, line => slope_at(shape, calm, line, kind, quantity))
   steps =
     List.filled_by(changes.size, line => step_into(changes, shape, line, slopes[line], jitter))
   if kind == :views { return steps }
@@ -196,7 +202,7 @@ fn is_calm(changes: [Change], line: Size) -> Bool {
 // How much of a change the object itself may account for.
 data Slope { likeliest: F64, least: F64, most: F64 }
 
-fn slope_at(changes: [Change], calm: [Size], line: Size, kind: Kind) -> Slope {
+fn slope_at(changes: [Change], calm: [Size], line: Size, kind: Kind, quantity: Quantity) -> Slope {
   place = calm.partition_point(other => other < line)
   nearest = calm[max(place - 1, 0)..min(place + 1, calm.size)]
   likeliest = in_common(nearest.map(other => {
@@ -211,10 +217,12 @@ fn slope_at(changes: [Change], calm: [Size], line: Size, kind: Kind) -> Slope {
   sides = slopes_beside(changes, line).sorted_by(side => side.abs())
   (flatter, steeper) = (sides[0], sides[1])
   is_at_edge = line <= 2 or line >= changes.size - 2
-  steepest = if is_at_edge and steeper.abs() >= slight {
+  is_at_rim = kind == :detectors and line > 0 and may_be_rim(changes, line)
+  is_out_of_air = is_at_rim and quantity == :attenuation and flatter.abs() < slight
+  steepest = if (is_at_edge or is_out_of_air) and steeper.abs() >= slight {
     // Readings that climb from nothing start as steeply as you like.
     steeper * F64.infinity()
-  } else if kind == :detectors and line > 0 and may_be_rim(changes, line) {
+  } else if is_at_rim {
     steeper + rim_overshoot * (steeper - flatter)
   } else {
     steeper
