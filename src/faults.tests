@@ -582,3 +582,14 @@ test "a sound cylinder has no suspects, in counts or attenuations, however well 
   setup = Setup { ..near_the_axis(edit rng, arc), offset: 3.0 * rng.float(), quantity }
   expect find(setup.scan()).suspects.is_empty()
 }
+
+fn in_each(detectors: [Size], harm: Harm) -> List<plain_scan.Fault> {
+  detectors.map(detector => plain_scan.Fault.in_detectors(detector, detector, harm))
+}
+
+test "sound detectors between two dead ones aren't blamed, though they hardly vary" {
+  dead: List<Size> = [40, 46]
+  faults = in_each(dead, :set_to(0.0))
+  setup = Setup { faults, radius: 40.0, offset: 14.0, density: 0.04, seed: 1 }
+  expect listed(setup.scan()) == (dead, [])
+}
