@@ -45,6 +45,36 @@ pub proof fn glaring_reading_is_odd(
   prove has_fair_neighbors(line, verdicts[line].yardstick, trusted, layout)
 }
 
+// No fair round holds a reading against a line if it's like those of the working lines on both
+// sides, even where the line has been taken for part of a block.
+pub proof fn reading_like_its_neighbors_is_not_odd(
+  lines: Grid,
+  layout: Layout,
+  trusted: [Size],
+  verdicts: [Verdict],
+  line: Size,
+  at: Size,
+  yardstick: Yardstick,
+) {
+  spec sides = sides_of(line, trusted, layout)
+  spec reading = reading_at(lines, line, at)
+
+  require is_fair_round(lines, layout, trusted, verdicts), line < verdicts.size
+  require verdicts[line].yardstick == some(yardstick)
+  require not sides.0.is_empty(), not sides.1.is_empty()
+  require every other in sides.0.first_items(3) {
+    2 * (reading - reading_at(lines, other, at)).abs() <= yardstick.tolerance
+  }
+
+  require every other in sides.1.first_items(3) {
+    2 * (reading - reading_at(lines, other, at)).abs() <= yardstick.tolerance
+  }
+
+  claim not agreement.is_odd(lines, line, at, yardstick)
+
+  prove has_fair_neighbors(line, verdicts[line].yardstick, trusted, layout)
+}
+
 proof fn is_at_its_rank(trusted: [Size], line: Int) {
   require is_rising(trusted), trusted.has(line)
 

@@ -593,3 +593,24 @@ test "sound detectors between two dead ones aren't blamed, though they hardly va
   setup = Setup { faults, radius: 40.0, offset: 14.0, density: 0.04, seed: 1 }
   expect listed(setup.scan()) == (dead, [])
 }
+
+fn check_strewn(seed: Int, arc: Arc) {
+  var rng = random.new(seed)
+  var dead: List<Size> = []
+  for detector in 0..128 {
+    if rng.chance(0.1) { dead.push(detector) }
+  }
+
+  setup = Setup {
+    ..near_the_axis(edit rng, arc),
+    faults: in_each(dead, :set_to(0.0)),
+    offset: 6.0 + 8.0 * rng.float(),
+    density: 0.02 + 0.03 * rng.float(),
+  }
+
+  expect find(setup.scan()).suspects == dead
+}
+
+test "dead detectors that are strewn over the row are found alone" (seed: Int, arc: Arc) {
+  check_strewn(seed, arc)
+}
