@@ -12,8 +12,8 @@ pub type Neighbors =
   | around(before: Trio, after: Trio)
   // At the edge of the grid, the farther lines say how steeply the readings change.
   | beside(near: Trio, far: Trio)
-  // The lines of a block agree with each other, so they're all judged by its ends. At the edge of
-  // the grid it has just one, which is given twice.
+  // The lines of a block agree with each other, so they're judged by its ends, wherever they differ
+  // from the lines beyond those. At the edge of the grid it has just one end, which is given twice.
   | outside(first: End, last: End)
 
 // The line at one end of a block, and the lines that lie beyond it.
@@ -40,8 +40,14 @@ pub spec fn is_odd(lines: Grid, line: Int, at: Int, yardstick: Yardstick) -> Boo
       (reading - level).abs() > yardstick.tolerance + 2 * (level - farther).abs()
     }
     :outside(first, last) => {
-      is_break(lines, first, at, yardstick.tolerance)
-        or is_break(lines, last, at, yardstick.tolerance)
+      farthest = max(
+        (reading - middle_of(lines, first.near, at)).abs(),
+        (reading - middle_of(lines, last.near, at)).abs(),
+      )
+
+      (is_break(lines, first, at, yardstick.tolerance)
+          or is_break(lines, last, at, yardstick.tolerance))
+        and (first == last or 2 * farthest > yardstick.tolerance)
     }
   }
 }
@@ -362,6 +368,7 @@ fn count_disagreements(lines: Grid, line: Size, yardstick: Yardstick) -> Size {
 fn disagrees(lines: Grid, line: Size, at: Size, yardstick: Yardstick) -> Bool {
   claim result == is_odd(lines, line, at, yardstick)
 
+  reading = Int(lines.rows[line][at])
   (low, high) = match yardstick.neighbors {
     :around(before, after) => {
       (first, second) = (median(lines, before, at), median(lines, after, at))
@@ -373,12 +380,18 @@ fn disagrees(lines: Grid, line: Size, at: Size, yardstick: Yardstick) -> Bool {
       (level - drift, level + drift)
     }
     :outside(first, last) => {
+      // With one side to go by, a faulty line could match it by chance, across the object's slope.
+      if first != last
+          and 2 * (reading - median(lines, first.near, at)).abs() <= yardstick.tolerance
+          and 2 * (reading - median(lines, last.near, at)).abs() <= yardstick.tolerance {
+        return false
+      }
+
       return breaks(lines, first, at, yardstick.tolerance)
         or breaks(lines, last, at, yardstick.tolerance)
     }
   }
 
-  reading = Int(lines.rows[line][at])
   reading < low - yardstick.tolerance or reading > high + yardstick.tolerance
 }
 

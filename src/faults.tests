@@ -614,3 +614,11 @@ fn check_strewn(seed: Int, arc: Arc) {
 test "dead detectors that are strewn over the row are found alone" (seed: Int, arc: Arc) {
   check_strewn(seed, arc)
 }
+
+test "the air between dead detectors isn't stuck because the air beyond them is a little noisier" {
+  check_strewn(36944, :full)
+}
+
+test "a wide dark block that starts at the middle of the cylinder is found" {
+  check([:in_detectors(139, 214, :times(0.002))])
+}

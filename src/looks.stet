@@ -48,6 +48,10 @@ data Range { lowest: u16, highest: u16 }
 
 fn Range.spread(self) -> Int { Int(@highest) - Int(@lowest) }
 
+fn Range.overlaps(self, other: Range) -> Bool {
+  @lowest <= other.highest and other.lowest <= @highest
+}
+
 fn ranges_of(lines: Grid, skipped: [Size]) -> List<Range> {
   parallel.map(lines.rows, line => range_of(line, skipped))
 }
@@ -87,7 +91,8 @@ fn dark_level(ranges: [Range]) -> Int {
 
 // The spread dwindles toward the middle of a round object, but a fault cuts it off all at once. So
 // a flat detector is live after all if it has over a quarter of the spread of a live one beside it.
-// The fall is steepest at the very middle, so a sixteenth will do once it has begun.
+// The fall is steepest at the very middle, so a sixteenth will do once it has begun. Faults may lie
+// between the two, if their readings overlap.
 fn find_live(ranges: [Range]) -> List<Size> {
   var is_flat = find_flat(ranges)
   dark = dark_level(ranges)
@@ -96,11 +101,21 @@ fn find_live(ranges: [Range]) -> List<Size> {
   }
 
   has_dwindled = copy is_flat
-  rightward = List.filled_by(ranges.size - 1, left => (left, left + 1))
-  for (from, to) in rightward + rightward.reversed().map(((left, right)) => (right, left)) {
-    ratio = if has_dwindled[from] { 16 } else { 4 }
-    if not is_flat[from] and ratio * (ranges[to].spread() + 1) > ranges[from].spread() {
-      is_flat[to] = false
+  rightward = List.filled_by(ranges.size, detector => Size(detector))
+
+  // A sweep may pass over sound detectors to revive a farther one, and the next goes back for them.
+  for row in [rightward, rightward.reversed(), rightward] {
+    var last_live: Size? = none
+    for detector in row {
+      if last_live is some(live)
+          and ((detector - live).abs() == 1 or ranges[detector].overlaps(ranges[live])) {
+        ratio = if has_dwindled[live] { 16 } else { 4 }
+        if ratio * (ranges[detector].spread() + 1) > ranges[live].spread() {
+          is_flat[detector] = false
+        }
+      }
+
+      if not is_flat[detector] { last_live = detector }
     }
   }
 
