@@ -622,3 +622,11 @@ test "the air between dead detectors isn't stuck because the air beyond them is 
 test "a wide dark block that starts at the middle of the cylinder is found" {
   check([:in_detectors(139, 214, :times(0.002))])
 }
+
+test "sound views aren't blamed when the first, the last and one more are dropped" {
+  check([Size(0), 9, 179].map(view => plain_scan.Fault.in_views(view, view, :set_to(0.0))))
+}
+
+test "sound detectors aren't blamed when those at both ends and one more are dead" {
+  check(in_each([0, 9, 255], :set_to(0.0)))
+}
