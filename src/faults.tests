@@ -630,3 +630,24 @@ test "sound views aren't blamed when the first, the last and one more are droppe
 test "sound detectors aren't blamed when those at both ends and one more are dead" {
   check(in_each([0, 9, 255], :set_to(0.0)))
 }
+
+test "failed lines at both ends of the scan, and any fault between them, are found alone" (
+  ends: (u8, u8),
+  place: u8,
+  is_dark: Bool,
+  is_run: Bool,
+  seed: Int?,
+) {
+  var rng = random.new(Int(place))
+  last = if is_run { 179 } else { 255 }
+  (start, end) = (Int(ends.0) % 4, last - Int(ends.1) % 4)
+  between = if rng.chance(0.5) { start + 2 + Int(place) % 40 } else { end - 2 - Int(place) % 40 }
+  failed: Harm = if is_dark { :times(0.002) } else { :set_to(0.0) }
+  parts = [(0, start, failed), (between, between, each(failed, :times(0.5))), (end, last, failed)]
+  faults = parts.map(((from, to, harm)) => {
+    if is_run { plain_scan.Fault.in_views(from, to, harm) } else { :in_detectors(from, to, harm) }
+  })
+
+  setup = Setup { faults, seed }
+  expect listed(setup.scan()) == setup.planted()
+}
