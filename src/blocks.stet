@@ -14,7 +14,8 @@ const guess = 0.33
 const loose_fit = 0.1
 
 // A block that reaches an edge of the grid has just one step, and the other edge to go by. It's
-// likely if the edges differ. If they're level, it's unlikely, and more so without one at each.
+// likely if the edges differ, or if it's stuck. Otherwise it's unlikely, and more so without one at
+// each.
 const at_unlike_edge = 0.05
 const at_both_edges = 0.45
 const at_one_level_edge = 0.7
@@ -116,7 +117,8 @@ fn Search.cheapest(self, cuts: [Cut], cost_at_edge: F64) -> List<Stretch> {
 
       // At an edge, one end has to stand for both, and can't be a pure guess.
       if is_at_edge and guesses >= guess { continue }
-      fit = if is_at_edge { cost_at_edge + 2.0 * guesses } else { block.misfit() + guesses }
+      edge = if block.is_stuck { at_unlike_edge } else { cost_at_edge }
+      fit = if is_at_edge { edge + 2.0 * guesses } else { block.misfit() + guesses }
       cost = block.blame + fit + costs[last + 1]
       if cost < costs[first] and stands_out(cuts, first, last) {
         (costs[first], ends[first]) = (cost, last)
@@ -153,6 +155,7 @@ type Candidate {
   blame: F64 = 0.0,
   has_live: Bool = false,
   has_flat: Bool = false,
+  is_stuck: Bool = true,
 }
 
 // Takes in a further share of the grid's lines.
@@ -161,6 +164,7 @@ fn Candidate.extend(edit self, look: Look, share: F64, step_out: Step) {
   @largest = max(@largest, step_out.size.abs())
   @blame += cost_of_blame(look) * share
   if look == :live { @has_live = true } else { @has_flat = true }
+  if look != :stuck { @is_stuck = false }
 }
 
 // What it costs that the steps don't add up to nothing. Those of flat lines needn't, since they
