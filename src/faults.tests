@@ -651,3 +651,12 @@ test "failed lines at both ends of the scan, and any fault between them, are fou
   setup = Setup { faults, seed }
   expect listed(setup.scan()) == setup.planted()
 }
+
+test "a dead block is found although some of its detectors give a stray count" {
+  scan = plain_with(each(none, 1), (view, detector, reading) => {
+    if not (150 <= detector < 174) { return reading }
+    if view == detector - 100 and detector % 3 == 2 { 30_000 } else { 0 }
+  })
+
+  expect listed(scan) == (run_of(150, 24), [])
+}
