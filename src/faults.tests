@@ -660,3 +660,20 @@ test "a dead block is found although some of its detectors give a stray count" {
 
   expect listed(scan) == (run_of(150, 24), [])
 }
+
+test "a few stray counts don't hide any part of a dead block or a dropped run" (
+  place: Place,
+  is_run: Bool,
+  strays: Int,
+  seed: Int?,
+) {
+  var rng = random.new(strays)
+  (first, last) = if is_run { place.among(180, 22) } else { place.among(256, 32) }
+  scan = plain_with(seed, (view, detector, reading) => {
+    if not (first <= (if is_run { view } else { detector }) <= last) { return reading }
+    if rng.chance(0.002) { u16(rng.below(65536)) } else { 0 }
+  })
+
+  failed = run_of(first, last - first + 1)
+  expect listed(scan) == if is_run { ([], failed) } else { (failed, []) }
+}
