@@ -93,7 +93,10 @@ fn Search.cut_at(self, line: Size, level: F64) -> Cut {
 
   // A step out of the air may be the object's own edge, so it isn't worth a guess.
   cost_to_ignore = if sides.has(:air) { 0.9 * guess * certainty } else { certainty }
-  is_end_of_stuck = sides.count(look => look == :stuck) == 1
+
+  // One stray reading makes a stuck line look live, so the two sides have to read differently too.
+  is_end_of_stuck =
+    sides.count(look => look == :stuck) == 1 and max(step.size.abs(), step.scatter) > slight / 2.0
   cost_as_end = if is_end_of_stuck { 0.0 } else { guess * (1.0 - certainty) }
   Cut { line, step, level, cost_to_ignore, cost_as_end }
 }
