@@ -677,3 +677,14 @@ test "a few stray counts don't hide any part of a dead block or a dropped run" (
   failed = run_of(first, last - first + 1)
   expect listed(scan) == if is_run { ([], failed) } else { (failed, []) }
 }
+
+// These detectors read nothing in so many views, and work in the rest.
+fn dead_for(views: Int, first: Int, last: Int, seed: Int?) -> Scan {
+  plain_with(seed, (view, detector, reading) => {
+    if view < views and first <= detector <= last { 0 } else { reading }
+  })
+}
+
+test "sound detectors aren't blamed beside a block that's dead in only most of the views" {
+  expect listed(dead_for(130, 180, 209, each(none, 1))) == (run_of(180, 30), [])
+}
