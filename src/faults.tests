@@ -688,3 +688,14 @@ fn dead_for(views: Int, first: Int, last: Int, seed: Int?) -> Scan {
 test "sound detectors aren't blamed beside a block that's dead in only most of the views" {
   expect listed(dead_for(130, 180, 209, each(none, 1))) == (run_of(180, 30), [])
 }
+
+test "any block that's dead in most of the views is found whole and alone" (
+  place: Place,
+  extra: u8,
+  seed: Int?,
+) {
+  // A wide block hides the most of the slope.
+  (first, last) = each(place, Place { ..place, size: 31 }).among(256, 32)
+  scan = dead_for(179 - Int(extra) % 89, first, last, seed)
+  expect listed(scan) == (run_of(first, last - first + 1), [])
+}
