@@ -31,6 +31,9 @@ table cost_of_blame(look: Look) -> F64 {
 // The lines of a block differ from sound ones by at least this much, which is half of a tenth.
 const least_contrast = 0.05
 
+// Lines behind a step of this size keep under a seventh of their level, in most of their readings.
+const blackout = 2.0
+
 // This keeps the search linear. A block of any width has just two steps, unless it's uneven.
 const max_steps_in_block = 128
 
@@ -175,7 +178,9 @@ fn Candidate.extend(edit self, look: Look, share: F64, step_out: Step) {
 fn Candidate.misfit(self) -> F64 {
   is_on_the_level = @total.scatter == 0.0 and @total.most - @total.least < slight / 10.0
   if not @has_live and not is_on_the_level { return 0.0 }
-  if @has_flat { return guess * weight(@total.size.abs()) }
+
+  // So do lines that are mostly blacked out, though they look live.
+  if @has_flat or @largest > blackout { return guess * weight(@total.size.abs()) }
 
   // To be out by the largest step, or by a fifth, is as bad as leaving a step unexplained.
   @total.certain() / @largest.clamp(slight, 0.2)
