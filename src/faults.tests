@@ -699,3 +699,9 @@ test "any block that's dead in most of the views is found whole and alone" (
   scan = dead_for(179 - Int(extra) % 89, first, last, seed)
   expect listed(scan) == (run_of(first, last - first + 1), [])
 }
+
+test "every fourth detector, or every fourth view, is found if it's halved" {
+  check(in_each(lines_where(256, detector => detector % 4 == 1), :times(0.5)))
+  views = lines_where(180, view => view % 4 == 1)
+  check(views.map(view => plain_scan.Fault.in_views(view, view, :times(0.5))))
+}
