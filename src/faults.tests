@@ -705,3 +705,22 @@ test "every fourth detector, or every fourth view, is found if it's halved" {
   views = lines_where(180, view => view % 4 == 1)
   check(views.map(view => plain_scan.Fault.in_views(view, view, :times(0.5))))
 }
+
+test "faults that recur all through the scan aren't taken for noise" (
+  spacing: u8,
+  phase: u8,
+  drift: Drift,
+  is_run: Bool,
+  seed: Int?,
+) {
+  period = 4 + Int(spacing) % 9
+  lines = lines_where(if is_run { 180 } else { 256 }, line => line % period == Int(phase) % period)
+  faults = if is_run {
+    lines.map(view => plain_scan.Fault.in_views(view, view, drift.harm))
+  } else {
+    in_each(lines, drift.harm)
+  }
+
+  setup = Setup { faults, seed }
+  expect listed(setup.scan()) == setup.planted()
+}
