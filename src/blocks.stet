@@ -15,10 +15,12 @@ const loose_fit = 0.1
 
 // A block that reaches an edge of the grid has just one step, and the other edge to go by. It's
 // likely if the edges differ, or if it's stuck. Otherwise it's unlikely, and more so without one at
-// each.
-const at_unlike_edge = 0.05
-const at_both_edges = 0.45
-const at_one_level_edge = 0.7
+// each. But a fault that recurs along the grid can leave a single line at both.
+table Edges | cost: F64 | cost_if_single: F64 {
+  unlike    | 0.05      | 0.05
+  both_odd  | 0.45      | 0.05
+  one_odd   | 0.7       | 0.7
+}
 
 // What it would cost to blame the whole grid, if all of its lines had this look.
 table cost_of_blame(look: Look) -> F64 {
@@ -58,9 +60,9 @@ data Cut {
 fn Search.blocks_in(self, span: Stretch) -> List<Stretch> {
   cuts = @cuts_in(span)
   is_level = steps.are_level(@lines.rows[span.end - 1], @lines.rows[span.start], @kind)
-  var blocks = @cheapest(cuts, if is_level { at_both_edges } else { at_unlike_edge })
+  var blocks = @cheapest(cuts, if is_level { :both_odd } else { :unlike })
   if is_level and blocks.count(block => block.start == span.start or block.end == span.end) == 1 {
-    blocks = @cheapest(cuts, at_one_level_edge)
+    blocks = @cheapest(cuts, :one_odd)
   }
 
   // If a block has over a quarter of the lines, and they're live, they may be the sound ones.
@@ -107,7 +109,7 @@ fn Search.cut_at(self, line: Size, level: F64) -> Cut {
 // Goes from 0 for a step that's too slight to matter, to 1 for one that's most of a tenth.
 fn weight(size: F64) -> F64 { (size / slight - 0.75).clamp(0.0, 1.0) }
 
-fn Search.cheapest(self, cuts: [Cut], cost_at_edge: F64) -> List<Stretch> {
+fn Search.cheapest(self, cuts: [Cut], edges: Edges) -> List<Stretch> {
   // For each cut, the least that it and those after it can cost, and the cut that ends the block
   // that then starts there, if one does.
   var costs = List.filled(cuts.size + 1, 0.0)
@@ -123,7 +125,7 @@ fn Search.cheapest(self, cuts: [Cut], cost_at_edge: F64) -> List<Stretch> {
 
       // At an edge, one end has to stand for both, and can't be a pure guess.
       if is_at_edge and guesses >= guess { continue }
-      edge = if block.is_stuck { at_unlike_edge } else { cost_at_edge }
+      edge = block.cost_at(edges, end - cuts[first].line)
       fit = if is_at_edge { edge + 2.0 * guesses } else { block.misfit() + guesses }
       cost = block.blame + fit + costs[last + 1]
       if cost < costs[first] and stands_out(cuts, first, last) {
@@ -171,6 +173,11 @@ fn Candidate.extend(edit self, look: Look, share: F64, step_out: Step) {
   @blame += cost_of_blame(look) * share
   if look == :live { @has_live = true } else { @has_flat = true }
   if look != :stuck { @is_stuck = false }
+}
+
+fn Candidate.cost_at(self, edges: Edges, lines: Int) -> F64 {
+  if @is_stuck { return Edges.unlike.cost }
+  if lines == 1 { edges.cost_if_single } else { edges.cost }
 }
 
 // What it costs that the steps don't add up to nothing. Those of flat lines needn't, since they

@@ -724,3 +724,7 @@ test "faults that recur all through the scan aren't taken for noise" (
   setup = Setup { faults, seed }
   expect listed(setup.scan()) == setup.planted()
 }
+
+test "a faint fault that recurs is found, even if it falls on both ends of the row" {
+  check(in_each(lines_where(256, detector => detector % 5 == 0), :times(each(0.9, 1.1))))
+}

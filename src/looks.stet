@@ -149,13 +149,13 @@ fn dimmest_air(ranges: [Range], live: [Size]) -> Int {
 }
 
 // Air that saturates the detectors can look just like a stuck block. It's taken for air if both
-// ends of the working row give the highest reading of all.
+// ends of the working row give the highest reading of all, unless it's just one detector at each.
 fn find_saturated_air(detectors: Grid, ranges: [Range], looks: [Look]) -> List<Size> {
   working = lines_where(looks.size, detector => looks[detector] != :stuck)
   highest = working.map(detector => ranges[detector].highest).max() else return []
   (left, right) =
     (leading(detectors, working, highest), leading(detectors, working.reversed(), highest))
-  if left.is_empty() or right.is_empty() { [] } else { left + right }
+  if left.is_empty() or right.is_empty() or left.size + right.size == 2 { [] } else { left + right }
 }
 
 fn find_empty_air(detectors: Grid, ranges: [Range], looks: [Look]) -> List<Size> {

@@ -68,14 +68,22 @@ pub fn measure(
     change_between(lines.rows[max(line - 1, 0)], lines.rows[line], kind, floor)
   }))
 
+  shape = without_spikes(changes)
+
   // No two lines are quite alike, and that's no fault.
-  jitter = median(List.filled_by(changes.size, line => {
-    (changes[line].size - changes[max(line - 1, 0)].size).abs()
+  jitter = median(List.filled_by(shape.size, line => {
+    (shape[line].size - shape[max(line - 1, 0)].size).abs()
   }))
 
-  shape = without_spikes(changes)
   calm = lines_where(changes.size, line => is_calm(shape, line))
-  slopes = List.filled_by(changes.size, line => slope_at(shape, calm, line, kind, quantity))
+  slopes = List.filled_by(changes.size, line => {
+    slope = slope_at(shape, calm, line, kind, quantity)
+    if shape[line].size == changes[line].size { return slope }
+
+    // The lines on either side of a spike give the slope under it.
+    Slope { ..slope, likeliest: shape[line].size.clamp(slope.least, slope.most) }
+  })
+
   steps =
     List.filled_by(changes.size, line => step_into(changes, shape, line, slopes[line], jitter))
   if kind == :views { return steps }
