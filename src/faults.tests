@@ -728,3 +728,8 @@ test "faults that recur all through the scan aren't taken for noise" (
 test "a faint fault that recurs is found, even if it falls on both ends of the row" {
   check(in_each(lines_where(256, detector => detector % 5 == 0), :times(each(0.9, 1.1))))
 }
+
+test "a long run of garbled views, or a wide block of garbled detectors, is found" {
+  harm: Harm = :garbled(0.0, 65535.0)
+  check([each(:in_views(100, 119, harm), :in_detectors(110, 139, harm))])
+}

@@ -7,7 +7,8 @@ import ./scan { Quantity, Scan }
 pub const detectors = 256
 pub const views = 180
 
-pub type Harm = times(F64) | set_to(F64)
+// A garbled reading is drawn at random from between two limits.
+pub type Harm = times(F64) | set_to(F64) | garbled(F64, F64)
 
 // The first and the last line are both included.
 pub type Fault = in_detectors(Size, Size, Harm) | in_views(Size, Size, Harm)
@@ -46,8 +47,10 @@ pub fn Setup.scan(self) -> Scan {
 
     for fault in @faults {
       match fault {
-        :in_detectors(first, last, harm) => spoil(edit counts[first..=last], harm)
-        :in_views(first, last, harm) => if first <= view <= last { spoil(edit counts, harm) }
+        :in_detectors(first, last, harm) => spoil(edit counts[first..=last], harm, edit rng)
+        :in_views(first, last, harm) => if first <= view <= last {
+          spoil(edit counts, harm, edit rng)
+        }
       }
     }
 
@@ -57,11 +60,12 @@ pub fn Setup.scan(self) -> Scan {
   Scan { readings: Grid.new(@shape.detectors, rows), arc: @shape.arc, quantity: @quantity }
 }
 
-fn spoil(edit counts: [F64], harm: Harm) {
+fn spoil(edit counts: [F64], harm: Harm, edit rng: random.Rng) {
   for edit count in counts {
     count = match harm {
       :times(gain) => count * gain
       :set_to(reading) => reading
+      :garbled(low, high) => low + (high - low) * rng.float()
     }
   }
 }
