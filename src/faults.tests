@@ -733,3 +733,15 @@ test "a long run of garbled views, or a wide block of garbled detectors, is foun
   harm: Harm = :garbled(0.0, 65535.0)
   check([each(:in_views(100, 119, harm), :in_detectors(110, 139, harm))])
 }
+
+test "any garbled run or block is found whole and alone" (
+  place: Place,
+  highest: u16,
+  is_run: Bool,
+  seed: Int?,
+) {
+  harm: Harm = :garbled(0.0, F64(highest))
+  fault = if is_run { place.in_views(22, harm) } else { place.in_detectors(32, harm) }
+  setup = Setup { faults: [fault], seed }
+  expect listed(setup.scan()) == setup.planted()
+}
