@@ -156,8 +156,10 @@ fn find_bad_views(
   }
 
   seen = looks.of_views(views, detectors)
-  is_doubtful =
-    List.filled_by(views.height(), view => seen[view] == :stuck or is_dropped(views.rows[view]))
+  is_garbled = looks.find_garbled(views)
+  is_doubtful = List.filled_by(views.height(), view => {
+    seen[view] == :stuck or is_garbled[view] or is_dropped(views.rows[view])
+  })
 
   quarter = Kind.views.allowed(views.width)
   floor = looks.noise_floor(detectors, quantity)
@@ -178,7 +180,9 @@ fn find_suspects(
 ) -> (List<Size>, List<Verdict>, ProofOnly<Trial>) {
   seen = looks.of_detectors(detectors, quantity)
   half = Kind.detectors.allowed(views)
-  is_doubtful = seen.map(look => look == :stuck)
+  is_garbled = looks.find_garbled(detectors)
+  is_doubtful =
+    List.filled_by(seen.size, detector => seen[detector] == :stuck or is_garbled[detector])
   floor = looks.noise_floor(detectors, quantity)
   (verdicts, trial) =
     judge(detectors, survey(detectors, :detectors, seen, quantity, floor), is_doubtful, half)

@@ -173,3 +173,28 @@ fn leading(detectors: Grid, row: [Size], reading: u16) -> List<Size> {
   )
   copy row[..end else row.size]
 }
+
+// Says which lines jump about from one reading to the next, by over an eighth of their level and
+// five times as much as is usual. Side by side, such lines would pass for each other's noise.
+pub fn find_garbled(lines: Grid) -> List<Bool> {
+  if lines.width < 3 { return List.filled(lines.height(), false) }
+  textures = parallel.map(lines.rows, line => texture_of(line))
+  usual = median(textures.map(texture => texture.roughness))
+  textures.map(texture => texture.roughness > max(texture.level / 8, 5 * usual))
+}
+
+// A line's median reading, and the median size of its second difference.
+data Texture { level: Int, roughness: Int }
+
+// This many places are enough to give a texture. It's a prime, so as not to beat with a pattern.
+const max_samples = 251
+
+fn texture_of(line: [u16]) -> Texture {
+  inner = line.size - 2
+  samples = min(inner, max_samples)
+  places = List.filled_by(samples, sample => 1 + sample * inner / samples)
+  bends = places.map(at => (Int(line[at - 1]) - 2 * Int(line[at]) + Int(line[at + 1])).abs())
+  Texture { level: median(places.map(at => Int(line[at]))), roughness: median(bends) }
+}
+
+fn median(amounts: [Int]) -> Int { amounts.sorted()[(amounts.size - 1) / 2] }
