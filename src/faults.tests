@@ -745,3 +745,8 @@ test "any garbled run or block is found whole and alone" (
   setup = Setup { faults: [fault], seed }
   expect listed(setup.scan()) == setup.planted()
 }
+
+test "a run of dropped views is found whole, although they hold the detectors' dark noise" {
+  setup = Setup { faults: [:in_views(100, 119, :garbled(2600.0, 3904.0))], seed: 1 }
+  expect listed(setup.scan()) == setup.planted()
+}
