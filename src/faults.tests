@@ -750,3 +750,21 @@ test "a run of dropped views is found whole, although they hold the detectors' d
   setup = Setup { faults: [:in_views(100, 119, :garbled(2600.0, 3904.0))], seed: 1 }
   expect listed(setup.scan()) == setup.planted()
 }
+
+test "a dark run or block is found whole, even if one line of it is too noisy to look flat" (
+  place: Place,
+  is_run: Bool,
+  seed: Int,
+) {
+  (first, last) = place.among(if is_run { 180 } else { 256 }, 8)
+  noisiest = each(first..last + 1)
+  (dark, noisier) = (Harm.garbled(2600.0, 3600.0), Harm.garbled(2300.0, 3900.0))
+  faults: List<plain_scan.Fault> = if is_run {
+    [:in_views(first, last, dark), :in_views(noisiest, noisiest, noisier)]
+  } else {
+    [:in_detectors(first, last, dark), :in_detectors(noisiest, noisiest, noisier)]
+  }
+
+  setup = Setup { faults, seed }
+  expect listed(setup.scan()) == setup.planted()
+}
