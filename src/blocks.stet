@@ -100,10 +100,17 @@ fn Search.cut_at(self, line: Size, level: F64) -> Cut {
   cost_to_ignore = if sides.has(:air) { 0.9 * guess * certainty } else { certainty }
 
   // One stray reading makes a stuck line look live, so the two sides have to read differently too.
-  is_end_of_stuck =
-    sides.count(look => look == :stuck) == 1 and max(step.size.abs(), step.scatter) > slight / 2.0
+  is_end_of_stuck = sides.count(look => look == :stuck) == 1 and @reads_differently(line)
   cost_as_end = if is_end_of_stuck { 0.0 } else { guess * (1.0 - certainty) }
   Cut { line, step, level, cost_to_ignore, cost_as_end }
+}
+
+// Whether a line differs from the one before it, in level or in shape. Dark lines are noisy, so it
+// has to be by well over the scatter of this step or one beside it.
+fn Search.reads_differently(self, line: Size) -> Bool {
+  difference = max(@steps[line].size.abs(), @steps[line].scatter)
+  nearby = @steps[max(line - 1, 1)..min(line + 2, @steps.size)]
+  difference > slight / 2.0 and nearby.any(other => difference > 3.0 * other.scatter)
 }
 
 // Goes from 0 for a step that's too slight to matter, to 1 for one that's most of a tenth.
