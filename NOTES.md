@@ -3,6 +3,10 @@
 ## Open questions
 - **Should a fault be reported when other faults hide most of it?** The shares below are of the whole scan, and rule 3 lets no bad view count against a detector. So no detector is suspected if half of the views are bad, and a dropped view can be missed if three quarters of the row is stuck.
 - **Is a guess better than silence when a block's end doesn't show?** The program takes the likeliest answer, so in the unsettled scans that README.md lists it can break rule 8.
+- **How faint a fault should be found?** A reading that's between those on its two sides agrees with them, so a single detector that's off by 3% is missed more often than not in rows of 256 or fewer, and about 40% of the time in rows of 1,024. Holding it against the line through its neighbors should find more, and would suspect more centered edges.
+- **Should a tube or a rod that's centered on the axis be cleared?** Its detectors do disagree with their neighbors in most views, so they may be suspected, as about one centered tube in five is. Clearing those that mirror each other would also hide a weak module that straddles the axis.
+- **Is a view that repeats the one before it a dropped view?** It isn't reported, and a sound view beside a run of them now and then is. Some scanners fill a lost frame that way, but a centered cylinder without noise looks the same.
+- **Should a fault in every second or third line be reported?** It's taken for noise, since either set of lines could be the faulty one. The alternative is to list the smaller set, or the dimmer.
 
 ## Rules that must always hold
 1. The value under the cursor is the integer in the file, whatever the zoom or the contrast.
@@ -20,7 +24,8 @@
 - A reading disagrees if it's above the medians of the three neighbors on both sides, or below both, by more than the tolerance. At an edge of the scan it's held against the one side, with an allowance for the slope there.
 - The tolerance is about three times the noise nearby. A fault that's fainter than that, or than a steep slope that it lies on, is missed.
 - Neighbors are the nearest detectors or views that seem to work. Beside a block the tolerance is wider, and one that seems sound isn't judged at all if blocks cut it off on both sides.
-- The members of a block disagree wherever either of its ends breaks with the level and the slope outside it. So the status line gives them all the same count. Faults that touch make one block.
+- The members of a block disagree wherever either of its ends breaks with the level and the slope outside it, except where they read like the lines on both sides. So the status line usually gives them all the same count. Faults that touch make one block.
+- A garbled line serves as no neighbor. That's one that jumps about from one reading to the next, by over an eighth of its level and five times as much as is usual.
 - A weak or strong block is reported up to a quarter of the row or of the scan. A tube that slowly fades is no fault.
 - Detectors are judged on the good views alone. The count of views that the status line gives for a suspect has no bad ones in it.
 - In a scan of attenuations, a weak or strong block that sees only air may be missed, since its readings are only noise.

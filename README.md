@@ -29,12 +29,16 @@ A file is taken to hold X-ray counts, in which air is bright, over a full turn. 
 To look closely at a fault, press `n`, then `+` a few times, then `c`. NOTES.md says how faults are judged.
 
 ## Faults that lie side by side
-A block of detectors, or a run of views, is reported whole if it's too weak or too strong by a tenth, and takes up no more than an eighth of the row or of the scan. A dead, stuck or dark one can be any width. Each member is a fault like any other. A fault that's fainter than the noise, or than a steep slope that it lies on, may be missed, and so may members of a block whose gains differ.
+A block of detectors, or a run of views, is reported whole if it's too weak or too strong by a tenth, and takes up no more than an eighth of the row or of the scan. So is one that's garbled. A dead, stuck or dark one can be any width. Each member is a fault like any other, and a fault may recur as often as every fourth detector or view.
+
+A fault that's fainter than the noise, or than the slope that it lies on, may be missed. So a single detector that's off by 3% often is, though it draws a ring. So may members of a block whose gains differ, or of a noisy one on a slope.
 
 Some scans can't settle the answer:
-- **Place the test object off center.** Whatever makes a sharp step at the same detectors in most views is taken for a fault. So a rod, a wire or a tube that's centered on the axis may be suspected, and so may a dense one close to it, most of all in half a turn. A single fault right on a rim that hardly moves can be missed, or have sound neighbors listed with it or in its place.
-- **Saturated air is told from a stuck block by reaching both ends.** If both ends of the row give the scan's highest reading in half of the views or more, those detectors are taken for air, even if they're stuck or too strong. In a scan of attenuations, so are those that read 0 at either end, even if they're dead.
+- **Place the test object off center.** Whatever makes a sharp step at the same detectors in most views is taken for a fault. So a rod, a wire or a tube that's centered on the axis may be suspected, and so may a dense one close to it, most of all in half a turn. A fault on or near a rim that hardly moves can be missed, or have sound neighbors listed with it or in its place, most of all in a scan of attenuations.
+- **Saturated air is told from a stuck block by reaching both ends.** If both ends of the row give the scan's highest reading in half of the views or more, and it isn't just one detector at each, those detectors are taken for air, even if they're stuck or too strong. In a scan of attenuations, so are those that read 0 at either end, even if they're dead.
 - **The greater part is taken to be sound.** If over half of the scan is weak, or over seven eighths is dark, the rest may be blamed in its place.
+- **A fault in every second or third detector or view is taken for noise,** unless they're dead or dropped. If it's only in part of the row, the sound ones between may be listed too.
+- **A scan has to have some noise.** In a simulated one that has none, a view where the shadow turns back is now and then called bad.
 - **Most of the views have to be good.** Bad views never count against a detector, so none is suspected if half of them are bad.
 - **A block's ends have to show.** If one is lost in the object's steep edge, or against a dead block near an end of the scan, it's guessed, and sound neighbors may be listed.
 
@@ -50,12 +54,13 @@ These cover the calls that return. It isn't proved that the program never panics
 - A view is bad exactly when it's blank, or differs from its neighbors by more than its tolerance at more than a quarter of the detectors.
 - A detector is suspected exactly when the good views in which it differs like that are more than half of all the views. So one view is never enough, unless it's the whole scan.
 - A bad view blames no detector. Two scans that have the same bad views, and differ only in those, have the same suspects.
-- A line's neighbors are the nearest trusted lines on each side. Every line is trusted until it fails, unless it looks stuck or lies in a block. No suspect or bad view is ever a neighbor.
+- A line's neighbors are the nearest trusted lines on each side. Every line is trusted until it fails, unless it looks stuck or garbled, or lies in a block. No suspect or bad view is ever a neighbor.
 - A member of a block may be judged by that block's ends instead, and never by another's. If a block has trusted lines within 8 of it, it uses only those.
-- The tolerance is one count more than 1.5 times the median second difference nearby, which is about three times the noise. It may be as much as two counts more than 0.1% of the line's mean, or 0.5% at an edge or beside an untrusted line. Only for a line that's cut off on one side can it be more: up to three times the usual slope, or a thirtieth of the mean.
+- A reading never counts against a line if it's within half the tolerance of the three neighbors on each side, even in a block. That doesn't cover a block that has neighbors on just one side, whose members are judged by its end alone.
+- The tolerance is one count more than 1.5 times the median second difference of the trusted lines nearby. That's about three times the noise only if most of those lines are sound, which isn't proved. It may be as much as two counts more than 0.1% of the line's mean, or 0.5% at an edge or beside an untrusted line. Only for a line that's cut off on one side can it be more: up to three times the usual slope, or a thirtieth of the mean.
 - Every line is judged, unless each side of it has no trusted line or is cut off. A trusted line is cut off from neighbors that lie beyond two or more untrusted lines, or beyond a lasting shift in level.
 
-**Those proofs stop at the survey** that finds the stuck lines, the blocks and the shifts in level, which is only tested. They hold whatever it finds, so a wrong survey could still hide a fault or blame a sound line.
+**Those proofs stop at the survey** that finds the stuck and the garbled lines, the blocks and the shifts in level, which is only tested. They hold whatever it finds, so a wrong survey could still hide a fault or blame a sound line.
 
 **Cursors and the track**
 - A jump goes to one of this scan's suspects or bad views if there's any, and passes over none.
@@ -64,6 +69,6 @@ These cover the calls that return. It isn't proved that the program never panics
 - Lighting the track lights exactly the pixels that cover its readings. Putting those pixels and the cursors on the screen is only tested.
 
 ## What's only tested
-The survey, the ray, the slice, the made-up scan, which key does what, how the options and the file reach the code above, and the rest of the drawing. The tests check that planted faults, singly and in blocks of random size and place, are found and no others, that the slice has the object's densities, and that the drawn track follows the rays and lies in a pin's shadow. Single faults are also drawn on cylinders of random size near the axis, over half a turn and a full one, but not on their rims. No scan from a real scanner has been tried.
+The survey, the ray, the slice, the made-up scan, which key does what, how the options and the file reach the code above, and the rest of the drawing. The tests check that planted faults, singly, in blocks of random size and place, at both ends and recurring along the scan, are found and no others, that the slice has the object's densities, and that the drawn track follows the rays and lies in a pin's shadow. Single faults are also drawn on cylinders of random size near the axis, over half a turn and a full one, but not on their rims. Sound cylinders are drawn right on the axis too, in counts and in attenuations. No scan from a real scanner has been tried.
 
 At run time, the program is only allowed to read the file that it's given, and can't write any.

@@ -193,7 +193,7 @@ fn Candidate.misfit(self) -> F64 {
   is_on_the_level = @total.scatter == 0.0 and @total.most - @total.least < slight / 10.0
   if not @has_live and not is_on_the_level { return 0.0 }
 
-  // So do lines that are mostly blacked out, though they look live.
+  // Lines that are mostly blacked out hide it too, though they look live.
   if @has_flat or @largest > blackout { return guess * weight(@total.size.abs()) }
 
   // To be out by the largest step, or by a fifth, is as bad as leaving a step unexplained.

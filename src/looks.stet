@@ -1,5 +1,6 @@
 // Says how each line of a scan looks by itself. Flat lines would agree with each other, however
-// many of them there were in a row, so they have to be told from live ones first.
+// many of them there were in a row, so they have to be told from live ones first. So do garbled
+// lines, which would be taken for noise.
 import parallel
 import ./grid { Grid, lines_where }
 import ./scan { Quantity }
@@ -103,7 +104,7 @@ fn find_live(ranges: [Range]) -> List<Size> {
   has_dwindled = copy is_flat
   rightward = List.filled_by(ranges.size, detector => Size(detector))
 
-  // A sweep may pass over sound detectors to revive a farther one, and the next goes back for them.
+  // A sweep may pass over sound detectors to find a live one, and the next goes back for them.
   for row in [rightward, rightward.reversed(), rightward] {
     var last_live: Size? = none
     for detector in row {
