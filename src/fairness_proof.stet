@@ -34,7 +34,6 @@ pub proof fn glaring_reading_is_odd(
     is_at_its_rank(trusted, other)
   }
 
-  is_at_its_rank(trusted, line + 3)
   (before, after) = sides_of(line, trusted, layout)
   prove before.size >= 3
     and before[0] == line - 1
