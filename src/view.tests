@@ -259,3 +259,26 @@ test "q quits, even from the list of keys" {
   _ = render(edit session, edit app)
   expect session.has_quit()
 }
+
+// The plain scan, with detector 100 dead and so many views dropped from the start.
+fn study_that_lost(views: Size) -> Study {
+  faults: List<plain_scan.Fault> = [
+    :in_views(0, views - 1, :set_to(0.0)),
+    :in_detectors(100, 100, :set_to(0.0)),
+  ]
+  Study.new("lost.pgm", Setup { faults, seed: 1 }.scan())
+}
+
+test "with half of the views bad, the list doesn't call the detectors sound" {
+  study = study_that_lost(90)
+  expect study.faults.bad_views == grid.lines_where(90, _ => true)
+  screen = screen_after(study, "")
+  expect screen.contains("│Too few good views") and not screen.contains("suspect detector")
+  expect screen_after(study, "n") == screen
+}
+
+test "with just over half of the views good, a dead detector is listed" {
+  screen = screen_after(study_that_lost(89), "n")
+  expect screen.contains("│1 suspect detector") and not screen.contains("Too few")
+  expect screen.contains("at detector 100, ")
+}
