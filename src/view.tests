@@ -282,3 +282,17 @@ test "with just over half of the views good, a dead detector is listed" {
   expect screen.contains("│1 suspect detector") and not screen.contains("Too few")
   expect screen.contains("at detector 100, ")
 }
+
+test "however many views are lost, a dead detector is listed or the list says it can't tell" (
+  views: u8,
+  losses: u8,
+) {
+  total = 8 + Int(views) % 24
+  lost = Int(losses) % (total + 1)
+  var rows = copy numbered_scan().readings.rows[..total]
+  for edit view in rows { view[20] = 0 }
+  for edit view in rows[..lost] { view.fill(0) }
+  screen = screen_after(Study.new("lost.pgm", Scan { readings: Grid.new(100, rows) }), "")
+  expect screen.contains("│1 suspect detector") == (2 * lost < total)
+  expect screen.contains("│Too few good views") == (2 * lost >= total)
+}
