@@ -1,12 +1,9 @@
 # Notes
 
 ## Open questions
-- **Should a fault be reported when other faults hide most of it?** The shares below are of the whole scan, and rule 3 lets no bad view count against a detector. So no detector is suspected if half of the views are bad, and a dropped view can be missed if three quarters of the row is stuck.
-- **Is a guess better than silence when a block's end doesn't show?** The program takes the likeliest answer, so in the unsettled scans that README.md lists it can break rule 8.
 - **How faint a fault should be found?** A reading that's between those on its two sides agrees with them, so a single detector that's off by 3% is missed more often than not in rows of 256 or fewer, and about 40% of the time in rows of 1,024. Holding it against the line through its neighbors should find more, and would suspect more centered edges.
 - **Should a tube or a rod that's centered on the axis be cleared?** Its detectors do disagree with their neighbors in most views, so they may be suspected, as about one centered tube in five is. Clearing those that mirror each other would also hide a weak module that straddles the axis.
 - **Is a view that repeats the one before it a dropped view?** It isn't reported, and a sound view beside a run of them now and then is. Some scanners fill a lost frame that way, but a centered cylinder without noise looks the same.
-- **Should a fault in every second or third line be reported?** It's taken for noise, since either set of lines could be the faulty one. The alternative is to list the smaller set, or the dimmer.
 
 ## Rules that must always hold
 1. The value under the cursor is the integer in the file, whatever the zoom or the contrast.

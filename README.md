@@ -39,7 +39,8 @@ Some scans can't settle the answer:
 - **The greater part is taken to be sound.** If over half of the scan is weak, or over seven eighths is dark, the rest may be blamed in its place.
 - **A fault in every second or third detector or view is taken for noise,** unless they're dead or dropped. If it's only in part of the row, the sound ones between may be listed too.
 - **A scan has to have some noise.** In a simulated one that has none, a view where the shadow turns back is now and then called bad.
-- **Most of the views have to be good.** Bad views never count against a detector, so none is suspected if half of them are bad.
+- **Most of the views have to be good.** Bad views never count against a detector, so none can be suspected if half of them or more are bad. The list of faults then says "Too few good views" in place of a count.
+- **A mostly stuck row may hide a dropped view.** That takes about three quarters of the detectors.
 - **A block's ends have to show.** If one is lost in the object's steep edge, or against a dead block near an end of the scan, it's guessed, and sound neighbors may be listed.
 
 ## What's proved

@@ -1,4 +1,4 @@
-// The lines of text that say what's under the cursors.
+// The lines of text that say what's under the cursors, and what was found.
 import ./app { App }
 import ./faults
 
@@ -19,6 +19,14 @@ pub fn point(app: App) -> Text {
     some(detector) => " Point {place} is behind detector {detector} in this view"
     none => " Point {place} is out of sight in this view"
   }
+}
+
+// A suspect has to disagree in more than half of all the views, and bad ones don't count. So with
+// that many bad, a count of 0 would say nothing about the detectors.
+pub fn suspects_heading(app: App) -> Text {
+  found = app.study.faults
+  if 2 * found.bad_views.size >= app.views.total { return "Too few good views" }
+  found.suspects.size.with_noun("suspect detector", "suspect detectors")
 }
 
 // Returns a line for the cursor's detector if it's a suspect, and one for its view if that's bad.

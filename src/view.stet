@@ -53,22 +53,20 @@ fn panels(app: App, ink: Ink, columns: Size, rows: Size) {
       ui.panel("Faults", height: :fill, () => {
         found = app.study.faults
         fault_list(
+          status.suspects_heading(app),
           found.suspects,
-          "suspect detector",
           app.detectors.cursor,
           sinogram_panel.suspect_style,
         )
-        fault_list(found.bad_views, "bad view", app.views.cursor, sinogram_panel.bad_view_style)
+        bad_views = found.bad_views.size.with_noun("bad view", "bad views")
+        fault_list(bad_views, found.bad_views, app.views.cursor, sinogram_panel.bad_view_style)
       })
     })
   })
 }
 
-fn fault_list(places: [Size], noun: Str, cursor: Size, style: Style) {
-  ui.label(
-    places.size.with_noun(noun, "{noun}s"),
-    style: if places.is_empty() { Style {} } else { style },
-  )
+fn fault_list(title: Str, places: [Size], cursor: Size, style: Style) {
+  ui.label(title, style: if places.is_empty() { Style {} } else { style })
   var runs = List<Run>()
   for place in places {
     runs.push(Run { text: "{place}", style: Style { reverse: place == cursor } })
