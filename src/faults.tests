@@ -768,3 +768,8 @@ test "a dark run or block is found whole, even if one line of it is too noisy to
   setup = Setup { faults, seed }
   expect listed(setup.scan()) == setup.planted()
 }
+
+test "a view that repeats the one before it is bad, and the first of them isn't" {
+  lost: List<Size> = each([100], [100, 140, 141, 142])
+  expect listed(plain_scan.with_repeats(Setup { seed: 1 }.scan(), lost)) == ([], lost)
+}

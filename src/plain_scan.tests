@@ -70,6 +70,13 @@ fn spoil(edit counts: [F64], harm: Harm, edit rng: random.Rng) {
   }
 }
 
+// Fills each lost view with the one before it, as some scanners do. They have to be in order.
+pub fn with_repeats(scan: Scan, lost: [Size]) -> Scan {
+  var rows = scan.readings.rows
+  for view in lost { rows[view] = rows[view - 1] }
+  Scan { ..scan, readings: Grid.new(scan.readings.width, rows) }
+}
+
 // Returns the detectors and the views that have faults.
 pub fn Setup.planted(self) -> (List<Size>, List<Size>) {
   var faulty_detectors = Set<Size>(), faulty_views = Set<Size>()

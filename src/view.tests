@@ -296,3 +296,12 @@ test "however many views are lost, a dead detector is listed or the list says it
   expect screen.contains("│1 suspect detector") == (2 * lost < total)
   expect screen.contains("│Too few good views") == (2 * lost >= total)
 }
+
+test "v goes to a repeated view, which is called that unless it's blank" {
+  setup = Setup { faults: [:in_views(160, 161, :set_to(0.0))], seed: 1 }
+  study = Study.new("lost.pgm", plain_scan.with_repeats(setup.scan(), [100, 140, 141, 142]))
+  screen = screen_after(study, "v")
+  expect screen.contains("at detector 128, view 100 ")
+  expect screen.contains("Bad view 1 of 6: repeated, every reading is as in view 99")
+  expect screen_after(study, "v".repeat(6)).contains("Bad view 6 of 6: dropped")
+}
