@@ -773,3 +773,42 @@ test "a view that repeats the one before it is bad, and the first of them isn't"
   lost: List<Size> = each([100], [100, 140, 141, 142])
   expect listed(plain_scan.with_repeats(Setup { seed: 1 }.scan(), lost)) == ([], lost)
 }
+
+test "any runs of repeated views are found whole and alone" (
+  runs: [Place; 3],
+  seed: Int,
+  arc: Arc,
+  quantity: Quantity,
+) {
+  var rng = random.new(seed)
+  setup = Setup { ..near_the_axis(edit rng, arc), offset: 30.0 * rng.float(), seed, quantity }
+  extents = runs.map(run => run.among(89, 15))
+  lost = lines_where(90, view => extents.any(((first, last)) => first < view <= last + 1))
+  expect find(plain_scan.with_repeats(setup.scan(), lost)).bad_views == lost
+}
+
+test "a reading that's repeated is no more evidence against its detector" (
+  place: Place,
+  detector: u8,
+  seed: Int,
+) {
+  // It's dead in just under half of the views, and the copies would tip it over.
+  (first, last) = place.among(88, 22)
+  lost = run_of(first + 1, last - first + 1)
+  scan = dead_for(89 + lost.size, detector, detector, seed)
+  expect listed(plain_scan.with_repeats(scan, lost)) == ([], lost)
+}
+
+test "a simulated scan's equal views aren't bad, whatever else is wrong with it" {
+  faults: List<plain_scan.Fault> = each(
+    [],
+    [:in_views(20, 119, :set_to(0.0))],
+    [:in_views(50, 57, :times(0.6)), :in_detectors(100, 100, :times(0.5))],
+    [:in_views(50, 69, :garbled(0.0, 65535.0))],
+  )
+
+  // The second is equal in views 0 and 1, and 90 and 91, where its shadow turns back.
+  (offset, bearing) = each((0.0, 0.0), (10.0, 1.0), (0.001, 0.0))
+  setup = Setup { faults, offset, bearing }
+  expect find(setup.scan()).bad_views == setup.planted().1
+}
