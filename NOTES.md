@@ -3,7 +3,6 @@
 ## Open questions
 - **How faint a fault should be found?** A reading that's between those on its two sides agrees with them, so a single detector that's off by 3% is missed more often than not in rows of 256 or fewer, and about 40% of the time in rows of 1,024. Holding it against the line through its neighbors should find more, and would suspect more centered edges.
 - **Should a tube or a rod that's centered on the axis be cleared?** Its detectors do disagree with their neighbors in most views, so they may be suspected, as about one centered tube in five is. Clearing those that mirror each other would also hide a weak module that straddles the axis.
-- **Is a view that repeats the one before it a dropped view?** It isn't reported, and a sound view beside a run of them now and then is. Some scanners fill a lost frame that way, but a centered cylinder without noise looks the same.
 
 ## Rules that must always hold
 1. The value under the cursor is the integer in the file, whatever the zoom or the contrast.
@@ -26,7 +25,7 @@
 - A weak or strong block is reported up to a quarter of the row or of the scan. A tube that slowly fades is no fault.
 - Detectors are judged on the good views alone. The count of views that the status line gives for a suspect has no bad ones in it.
 - In a scan of attenuations, a weak or strong block that sees only air may be missed, since its readings are only noise.
-- A bad view is called dropped if all of its readings are the same. A view that repeats the one before it isn't reported.
+- A bad view is called dropped if all of its readings are the same. Otherwise it's called repeated if they all equal those of the view before it, in a scan that has noise. The first of the equal views isn't bad for that, and a repeat serves as no neighbor.
 - The jump keys start again from the other end after the last fault.
 - A pixel that covers several readings shows their mean. The closest zoom shows 8 readings each way.
 - The contrast keys change only the sinogram. The slice sets its own.

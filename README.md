@@ -1,6 +1,6 @@
 # sinoview
 
-A terminal viewer for raw scans of test objects. It shows the sinogram, with a row for each view and a column for each detector, beside a small reconstructed slice. A cursor in the slice lights up that point's wavy track, and keys jump to the detectors that draw rings and to the views that were dropped.
+A terminal viewer for raw scans of test objects. It shows the sinogram, with a row for each view and a column for each detector, beside a small reconstructed slice. A cursor in the slice lights up that point's wavy track, and keys jump to the detectors that draw rings and to the views that were dropped or repeated.
 
 Build it with `stet build`, and then:
 
@@ -39,6 +39,7 @@ Some scans can't settle the answer:
 - **The greater part is taken to be sound.** If over half of the scan is weak, or over seven eighths is dark, the rest may be blamed in its place.
 - **A fault in every second or third detector or view is taken for noise,** unless they're dead or dropped. If it's only in part of the row, the sound ones between may be listed too.
 - **A scan has to have some noise.** In a simulated one that has none, a view where the shadow turns back is now and then called bad.
+- **Repeated views are only reported in a scan that has noise,** since without it sound views can be equal. A scan has noise if some detector turns from rising to falling, or back, in more than a quarter of the views. So repeats may be missed in a scan of just a few views, or if over half of the views are repeated or dropped. And a simulated scan's equal views may be called repeated if it has under a dozen views, or more than one in eight is faulty.
 - **Most of the views have to be good.** Bad views never count against a detector, so none can be suspected if half of them or more are bad. The list of faults then says "Too few good views" in place of a count.
 - **A mostly stuck row may hide a dropped view.** That takes about three quarters of the detectors.
 - **A block's ends have to show.** If one is lost in the object's steep edge, or against a dead block near an end of the scan, it's guessed, and sound neighbors may be listed.
@@ -52,10 +53,10 @@ These cover the calls that return. It isn't proved that the program never panics
 - A raw file, or a binary PGM with a sound header, is accepted exactly when its size fits. That a sound plain PGM is accepted is only tested.
 
 **Faults.** A line here is a detector or a view.
-- A view is bad exactly when it's blank, or differs from its neighbors by more than its tolerance at more than a quarter of the detectors.
+- A view is bad exactly when it's blank, equals the one before it in a scan that has noise, or differs from its neighbors by more than its tolerance at more than a quarter of the detectors. Telling whether a scan has noise is only tested.
 - A detector is suspected exactly when the good views in which it differs like that are more than half of all the views. So one view is never enough, unless it's the whole scan.
 - A bad view blames no detector. Two scans that have the same bad views, and differ only in those, have the same suspects.
-- A line's neighbors are the nearest trusted lines on each side. Every line is trusted until it fails, unless it looks stuck or garbled, or lies in a block. No suspect or bad view is ever a neighbor.
+- A line's neighbors are the nearest trusted lines on each side. Every line is trusted until it fails, unless it looks stuck or garbled, is a repeat, or lies in a block. No suspect or bad view is ever a neighbor.
 - A member of a block may be judged by that block's ends instead, and never by another's. If a block has trusted lines within 8 of it, it uses only those.
 - A reading never counts against a line if it's within half the tolerance of the three neighbors on each side, even in a block. That doesn't cover a block that has neighbors on just one side, whose members are judged by its end alone.
 - The tolerance is one count more than 1.5 times the median second difference of the trusted lines nearby. That's about three times the noise only if most of those lines are sound, which isn't proved. It may be as much as two counts more than 0.1% of the line's mean, or 0.5% at an edge or beside an untrusted line. Only for a line that's cut off on one side can it be more: up to three times the usual slope, or a thirtieth of the mean.

@@ -13,6 +13,8 @@ pub data Faults {
   suspects: List<Size>,
   bad_views: List<Size>,
   good_views: List<Size>,
+  // The views that are bad for equaling the one before, whatever else is wrong with them.
+  repeats: List<Size>,
   // One for each detector, unless no view is good, and one for each view.
   detector_verdicts: List<Verdict>,
   view_verdicts: List<Verdict>,
@@ -28,10 +30,20 @@ pub fn find(scan: Scan) -> Faults {
   claim every view in result.bad_views { view < views.rows.size }
   claim every view in result.good_views { view < views.rows.size }
 
-  // A view is bad exactly when it's blank, or odd at more than a quarter of the detectors.
+  // In a scan that has noise, every view that equals the one before it is a repeat.
+  claim every view: Size {
+    result.repeats.has(view)
+      == (0 < view < views.rows.size
+        and views.rows[view] == views.rows[view - 1]
+        and looks.has_noise(views.transposed()))
+  }
+
+  // A view is bad exactly when it's blank, a repeat, or odd at over a quarter of the detectors.
   claim every view, verdict in result.view_verdicts {
     result.bad_views.has(view)
-      == (is_blank(views.rows[view]) or 4 * odd_count(views, view, verdict.yardstick) > views.width)
+      == (is_blank(views.rows[view])
+        or result.repeats.has(view)
+        or 4 * odd_count(views, view, verdict.yardstick) > views.width)
   }
 
   // The good views are all of the others, once each.
@@ -88,7 +100,9 @@ pub fn find(scan: Scan) -> Faults {
   }
 
   transposed = scan.readings.transposed()
-  (is_bad, view_verdicts, view_trial) = find_bad_views(scan.readings, transposed, scan.quantity)
+  repeats = find_repeats(scan.readings, transposed)
+  (is_bad, view_verdicts, view_trial) =
+    find_bad_views(scan.readings, transposed, repeats, scan.quantity)
   bad_views = lines_where(is_bad.size, view => is_bad[view])
   good_views = lines_where(is_bad.size, view => not is_bad[view])
   if good_views.is_empty() {
@@ -96,6 +110,7 @@ pub fn find(scan: Scan) -> Faults {
       suspects: [],
       bad_views,
       good_views,
+      repeats,
       detector_verdicts: [],
       view_verdicts,
       detector_trial: proof_only(Trial { ..view_trial, rounds: [] }),
@@ -110,6 +125,7 @@ pub fn find(scan: Scan) -> Faults {
     suspects,
     bad_views,
     good_views,
+    repeats,
     detector_verdicts,
     view_verdicts,
     detector_trial,
@@ -136,10 +152,17 @@ spec fn is_blank(view: [u16]) -> Bool {
 // A dropped view has the same reading all the way across.
 pub fn is_dropped(view: [u16]) -> Bool { view.size > 1 and view.all(reading => reading == view[0]) }
 
+// Noise never gives the same view twice, but a simulated scan that has none may.
+fn find_repeats(views: Grid, detectors: Grid) -> List<Size> {
+  equal = lines_where(views.height(), view => view > 0 and views.rows[view] == views.rows[view - 1])
+  if equal.is_empty() or looks.has_noise(detectors) { equal } else { [] }
+}
+
 // Says of each view whether it's bad.
 fn find_bad_views(
   views: Grid,
   detectors: Grid,
+  repeats: [Size],
   quantity: Quantity,
 ) -> (List<Bool>, List<Verdict>, ProofOnly<Trial>) {
   claim result.2.reaches(result.1)
@@ -148,26 +171,32 @@ fn find_bad_views(
   claim result.0.size == views.rows.size and result.1.size == views.rows.size
   claim every view, verdict in result.1 {
     result.0[view]
-      == (is_blank(views.rows[view]) or 4 * odd_count(views, view, verdict.yardstick) > views.width)
+      == (is_blank(views.rows[view])
+        or repeats.has(view)
+        or 4 * odd_count(views, view, verdict.yardstick) > views.width)
   }
 
   claim every verdict in result.1 {
     every view, is_bad in result.0 { not (is_bad and consults(verdict.yardstick, view)) }
   }
 
-  seen = looks.of_views(views, detectors)
+  // A repeat is stuck on the view before it, so a run of them may be any length.
+  var seen = looks.of_views(views, detectors)
+  for view in repeats { seen[view] = :stuck }
   is_garbled = looks.find_garbled(views)
-  is_doubtful = List.filled_by(views.height(), view => {
-    seen[view] == :stuck or is_garbled[view] or is_dropped(views.rows[view])
-  })
+  is_lost =
+    List.filled_by(views.height(), view => is_dropped(views.rows[view]) or repeats.has(view))
+  is_doubtful = List.filled_by(
+    views.height(),
+    view => seen[view] == :stuck or is_garbled[view] or is_lost[view],
+  )
 
   quarter = Kind.views.allowed(views.width)
   floor = looks.noise_floor(detectors, quantity)
   (verdicts, trial) =
-    judge(views, survey(views, :views, seen, quantity, floor), is_doubtful, quarter)
-  is_bad = List.filled_by(views.height(), view => {
-    is_dropped(views.rows[view]) or verdicts[view].disagreements > quarter
-  })
+    judge(views, survey(views, :views, seen, quantity, floor, repeats), is_doubtful, quarter)
+  is_bad =
+    List.filled_by(views.height(), view => is_lost[view] or verdicts[view].disagreements > quarter)
 
   (is_bad, verdicts, trial)
 }
@@ -193,8 +222,19 @@ fn find_suspects(
   )
 }
 
-fn survey(lines: Grid, kind: Kind, seen: [Look], quantity: Quantity, floor: Int) -> Layout {
-  measured = steps.measure(lines, kind, quantity, floor)
+fn survey(
+  lines: Grid,
+  kind: Kind,
+  seen: [Look],
+  quantity: Quantity,
+  floor: Int,
+  repeats: [Size] = [],
+) -> Layout {
+  var measured = steps.measure(lines, kind, quantity, floor)
+  for line in repeats {
+    if edit measured.get(line + 1) is some(step) { step = step.after_gap() }
+  }
+
   Layout { blocks: blocks.find(lines, kind, measured, seen), is_seam: steps.find_seams(measured) }
 }
 

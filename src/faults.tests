@@ -812,3 +812,16 @@ test "a simulated scan's equal views aren't bad, whatever else is wrong with it"
   setup = Setup { faults, offset, bearing }
   expect find(setup.scan()).bad_views == setup.planted().1
 }
+
+test "sound views aren't blamed for how far the object turned during a long run of repeats" {
+  shape = Geometry { ..lopsided.shape, arc: :full }
+  setup = Setup { ..lopsided, shape, radius: 56.0, offset: 29.6, bearing: 231.6, seed: each(1..4) }
+  expect listed(plain_scan.with_repeats(setup.scan(), run_of(64, 17))) == ([], run_of(64, 17))
+}
+
+test "a dim run is found whole, however long its last view is repeated" {
+  setup = Setup { faults: [:in_views(60, 67, :times(0.8))], seed: 1 }
+  repeats = each(1, 8, 70)
+  scan = plain_scan.with_repeats(setup.scan(), run_of(68, repeats))
+  expect listed(scan) == ([], run_of(60, 8 + repeats))
+}

@@ -45,6 +45,23 @@ pub fn noise_floor(detectors: Grid, quantity: Quantity) -> Int {
   min(3 * levels[(levels.size - 1) / 2], dark_level(ranges_of(detectors, [])))
 }
 
+// Noise turns a detector from rising to falling, or back, in two views out of three. An object
+// does so only a few times in a scan.
+pub fn has_noise(detectors: Grid) -> Bool {
+  detectors.rows.any(detector => turns_in(detector) > detectors.width / 4)
+}
+
+fn turns_in(line: [u16]) -> Int {
+  var turns = 0, heading = 0
+  for at in 1..line.size {
+    change = (Int(line[at]) - Int(line[at - 1])).sign()
+    if change * heading < 0 { turns += 1 }
+    if change != 0 { heading = change }
+  }
+
+  turns
+}
+
 data Range { lowest: u16, highest: u16 }
 
 fn Range.spread(self) -> Int { Int(@highest) - Int(@lowest) }

@@ -39,3 +39,9 @@ test "the noise floor is that of the air, and never hides an object that fills t
   detectors = Grid.new(1, List.filled_by(12, at => [u16(if 3 <= at < 9 { 3000 } else { air })]))
   expect noise_floor(detectors, :attenuation) == floor and noise_floor(detectors, :counts) == 0
 }
+
+test "a scan has noise if a detector turns in more than a quarter of the views" {
+  (readings, is_noisy) = each(([5, 6, 6, 5, 5, 6, 7, 8], false), ([5, 6, 6, 5, 5, 6, 7, 6], true))
+  detectors = Grid.new(8, [List.filled(8, u16(9)), readings.map(reading => u16(reading))])
+  expect has_noise(detectors) == is_noisy
+}

@@ -45,6 +45,8 @@ pub fn findings(app: App) -> List<Text> {
   if found.bad_views.find(view) is some(rank) {
     reason = if faults.is_dropped(app.study.scan.readings.rows[view]) {
       "dropped, every reading is {app.reading()}"
+    } else if found.repeats.has(view) {
+      "repeated, every reading is as in view {view - 1}"
     } else {
       "disagrees at {found.view_verdicts[view].disagreements} of {app.detectors.total} detectors"
     }
