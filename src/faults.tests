@@ -825,3 +825,26 @@ test "a dim run is found whole, however long its last view is repeated" {
   scan = plain_scan.with_repeats(setup.scan(), run_of(68, repeats))
   expect listed(scan) == ([], run_of(60, 8 + repeats))
 }
+
+// Returns the suspects that are more than three detectors outside of a centered object's shadow.
+fn suspects_in_air(setup: Setup) -> List<Size> {
+  axis = F64(setup.shape.detectors - 1) / 2.0
+  find(setup.scan()).suspects.filter(detector => (F64(detector) - axis).abs() > setup.radius + 3.0)
+}
+
+const tube = Setup { offset: 0.0, bore: 95.0, density: 0.02 }
+
+test "the air beside a centered tube isn't suspected" {
+  setup = Setup { ..tube, seed: each(1, none) }
+  expect suspects_in_air(setup).is_empty() and find(setup.scan()).bad_views.is_empty()
+}
+
+test "a weak block is found at one end of the row or at both, with or without a tube" {
+  (left, right) = (
+    plain_scan.Fault.in_detectors(0, 15, :times(0.8)),
+    plain_scan.Fault.in_detectors(240, 255, :times(0.8)),
+  )
+  faults: List<plain_scan.Fault> = each([left], [left, right])
+  setup = Setup { ..each(Setup {}, tube), faults, seed: 1 }
+  expect listed(setup.scan()) == setup.planted()
+}

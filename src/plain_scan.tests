@@ -18,6 +18,8 @@ pub data Setup {
   faults: List<Fault> = [],
   seed: Int? = none,
   radius: F64 = 100.0,
+  // The radius of a hole down the middle, which makes it a tube.
+  bore: F64 = 0.0,
   // How far the cylinder is from the axis, and at which angle, in degrees.
   offset: F64 = 10.0,
   bearing: F64 = 0.0,
@@ -34,7 +36,7 @@ pub fn Setup.scan(self) -> Scan {
     center = F64(@shape.detectors - 1) / 2.0 + @offset * angle.cos()
     var counts = List.filled_by(@shape.detectors, detector => {
       miss = F64(detector) - center
-      40_000.0 * (-@density * max(0.0, @radius * @radius - miss * miss).sqrt()).exp()
+      40_000.0 * (-@density * (half_chord(@radius, miss) - half_chord(@bore, miss))).exp()
     })
 
     if @seed is not none {
@@ -59,6 +61,8 @@ pub fn Setup.scan(self) -> Scan {
 
   Scan { readings: Grid.new(@shape.detectors, rows), arc: @shape.arc, quantity: @quantity }
 }
+
+fn half_chord(radius: F64, miss: F64) -> F64 { max(0.0, radius * radius - miss * miss).sqrt() }
 
 fn spoil(edit counts: [F64], harm: Harm, edit rng: random.Rng) {
   for edit count in counts {
