@@ -848,3 +848,21 @@ test "a weak block is found at one end of the row or at both, with or without a 
   setup = Setup { ..each(Setup {}, tube), faults, seed: 1 }
   expect listed(setup.scan()) == setup.planted()
 }
+
+test "the air beside any centered tube isn't suspected, in counts or attenuations" (
+  seed: Int,
+  arc: Arc,
+  quantity: Quantity,
+) {
+  var rng = random.new(seed)
+
+  // Thin walls leave the sharpest steps, so each draw tries several.
+  for _ in 0..8 {
+    cylinder = near_the_axis(edit rng, arc)
+    radius = 36.0 + 24.0 * rng.float()
+    bore = radius - 0.7 * (3.0 * rng.float()).exp()
+    density = 0.01 + 0.05 * rng.float()
+    expect suspects_in_air(Setup { ..cylinder, radius, bore, offset: 0.0, density, quantity })
+      .is_empty()
+  }
+}
