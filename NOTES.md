@@ -2,7 +2,6 @@
 
 ## Open questions
 - **How faint a fault should be found?** A reading that's between those on its two sides agrees with them, so a single detector that's off by 3% is missed more often than not in rows of 256 or fewer, and about 40% of the time in rows of 1,024. Holding it against the line through its neighbors should find more, and would suspect more centered edges.
-- **Should a tube or a rod that's centered on the axis be cleared?** Its detectors do disagree with their neighbors in most views, so they may be suspected, as about one centered tube in five is. Clearing those that mirror each other would also hide a weak module that straddles the axis.
 
 ## Rules that must always hold
 1. The value under the cursor is the integer in the file, whatever the zoom or the contrast.

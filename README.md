@@ -34,7 +34,7 @@ A block of detectors, or a run of views, is reported whole if it's too weak or t
 A fault that's fainter than the noise, or than the slope that it lies on, may be missed. So a single detector that's off by 3% often is, though it draws a ring. So may members of a block whose gains differ, or of a noisy one on a slope.
 
 Some scans can't settle the answer:
-- **Place the test object off center.** Whatever makes a sharp step at the same detectors in most views is taken for a fault. So a rod, a wire or a tube that's centered on the axis may be suspected, and so may a dense one close to it, most of all in half a turn. A fault on or near a rim that hardly moves can be missed, or have sound neighbors listed with it or in its place, most of all in a scan of attenuations.
+- **Place the test object off center.** Whatever makes a sharp step at the same detectors in most views is taken for a fault. So a rod, a wire or a tube's wall that's centered on the axis may be suspected, and so may a dense one close to it, most of all in half a turn. The air beside a centered tube isn't, though it rarely may be if the tube is filled, a little off center or hardly shows above the noise, or a fault lies on or near its wall. Blocks at both ends of the row that mirror each other, and end near a rim that hardly moves, may be taken for a tube. A fault on or near a rim that hardly moves can be missed, or have sound neighbors listed with it or in its place, most of all in a scan of attenuations.
 - **Saturated air is told from a stuck block by reaching both ends.** If both ends of the row give the scan's highest reading in half of the views or more, and it isn't just one detector at each, those detectors are taken for air, even if they're stuck or too strong. In a scan of attenuations, so are those that read 0 at either end, even if they're dead.
 - **The greater part is taken to be sound.** If over half of the scan is weak, or over seven eighths is dark, the rest may be blamed in its place.
 - **A fault in every second or third detector or view is taken for noise,** unless they're dead or dropped. If it's only in part of the row, the sound ones between may be listed too.
@@ -71,6 +71,6 @@ These cover the calls that return. It isn't proved that the program never panics
 - Lighting the track lights exactly the pixels that cover its readings. Putting those pixels and the cursors on the screen is only tested.
 
 ## What's only tested
-The survey, the ray, the slice, the made-up scan, which key does what, how the options and the file reach the code above, and the rest of the drawing. The tests check that planted faults, singly, in blocks of random size and place, at both ends and recurring along the scan, are found and no others, that the slice has the object's densities, and that the drawn track follows the rays and lies in a pin's shadow. Single faults are also drawn on cylinders of random size near the axis, over half a turn and a full one, but not on their rims. Sound cylinders are drawn right on the axis too, in counts and in attenuations. No scan from a real scanner has been tried.
+The survey, the ray, the slice, the made-up scan, which key does what, how the options and the file reach the code above, and the rest of the drawing. The tests check that planted faults, singly, in blocks of random size and place, at both ends and recurring along the scan, are found and no others, that the slice has the object's densities, and that the drawn track follows the rays and lies in a pin's shadow. Single faults are also drawn on cylinders of random size near the axis, over half a turn and a full one, but not on their rims. Sound cylinders and tubes are drawn right on the axis too, in counts and in attenuations. No scan from a real scanner has been tried.
 
 At run time, the program is only allowed to read the file that it's given, and can't write any.

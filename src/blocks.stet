@@ -24,10 +24,10 @@ table Edges | cost: F64 | cost_if_single: F64 {
 
 // What it would cost to blame the whole grid, if all of its lines had this look.
 table cost_of_blame(look: Look) -> F64 {
-  :live  => 2.0
-  :still => 0.001
-  :stuck => -0.001
-  :air   => F64.infinity()
+  :live          => 2.0
+  :still         => 0.001
+  :stuck         => -0.001
+  :air or :clear => F64.infinity()
 }
 
 // The lines of a block differ from sound ones by at least this much, which is half of a tenth.

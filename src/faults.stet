@@ -8,6 +8,7 @@ import ./grid { Grid, is_rising, lines_where }
 import ./looks { Look }
 import ./scan { Quantity, Scan }
 import ./steps { Kind }
+import ./tube
 
 pub data Faults {
   suspects: List<Size>,
@@ -225,7 +226,7 @@ fn find_suspects(
 fn survey(
   lines: Grid,
   kind: Kind,
-  seen: [Look],
+  take seen: List<Look>,
   quantity: Quantity,
   floor: Int,
   repeats: [Size] = [],
@@ -233,6 +234,12 @@ fn survey(
   var measured = steps.measure(lines, kind, quantity, floor)
   for line in repeats {
     if edit measured.get(line + 1) is some(step) { step = step.after_gap() }
+  }
+
+  if kind == :detectors {
+    for detector in tube.air_around(lines, measured, quantity, floor) {
+      if seen[detector] is :live | :still { seen[detector] = :clear }
+    }
   }
 
   Layout { blocks: blocks.find(lines, kind, measured, seen), is_seam: steps.find_seams(measured) }

@@ -832,11 +832,17 @@ fn suspects_in_air(setup: Setup) -> List<Size> {
   find(setup.scan()).suspects.filter(detector => (F64(detector) - axis).abs() > setup.radius + 3.0)
 }
 
-const tube = Setup { offset: 0.0, bore: 95.0, density: 0.02 }
+const hollow = Setup { offset: 0.0, bore: 95.0, density: 0.02 }
 
 test "the air beside a centered tube isn't suspected" {
-  setup = Setup { ..tube, seed: each(1, none) }
+  setup = Setup { ..hollow, seed: each(1, none) }
   expect suspects_in_air(setup).is_empty() and find(setup.scan()).bad_views.is_empty()
+}
+
+test "the air isn't suspected beside a wall that's steepest in its middle" {
+  shape = Geometry { ..lopsided.shape, arc: :full }
+  setup = Setup { ..hollow, shape, radius: 50.64, bore: 47.57, density: 0.0268, seed: each(1..4) }
+  expect suspects_in_air(setup).is_empty()
 }
 
 test "a weak block is found at one end of the row or at both, with or without a tube" {
@@ -845,8 +851,13 @@ test "a weak block is found at one end of the row or at both, with or without a 
     plain_scan.Fault.in_detectors(240, 255, :times(0.8)),
   )
   faults: List<plain_scan.Fault> = each([left], [left, right])
-  setup = Setup { ..each(Setup {}, tube), faults, seed: 1 }
-  expect listed(setup.scan()) == setup.planted()
+  plain = Setup { faults, seed: 1 }
+  expect listed(plain.scan()) == plain.planted()
+
+  // The wall itself may be suspected.
+  (suspects, bad_views) = listed(Setup { ..hollow, faults, seed: 1 }.scan())
+  off_the_wall = suspects.filter(detector => not (28 <= min(detector, 255 - detector) <= 32))
+  expect (off_the_wall, bad_views) == plain.planted()
 }
 
 test "the air beside any centered tube isn't suspected, in counts or attenuations" (

@@ -13,6 +13,8 @@ pub type Look =
   | stuck
   // It's at an end of the row, and mostly reads saturated air, or an attenuation of nothing.
   | air
+  // It reads like the air beside a centered tube. Only src/tube.stet can tell that.
+  | clear
 
 // The second grid is the first, transposed.
 pub fn of_views(views: Grid, detectors: Grid) -> List<Look> {

@@ -24,6 +24,8 @@ pub data Step {
   size: F64 = 0.0,
   least: F64 = 0.0,
   most: F64 = 0.0,
+  // The whole difference between the two lines, with the object's part but not a single fault's.
+  change: F64 = 0.0,
   // How much the size varies along the line.
   scatter: F64 = 0.0,
   // Whether it stands out from the slopes on both sides, however small it is.
@@ -116,6 +118,7 @@ fn step_into(changes: [Change], shape: [Change], line: Size, slope: Slope, jitte
     size: change.size - slope.likeliest,
     least: change.size - max(slope.likeliest, slope.most) - noise,
     most: change.size - min(slope.likeliest, slope.least) + noise,
+    change: shape[line].size,
     scatter: change.scatter,
     is_abrupt: in_common(excesses).abs() > noise,
   }
@@ -140,8 +143,8 @@ pub fn find_seams(steps: [Step]) -> List<Bool> {
   is_seam
 }
 
-pub fn are_level(first: [u16], second: [u16], kind: Kind) -> Bool {
-  change_between(first, second, kind).size.abs() < slight
+pub fn are_level(first: [u16], second: [u16], kind: Kind, floor: Int = 0) -> Bool {
+  change_between(first, second, kind, floor).size.abs() < slight
 }
 
 // How one line differs from another, whether by a fault or by the object's shape. The flicker is
@@ -272,7 +275,7 @@ fn is_steep_and_mirrored(changes: [Change], detector: Size) -> Bool {
 }
 
 // Returns the value that's nearest to 0 if they all have the same sign, and otherwise 0.
-fn in_common(values: [F64]) -> F64 { 0.0.clamp(values.min() else 0.0, values.max() else 0.0) }
+pub fn in_common(values: [F64]) -> F64 { 0.0.clamp(values.min() else 0.0, values.max() else 0.0) }
 
 fn median(values: [F64]) -> F64 { values.sorted()[(values.size - 1) / 2] }
 
