@@ -877,3 +877,22 @@ test "the air beside any centered tube isn't suspected, in counts or attenuation
       .is_empty()
   }
 }
+
+test "sound detectors on a steep slope aren't joined to the dead ones around them" {
+  (seed, arc) = each(
+    (6765, Arc.half),
+    (12185, Arc.half),
+    (29991, Arc.half),
+    (31987, Arc.half),
+    (59826, Arc.full),
+  )
+  check_strewn(seed, arc)
+}
+
+test "air without noise isn't blamed between a dead detector at the edge and a dead block" {
+  check_strewn(5449, :half)
+}
+
+test "a dead detector at the edge is found, though others hide the rim that's near it" {
+  check_strewn(49821, :half)
+}
