@@ -206,7 +206,11 @@ fn choose_yardstick(
   prove nearby == fairness.bends_near(lines, trusted, place)
   (usual_bend, level) = (usual(nearby), mean(lines.rows[line]))
   noise = tolerance(usual_bend, lines.width, level)
-  if block is some(found) and (found.size() > 1 or ends.any(end => is_distant(line, end.near))) {
+
+  // At an edge the far lines give the slope, which they overstate if they lie beyond a gap.
+  is_beyond_gap = ends.any(end => is_distant(line, end.near))
+    or (ends.size == 1 and (first.far[1] - line).abs() > 5)
+  if block is some(found) and (found.size() > 1 or is_beyond_gap) {
     return Yardstick { neighbors: :outside(first, last), tolerance: noise }
   }
 

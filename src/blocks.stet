@@ -94,6 +94,12 @@ fn Search.cut_at(self, line: Size, level: F64) -> Cut {
     (step.least, step.most) = (-F64.infinity(), F64.infinity())
   }
 
+  // Stuck lines hide the slope that would account for a step near them. But the object's own steps
+  // vary along the line, as a fault's don't.
+  if not sides.has(:stuck) and @looks[max(line - 3, 0)..min(line + 3, @looks.size)].has(:stuck) {
+    step = step.widened(3.0 * step.scatter)
+  }
+
   certainty = weight(step.certain())
 
   // A step out of the air may be the object's own edge, so it isn't worth a guess.
@@ -191,7 +197,10 @@ fn Candidate.cost_at(self, edges: Edges, lines: Int) -> F64 {
 // hide the object's slope, unless it's perfectly level on both sides of them.
 fn Candidate.misfit(self) -> F64 {
   is_on_the_level = @total.scatter == 0.0 and @total.most - @total.least < slight / 10.0
-  if not @has_live and not is_on_the_level { return 0.0 }
+
+  // Flat lines that aren't all stuck hide no step that's as large as a blackout.
+  can_hide = @is_stuck or @total.size.abs() < blackout
+  if not @has_live and not is_on_the_level and can_hide { return 0.0 }
 
   // Lines that are mostly blacked out hide it too, though they look live.
   if @has_flat or @largest > blackout { return guess * weight(@total.size.abs()) }

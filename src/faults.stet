@@ -232,8 +232,11 @@ fn survey(
   repeats: [Size] = [],
 ) -> Layout {
   var measured = steps.measure(lines, kind, quantity, floor)
+
+  // The object goes on turning while views are repeated, which makes a step after them. That part
+  // of the step varies along the line, as a fault's doesn't.
   for line in repeats {
-    if edit measured.get(line + 1) is some(step) { step = step.after_gap() }
+    if edit measured.get(line + 1) is some(step) { step = step.widened(step.scatter / 2.0) }
   }
 
   if kind == :detectors {

@@ -35,10 +35,8 @@ pub data Step {
 // The part of a step that only a fault can account for.
 pub fn Step.certain(self) -> F64 { 0.0.clamp(@least, @most).abs() }
 
-// The object goes on turning while views are repeated, which makes a step after them. That part of
-// the step varies along the line, as a fault's doesn't.
-pub fn Step.after_gap(self) -> Step {
-  Step { ..self, least: @least - @scatter / 2.0, most: @most + @scatter / 2.0 }
+pub fn Step.widened(self, margin: F64) -> Step {
+  Step { ..self, least: @least - margin, most: @most + margin }
 }
 
 pub fn Step.plus(self, other: Step) -> Step {
