@@ -573,14 +573,37 @@ test "a centered cylinder's rims and air aren't suspected in a scan of attenuati
   expect listed(setup.scan()) == ([], [])
 }
 
+fn check_centered(seed: Int, arc: Arc, quantity: Quantity) {
+  var rng = random.new(seed)
+  setup = Setup { ..near_the_axis(edit rng, arc), offset: 3.0 * rng.float(), quantity }
+  expect find(setup.scan()).suspects.is_empty()
+}
+
 test "a sound cylinder has no suspects, in counts or attenuations, however well it's centered" (
   seed: Int,
   arc: Arc,
   quantity: Quantity,
 ) {
-  var rng = random.new(seed)
-  setup = Setup { ..near_the_axis(edit rng, arc), offset: 3.0 * rng.float(), quantity }
-  expect find(setup.scan()).suspects.is_empty()
+  check_centered(seed, arc, quantity)
+}
+
+test "the detector behind the middle of a cylinder isn't suspected in a scan without noise" {
+  check_centered(887, :half, :attenuation)
+  shape = Geometry { ..lopsided.shape, detectors: 127 }
+  setup = Setup {
+    ..lopsided,
+    shape,
+    radius: each(24.0, 33.0),
+    offset: 0.0,
+    quantity: each(Quantity.all),
+  }
+
+  expect listed(setup.scan()) == ([], [])
+}
+
+test "a rim that hardly moves isn't a block, where noise hides how an attenuation starts" {
+  (seed, arc) = each((2507, Arc.half), (38810, Arc.full))
+  check_centered(seed, arc, :attenuation)
 }
 
 fn in_each(detectors: [Size], harm: Harm) -> List<plain_scan.Fault> {
