@@ -59,7 +59,7 @@ These cover the calls that return. It isn't proved that the program never panics
 - A line's neighbors are the nearest trusted lines on each side. Every line is trusted until it fails, unless it looks stuck or garbled, is a repeat, or lies in a block. No suspect or bad view is ever a neighbor.
 - A member of a block may be judged by that block's ends instead, and never by another's. If a block has trusted lines within 8 of it, it uses only those.
 - A reading never counts against a line if it's within half the tolerance of the three neighbors on each side, even in a block. That doesn't cover a block that has neighbors on just one side, whose members are judged by its end alone.
-- The tolerance is one count more than 1.5 times the median second difference of the trusted lines nearby. That's about three times the noise only if most of those lines are sound, which isn't proved. It may be as much as two counts more than 0.1% of the line's mean, or 0.5% at an edge or beside an untrusted line. Only for a line that's cut off on one side can it be more: up to three times the usual slope, or a thirtieth of the mean.
+- The tolerance is one count more than 1.5 times the median second difference of the trusted lines nearby. That's about three times the noise only if most of those lines are sound, which isn't proved. For the object's curve it may be two counts more than three of those second differences, or ten at an edge or beside an untrusted line, up to 0.5% of the line's mean. Only for a line that's cut off on one side can it be more: up to three times the usual slope, or a thirtieth of the mean.
 - Every line is judged, unless each side of it has no trusted line or is cut off. A trusted line is cut off from neighbors that lie beyond two or more untrusted lines, or beyond a lasting shift in level.
 
 **Those proofs stop at the survey** that finds the stuck and the garbled lines, the blocks and the shifts in level, which is only tested. They hold whatever it finds, so a wrong survey could still hide a fault or blame a sound line.

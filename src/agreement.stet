@@ -341,17 +341,20 @@ fn trio(nearest_first: [Size], start: Size) -> Trio {
 fn tolerance(usual_bend: Int, width: Extent, level: Int) -> Size {
   spec noise = 1 + (3 * usual_bend + width) / (2 * width)
 
-  claim noise <= result <= max(noise, 2 + level / 1000)
+  claim noise <= result <= max(noise, 2 + min(3 * usual_bend / width, level / 200))
 
-  // No count is as exact as a thousandth. Bends that small are the object's own curve, which takes
+  // No gain is as exact as half a percent. Bends that small are the object's own curve, which takes
   // a line twice as far from its neighbors where it turns.
-  curve = min(rounded(3 * usual_bend, width), rounded(level, 1000))
+  curve = min(rounded(3 * usual_bend, width), rounded(level, 200))
   1 + max(rounded(3 * usual_bend, 2 * width), curve)
 }
 
 // At an edge, or beside a line that's passed over, the object's curve can take a line about five
 // bends away from its neighbors. The cap keeps noise from being multiplied like that.
 fn lopsided_tolerance(usual_bend: Int, width: Extent, level: Int) -> Int {
+  claim result <= 2 + min(10 * usual_bend / width, level / 200)
+  claim usual_bend < 0 or 3 * usual_bend / width <= 10 * usual_bend / width
+
   min(rounded(10 * usual_bend, width), level / 200)
 }
 

@@ -146,8 +146,8 @@ pub spec fn is_cut_off(line: Size, side: [Size], trusted: [Size], layout: Layout
 }
 
 // Whether the tolerance is one count more than one and a half of the usual bend nearby. For the
-// object's curve it may be as much as a thousandth of the line's level, or five at an edge or
-// beside a gap. It may go beyond that only if the line is cut off on a side.
+// object's curve it may be three bends, or ten at an edge or beside a gap, up to half a percent of
+// the line's level. It may go beyond that only if the line is cut off on a side.
 pub spec fn has_fair_tolerance(
   lines: Grid,
   line: Size,
@@ -161,7 +161,8 @@ pub spec fn has_fair_tolerance(
     is_cut_off(line, before, trusted, layout) or is_cut_off(line, after, trusted, layout)
   level = mean_of(lines, line)
   place = rank(trusted, line)
-  noise = 1 + (3 * median_of(bends_near(lines, trusted, place)) + lines.width) / (2 * lines.width)
+  bend = median_of(bends_near(lines, trusted, place))
+  noise = 1 + (3 * bend + lines.width) / (2 * lines.width)
   slope = if is_one_sided {
     max(3 * median_of(slopes_near(lines, trusted, place)), level / 30)
   } else {
@@ -174,7 +175,7 @@ pub spec fn has_fair_tolerance(
     :outside(_, _) => false
   }
 
-  curve = 2 + if is_lopsided { level / 200 } else { level / 1000 }
+  curve = 2 + min((if is_lopsided { 10 * bend } else { 3 * bend }) / lines.width, level / 200)
   noise <= chosen.tolerance <= max(noise, max(curve, slope))
 }
 

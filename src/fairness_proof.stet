@@ -13,7 +13,7 @@ pub proof fn glaring_reading_is_odd(
 ) {
   spec neighbors = [line - 3, line - 2, line - 1, line + 1, line + 2, line + 3]
   spec bends = bends_near(lines, trusted, rank(trusted, line))
-  spec margin = 2 + 2 * roughness + mean_of(lines, line) / 1000
+  spec margin = 2 + 2 * roughness + min(roughness, mean_of(lines, line) / 200)
   spec reading = reading_at(lines, line, at)
 
   require is_fair_round(lines, layout, trusted, verdicts), 3 <= line < verdicts.size - 3
@@ -41,6 +41,7 @@ pub proof fn glaring_reading_is_odd(
     and before[2] == line - 3
   median_is_at_most(roughness * lines.width, bends)
   prove (3 * median_of(bends) + lines.width) / (2 * lines.width) <= 2 * roughness
+  prove 3 * median_of(bends) / lines.width <= 3 * roughness
   prove has_fair_neighbors(line, verdicts[line].yardstick, trusted, layout)
 }
 

@@ -233,7 +233,10 @@ fn slope_at(changes: [Change], calm: [Size], line: Size, kind: Kind, quantity: Q
   (flatter, steeper) = (sides[0], sides[1])
   is_at_edge = line <= 2 or line >= changes.size - 2
   is_at_rim = kind == :detectors and line > 0 and may_be_rim(changes, line)
-  is_out_of_air = is_at_rim and quantity == :attenuation and flatter.abs() < slight
+
+  // Noise can hide the start of an attenuation's climb, but not the air itself, which is level.
+  is_near_air = flatter.abs() < slight or around(changes, line, 3).any(change => change.size == 0.0)
+  is_out_of_air = is_at_rim and quantity == :attenuation and is_near_air
   steepest = if (is_at_edge or is_out_of_air) and steeper.abs() >= slight {
     // Readings that climb from nothing start as steeply as you like.
     steeper * F64.infinity()
