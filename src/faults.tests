@@ -919,3 +919,26 @@ test "air without noise isn't blamed between a dead detector at the edge and a d
 test "a dead detector at the edge is found, though others hide the rim that's near it" {
   check_strewn(49821, :half)
 }
+
+test "a detector that's off by 3% is found alone, in the air, on the slope and in the middle" {
+  detector = each(2, 19, 28, 37, 70, 127, 218, 253)
+  check([:in_detectors(detector, detector, :times(each(0.97, 1.03)))])
+}
+
+test "faint detectors are found among dropped views" {
+  check(
+    in_each([34, 170], :times(0.97))
+      + in_each([90], :times(1.03))
+      + [:in_views(100, 103, :set_to(0.0))]
+  )
+}
+
+test "a detector that's halved in a third of the views isn't suspected" {
+  scan = plain_with(1, (view, detector, reading) => if view < 60 and detector == 70 {
+    reading / 2
+  } else {
+    reading
+  })
+
+  expect listed(scan) == ([], [])
+}
