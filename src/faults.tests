@@ -942,3 +942,66 @@ test "a detector that's halved in a third of the views isn't suspected" {
 
   expect listed(scan) == ([], [])
 }
+
+// Each detector gets a gain of its own, within half a percent of right.
+fn sound_gains(edit rng: random.Rng, detectors: Size) -> List<plain_scan.Fault> {
+  List.filled_by(detectors, detector => {
+    plain_scan.Fault.in_detectors(detector, detector, :times(0.995 + 0.01 * rng.float()))
+  })
+}
+
+// Returns a gain that's off by 3% or a little more, either way.
+fn faint(edit rng: random.Rng) -> Harm {
+  size = if rng.chance(0.5) { 0.03 } else { 0.03 + 0.07 * rng.float() }
+  :times(if rng.chance(0.5) { 1.0 - size } else { 1.0 + size })
+}
+
+test "any faint detector is found alone in 90 views, with noise of up to 1%" (seed: Int) {
+  var rng = random.new(seed)
+  detector = rng.below(256)
+  setup = Setup {
+    faults: [:in_detectors(detector, detector, faint(edit rng))],
+    seed: if rng.chance(0.8) { seed } else { none },
+    shape: Geometry { views: 90, detectors: 256, arc: :full },
+    // At the most, 10,000 counts get through the middle.
+    density: 0.004 + 0.0098 * rng.float(),
+  }
+
+  expect listed(setup.scan()) == ([detector], [])
+}
+
+test "a faint detector is found if it's off in most of the views, and never if it's half" (
+  detector: u8,
+  seed: Int,
+) {
+  var rng = random.new(seed)
+  percent = 100 + (3 + rng.below(8)) * if rng.chance(0.5) { 1 } else { -1 }
+  (wrong, noise, is_suspect) =
+    each<(Int, Int?, Bool)>((90, none, false), (70, seed, false), (140, seed, true))
+  scan = plain_with(noise, (view, place, reading) => {
+    if view < wrong and place == detector { u16(Int(reading) * percent / 100) } else { reading }
+  })
+
+  expect listed(scan) == (if is_suspect { [Size(detector)] } else { [] }, [])
+}
+
+test "sound detectors aren't blamed among faint ones" (pattern: u8, place: u8, seed: Int) {
+  var rng = random.new(seed)
+  harm = faint(edit rng)
+  detectors = lines_where(8, bit => (Int(pattern) >> bit) % 2 == 1)
+    .map(bit => Size(40 + Int(place) % 170 + bit))
+  setup = Setup { faults: in_each(detectors.first_items(2), harm), seed }
+  expect blames_nothing_sound(setup)
+}
+
+test "gains within half a percent make no suspects, however few the views" (seed: Int, views: u8) {
+  var rng = random.new(seed)
+  setup = Setup {
+    faults: sound_gains(edit rng, 256),
+    seed,
+    offset: each(10.0, 0.0),
+    shape: Geometry { views: 24 + Int(views) % 157, detectors: 256, arc: :full },
+  }
+
+  expect find(setup.scan()).suspects.is_empty()
+}
