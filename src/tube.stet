@@ -56,7 +56,11 @@ fn findings(half: [Step], deepening: [F64], rim: Size) -> Findings {
     if 2.0 * deepening[at].abs() <= half[at].size.abs() {
       found.has_fault = true
     } else if at >= rim and bends_slope(deepening, at) {
-      found.has_wall = true
+      // A solid cylinder's shadow never fades, and deepens less at each step in from its rim.
+      if not (0.0 < deepening[at] < deepening[at - 1])
+          or deepening[at..].any(amount => amount < -slight / 2.0) {
+        found.has_wall = true
+      }
     }
   }
 
