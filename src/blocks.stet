@@ -94,9 +94,11 @@ fn Search.cut_at(self, line: Size, level: F64) -> Cut {
     (step.least, step.most) = (-F64.infinity(), F64.infinity())
   }
 
-  // Stuck detectors hide the slope that would account for a step near them. But the object's own steps
-  // vary along the line, as a fault's don't.
-  if @kind == :detectors and not sides.has(:stuck) and @looks[max(line - 3, 0)..min(line + 3, @looks.size)].has(:stuck) {
+  // Stuck detectors hide the slope that would account for a step near them. But the object's own
+  // steps vary along the line, as a fault's don't.
+  if @kind == :detectors
+      and not sides.has(:stuck)
+      and @looks[max(line - 3, 0)..min(line + 3, @looks.size)].has(:stuck) {
     step = step.widened(3.0 * step.scatter)
   }
 

@@ -1005,3 +1005,12 @@ test "gains within half a percent make no suspects, however few the views" (seed
 
   expect find(setup.scan()).suspects.is_empty()
 }
+
+test "a detector that's off in half of the views, beside a rim, gets no sound ones blamed" {
+  (faulty, percent) = each((18, 110), (38, 90))
+  scan = plain_with(none, (view, detector, reading) => {
+    if view < 90 and detector == faulty { u16(Int(reading) * percent / 100) } else { reading }
+  })
+
+  expect listed(scan) == ([], [])
+}
