@@ -90,8 +90,10 @@ pub fn measure(
     Slope { ..slope, likeliest: shape[line].size.clamp(slope.least, slope.most) }
   })
 
-  steps =
-    List.filled_by(changes.size, line => step_into(changes, shape, line, slopes[line], jitter))
+  steps = List.filled_by(
+    changes.size,
+    line => step_into(changes, shape, line, slopes[line], jitter, kind),
+  )
   if kind == :views { return steps }
 
   // A centered object has the same slopes on both sides of the axis, which sizes a step on its rim.
@@ -102,14 +104,28 @@ pub fn measure(
     }
 
     slope = Slope { ..slopes[detector], likeliest: -changes[twin].size }
-    step_into(changes, shape, detector, slope, jitter)
+    step_into(changes, shape, detector, slope, jitter, kind)
   })
 }
 
-fn step_into(changes: [Change], shape: [Change], line: Size, slope: Slope, jitter: F64) -> Step {
+fn step_into(
+  changes: [Change],
+  shape: [Change],
+  line: Size,
+  slope: Slope,
+  jitter: F64,
+  kind: Kind,
+) -> Step {
   if line == 0 { return Step {} }
   change = changes[line]
-  usual_scatter = median(around(changes, line, 3).map(other => other.scatter))
+  var usual_scatter = median(around(changes, line, 3).map(other => other.scatter))
+
+  // A detector that's off in about half of the views scatters both of its steps, and the object's
+  // slope in the others may make just one of them seem to last.
+  if kind == :detectors {
+    usual_scatter = max(usual_scatter, median(around(changes, line, 1).map(other => other.scatter)))
+  }
+
   noise = max(3.0 * jitter, max(usual_scatter, change.flicker))
   excesses = slopes_beside(shape, line).map(side => shape[line].size - side)
   Step {
