@@ -28,17 +28,24 @@ A file is taken to hold X-ray counts, in which air is bright, over a full turn. 
 
 To look closely at a fault, press `n`, then `+` a few times, then `c`. NOTES.md says how faults are judged.
 
+## How faint a fault is found
+A single detector is found if it's too weak or too strong by 3% or more, on the object's slope too. That takes 90 good views or more, and noise of no more than 1% of its readings. Like any suspect, it has to disagree in more than half of all the views, so it may be missed if nearly half of them are bad. A fault of about 2% is often found too. Gains that are within half a percent of right make no suspects, in a scan with ordinary noise.
+
+It may still be missed by a rim that hardly moves, or where the object curves about as sharply as the fault, as small rods do in a row of about 100 detectors or fewer. So it may at the very end of a row that the object fills, or against a block on a steep slope.
+
+With fewer than 60 good views, or with a faint fault right next to it, a detector is found only if it stands clear of the noise and of the slope that it lies on in each view. The same goes for a view.
+
 ## Faults that lie side by side
 A block of detectors, or a run of views, is reported whole if it's too weak or too strong by a tenth, and takes up no more than an eighth of the row or of the scan. So is one that's garbled. A dead, stuck or dark one can be any width. Each member is a fault like any other, and a fault may recur as often as every fourth detector or view.
 
-A fault that's fainter than the noise, or than the slope that it lies on, may be missed. So a single detector that's off by 3% often is, though it draws a ring. So may members of a block whose gains differ, or of a noisy one on a slope.
+A fainter block may be missed. So may members of a block whose gains differ, or of a noisy one on a slope.
 
 Some scans can't settle the answer:
 - **Place the test object off center.** Whatever makes a sharp step at the same detectors in most views is taken for a fault. So a rod, a wire or a tube's wall that's centered on the axis may be suspected, and so may a dense one close to it, most of all in half a turn. The air beside a centered tube isn't, though it rarely may be if the tube is filled, a little off center or hardly shows above the noise, or a fault lies on or near its wall. Blocks at both ends of the row that mirror each other, and end near a rim that hardly moves, may be taken for a tube. A fault on or near a rim that hardly moves can be missed, or have sound neighbors listed with it or in its place, most of all in a scan of attenuations.
 - **Saturated air is told from a stuck block by reaching both ends.** If both ends of the row give the scan's highest reading in half of the views or more, and it isn't just one detector at each, those detectors are taken for air, even if they're stuck or too strong. In a scan of attenuations, so are those that read 0 at either end, even if they're dead.
-- **The greater part is taken to be sound.** If over half of the scan is weak, or over seven eighths is dark, the rest may be blamed in its place.
+- **The greater part is taken to be sound.** If over half of the scan is weak, or over seven eighths is dark, the rest may be blamed in its place. So may a lone sound detector that has faint faults on both sides of it, two or more deep.
 - **A fault in every second or third detector or view is taken for noise,** unless they're dead or dropped. If it's only in part of the row, the sound ones between may be listed too.
-- **A scan has to have some noise.** In a simulated one that has none, a view where the shadow turns back is now and then called bad.
+- **A scan has to have some noise.** In a simulated one that has none, a view where the shadow turns back is now and then called bad, and a detector whose gain is within half a percent of right is now and then suspected.
 - **Repeated views are only reported in a scan that has noise,** since without it sound views can be equal. A scan has noise if some detector turns from rising to falling, or back, in more than a quarter of the views. So repeats may be missed in a scan of just a few views, or if over half of the views are repeated or dropped. And a simulated scan's equal views may be called repeated if it has under a dozen views, or more than one in eight is faulty.
 - **Most of the views have to be good.** Bad views never count against a detector, so none can be suspected if half of them or more are bad. The list of faults then says "Too few good views" in place of a count.
 - **A mostly stuck row may hide a dropped view.** That takes about three quarters of the detectors.
@@ -54,15 +61,16 @@ These cover the calls that return. It isn't proved that the program never panics
 
 **Faults.** A line here is a detector or a view.
 - A view is bad exactly when it's blank, equals the one before it in a scan that has noise, or differs from its neighbors by more than its tolerance at more than a quarter of the detectors. Telling whether a scan has noise is only tested.
-- A detector is suspected exactly when the good views in which it differs like that are more than half of all the views. So one view is never enough, unless it's the whole scan.
+- A detector is suspected exactly when the good views in which it differs from its neighbors are more than half of all the views. So one view is never enough, unless it's the whole scan.
 - A bad view blames no detector. Two scans that have the same bad views, and differ only in those, have the same suspects.
-- A line's neighbors are the nearest trusted lines on each side. Every line is trusted until it fails, unless it looks stuck or garbled, is a repeat, or lies in a block. No suspect or bad view is ever a neighbor.
+- A line's neighbors are the nearest trusted lines on each side. Every line is trusted until it fails, unless it looks stuck, garbled or faint, is a repeat, or lies in a block. No suspect or bad view is ever a neighbor.
 - A member of a block may be judged by that block's ends instead, and never by another's. If a block has trusted lines within 8 of it, it uses only those.
 - A reading never counts against a line if it's within half the tolerance of the three neighbors on each side, even in a block. That doesn't cover a block that has neighbors on just one side, whose members are judged by its end alone.
-- The tolerance is one count more than 1.5 times the median second difference of the trusted lines nearby. That's about three times the noise only if most of those lines are sound, which isn't proved. For the object's curve it may be two counts more than three of those second differences, or ten at an edge or beside an untrusted line, up to 0.5% of the line's mean. Only for a line that's cut off on one side can it be more: up to three times the usual slope, or a thirtieth of the mean.
+- A detector that looks faint is held against the straight line through its nearest trusted neighbor on each side, or through two on one side if the other has none within 6. A reading counts only if it's off that line by more than 1% and one count, in the direction of the fault.
+- For any other line, the tolerance is one count more than 1.5 times the median second difference of the trusted lines nearby. That's about three times the noise only if most of those lines are sound, which isn't proved. For the object's curve it may be two counts more than three of those second differences, or ten at an edge or beside an untrusted line, up to 0.5% of the line's mean. Only for a line that's cut off on one side can it be more: up to three times the usual slope, or a thirtieth of the mean.
 - Every line is judged, unless each side of it has no trusted line or is cut off. A trusted line is cut off from neighbors that lie beyond two or more untrusted lines, or beyond a lasting shift in level.
 
-**Those proofs stop at the survey** that finds the stuck and the garbled lines, the blocks and the shifts in level, which is only tested. They hold whatever it finds, so a wrong survey could still hide a fault or blame a sound line.
+**Those proofs stop at the survey** that finds the stuck, the garbled and the faint lines, the blocks and the shifts in level, which is only tested. They hold whatever it finds, so a wrong survey could still hide a fault or blame a sound line.
 
 **Cursors and the track**
 - A jump goes to one of this scan's suspects or bad views if there's any, and passes over none.
@@ -71,6 +79,6 @@ These cover the calls that return. It isn't proved that the program never panics
 - Lighting the track lights exactly the pixels that cover its readings. Putting those pixels and the cursors on the screen is only tested.
 
 ## What's only tested
-The survey, the ray, the slice, the made-up scan, which key does what, how the options and the file reach the code above, and the rest of the drawing. The tests check that planted faults, singly, in blocks of random size and place, at both ends and recurring along the scan, are found and no others, that the slice has the object's densities, and that the drawn track follows the rays and lies in a pin's shadow. Single faults are also drawn on cylinders of random size near the axis, over half a turn and a full one, but not on their rims. Sound cylinders and tubes are drawn right on the axis too, in counts and in attenuations. No scan from a real scanner has been tried.
+The survey, the ray, the slice, the made-up scan, which key does what, how the options and the file reach the code above, and the rest of the drawing. The tests check that planted faults, singly, in blocks of random size and place, at both ends and recurring along the scan, are found and no others, that the slice has the object's densities, and that the drawn track follows the rays and lies in a pin's shadow. Single faults are also drawn on cylinders of random size near the axis, over half a turn and a full one, but not on their rims. Sound cylinders and tubes are drawn right on the axis too, in counts and in attenuations. Faint detectors are drawn at any place in the scan of one off-center cylinder, and so are runs of repeated views on others. That the list says "Too few good views" is tested for any number of lost views. No scan from a real scanner has been tried.
 
 At run time, the program is only allowed to read the file that it's given, and can't write any.

@@ -15,6 +15,12 @@ pub type Neighbors =
   // The lines of a block agree with each other, so they're judged by its ends, wherever they differ
   // from the lines beyond those. At the edge of the grid it has just one end, which is given twice.
   | outside(first: End, last: End)
+  // A faint line is held against the straight line through two others, the earlier one first. It
+  // may stray from that by a share of it, and by any amount the other way.
+  | along(first: Size, second: Size, share: Share)
+
+// In thousandths, and negative for a line that's too weak. Sound gains can differ by 1%.
+pub type Share = Int where it <= -10 or it >= 10
 
 // The line at one end of a block, and the lines that lie beyond it.
 pub data End { line: Size, near: Trio, far: Trio }
@@ -49,6 +55,17 @@ pub spec fn is_odd(lines: Grid, line: Int, at: Int, yardstick: Yardstick) -> Boo
           or is_break(lines, last, at, yardstick.tolerance))
         and (first == last or 2 * farthest > yardstick.tolerance)
     }
+    :along(first, second, share) => {
+      // This is `span` times the level of the straight line.
+      span = second - first
+      level = reading_at(lines, first, at) * (second - line)
+        + reading_at(lines, second, at) * (line - first)
+      if share > 0 {
+        1000 * span * low > (1000 + share) * level
+      } else {
+        1000 * span * high < (1000 + share) * level
+      }
+    }
   }
 }
 
@@ -68,6 +85,7 @@ pub spec fn consults(yardstick: Yardstick?, line: Int) -> Bool {
     :around(one, other) | :beside(one, other) => is_among(line, one, other)
     :outside(first, last) =>
       is_among(line, first.near, first.far) or is_among(line, last.near, last.far)
+    :along(first, second, _) => line == first or line == second
   }
 }
 
@@ -115,8 +133,8 @@ spec fn middle_of(lines: Grid, trio: Trio, at: Int) -> Int {
 
 // What's known of a grid before its lines are judged. The blocks are in order. A seam is a line at
 // which the level shifts, as it does at the end of a block that's too faint or too wide to be
-// found.
-pub data Layout { blocks: List<Stretch>, is_seam: List<Bool> }
+// found. A faint line seems to be off in the same way all along, and has to show that by its share.
+pub data Layout { blocks: List<Stretch>, is_seam: List<Bool>, faint: Map<Size, Share> = Map() }
 
 pub fn Layout.block_with(self, line: Size) -> Stretch? {
   claim if result is some(found) { found.has(line) and @blocks.has(found) }
@@ -201,6 +219,10 @@ fn choose_yardstick(
   block = layout.block_with(line)
   ends = ends_of(line, trusted, layout)
   (first, last) = (try ends.first(), try ends.last())
+  if layout.faint.get(line) is some(share) and pair_around(line, ends) is some((one, other)) {
+    return Yardstick { neighbors: :along(one, other, share), tolerance: 1 }
+  }
+
   place = place_of(line, trusted)
   nearby = bends[max(place - noise_reach - 1, 0)..min(place + noise_reach, bends.size)]
   prove nearby == fairness.bends_near(lines, trusted, place)
@@ -222,6 +244,7 @@ fn choose_yardstick(
 
   // Neighbors that lie beyond a block or a seam say little about a line that seems sound.
   cut_off = ends.count(end => is_distant(line, end.near) or layout.has_seam_between(line, end.near))
+  prove usual_bend < 0 or 3 * usual_bend / lines.width <= 10 * usual_bend / lines.width
   is_lopsided = ends.size == 1 or first.near[1] < line - 2 or last.near[1] > line + 2
   margin = if is_lopsided {
     max(noise, lopsided_tolerance(usual_bend, lines.width, level))
@@ -235,6 +258,19 @@ fn choose_yardstick(
 
   if cut_off == ends.size { return none }
   Yardstick { neighbors, tolerance: max(margin, one_sided_tolerance(lines, trusted, place)) }
+}
+
+// A straight line through others says nothing of a line that's farther than this from them.
+pub const line_reach = 6
+
+// Returns the nearest line on each side, or else the two nearest on the one side that has any near.
+fn pair_around(line: Size, ends: [End]) -> (Size, Size)? {
+  match ends.filter(end => end.line == line and (end.near[0] - line).abs() <= line_reach) {
+    [before, after] => (before.near[0], after.near[0])
+    [only] if only.near[0] != only.near[1] =>
+      (min(only.near[0], only.near[1]), max(only.near[0], only.near[1]))
+    else => none
+  }
 }
 
 // Returns where a line is among the trusted ones, or where it would go.
@@ -353,7 +389,6 @@ fn tolerance(usual_bend: Int, width: Extent, level: Int) -> Size {
 // bends away from its neighbors. The cap keeps noise from being multiplied like that.
 fn lopsided_tolerance(usual_bend: Int, width: Extent, level: Int) -> Int {
   claim result <= 2 + min(10 * usual_bend / width, level / 200)
-  claim usual_bend < 0 or 3 * usual_bend / width <= 10 * usual_bend / width
 
   min(rounded(10 * usual_bend, width), level / 200)
 }
@@ -396,6 +431,16 @@ fn disagrees(lines: Grid, line: Size, at: Size, yardstick: Yardstick) -> Bool {
 
       return breaks(lines, first, at, yardstick.tolerance)
         or breaks(lines, last, at, yardstick.tolerance)
+    }
+    :along(first, second, share) => {
+      (one, other) = (Int(lines.rows[first][at]), Int(lines.rows[second][at]))
+      limit = (1000 + share) * (one * (second - line) + other * (line - first))
+      scale = 1000 * (second - first)
+      return if share > 0 {
+        scale * (reading - yardstick.tolerance) > limit
+      } else {
+        scale * (reading + yardstick.tolerance) < limit
+      }
     }
   }
 

@@ -67,3 +67,20 @@ test "a block's lines disagree wherever one of its ends breaks with the slope ou
   expect verdicts.map(verdict => Int(verdict.disagreements))
     == List.filled_by(30, line => Int(10 <= line < 20))
 }
+
+test "a faint line disagrees where it strays from the line through its neighbors by its share" {
+  // The line through them is at 10,000, in the first column and on the slope in the second.
+  (reading, share, count) =
+    each((9898, -10, 2), (9899, -10, 0), (10102, 10, 2), (10101, 10, 0), (9000, 10, 0))
+  lines = Grid.new(2, List.filled_by(9, line => {
+    if line == 4 { [u16(reading), u16(reading)] } else { [10_000, u16(6000 + 1000 * line)] }
+  }))
+
+  layout = Layout {
+    blocks: [],
+    is_seam: List.filled(9, false),
+    faint: Map.of_pairs([(Size(4), Share(share))]),
+  }
+
+  expect judge(lines, [0, 1, 2, 3, 6, 7, 8], layout)[4].disagreements == count
+}

@@ -100,6 +100,18 @@ pub spec fn has_fair_neighbors(
           is_end(other, last, after)
         })
     }
+    :along(one, other, _) => {
+      is_close_before = first == line and before.get(0) is some(nearest) and line - nearest <= 6
+      is_close_after = last == line and after.get(0) is some(nearest) and nearest - line <= 6
+      layout.faint.has(line)
+        and if is_close_before and is_close_after {
+          one == before[0] and other == after[0]
+        } else if is_close_before {
+          before.get(1) == some(one) and other == before[0]
+        } else {
+          is_close_after and one == after[0] and after.get(1) == some(other)
+        }
+    }
   }
 }
 
@@ -173,6 +185,7 @@ pub spec fn has_fair_tolerance(
     :around(one, other) => line - one[1] > 2 or other[1] - line > 2
     :beside(_, _) => true
     :outside(_, _) => false
+    :along(_, _, _) => return chosen.tolerance == 1
   }
 
   curve = 2 + min((if is_lopsided { 10 * bend } else { 3 * bend }) / lines.width, level / 200)

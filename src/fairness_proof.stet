@@ -17,7 +17,7 @@ pub proof fn glaring_reading_is_odd(
   spec reading = reading_at(lines, line, at)
 
   require is_fair_round(lines, layout, trusted, verdicts), 3 <= line < verdicts.size - 3
-  require layout.block_with(line) is none
+  require layout.block_with(line) is none, not layout.faint.has(line)
   require every seam in line - 1..=line + 2 { layout.is_seam.get(seam) != some(true) }
   require every other in neighbors { trusted.has(other) }
   require 2 * bends.count(bend => bend <= roughness * lines.width) > bends.size
@@ -73,6 +73,49 @@ pub proof fn reading_like_its_neighbors_is_not_odd(
   claim not agreement.is_odd(lines, line, at, yardstick)
 
   prove has_fair_neighbors(line, verdicts[line].yardstick, trusted, layout)
+  if yardstick.neighbors is :along(first, second, share) {
+    prove yardstick.tolerance == 1 and first < second
+    prove reading_at(lines, first, at) == reading and reading_at(lines, second, at) == reading
+    equal_reading_is_on_the_line(reading, line, first, second, share)
+  }
+}
+
+proof fn equal_reading_is_on_the_line(
+  reading: Int,
+  line: Int,
+  first: Int,
+  second: Int,
+  share: Int,
+) {
+  spec level = reading * (second - line) + reading * (line - first)
+
+  require first < second, reading >= 0
+
+  claim if share > 0 {
+    1000 * (second - first) * (reading - 1) <= (1000 + share) * level
+  } else {
+    1000 * (second - first) * (reading + 1) >= (1000 + share) * level
+  }
+}
+
+// However faint a fault the survey proposes, a reading isn't held against a detector for a
+// difference that sound gains could make: that's 1% of each of the two beside it.
+pub proof fn reading_within_a_percent_is_not_odd(
+  lines: Grid,
+  line: Size,
+  at: Size,
+  yardstick: Yardstick,
+) {
+  spec reading = reading_at(lines, line, at)
+
+  require yardstick.neighbors is :along(first, second, _)
+    and first == line - 1
+    and second == line + 1
+  require every other in [line - 1, line + 1] {
+    100 * (reading - reading_at(lines, other, at)).abs() <= reading_at(lines, other, at)
+  }
+
+  claim not agreement.is_odd(lines, line, at, yardstick)
 }
 
 proof fn is_at_its_rank(trusted: [Size], line: Int) {

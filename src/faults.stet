@@ -3,6 +3,7 @@ part bad_view_proof
 
 import ./agreement { Layout, Verdict, consults, odd_count }
 import ./blocks
+import ./faint
 import ./fairness { Round, Trial }
 import ./grid { Grid, is_rising, lines_where }
 import ./looks { Look }
@@ -211,11 +212,20 @@ fn find_suspects(
   seen = looks.of_detectors(detectors, quantity)
   half = Kind.detectors.allowed(views)
   is_garbled = looks.find_garbled(detectors)
-  is_doubtful =
+  var is_doubtful =
     List.filled_by(seen.size, detector => seen[detector] == :stuck or is_garbled[detector])
   floor = looks.noise_floor(detectors, quantity)
-  (verdicts, trial) =
-    judge(detectors, survey(detectors, :detectors, seen, quantity, floor), is_doubtful, half)
+  var layout = survey(detectors, :detectors, seen, quantity, floor)
+  var (verdicts, trial) = judge(detectors, layout, is_doubtful, half)
+
+  // A faint fault only shows against close neighbors, so the glaring ones have to be known first.
+  working = lines_where(detectors.height(), detector => verdicts[detector].disagreements <= half)
+  layout.faint = faint.find(detectors, working, floor)
+  if not layout.faint.is_empty() {
+    for detector, _ in layout.faint { is_doubtful[detector] = true }
+    (verdicts, trial) = judge(detectors, layout, is_doubtful, half)
+  }
+
   (
     lines_where(detectors.height(), detector => verdicts[detector].disagreements > half),
     verdicts,

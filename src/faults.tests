@@ -985,16 +985,38 @@ test "a faint detector is found if it's off in most of the views, and never if i
   expect listed(scan) == (if is_suspect { [Size(detector)] } else { [] }, [])
 }
 
-test "sound detectors aren't blamed among faint ones" (pattern: u8, place: u8, seed: Int) {
+test "sound detectors aren't blamed among faint ones" (gap: u8, place: u8, seed: Int) {
   var rng = random.new(seed)
-  harm = faint(edit rng)
-  detectors = lines_where(8, bit => (Int(pattern) >> bit) % 2 == 1)
-    .map(bit => Size(40 + Int(place) % 170 + bit))
-  setup = Setup { faults: in_each(detectors.first_items(2), harm), seed }
-  expect blames_nothing_sound(setup)
+  first = 40 + Int(place) % 170
+  faults = in_each([first, first + 1 + Int(gap) % 7], faint(edit rng))
+  expect blames_nothing_sound(Setup { faults, seed })
 }
 
-test "gains within half a percent make no suspects, however few the views" (seed: Int, views: u8) {
+test "a faint detector on a centered rim may be missed, but gets no neighbor blamed" {
+  detector = each(23..35)
+  faults = in_each([detector], :times(each(0.97, 1.03)))
+  expect blames_nothing_sound(Setup { faults, offset: 0.0, seed: each(none, 1) })
+}
+
+test "a sound detector isn't taken for a faint one between faint blocks, or past one at an end" {
+  faults: List<plain_scan.Fault> = each(
+    [:in_detectors(50, 59, :times(0.97)), :in_detectors(61, 62, :times(0.97))],
+    [:in_detectors(206, 254, :times(0.95))],
+    [:in_detectors(2, 86, :times(1.06))],
+  )
+  expect blames_nothing_sound(Setup { faults, seed: each(none, 1) })
+}
+
+test "faint detectors are found two apart, beside a dead one, and every fourth" {
+  check(in_each([60, 62], :times(0.97)))
+  check(in_each([60], :set_to(0.0)) + in_each([each(61, 62)], :times(1.03)))
+  check(in_each(lines_where(256, detector => detector % 4 == 1), :times(0.97)))
+}
+
+test "gains within half a percent make no suspects, in two dozen views or more" (
+  seed: Int,
+  views: u8,
+) {
   var rng = random.new(seed)
   setup = Setup {
     faults: sound_gains(edit rng, 256),

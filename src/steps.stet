@@ -294,7 +294,7 @@ fn is_steep_and_mirrored(changes: [Change], detector: Size) -> Bool {
 // Returns the value that's nearest to 0 if they all have the same sign, and otherwise 0.
 pub fn in_common(values: [F64]) -> F64 { 0.0.clamp(values.min() else 0.0, values.max() else 0.0) }
 
-fn median(values: [F64]) -> F64 { values.sorted()[(values.size - 1) / 2] }
+pub fn median(values: [F64]) -> F64 { values.sorted()[(values.size - 1) / 2] }
 
 fn around<T>(items: [T], at: Size, reach: Size) -> [T] {
   items[max(at - reach, 0)..min(at + reach + 1, items.size)]

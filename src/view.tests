@@ -305,3 +305,10 @@ test "v goes to a repeated view, which is called that unless it's blank" {
   expect screen.contains("Bad view 1 of 6: repeated, every reading is as in view 99")
   expect screen_after(study, "v".repeat(6)).contains("Bad view 6 of 6: dropped")
 }
+
+test "a faint detector is listed, with a count of the views that show it" {
+  study = Study.new("ring.pgm", Setup { faults: [:in_detectors(70, 70, :times(0.97))] }.scan())
+  screen = screen_after(study, "n")
+  expect screen.contains("│1 suspect detector") and screen.contains("at detector 70, ")
+  expect screen.contains("Suspect 1 of 1: disagrees in 180 of 180 views")
+}
