@@ -1036,3 +1036,19 @@ test "a detector that's off in half of the views, beside a rim, gets no sound on
 
   expect listed(scan) == ([], [])
 }
+
+test "the first or last view isn't blamed because a run of lost views lies a few views from it" {
+  shape = Geometry { ..lopsided.shape, arc: :full }
+  setup = Setup {
+    ..lopsided,
+    shape,
+    radius: 43.03,
+    offset: 26.08,
+    bearing: 39.6,
+    seed: 9998,
+    quantity: :attenuation,
+  }
+
+  lost = run_of(2, 1) + run_of(5, 11)
+  expect find(plain_scan.with_repeats(setup.scan(), lost)).bad_views == lost
+}
