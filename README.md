@@ -49,7 +49,7 @@ Some scans can't settle the answer:
 - **Repeated views are only reported in a scan that has noise,** since without it sound views can be equal. A scan has noise if some detector turns from rising to falling, or back, in more than a quarter of the views. So repeats may be missed in a scan of just a few views, or if over half of the views are repeated or dropped. And a simulated scan's equal views may be called repeated if it has under a dozen views, or more than one in eight is faulty.
 - **Most of the views have to be good.** Bad views never count against a detector, so none can be suspected if half of them or more are bad. The list of faults then says "Too few good views" in place of a count.
 - **A mostly stuck row may hide a dropped view.** That takes about three quarters of the detectors.
-- **A block's ends have to show.** If one is lost in the object's steep edge, or against a dead block near an end of the scan, it's guessed, and sound neighbors may be listed.
+- **A block's ends have to show.** If one is lost in the object's steep edge, or against a dead block or a long run of repeats near an end of the scan, it's guessed, and sound neighbors may be listed.
 
 ## What's proved
 These cover the calls that return. It isn't proved that the program never panics.
@@ -68,7 +68,7 @@ These cover the calls that return. It isn't proved that the program never panics
 - A reading never counts against a line if it's within half the tolerance of the three neighbors on each side, even in a block. That doesn't cover a block that has neighbors on just one side, whose members are judged by its end alone.
 - A detector that looks faint is held against the straight line through its nearest trusted neighbor on each side, or through two on one side if the other has none within 6. A reading counts only if it's off that line by more than 1% and one count, in the direction of the fault.
 - For any other line, the tolerance is one count more than 1.5 times the median second difference of the trusted lines nearby. That's about three times the noise only if most of those lines are sound, which isn't proved. For the object's curve it may be two counts more than three of those second differences, or ten at an edge or beside an untrusted line, up to 0.5% of the line's mean. Only for a line that's cut off on one side can it be more: up to three times the usual slope, or a thirtieth of the mean.
-- Every line is judged, unless each side of it has no trusted line or is cut off. A trusted line is cut off from neighbors that lie beyond two or more untrusted lines, or beyond a lasting shift in level.
+- Every line is judged, unless each side of it has no trusted line or is cut off. A trusted line is cut off from neighbors that lie beyond two or more untrusted lines, or beyond a lasting shift in level. One at an edge is also cut off if its fifth neighbor is over 8 away.
 
 **Those proofs stop at the survey** that finds the stuck, the garbled and the faint lines, the blocks and the shifts in level, which is only tested. They hold whatever it finds, so a wrong survey could still hide a fault or blame a sound line.
 

@@ -242,8 +242,14 @@ fn choose_yardstick(
     :around(first.near, last.near)
   }
 
-  // Neighbors that lie beyond a block or a seam say little about a line that seems sound.
-  cut_off = ends.count(end => is_distant(line, end.near) or layout.has_seam_between(line, end.near))
+  // Neighbors that lie beyond a block or a seam say little about a line that seems sound. At an
+  // edge, neither does a slope that's measured across a block.
+  cut_off = ends.count(end => {
+    is_distant(line, end.near)
+      or layout.has_seam_between(line, end.near)
+      or (ends.size == 1 and (end.far[1] - line).abs() > block_reach)
+  })
+
   prove usual_bend < 0 or 3 * usual_bend / lines.width <= 10 * usual_bend / lines.width
   is_lopsided = ends.size == 1 or first.near[1] < line - 2 or last.near[1] > line + 2
   margin = if is_lopsided {
