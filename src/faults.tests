@@ -1052,3 +1052,12 @@ test "the first or last view isn't blamed because a run of lost views lies a few
   lost = run_of(2, 1) + run_of(5, 11)
   expect find(plain_scan.with_repeats(setup.scan(), lost)).bad_views == lost
 }
+
+test "any row can be searched for faint detectors" (
+  levels: [u16; 12],
+  width: u8,
+  quantity: Quantity,
+) {
+  scan = scan_by(64, 1 + Int(width) % 12, (view, detector) => levels[detector] ^ u16(view % 3))
+  expect find(Scan { ..scan, quantity }).suspects.is_sorted()
+}

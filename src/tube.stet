@@ -67,7 +67,7 @@ fn findings(half: [Step], deepening: [F64], rim: Size) -> Findings {
   found
 }
 
-// A wall is round, so it does. Two blocks that mirror each other leave the slope as it was.
+// A wall is round, so it bends the slope. Two blocks that mirror each other leave it as it was.
 fn bends_slope(deepening: [F64], at: Size) -> Bool {
   near = List.filled_by(5, offset => deepening.get(at + offset - 2) else 0.0)
   height = in_common([near[2] - near[1], near[2] - near[3]]).abs()
