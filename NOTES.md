@@ -1,7 +1,7 @@
 # Notes
 
 ## Open questions
-- **Should a faint detector be promised when nearly half of the views are bad?** It's to be found in 90 good views, but rule 2 needs it to show in more than half of all the views, and noise hides it in a few. Rule 2 wins, so with 90 good views of 179 it's often missed.
+None.
 
 ## Rules that must always hold
 1. The value under the cursor is the integer in the file, whatever the zoom or the contrast.
@@ -12,14 +12,22 @@
 6. The cursor is always on a reading that's on the screen.
 7. Looking at a scan never changes its file.
 8. A sound detector or view isn't blamed for lying next to a faulty one, or a block of them.
+9. The slice, the track, the ray and the ring radius all go by the axis that the screen shows, however it was set.
+10. Setting the axis changes no reading and no fault, and doesn't move the sinogram's cursor.
+11. A suspect's or a bad view's readings never pull the axis that's found.
 
 ## Other rules
 - Detectors and views are numbered from 0. A point and a ring's radius are measured from the axis, in detectors.
-- Rays are parallel, views are evenly spaced, and the axis is at the middle of the row.
+- Rays are parallel, and views are evenly spaced.
+- The axis is a place along the row, to a tenth of a detector, from 0 to the last one. It starts at the middle. At 140.0 it's behind the center of detector 140.
+- The slice is centered on the axis, and is always as wide as the row. Rays that miss the row count as air.
+- The number given to `--axis` has to be within the row before it's rounded, so 255.04 is refused in a row of 256. A refusal has exit code 2.
+- The axis's mark is among the detectors' numbers, above the sinogram. A number that it would touch is left out.
+- The axis that's found doesn't depend on where it was before. If none is found it stays, and "Can't find the axis" shows until the next key, even one that does nothing.
 - A reading disagrees if it's above the medians of the three neighbors on both sides, or below both, by more than the tolerance. At an edge of the scan it's held against the one side, with an allowance for the slope there.
 - The tolerance is about three times the noise nearby.
-- A detector that passes that test is looked at again, if 60 views or more are good. It looks faint if, over the views, it's steadily off by 1.75% or more from the line between its neighbors, and in the same way from the slope on each side. Its count is then of the views in which it's off that line by a third of its fault, and by 1% at least.
-- Neighbors are the nearest detectors or views that seem to work. Beside a block the tolerance is wider, and one that seems sound isn't judged at all if blocks cut it off on both sides, or if it's at an edge and a block lies within a few lines of it.
+- A detector that passes that test is looked at again, if 60 views or more are good. It looks faint if, over the views, it's steadily off by 1.75% or more from the line between its neighbors, and in the same way from the slope on each side. Its count is then of the views in which it's off that line by a third of its fault, and by 1% at least. Rule 2 holds for it too, so it may be missed when nearly half of the views are bad.
+- Neighbors are the nearest detectors or views that seem to work. Beside a block the tolerance is wider, and one that seems sound isn't judged at all if blocks cut it off on both sides. The first and the last are judged although a block lies a few lines from them.
 - The members of a block disagree wherever either of its ends breaks with the level and the slope outside it, except where they read like the lines on both sides. So the status line usually gives them all the same count. Faults that touch make one block.
 - A garbled line serves as no neighbor. That's one that jumps about from one reading to the next, by over an eighth of its level and five times as much as is usual.
 - Detectors that read like the air beside a centered tube belong to no block. The wall's own detectors may be suspected.
