@@ -24,7 +24,7 @@ None.
 - The number given to `--axis` has to be within the row before it's rounded, so 255.04 is refused in a row of 256. A refusal has exit code 2.
 - The axis's mark is among the detectors' numbers, above the sinogram. A number that it would touch is left out.
 - The axis that's found doesn't depend on where it was before. If none is found it stays, and "Can't find the axis" shows until the next key, even one that does nothing.
-- A reading disagrees if it's above the medians of the three neighbors on both sides, or below both, by more than the tolerance. At an edge of the scan it's held against the one side, with an allowance for the slope there.
+- A reading disagrees if it's above the medians of the three neighbors on both sides, or below both, by more than the tolerance. At an edge of the scan it's held against the one side, with an allowance for the slope there. If a block hides that slope, it's also taken from the three nearest neighbors.
 - The tolerance is about three times the noise nearby.
 - A detector that passes that test is looked at again, if 60 views or more are good. It looks faint if, over the views, it's steadily off by 1.75% or more from the line between its neighbors, and in the same way from the slope on each side. Its count is then of the views in which it's off that line by a third of its fault, and by 1% at least. Rule 2 holds for it too, so it may be missed when nearly half of the views are bad.
 - Neighbors are the nearest detectors or views that seem to work. Beside a block the tolerance is wider, and one that seems sound isn't judged at all if blocks cut it off on both sides. The first and the last are judged although a block lies a few lines from them.

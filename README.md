@@ -68,7 +68,7 @@ These cover the calls that return. It isn't proved that the program never panics
 - A reading never counts against a line if it's within half the tolerance of the three neighbors on each side, even in a block. That doesn't cover a block that has neighbors on just one side, whose members are judged by its end alone.
 - A detector that looks faint may instead be held against the straight line through its nearest trusted neighbor on each side, or through two on one side if the other has none within 6. A reading then counts only if it's off that line by more than 1% and one count, in the direction of the fault.
 - Otherwise the tolerance is one count more than 1.5 times the median second difference of the trusted lines nearby. That's about three times the noise only if most of those lines are sound, which isn't proved. For the object's curve it may be two counts more than three of those second differences, or ten at an edge or beside an untrusted line, up to 0.5% of the line's mean. Only for a line that's cut off on one side can it be more: up to three times the usual slope, or a thirtieth of the mean.
-- Every line is judged, unless each side of it has no trusted line or is cut off. A trusted line is cut off from neighbors that lie beyond two or more untrusted lines, or beyond a lasting shift in level. One at an edge is also cut off if its fifth neighbor is over 8 away.
+- Every line is judged, unless each side of it has no trusted line or is cut off. A trusted line is cut off from neighbors that lie beyond two or more untrusted lines, or beyond a lasting shift in level. So the first view and the last are judged if the two next to them are trusted and the level doesn't shift there, whatever lies beyond those. The same goes for detectors.
 
 **Those proofs stop at the survey** that finds the stuck, the garbled and the faint lines, the blocks and the shifts in level, which is only tested. They hold whatever it finds, so a wrong survey could still hide a fault or blame a sound line.
 

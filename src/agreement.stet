@@ -10,7 +10,8 @@ pub type Trio = [Size; 3]
 
 pub type Neighbors =
   | around(before: Trio, after: Trio)
-  // At the edge of the grid, the farther lines say how steeply the readings change.
+  // At the edge of the grid, the farther lines say how steeply the readings change. If they lie
+  // beyond a block, the nearer ones get a say too.
   | beside(near: Trio, far: Trio)
   // The lines of a block agree with each other, so they're judged by its ends, wherever they differ
   // from the lines beyond those. At the edge of the grid it has just one end, which is given twice.
@@ -43,7 +44,11 @@ pub spec fn is_odd(lines: Grid, line: Int, at: Int, yardstick: Yardstick) -> Boo
     }
     :beside(near, far) => {
       (level, farther) = (middle_of(lines, near, at), middle_of(lines, far, at))
-      (reading - level).abs() > yardstick.tolerance + 2 * (level - farther).abs()
+      (a, b, c) = readings_at(lines, near, at)
+      spread = max((a - b).abs(), max((b - c).abs(), (a - c).abs()))
+      excess = (reading - level).abs() - yardstick.tolerance
+      excess > 2 * (level - farther).abs()
+        and ((far[1] - line).abs() <= 8 or excess > 3 * (spread - yardstick.tolerance))
     }
     :outside(first, last) => {
       farthest = max(
@@ -242,14 +247,8 @@ fn choose_yardstick(
     :around(first.near, last.near)
   }
 
-  // Neighbors that lie beyond a block or a seam say little about a line that seems sound. At an
-  // edge, neither does a slope that's measured across a block.
-  cut_off = ends.count(end => {
-    is_distant(line, end.near)
-      or layout.has_seam_between(line, end.near)
-      or (ends.size == 1 and (end.far[1] - line).abs() > block_reach)
-  })
-
+  // Neighbors that lie beyond a block or a seam say little about a line that seems sound.
+  cut_off = ends.count(end => is_distant(line, end.near) or layout.has_seam_between(line, end.near))
   prove usual_bend < 0 or 3 * usual_bend / lines.width <= 10 * usual_bend / lines.width
   is_lopsided = ends.size == 1 or first.near[1] < line - 2 or last.near[1] > line + 2
   margin = if is_lopsided {
@@ -424,7 +423,14 @@ fn disagrees(lines: Grid, line: Size, at: Size, yardstick: Yardstick) -> Bool {
     }
     :beside(near, far) => {
       level = median(lines, near, at)
-      drift = 2 * (level - median(lines, far, at)).abs()
+      var drift = 2 * (level - median(lines, far, at)).abs()
+
+      // The object may have turned back behind a block, so that the far lines show no slope. The
+      // near ones still do, in the part of their spread that isn't noise.
+      if (far[1] - line).abs() > block_reach {
+        drift = max(drift, 3 * (spread_of(lines, near, at) - yardstick.tolerance))
+      }
+
       (level - drift, level + drift)
     }
     :outside(first, last) => {
@@ -465,4 +471,9 @@ fn breaks(lines: Grid, end: End, at: Size, tolerance: Size) -> Bool {
 fn median(lines: Grid, trio: Trio, at: Size) -> Int {
   (a, b, c) = (lines.rows[trio[0]][at], lines.rows[trio[1]][at], lines.rows[trio[2]][at])
   max(min(a, b), min(max(a, b), c))
+}
+
+fn spread_of(lines: Grid, trio: Trio, at: Size) -> Int {
+  (a, b, c) = (lines.rows[trio[0]][at], lines.rows[trio[1]][at], lines.rows[trio[2]][at])
+  max(max(a, b), c) - min(min(a, b), c)
 }

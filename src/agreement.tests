@@ -84,3 +84,14 @@ test "a faint line disagrees where it strays from the line through its neighbors
 
   expect judge(lines, [0, 1, 2, 3, 6, 7, 8], layout)[4].disagreements == count
 }
+
+test "a line at an edge is allowed the slope of its near neighbors, if the far ones are past a gap" {
+  // The far lines are level with the near ones, and the tolerance is 1.
+  (first, count) = each((1000, 0), (502, 0), (501, 1), (1698, 0), (1699, 1))
+  lines = Grid.new(1, List.filled_by(40, line => {
+    [u16(if line == 0 { first } else if line < 4 { 900 + 100 * line } else { 1100 })]
+  }))
+
+  trusted = grid.lines_where(40, line => not (4 <= line < 8))
+  expect judge_singly(lines, trusted)[0].disagreements == count
+}

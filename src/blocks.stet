@@ -140,8 +140,13 @@ fn Search.cheapest(self, cuts: [Cut], edges: Edges) -> List<Stretch> {
 
       // At an edge, one end has to stand for both, and can't be a pure guess.
       if is_at_edge and guesses >= guess { continue }
-      edge = block.cost_at(edges, end - cuts[first].line)
-      fit = if is_at_edge { edge + 2.0 * guesses } else { block.misfit() + guesses }
+      size = end - cuts[first].line
+
+      // It counts once for a lone view. Otherwise a dim one at an edge could be taken for sound,
+      // and the views from there to a dropped run for a block.
+      times = if @kind == :views and size == 1 { 1.0 } else { 2.0 }
+      edge = block.cost_at(edges, size)
+      fit = if is_at_edge { edge + times * guesses } else { block.misfit() + guesses }
       cost = block.blame + fit + costs[last + 1]
       if cost < costs[first] and stands_out(cuts, first, last) {
         (costs[first], ends[first]) = (cost, last)

@@ -78,10 +78,8 @@ pub spec fn has_fair_neighbors(
   (first, last) = extent_of(line, layout)
   (before, after) = sides_of(line, trusted, layout)
   chosen = yardstick
-    else return ((before.is_empty() or is_cut_off(line, before, trusted, layout))
-        and (after.is_empty() or is_cut_off(line, after, trusted, layout)))
-      or (before.is_empty() and lacks_slope(line, after, trusted))
-      or (after.is_empty() and lacks_slope(line, before, trusted))
+    else return (before.is_empty() or is_cut_off(line, before, trusted, layout))
+      and (after.is_empty() or is_cut_off(line, after, trusted, layout))
 
   match chosen.neighbors {
     :around(one, other) => first == last and is_trio(one, before, 0) and is_trio(other, after, 0)
@@ -157,11 +155,6 @@ pub spec fn is_cut_off(line: Size, side: [Size], trusted: [Size], layout: Layout
   not side.is_empty()
     and trusted.has(line)
     and (high - low > 3 or any seam in low + 1..=high { layout.is_seam.get(seam) == some(true) })
-}
-
-// A trusted line that has just one side can't be judged if the fifth line of that is over 8 away.
-spec fn lacks_slope(line: Size, side: [Size], trusted: [Size]) -> Bool {
-  trusted.has(line) and (nth(side, 4) - line).abs() > 8
 }
 
 // Whether the tolerance is one count more than one and a half of the usual bend nearby. For the

@@ -45,6 +45,32 @@ pub proof fn glaring_reading_is_odd(
   prove has_fair_neighbors(line, verdicts[line].yardstick, trusted, layout)
 }
 
+// The first line and the last are judged if the two next to them work, and no block or seam has
+// been found among the three. That holds whatever lies beyond those, such as a run of bad views.
+pub proof fn edge_line_is_judged(
+  lines: Grid,
+  layout: Layout,
+  trusted: [Size],
+  verdicts: [Verdict],
+  line: Size,
+) {
+  spec next = if line == 0 { 1 } else { line - 1 }
+  spec second = if line == 0 { 2 } else { line - 2 }
+
+  require is_fair_round(lines, layout, trusted, verdicts), verdicts.size >= 3
+  require line == 0 or line == verdicts.size - 1
+  require layout.block_with(line) is none, trusted.has(next), trusted.has(second)
+  require every seam in min(line, second) + 1..=max(line, second) {
+    layout.is_seam.get(seam) != some(true)
+  }
+
+  claim verdicts[line].yardstick is not none
+
+  is_at_its_rank(trusted, next)
+  is_at_its_rank(trusted, second)
+  prove has_fair_neighbors(line, verdicts[line].yardstick, trusted, layout)
+}
+
 // No fair round holds a reading against a line if it's like those of the working lines on both
 // sides, even where the line has been taken for part of a block.
 pub proof fn reading_like_its_neighbors_is_not_odd(

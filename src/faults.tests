@@ -1061,3 +1061,44 @@ test "any row can be searched for faint detectors" (
   scan = scan_by(64, 1 + Int(width) % 12, (view, detector) => levels[detector] ^ u16(view % 3))
   expect find(Scan { ..scan, quantity }).suspects.is_sorted()
 }
+
+// The first view or the last has this gain, and a run of dropped views starts so far from it.
+fn dim_at_an_end(is_last: Bool, gain: F64, gap: Size, run: Size) -> List<plain_scan.Fault> {
+  (end, first) = if is_last { (179, 180 - gap - run) } else { (0, gap) }
+  [:in_views(end, end, :times(gain)), :in_views(first, first + run - 1, :set_to(0.0))]
+}
+
+test "a dim first or last view is found, though a run of dropped ones lies near it" {
+  faults = dim_at_an_end(each(false, true), each(0.95, 0.97), 4, 4)
+  setup = Setup { ..plain_scan.turned, faults, seed: each(none, 1) }
+  expect listed(setup.scan()) == setup.planted()
+}
+
+test "a first or last view that's off by a twentieth is found alone, near any dropped run" (
+  is_last: Bool,
+  is_dim: Bool,
+  gap: u8,
+  run: u8,
+  seed: Int,
+) {
+  gain = if is_dim { 0.95 } else { 1.05 }
+  faults = dim_at_an_end(is_last, gain, 3 + Int(gap) % 6, 1 + Int(run) % 12)
+  setup = Setup { ..plain_scan.turned, faults, seed }
+  expect listed(setup.scan()) == setup.planted()
+}
+
+test "the first or last view isn't blamed beside any run of repeats" (
+  seed: Int,
+  is_last: Bool,
+  quantity: Quantity,
+) {
+  var rng = random.new(seed)
+  setup = Setup { ..near_the_axis(edit rng, :full), offset: 30.0 * rng.float(), seed, quantity }
+  (gap, run, single) = (3 + rng.below(4), 3 + rng.below(18), 1 + rng.below(4))
+  lost = lines_where(90, view => {
+    distance = if is_last { 89 - view } else { view }
+    distance == single or gap <= distance < gap + run
+  })
+
+  expect find(plain_scan.with_repeats(setup.scan(), lost)).bad_views == lost
+}

@@ -13,6 +13,9 @@ pub type Harm = times(F64) | set_to(F64) | garbled(F64, F64)
 // The first and the last line are both included.
 pub type Fault = in_detectors(Size, Size, Harm) | in_views(Size, Size, Harm)
 
+// A further cylinder, at a place that's measured from the axis, in detectors.
+pub data Rod { x: F64, y: F64, radius: F64, density: F64 }
+
 // The faults are put in in order, after the noise. Without a seed there's no noise.
 pub data Setup {
   faults: List<Fault> = [],
@@ -26,18 +29,39 @@ pub data Setup {
   density: F64 = 0.01,
   shape: Geometry = Geometry { views, detectors, arc: :full },
   quantity: Quantity = :counts,
+  rods: List<Rod> = [],
+  // The detector that the axis is behind, if it isn't at the middle of the row.
+  axis: F64? = none,
+}
+
+// A cylinder with a pin where the slice's point starts, on a scanner whose axis is off the middle.
+pub const turned = Setup {
+  seed: 1,
+  radius: 90.0,
+  offset: 8.0,
+  rods: [Rod { x: -67.0, y: -19.0, radius: 4.0, density: 0.1 }],
+  axis: 139.8,
 }
 
 pub fn Setup.scan(self) -> Scan {
   var rng = random.new(@seed else 0)
   var rows = List<List<u16>>()
+  axis = @axis else (F64(@shape.detectors - 1) / 2.0)
   for view in 0..@shape.views {
     angle = (@shape.degrees(view) - @bearing).to_radians()
-    center = F64(@shape.detectors - 1) / 2.0 + @offset * angle.cos()
+    center = axis + @offset * angle.cos()
     var counts = List.filled_by(@shape.detectors, detector => {
       miss = F64(detector) - center
       40_000.0 * (-@density * (half_chord(@radius, miss) - half_chord(@bore, miss))).exp()
     })
+
+    turn = @shape.degrees(view).to_radians()
+    for rod in @rods {
+      behind = axis + rod.x * turn.cos() + rod.y * turn.sin()
+      for detector, edit count in counts {
+        count *= (-rod.density * half_chord(rod.radius, F64(detector) - behind)).exp()
+      }
+    }
 
     if @seed is not none {
       for edit count in counts { count += count.sqrt() * rng.normal() }
