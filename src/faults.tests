@@ -810,16 +810,32 @@ test "any runs of repeated views are found whole and alone" (
   expect find(plain_scan.with_repeats(setup.scan(), lost)).bad_views == lost
 }
 
+fn check_repeated_reading(place: Place, detector: Size, seed: Int) {
+  // It's dead in just under half of the views, and the copies would tip it over.
+  (first, last) = place.among(88, 22)
+  lost = run_of(first + 1, last - first + 1)
+  scan = dead_for(89 + lost.size, detector, detector, seed)
+
+  // So may noise in the views where it works, which it does just as well if the copies are blank.
+  blanked = find(scan_by(180, 256, (view, at) => {
+    if lost.has(view) { 0 } else { scan.readings.rows[view][at] }
+  }))
+
+  is_tipped = blanked.detector_verdicts[detector].disagreements > 90
+  expect listed(plain_scan.with_repeats(scan, lost))
+    == (if is_tipped { [detector] } else { [] }, lost)
+}
+
 test "a reading that's repeated is no more evidence against its detector" (
   place: Place,
   detector: u8,
   seed: Int,
 ) {
-  // It's dead in just under half of the views, and the copies would tip it over.
-  (first, last) = place.among(88, 22)
-  lost = run_of(first + 1, last - first + 1)
-  scan = dead_for(89 + lost.size, detector, detector, seed)
-  expect listed(plain_scan.with_repeats(scan, lost)) == ([], lost)
+  check_repeated_reading(place, detector, seed)
+}
+
+test "noise in two views tips a detector that's dead in 89, with a repeat or without" {
+  check_repeated_reading(Place { seed: 0, size: 0 }, 123, 7)
 }
 
 test "a simulated scan's equal views aren't bad, whatever else is wrong with it" {
