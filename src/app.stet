@@ -50,7 +50,7 @@ pub fn Study.new(name: Text, take scan: Scan) -> Study {
 
   found = faults.find(scan)
   omitted = slice.Omitted { detectors: Set.of(found.suspects), views: Set.of(found.bad_views) }
-  pictures = slice.reconstruct(scan, omitted)
+  pictures = slice.reconstruct(slice.Projections(scan, omitted), scan.geometry())
   Study { name, scan, faults: found, pictures }
 }
 

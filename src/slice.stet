@@ -1,7 +1,7 @@
 // Reconstructs a small picture of the object, by filtered back projection.
 import math { pi }
 import parallel
-import ./geometry { Direction, Point }
+import ./geometry { Direction, Geometry, Point }
 import ./grid { Extent, Grid }
 import ./scan { Quantity, Scan }
 import ./stretch { Stretch }
@@ -32,9 +32,18 @@ pub data Omitted { detectors: Set<Size> = Set(), views: Set<Size> = Set() }
 // In each picture, 0 is black and 65535 is white.
 pub data Pictures { as_scanned: Grid, mended: Grid }
 
-// Both have the mended picture's scale, so that a harsh ring doesn't dim the object.
-pub fn reconstruct(scan: Scan, omitted: Omitted) -> Pictures {
-  (as_scanned, mended) = (densities(scan), densities(scan, omitted))
+// All of the work that doesn't depend on the axis. It's small, however large the scan is.
+pub type Projections { as_scanned: List<Projection>, mended: List<Projection> }
+
+pub fn Projections.new(scan: Scan, omitted: Omitted) -> Projections {
+  Projections { as_scanned: project(scan, Omitted {}), mended: project(scan, omitted) }
+}
+
+// Both are centered on the axis. They have the mended picture's scale, so that a harsh ring doesn't
+// dim the object.
+pub fn reconstruct(projections: Projections, geometry: Geometry) -> Pictures {
+  as_scanned = densities(projections.as_scanned, geometry)
+  mended = densities(projections.mended, geometry)
   white = white_level(mended) else white_level(as_scanned)
   Pictures { as_scanned: shades(as_scanned, white), mended: shades(mended, white) }
 }
@@ -52,17 +61,23 @@ fn shades(rows: [List<F64>], white: F64?) -> Grid {
   })))
 }
 
+// The bins reach past each end of the row by their overhang.
 type Projection { direction: Direction, filtered: List<F64> }
 
-// Returns the attenuation per unit of length at each pixel, and 0 where the scanner can't see.
-fn densities(scan: Scan, omitted: Omitted = Omitted {}) -> List<List<F64>> {
-  projections = project(scan, omitted)
+fn bins_in(geometry: Geometry) -> Extent { min(geometry.detectors, size) }
+
+// With the axis at an end of the row, half of the slice lies beyond it.
+fn overhang(bins: Size) -> Size { bins.ceil_div(2) }
+
+// Returns the attenuation per unit of length at each pixel, and 0 beyond half a row from the axis.
+fn densities(projections: [Projection], geometry: Geometry) -> List<List<F64>> {
+  (bins, shift) = (bins_in(geometry), geometry.shift_in_half_rows())
   parallel.filled_by(size, row => List.filled_by(size, column => {
     point = point_at(column, row)
     if point.x.hypot(point.y) > 1.0 or projections.is_empty() { return 0.0 }
     var total = 0.0
     for projection in projections {
-      total += sample(projection.filtered, projection.direction.shadow(point))
+      total += sample(projection.filtered, bins, shift, projection.direction.shadow(point))
     }
 
     total * pi / F64(projections.size)
@@ -88,7 +103,7 @@ fn project(scan: Scan, omitted: Omitted) -> List<Projection> {
     for detector in omitted.detectors { bridge(edit profile, detector, sound) }
     Projection {
       direction: Direction(views.sum(view => geometry.degrees(view)) / F64(views.size)),
-      filtered: sharpen(shrink(profile, min(geometry.detectors, size))),
+      filtered: sharpen(shrink(profile, bins_in(geometry))),
     }
   })
 }
@@ -137,24 +152,30 @@ fn shrink(profile: [F64], bins: Extent) -> List<F64> {
   shrunk
 }
 
-// Applies Shepp and Logan's ramp filter. The clearer end of the profile is taken to be air.
+// Applies Shepp and Logan's ramp filter. The clearer end of the profile is taken to be air, and so
+// is the overhang.
 fn sharpen(profile: [F64]) -> List<F64> {
   air = min(profile[0], profile[profile.size - 1])
-  weights = List.filled_by(profile.size, distance => {
+  extra = overhang(profile.size)
+  weights = List.filled_by(profile.size + extra, distance => {
     F64(profile.size) / (pi * pi * F64(1 - 4 * distance * distance))
   })
 
-  List.filled_by(profile.size, bin => {
+  List.filled_by(profile.size + 2 * extra, bin => {
     var total = 0.0
-    for other, value in profile { total += (value - air) * weights[(bin - other).abs()] }
+    for other, value in profile {
+      total += (value - air) * weights[(bin - extra - other).abs()]
+    }
+
     total
   })
 }
 
-// Interpolates at an offset from -1 to 1. The outer half of each end bin has that bin's value.
-fn sample(profile: [F64], offset: F64) -> F64 {
+// Interpolates at an offset from the axis, of -1 to 1. The last half bin each way is level.
+fn sample(profile: [F64], bins: Extent, shift: F64, offset: F64) -> F64 {
+  centered = ((offset + 1.0) / 2.0 * F64(bins) - 0.5).clamp(0.0, F64(bins - 1))
+  position = centered + shift / 2.0 * F64(bins) + F64(overhang(bins))
   last = profile.size - 1
-  position = ((offset + 1.0) / 2.0 * F64(profile.size) - 0.5).clamp(0.0, F64(last))
   bin = position.to_int_clamped(0, last)
   profile[bin] + (position - F64(bin)) * (profile[min(bin + 1, last)] - profile[bin])
 }

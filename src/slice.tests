@@ -1,5 +1,13 @@
-import ./geometry { Arc, Geometry }
+import ./geometry { Along, Arc }
 import ./phantom
+
+fn densities_of(scan: Scan, omitted: Omitted = Omitted {}) -> List<List<F64>> {
+  densities(project(scan, omitted), scan.geometry())
+}
+
+fn pictures_of(scan: Scan, omitted: Omitted) -> Pictures {
+  reconstruct(Projections(scan, omitted), scan.geometry())
+}
 
 // Returns the mean distance from the test object's true density, away from its edges.
 fn mean_error(found: List<List<F64>>) -> F64 {
@@ -29,7 +37,7 @@ test "the slice has the object's densities, in the right places" {
   scan = phantom.scan_of(phantom.test_object, Geometry { views, detectors, arc }, [], 1)
 
   // The plastic's density is 0.6.
-  expect mean_error(densities(scan)) < 0.025
+  expect mean_error(densities_of(scan)) < 0.025
 }
 
 test "a scan of attenuations gives the same slice as its counts" {
@@ -40,12 +48,12 @@ test "a scan of attenuations gives the same slice as its counts" {
   }))
 
   scan = Scan { readings: Grid.new(96, rows), arc: :half, quantity: :attenuation }
-  expect mean_error(densities(scan).map(row => row.map(density => density / 10_000.0))) < 0.025
+  expect mean_error(densities_of(scan).map(row => row.map(density => density / 10_000.0))) < 0.025
 }
 
 test "a weak detector draws a bright ring at its distance from the axis" {
   geometry = Geometry { views: 120, detectors: 128, arc: :full }
-  found = densities(phantom.scan_of([], geometry, [:detector_gain(84, 0.5)], 1))
+  found = densities_of(phantom.scan_of([], geometry, [:detector_gain(84, 0.5)], 1))
   expect found[63][64..].find_max_by(density => density) == 20
   expect found[63][..64].find_max_by(density => density) == 43
 }
@@ -58,7 +66,7 @@ test "shrinking shares a detector that straddles two bins" {
 test "a scan of nothing is black, however small it is" {
   detectors = each(1, 2, 3)
   scan = Scan { readings: Grid.new(detectors, [List.filled(detectors, u16(0))]) }
-  expect reconstruct(scan, Omitted {}).as_scanned.rows
+  expect pictures_of(scan, Omitted {}).as_scanned.rows
     == List.filled(size, List.filled(size, u16(0)))
 }
 
@@ -71,9 +79,9 @@ test "omitting the faults takes the rings away" {
     1,
   )
 
-  expect mean_error(densities(scan)) > 0.1
+  expect mean_error(densities_of(scan)) > 0.1
   omitted = Omitted { detectors: Set.of([0, 30, 31]), views: Set.of([9]) }
-  expect mean_error(densities(scan, omitted)) < 0.025
+  expect mean_error(densities_of(scan, omitted)) < 0.025
 }
 
 test "a gap is bridged by a straight line, or by a level one at an end" {
@@ -84,7 +92,37 @@ test "a gap is bridged by a straight line, or by a level one at an end" {
 
 test "with every view omitted, only the mended picture is black" {
   scan = Scan { readings: Grid.new(3, [[900, 5, 900]]) }
-  pictures = reconstruct(scan, Omitted { views: Set.of([0]) })
+  pictures = pictures_of(scan, Omitted { views: Set.of([0]) })
   expect pictures.mended.rows == List.filled(size, List.filled(size, u16(0)))
   expect pictures.as_scanned.rows[64][64] > 60_000
+}
+
+test "the slice is centered on the axis, and keeps its scale" {
+  set_time_limit(120s)
+  (axis, arc) = each<(Along, Arc)>((93.2, :half), (108.0, :full))
+  geometry = Geometry { views: 120, detectors: 200, arc }.with_axis(axis)
+  scan = phantom.scan_of(phantom.test_object, geometry, [], 1)
+  expect mean_error(densities(project(scan, Omitted {}), geometry)) < 0.025
+  expect mean_error(densities_of(scan)) > 0.05
+}
+
+test "rays that miss the row count as air" {
+  // The second row has 20 more detectors at each end, which see air. Half of it is 42 detectors.
+  shadow = List.filled_by(44, detector => u16(if 5 <= detector < 30 { 1000 } else { 0 }))
+  air = List.filled(20, u16(0))
+  narrow = Scan { readings: Grid.new(44, [shadow]), quantity: :attenuation }
+  wide = Scan { ..narrow, readings: Grid.new(84, [air + shadow + air]) }
+  past_the_row = project(narrow, Omitted {})[0].filtered[2..86]
+  for bin, value in project(wide, Omitted {})[0].filtered[42..126] {
+    expect (past_the_row[bin] / 44.0).is_near(value / 84.0, 1e-6)
+  }
+}
+
+test "a ring is as far from the axis as its detector, even with the axis at an end of the row" {
+  geometry = Geometry { views: 120, detectors: 128, arc: :full }
+  (axis, weak, radius) = each<(Along, Size, Int)>((0.5, 31, 30), (70.5, 84, 13), (126.5, 66, 60))
+  scan = phantom.scan_of([], geometry, [:detector_gain(weak, 0.5)], 1)
+  found = densities(project(scan, Omitted {}), geometry.with_axis(axis))
+  expect found[63][64..].find_max_by(density => density) == radius
+  expect found[63][..64].find_max_by(density => density) == 63 - radius
 }

@@ -232,7 +232,8 @@ test "each member of a block is listed, marked, jumped to and left out of the me
 
   (detectors, views) = setup.planted()
   omitted = slice.Omitted { detectors: Set.of(detectors), views: Set.of(views) }
-  expect study.pictures.mended.rows == slice.reconstruct(study.scan, omitted).mended.rows
+  mended = slice.reconstruct(slice.Projections(study.scan, omitted), study.scan.geometry()).mended
+  expect study.pictures.mended.rows == mended.rows
 }
 
 test "with no faults, the jump keys do nothing" {
