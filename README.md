@@ -21,6 +21,7 @@ A file is taken to hold X-ray counts, in which air is bright, over a full turn. 
 | `w` `a` `s` `d` | Move the point in the slice. Capitals move it finely |
 | Enter | Put the cursor on the point's track |
 | `t` | Hide or show the orange track, and the blue ray of the reading under the cursor |
+| `<` `>` `{` `}` `F` | Move the axis down or up the row by half a detector, by five, and back to the middle |
 | `n` `N` | Next and previous suspect detector, marked ▲ |
 | `v` `V` | Next and previous bad view, marked ◀ |
 | `m` | Mend the slice by omitting the faults. If the rings go, those detectors drew them |

@@ -2,7 +2,7 @@
 import ./axis { Axis }
 import ./contrast { Adjustment, Contrast }
 import ./faults { Faults }
-import ./geometry { Geometry, Point }
+import ./geometry { Along, Geometry, Point }
 import ./grid { Extent }
 import ./jump { Way }
 import ./scan { Scan }
@@ -35,6 +35,8 @@ pub type Command =
   | show_all
   | move_point(Heading, Pace)
   | go_to_track
+  | move_axis(Along)
+  | center_axis
   | toggle_highlights
   | toggle_mended
   | toggle_help
@@ -42,7 +44,7 @@ pub type Command =
   | jump_to_bad_view(Way)
 
 // A scan, and all that's worked out from it before the screen opens.
-pub data Study { name: Text, scan: Scan, faults: Faults, pictures: slice.Pictures }
+pub data Study { name: Text, scan: Scan, faults: Faults, projections: slice.Projections }
 
 pub fn Study.new(name: Text, take scan: Scan) -> Study {
   claim identical(result.scan, old scan)
@@ -50,13 +52,17 @@ pub fn Study.new(name: Text, take scan: Scan) -> Study {
 
   found = faults.find(scan)
   omitted = slice.Omitted { detectors: Set.of(found.suspects), views: Set.of(found.bad_views) }
-  pictures = slice.reconstruct(slice.Projections(scan, omitted), scan.geometry())
-  Study { name, scan, faults: found, pictures }
+  projections = slice.Projections(scan, omitted)
+  Study { name, scan, faults: found, projections }
 }
 
 pub type App {
   // This is frozen because the App is copied for each key.
   pub readonly study: Frozen<Study>,
+  // This has the axis that the object turns about, as she has set it. The scan's own geometry
+  // always has that at the middle.
+  pub readonly geometry: Geometry,
+  pub readonly pictures: Frozen<slice.Pictures>,
   pub readonly views: Axis,
   pub readonly detectors: Axis,
   pub readonly magnification: Extent = 1,
@@ -72,14 +78,22 @@ pub type App {
   claim @views.total == @study.scan.readings.rows.size
   claim @detectors.total == @study.scan.readings.width
   claim @slice_column.total == slice.size and @slice_row.total == slice.size
+  claim @geometry.views == @views.total
+    and @geometry.detectors == @detectors.total
+    and @geometry.arc == @study.scan.arc
+  // The slice is never left over from another axis.
+  claim identical(@pictures.value, slice.reconstruct(@study.projections, @geometry))
 
 pub fn App.new(take study: Study) -> App {
   claim identical(result.study.value, old study)
+  claim result.geometry.axis() == result.geometry.middle()
 
+  shape = study.scan.geometry()
+  pictures = Frozen.of(slice.reconstruct(study.projections, shape))
   views = Axis.new(study.scan.readings.height())
   detectors = Axis.new(study.scan.readings.width)
   contrast = Contrast.fitted(study.scan.readings, views.shown, detectors.shown)
-  App { study: Frozen.of(study), views, detectors, contrast }
+  App { study: Frozen.of(study), geometry: shape, pictures, views, detectors, contrast }
 }
 
 // The stored integer under the cursor.
@@ -90,14 +104,13 @@ pub fn App.point(self) -> Point { slice.point_at(@slice_column.cursor, @slice_ro
 
 // Returns the detector at which the point's track crosses this view, if it does.
 pub fn App.track_at(self, view: Size) -> Size? {
-  spec shape = Geometry { views: @views.total, detectors: @detectors.total, arc: @study.scan.arc }
   spec point = slice.point_at(@slice_column.cursor, @slice_row.cursor)
 
-  claim if shape.detectors <= geometry.widest {
-    shape.is_behind(result, shape.shadow_of(point, view))
+  claim if @detectors.total <= geometry.widest {
+    @geometry.is_behind(result, @geometry.shadow_of(point, view))
   }
 
-  @study.scan.geometry().detector_behind(@point(), view)
+  @geometry.detector_behind(@point(), view)
 }
 
 pub fn App.apply(edit self, command: Command) {
@@ -138,6 +151,18 @@ pub fn App.apply(edit self, command: Command) {
       and @detectors.cursor == ((old self).track_at(@views.cursor) else old @detectors.cursor)
   }
 
+  // The axis stops at the ends of the row, and no other key moves it.
+  claim @geometry.axis() == match command {
+    :move_axis(distance) => ((old @geometry).axis() + distance).clamp(0.0, @geometry.last())
+    :center_axis => @geometry.middle()
+    else => (old @geometry).axis()
+  }
+
+  // Setting it moves neither cursor, and leaves the sinogram as it was.
+  claim if command is :move_axis(_) | :center_axis {
+    identical(self, App { ..old self, geometry: @geometry, pictures: @pictures })
+  }
+
   match command {
     :move(heading, pace) => {
       @views.move_by(heading.y * pace.along(@views))
@@ -162,12 +187,24 @@ pub fn App.apply(edit self, command: Command) {
       @slice_column.move_by(heading.x * pace.along(@slice_column))
     }
     :go_to_track => if @track_at(@views.cursor) is some(detector) { @detectors.jump_to(detector) }
+    :move_axis(distance) => @set_axis((@geometry.axis() + distance).clamp(0.0, @geometry.last()))
+    :center_axis => @set_axis(@geometry.middle())
     :toggle_highlights => @shows_highlights = not @shows_highlights
     :toggle_mended => @is_mended = not @is_mended
     :toggle_help => @shows_help = not @shows_help
     :jump_to_suspect(way) => @detectors.jump_among(@study.faults.suspects, way)
     :jump_to_bad_view(way) => @views.jump_among(@study.faults.bad_views, way)
   }
+}
+
+pub fn App.set_axis(edit self, place: Along) {
+  require 0.0 <= place <= @geometry.last()
+
+  claim @geometry.axis() == place
+  claim identical(self, App { ..old self, geometry: @geometry, pictures: @pictures })
+
+  @geometry = @geometry.with_axis(place)
+  @pictures = Frozen.of(slice.reconstruct(@study.projections, @geometry))
 }
 
 fn App.magnify(edit self, magnification: Extent) {

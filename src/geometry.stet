@@ -22,11 +22,13 @@ pub fn Geometry.middle(self) -> Along { Along.units(5 * (@detectors - 1)) }
 
 pub fn Geometry.last(self) -> Along { Along.units(10 * (@detectors - 1)) }
 
+pub fn Geometry.axis(self) -> Along { @middle() + @shift }
+
 pub fn Geometry.with_axis(self, axis: Along) -> Geometry {
   require 0.0 <= axis <= @last()
 
   claim result.views == @views and result.detectors == @detectors and result.arc == @arc
-  claim result.axis_in_tenths() == axis.units
+  claim result.axis() == axis
 
   Geometry { ..self, shift: axis - @middle() }
 }
@@ -52,7 +54,7 @@ pub fn Geometry.offset(self, detector: Size) -> F64 {
   spec half_row = F64(@detectors) / 2.0
 
   claim if detector < @detectors <= widest {
-    (F64(@axis_in_tenths()) / 10.0 + result * half_row - F64(detector)).abs() <= 1e-5
+    (F64(@axis().units) / 10.0 + result * half_row - F64(detector)).abs() <= 1e-5
   }
 
   (2.0 * F64(detector) + 1.0) / F64(@detectors) - 1.0 - @shift_in_half_rows()
@@ -80,8 +82,6 @@ fn Geometry.detector_at(self, shadow: F64) -> Size? {
 
 // The claims on rounding cover rows of up to this many detectors.
 pub const widest = 1_000_000_000
-
-pub spec fn Geometry.axis_in_tenths(self) -> Int { 5 * (@detectors - 1) + @shift.units }
 
 // How far from its middle the ray through a point meets the row, as claims state it.
 pub spec fn Geometry.shadow_of(self, point: Point, view: Size) -> F64 {

@@ -36,6 +36,11 @@ pub table command_for(key: Key, mods: Mods) -> Command? {
   :char('W')               | :plain => :move_point(:up, :step)
   :char('S')               | :plain => :move_point(:down, :step)
   :enter                   | :plain => :go_to_track
+  :char('<')               | :plain => :move_axis(-0.5)
+  :char('>')               | :plain => :move_axis(0.5)
+  :char('{')               | :plain => :move_axis(-5.0)
+  :char('}')               | :plain => :move_axis(5.0)
+  :char('F')               | :plain => :center_axis
   :char('t')               | :plain => :toggle_highlights
   :char('m')               | :plain => :toggle_mended
   :char('?')               | :plain => :toggle_help
@@ -60,6 +65,9 @@ pub const help: List<(Text, Text)> = [
   ("W A S D", "move it finely"),
   ("Enter", "put the cursor on the point's track"),
   ("t", "hide or show the track and the ray"),
+  ("< >", "move the axis by half a detector"),
+  ("\{ }", "move it by five"),
+  ("F", "put it back at the middle"),
   ("n N", "next, previous suspect detector"),
   ("v V", "next, previous bad view"),
   ("m", "mend the slice by omitting the faults"),

@@ -10,6 +10,7 @@ const cursor_color = tui.Color.cyan
 const ruler_style = Style { dim: true }
 pub const suspect_style = Style { color: :red, bold: true }
 pub const bad_view_style = Style { color: :magenta, bold: true }
+pub const axis_style = Style { color: :green, bold: true }
 
 // The rulers have a number in every so many cells.
 const columns_per_number = 12

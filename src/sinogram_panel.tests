@@ -1,6 +1,6 @@
 import math { pi }
 import ./app { Heading, Study }
-import ./geometry { Arc }
+import ./geometry { Along, Arc }
 import ./grid { Grid }
 import ./scan { Scan }
 
@@ -9,8 +9,14 @@ fn blank_study(arc: Arc) -> Study {
 }
 
 // The frame has a pixel for each reading, and so a row of cells for every two views.
-test "the lit cells are those whose rays cross the point" (arc: Arc, moves: [(Heading, u8); 2]) {
+test "the lit cells are those whose rays cross the point" (
+  arc: Arc,
+  moves: [(Heading, u8); 2],
+  place: u8?,
+) {
   var app = App.new(blank_study(arc))
+  tenths = if place is some(chosen) { Int(chosen) % 241 } else { 120 }
+  if place is not none { app.set_axis(Along.units(tenths)) }
   for (heading, steps) in moves {
     for _ in 0..steps { app.apply(:move_point(heading, :step)) }
   }
@@ -25,7 +31,7 @@ test "the lit cells are those whose rays cross the point" (arc: Arc, moves: [(He
     for detector, cell in line.pad_end(29).char_list()[3..28] {
       is_crossed = [2 * row, 2 * row + 1].any(view => {
         angle = F64(view) * pi / if arc == :half { 14.0 } else { 7.0 }
-        (x * angle.cos() + y * angle.sin() - F64(detector - 12)).abs() < 0.5
+        (x * angle.cos() + y * angle.sin() - (F64(detector) - F64(tenths) / 10.0)).abs() < 0.5
       })
 
       is_cursor = row == 3 and detector == 12

@@ -12,7 +12,7 @@ pub fn draw(edit frame: Frame, app: App, ink: Ink) {
   width = Extent.of(frame.columns) else return
   height = Extent.of(frame.rows) else return
 
-  grid = if app.is_mended { app.study.pictures.mended } else { app.study.pictures.as_scanned }
+  grid = if app.is_mended { app.pictures.mended } else { app.pictures.as_scanned }
   (rows, columns) = (app.slice_row, app.slice_column)
   var shown = Picture.new(grid, rows.shown, columns.shown, Contrast.full(), width, height)
   if app.shows_highlights { light_ray(edit shown, app) }
@@ -20,9 +20,8 @@ pub fn draw(edit frame: Frame, app: App, ink: Ink) {
 }
 
 fn light_ray(edit shown: Picture, app: App) {
-  geometry = app.study.scan.geometry()
-  direction = geometry.direction(app.views.cursor)
-  offset = geometry.offset(app.detectors.cursor)
+  direction = app.geometry.direction(app.views.cursor)
+  offset = app.geometry.offset(app.detectors.cursor)
 
   // That's a little over half a pixel, so a ray that runs between two rows of them still shows.
   reach = 1.01 / F64(slice.size)

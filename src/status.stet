@@ -1,6 +1,7 @@
 // The lines of text that say what's under the cursors, and what was found.
 import ./app { App }
 import ./faults
+import ./geometry { Along }
 
 pub fn reading(app: App) -> Text {
   claim result.starts_with(
@@ -36,7 +37,7 @@ pub fn findings(app: App) -> List<Text> {
   var lines = List<Text>()
   if found.suspects.find(detector) is some(rank) {
     count = found.detector_verdicts[detector].disagreements
-    radius = (F64(detector) - F64(app.detectors.total - 1) / 2.0).abs().to_fixed(1)
+    radius = (Along.units(10 * detector) - app.geometry.axis()).abs()
     lines.push(
       " Suspect {rank + 1} of {found.suspects.size}: disagrees in {count} of {app.views.total} views, ring radius {radius}"
     )

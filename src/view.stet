@@ -12,7 +12,7 @@ const hints = " wasd point  +- zoom  n suspect  v bad view  m mend  ? keys  q qu
 
 // This runs again after every key, so the state changes only inside a handler.
 pub fn show(edit app: App, ink: Ink) {
-  ui.label(heading(app), style: Style { bold: true })
+  top_line(app)
   ui.with_size((columns, rows) => panels(app, ink, columns, rows))
   ui.label(status.reading(app), style: Style { color: :cyan, bold: true })
   ui.label(status.point(app), style: Style { color: :yellow })
@@ -26,6 +26,15 @@ pub fn show(edit app: App, ink: Ink) {
   })
 
   if app.shows_help { help_dialog(edit app) }
+}
+
+// A long name is cut short to leave room for the axis.
+fn top_line(app: App) {
+  axis = " axis {app.geometry.axis()} "
+  ui.row(() => {
+    ui.column(width: :fill, () => ui.label(heading(app), style: Style { bold: true }))
+    ui.column(width: :fixed(axis.size), () => ui.label(axis, style: sinogram_panel.axis_style))
+  })
 }
 
 fn help_dialog(edit app: App) {

@@ -1,7 +1,7 @@
 // A Session runs the view with no terminal.
 import extra/tui { Frame }
 import ./app { Study }
-import ./geometry { Point }
+import ./geometry { Along, Point }
 import ./grid { Grid }
 import ./phantom
 import ./plain_scan { Setup }
@@ -104,6 +104,9 @@ fn keys_for(choices: [u8]) -> Text {
     ".",
     "c",
     "0",
+    "<",
+    "}",
+    "F",
     right,
   ]
   choices.map(choice => all[choice % all.size]).join("")
@@ -233,7 +236,7 @@ test "each member of a block is listed, marked, jumped to and left out of the me
   (detectors, views) = setup.planted()
   omitted = slice.Omitted { detectors: Set.of(detectors), views: Set.of(views) }
   mended = slice.reconstruct(slice.Projections(study.scan, omitted), study.scan.geometry()).mended
-  expect study.pictures.mended.rows == mended.rows
+  expect App.new(study).pictures.mended.rows == mended.rows
 }
 
 test "with no faults, the jump keys do nothing" {
@@ -312,4 +315,95 @@ test "a faint detector is listed, with a count of the views that show it" {
   screen = screen_after(study, "n")
   expect screen.contains("│1 suspect detector") and screen.contains("at detector 70, ")
   expect screen.contains("Suspect 1 of 1: disagrees in 180 of 180 views")
+}
+
+const turned = Study.new("turned.pgm", plain_scan.turned.scan())
+
+fn screen_at(study: Study, axis: Along, typed: Str) -> Text {
+  var app = App.new(study), session = ui.Session.new((80, 24))
+  app.set_axis(axis)
+  session.send_keys(typed)
+  render(edit session, edit app).text()
+}
+
+// These take the cursor from view 90, where it starts.
+fn keys_to_view(view: Int) -> Text {
+  (if view < 90 { "k" } else { "j" }).repeat((view - 90).abs())
+}
+
+test "with the axis set, Enter goes to the pin's shadow, and the ray crosses the point" {
+  (view, detector) = each((0, 73), (45, 121), (90, 207), (135, 159))
+  screen = screen_at(turned, 139.8, "{keys_to_view(view)}\r")
+  expect screen.contains("axis 139.8") and screen.contains("at detector {detector}, view {view} ")
+  expect screen.contains("Point (-67.0, -19.0) is behind detector {detector} ")
+  expect turned.scan.readings.rows[view][detector] < 18_000
+
+  slice_rows = screen.lines()[2..13].map(line => copy line.char_list()[57..79])
+  expect slice_rows[6][5] == '+'
+  if view % 90 == 0 {
+    expect slice_rows.count(row => row[5] == '~') == 10
+  } else {
+    expect slice_rows[6].count(cell => cell == '~') == 21
+  }
+}
+
+test "the pin is a solid spot under the point once the axis is set, in both slices" {
+  var app = App.new(turned)
+  expect app.pictures.as_scanned.rows[73][30] < 30_000
+  app.set_axis(139.8)
+  for picture in [app.pictures.as_scanned, app.pictures.mended] {
+    expect picture.rows[72..=74].all(row => row[29..=31].all(shade => shade == 65535))
+  }
+}
+
+test "keys move the axis by half a detector or by five, as far as the ends of the row" {
+  (typed, axis) = each(
+    ("", "127.5"),
+    ("}}", "137.5"),
+    ("}}>>>>>", "140.0"),
+    ("}}>>>>><", "139.5"),
+    ("\{", "122.5"),
+  )
+  expect screen_after(turned, typed).contains("axis {axis}")
+  expect screen_at(numbered, 0.3, each("<", "\{")).contains("axis 0.0")
+}
+
+test "F brings back the screen that it opened with" {
+  expect screen_after(turned, "}}>>>>><F") == screen_after(turned, "")
+}
+
+test "with the axis at the end of the row, the point is out of sight in some views" {
+  screen = screen_at(turned, 253.0, "}\r")
+  expect screen.contains("axis 255.0") and screen.contains("at detector 128, view 90 ")
+  expect screen.contains("Point (-67.0, -19.0) is out of sight in this view")
+}
+
+test "the axis is shown however long the name is, and while the keys are listed" {
+  study = Study { ..numbered, name: "scans/".repeat(each(1, 10, 50)) }
+  expect screen_after(study, each(">", ">?")).contains("axis 50.0")
+}
+
+test "every key is listed, inside a screen of 80 by 24" {
+  screen = screen_after(numbered, "?")
+  for (key, meaning) in keys.help { expect screen.contains("│ {key.pad_end(14)}{meaning} ") }
+  expect screen.contains("< >") and screen.contains("\{ }")
+}
+
+const turned_faults: List<plain_scan.Fault> = [
+  :in_detectors(100, 100, :set_to(0.0)),
+  :in_detectors(200, 215, :times(0.8)),
+  :in_views(20, 29, :set_to(0.0)),
+  :in_views(120, 120, :times(0.6)),
+]
+
+const turned_faulty =
+  Study.new("turned.pgm", Setup { ..plain_scan.turned, faults: turned_faults }.scan())
+
+test "a ring's radius is its detector's distance from the axis, and the faults stay as they are" {
+  (axis, radius) = each<(Along, Str)>((127.5, "27.5"), (139.8, "39.8"), (0.0, "100.0"))
+  screen = screen_at(turned_faulty, axis, "N")
+  expect screen.contains("at detector 100, ") and screen.contains("ring radius {radius}\n")
+  expect screen.contains("│17 suspect detectors") and screen.contains("│11 bad views")
+  expect (turned_faulty.faults.suspects, turned_faulty.faults.bad_views)
+    == Setup { faults: turned_faults }.planted()
 }
