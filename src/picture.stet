@@ -96,6 +96,14 @@ fn pixels_covering(pixels: [Stretch], index: Size) -> Stretch {
 // Returns the column of cells that shows this column of the grid, or none if it's out of sight.
 pub fn Picture.cell_column(self, column: Size) -> Size? { pixel_with(@columns, column) }
 
+// The same, for a place that's so many tenths of the way across the column.
+pub fn Picture.cell_within(self, column: Size, tenths: Size) -> Size? {
+  require tenths < 10
+
+  cells = pixels_covering(@columns, column)
+  if cells.size() > 0 { cells.start + max(cells.size() * tenths - 1, 0) / 10 } else { none }
+}
+
 pub fn Picture.cell_row(self, row: Size) -> Size? { (try pixel_with(@rows, row)) / 2 }
 
 fn pixel_with(pixels: [Stretch], index: Size) -> Size? {

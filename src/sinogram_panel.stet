@@ -1,8 +1,9 @@
 // The sinogram, with the detectors' numbers above it and the views' numbers on its left. Arrows
-// below it and on its right point at the faults.
+// below it and on its right point at the faults, and one above it at the axis.
 import extra/tui { Frame, Style }
 import ./app { App }
 import ./faults { Faults }
+import ./geometry { Along }
 import ./grid { Extent }
 import ./picture { Ink, Picture }
 
@@ -30,7 +31,9 @@ pub fn draw(edit frame: Frame, app: App, ink: Ink) {
     1,
     shown.to_frame((app.views.cursor, app.detectors.cursor), cursor_color, ink),
   )
-  draw_rulers(edit frame, shown, left)
+  mark = column_of(app.geometry.axis(), shown)
+  draw_rulers(edit frame, shown, left, mark)
+  if mark is some(column) { frame.put(left + column, 0, "▼", axis_style) }
   point_at_faults(edit frame, shown, left, app.study.faults)
 }
 
@@ -57,12 +60,20 @@ spec fn shows_track(lit: Picture, unlit: Picture, app: App) -> Bool {
   }
 }
 
-// Each number starts at the cell that shows its view or its detector.
-fn draw_rulers(edit frame: Frame, shown: Picture, left: Size) {
+// Returns the column of cells that shows a place along the row, or none if it's out of sight.
+fn column_of(place: Along, shown: Picture) -> Size? {
+  from_the_edge = place.units + 5
+  shown.cell_within(from_the_edge / 10, from_the_edge % 10)
+}
+
+// Each number starts at the cell that shows its view or its detector. One that would touch the
+// axis's mark is left out, since it could be misread.
+fn draw_rulers(edit frame: Frame, shown: Picture, left: Size, mark: Size?) {
   for place in 0..shown.columns.size by columns_per_number {
     detector = shown.columns[place].start
     label = "{detector}"
     if shown.cell_column(detector) is some(column) and column + label.size <= shown.columns.size {
+      if mark is some(taken) and column - 1 <= taken <= column + label.size { continue }
       frame.put(left + column, 0, label, ruler_style)
     }
   }

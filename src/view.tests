@@ -407,3 +407,24 @@ test "a ring's radius is its detector's distance from the axis, and the faults s
   expect (turned_faulty.faults.suspects, turned_faulty.faults.bad_views)
     == Setup { faults: turned_faults }.planted()
 }
+
+test "the axis's mark is above the cursor on its detector, and hides no suspect's arrow" {
+  typed = each("n", "+n", "++n", "++++n")
+  lines = screen_at(faulty, 70.0, typed).lines()[2..19].map(line => copy line.char_list()[..55])
+  column = lines.filter_map(line => line.find('+'))[0]
+  expect lines[0][column] == '▼' and lines[16][column] == '▲'
+}
+
+test "the axis's mark follows it, for as long as it's in sight" {
+  // At the closest zoom, 50 cells show detectors 46 to 53.
+  (axis, column) =
+    each<(Along, Size?)>((45.4, none), (45.5, 4), (49.5, 29), (50.0, 32), (53.4, 53), (53.5, none))
+  expect screen_at(numbered, axis, "++++").lines()[2].char_list().find('▼') == column
+}
+
+test "the axis's mark spoils no detector's number" (place: u16) {
+  ruler = screen_at(numbered, Along.units(Int(place) % 991), "").lines()[2].char_list()[1..55]
+  words = ruler.map(cell => "{cell}").join("").words().map(word => "{word}")
+  expect words.count(word => word == "▼") == 1 and words.size >= 5
+  expect words.all(word => ["▼", "0", "24", "48", "72", "96"].has(word))
+}
