@@ -9,6 +9,7 @@ Build it with `stet build`, and then:
     tmp/main scan.pgm                         # opens an 8-bit or 16-bit PGM, binary or plain
     tmp/main scan.raw --raw 512               # 512 little-endian 16-bit readings in each view, no header
     tmp/main scan.pgm --arc half --attenuation
+    tmp/main scan.pgm --axis 139.8            # the axis is behind this place along the row
 
 A file is taken to hold X-ray counts, in which air is bright, over a full turn. `--arc half` says that it covers 180°, and `--attenuation` that air is dark. It needs a terminal of about 80 by 24, and a larger one shows more.
 

@@ -24,6 +24,14 @@ pub fn Geometry.last(self) -> Along { Along.units(10 * (@detectors - 1)) }
 
 pub fn Geometry.axis(self) -> Along { @middle() + @shift }
 
+// Rounds a place to the nearest tenth. Returns none if it isn't within the row.
+pub fn Geometry.nearest(self, place: F64) -> Along? {
+  claim if result is some(found) { 0.0 <= found <= @last() }
+
+  if not (0.0 <= place <= F64(@detectors - 1)) { return none }
+  Along.units(try (10.0 * place).round().to_int(0, @last().units))
+}
+
 pub fn Geometry.with_axis(self, axis: Along) -> Geometry {
   require 0.0 <= axis <= @last()
 

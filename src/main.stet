@@ -21,6 +21,7 @@ data Options {
   raw: Width?,        // FILE has no header, and rows of this many 16-bit little-endian readings
   attenuation: Bool,  // FILE holds attenuations, in which air is dark, and not counts
   arc: Arc = :full,   // whether the views cover half a turn or a full one
+  axis: F64?,         // the detector that the axis is behind (default: the middle of the row)
   seed: Int?,         // which scan to make up (default: a new one)
   detectors: Side?,   // the width of the made-up scan (default: 512)
   views: Side?,       // the height of the made-up scan (default: 720)
@@ -28,7 +29,9 @@ data Options {
 
 type Width = Int where 1 <= it <= Size.largest(), "has to be a width of 1 or more"
 
-Options is cli.Cli { file as "FILE", raw as "--raw DETECTORS", arc as "--arc" }
+Options is cli.Cli {
+  file as "FILE", raw as "--raw DETECTORS", arc as "--arc", axis as "--axis A"
+}
 
 // How long the program has to finish after a signal such as SIGTERM.
 const time_to_stop = 5s
@@ -98,6 +101,15 @@ fn main() -> u8 {
   }
 
   var app = App.new(study)
+  if options.axis is some(place) {
+    axis = app.geometry.nearest(place) else {
+      last = app.geometry.detectors - 1
+      return cli.report(cli.invalid("sinoview", "--axis has to be from 0 to {last}"))
+    }
+
+    app.set_axis(axis)
+  }
+
   ending = run_on_screen(edit app) catch e {
     return io.report(1, "sinoview: can't use the terminal: {e}")
   }

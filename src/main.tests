@@ -85,6 +85,24 @@ test "options that are out of range or don't go together are refused" {
   expect run(arguments) == 2 and Stdout.out.is_empty()
 }
 
+test "--axis opens with the axis there, to the nearest tenth" {
+  (given, shown) = each(
+    ("139.8", "139.8"),
+    ("253.04", "253.0"),
+    ("99.96", "100.0"),
+    ("0", "0.0"),
+    ("255", "255.0"),
+  )
+  expect run("--seed 1 --detectors 256 --views 64 --axis {given}") == 0
+  expect Stdout.out.contains("axis {shown}")
+}
+
+test "an axis that isn't a number within the row is refused before the screen opens" {
+  given = each("255.1", "255.04", "-1", "-0.01", "left", "nan", "inf", "1e300")
+  expect run("{each("scan.pgm", "--detectors 256 --views 64")} --axis {given}") == 2
+  expect has_logged("--axis") and Stdout.out.is_empty()
+}
+
 test "Ctrl-C isn't a success" {
   run_as_written()
   Stdin.after(1s, "\x03")
