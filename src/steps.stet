@@ -296,6 +296,8 @@ pub fn in_common(values: [F64]) -> F64 { 0.0.clamp(values.min() else 0.0, values
 
 pub fn median(values: [F64]) -> F64 { values.sorted()[(values.size - 1) / 2] }
 
+pub fn mean(values: [F64]) -> F64 { values.sum() / F64(values.size) }
+
 fn around<T>(items: [T], at: Size, reach: Size) -> [T] {
   items[max(at - reach, 0)..min(at + reach + 1, items.size)]
 }
