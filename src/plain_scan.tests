@@ -43,6 +43,13 @@ pub const turned = Setup {
   axis: 139.8,
 }
 
+pub const turned_faults: List<Fault> = [
+  :in_detectors(100, 100, :set_to(0.0)),
+  :in_detectors(200, 215, :times(0.8)),
+  :in_views(20, 29, :set_to(0.0)),
+  :in_views(120, 120, :times(0.6)),
+]
+
 pub fn Setup.scan(self) -> Scan {
   var rng = random.new(@seed else 0)
   var rows = List<List<u16>>()

@@ -128,7 +128,7 @@ fn bridge(edit profile: [F64], detector: Size, sound: [Size]) {
 
 // This is off by a constant for counts, which `sharpen` removes. A count of 0 is taken as 1, since
 // it has no logarithm.
-fn attenuation(reading: Int, quantity: Quantity) -> F64 {
+pub fn attenuation(reading: Int, quantity: Quantity) -> F64 {
   match quantity {
     :counts => -F64(max(reading, 1)).ln()
     :attenuation => F64(reading)

@@ -389,15 +389,8 @@ test "every key is listed, inside a screen of 80 by 24" {
   expect screen.contains("< >") and screen.contains("\{ }")
 }
 
-const turned_faults: List<plain_scan.Fault> = [
-  :in_detectors(100, 100, :set_to(0.0)),
-  :in_detectors(200, 215, :times(0.8)),
-  :in_views(20, 29, :set_to(0.0)),
-  :in_views(120, 120, :times(0.6)),
-]
-
 const turned_faulty =
-  Study.new("turned.pgm", Setup { ..plain_scan.turned, faults: turned_faults }.scan())
+  Study.new("turned.pgm", Setup { ..plain_scan.turned, faults: plain_scan.turned_faults }.scan())
 
 test "a ring's radius is its detector's distance from the axis, and the faults stay as they are" {
   (axis, radius) = each<(Along, Str)>((127.5, "27.5"), (139.8, "39.8"), (0.0, "100.0"))
@@ -405,7 +398,7 @@ test "a ring's radius is its detector's distance from the axis, and the faults s
   expect screen.contains("at detector 100, ") and screen.contains("ring radius {radius}\n")
   expect screen.contains("│17 suspect detectors") and screen.contains("│11 bad views")
   expect (turned_faulty.faults.suspects, turned_faulty.faults.bad_views)
-    == Setup { faults: turned_faults }.planted()
+    == Setup { faults: plain_scan.turned_faults }.planted()
 }
 
 test "the axis's mark is above the cursor on its detector, and hides no suspect's arrow" {

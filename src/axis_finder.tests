@@ -1,0 +1,138 @@
+import random
+import ./geometry { Arc }
+import ./grid { Grid }
+import ./phantom
+import ./plain_scan { Place, Rod, Setup, turned }
+
+fn axis_of(scan: Scan) -> Along? { find(scan, faults.find(scan)) }
+
+fn is_within(found: Along?, limit: F64, truth: F64) -> Bool {
+  found is some(axis) and (F64(axis.units) / 10.0 - truth).abs() <= limit
+}
+
+fn over(arc: Arc, views: Size = 180) -> Geometry { Geometry { ..turned.shape, views, arc } }
+
+fn changed(scan: Scan, change: fn(Size, Size, u16) -> u16) -> Scan {
+  rows = List.filled_by(scan.readings.height(), view => {
+    List.filled_by(scan.readings.width, at => change(view, at, scan.readings.rows[view][at]))
+  })
+
+  Scan { ..scan, readings: Grid.new(scan.readings.width, rows) }
+}
+
+fn as_attenuations(counts: Scan) -> Scan {
+  scan = changed(counts, (_, _, count) => {
+    u16((10_000.0 * (40_000.0 / F64(count)).ln()).round().to_int_clamped(0, 65535))
+  })
+
+  Scan { ..scan, quantity: :attenuation }
+}
+
+test "the axis is found over half a turn or a full one, in counts or attenuations" {
+  axis = each(139.8, 112.3, 127.5)
+  counts = Setup { ..turned, axis, shape: over(each(Arc.all)), seed: each(1, none) }.scan()
+  expect is_within(axis_of(each(counts, as_attenuations(counts))), 0.1, axis)
+}
+
+test "the axis is found for a cylinder, a tube or a pin alone, anywhere in the row" (
+  seed: Int,
+  arc: Arc,
+  quantity: Quantity,
+) {
+  var rng = random.new(seed)
+  (radius, offset) = (20.0 + 60.0 * rng.float(), 10.0 + 10.0 * rng.float())
+  axis = 127.5 + (115.0 - radius - offset) * (2.0 * rng.float() - 1.0)
+  pin = Rod { x: -0.5 * radius, y: 0.7 * radius, radius: 2.0 + 3.0 * rng.float(), density: 0.1 }
+  cylinder = Setup {
+    seed,
+    radius,
+    offset,
+    axis,
+    quantity,
+    bearing: 360.0 * rng.float(),
+    // At the most, 10,000 counts get through the middle, which has noise of 1%.
+    density: (0.2 + 1.18 * rng.float()) / radius,
+    shape: over(arc, 90 + rng.below(30)),
+  }
+
+  setup = each(
+    cylinder,
+    Setup { ..cylinder, bore: 0.8 * radius, density: 0.02 },
+    Setup { ..cylinder, radius: 0.0, rods: [pin] },
+  )
+  expect is_within(axis_of(setup.scan()), 0.5, axis)
+}
+
+test "a made-up scan's axis is found at the middle" (seed: Int, arc: Arc, extra: u8) {
+  shape = Geometry { views: 64 + Int(extra) % 16, detectors: 64 + Int(extra), arc }
+  expect is_within(axis_of(phantom.make_up(shape, seed)), 0.5, F64(shape.detectors - 1) / 2.0)
+}
+
+test "the axis is found among faulty detectors and bad views" {
+  setup = Setup { ..turned, faults: plain_scan.turned_faults, shape: over(each(Arc.all)) }
+  expect is_within(axis_of(setup.scan()), 0.5, 139.8)
+}
+
+test "whatever the suspects and the bad views read, the same axis is found" (
+  block: Place,
+  run: Place,
+  seed: Int,
+) {
+  var rng = random.new(seed)
+  planted = [block.in_detectors(8, :set_to(0.0)), run.in_views(80, :set_to(0.0))]
+  scan = Setup { ..turned, faults: planted, seed }.scan()
+  found = faults.find(scan)
+  garbled = changed(scan, (view, detector, reading) => {
+    is_faulty = found.bad_views.has(view) or found.suspects.has(detector)
+    if is_faulty { u16(rng.below(65536)) } else { reading }
+  })
+
+  expect is_within(find(scan, found), 1.0, 139.8)
+  expect find(garbled, found) == find(scan, found)
+}
+
+test "no axis is found in air alone" (seed: Int, arc: Arc, quantity: Quantity) {
+  expect axis_of(Setup { radius: 0.0, seed, quantity, shape: over(arc) }.scan()) is none
+}
+
+test "no axis is found if the shadow runs off the row, even in a few views or at both ends" {
+  setup = each(
+    Setup { ..turned, axis: 200.0 },
+    Setup { ..turned, axis: 159.0 },
+    Setup { ..turned, axis: 96.0 },
+    Setup { ..turned, radius: 200.0, density: 0.005, offset: 0.0, axis: 127.5 },
+    Setup { ..turned, rods: [Rod { x: 0.0, y: 120.0, radius: 2.0, density: 0.1 }] },
+  )
+  expect axis_of(Setup { ..setup, quantity: each(Quantity.all) }.scan()) is none
+}
+
+test "more than half of the views have to be good, and eight at least" {
+  (views, lost, is_found) = each((180, 90, false), (180, 89, true), (9, 2, false), (9, 1, true))
+  dropped: List<plain_scan.Fault> = [:in_views(0, lost - 1, :set_to(0.0))]
+  found = axis_of(Setup { ..turned, faults: dropped, shape: over(:full, views) }.scan())
+  expect if is_found { is_within(found, 0.5, 139.8) } else { found is none }
+}
+
+test "no axis is found if a dead block hides the rim, or the object is lost in the noise" {
+  setup = each(
+    Setup { ..turned, faults: [:in_detectors(190, 240, :set_to(0.0))] },
+    Setup { ..turned, faults: [:in_detectors(220, 255, :set_to(0.0))] },
+    Setup { ..turned, rods: [], density: 0.00025, shape: over(:half) },
+  )
+  expect axis_of(setup.scan()) is none
+}
+
+test "any readings at all can be searched" (
+  levels: [u16; 24],
+  width: u8,
+  views: u8,
+  quantity: Quantity,
+) {
+  detectors = 1 + Int(width) % 24
+  rows = List.filled_by(1 + Int(views) % 20, view => {
+    List.filled_by(detectors, detector => levels[detector] ^ u16(view * detector % 5))
+  })
+
+  scan = Scan { readings: Grid.new(detectors, rows), quantity }
+  if axis_of(scan) is some(axis) { expect 0.0 <= axis <= scan.geometry().last() }
+}
