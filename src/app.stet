@@ -1,5 +1,6 @@
 // What the engineer is looking at, and what she can do to it. This knows nothing about the screen.
 import ./axis { Axis }
+import ./axis_finder
 import ./contrast { Adjustment, Contrast }
 import ./faults { Faults }
 import ./geometry { Along, Geometry, Point }
@@ -37,6 +38,7 @@ pub type Command =
   | go_to_track
   | move_axis(Along)
   | center_axis
+  | find_axis
   | toggle_highlights
   | toggle_mended
   | toggle_help
@@ -74,6 +76,8 @@ pub type App {
   // Whether the slice does without the faults. The sinogram never does.
   pub readonly is_mended: Bool = false,
   pub readonly shows_help: Bool = false,
+  // Whether the last key was a search for the axis that failed.
+  pub readonly says_no_axis: Bool = false,
 }
   claim @views.total == @study.scan.readings.rows.size
   claim @detectors.total == @study.scan.readings.width
@@ -155,14 +159,24 @@ pub fn App.apply(edit self, command: Command) {
   claim @geometry.axis() == match command {
     :move_axis(distance) => ((old @geometry).axis() + distance).clamp(0.0, @geometry.last())
     :center_axis => @geometry.middle()
+    :find_axis => axis_finder.find(@study.scan, @study.faults) else (old @geometry).axis()
     else => (old @geometry).axis()
   }
 
   // Setting it moves neither cursor, and leaves the sinogram as it was.
-  claim if command is :move_axis(_) | :center_axis {
-    identical(self, App { ..old self, geometry: @geometry, pictures: @pictures })
+  claim if command is :move_axis(_) | :center_axis | :find_axis {
+    identical(self, App {
+      ..old self,
+      geometry: @geometry,
+      pictures: @pictures,
+      says_no_axis: @says_no_axis,
+    })
   }
 
+  claim @says_no_axis
+    == (command is :find_axis and axis_finder.find(@study.scan, @study.faults) is none)
+
+  @dismiss_message()
   match command {
     :move(heading, pace) => {
       @views.move_by(heading.y * pace.along(@views))
@@ -189,6 +203,10 @@ pub fn App.apply(edit self, command: Command) {
     :go_to_track => if @track_at(@views.cursor) is some(detector) { @detectors.jump_to(detector) }
     :move_axis(distance) => @set_axis((@geometry.axis() + distance).clamp(0.0, @geometry.last()))
     :center_axis => @set_axis(@geometry.middle())
+    :find_axis => match axis_finder.find(@study.scan, @study.faults) {
+      some(place) => @set_axis(place)
+      none => @says_no_axis = true
+    }
     :toggle_highlights => @shows_highlights = not @shows_highlights
     :toggle_mended => @is_mended = not @is_mended
     :toggle_help => @shows_help = not @shows_help
@@ -196,6 +214,8 @@ pub fn App.apply(edit self, command: Command) {
     :jump_to_bad_view(way) => @views.jump_among(@study.faults.bad_views, way)
   }
 }
+
+pub fn App.dismiss_message(edit self) { @says_no_axis = false }
 
 pub fn App.set_axis(edit self, place: Along) {
   require 0.0 <= place <= @geometry.last()

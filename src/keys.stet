@@ -40,6 +40,7 @@ pub table command_for(key: Key, mods: Mods) -> Command? {
   :char('>')               | :plain => :move_axis(0.5)
   :char('{')               | :plain => :move_axis(-5.0)
   :char('}')               | :plain => :move_axis(5.0)
+  :char('f')               | :plain => :find_axis
   :char('F')               | :plain => :center_axis
   :char('t')               | :plain => :toggle_highlights
   :char('m')               | :plain => :toggle_mended
@@ -67,7 +68,7 @@ pub const help: List<(Text, Text)> = [
   ("t", "hide or show the track and the ray"),
   ("< >", "move the axis by half a detector"),
   ("\{ }", "move it by five"),
-  ("F", "put it back at the middle"),
+  ("f F", "find the axis, put it at the middle"),
   ("n N", "next, previous suspect detector"),
   ("v V", "next, previous bad view"),
   ("m", "mend the slice by omitting the faults"),

@@ -18,13 +18,13 @@ import ./view
 // with a row for each view and a column for each detector. With no FILE, a scan is made up.
 data Options {
   file: cli.File?,
-  raw: Width?,        // FILE has no header, and rows of this many 16-bit little-endian readings
+  raw: Width?,  // FILE has no header, and rows of this many 16-bit little-endian readings
   attenuation: Bool,  // FILE holds attenuations, in which air is dark, and not counts
-  arc: Arc = :full,   // whether the views cover half a turn or a full one
-  axis: F64?,         // the detector that the axis is behind (default: the middle of the row)
-  seed: Int?,         // which scan to make up (default: a new one)
-  detectors: Side?,   // the width of the made-up scan (default: 512)
-  views: Side?,       // the height of the made-up scan (default: 720)
+  arc: Arc = :full,  // whether the views cover half a turn or a full one
+  axis: Text?,  // the detector that the axis is behind, or auto to find it (default: the middle)
+  seed: Int?,  // which scan to make up (default: a new one)
+  detectors: Side?,  // the width of the made-up scan (default: 512)
+  views: Side?,  // the height of the made-up scan (default: 720)
 }
 
 type Width = Int where 1 <= it <= Size.largest(), "has to be a width of 1 or more"
@@ -71,6 +71,18 @@ fn make_up(options: Options) -> Study {
   Study.new("Made-up scan, seed {seed}", phantom.make_up(shape, seed))
 }
 
+// Returns false if the option is neither auto nor a number within the row.
+fn set_axis(edit app: App, given: Str) -> Bool {
+  if given == "auto" {
+    app.apply(:find_axis)
+  } else {
+    place = given.to_float() else return false
+    app.set_axis(app.geometry.nearest(place) else return false)
+  }
+
+  true
+}
+
 // Takes over the terminal, runs the view until it ends, and then puts the terminal back.
 fn run_on_screen(edit app: App) -> ui.Ending {
   ink: Ink = if terminal.palette(:output) is :ansi256 | :true_color { :grays } else { :characters }
@@ -101,13 +113,9 @@ fn main() -> u8 {
   }
 
   var app = App.new(study)
-  if options.axis is some(place) {
-    axis = app.geometry.nearest(place) else {
-      last = app.geometry.detectors - 1
-      return cli.report(cli.invalid("sinoview", "--axis has to be from 0 to {last}"))
-    }
-
-    app.set_axis(axis)
+  if options.axis is some(given) and not set_axis(edit app, given) {
+    last = app.geometry.detectors - 1
+    return cli.report(cli.invalid("sinoview", "--axis has to be auto or a number from 0 to {last}"))
   }
 
   ending = run_on_screen(edit app) catch e {

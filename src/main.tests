@@ -2,6 +2,7 @@
 import sockets { FakeSignals }
 import system { FakeDisk, FakeEnv, FakeLog, FakeStdin, FakeStdout }
 import unix { FakeTerminal }
+import ./plain_scan { Setup, turned }
 
 fn disk_with_scans() -> FakeDisk {
   var disk = FakeDisk.new()
@@ -101,6 +102,29 @@ test "an axis that isn't a number within the row is refused before the screen op
   given = each("255.1", "255.04", "-1", "-0.01", "left", "nan", "inf", "1e300")
   expect run("{each("scan.pgm", "--detectors 256 --views 64")} --axis {given}") == 2
   expect has_logged("--axis") and Stdout.out.is_empty()
+}
+
+fn save_raw(path: Str, scan: Scan) {
+  var file = List<u8>()
+  for reading in scan.readings.rows.join([]) { file.put_le16(reading) }
+  Fs.files[path] = file
+}
+
+test "--axis auto opens with the axis that's found" {
+  save_raw("turned.raw", turned.scan())
+  expect run("turned.raw --raw 256 --axis auto") == 0
+  expect Stdout.out.contains("axis 139.8") and not Stdout.out.contains("Can't find")
+}
+
+test "--axis auto opens at the middle, and says so, if none is found" {
+  setup = each(
+    Setup { radius: 0.0, seed: 1 },
+    Setup { ..turned, axis: 200.0 },
+    Setup { ..turned, faults: [:in_views(0, 89, :set_to(0.0))] },
+  )
+  save_raw("lost.raw", setup.scan())
+  expect run("lost.raw --raw 256 --axis auto") == 0
+  expect Stdout.out.contains("axis 127.5") and Stdout.out.contains("Can't find the axis")
 }
 
 test "Ctrl-C isn't a success" {

@@ -9,6 +9,7 @@ import ./slice_panel
 import ./status
 
 const hints = " wasd point  +- zoom  n suspect  v bad view  m mend  ? keys  q quit"
+const no_axis = " Can't find the axis "
 
 // This runs again after every key, so the state changes only inside a handler.
 pub fn show(edit app: App, ink: Ink) {
@@ -21,6 +22,9 @@ pub fn show(edit app: App, ink: Ink) {
   if ui.is_pressed(:char('q')) { ui.quit() }
   ui.on_event(event => {
     :key(key, mods) = event else return false
+
+    // Even a key that does nothing takes the message away.
+    app.dismiss_message()
     app.apply(keys.command_for(key, mods) else return false)
     true
   })
@@ -33,6 +37,13 @@ fn top_line(app: App) {
   axis = " axis {app.geometry.axis()} "
   ui.row(() => {
     ui.column(width: :fill, () => ui.label(heading(app), style: Style { bold: true }))
+    if app.says_no_axis {
+      ui.column(width: :fixed(no_axis.size), () => ui.label(no_axis, style: Style {
+        color: :red,
+        bold: true,
+      }))
+    }
+
     ui.column(width: :fixed(axis.size), () => ui.label(axis, style: sinogram_panel.axis_style))
   })
 }

@@ -106,6 +106,7 @@ fn keys_for(choices: [u8]) -> Text {
     "0",
     "<",
     "}",
+    "f",
     "F",
     right,
   ]
@@ -420,4 +421,37 @@ test "the axis's mark spoils no detector's number" (place: u16) {
   words = ruler.map(cell => "{cell}").join("").words().map(word => "{word}")
   expect words.count(word => word == "▼") == 1 and words.size >= 5
   expect words.all(word => ["▼", "0", "24", "48", "72", "96"].has(word))
+}
+
+test "f finds the axis, wherever it was, and the screen is as if she had set it there" {
+  start = each<Along>(0.0, 127.5, 255.0)
+  expect screen_at(turned, start, "f") == screen_at(turned, 139.8, "")
+}
+
+test "f leaves the faults, the cursor and the sinogram's part of the scan as they were" {
+  var app = App.new(turned_faulty), session = ui.Session.new((80, 24))
+  session.send_keys("++Nv")
+  _ = render(edit session, edit app)
+  before = copy app
+  session.send_keys("f")
+  screen = render(edit session, edit app).text()
+  expect 138.8 <= app.geometry.axis() <= 140.8
+  expect screen.contains("ring radius {app.geometry.axis() - 100.0}\n")
+  expect app.views == before.views and app.detectors == before.detectors
+}
+
+test "if f finds no axis, it stays where it was, and the screen says so" {
+  setup = each(
+    Setup { radius: 0.0, seed: 1 },
+    Setup { ..plain_scan.turned, axis: 200.0 },
+    Setup { ..plain_scan.turned, faults: [:in_views(0, 89, :set_to(0.0))] },
+  )
+  screen = screen_at(Study.new("scans/".repeat(20), setup.scan()), 130.0, "f")
+  expect screen.contains("Can't find the axis") and screen.contains("axis 130.0")
+}
+
+test "that message lasts until the next key, whatever it is" {
+  key = each("l", "x", "\t", "\x1b", "?", ">", "\x0c")
+  expect screen_after(faulty, "nVf").contains("Can't find the axis")
+  expect screen_after(faulty, "nVf{key}") == screen_after(faulty, "nV{key}")
 }
