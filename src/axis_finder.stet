@@ -1,6 +1,9 @@
 // Finds the axis from the readings. The middle of an object's shadow lies behind its center of
 // mass, so it swings about the axis in a sine wave.
+part axis_finder_proof
+
 import parallel
+import ./agreement
 import ./faults { Faults }
 import ./geometry { Along, Geometry }
 import ./grid { lines_where }
@@ -25,7 +28,15 @@ const max_doubt = 2.0
 const max_samples = 31
 
 // Returns none rather than guess.
-pub fn find(scan: Scan, found: Faults) -> Along? { Evidence(scan, found).axis() }
+pub fn find(scan: Scan, found: Faults) -> Along? {
+  // The answer is within the row, and there's none unless most of the views are good.
+  claim if result is some(axis) { 0.0 <= axis <= scan.geometry().last() }
+  claim result is none
+    or 2 * lines_where(scan.readings.rows.size, view => not found.bad_views.has(view)).size
+      > scan.readings.rows.size
+
+  Evidence(scan, found).axis()
+}
 
 // The readings of the sound detectors in the good views. The search sees no others.
 data Evidence {
@@ -37,6 +48,8 @@ data Evidence {
 }
 
 fn Evidence.new(scan: Scan, found: Faults) -> Evidence {
+  claim result.is_taken_from(scan, found)
+
   views = lines_where(scan.readings.height(), view => not found.bad_views.has(view))
   detectors = lines_where(scan.readings.width, detector => not found.suspects.has(detector))
   rows = parallel.map(views, view => detectors.map(detector => scan.readings.rows[view][detector]))
@@ -44,6 +57,10 @@ fn Evidence.new(scan: Scan, found: Faults) -> Evidence {
 }
 
 fn Evidence.axis(self) -> Along? {
+  claim if result is some(axis) {
+    0.0 <= axis <= @geometry.last() and 2 * @views.size > @geometry.views
+  }
+
   if @detectors.size < shadow.shortest_row or not @are_enough(@views.size) { return none }
 
   var middles = List<Sample>(), doubts = List<F64>()
