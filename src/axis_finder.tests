@@ -136,3 +136,13 @@ test "any readings at all can be searched" (
   scan = Scan { readings: Grid.new(detectors, rows), quantity }
   if axis_of(scan) is some(axis) { expect 0.0 <= axis <= scan.geometry().last() }
 }
+
+test "a centered cylinder's axis is found, and a centered tube's is near or not found at all" {
+  axis = 112.0 + 2.3 * F64(each(0..13))
+  cylinder = Setup { ..turned, axis, offset: 0.0, rods: [] }
+  expect is_within(axis_of(cylinder.scan()), 0.5, axis)
+
+  // Its wall is suspected, so the densest part of its shadow takes no part.
+  found = axis_of(Setup { ..cylinder, bore: 85.0, density: 0.02 }.scan())
+  expect found is none or is_within(found, 2.0, axis)
+}

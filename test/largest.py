@@ -1,5 +1,6 @@
 #!/usr/bin/env python3
-"""Makes up the largest scan that the options allow, and jumps to one of its faults."""
+"""Makes up the largest scan that the options allow, jumps to one of its faults, and finds
+its axis."""
 import os
 import pty
 import select
@@ -28,6 +29,10 @@ try:
     wait_for(b"4 suspect detectors", b"3 bad views")
     os.write(ours, b"n")
     wait_for(b"of 4: disagrees in 16381 of 16384 views")
+    os.write(ours, b"}\x0c")  # Ctrl-L draws the whole screen, and not just what has changed.
+    wait_for(b"axis 8196.5")
+    os.write(ours, b"f\x0c")
+    wait_for(b"axis 8191.5")
     os.write(ours, b"q")
     wait_for(b"\x1b[?1049l")  # This puts the shell's screen back.
     assert program.wait(30) == 0

@@ -17,7 +17,8 @@ fn wait_for(terminal: net.Conn, edit screen: tui.Pane, text: Str) {
 }
 
 // Each step is some keys to type, and the text that should then be on the screen.
-fn play(command: exec.Command, steps: [(Str, Str)]) {
+// Returns how long each took.
+fn play(command: exec.Command, steps: [(Str, Str)]) -> List<Duration> {
   options = exec.Start {
     input: :terminal,
     output: :terminal,
@@ -29,9 +30,12 @@ fn play(command: exec.Command, steps: [(Str, Str)]) {
   :started(child) = exec.start(command, options) else panic("it didn't start")
   terminal = Exec.stream(child, :input) else panic("it has no terminal")
   var screen = tui.Pane.new(80, 24, 0)
+  var times = List<Duration>()
   for (keys, text) in steps {
+    start = Clock.monotonic()
     terminal.add(keys.bytes)
     wait_for(terminal, edit screen, text)
+    times.push(Clock.monotonic() - start)
   }
 
   terminal.add("q".bytes)
@@ -39,6 +43,7 @@ fn play(command: exec.Command, steps: [(Str, Str)]) {
   // Read to the end, since it can't end while the terminal's buffer is full.
   while tasks.limit_waits(10s, () => terminal.next()) is not none {}
   if not exec.wait_for_end(child) is :exited(0) { panic("it didn't end cleanly") }
+  times
 }
 
 // Each reading is 10 times its detector plus its view, but detector 3000 is stuck and view 123 is
@@ -59,13 +64,40 @@ fn large_pgm() -> List<u8> {
   file
 }
 
+// A cylinder that turns about an axis at 1100.3.
+fn turned_pgm() -> List<u8> {
+  var file = copy "P5 2048 1800 65535\n".bytes
+  for view in 0..1800 {
+    center = 1100.3 + 60.0 * (F64(view) / 5.0).to_radians().cos()
+    for detector in 0..2048 {
+      depth = max(0.0, 700.0 * 700.0 - (F64(detector) - center).powi(2)).sqrt() / 700.0
+      file.put_be16(u16((40_000.0 * (-depth).exp()).to_int_clamped(0, 65535)))
+    }
+  }
+
+  file
+}
+
 fn main() {
   program = settings.program("PROGRAM") else panic("PROGRAM isn't set")
-  play("{program}", [("", "4 suspect detectors"), ("l", "at detector 257, view 360")])
+  _ = play("{program}", [("", "4 suspect detectors"), ("l", "at detector 257, view 360")])
+
+  io.save("turned.pgm", turned_pgm())
+  times = play("{program} turned.pgm", [
+    ("", "axis 1023.5"),
+    ("}", "axis 1028.5"),
+    ("<", "axis 1028.0"),
+    ("f", "axis 1100.3"),
+    ("\{", "axis 1095.3"),
+    ("F", "axis 1023.5"),
+  ])
+
+  // This takes the median, since other scripts run at the same time.
+  if times[1..].sorted()[2] > 500ms { panic("the axis's keys took {times[1..]}") }
 
   file = large_pgm()
   io.save("large.pgm", file)
-  play("{program} large.pgm", [
+  _ = play("{program} large.pgm", [
     ("", "Reading 22280 at detector 2048, view 1800"),
     ("n", "Reading 777 at detector 3000, view 1800"),
     ("", "Suspect 1 of 33: disagrees in 3567 of 3600 views"),
@@ -73,6 +105,7 @@ fn main() {
     ("+++]]lj", "Reading 30134 at detector 3001, view 124"),
     ("nv", "Reading 28512 at detector 3500, view 200"),
     ("NNVV", "at detector 3531, view 231"),
+    ("f", "Can't find the axis"),
   ])
 
   if io.read("large.pgm") != file { panic("the file has changed") }
