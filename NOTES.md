@@ -1,7 +1,7 @@
 # Notes
 
 ## Open questions
-None.
+- **Should faults be judged about the axis that's found?** The search for faults still takes a centered object's rims to mirror each other about the middle of the row, since setting the axis mustn't change a fault. So with the axis off the middle, a centered tube's wall is suspected. Rule 11 then keeps that wall out of `f`, which often refuses, and can be two detectors out although the scan is sound. Rule 11 wins.
 
 ## Rules that must always hold
 1. The value under the cursor is the integer in the file, whatever the zoom or the contrast.

@@ -10,6 +10,7 @@ Build it with `stet build`, and then:
     tmp/main scan.raw --raw 512               # 512 little-endian 16-bit readings in each view, no header
     tmp/main scan.pgm --arc half --attenuation
     tmp/main scan.pgm --axis 139.8            # the axis is behind this place along the row
+    tmp/main scan.pgm --axis auto             # finds the axis, as the f key does
 
 A file is taken to hold X-ray counts, in which air is bright, over a full turn. `--arc half` says that it covers 180°, and `--attenuation` that air is dark. It needs a terminal of about 80 by 24, and a larger one shows more.
 
@@ -22,7 +23,8 @@ A file is taken to hold X-ray counts, in which air is bright, over a full turn. 
 | `w` `a` `s` `d` | Move the point in the slice. Capitals move it finely |
 | Enter | Put the cursor on the point's track |
 | `t` | Hide or show the orange track, and the blue ray of the reading under the cursor |
-| `<` `>` `{` `}` `F` | Move the axis down or up the row by half a detector, by five, and back to the middle |
+| `<` `>` `{` `}` | Move the axis, marked ▼, down or up the row by half a detector, or by five |
+| `f` `F` | Find the axis from the readings, and put it back at the middle |
 | `n` `N` | Next and previous suspect detector, marked ▲ |
 | `v` `V` | Next and previous bad view, marked ◀ |
 | `m` | Mend the slice by omitting the faults. If the rings go, those detectors drew them |
@@ -30,12 +32,25 @@ A file is taken to hold X-ray counts, in which air is bright, over a full turn. 
 
 To look closely at a fault, press `n`, then `+` a few times, then `c`. NOTES.md says how faults are judged.
 
+## The axis
+The axis is the place along the row that the object turns about, and the top line shows it. It starts at the middle, which is 127.5 of 256 detectors. If it's wrong, a pin looks like a ring, edges double, and the track runs beside the pin's shadow. Press `f`, or tune it with `{` `}` and then `<` `>` until the slice is sharp. Next time, pass that number to `--axis`. The slice, the track, the ray and the ring radii follow it. The faults don't depend on it.
+
+`f` follows the middle of the object's shadow, which swings about the axis. It leaves out the suspects and the bad views. In a sound scan with noise of up to 1%, it's right to within half a detector.
+
+**The rule is that it has to see the whole shadow clearly in more than half of the views, and see it run off the row in none.** Otherwise the axis stays where it was, and the screen says "Can't find the axis". The limits are these:
+- **Views.** Only good ones count, and it takes 8 at least.
+- **A shadow** is darker than the air by four times the noise, and by a fiftieth of its own depth, for 3 detectors or more. So faint faults that weren't reported can pass for an object in a scan of air.
+- **Running off** is coming within a 64th of the row of either end, and 3 detectors at least, plus one. That's 5 of 256. Suspects at an end shorten the row. The two ends have to read alike, so air that's uneven by as much as a shadow is taken for one.
+- **Clearly** means that the shadow's middle follows its wave to a standard error of 0.15 detectors, and that what suspects hide could move it by no more than 2 on average. With 1% noise and 180 views, an object has to stop about a tenth of the X-rays. A wide one that's fainter may be refused even with a pin in it. So may a scan in which a block of over 16 suspects lies on the shadow's slope.
+
+What suspects hide is filled in from their neighbors. So the answer can be out by two or three detectors if a block hides a rim, or a pin where it lingers, most of all in half a turn. The same goes for a tube that's centered on the axis, since its wall is suspected. **Place the test object off center** for this too.
+
 ## How faint a fault is found
 A single detector is found if it's too weak or too strong by 3% or more, on the object's slope too. That takes 90 good views or more, and noise of no more than 1% of its readings. Like any suspect, it has to disagree in more than half of all the views, so it may be missed if nearly half of them are bad. A fault of about 2% is often found too. Gains that are within half a percent of right make no suspects, in a scan with ordinary noise.
 
 It may still be missed by a rim that hardly moves, or where the object curves about as sharply as the fault, as small rods do in a row of about 100 detectors or fewer. So it may at the very end of a row that the object fills, or against a block on a steep slope.
 
-With fewer than 60 good views, or with a faint fault right next to it, a detector is found only if it stands clear of the noise and of the slope that it lies on in each view. The same goes for a view.
+With fewer than 60 good views, or with a faint fault right next to it, a detector is found only if it stands clear of the noise and of the slope that it lies on in each view. The same goes for a view. The first or the last view may go unjudged if a run of bad ones starts within two views of it.
 
 ## Faults that lie side by side
 A block of detectors, or a run of views, is reported whole if it's too weak or too strong by a tenth, and takes up no more than an eighth of the row or of the scan. So is one that's garbled. A dead, stuck or dark one can be any width. Each member is a fault like any other, and a fault may recur as often as every fourth detector or view.
@@ -43,7 +58,7 @@ A block of detectors, or a run of views, is reported whole if it's too weak or t
 A fainter block may be missed. So may members of a block whose gains differ, or of a noisy one on a slope.
 
 Some scans can't settle the answer:
-- **Place the test object off center.** Whatever makes a sharp step at the same detectors in most views is taken for a fault. So a rod, a wire or a tube's wall that's centered on the axis may be suspected, and so may a dense one close to it, most of all in half a turn. The air beside a centered tube isn't, though it rarely may be if the tube is filled, a little off center or hardly shows above the noise, or a fault lies on or near its wall. Blocks at both ends of the row that mirror each other, and end near a rim that hardly moves, may be taken for a tube. A fault on or near a rim that hardly moves can be missed, or have sound neighbors listed with it or in its place, most of all in a scan of attenuations.
+- **Place the test object off center.** Whatever makes a sharp step at the same detectors in most views is taken for a fault. So a rod, a wire or a tube's wall that's centered on the axis may be suspected, and so may a dense one close to it, most of all in half a turn. The air beside a centered tube isn't, though it rarely may be if the tube is filled, a little off center or hardly shows above the noise, or a fault lies on or near its wall. Blocks at both ends of the row that mirror each other, and end near a rim that hardly moves, may be taken for a tube. A fault on or near a rim that hardly moves can be missed, or have sound neighbors listed with it or in its place, most of all in a scan of attenuations. What's said here of centered objects takes the scanner's axis to be at the middle of the row. If it isn't, their rims are suspected more often, wherever you set the axis.
 - **Saturated air is told from a stuck block by reaching both ends.** If both ends of the row give the scan's highest reading in half of the views or more, and it isn't just one detector at each, those detectors are taken for air, even if they're stuck or too strong. In a scan of attenuations, so are those that read 0 at either end, even if they're dead.
 - **The greater part is taken to be sound.** If over half of the scan is weak, or over seven eighths is dark, the rest may be blamed in its place. So may a lone sound detector that has faint faults on both sides of it, two or more deep.
 - **A fault in every second or third detector or view is taken for noise,** unless they're dead or dropped. If it's only in part of the row, the sound ones between may be listed too.
@@ -74,13 +89,19 @@ These cover the calls that return. It isn't proved that the program never panics
 
 **Those proofs stop at the survey** that finds the stuck, the garbled and the faint lines, the blocks and the shifts in level, which is only tested. They hold whatever it finds, so a wrong survey could still hide a fault or blame a sound line.
 
+**The axis**
+- It's always within the row. Only its own keys move it: by their distance as far as an end, to the middle, or to what's found. If nothing is found it stays, and only then is the message set.
+- Setting it changes no reading and no fault, and moves neither cursor.
+- The slice is always the one that was reconstructed for the axis as it's now set. That the reconstruction is centered on it is only tested.
+- The axis that's found doesn't depend on where it was. Two scans that have the same suspects and bad views, and differ only in those, give the same one. None is found if half of the views or more are bad. That it's right, and the rest of when it's refused, is only tested.
+
 **Cursors and the track**
 - A jump goes to one of this scan's suspects or bad views if there's any, and passes over none.
 - The cursor stays inside the part of the scan that's shown.
-- In each view, the track is at the detector whose ray crosses the center of the pixel under the slice's cursor, and is missing only if that ray misses the row. That holds to a hundred-thousandth of a detector, in rows of up to a billion, given the library's sine and cosine. Enter puts the cursor there.
+- In each view, the track is at the detector whose ray crosses the center of the pixel under the slice's cursor, measured from the axis that's set, and is missing only if that ray misses the row. That holds to a hundred-thousandth of a detector, in rows of up to a billion, given the library's sine and cosine. Enter puts the cursor there.
 - Lighting the track lights exactly the pixels that cover its readings. Putting those pixels and the cursors on the screen is only tested.
 
 ## What's only tested
-The survey, the ray, the slice, the made-up scan, which key does what, how the options and the file reach the code above, and the rest of the drawing. The tests check that planted faults, singly, in blocks of random size and place, at both ends and recurring along the scan, are found and no others, that the slice has the object's densities, and that the drawn track follows the rays and lies in a pin's shadow. Single faults are also drawn on cylinders of random size near the axis, over half a turn and a full one, but not on their rims. Sound cylinders and tubes are drawn right on the axis too, in counts and in attenuations. Faint detectors are drawn at any place in the scan of one off-center cylinder, and so are runs of repeated views on others. That the list says "Too few good views" is tested for any number of lost views. No scan from a real scanner has been tried.
+The survey, the ray, the slice, the ring radius, the axis's number and mark on the screen, the made-up scan, which key does what, how the options and the file reach the code above, and the rest of the drawing. The tests check that planted faults, singly, in blocks of random size and place, at both ends and recurring along the scan, are found and no others, that the slice has the object's densities, and that the drawn track follows the rays and lies in a pin's shadow. Single faults are also drawn on cylinders of random size near the axis, over half a turn and a full one, but not on their rims. Sound cylinders and tubes are drawn right on the axis too, in counts and in attenuations. Faint detectors are drawn at any place in the scan of one off-center cylinder, and so are runs of repeated views on others. That the list says "Too few good views" is tested for any number of lost views. The axis is searched for on drawn cylinders, tubes and pins anywhere in a row of 256, over both arcs and in both quantities, and on made-up scans. A script checks that its keys take under half a second at 2,048 detectors and 1,800 views. No scan from a real scanner has been tried.
 
 At run time, the program is only allowed to read the file that it's given, and can't write any.
