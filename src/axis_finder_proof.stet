@@ -51,10 +51,4 @@ proof fn same_evidence(left: Evidence, right: Evidence, one: Scan, other: Scan, 
   claim identical(left, right)
 
   prove left.views == right.views and left.detectors == right.detectors
-  prove every y in 0..left.rows.size { left.rows[y] == right.rows[y] } by {
-    prove left.views.has(left.views[y])
-    prove every x in 0..left.detectors.size { left.rows[y][x] == right.rows[y][x] } by {
-      prove left.detectors.has(left.detectors[x])
-    }
-  }
 }

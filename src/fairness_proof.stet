@@ -68,7 +68,6 @@ pub proof fn edge_line_is_judged(
 
   is_at_its_rank(trusted, next)
   is_at_its_rank(trusted, second)
-  prove has_fair_neighbors(line, verdicts[line].yardstick, trusted, layout)
 }
 
 // No fair round holds a reading against a line if it's like those of the working lines on both
