@@ -1,12 +1,13 @@
 part of axis_finder
 
 // A suspect's or a bad view's readings never pull the axis that's found, whatever they are.
-pub proof fn faults_never_pull_the_axis(one: Scan, other: Scan, found: Faults) {
+pub proof fn faults_never_pull_the_axis(one: Scan, other: Scan, found: Faults, again: Faults) {
+  require found.suspects == again.suspects, found.bad_views == again.bad_views
   require are_alike(one, other, found)
 
-  claim if find(one, found) returns first and find(other, found) returns second { first == second }
+  claim if find(one, found) returns first and find(other, again) returns second { first == second }
 
-  if Evidence(one, found) returns left and Evidence(other, found) returns right {
+  if Evidence(one, found) returns left and Evidence(other, again) returns right {
     same_evidence(left, right, one, other, found)
   }
 }
