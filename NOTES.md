@@ -1,7 +1,7 @@
 # Notes
 
 ## Open questions
-- **Should faults be judged about the axis that's found?** The search for faults still takes a centered object's rims to mirror each other about the middle of the row, since setting the axis mustn't change a fault. So with the axis off the middle, a centered tube's wall is suspected. Rule 11 then keeps that wall out of `f`, which often refuses, and can be two detectors out although the scan is sound. Rule 11 wins.
+None.
 
 ## Rules that must always hold
 1. The value under the cursor is the integer in the file, whatever the zoom or the contrast.
@@ -10,11 +10,14 @@
 4. The jump keys reach every suspect detector and every bad view, and stop nowhere else.
 5. The lit track goes through the readings whose rays cross the point under the slice's cursor.
 6. The cursor is always on a reading that's on the screen.
-7. Looking at a scan never changes its file.
+7. Looking at a scan never changes its file. Nor does writing a report.
 8. A sound detector or view isn't blamed for lying next to a faulty one, or a block of them.
 9. The slice, the track, the ray and the ring radius all go by the axis that the screen shows, however it was set.
 10. Setting the axis changes no reading and no fault, and doesn't move the sinogram's cursor.
 11. A suspect's or a bad view's readings never pull the axis that's found.
+12. The report names every fault that the jump keys reach, once, and no others.
+13. The report's axis and ring radii are those that the screen gives when she presses `r`.
+14. A report is written whole or not at all.
 
 ## Other rules
 - Detectors and views are numbered from 0. A point and a ring's radius are measured from the axis, in detectors.
@@ -24,6 +27,10 @@
 - The number given to `--axis` has to be within the row before it's rounded, so 255.04 is refused in a row of 256. A refusal has exit code 2.
 - The axis's mark is among the detectors' numbers, above the sinogram. A number that it would touch is left out.
 - The axis that's found doesn't depend on where it was before. If none is found it stays, and "Can't find the axis" shows until the next key, even one that does nothing.
+- Faults are judged without the axis. A centered object's rims are taken to mirror each other about the middle of the row, wherever the axis is set or found.
+- If `--report` names the scan's own file, by any path or link, `r` says "Can't write the report" and writes nothing. The report's file isn't looked at until she presses `r`.
+- What `r` says shows until the next key, even one that does nothing. A heading that leaves no room for a message is cut short while that shows.
+- A control character in the scan's name is a `?` in the report, so the heading is always one line.
 - A reading disagrees if it's above the medians of the three neighbors on both sides, or below both, by more than the tolerance. At an edge of the scan it's held against the one side, with an allowance for the slope there. If a block hides that slope, it's also taken from the three nearest neighbors.
 - The tolerance is about three times the noise nearby.
 - A detector that passes that test is looked at again, if 60 views or more are good. It looks faint if, over the views, it's steadily off by 1.75% or more from the line between its neighbors, and in the same way from the slope on each side. Its count is then of the views in which it's off that line by a third of its fault, and by 1% at least. Rule 2 holds for it too, so it may be missed when nearly half of the views are bad.
