@@ -58,6 +58,20 @@ pub fn Study.new(name: Text, take scan: Scan) -> Study {
   Study { name, scan, faults: found, projections }
 }
 
+// A suspect has to disagree in more than half of all the views, and bad ones don't count. So with
+// this many bad, having no suspects says nothing about the detectors.
+pub fn Study.has_too_few_good_views(self) -> Bool {
+  2 * @faults.bad_views.size >= @scan.readings.height()
+}
+
+pub type Flaw = dropped | repeated | disagrees
+
+// Says what's wrong with a bad view.
+pub fn Study.flaw_of(self, view: Size) -> Flaw {
+  if faults.is_dropped(@scan.readings.rows[view]) { return :dropped }
+  if @faults.repeats.has(view) { :repeated } else { :disagrees }
+}
+
 pub type App {
   // This is frozen because the App is copied for each key.
   pub readonly study: Frozen<Study>,

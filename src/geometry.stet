@@ -24,6 +24,11 @@ pub fn Geometry.last(self) -> Along { Along.units(10 * (@detectors - 1)) }
 
 pub fn Geometry.axis(self) -> Along { @middle() + @shift }
 
+// The radius of the ring that a faulty detector draws in the slice.
+pub fn Geometry.ring_radius(self, detector: Size) -> Along {
+  (Along.units(10 * detector) - @axis()).abs()
+}
+
 // Rounds a place to the nearest tenth. Returns none if it isn't within the row.
 pub fn Geometry.nearest(self, place: F64) -> Along? {
   claim if result is some(found) { 0.0 <= found <= @last() }

@@ -1,7 +1,12 @@
 // The lines of text that say what's under the cursors, and what was found.
 import ./app { App }
-import ./faults
-import ./geometry { Along }
+
+pub fn heading(app: App) -> Text {
+  geometry = app.study.scan.geometry()
+  detectors = geometry.detectors.with_noun("detector", "detectors")
+  views = geometry.views.with_noun("view", "views")
+  "{app.study.name}: {detectors}, {views} over {geometry.arc.degrees}°"
+}
 
 pub fn reading(app: App) -> Text {
   claim result.starts_with(
@@ -22,12 +27,9 @@ pub fn point(app: App) -> Text {
   }
 }
 
-// A suspect has to disagree in more than half of all the views, and bad ones don't count. So with
-// that many bad, a count of 0 would say nothing about the detectors.
 pub fn suspects_heading(app: App) -> Text {
-  found = app.study.faults
-  if 2 * found.bad_views.size >= app.views.total { return "Too few good views" }
-  found.suspects.size.with_noun("suspect detector", "suspect detectors")
+  if app.study.has_too_few_good_views() { return "Too few good views" }
+  app.study.faults.suspects.size.with_noun("suspect detector", "suspect detectors")
 }
 
 // Returns a line for the cursor's detector if it's a suspect, and one for its view if that's bad.
@@ -37,19 +39,19 @@ pub fn findings(app: App) -> List<Text> {
   var lines = List<Text>()
   if found.suspects.find(detector) is some(rank) {
     count = found.detector_verdicts[detector].disagreements
-    radius = (Along.units(10 * detector) - app.geometry.axis()).abs()
+    radius = app.geometry.ring_radius(detector)
     lines.push(
       " Suspect {rank + 1} of {found.suspects.size}: disagrees in {count} of {app.views.total} views, ring radius {radius}"
     )
   }
 
   if found.bad_views.find(view) is some(rank) {
-    reason = if faults.is_dropped(app.study.scan.readings.rows[view]) {
-      "dropped, every reading is {app.reading()}"
-    } else if found.repeats.has(view) {
-      "repeated, every reading is as in view {view - 1}"
-    } else {
-      "disagrees at {found.view_verdicts[view].disagreements} of {app.detectors.total} detectors"
+    reason = match app.study.flaw_of(view) {
+      :dropped => "dropped, every reading is {app.reading()}"
+      :repeated => "repeated, every reading is as in view {view - 1}"
+      :disagrees => {
+        "disagrees at {found.view_verdicts[view].disagreements} of {app.detectors.total} detectors"
+      }
     }
 
     lines.push(" Bad view {rank + 1} of {found.bad_views.size}: {reason}")

@@ -36,7 +36,7 @@ pub fn show(edit app: App, ink: Ink) {
 fn top_line(app: App) {
   axis = " axis {app.geometry.axis()} "
   ui.row(() => {
-    ui.column(width: :fill, () => ui.label(heading(app), style: Style { bold: true }))
+    ui.column(width: :fill, () => ui.label(" {status.heading(app)}", style: Style { bold: true }))
     if app.says_no_axis {
       ui.column(width: :fixed(no_axis.size), () => ui.label(no_axis, style: Style {
         color: :red,
@@ -104,13 +104,6 @@ fn findings_or_hints(app: App) {
     ui.spacer()
     if findings.size < 2 { ui.label(hints, style: Style { dim: true }) }
   })
-}
-
-fn heading(app: App) -> Text {
-  geometry = app.study.scan.geometry()
-  detectors = geometry.detectors.with_noun("detector", "detectors")
-  views = geometry.views.with_noun("view", "views")
-  " {app.study.name}: {detectors}, {views} over {geometry.arc.degrees}°"
 }
 
 fn sinogram_title(app: App) -> Text {
