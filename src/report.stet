@@ -1,0 +1,73 @@
+// The findings as text, for whoever repairs the scanner.
+import ./app { App }
+import ./geometry { Along, Geometry }
+import ./status
+
+// The adjacent detectors or views on one line of the report. The last is included.
+data Span { first: Size, last: Size } where first <= last
+
+pub fn text(app: App) -> Text {
+  var lines: List<Text> = [printable(status.heading(app)), "axis {app.geometry.axis()}"]
+  lines.append(suspect_lines(app))
+  lines.append(bad_view_lines(app))
+  lines.join("\n") + "\n"
+}
+
+// A line break in a file's name would otherwise start a line that could pass for a finding.
+fn printable(heading: Str) -> Text {
+  var shown = ""
+  for char in heading.chars {
+    shown.push_char(if char.is_unsafe_to_print() { '?' } else { char })
+  }
+
+  shown
+}
+
+fn suspect_lines(app: App) -> List<Text> {
+  suspects = app.study.faults.suspects
+  if app.study.has_too_few_good_views() { return ["too few good views"] }
+  if suspects.is_empty() { return ["no suspect detectors"] }
+  spans_of(suspects, _ => true).map(span => {
+    (least, greatest) = span.ring_radii(app.geometry)
+    radii = if least == greatest { "{least}" } else { "{least} to {greatest}" }
+    "{span.label("detector")}: ring radius {radii}"
+  })
+}
+
+fn bad_view_lines(app: App) -> List<Text> {
+  bad_views = app.study.faults.bad_views
+  if bad_views.is_empty() { return ["no bad views"] }
+  spans_of(bad_views, view => app.study.flaw_of(view))
+    .map(span => "{span.label("view")}: {app.study.flaw_of(span.first).name}")
+}
+
+// Joins the places that are adjacent and of the same kind.
+fn spans_of<Kind: Equal>(places: [Size], kind_of: fn(Size) -> Kind) -> List<Span> {
+  var spans = List<Span>()
+  for place in places {
+    if edit spans.last() is some(span)
+        and span.last + 1 == place
+        and kind_of(span.last) == kind_of(place) {
+      span.last = place
+    } else {
+      spans.push(Span { first: place, last: place })
+    }
+  }
+
+  spans
+}
+
+// Returns the least and the greatest. The least isn't at an end if the axis is inside the span.
+fn Span.ring_radii(self, geometry: Geometry) -> (Along, Along) {
+  var least = geometry.ring_radius(@first), greatest = least
+  for detector in @first..=@last {
+    radius = geometry.ring_radius(detector)
+    (least, greatest) = (min(least, radius), max(greatest, radius))
+  }
+
+  (least, greatest)
+}
+
+fn Span.label(self, noun: Str) -> Text {
+  if @first == @last { "{noun} {@first}" } else { "{noun}s {@first}-{@last}" }
+}
