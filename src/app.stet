@@ -45,6 +45,14 @@ pub type Command =
   | jump_to_suspect(Way)
   | jump_to_bad_view(Way)
 
+// What the top line says about the last key.
+pub table Message | wording: Str               | is_complaint: Bool {
+  no_axis         | "Can't find the axis"      | true
+  report_written  | "Report written"           | false
+  report_failed   | "Can't write the report"   | true
+  no_report_file  | "Start with --report NAME" | true
+}
+
 // A scan, and all that's worked out from it before the screen opens.
 pub data Study { name: Text, scan: Scan, faults: Faults, projections: slice.Projections }
 
@@ -90,8 +98,7 @@ pub type App {
   // Whether the slice does without the faults. The sinogram never does.
   pub readonly is_mended: Bool = false,
   pub readonly shows_help: Bool = false,
-  // Whether the last key was a search for the axis that failed.
-  pub readonly says_no_axis: Bool = false,
+  pub readonly message: Message? = none,
 }
   claim @views.total == @study.scan.readings.rows.size
   claim @detectors.total == @study.scan.readings.width
@@ -179,16 +186,14 @@ pub fn App.apply(edit self, command: Command) {
 
   // Setting it moves neither cursor, and leaves the sinogram as it was.
   claim if command is :move_axis(_) | :center_axis | :find_axis {
-    identical(self, App {
-      ..old self,
-      geometry: @geometry,
-      pictures: @pictures,
-      says_no_axis: @says_no_axis,
-    })
+    identical(self, App { ..old self, geometry: @geometry, pictures: @pictures, message: @message })
   }
 
-  claim @says_no_axis
-    == (command is :find_axis and axis_finder.find(@study.scan, @study.faults) is none)
+  claim if command is :find_axis and axis_finder.find(@study.scan, @study.faults) is none {
+    @message == :no_axis
+  } else {
+    @message is none
+  }
 
   @dismiss_message()
   match command {
@@ -219,7 +224,7 @@ pub fn App.apply(edit self, command: Command) {
     :center_axis => @set_axis(@geometry.middle())
     :find_axis => match axis_finder.find(@study.scan, @study.faults) {
       some(place) => @set_axis(place)
-      none => @says_no_axis = true
+      none => @say(:no_axis)
     }
     :toggle_highlights => @shows_highlights = not @shows_highlights
     :toggle_mended => @is_mended = not @is_mended
@@ -229,7 +234,9 @@ pub fn App.apply(edit self, command: Command) {
   }
 }
 
-pub fn App.dismiss_message(edit self) { @says_no_axis = false }
+pub fn App.say(edit self, message: Message) { @message = message }
+
+pub fn App.dismiss_message(edit self) { @message = none }
 
 pub fn App.set_axis(edit self, place: Along) {
   require 0.0 <= place <= @geometry.last()

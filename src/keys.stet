@@ -72,5 +72,6 @@ pub const help: List<(Text, Text)> = [
   ("n N", "next, previous suspect detector"),
   ("v V", "next, previous bad view"),
   ("m", "mend the slice by omitting the faults"),
+  ("r", "write the report to the --report file"),
   ("q", "quit"),
 ]

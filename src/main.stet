@@ -6,10 +6,11 @@ import io
 import screen_io { ScreenIo }
 import terminal
 import extra/term_ui as ui
-import ./app { App, Study }
+import ./app { App, Message, Study }
 import ./geometry { Arc, Geometry }
 import ./phantom { Side }
 import ./picture { Ink }
+import ./report
 import ./scan { Scan }
 import ./scan_file
 import ./view
@@ -22,6 +23,7 @@ data Options {
   attenuation: Bool,  // FILE holds attenuations, in which air is dark, and not counts
   arc: Arc = :full,  // whether the views cover half a turn or a full one
   axis: Text?,  // the detector that the axis is behind, or auto to find it (default: the middle)
+  report: cli.File?,  // the text file that the r key writes the findings to, replacing what's in it
   seed: Int?,  // which scan to make up (default: a new one)
   detectors: Side?,  // the width of the made-up scan (default: 512)
   views: Side?,  // the height of the made-up scan (default: 720)
@@ -30,7 +32,11 @@ data Options {
 type Width = Int where 1 <= it <= Size.largest(), "has to be a width of 1 or more"
 
 Options is cli.Cli {
-  file as "FILE", raw as "--raw DETECTORS", arc as "--arc", axis as "--axis A"
+  file as "FILE",
+  raw as "--raw DETECTORS",
+  arc as "--arc",
+  axis as "--axis A",
+  report as "--report NAME"
 }
 
 // How long the program has to finish after a signal such as SIGTERM.
@@ -48,8 +54,8 @@ fn Options.conflict(self) -> LogLine? {
   none
 }
 
-fn open(file: cli.File, options: Options) -> Study {
-  bytes = io.read(file.path())
+fn open(path: Path, name: Str, options: Options) -> Study {
+  bytes = io.read(path)
   readings = if options.raw is some(detectors) {
     scan_file.read_raw(bytes, detectors)
   } else {
@@ -57,7 +63,7 @@ fn open(file: cli.File, options: Options) -> Study {
   }
 
   quantity: scan.Quantity = if options.attenuation { :attenuation } else { :counts }
-  Study.new(file.text(), Scan { readings, arc: options.arc, quantity })
+  Study.new(name, Scan { readings, arc: options.arc, quantity })
 }
 
 fn make_up(options: Options) -> Study {
@@ -83,12 +89,27 @@ fn set_axis(edit app: App, given: Str) -> Bool {
   true
 }
 
+fn write_report(app: App, report_path: Path?, scan_path: Path?) -> Message {
+  target = report_path else return :no_report_file
+  {
+    // This is asked each time, since a link may have changed while the screen was open.
+    if scan_path is some(source) and io.is_same_file(source, target) { return :report_failed }
+    io.save(target, report.text(app))
+  } catch io.Error(_) {
+    return :report_failed
+  }
+
+  :report_written
+}
+
 // Takes over the terminal, runs the view until it ends, and then puts the terminal back.
-fn run_on_screen(edit app: App) -> ui.Ending {
+fn run_on_screen(edit app: App, report_path: Path?, scan_path: Path?) -> ui.Ending {
   ink: Ink = if terminal.palette(:output) is :ansi256 | :true_color { :grays } else { :characters }
   (ending, received) = terminal.full_screen(time_to_stop, screen => with ScreenIo = screen.io() {
     ui.run(edit app, ui.Options { uses_mouse: false }, (edit draft, edit provider) => {
-      with ui.View = edit provider { view.show(edit draft, ink) }
+      with ui.View = edit provider {
+        view.show(edit draft, ink, shown => write_report(shown, report_path, scan_path))
+      }
     })
   })
 
@@ -102,7 +123,7 @@ fn main() -> u8 {
   if options.conflict() is some(message) { return cli.report(cli.invalid("sinoview", message)) }
 
   study = if options.file is some(file) {
-    open(file, options) catch e {
+    open(file.path(), file.text(), options) catch e {
       return match e {
         io.Error(problem) => io.report(1, "sinoview: {problem}")
         scan_file.Problem(problem) => io.report(1, "sinoview: can't open {file}: {problem}")
@@ -118,7 +139,7 @@ fn main() -> u8 {
     return cli.report(cli.invalid("sinoview", "--axis has to be auto or a number from 0 to {last}"))
   }
 
-  ending = run_on_screen(edit app) catch e {
+  ending = run_on_screen(edit app, options.report?.path(), options.file?.path()) catch e {
     return io.report(1, "sinoview: can't use the terminal: {e}")
   }
 

@@ -1,8 +1,9 @@
 // These tests run the real main on a fake terminal. Time is simulated, so waiting takes no time.
+import file_details
 import sockets { FakeSignals }
 import system { FakeDisk, FakeEnv, FakeLog, FakeStdin, FakeStdout }
 import unix { FakeTerminal }
-import ./plain_scan { Setup, turned }
+import ./plain_scan { Setup, turned, turned_faults }
 
 fn disk_with_scans() -> FakeDisk {
   var disk = FakeDisk.new()
@@ -20,17 +21,19 @@ fn rod_pgm() -> Text {
 }
 
 with Env = FakeEnv { vars: Map(), arguments: ["scan.pgm"] },
-  Fs, Disk = disk_with_scans(),
+  Fs, Disk, FileInfo, FileControl = disk_with_scans(),
   Log = FakeLog.new(),
   Signals = FakeSignals.new(),
   Stdin = FakeStdin { input: [], stays_open: true },
   Stdout, Console = FakeStdout.new(),
   Terminal = FakeTerminal.new()
 
-fn run(arguments: Str) -> u8 {
+// Types the keys, and then q.
+fn run(arguments: Str, keys: Str = "") -> u8 {
   // If the q were lost, the program would rightly keep running.
   run_as_written()
   Env.arguments = arguments.words().map(word => "{word}")
+  if not keys.is_empty() { Stdin.after(500ms, keys) }
   Stdin.after(1s, "q")
   main()
 }
@@ -125,6 +128,72 @@ test "--axis auto opens at the middle, and says so, if none is found" {
   save_raw("lost.raw", setup.scan())
   expect run("lost.raw --raw 256 --axis auto") == 0
   expect Stdout.out.contains("axis 127.5") and Stdout.out.contains("Can't find the axis")
+}
+
+fn save_faulty_pgm() {
+  var file = copy "P5 256 180 65535\n".bytes
+  for reading in Setup { ..turned, faults: turned_faults }.scan().readings.rows.join([]) {
+    file.put_be16(reading)
+  }
+
+  Fs.files["s.pgm"] = file
+}
+
+test "r replaces what was in the file with the findings" {
+  save_faulty_pgm()
+  Fs.files["out.txt"] = "An older, longer report\n".repeat(50).into_bytes()
+  expect run("s.pgm --report out.txt --axis 139.8", "r") == 0
+  expect Stdout.out.contains("Report written") and io.read_text("out.txt") == """
+    s.pgm: 256 detectors, 180 views over 360°
+    axis 139.8
+    detector 100: ring radius 39.8
+    detectors 200-215: ring radius 60.2 to 75.2
+    views 20-29: dropped
+    view 120: disagrees
+
+    """
+}
+
+test "the report has the axis as it was at the last r, however fast she types" {
+  save_faulty_pgm()
+  expect run("s.pgm --report out.txt --axis 139.8", each("rFr}", "rFrq")) == 0
+  expect io.read_text("out.txt") == """
+    s.pgm: 256 detectors, 180 views over 360°
+    axis 127.5
+    detector 100: ring radius 27.5
+    detectors 200-215: ring radius 72.5 to 87.5
+    views 20-29: dropped
+    view 120: disagrees
+
+    """
+}
+
+test "a made-up scan has a report too" {
+  expect run("--seed 2 --report out.txt", "r") == 0
+  expect io.read_text("out.txt")
+    .starts_with("Made-up scan, seed 2: 512 detectors, 720 views over 360°\naxis 255.5\n")
+}
+
+test "nothing is written until she presses r" {
+  expect run("{each("--seed 2", "scan.pgm")} --report out.txt", each("", "nvfR", "?r?")) == 0
+  expect Fs.changes_tried == 0 and not io.exists("out.txt")
+}
+
+test "if r has nowhere to write, it says so, and she carries on" {
+  (option, message) =
+    each(("--report gone/out.txt", "Can't write the report"), ("", "Start with --report NAME"))
+  Stdin.after(200ms, "r")
+  expect run("scan.pgm {option}", "l") == 0
+  expect Stdout.out.contains(message) and Stdout.out.contains("Reading 6 at detector 2")
+  expect io.list_names(".") == ["rod.pgm", "scan.pgm", "scan.raw"]
+}
+
+test "the report never replaces the scan, whatever either is called" {
+  file_details.make_symlink("scan.pgm", "link")
+  scan = io.read("scan.pgm")
+  names = ["scan.pgm", "./scan.pgm", "../here/scan.pgm", "link"]
+  expect run("{names[each(0..4)]} --report {names[each(0..4)]}", "r") == 0
+  expect Stdout.out.contains("Can't write the report") and io.read("scan.pgm") == scan
 }
 
 test "Ctrl-C isn't a success" {

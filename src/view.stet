@@ -1,7 +1,7 @@
 // The screen's layout and its text.
 import extra/term_ui as ui
 import extra/tui { Run, Style }
-import ./app { App }
+import ./app { App, Message }
 import ./keys
 import ./picture { Ink }
 import ./sinogram_panel
@@ -9,10 +9,9 @@ import ./slice_panel
 import ./status
 
 const hints = " wasd point  +- zoom  n suspect  v bad view  m mend  ? keys  q quit"
-const no_axis = " Can't find the axis "
 
 // This runs again after every key, so the state changes only inside a handler.
-pub fn show(edit app: App, ink: Ink) {
+pub fn show(edit app: App, ink: Ink, write_report: fn(App) -> Message) {
   top_line(app)
   ui.with_size((columns, rows) => panels(app, ink, columns, rows))
   ui.label(status.reading(app), style: Style { color: :cyan, bold: true })
@@ -20,6 +19,7 @@ pub fn show(edit app: App, ink: Ink) {
   findings_or_hints(app)
 
   if ui.is_pressed(:char('q')) { ui.quit() }
+  if ui.is_pressed(:char('r')) { app.say(write_report(app)) }
   ui.on_event(event => {
     :key(key, mods) = event else return false
 
@@ -37,11 +37,10 @@ fn top_line(app: App) {
   axis = " axis {app.geometry.axis()} "
   ui.row(() => {
     ui.column(width: :fill, () => ui.label(" {status.heading(app)}", style: Style { bold: true }))
-    if app.says_no_axis {
-      ui.column(width: :fixed(no_axis.size), () => ui.label(no_axis, style: Style {
-        color: :red,
-        bold: true,
-      }))
+    if app.message is some(message) {
+      padded = " {message.wording} "
+      style = Style { color: if message.is_complaint { :red } else { :green }, bold: true }
+      ui.column(width: :fixed(padded.size), () => ui.label(padded, style: style))
     }
 
     ui.column(width: :fixed(axis.size), () => ui.label(axis, style: sinogram_panel.axis_style))

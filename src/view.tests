@@ -19,8 +19,16 @@ fn numbered_scan() -> Scan {
 
 const numbered = Study.new("numbered.pgm", numbered_scan())
 
-fn render(edit session: ui.Session, edit app: App, ink: Ink = :characters) -> Frame {
-  session.render((edit provider) => with ui.View = edit provider { show(edit app, ink) })
+// The outcome is what comes of pressing r.
+fn render(
+  edit session: ui.Session,
+  edit app: App,
+  ink: Ink = :characters,
+  outcome: Message = :report_written,
+) -> Frame {
+  session.render((edit provider) => with ui.View = edit provider {
+    show(edit app, ink, _ => outcome)
+  })
 }
 
 fn screen_after(study: Study, typed: Str) -> Text {
@@ -454,4 +462,30 @@ test "that message lasts until the next key, whatever it is" {
   key = each("l", "x", "\t", "\x1b", "?", ">", "\x0c")
   expect screen_after(faulty, "nVf").contains("Can't find the axis")
   expect screen_after(faulty, "nVf{key}") == screen_after(faulty, "nV{key}")
+}
+
+test "r says what came of it beside the axis, and changes nothing else" {
+  (outcome, wording) = each<(Message, Str)>(
+    (:report_written, "Report written"),
+    (:report_failed, "Can't write the report"),
+    (:no_report_file, "Start with --report NAME"),
+  )
+  study = Study { ..faulty, name: each("s.pgm", "scans/".repeat(20)) }
+  var app = App.new(study), session = ui.Session.new((80, 24))
+  session.send_keys("+nVm>r")
+  lines = render(edit session, edit app, outcome: outcome).text().lines()
+  expect lines[0].ends_with(" {wording}  axis 50.0")
+  expect study.name != "s.pgm" or lines[0].starts_with(" s.pgm: 100 detectors, 40 views over 360°")
+  expect lines[1..] == screen_after(study, "+nVm>").lines()[1..]
+}
+
+test "what r says lasts until the next key, and takes the place of what f said" {
+  key = each("l", "x", "\t", "\x1b", "?", "}", "\x0c", "f", "r")
+  expect screen_after(faulty, "nVr{key}") == screen_after(faulty, "nV{key}")
+  expect screen_after(faulty, "fr") == screen_after(faulty, "r")
+}
+
+test "? lists r, which rests until the list is closed" {
+  expect screen_after(numbered, "?").contains("r             write the report")
+  expect screen_after(numbered, "?r") == screen_after(numbered, "?")
 }
