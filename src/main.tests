@@ -196,6 +196,47 @@ test "the report never replaces the scan, whatever either is called" {
   expect Stdout.out.contains("Can't write the report") and io.read("scan.pgm") == scan
 }
 
+// Returns the app, and what's in out.txt, which may be missing.
+fn ready_to_report() -> (App, List<u8>?) {
+  if each(false, true) { io.save("out.txt", "The last report\n") }
+  (
+    App.new(Study.new("scan.pgm", Scan { readings: scan_file.read_pgm(io.read("scan.pgm")) })),
+    Fs.files.get("out.txt"),
+  )
+}
+
+const small_report =
+  "scan.pgm: 3 detectors, 3 views over 360°\naxis 1.0\nno suspect detectors\nno bad views\n"
+
+test "a disk that's nearly full leaves the file as it was" {
+  (app, before) = ready_to_report()
+  names = io.list_names(".")
+  Fs.free_bytes = each(0, 1, 50)
+  expect write_report(app, "out.txt", "scan.pgm") == :report_failed
+  expect Fs.files.get("out.txt") == before and io.list_names(".") == names
+}
+
+test "wherever the disk or the power fails, the report is whole or isn't written" {
+  (app, before) = ready_to_report()
+  moment = each(0..30)
+  if each(false, true) { Fs.failing_calls = [moment] } else { Disk.power_loss_after = moment }
+  outcome = write_report(app, "out.txt", "scan.pgm")
+  Disk.restart(each(0..10))
+  is_whole = Fs.files.get("out.txt") == some(copy small_report.bytes)
+  expect is_whole or (outcome == :report_failed and Fs.files.get("out.txt") == before)
+
+  // Otherwise there are later moments to try.
+  if moment == 29 { expect outcome == :report_written }
+}
+
+test "the scan is kept when the disk can't say whether it's the report's file" {
+  (app, _) = ready_to_report()
+  scan = io.read("scan.pgm")
+  Fs.failing_calls = [each(0..5)]
+  expect write_report(app, "./scan.pgm", "scan.pgm") == :report_failed
+  expect Fs.files.get("scan.pgm") == some(scan)
+}
+
 test "Ctrl-C isn't a success" {
   run_as_written()
   Stdin.after(1s, "\x03")
