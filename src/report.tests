@@ -1,6 +1,9 @@
+import random
+import extra/term_ui as ui
 import ./app { Study }
-import ./plain_scan { Fault, Setup, turned, turned_faults }
+import ./plain_scan { Fault, Harm, Place, Setup, turned, turned_faults }
 import ./scan { Scan }
+import ./view
 
 fn turned_with(faults: List<Fault>) -> Scan { Setup { ..turned, faults }.scan() }
 
@@ -73,4 +76,106 @@ test "the scan's name is uncut, and can't add a line" {
   )
   lines = text(App.new(Study.new(name, turned.scan()))).lines().map(line => "{line}")
   expect lines.size == 4 and lines[0] == "{shown}: 256 detectors, 180 views over 360°"
+}
+
+fn screen_after(edit app: App, typed: Str) -> Text {
+  var session = ui.Session.new((80, 24))
+  session.send_keys(typed)
+  frame = session.render((edit provider) => with ui.View = edit provider {
+    view.show(edit app, :characters, _ => :no_report_file)
+  })
+
+  frame.text()
+}
+
+const word_ends = ascii_set(", \n")
+
+fn word_after(screen: Str, marker: Str) -> Text {
+  rest = screen.cut_text(marker).1 else panic("the screen doesn't say {marker}")
+  "{rest[..rest.find_in_or_end(word_ends)]}"
+}
+
+// A fault's number, and its ring radius or its flaw, as the screen gives them.
+type Stop { place: Int, remark: Text }
+
+// Presses a jump key until it comes around again. Returns the stops in rising order.
+fn stops_of(
+  edit app: App,
+  key: Str,
+  before_place: Str,
+  finding: Str,
+  before_remark: Str,
+) -> List<Stop> {
+  var stops = List<Stop>()
+  loop {
+    screen = screen_after(edit app, key)
+    some(said) = screen.cut_text(finding).1 else break
+    place = word_after(screen, before_place).to_int() else panic("that's no number")
+    if stops.any(stop => stop.place == place) { break }
+    stops.push(Stop { place, remark: word_after(said, before_remark) })
+  }
+
+  stops.sorted_by(stop => stop.place)
+}
+
+// Adjacent stops have the same count of sound lines before them.
+fn Stop.sound_before(self, stops: [Stop]) -> Int {
+  @place - stops.count(other => other.place < @place)
+}
+
+fn numbered(noun: Str, run: [Stop]) -> Text {
+  (first, last) = (run[0].place, run[run.size - 1].place)
+  if run.size == 1 { "{noun} {first}" } else { "{noun}s {first}-{last}" }
+}
+
+// Copies the findings from the screen, as an engineer would by hand.
+fn copied_report(take app: App) -> Text {
+  screen = screen_after(edit app, "")
+  var copied = "{screen.cut_text("  ").0.trim()}\naxis {word_after(screen, " axis ")}\n"
+  if screen.contains("│Too few good views") { copied.add("too few good views\n") }
+  if screen.contains("│0 suspect detectors") { copied.add("no suspect detectors\n") }
+
+  suspects = stops_of(edit app, "n", "at detector ", " Suspect ", "ring radius ")
+  for run in suspects.chunks_by(stop => stop.sound_before(suspects)) {
+    radii = run.map(stop => stop.remark).sorted_by(radius => radius.pad_start(8))
+    (least, greatest) = (radii[0], radii[radii.size - 1])
+    copied.add("{numbered("detector", run)}: ring radius {least}")
+    copied.add(if least == greatest { "\n" } else { " to {greatest}\n" })
+  }
+
+  if screen.contains("│0 bad views") { copied.add("no bad views\n") }
+  views = stops_of(edit app, "v", ", view ", " Bad view ", ": ")
+  for run in views.chunks_by(stop => (stop.sound_before(views), stop.remark)) {
+    copied.add("{numbered("view", run)}: {run[0].remark}\n")
+  }
+
+  copied
+}
+
+// A small scan, whose faults often touch each other or an end.
+fn drawn_scan(edit rng: random.Rng) -> Scan {
+  shape = Geometry { views: 30, detectors: 64, arc: :full }
+  var faults = List<Fault>()
+  for _ in 0..rng.below(7) {
+    harm: Harm = if rng.below(2) == 0 { :set_to(0.0) } else { :times(0.6) }
+    place = Place { seed: u16(rng.below(65536)), size: u8(rng.below(256)) }
+    if rng.below(2) == 0 {
+      (first, last) = place.among(shape.detectors, 6)
+      faults.push(:in_detectors(first, last, harm))
+    } else {
+      (first, last) = place.among(shape.views, 8)
+      faults.push(:in_views(first, last, harm))
+    }
+  }
+
+  scan = Setup { faults, seed: rng.below(1000), shape, radius: 20.0, offset: 5.0 }.scan()
+  first_repeat = 1 + rng.below(27)
+  plain_scan.with_repeats(scan, List.filled_by(rng.below(4), later => Size(first_repeat + later)))
+}
+
+test "the report is what she would copy from the screen, with the jump keys" (seed: Int) {
+  var rng = random.new(seed)
+  var app = App.new(Study.new("s.pgm", drawn_scan(edit rng)))
+  app.set_axis(Along.units(rng.below(631)))
+  expect text(app) == copied_report(app)
 }
