@@ -32,6 +32,9 @@ pub fn find(scan: Scan) -> Faults {
   claim every view in result.bad_views { view < views.rows.size }
   claim every view in result.good_views { view < views.rows.size }
 
+  // No fault is listed twice.
+  claim is_rising(result.suspects) and is_rising(result.bad_views)
+
   // In a scan that has noise, every view that equals the one before it is a repeat.
   claim every view: Size {
     result.repeats.has(view)

@@ -26,6 +26,10 @@ pub fn Geometry.axis(self) -> Along { @middle() + @shift }
 
 // The radius of the ring that a faulty detector draws in the slice.
 pub fn Geometry.ring_radius(self, detector: Size) -> Along {
+  // The detector is that far from the axis, on one side or the other.
+  claim result >= 0.0
+    and ((@axis() + result).units == 10 * detector or (@axis() - result).units == 10 * detector)
+
   (Along.units(10 * detector) - @axis()).abs()
 }
 

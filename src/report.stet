@@ -1,10 +1,13 @@
 // The findings as text, for whoever repairs the scanner.
 import ./app { App }
 import ./geometry { Along, Geometry }
+import ./grid { is_rising }
 import ./status
 
 // The adjacent detectors or views on one line of the report. The last is included.
 data Span { first: Size, last: Size } where first <= last
+
+spec fn Span.has(self, place: Int) -> Bool { @first <= place <= @last }
 
 pub fn text(app: App) -> Text {
   var lines: List<Text> = [printable(status.heading(app)), "axis {app.geometry.axis()}"]
@@ -25,8 +28,16 @@ fn printable(heading: Str) -> Text {
 
 fn suspect_lines(app: App) -> List<Text> {
   suspects = app.study.faults.suspects
-  if app.study.has_too_few_good_views() { return ["too few good views"] }
-  if suspects.is_empty() { return ["no suspect detectors"] }
+  if suspects.is_empty() {
+    return [
+      if app.study.has_too_few_good_views() {
+        "too few good views"
+      } else {
+        "no suspect detectors"
+      },
+    ]
+  }
+
   spans_of(suspects, _ => true).map(span => {
     (least, greatest) = span.ring_radii(app.geometry)
     radii = if least == greatest { "{least}" } else { "{least} to {greatest}" }
@@ -43,11 +54,30 @@ fn bad_view_lines(app: App) -> List<Text> {
 
 // Joins the places that are adjacent and of the same kind.
 fn spans_of<Kind: Equal>(places: [Size], kind_of: fn(Size) -> Kind) -> List<Span> {
+  // No fault is left out, named twice or made up.
+  claim every place: Size {
+    result.count(span => span.has(place)) == places.count(listed => listed == place)
+  }
+
+  // So a span's first member speaks for the others.
+  claim every span in result {
+    every place in span.first + 1..span.last + 1 { kind_of(place) == kind_of(span.first) }
+  }
+
+  // The spans rise, and two touch only if they're of different kinds.
+  claim if is_rising(places) {
+    every at in 1..result.size {
+      (earlier, later) = (result[at - 1], result[at])
+      earlier.last < later.first
+        and (earlier.last + 1 < later.first or kind_of(later.first) != kind_of(earlier.first))
+    }
+  }
+
   var spans = List<Span>()
   for place in places {
     if edit spans.last() is some(span)
         and span.last + 1 == place
-        and kind_of(span.last) == kind_of(place) {
+        and kind_of(place) == kind_of(span.first) {
       span.last = place
     } else {
       spans.push(Span { first: place, last: place })
@@ -59,6 +89,13 @@ fn spans_of<Kind: Equal>(places: [Size], kind_of: fn(Size) -> Kind) -> List<Span
 
 // Returns the least and the greatest. The least isn't at an end if the axis is inside the span.
 fn Span.ring_radii(self, geometry: Geometry) -> (Along, Along) {
+  claim every detector in @first..@last + 1 {
+    result.0 <= geometry.ring_radius(detector) <= result.1
+  }
+
+  claim any detector in @first..@last + 1 { geometry.ring_radius(detector) == result.0 }
+  claim any detector in @first..@last + 1 { geometry.ring_radius(detector) == result.1 }
+
   var least = geometry.ring_radius(@first), greatest = least
   for detector in @first..=@last {
     radius = geometry.ring_radius(detector)
