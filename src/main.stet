@@ -15,6 +15,8 @@ import ./scan { Scan }
 import ./scan_file
 import ./view
 
+claim never uses files except [files.read, write_report]
+
 // Shows a sinogram beside its slice, and picks out faulty detectors and bad views. FILE is a PGM
 // with a row for each view and a column for each detector. With no FILE, a scan is made up.
 data Options {
@@ -90,6 +92,21 @@ fn set_axis(edit app: App, given: Str) -> Bool {
 }
 
 fn write_report(app: App, report_path: Path?, scan_path: Path?) -> Message {
+  // A file is only changed by one save, which replaces it whole, with the report as it is now.
+  claim never uses files except [files.read, io.save]
+  claim io.save.calls.size <= 1
+  claim before io.save(path, contents, _) {
+    report_path == some(path) and contents == report.text(app).bytes
+  }
+
+  // The scan is never saved over.
+  claim before io.save(path, _, _) {
+    if scan_path is some(source) { last io.is_same_file(source, path) returned false }
+  }
+
+  // She's told that it's written exactly when it is.
+  claim (result == :report_written) == (io.save returned _)
+
   target = report_path else return :no_report_file
   {
     // This is asked each time, since a link may have changed while the screen was open.
