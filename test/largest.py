@@ -1,6 +1,6 @@
 #!/usr/bin/env python3
-"""Makes up the largest scan that the options allow, jumps to one of its faults, and finds
-its axis."""
+"""Makes up the largest scan that the options allow, jumps to one of its faults, finds
+its axis and writes its report."""
 import os
 import pty
 import select
@@ -10,7 +10,8 @@ import termios
 ours, theirs = pty.openpty()
 termios.tcsetwinsize(theirs, (50, 200))
 program = subprocess.Popen(
-    [os.environ["PROGRAM"], "--seed", "1", "--detectors", "16384", "--views", "16384"],
+    [os.environ["PROGRAM"], "--seed", "1", "--detectors", "16384", "--views", "16384"]
+    + ["--report", "out.txt"],
     stdin=theirs,
     stdout=theirs,
     env={**os.environ, "TERM": "xterm-256color"},
@@ -33,6 +34,13 @@ try:
     wait_for(b"axis 8196.5")
     os.write(ours, b"f\x0c")
     wait_for(b"axis 8191.5")
+    os.write(ours, b"r")
+    wait_for(b"Report written")
+    with open("out.txt", encoding="utf-8") as report:
+        heading, axis, *findings = report.read().splitlines()
+    assert heading == "Made-up scan, seed 1: 16,384 detectors, 16,384 views over 360°"
+    assert axis == "axis 8191.5"
+    assert [line.split()[0] for line in findings] == ["detector"] * 4 + ["view"] * 3
     os.write(ours, b"q")
     wait_for(b"\x1b[?1049l")  # This puts the shell's screen back.
     assert program.wait(30) == 0

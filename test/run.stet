@@ -64,6 +64,16 @@ fn large_pgm() -> List<u8> {
   file
 }
 
+const large_report = """
+  large.pgm: 4,096 detectors, 3,600 views over 360°
+  axis 2047.5
+  detector 3000: ring radius 952.5
+  detectors 3500-3531: ring radius 1452.5 to 1483.5
+  view 123: dropped
+  views 200-231: disagrees
+
+  """
+
 // A cylinder that turns about an axis at 1100.3.
 fn turned_pgm() -> List<u8> {
   var file = copy "P5 2048 1800 65535\n".bytes
@@ -79,7 +89,7 @@ fn turned_pgm() -> List<u8> {
 }
 
 fn main() {
-  program = settings.program("PROGRAM") else panic("PROGRAM isn't set")
+  program = settings.text("PROGRAM") else panic("PROGRAM isn't set")
   _ = play("{program}", [("", "4 suspect detectors"), ("l", "at detector 257, view 360")])
 
   io.save("turned.pgm", turned_pgm())
@@ -97,7 +107,7 @@ fn main() {
 
   file = large_pgm()
   io.save("large.pgm", file)
-  _ = play("{program} large.pgm", [
+  _ = play("{program} large.pgm --report out.txt", [
     ("", "Reading 22280 at detector 2048, view 1800"),
     ("n", "Reading 777 at detector 3000, view 1800"),
     ("", "Suspect 1 of 33: disagrees in 3567 of 3600 views"),
@@ -106,7 +116,19 @@ fn main() {
     ("nv", "Reading 28512 at detector 3500, view 200"),
     ("NNVV", "at detector 3531, view 231"),
     ("f", "Can't find the axis"),
+    ("r", "Report written"),
   ])
+
+  written = io.read_text("out.txt")
+  if written != large_report { panic("the report says {written}") }
+
+  refusal = [("", "axis"), ("r", "Can't write the report")]
+  _ = play("{program} large.pgm --report large.pgm", refusal)
+  _ = play("{program} large.pgm --report gone/out.txt", refusal)
+  if io.exists("gone") { panic("it made a folder") }
+  if not exec.output("{program} --help").contains("--report NAME") {
+    panic("--help lacks --report")
+  }
 
   if io.read("large.pgm") != file { panic("the file has changed") }
 }
