@@ -11,6 +11,7 @@ Build it with `stet build`, and then:
     tmp/main scan.pgm --arc half --attenuation
     tmp/main scan.pgm --axis 139.8            # the axis is behind this place along the row
     tmp/main scan.pgm --axis auto             # finds the axis, as the f key does
+    tmp/main scan.pgm --report out.txt        # the r key writes the findings to out.txt
 
 A file is taken to hold X-ray counts, in which air is bright, over a full turn. `--arc half` says that it covers 180°, and `--attenuation` that air is dark. It needs a terminal of about 80 by 24, and a larger one shows more.
 
@@ -28,9 +29,24 @@ A file is taken to hold X-ray counts, in which air is bright, over a full turn. 
 | `n` `N` | Next and previous suspect detector, marked ▲ |
 | `v` `V` | Next and previous bad view, marked ◀ |
 | `m` | Mend the slice by omitting the faults. If the rings go, those detectors drew them |
+| `r` | Write the findings to the file that `--report` names |
 | `?` `q` | List the keys, and quit |
 
 To look closely at a fault, press `n`, then `+` a few times, then `c`. NOTES.md says how faults are judged.
+
+## The report
+Start with `--report NAME`, set the axis, and press `r`. That writes the findings to NAME as UTF-8 text, for whoever repairs the scanner, and replaces what was in it. Nothing is written until then.
+
+    s.pgm: 256 detectors, 180 views over 360°
+    axis 139.8
+    detector 100: ring radius 39.8
+    detectors 200-215: ring radius 60.2 to 75.2
+    views 20-29: dropped
+    view 120: disagrees
+
+Adjacent suspects share a line, with the least and the greatest of their ring radii. A bad view is "dropped", "repeated" or "disagrees", and adjacent ones of the same kind share a line. Where there are none, it says "no suspect detectors" or "too few good views", and "no bad views". The radii go by the axis as it was at that `r`, so press it again if you move the axis.
+
+The top line then says "Report written", "Can't write the report" or "Start with --report NAME". It can't be written if its folder is missing or can't be written to, if the disk is full, or if NAME is the scan's own file. The file then holds what it did before, or the whole new report if the disk failed at the very end, and never a part of one.
 
 ## The axis
 The axis is the place along the row that the object turns about, and the top line shows it. It starts at the middle, which is 127.5 of 256 detectors. If it's wrong, a pin looks like a ring, edges double, and the track runs beside the pin's shadow. Press `f`, or tune it with `{` `}` and then `<` `>` until the slice is sharp. Next time, pass that number to `--axis`. The slice, the track, the ray and the ring radii follow it. The faults don't depend on it.
@@ -95,6 +111,12 @@ These cover the calls that return. It isn't proved that the program never panics
 - The slice is always the one that was reconstructed for the axis as it's now set. That the reconstruction is centered on it is only tested.
 - The axis that's found doesn't depend on where it was. Two scans that have the same suspects and bad views, and differ only in those, give the same one. None is found if half of the views or more are bad. That it's right, and the rest of when it's refused, is only tested.
 
+**The report**
+- The lists of suspects and bad views, which the jump keys go by, are in rising order and have no fault twice. Grouping a list for the report puts each of its faults in exactly one group, and nothing else in any. The groups rise, each is of one kind, and two touch only if their kinds differ.
+- A group's radii are the least and the greatest of its detectors' distances from the axis. Turning the groups into lines of text, and that those agree with the screen, is only tested.
+- The program changes no file except by the library's all-or-nothing save of the whole report, at most once each time that it's asked for one. The outcome is "Report written" exactly when that save succeeds. That a failing disk or a power cut leaves no part of a report is only tested.
+- If a scan was opened from a file, it saves only after the system has just said that the report's file isn't that one.
+
 **Cursors and the track**
 - A jump goes to one of this scan's suspects or bad views if there's any, and passes over none.
 - The cursor stays inside the part of the scan that's shown.
@@ -102,6 +124,7 @@ These cover the calls that return. It isn't proved that the program never panics
 - Lighting the track lights exactly the pixels that cover its readings. Putting those pixels and the cursors on the screen is only tested.
 
 ## What's only tested
-The survey, the ray, the slice, the ring radius, the axis's number and mark on the screen, the made-up scan, which key does what, how the options and the file reach the code above, and the rest of the drawing. The tests check that planted faults, singly, in blocks of random size and place, at both ends and recurring along the scan, are found and no others, that the slice has the object's densities, and that the drawn track follows the rays and lies in a pin's shadow. Single faults are also drawn on cylinders of random size near the axis, over half a turn and a full one, but not on their rims. Sound cylinders and tubes are drawn right on the axis too, in counts and in attenuations. Faint detectors are drawn at any place in the scan of one off-center cylinder, and so are runs of repeated views on others. That the list says "Too few good views" is tested for any number of lost views. The axis is searched for on drawn cylinders, tubes and pins anywhere in a row of 256, over both arcs and in both quantities, and on made-up scans. A script checks that its keys take under half a second at 2,048 detectors and 1,800 views. No scan from a real scanner has been tried.
+The survey, the ray, the slice, the ring radius and the axis's number and mark on the screen, the made-up scan, which key does what, how the options and the file reach the code above, and the rest of the drawing. The tests check that planted faults, singly, in blocks of random size and place, at both ends and recurring along the scan, are found and no others, that the slice has the object's densities, and that the drawn track follows the rays and lies in a pin's shadow. Single faults are also drawn on cylinders of random size near the axis, over half a turn and a full one, but not on their rims. Sound cylinders and tubes are drawn right on the axis too, in counts and in attenuations. Faint detectors are drawn at any place in the scan of one off-center cylinder, and so are runs of repeated views on others. That the list says "Too few good views" is tested for any number of lost views. The axis is searched for on drawn cylinders, tubes and pins anywhere in a row of 256, over both arcs and in both quantities, and on made-up scans. A script checks that its keys take under half a second at 2,048 detectors and 1,800 views. On drawn scans, the report is compared with one that's copied from the screen, by pressing the jump keys. No scan from a real scanner has been tried.
 
-At run time, the program is only allowed to read the file that it's given, and can't write any.
+## What it may read and write
+At run time, the program is only allowed to read the scan that it's given, and to read and write what `--report` names. It saves a report by writing a hidden file beside that one and renaming it, so a crash may leave the hidden file there until the next `r`. A device such as /dev/stdout is written directly. Without `--report` it can't write any file.
