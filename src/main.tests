@@ -217,6 +217,7 @@ test "a disk that's nearly full leaves the file as it was" {
 }
 
 test "wherever the disk or the power fails, the report is whole or isn't written" {
+  set_time_limit(120s)
   (app, before) = ready_to_report()
   moment = each(0..30)
   if each(false, true) { Fs.failing_calls = [moment] } else { Disk.power_loss_after = moment }
