@@ -85,46 +85,53 @@ Some scans can't settle the answer:
 - **A block's ends have to show.** If one is lost in the object's steep edge, or against a dead block or a long run of repeats near an end of the scan, it's guessed, and sound neighbors may be listed.
 
 ## What's proved
-These cover the calls that return. It isn't proved that the program never panics.
+These cover the calls that return. It isn't proved that the program never panics. Which key does what, how the options reach the code, and what's drawn on the screen are only tested, except where a rule here says otherwise.
 
 **Readings**
-- The status line gives the grid's own integer at the cursor's detector and view. No key changes the scan, and zoom and contrast don't move the cursor.
+- The status line's text gives the stored integer at the cursor's detector and view. No key changes the scan, and zoom and contrast don't move the cursor.
 - A PGM or a raw file gives exactly the integers that are stored in it. A PGM's shape, and the size of a binary reading, are those in its header.
 - A raw file, or a binary PGM with a sound header, is accepted exactly when its size fits. That a sound plain PGM is accepted is only tested.
 
-**Faults.** A line here is a detector or a view.
-- A view is bad exactly when it's blank, equals the one before it in a scan that has noise, or differs from its neighbors by more than its tolerance at more than a quarter of the detectors. Telling whether a scan has noise is only tested.
-- A detector is suspected exactly when the good views in which it differs from its neighbors are more than half of all the views. So one view is never enough, unless it's the whole scan.
+**Faults.** It's proved that the rules below are followed, and not that every real fault is found. They start from a survey, which is only tested. It says whether the scan has noise, which detectors and views look stuck, garbled or faint, and where there are blocks and shifts in level. A wrong survey can hide a fault or blame a sound detector, and REVIEWS.md has faults that are missed.
+- A view is bad exactly when all of its readings are the same, it equals the one before it in a scan that has noise, or it disagrees with its neighbors at more than a quarter of the detectors.
+- A detector is suspected exactly when the good views in which it disagrees with its neighbors are more than half of all the views. So one view is never enough, unless it's the whole scan.
 - A bad view blames no detector. Two scans that have the same bad views, and differ only in those, have the same suspects.
-- A line's neighbors are the nearest trusted lines on each side. Every line is trusted until it fails, unless it looks stuck, garbled or faint, is a repeat, or lies in a block. No suspect or bad view is ever a neighbor.
-- A member of a block may be judged by that block's ends instead, and never by another's. If a block has trusted lines within 8 of it, it uses only those.
-- A reading never counts against a line if it's within half the tolerance of the three neighbors on each side, even in a block. That doesn't cover a block that has neighbors on just one side, whose members are judged by its end alone.
-- A detector that looks faint may instead be held against the straight line through its nearest trusted neighbor on each side, or through two on one side if the other has none within 6. A reading then counts only if it's off that line by more than 1% and one count, in the direction of the fault.
-- Otherwise the tolerance is one count more than 1.5 times the median second difference of the trusted lines nearby. That's about three times the noise only if most of those lines are sound, which isn't proved. For the object's curve it may be two counts more than three of those second differences, or ten at an edge or beside an untrusted line, up to 0.5% of the line's mean. Only for a line that's cut off on one side can it be more: up to three times the usual slope, or a thirtieth of the mean.
-- Every line is judged, unless each side of it has no trusted line or is cut off. A trusted line is cut off from neighbors that lie beyond two or more untrusted lines, or beyond a lasting shift in level. So the first view and the last are judged if the two next to them are trusted and the level doesn't shift there, whatever lies beyond those. The same goes for detectors.
+- No suspect or bad view ever serves as a neighbor.
 
-**Those proofs stop at the survey** that finds the stuck, the garbled and the faint lines, the blocks and the shifts in level, which is only tested. They hold whatever it finds, so a wrong survey could still hide a fault or blame a sound line.
+What it takes to disagree is proved too. A *line* here is a detector or a view. It's *trusted* until it's found faulty, unless it's a repeat or the survey doubts it or puts it in a block.
+- A line's neighbors are the nearest trusted lines on each side. A reading disagrees if it's above both sides, or below both, by more than the tolerance. With neighbors on just one side, the slope there is allowed for.
+- A member of a block may be judged by that block's ends instead, and never by another's. If a block has trusted lines within 8 of it, it uses only those.
+- With neighbors on both sides, a reading never disagrees if it's within half the tolerance of the three on each side, even in a block.
+- A detector that looks faint may instead be compared with the level that its two nearest trusted neighbors lead to. Those are one on each side, or two on one side if the other has none within 6. A reading then disagrees only if it's off by more than 1% and one count, in the direction of the fault.
+- Otherwise the tolerance is one count more than 1.5 times the roughness, which is the median second difference of the trusted lines nearby. That's about three times the noise only if most of those lines are sound, which isn't proved.
+- For the object's curve, the tolerance may rise to three times the roughness, or ten times at an edge or beside an untrusted line. That stops at 0.5% of the line's mean, and two counts may be added.
+- A trusted line is *cut off* from neighbors that lie beyond two or more untrusted lines, or beyond a lasting shift in level. Only then can its tolerance be wider still, up to three times the usual slope or a thirtieth of its mean.
+- A line goes unjudged only if, on both sides, it's cut off or has no trusted line. So the first and the last are judged if the two next to them are trusted and the level doesn't shift there.
 
 **The axis**
-- It's always within the row. Only its own keys move it: by their distance as far as an end, to the middle, or to what's found. If nothing is found it stays, and only then is the message set.
+- It's always within the row. No keys but its own move it: by their distance as far as an end, to the middle, or to what's found.
+- If `f` finds nothing, the axis stays and she's told so. It finds nothing if half of the views or more are bad.
 - Setting it changes no reading and no fault, and moves neither cursor.
-- The slice is always the one that was reconstructed for the axis as it's now set. That the reconstruction is centered on it is only tested.
-- The axis that's found doesn't depend on where it was. Two scans that have the same suspects and bad views, and differ only in those, give the same one. None is found if half of the views or more are bad. That it's right, and the rest of when it's refused, is only tested.
+- The slice is never left over from an earlier axis. That it's centered on the axis is only tested.
+- The axis that's found doesn't depend on where it was, or on the readings of the listed suspects and bad views. A fault that isn't listed, or an uneven beam, can still pull it. That it's right, and when else it's refused, is only tested.
 
 **The report**
-- The lists of suspects and bad views, which the jump keys go by, are in rising order and have no fault twice. Grouping a list for the report puts each of its faults in exactly one group, and nothing else in any. The groups rise, each is of one kind, and two touch only if their kinds differ.
-- A group's radii are the least and the greatest of its detectors' distances from the axis. Turning the groups into lines of text, and that those agree with the screen, is only tested.
-- The program changes no file except by the library's all-or-nothing save of the whole report, at most once each time that it's asked for one. The outcome is "Report written" exactly when that save succeeds. That a failing disk or a power cut leaves no part of a report is only tested.
-- If a scan was opened from a file, it saves only after the system has just said that the report's file isn't that one.
+- The lists of suspects and bad views, which the jump keys go by, are in rising order and have no fault twice.
+- Grouping a list for the report puts each fault in exactly one group, and adds none. The groups rise, and adjacent faults share one exactly when they're of the same kind.
+- A group's radii are the least and the greatest of its detectors' distances from the axis.
+- The program changes no file except by saving the whole report under the name that it's given, at most once for each `r`. She's told "Report written" exactly when that save succeeds.
+- It saves only after the system has just said that the report's name and the scan's name don't lead to the same file. **That doesn't protect a scan that has been renamed since it was opened, or whose link now leads elsewhere.**
+
+The rest is only tested: that `r` does save when it can, that the report's text gives those groups and agrees with the screen, which kind each bad view is, and that a failing disk or a power cut leaves no part of a report.
 
 **Cursors and the track**
 - A jump goes to one of this scan's suspects or bad views if there's any, and passes over none.
 - The cursor stays inside the part of the scan that's shown.
-- In each view, the track is at the detector whose ray crosses the center of the pixel under the slice's cursor, measured from the axis that's set, and is missing only if that ray misses the row. That holds to a hundred-thousandth of a detector, in rows of up to a billion, given the library's sine and cosine. Enter puts the cursor there.
-- Lighting the track lights exactly the pixels that cover its readings. Putting those pixels and the cursors on the screen is only tested.
+- In each view, the track is at the detector whose ray crosses the point under the slice's cursor, going by the axis that's set. It's missing only if that ray misses the row. Enter puts the cursor there. That holds to a hundred-thousandth of a detector, in rows of up to a billion, given the library's sine and cosine.
+- Lighting the track lights exactly the pixels that cover its readings.
 
 ## What's only tested
-The survey, the ray, the slice, the ring radius and the axis's number and mark on the screen, the made-up scan, which key does what, how the options and the file reach the code above, and the rest of the drawing. The tests check that planted faults, singly, in blocks of random size and place, at both ends and recurring along the scan, are found and no others, that the slice has the object's densities, and that the drawn track follows the rays and lies in a pin's shadow. Single faults are also drawn on cylinders of random size near the axis, over half a turn and a full one, but not on their rims. Sound cylinders and tubes are drawn right on the axis too, in counts and in attenuations. Faint detectors are drawn at any place in the scan of one off-center cylinder, and so are runs of repeated views on others. That the list says "Too few good views" is tested for any number of lost views. The axis is searched for on drawn cylinders, tubes and pins anywhere in a row of 256, over both arcs and in both quantities, and on made-up scans. A script checks that its keys take under half a second at 2,048 detectors and 1,800 views. On drawn scans, the report is compared with one that's copied from the screen, by pressing the jump keys. No scan from a real scanner has been tried.
+The survey, the ray, the slice, the ring radius and the axis's number and mark on the screen, the made-up scan, the keys, the options and the rest of the drawing. The tests check that planted faults, singly, in blocks of random size and place, at both ends and recurring along the scan, are found and no others, that the slice has the object's densities, and that the drawn track follows the rays and lies in a pin's shadow. Single faults are also drawn on cylinders of random size near the axis, over half a turn and a full one, but not on their rims. Sound cylinders and tubes are drawn right on the axis too, in counts and in attenuations. Faint detectors are drawn at any place in the scan of one off-center cylinder, and so are runs of repeated views on others. That the list says "Too few good views" is tested for any number of lost views. The axis is searched for on drawn cylinders, tubes and pins anywhere in a row of 256, over both arcs and in both quantities, and on made-up scans. A script checks that its keys take under half a second at 2,048 detectors and 1,800 views. On drawn scans, the report is compared with one that's copied from the screen, by pressing the jump keys. No scan from a real scanner has been tried.
 
 ## What it may read and write
 At run time, the program is only allowed to read the scan that it's given, and to read and write what `--report` names. It saves a report by writing a hidden file beside that one and renaming it, so a crash may leave the hidden file there until the next `r`. A device such as /dev/stdout is written directly. Without `--report` it can't write any file.
