@@ -45,3 +45,42 @@ These follow README.md or NOTES.md, or neither rules them out, but they could hu
 - **One stuck detector renames dropped views.** With views 20 to 24 at 0 and detector 50 stuck at 65535, the report says "view 20: disagrees" and "views 21-24: repeated". That points the repairer at the wrong fault.
 - **`--report /dev/stdout` says "Report written", but she never sees it.** The screen is drawn over it at once, and with the output sent to a file the program won't start. README.md gives it as an example. `/dev/stderr`, sent to a file, works.
 - **`--report` replaces any other scan without asking,** as in `a.pgm --report b.pgm`.
+
+## 2027-01-07, at fa9e71a
+This looks where the review above didn't. The code hasn't changed since, so its bugs are still open. I ran the built program on a terminal, and tried:
+- 550 made-up scans of 11 shapes, and 300 drawn sound ones with low counts or a tube that flickers. Sound blocks, plates, bars and grids of holes or pins too.
+- Frozen, dark, garbled and recurring faults, torn views and a scan that stops early, at up to 4,096 detectors or 2,008 views. Also faults that were in the counts before those became attenuations.
+- The slice as a picture, and 1,200 random keys, after each of which the reading and the track were checked against the file and the geometry.
+- Keys while the help is open, pasting, resizing, signals, a hang-up, a scan from a pipe, a deleted scan, a hard link and a name that isn't UTF-8.
+
+Nothing panicked or lost data. Every made-up scan gave four suspects, three bad views and the right axis. The largest opens in 4 s, and then takes 0.2 s for a key.
+
+The scans below are built as above, and are the ticket's scan unless they give another. Each bug was tried with three seeds for the noise, and showed with all of them unless it says otherwise.
+
+### Bugs
+1. **In attenuations, a fault that recurs along the scan gets the sound views blamed.**
+   - Input: attenuations, with every tenth view (0, 10, … 170) times 1.1.
+   - Right: those 18 views and no others, as in counts. README.md says that a fault may recur as often as every fourth view, and rule 8 of NOTES.md that a sound view isn't blamed for lying next to a faulty one.
+   - Seen: from 72 to 126 sound views are called bad, and from 2 to 12 of the faulty ones aren't. One report has "views 1-9", "views 71-79" and "views 81-89", but not view 0, 10, 70, 80 or 90. It also says "too few good views", and `f` finds no axis.
+   - With 0.9 in place of 1.1, about 30 sound views are listed, as in "views 73-105". Every fourth, fifth or eighth view goes wrong too.
+2. **A stuck block is missed, or listed only in part, if it's stuck near the level of the shadow.**
+   - Input: detectors 160 to 191 freeze, and give their reading from view 0 in every view. Or detectors 128 to 159 read 17000 in every view, where sound ones read about 16300.
+   - Right: the whole block. README.md says that a stuck one of any width is reported whole. Neither has an end in a steep edge. Detector 191 in the first, and 128 in the second, is over 3% off its sound neighbor in more than 110 of the 180 views.
+   - Seen: "no suspect detectors". So it was at 17200 with two of the seeds, where detector 128 is that far off in 163 views.
+   - With detectors 96 to 127 frozen, one seed lists 96-107, one lists 96, 97 and 99, and one lists them all.
+3. **In attenuations, sound detectors beside a weak block are listed with it.**
+   - Input: detectors 72 to 103 have their counts times 0.5, before the counts are turned into attenuations. Or detectors 80 to 111 times 0.3, in the same way.
+   - Right: those 32 detectors, as in counts, by rule 8 of NOTES.md. The block's ends are plain to see: each is a step of about 6,900 or 12,000, and the rim never comes within 14 detectors of them.
+   - Seen: "detectors 62-103" and "detectors 62-111", or from 61. So up to 19 sound detectors go to the repairer, and the ring radii are out by as much.
+4. **A sound scan of an object with a grid of pins or holes has bad views.**
+   - Input: no faults, A = 139.8, the cylinder (95, 8, 0, 0.01), and 49 pins (2, 8 + 16i, 16j, 0.1) for i and j from −3 to 3. Or holes (4, 8 + 16i, 16j, −0.01) in their place.
+   - Right: "no bad views". Nothing is wrong with the scanner, such a grid is an ordinary test object, and none of README.md's limits covers it.
+   - Seen: views 13, 32, 58, 77, 103, 122, 148 and 167 "disagree" with the pins, and view 90 with the holes. With A = 127.5, a scan of 90 views had 9 such views with the holes, and one of 360 had none with either (one seed).
+   - This follows the proved rule of a quarter of the detectors, so the owner may prefer to give it as a limit.
+
+### For the owner to decide
+- **In attenuations, a dead block at an end of the row gives a clean report and a wrong axis.** With detectors 0 to 63 at 0, `f` gives 142.9, and with 0 to 95 it gives 155.8. README.md says that they're taken for air, but these cut into the shadow. In counts they're listed and `f` refuses.
+- **The pin can hardly be seen in the slice.** In the ticket's scan it's 11 times as dense as the plastic. At 80 by 24 it's one pixel of gray 250, in plastic of about 238, and no key changes the slice's contrast. README.md has her judge the axis by how a pin looks.
+- **Forgetting `--arc half` can give a wrong axis with no warning.** With θ = v° and the one disk (60, 0, 20, 0.01), opened as a full turn, `f` gives 152.5 for 139.8. Five of the seven objects that I tried were refused.
+- **So can air that's far past saturation, in half a turn.** With θ = v°, `--arc half` and counts cut off at 22000, `f` gives 140.9. It's right with a cut at 30000, or in a full turn.
+- **`r` does nothing while the list of keys is open,** and says nothing. If she presses it on reading it there, and then `q`, which does work, she leaves with no report or with an old one.
