@@ -2,6 +2,7 @@
 import file_details
 import sockets { FakeSignals }
 import system { FakeDisk, FakeEnv, FakeLog, FakeStdin, FakeStdout }
+import tasks
 import unix { FakeTerminal }
 import ./plain_scan { Setup, turned, turned_faults }
 
@@ -194,6 +195,50 @@ test "the report never replaces the scan, whatever either is called" {
   names = ["scan.pgm", "./scan.pgm", "../here/scan.pgm", "link"]
   expect run("{names[each(0..4)]} --report {names[each(0..4)]}", "r") == 0
   expect Stdout.out.contains("Can't write the report") and io.read("scan.pgm") == scan
+}
+
+// Presses r once something else has happened to the files, while the screen is open.
+fn report_after(arguments: Str, change: fn() fails io.Error) {
+  (_, code) = tasks.all(
+    () => {
+      _ = tasks.sleep(200ms)
+      change()
+    },
+    () => run(arguments, "r"),
+  )
+  expect code == 0
+}
+
+// Puts a PGM or a raw scan in the file m. Returns its bytes, and the options that it takes.
+fn each_scan() -> (List<u8>, Str) {
+  (name, options) = each(("scan.pgm", ""), ("scan.raw", "--raw 3"))
+  io.rename("./{name}", "m")
+  (io.read("m"), options)
+}
+
+test "the report doesn't replace a scan that's been renamed to it" {
+  (scan, options) = each_scan()
+  report_after("m {options} --report renamed", () => io.rename("m", "renamed"))
+  expect Stdout.out.contains("Can't write the report") and io.read("renamed") == scan
+}
+
+test "the report doesn't replace a scan whose link now leads elsewhere" {
+  (scan, options) = each_scan()
+  file_details.make_symlink("m", "latest")
+  report_after("latest {options} --report m", () => {
+    io.remove("latest")
+    file_details.make_symlink("rod.pgm", "latest")
+  })
+
+  expect Stdout.out.contains("Can't write the report") and io.read("m") == scan
+}
+
+test "an old report is still replaced once the scan has been renamed" {
+  scan = io.read("scan.pgm")
+  io.save("out.txt", "The last report\n")
+  report_after("scan.pgm --report out.txt", () => io.rename("scan.pgm", "renamed"))
+  expect Stdout.out.contains("Report written") and io.read_text("out.txt") == small_report
+  expect io.read("renamed") == scan
 }
 
 // Returns the app, and what's in out.txt, which may be missing.
