@@ -241,6 +241,61 @@ test "an old report is still replaced once the scan has been renamed" {
   expect io.read("renamed") == scan
 }
 
+type Name = m | other | out
+
+// What may happen to the files while the screen is open. A move to another disk makes a new file.
+type Shuffle = rename | move_to_disk | hard_link | symlink | remove
+
+fn Shuffle.apply(self, from: Name, to: Name) {
+  (source, target) = (from.path(), to.path())
+  if from == to { return }
+  match self {
+    :rename => io.rename(source, target)
+    :move_to_disk => {
+      io.save("moving", io.read(source))
+      io.remove(source)
+      io.rename("moving", target)
+    }
+    :hard_link => file_details.make_hard_link(source, target)
+    :symlink => {
+      io.remove(target)
+      file_details.make_symlink(source, target)
+    }
+    :remove => io.remove(source)
+  }
+}
+
+fn Name.path(self) -> Path {
+  match self {
+    :m => "m"
+    :other => "other"
+    :out => "out"
+  }
+}
+
+fn names_that_hold(scan: [u8]) -> List<Name> {
+  Name.all.filter(name => (io.read(name.path()) catch _ { [] }) == scan)
+}
+
+test "whatever happens to its names, every one that leads to the scan still does after r" (
+  shuffles: [(Shuffle, Name, Name); 3],
+  report: Name,
+) {
+  (scan, options) = each_scan()
+  file_details.make_symlink("m", "other")
+  var holders = List<Name>()
+  report_after("{each("m", "other")} {options} --report {report.name}", () => {
+    // Some can't be done, such as renaming a file that's gone.
+    for (shuffle, from, to) in shuffles {
+      shuffle.apply(from, to) catch _ {}
+    }
+
+    holders = names_that_hold(scan)
+  })
+
+  expect names_that_hold(scan) == holders
+}
+
 // Returns the app, and what's in out.txt, which may be missing.
 fn ready_to_report() -> (App, List<u8>?) {
   if each(false, true) { io.save("out.txt", "The last report\n") }
