@@ -10,7 +10,7 @@ None.
 4. The jump keys reach every suspect detector and every bad view, and stop nowhere else.
 5. The lit track goes through the readings whose rays cross the point under the slice's cursor.
 6. The cursor is always on a reading that's on the screen.
-7. Looking at a scan never changes its file. Nor does writing a report.
+7. Looking at a scan never changes its file. Nor does writing a report, whatever has happened to the scan's name.
 8. A sound detector or view isn't blamed for lying next to a faulty one, or a block of them.
 9. The slice, the track, the ray and the ring radius all go by the axis that the screen shows, however it was set.
 10. Setting the axis changes no reading and no fault, and doesn't move the sinogram's cursor.
@@ -28,7 +28,7 @@ None.
 - The axis's mark is among the detectors' numbers, above the sinogram. A number that it would touch is left out.
 - The axis that's found doesn't depend on where it was before. If none is found it stays, and "Can't find the axis" shows until the next key, even one that does nothing.
 - Faults are judged without the axis. A centered object's rims are taken to mirror each other about the middle of the row, wherever the axis is set or found.
-- If `--report` names the scan's own file, by any path or link, `r` says "Can't write the report" and writes nothing. The report's file isn't looked at until she presses `r`.
+- If `--report` names the scan's own file, by any path or link, or the name that it was opened by, or an exact copy of it, `r` says "Can't write the report" and writes nothing. The report's file isn't looked at until she presses `r`.
 - What `r` says shows until the next key, even one that does nothing. A heading that leaves no room for a message is cut short while that shows.
 - A control character in the scan's name is a `?` in the report, so the heading is always one line.
 - A reading disagrees if it's above the medians of the three neighbors on both sides, or below both, by more than the tolerance. At an edge of the scan it's held against the one side, with an allowance for the slope there. If a block hides that slope, it's also taken from the three nearest neighbors.

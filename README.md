@@ -46,7 +46,7 @@ Start with `--report NAME`, set the axis, and press `r`. That writes the finding
 
 Adjacent suspects share a line, with the least and the greatest of their ring radii. A bad view is "dropped", "repeated" or "disagrees", and adjacent ones of the same kind share a line. Where there are none, it says "no suspect detectors" or "too few good views", and "no bad views". The radii go by the axis as it was at that `r`, so press it again if you move the axis.
 
-The top line then says "Report written", "Can't write the report" or "Start with --report NAME". It can't be written if its folder is missing or can't be written to, if the disk is full, or if NAME is the scan's own file. The file then holds what it did before, or the whole new report if the disk failed at the very end, and never a part of one.
+The top line then says "Report written", "Can't write the report" or "Start with --report NAME". It can't be written if its folder is missing or can't be written to, if the disk is full, or if NAME is the open scan, whatever that's called by then, or an exact copy of it. Any other file is replaced without asking, even another scan. The file then holds what it did before, or the whole new report if the disk failed at the very end, and never a part of one.
 
 ## The axis
 The axis is the place along the row that the object turns about, and the top line shows it. It starts at the middle, which is 127.5 of 256 detectors. If it's wrong, a pin looks like a ring, edges double, and the track runs beside the pin's shadow. Press `f`, or tune it with `{` `}` and then `<` `>` until the slice is sharp. Next time, pass that number to `--axis`. The slice, the track, the ray and the ring radii follow it. The faults don't depend on it.
@@ -120,9 +120,9 @@ What it takes to disagree is proved too. A *line* here is a detector or a view. 
 - Grouping a list for the report puts each fault in exactly one group, and adds none. The groups rise, and adjacent faults share one exactly when they're of the same kind.
 - A group's radii are the least and the greatest of its detectors' distances from the axis.
 - The program changes no file except by saving the whole report under the name that it's given, at most once for each `r`. She's told "Report written" exactly when that save succeeds.
-- It saves only after the system has just said that the report's name and the scan's name don't lead to the same file. **That doesn't protect a scan that has been renamed since it was opened, or whose link now leads elsewhere.**
+- It saves only after the system has just said that the report's name leads neither to the file that's held open as the scan, nor to where the scan's name now leads.
 
-The rest is only tested: that `r` does save when it can, that the report's text gives those groups and agrees with the screen, which kind each bad view is, and that a failing disk or a power cut leaves no part of a report.
+The rest is only tested: that the file that's held open is the one that was read, that a copy of it is spared, that `r` does save when it can, that the report's text gives those groups and agrees with the screen, which kind each bad view is, and that a failing disk or a power cut leaves no part of a report.
 
 **Cursors and the track**
 - A jump goes to one of this scan's suspects or bad views if there's any, and passes over none.

@@ -56,8 +56,12 @@ fn Options.conflict(self) -> LogLine? {
   none
 }
 
-fn open(path: Path, name: Str, options: Options) -> Study {
-  bytes = io.read(path)
+// The scan's file is kept open, so that it can still be told from others once its name has changed.
+type Source { path: Path, file: io.File }
+
+fn open(path: Path, name: Str, options: Options) -> (Study, Source?) {
+  file = io.open(path)
+  bytes = file.read_all()
   readings = if options.raw is some(detectors) {
     scan_file.read_raw(bytes, detectors)
   } else {
@@ -65,7 +69,7 @@ fn open(path: Path, name: Str, options: Options) -> Study {
   }
 
   quantity: scan.Quantity = if options.attenuation { :attenuation } else { :counts }
-  Study.new(name, Scan { readings, arc: options.arc, quantity })
+  (Study.new(name, Scan { readings, arc: options.arc, quantity }), Source { path, file })
 }
 
 fn make_up(options: Options) -> Study {
@@ -91,7 +95,15 @@ fn set_axis(edit app: App, given: Str) -> Bool {
   true
 }
 
-fn write_report(app: App, report_path: Path?, scan_path: Path?) -> Message {
+// Whether a path leads to the scan. A move to another disk leaves only a copy, so that counts too.
+fn Source.is_at(self, path: Path) -> Bool {
+  if io.is_same_file(@path, path) { return true }
+  (own, other) = (@file.stat(), io.stat(path) else return false)
+  own.is_same_file(other)
+    or (own.kind == :file and own.size == other.size and io.read(path) == @file.read_all())
+}
+
+fn write_report(app: App, report_path: Path?, source: Source?) -> Message {
   // A file is only changed by one save, which replaces it whole, with the report as it is now.
   claim never uses files except [files.read, io.save]
   claim io.save.calls.size <= 1
@@ -99,9 +111,14 @@ fn write_report(app: App, report_path: Path?, scan_path: Path?) -> Message {
     report_path == some(path) and contents == report.text(app).bytes
   }
 
-  // The scan is never saved over.
+  // The scan is never saved over, under the name that it was opened by or any other.
   claim before io.save(path, _, _) {
-    if scan_path is some(source) { last io.is_same_file(source, path) returned false }
+    if source is some(scan_source) {
+      last io.is_same_file(scan_source.path, path) returned false
+        and last io.File.stat(scan_source.file) returned own
+        and last io.stat(path) returned found
+        and if found is some(other) { (own.device, own.inode) != (other.device, other.inode) }
+    }
   }
 
   // She's told that it's written exactly when it is.
@@ -109,8 +126,8 @@ fn write_report(app: App, report_path: Path?, scan_path: Path?) -> Message {
 
   target = report_path else return :no_report_file
   {
-    // This is asked each time, since a link may have changed while the screen was open.
-    if scan_path is some(source) and io.is_same_file(source, target) { return :report_failed }
+    // This is asked each time, since names may have changed while the screen was open.
+    if source is some(scan_source) and scan_source.is_at(target) { return :report_failed }
     io.save(target, report.text(app))
   } catch io.Error(_) {
     return :report_failed
@@ -120,12 +137,12 @@ fn write_report(app: App, report_path: Path?, scan_path: Path?) -> Message {
 }
 
 // Takes over the terminal, runs the view until it ends, and then puts the terminal back.
-fn run_on_screen(edit app: App, report_path: Path?, scan_path: Path?) -> ui.Ending {
+fn run_on_screen(edit app: App, report_path: Path?, source: Source?) -> ui.Ending {
   ink: Ink = if terminal.palette(:output) is :ansi256 | :true_color { :grays } else { :characters }
   (ending, received) = terminal.full_screen(time_to_stop, screen => with ScreenIo = screen.io() {
     ui.run(edit app, ui.Options { uses_mouse: false }, (edit draft, edit provider) => {
       with ui.View = edit provider {
-        view.show(edit draft, ink, shown => write_report(shown, report_path, scan_path))
+        view.show(edit draft, ink, shown => write_report(shown, report_path, source))
       }
     })
   })
@@ -139,7 +156,7 @@ fn main() -> u8 {
   options = cli.read<Options>("sinoview") catch e { return cli.report(e) }
   if options.conflict() is some(message) { return cli.report(cli.invalid("sinoview", message)) }
 
-  study = if options.file is some(file) {
+  (study, source) = if options.file is some(file) {
     open(file.path(), file.text(), options) catch e {
       return match e {
         io.Error(problem) => io.report(1, "sinoview: {problem}")
@@ -147,7 +164,7 @@ fn main() -> u8 {
       }
     }
   } else {
-    make_up(options)
+    (make_up(options), none)
   }
 
   var app = App.new(study)
@@ -156,7 +173,7 @@ fn main() -> u8 {
     return cli.report(cli.invalid("sinoview", "--axis has to be auto or a number from 0 to {last}"))
   }
 
-  ending = run_on_screen(edit app, options.report?.path(), options.file?.path()) catch e {
+  ending = run_on_screen(edit app, options.report?.path(), source) catch e {
     return io.report(1, "sinoview: can't use the terminal: {e}")
   }
 

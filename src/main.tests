@@ -296,11 +296,12 @@ test "whatever happens to its names, every one that leads to the scan still does
   expect names_that_hold(scan) == holders
 }
 
-// Returns the app, and what's in out.txt, which may be missing.
-fn ready_to_report() -> (App, List<u8>?) {
+// Returns the app, its scan's file, and what's in out.txt, which may be missing.
+fn ready_to_report() -> (App, Source?, List<u8>?) {
   if each(false, true) { io.save("out.txt", "The last report\n") }
   (
     App.new(Study.new("scan.pgm", Scan { readings: scan_file.read_pgm(io.read("scan.pgm")) })),
+    Source { path: "scan.pgm", file: io.open("scan.pgm") },
     Fs.files.get("out.txt"),
   )
 }
@@ -309,19 +310,19 @@ const small_report =
   "scan.pgm: 3 detectors, 3 views over 360°\naxis 1.0\nno suspect detectors\nno bad views\n"
 
 test "a disk that's nearly full leaves the file as it was" {
-  (app, before) = ready_to_report()
+  (app, source, before) = ready_to_report()
   names = io.list_names(".")
   Fs.free_bytes = each(0, 1, 50)
-  expect write_report(app, "out.txt", "scan.pgm") == :report_failed
+  expect write_report(app, "out.txt", source) == :report_failed
   expect Fs.files.get("out.txt") == before and io.list_names(".") == names
 }
 
 test "wherever the disk or the power fails, the report is whole or isn't written" {
   set_time_limit(120s)
-  (app, before) = ready_to_report()
+  (app, source, before) = ready_to_report()
   moment = each(0..30)
   if each(false, true) { Fs.failing_calls = [moment] } else { Disk.power_loss_after = moment }
-  outcome = write_report(app, "out.txt", "scan.pgm")
+  outcome = write_report(app, "out.txt", source)
   Disk.restart(each(0..10))
   is_whole = Fs.files.get("out.txt") == some(copy small_report.bytes)
   expect is_whole or (outcome == :report_failed and Fs.files.get("out.txt") == before)
@@ -331,10 +332,10 @@ test "wherever the disk or the power fails, the report is whole or isn't written
 }
 
 test "the scan is kept when the disk can't say whether it's the report's file" {
-  (app, _) = ready_to_report()
+  (app, source, _) = ready_to_report()
   scan = io.read("scan.pgm")
   Fs.failing_calls = [each(0..5)]
-  expect write_report(app, "./scan.pgm", "scan.pgm") == :report_failed
+  expect write_report(app, "./scan.pgm", source) == :report_failed
   expect Fs.files.get("scan.pgm") == some(scan)
 }
 
