@@ -146,3 +146,55 @@ test "a centered cylinder's axis is found, and a centered tube's is near or not 
   found = axis_of(Setup { ..cylinder, bore: 85.0, density: 0.02 }.scan())
   expect found is none or is_within(found, 2.0, axis)
 }
+
+fn is_right_or_refused(scan: Scan, truth: F64) -> Bool {
+  found = axis_of(scan)
+  found is none or is_within(found, 0.5, truth)
+}
+
+test "a beam that's dimmer at the ends, or tilted, gives the right axis or none" {
+  (density, dimming, tilt) = each(
+    (0.01, 0.05, 0.0),
+    (0.01, 0.1, 0.0),
+    (0.01, 0.2, 0.0),
+    (0.003, 0.1, 0.0),
+    (0.003, 0.0, 0.01),
+  )
+  counts = Setup { ..turned, density, dimming, tilt }.scan()
+  expect is_right_or_refused(each(counts, as_attenuations(counts)), 139.8)
+}
+
+test "a beam that's flat, or too even to matter, is no reason to refuse" {
+  (density, dimming) = each((0.01, 0.0), (0.003, 0.0), (0.01, 0.01))
+  expect is_within(
+    axis_of(Setup { ..turned, density, dimming, seed: each(1..4) }.scan()),
+    0.5,
+    139.8,
+  )
+}
+
+test "a detector that's dead in too few views to be a suspect gives the right axis or none" {
+  (dead, first, last) = each((20, 0, 89), (60, 120, 179), (220, 120, 179))
+  scan = changed(turned.scan(), (view, detector, reading) => {
+    if detector == dead and first <= view <= last { 0 } else { reading }
+  })
+
+  found = faults.find(scan)
+  expect found.suspects.is_empty() and found.bad_views.is_empty()
+  expect is_right_or_refused(scan, 139.8)
+}
+
+fn with_stray(scan: Scan, view: Size, detector: Size, stray: u16) -> Scan {
+  changed(scan, (row, column, reading) => if (row, column) == (view, detector) {
+    stray
+  } else {
+    reading
+  })
+}
+
+test "one stray reading at the end of the row is no fault, and no reason to refuse" {
+  scan = with_stray(turned.scan(), 50, 1, 65535)
+  found = faults.find(scan)
+  expect found.suspects.is_empty() and found.bad_views.is_empty()
+  expect is_within(find(scan, found), 0.5, 139.8)
+}

@@ -32,6 +32,10 @@ pub data Setup {
   rods: List<Rod> = [],
   // The detector that the axis is behind, if it isn't at the middle of the row.
   axis: F64? = none,
+  // How much dimmer the beam is at both ends of the row, and how much brighter at the last than at
+  // the first.
+  dimming: F64 = 0.0,
+  tilt: F64 = 0.0,
 }
 
 // A cylinder with a pin where the slice's point starts, on a scanner whose axis is off the middle.
@@ -59,7 +63,7 @@ pub fn Setup.scan(self) -> Scan {
     center = axis + @offset * angle.cos()
     var counts = List.filled_by(@shape.detectors, detector => {
       miss = F64(detector) - center
-      40_000.0 * (-@density * (half_chord(@radius, miss) - half_chord(@bore, miss))).exp()
+      @beam_at(detector) * (-@density * (half_chord(@radius, miss) - half_chord(@bore, miss))).exp()
     })
 
     turn = @shape.degrees(view).to_radians()
@@ -91,6 +95,12 @@ pub fn Setup.scan(self) -> Scan {
   }
 
   Scan { readings: Grid.new(@shape.detectors, rows), arc: @shape.arc, quantity: @quantity }
+}
+
+fn Setup.beam_at(self, detector: Size) -> F64 {
+  last = F64(@shape.detectors - 1)
+  off_middle = (2.0 * F64(detector) - last) / (last + 1.0)
+  40_000.0 * (1.0 - @dimming * off_middle.powi(2)) * (1.0 + @tilt * F64(detector) / last)
 }
 
 fn half_chord(radius: F64, miss: F64) -> F64 { max(0.0, radius * radius - miss * miss).sqrt() }
