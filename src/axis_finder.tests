@@ -198,3 +198,73 @@ test "one stray reading at the end of the row is no fault, and no reason to refu
   expect found.suspects.is_empty() and found.bad_views.is_empty()
   expect is_within(find(scan, found), 0.5, 139.8)
 }
+
+// Draws the turned scan's object at any density from light to heavy, about any axis that it fits.
+fn any_turned(edit rng: random.Rng, arc: Arc) -> Setup {
+  Setup {
+    ..turned,
+    seed: rng.below(1_000_000),
+    density: 0.003 + 0.01 * rng.float(),
+    bearing: 360.0 * rng.float(),
+    axis: 115.0 + 25.0 * rng.float(),
+    shape: over(arc),
+  }
+}
+
+test "whatever the beam's curve and tilt, the axis is right or refused" (seed: Int, arc: Arc) {
+  var rng = random.new(seed)
+  var setup = any_turned(edit rng, arc)
+
+  // The mild ones are the hardest to tell.
+  setup.dimming = 0.3 * (1.5 * rng.float() - 0.5).powi(3)
+  setup.tilt = 0.05 * (2.0 * rng.float() - 1.0).powi(3)
+  expect is_right_or_refused(setup.scan(), setup.axis else panic("it's drawn"))
+}
+
+test "whichever detectors fail for a part of the scan, the axis is right or refused" (
+  seed: Int,
+  arc: Arc,
+  block: Place,
+  run: Place,
+) {
+  var rng = random.new(seed)
+  setup = any_turned(edit rng, arc)
+  (first, last) = block.among(256, if rng.chance(0.5) { 1 } else { 16 })
+  (start, end) = run.among(180, 80)
+
+  // They fail all through a run of views, or in any of them by chance.
+  (is_run, share) = (rng.chance(0.5), 0.4 * rng.float())
+  is_failing =
+    List.filled_by(180, view => if is_run { start <= view <= end } else { rng.chance(share) })
+  percent = [0, 50, 80, 150][rng.below(4)]
+  scan = changed(setup.scan(), (view, detector, reading) => {
+    is_hit = is_failing[view] and first <= detector <= last
+    if is_hit { u16(Int(reading) * percent / 100) } else { reading }
+  })
+
+  expect is_right_or_refused(scan, setup.axis else panic("it's drawn"))
+}
+
+test "one stray reading anywhere neither moves the axis nor hides it" (
+  seed: Int,
+  arc: Arc,
+  quantity: Quantity,
+  place: (Place, Place),
+  stray: u16,
+) {
+  var rng = random.new(seed)
+  cylinder = Setup { ..any_turned(edit rng, arc), quantity }
+  setup = each(cylinder, Setup { ..cylinder, radius: 0.0 })
+  scan = with_stray(setup.scan(), place.0.among(180, 1).0, place.1.among(256, 1).0, stray)
+  expect is_within(axis_of(scan), 0.5, setup.axis else panic("it's drawn"))
+}
+
+test "thin pins are no reason to refuse, though the detectors catch them unevenly" {
+  pins = [
+    Rod { x: -40.0, y: 40.0, radius: 3.0, density: 0.1 },
+    Rod { x: 30.0, y: -70.0, radius: 1.8, density: 0.1 },
+  ]
+  wire = Rod { x: -40.0, y: 40.0, radius: 0.8, density: 0.3 }
+  setup = Setup { ..turned, radius: 0.0, rods: each(pins, [wire]), quantity: each(Quantity.all) }
+  expect is_within(axis_of(setup.scan()), 0.5, 139.8)
+}
