@@ -18,6 +18,7 @@ None.
 12. The report names every fault that the jump keys reach, once, and no others.
 13. The report's axis and ring radii are those that the screen gives when she presses `r`.
 14. A report is written whole or not at all.
+15. `f` refuses rather than give an axis that an uneven beam, or a fault that isn't listed, has pulled by over half a detector, as far as the readings show those. One stray reading is no reason to refuse.
 
 ## Other rules
 - Detectors and views are numbered from 0. A point and a ring's radius are measured from the axis, in detectors.

@@ -53,11 +53,15 @@ The axis is the place along the row that the object turns about, and the top lin
 
 `f` follows the middle of the object's shadow, which swings about the axis. It leaves out the suspects and the bad views. In a sound scan with noise of up to 1%, it's right to within half a detector.
 
-**The rule is that it has to see the whole shadow clearly in more than half of the views, and see it run off the row in none.** Otherwise the axis stays where it was, and the screen says "Can't find the axis". The limits are these:
-- **Views.** Only good ones count, and it takes 8 at least.
+**The rule is that it has to see the whole shadow clearly in more than half of the views, and see it run off the row in no two running.** Otherwise the axis stays where it was, and the screen says "Can't find the axis". The limits are these:
+- **Views.** Only good ones count, and it takes 8 at least. One that a stray reading spoils is left out.
 - **A shadow** is darker than the air by four times the noise, and by a fiftieth of its own depth, for 3 detectors or more. So faint faults that weren't reported can pass for an object in a scan of air.
 - **Running off** is coming within a 64th of the row of either end, and 3 detectors at least, plus one. That's 5 of 256. Suspects at an end shorten the row. The two ends have to read alike, so air that's uneven by as much as a shadow is taken for one.
-- **Clearly** means that the shadow's middle follows its wave to a standard error of 0.15 detectors, and that what suspects hide could move it by no more than 2 on average. With 1% noise and 180 views, an object has to stop about a tenth of the X-rays. A wide one that's fainter may be refused even with a pin in it. So may a scan in which a block of over 16 suspects lies on the shadow's slope.
+- **Clearly** means that nothing but the object moves the shadow's middle by much:
+  - **Noise** leaves a standard error of 0.15 detectors at most. With 1% noise and 180 views, an object has to stop about a tenth of the X-rays. A wide one that's fainter may be refused even with a pin in it.
+  - **An uneven beam** moves the axis by a quarter of a detector at most, going by a parabola through the air at the ends of the row. So a wide object that's off the middle may be refused if the beam is 2% dimmer at the ends, and a light one if it tilts by a third of a percent. What the air doesn't show can still give a wrong axis: a dip behind the object, or any unevenness if the air is all saturated or reads 0.
+  - **A fault that comes and goes** takes the middle off its wave by 0.15 detectors at most, beyond what noise and fine detail do. With a very faint object or thin, dense pins, those can hide a fault that moves the axis by a detector or so.
+  - **What suspects hide** could move it by no more than 2 on average. A block of over 16 on the shadow's slope may be too much.
 
 What suspects hide is filled in from their neighbors. So the answer can be out by two or three detectors if a block hides a rim, or a pin where it lingers, most of all in half a turn. The same goes for a tube that's centered on the axis, since its wall is suspected. **Place the test object off center** for this too.
 
@@ -113,7 +117,7 @@ What it takes to disagree is proved too. A *line* here is a detector or a view. 
 - If `f` finds nothing, the axis stays and she's told so. It finds nothing if half of the views or more are bad.
 - Setting it changes no reading and no fault, and moves neither cursor.
 - The slice is never left over from an earlier axis. That it's centered on the axis is only tested.
-- The axis that's found doesn't depend on where it was, or on the readings of the listed suspects and bad views. A fault that isn't listed, or an uneven beam, can still pull it. That it's right, and when else it's refused, is only tested.
+- The axis that's found doesn't depend on where it was, or on the readings of the listed suspects and bad views. That it's right, and when else it's refused, as for an uneven beam or a fault that isn't listed, is only tested.
 
 **The report**
 - The lists of suspects and bad views, which the jump keys go by, are in rising order and have no fault twice.
@@ -131,7 +135,7 @@ The rest is only tested: that the file that's held open is the one that was read
 - Lighting the track lights exactly the pixels that cover its readings.
 
 ## What's only tested
-The survey, the ray, the slice, the ring radius and the axis's number and mark on the screen, the made-up scan, the keys, the options and the rest of the drawing. The tests check that planted faults, singly, in blocks of random size and place, at both ends and recurring along the scan, are found and no others, that the slice has the object's densities, and that the drawn track follows the rays and lies in a pin's shadow. Single faults are also drawn on cylinders of random size near the axis, over half a turn and a full one, but not on their rims. Sound cylinders and tubes are drawn right on the axis too, in counts and in attenuations. Faint detectors are drawn at any place in the scan of one off-center cylinder, and so are runs of repeated views on others. That the list says "Too few good views" is tested for any number of lost views. The axis is searched for on drawn cylinders, tubes and pins anywhere in a row of 256, over both arcs and in both quantities, and on made-up scans. A script checks that its keys take under half a second at 2,048 detectors and 1,800 views. On drawn scans, the report is compared with one that's copied from the screen, by pressing the jump keys. No scan from a real scanner has been tried.
+The survey, the ray, the slice, the ring radius and the axis's number and mark on the screen, the made-up scan, the keys, the options and the rest of the drawing. The tests check that planted faults, singly, in blocks of random size and place, at both ends and recurring along the scan, are found and no others, that the slice has the object's densities, and that the drawn track follows the rays and lies in a pin's shadow. Single faults are also drawn on cylinders of random size near the axis, over half a turn and a full one, but not on their rims. Sound cylinders and tubes are drawn right on the axis too, in counts and in attenuations. Faint detectors are drawn at any place in the scan of one off-center cylinder, and so are runs of repeated views on others. That the list says "Too few good views" is tested for any number of lost views. The axis is searched for on drawn cylinders, tubes and pins anywhere in a row of 256, over both arcs and in both quantities, and on made-up scans. It has to be right or refused under drawn beams and with detectors that fail in some of the views, and right with a stray reading anywhere. A script checks that its keys take under half a second at 2,048 detectors and 1,800 views. On drawn scans, the report is compared with one that's copied from the screen, by pressing the jump keys. No scan from a real scanner has been tried.
 
 ## What it may read and write
 At run time, the program is only allowed to read the scan that it's given, and to read and write what `--report` names. It saves a report by writing a hidden file beside that one and renaming it, so a crash may leave the hidden file there until the next `r`. A device such as /dev/stdout is written directly. Without `--report` it can't write any file.

@@ -1,5 +1,7 @@
 // Finds an object's shadow in a profile, which has the attenuation at each detector along the row.
 // Air may have any level there, so it's taken from the ends.
+import arrays
+import ./grid { lines_where }
 import ./steps { mean, median }
 import ./stretch { Stretch }
 
@@ -8,17 +10,16 @@ const narrowest = 3
 
 pub const shortest_row = 3 * narrowest
 
-// The middle is the shadow's center of mass, in detectors from the start of the profile.
-pub type Shadow = missing | runs_off | whole(middle: F64)
+// The middle is the shadow's center of mass, in detectors from the start of the profile. The blur
+// is about how far that may be out in a sound view.
+pub type Shadow = missing | runs_off | whole(middle: F64, blur: F64)
 
 // Returns how much darker than the air a shadow has to be. That's about four times the noise, and a
 // fiftieth of its own depth.
 pub fn faintest(profile: [F64]) -> F64 {
   require profile.size >= shortest_row
 
-  bends = List.filled_by(profile.size - 2, at => {
-    (profile[at] - 2.0 * profile[at + 1] + profile[at + 2]).abs()
-  })
+  bends = List.filled_by(profile.size - 2, at => bend_at(profile, at + 1).abs())
 
   darkest = profile.max() else panic("the row has detectors")
   max(2.5 * median(bends), (darkest - clearer_end(profile)) / 50.0)
@@ -54,7 +55,33 @@ pub fn find(profile: [F64], faintest_shade: F64) -> Shadow {
     moment += (value - air) * F64(at)
   }
 
-  if mass > 0.0 { :whole(moment / mass) } else { :missing }
+  if mass <= 0.0 { return :missing }
+  middle = moment / mass
+
+  // Noise bends the profile, by six times its own variance. So does detail that's finer than a
+  // detector, which is weighed differently from one view to the next.
+  var variance = 0.0
+  for at in 1..profile.size - 1 {
+    if is_weighed[at] {
+      variance += (bend_at(profile, at) * (F64(at) - middle)).powi(2) / 6.0
+    }
+  }
+
+  :whole(middle, variance.sqrt() / mass)
+}
+
+fn bend_at(profile: [F64], at: Size) -> F64 {
+  profile[at - 1] - 2.0 * profile[at] + profile[at + 1]
+}
+
+// Returns the places at each end that see only air. It keeps clear of the shadow's faint fringes.
+pub fn air_in(profile: [F64], faintest_shade: F64) -> List<Size> {
+  require profile.size >= shortest_row
+
+  runs = runs_above(profile, clearer_end(profile) + faintest_shade)
+  gaps = [runs.first()?.start else profile.size, profile.size - (runs.last()?.end else 0)]
+  [left, right] = arrays.map(gaps, gap => max(gap * 3 / 4, margin_of(profile)))
+  lines_where(profile.size, at => at < left or at >= profile.size - right)
 }
 
 // A shadow that runs off both ends can leave them equal, but it doesn't leave them level.

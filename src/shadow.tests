@@ -20,7 +20,7 @@ test "a shadow's middle is its center of mass, whatever the level of the air" {
     ([(20.3, 5.0)], 20.3),
     ([(50.0, 10.0), (200.0, 20.0)], 170.0),
   )
-  expect shadow_in(profile_of(cylinders, 0.1, each(none, 1))) is :whole(middle)
+  expect shadow_in(profile_of(cylinders, 0.1, each(none, 1))) is :whole(middle, _)
     and middle.is_near(expected, 0.3)
 }
 

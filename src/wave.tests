@@ -20,3 +20,12 @@ test "the error is about how far the level is out, over many fits" {
   actual = mean(fits.map(found => (found.level - 139.8).powi(2))).sqrt()
   expect 0.9 < mean(fits.map(found => found.error)) / actual < 1.1
 }
+
+test "a stray is left out, even among a few samples, and noise isn't" {
+  var samples = samples_over(each(180.0, 360.0), 0.1, 1).chunks(each(1, 3)).map(chunk => chunk[0])
+  expect without_strays(samples, 0.25).size == samples.size
+  stray = each(0, 5, samples.size - 1)
+  samples[stray].value += 20.0
+  kept = without_strays(samples, 0.25)
+  expect kept.size == samples.size - 1 and fit(kept).level.is_near(139.8, 0.3)
+}
