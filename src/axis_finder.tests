@@ -268,3 +268,9 @@ test "thin pins are no reason to refuse, though the detectors catch them unevenl
   setup = Setup { ..turned, radius: 0.0, rods: each(pins, [wire]), quantity: each(Quantity.all) }
   expect is_within(axis_of(setup.scan()), 0.5, 139.8)
 }
+
+test "the axis is found in attenuations although every tenth view is off" {
+  harm: plain_scan.Harm = :times(each(1.1, 0.9))
+  faults = List.filled_by(18, step => plain_scan.Fault.in_views(10 * step, 10 * step, harm))
+  expect is_within(axis_of(Setup { ..turned, faults, quantity: :attenuation }.scan()), 0.5, 139.8)
+}

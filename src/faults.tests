@@ -1118,3 +1118,15 @@ test "the first or last view isn't blamed beside any run of repeats" (
 
   expect find(plain_scan.with_repeats(setup.scan(), lost)).bad_views == lost
 }
+
+fn in_every(period: Size, phase: Size, harm: Harm) -> List<plain_scan.Fault> {
+  lines_where(180, view => view % period == phase)
+    .map(view => plain_scan.Fault.in_views(view, view, harm))
+}
+
+test "in attenuations, views that are off by a tenth are found alone, however often they recur" {
+  (period, gain) = each((10, 1.1), (10, 0.9), (4, 1.1), (5, 1.1), (8, 1.1))
+  faults = in_every(period, 0, :times(gain))
+  setup = Setup { ..plain_scan.turned, faults, quantity: :attenuation, seed: each(1..4) }
+  expect listed(setup.scan()) == setup.planted()
+}
