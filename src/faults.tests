@@ -1130,3 +1130,33 @@ test "in attenuations, views that are off by a tenth are found alone, however of
   setup = Setup { ..plain_scan.turned, faults, quantity: :attenuation, seed: each(1..4) }
   expect listed(setup.scan()) == setup.planted()
 }
+
+// Draws a cylinder with a pin, whose shadow covers from half of the row to three quarters.
+fn any_object(edit rng: random.Rng, arc: Arc, quantity: Quantity) -> Setup {
+  radius = 64.0 + 30.0 * rng.float()
+  Setup {
+    seed: rng.below(1_000_000),
+    radius,
+    offset: 5.0 + 10.0 * rng.float(),
+    bearing: 360.0 * rng.float(),
+    density: (0.6 + 0.7 * rng.float()) / radius,
+    rods: [plain_scan.Rod { x: -0.7 * radius, y: -0.2 * radius, radius: 4.0, density: 0.1 }],
+    axis: 115.0 + 25.0 * rng.float(),
+    shape: Geometry { ..plain_scan.turned.shape, arc },
+    quantity,
+  }
+}
+
+test "weak or strong views are found alone, in a run or recurring, however much air there is" (
+  seed: Int,
+  arc: Arc,
+  quantity: Quantity,
+  drift: Drift,
+  run: Place,
+) {
+  var rng = random.new(seed)
+  period = 4 + rng.below(9)
+  faults = each([run.in_views(22, drift.harm)], in_every(period, rng.below(period), drift.harm))
+  setup = Setup { ..any_object(edit rng, arc, quantity), faults }
+  expect listed(setup.scan()) == setup.planted()
+}
