@@ -167,8 +167,10 @@ data Change { size: F64, scatter: F64, flicker: F64 }
 
 fn change_between(from: [u16], to: [u16], kind: Kind, floor: Int = 0) -> Change {
   samples = min(from.size, max_samples)
+  var blanks = 0
   var ratios = List.filled_by(samples, sample => {
     at = sample * from.size / samples
+    if max(from[at], to[at]) <= floor { blanks += 1 }
 
     // The 1 gives a reading of 0 a logarithm.
     (F64(max(to[at], floor)) + 1.0) / (F64(max(from[at], floor)) + 1.0)
@@ -177,9 +179,17 @@ fn change_between(from: [u16], to: [u16], kind: Kind, floor: Int = 0) -> Change 
   ratios.sort()
   (low, high) = ranked(ratios, samples / 4)
 
+  // A gain doesn't show where two views both read nothing, as air does in attenuations. Those
+  // ratios of 1 would make a step look half its size, so the rest go by themselves, if there are
+  // enough.
+  if kind == :views and samples - blanks > samples / 8 {
+    start = ratios.partition_point(ratio => ratio < 1.0)
+    ratios.remove_range(start, start + blanks)
+  }
+
   // The greatest fall, and the greatest rise, that enough of the line shows. They cross if exactly
   // half of a detector's readings change, which isn't enough.
-  (fall, rise) = ranked(ratios, kind.allowed(samples))
+  (fall, rise) = ranked(ratios, min(kind.allowed(samples), ratios.size / 2))
   Change {
     size: if fall > rise { in_common([fall, rise]) } else { (fall + rise) / 2.0 },
     scatter: (high - low) / 2.0,
