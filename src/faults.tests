@@ -1160,3 +1160,31 @@ test "weak or strong views are found alone, in a run or recurring, however much 
   setup = Setup { ..any_object(edit rng, arc, quantity), faults }
   expect listed(setup.scan()) == setup.planted()
 }
+
+// These detectors give their reading from one view in all of them.
+fn frozen(scan: Scan, first: Size, last: Size, moment: Size) -> Scan {
+  scan_by(180, 256, (view, detector) => {
+    scan.readings.rows[if first <= detector <= last { moment } else { view }][detector]
+  })
+}
+
+test "a block that freezes in the shadow is found whole" {
+  first = each(160, 96)
+
+  // In draw 104 the block's ends happen to read most like their neighbors.
+  scan = Setup { ..plain_scan.turned, seed: each(1, 2, 3, 104) }.scan()
+  expect listed(frozen(scan, first, first + 31, 0)) == (run_of(first, 32), [])
+}
+
+test "a block that's stuck near the level of the shadow is found whole" {
+  faults: List<plain_scan.Fault> = [:in_detectors(128, 159, :set_to(each(17000.0, 17200.0)))]
+  setup = Setup { ..plain_scan.turned, faults, seed: each(1..4) }
+  expect listed(setup.scan()) == setup.planted()
+}
+
+test "air that's flat because it's saturated, or reads 0, is no stuck block" {
+  setup = Setup { ..plain_scan.turned, seed: each(1..4) }
+  counts = setup.scan().readings
+  saturated = scan_by(180, 256, (view, detector) => min(counts.rows[view][detector], 30_000))
+  expect listed(each(saturated, Setup { ..setup, quantity: :attenuation }.scan())) == ([], [])
+}
