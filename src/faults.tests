@@ -1188,3 +1188,29 @@ test "air that's flat because it's saturated, or reads 0, is no stuck block" {
   saturated = scan_by(180, 256, (view, detector) => min(counts.rows[view][detector], 30_000))
   expect listed(each(saturated, Setup { ..setup, quantity: :attenuation }.scan())) == ([], [])
 }
+
+test "any frozen block is found whole if an end is mostly wrong, and nothing sound is blamed" (
+  seed: Int,
+  arc: Arc,
+  quantity: Quantity,
+  place: Place,
+  moment: u8,
+) {
+  var rng = random.new(seed)
+  sound = any_object(edit rng, arc, quantity).scan()
+  (first, last) = place.among(256, 32)
+  scan = Scan { ..sound, readings: frozen(sound, first, last, Int(moment) % 180).readings }
+  (suspects, bad_views) = listed(scan)
+  expect bad_views.is_empty() and suspects.all(suspect => first <= suspect <= last)
+
+  // A block that lies in the shadow in most of the views, and is off by a twentieth in most.
+  (rows, stuck) = (sound.readings.rows, scan.readings.rows[0])
+  is_in_shadow = [first, last].all(end => 85 <= end <= 170)
+  is_wrong = [first, last].any(end => {
+    rows.count(row => 20 * (Int(row[end]) - Int(stuck[end])).abs() > row[end]) > 100
+  })
+
+  if is_in_shadow and is_wrong and first < last {
+    expect suspects == run_of(first, last - first + 1)
+  }
+}
