@@ -33,10 +33,11 @@ None.
 - What `r` says shows until the next key, even one that does nothing. A heading that leaves no room for a message is cut short while that shows.
 - A control character in the scan's name is a `?` in the report, so the heading is always one line.
 - A reading disagrees if it's above the medians of the three neighbors on both sides, or below both, by more than the tolerance. At an edge of the scan it's held against the one side, with an allowance for the slope there. If a block hides that slope, it's also taken from the three nearest neighbors.
-- The tolerance is about three times the noise nearby.
+- The tolerance is about three times the noise nearby, and half of that for a block that's stuck darker than air.
 - A detector that passes that test is looked at again, if 60 views or more are good. It looks faint if, over the views, it's steadily off by 1.75% or more from the line between its neighbors, and in the same way from the slope on each side. Its count is then of the views in which it's off that line by a third of its fault, and by 1% at least. Rule 2 holds for it too, so it may be missed when nearly half of the views are bad.
 - Neighbors are the nearest detectors or views that seem to work. Beside a block the tolerance is wider, and one that seems sound isn't judged at all if blocks cut it off on both sides. The first and the last are judged although a block lies a few lines from them.
 - The members of a block disagree wherever either of its ends breaks with the level and the slope outside it, except where they read like the lines on both sides. So the status line usually gives them all the same count. Faults that touch make one block.
+- Stuck detectors that lie side by side, and are darker than air, are a block, however close they read to their neighbors. Rule 2 holds for them too, so they're missed if both ends agree with those in half of the views.
 - A garbled line serves as no neighbor. That's one that jumps about from one reading to the next, by over an eighth of its level and five times as much as is usual.
 - Detectors that read like the air beside a centered tube belong to no block. The wall's own detectors may be suspected.
 - A weak or strong block is reported up to a quarter of the row or of the scan. A tube that slowly fades is no fault.

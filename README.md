@@ -73,7 +73,7 @@ It may still be missed by a rim that hardly moves, or where the object curves ab
 With fewer than 60 good views, or with a faint fault right next to it, a detector is found only if it stands clear of the noise and of the slope that it lies on in each view. The same goes for a view. The first or the last view may go unjudged if a run of bad ones starts within two views of it.
 
 ## Faults that lie side by side
-A block of detectors, or a run of views, is reported whole if it's too weak or too strong by a tenth, and takes up no more than an eighth of the row or of the scan. So is one that's garbled. A dead, stuck or dark one can be any width. Each member is a fault like any other, and a fault may recur as often as every fourth detector or view.
+A block of detectors, or a run of views, is reported whole if it's too weak or too strong by a tenth, and takes up no more than an eighth of the row or of the scan. So is one that's garbled. A dead, stuck or dark one can be any width. A stuck one has to differ from its neighbors in most views like any other, so it may be missed, or listed in part, where the readings hardly change: in the air, or behind the middle of a round object. Each member is a fault like any other, and a fault may recur as often as every fourth detector or view.
 
 A fainter block may be missed. So may members of a block whose gains differ, or of a noisy one on a slope.
 
@@ -107,7 +107,7 @@ What it takes to disagree is proved too. A *line* here is a detector or a view. 
 - A member of a block may be judged by that block's ends instead, and never by another's. If a block has trusted lines within 8 of it, it uses only those.
 - With neighbors on both sides, a reading never disagrees if it's within half the tolerance of the three on each side, even in a block.
 - A detector that looks faint may instead be compared with the level that its two nearest trusted neighbors lead to. Those are one on each side, or two on one side if the other has none within 6. A reading then disagrees only if it's off by more than 1% and one count, in the direction of the fault.
-- Otherwise the tolerance is one count more than 1.5 times the roughness, which is the median second difference of the trusted lines nearby. That's about three times the noise only if most of those lines are sound, which isn't proved.
+- Otherwise the tolerance is one count more than 1.5 times the roughness, which is the median second difference of the trusted lines nearby. That's about three times the noise only if most of those lines are sound, which isn't proved. A detector that looks stuck darker than air, and is judged by its block's ends, gets half of its tolerance.
 - For the object's curve, the tolerance may rise to three times the roughness, or ten times at an edge or beside an untrusted line. That stops at 0.5% of the line's mean, and two counts may be added.
 - A trusted line is *cut off* from neighbors that lie beyond two or more untrusted lines, or beyond a lasting shift in level. Only then can its tolerance be wider still, up to three times the usual slope or a thirtieth of its mean.
 - A line goes unjudged only if, on both sides, it's cut off or has no trusted line. So the first and the last are judged if the two next to them are trusted and the level doesn't shift there.

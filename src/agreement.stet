@@ -139,7 +139,13 @@ spec fn middle_of(lines: Grid, trio: Trio, at: Int) -> Int {
 // What's known of a grid before its lines are judged. The blocks are in order. A seam is a line at
 // which the level shifts, as it does at the end of a block that's too faint or too wide to be
 // found. A faint line seems to be off in the same way all along, and has to show that by its share.
-pub data Layout { blocks: List<Stretch>, is_seam: List<Bool>, faint: Map<Size, Share> = Map() }
+// The stuck ones are those that can't be air.
+pub data Layout {
+  blocks: List<Stretch>,
+  is_seam: List<Bool>,
+  faint: Map<Size, Share> = Map(),
+  stuck: Set<Size> = Set(),
+}
 
 pub fn Layout.block_with(self, line: Size) -> Stretch? {
   claim if result is some(found) { found.has(line) and @blocks.has(found) }
@@ -238,7 +244,10 @@ fn choose_yardstick(
   is_beyond_gap = ends.any(end => is_distant(line, end.near))
     or (ends.size == 1 and (first.far[1] - line).abs() > 5)
   if block is some(found) and (found.size() > 1 or is_beyond_gap) {
-    return Yardstick { neighbors: :outside(first, last), tolerance: noise }
+    // The tolerance allows for noise in the line as well as its neighbors, and a stuck one has
+    // none.
+    allowance = if layout.stuck.has(line) { noise.ceil_div(2) } else { noise }
+    return Yardstick { neighbors: :outside(first, last), tolerance: allowance }
   }
 
   neighbors: Neighbors = if ends.size == 1 {

@@ -1,7 +1,7 @@
 // Finds the blocks of faulty lines that best explain the steps in a grid. A step doesn't say which
 // of its sides is at fault, so each way of explaining them all has a cost, and the cheapest wins.
 // These are only proposals. It's for src/agreement.stet to count how often they disagree.
-import ./grid { Grid }
+import ./grid { Grid, lines_where }
 import ./looks { Look }
 import ./steps { Kind, Step, slight }
 import ./stretch { Stretch }
@@ -39,10 +39,35 @@ const blackout = 2.0
 // This keeps the search linear. A block of any width has just two steps, unless it's uneven.
 const max_steps_in_block = 128
 
-// The blocks are in order, and none touches another.
-pub fn find(lines: Grid, kind: Kind, measured: [Step], seen: [Look]) -> List<Stretch> {
+// The blocks are in order, and none touches another. They take in the lines that are surely stuck,
+// which needn't make a step, since they may lie between the levels on their two sides.
+pub fn find(
+  lines: Grid,
+  kind: Kind,
+  measured: [Step],
+  seen: [Look],
+  stuck: Set<Size> = Set(),
+) -> List<Stretch> {
   search = Search { lines, kind, steps: measured, looks: seen }
-  search.blocks_in(Stretch { start: 0, end: lines.height() })
+  var is_member = List.filled_by(lines.height(), line => stuck.has(line))
+  for block in search.blocks_in(Stretch { start: 0, end: lines.height() }) {
+    is_member[block.start..block.end].fill(true)
+  }
+
+  runs_of(is_member)
+}
+
+fn runs_of(is_member: [Bool]) -> List<Stretch> {
+  var runs = List<Stretch>()
+  for line in lines_where(is_member.size, at => is_member[at]) {
+    if edit runs.last() is some(run) and run.end == line {
+      run.end += 1
+    } else {
+      runs.push(Stretch { start: line, end: line + 1 })
+    }
+  }
+
+  runs
 }
 
 type Search { lines: read Grid, kind: Kind, steps: [Step], looks: [Look] }

@@ -159,7 +159,8 @@ pub spec fn is_cut_off(line: Size, side: [Size], trusted: [Size], layout: Layout
 
 // Whether the tolerance is one count more than one and a half of the usual bend nearby. For the
 // object's curve it may be three bends, or ten at an edge or beside a gap, up to half a percent of
-// the line's level. It may go beyond that only if the line is cut off on a side.
+// the line's level. It may go beyond that only if the line is cut off on a side. A stuck line
+// that's judged by its block's ends gets half as much.
 pub spec fn has_fair_tolerance(
   lines: Grid,
   line: Size,
@@ -189,7 +190,12 @@ pub spec fn has_fair_tolerance(
   }
 
   curve = 2 + min((if is_lopsided { 10 * bend } else { 3 * bend }) / lines.width, level / 200)
-  noise <= chosen.tolerance <= max(noise, max(curve, slope))
+  most = max(noise, max(curve, slope))
+  if chosen.neighbors is :outside(_, _) and layout.stuck.has(line) {
+    noise <= 2 * chosen.tolerance <= most + 1
+  } else {
+    noise <= chosen.tolerance <= most
+  }
 }
 
 // The bends at the trusted lines that are within 12 places of this one.

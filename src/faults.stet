@@ -258,7 +258,12 @@ fn survey(
     }
   }
 
-  Layout { blocks: blocks.find(lines, kind, measured, seen), is_seam: steps.find_seams(measured) }
+  stuck = Set.of(if kind == :detectors { looks.stuck_in_shadow(lines, seen, quantity) } else { [] })
+  Layout {
+    blocks: blocks.find(lines, kind, measured, seen, stuck),
+    is_seam: steps.find_seams(measured),
+    stuck,
+  }
 }
 
 // Faulty lines that are side by side can hide each other, and make a sound one look odd. So a line

@@ -1214,3 +1214,21 @@ test "any frozen block is found whole if an end is mostly wrong, and nothing sou
     expect suspects == run_of(first, last - first + 1)
   }
 }
+
+test "saturated air isn't taken for a stuck block because the detector beyond it is weak" {
+  scan = plain_with(1, (view, detector, reading) => {
+    if detector == 0 and view < 90 { reading / 2 } else { min(reading, 36_000) }
+  })
+
+  expect listed(scan) == ([], [])
+}
+
+test "a stuck block in the air gets no sound detector blamed for having noise" {
+  setup = Setup {
+    ..plain_scan.turned,
+    quantity: :attenuation,
+    faults: [:in_detectors(227, 250, :set_to(18.0))],
+  }
+
+  expect blames_nothing_sound(setup)
+}

@@ -35,7 +35,31 @@ pub fn of_detectors(detectors: Grid, quantity: Quantity) -> List<Look> {
   }
 
   for detector in air { looks[detector] = :air }
+  for detector in find_frozen(detectors, ranges, looks) { looks[detector] = :stuck }
   looks
+}
+
+// Air can look flat beside the shadow. But if most of the row has noise, a detector that never
+// changes at all isn't seeing air, unless it's saturated as far as an end.
+fn find_frozen(detectors: Grid, ranges: [Range], looks: [Look]) -> List<Size> {
+  first = ranges.find_where(range => range.spread() > 0) else return []
+  last = ranges.find_last_where(range => range.spread() > 0) else return []
+  frozen = lines_where(last, detector => {
+    detector > first and ranges[detector].spread() == 0 and looks[detector] is :live | :still
+  })
+
+  if frozen.is_empty() or 2 * detectors.rows.count(is_noisy) > looks.size { frozen } else { [] }
+}
+
+// Air that's saturated, or has no noise, looks stuck if there's a live detector beyond it. So this
+// returns just the stuck ones that are darker than air.
+pub fn stuck_in_shadow(detectors: Grid, looks: [Look], quantity: Quantity) -> List<Size> {
+  view = detectors.rows.map(detector => Int(detector[0]))
+  high = ample(view)
+  lines_where(looks.size, detector => {
+    depth = if quantity == :counts { high - view[detector] } else { view[detector] }
+    looks[detector] == :stuck and depth * negligible > high
+  })
 }
 
 // Returns the reading below which there's only noise. Air's attenuation is next to nothing, so the
@@ -49,9 +73,9 @@ pub fn noise_floor(detectors: Grid, quantity: Quantity) -> Int {
 
 // Noise turns a detector from rising to falling, or back, in two views out of three. An object
 // does so only a few times in a scan.
-pub fn has_noise(detectors: Grid) -> Bool {
-  detectors.rows.any(detector => turns_in(detector) > detectors.width / 4)
-}
+pub fn has_noise(detectors: Grid) -> Bool { detectors.rows.any(is_noisy) }
+
+fn is_noisy(detector: [u16]) -> Bool { turns_in(detector) > detector.size / 4 }
 
 fn turns_in(line: [u16]) -> Int {
   var turns = 0, heading = 0
