@@ -2,7 +2,7 @@ import random
 import ./geometry { Arc }
 import ./grid { Grid }
 import ./phantom
-import ./plain_scan { Place, Rod, Setup, turned }
+import ./plain_scan { Place, Rod, Setup, as_attenuations, changed, turned }
 
 fn axis_of(scan: Scan) -> Along? { find(scan, faults.find(scan)) }
 
@@ -11,22 +11,6 @@ fn is_within(found: Along?, limit: F64, truth: F64) -> Bool {
 }
 
 fn over(arc: Arc, views: Size = 180) -> Geometry { Geometry { ..turned.shape, views, arc } }
-
-fn changed(scan: Scan, change: fn(Size, Size, u16) -> u16) -> Scan {
-  rows = List.filled_by(scan.readings.height(), view => {
-    List.filled_by(scan.readings.width, at => change(view, at, scan.readings.rows[view][at]))
-  })
-
-  Scan { ..scan, readings: Grid.new(scan.readings.width, rows) }
-}
-
-fn as_attenuations(counts: Scan) -> Scan {
-  scan = changed(counts, (_, _, count) => {
-    u16((10_000.0 * (40_000.0 / F64(count)).ln()).round().to_int_clamped(0, 65535))
-  })
-
-  Scan { ..scan, quantity: :attenuation }
-}
 
 test "the axis is found over half a turn or a full one, in counts or attenuations" {
   axis = each(139.8, 112.3, 127.5)

@@ -1232,3 +1232,12 @@ test "a stuck block in the air gets no sound detector blamed for having noise" {
 
   expect blames_nothing_sound(setup)
 }
+
+test "the sound detectors between a faint first one and a dead block aren't blamed" {
+  faults: List<plain_scan.Fault> = [
+    :in_detectors(0, 0, :times(0.95)),
+    :in_detectors(5, 8, :set_to(0.0)),
+  ]
+  setup = Setup { ..plain_scan.turned, faults, seed: each(none, 1, 2, 3) }
+  expect listed(setup.scan()) == ([0, 5, 6, 7, 8], [])
+}

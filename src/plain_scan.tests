@@ -115,6 +115,23 @@ fn spoil(edit counts: [F64], harm: Harm, edit rng: random.Rng) {
   }
 }
 
+pub fn changed(scan: Scan, change: fn(Size, Size, u16) -> u16) -> Scan {
+  rows = List.filled_by(scan.readings.height(), view => {
+    List.filled_by(scan.readings.width, at => change(view, at, scan.readings.rows[view][at]))
+  })
+
+  Scan { ..scan, readings: Grid.new(scan.readings.width, rows) }
+}
+
+// The faults stay in the counts, so a gain becomes an offset.
+pub fn as_attenuations(counts: Scan) -> Scan {
+  scan = changed(counts, (_, _, count) => {
+    u16((10_000.0 * (40_000.0 / F64(count)).ln()).round().to_int_clamped(0, 65535))
+  })
+
+  Scan { ..scan, quantity: :attenuation }
+}
+
 // Fills each lost view with the one before it, as some scanners do. They have to be in order.
 pub fn with_repeats(scan: Scan, lost: [Size]) -> Scan {
   var rows = scan.readings.rows

@@ -179,3 +179,17 @@ test "the report is what she would copy from the screen, with the jump keys" (se
   app.set_axis(Along.units(rng.below(631)))
   expect text(app) == copied_report(app)
 }
+
+test "a block that was weak in the counts is reported alone in attenuations" {
+  (first, gain, line) = each(
+    (72, 0.5, "detectors 72-103: ring radius 36.8 to 67.8"),
+    (80, 0.3, "detectors 80-111: ring radius 28.8 to 59.8"),
+  )
+  counts = Setup {
+    ..turned,
+    faults: [:in_detectors(first, first + 31, :times(gain))],
+    seed: each(1..4),
+  }.scan()
+
+  expect findings_at(139.8, plain_scan.as_attenuations(counts)) == [line, "no bad views"]
+}
