@@ -1241,3 +1241,68 @@ test "the sound detectors between a faint first one and a dead block aren't blam
   setup = Setup { ..plain_scan.turned, faults, seed: each(none, 1, 2, 3) }
   expect listed(setup.scan()) == ([0, 5, 6, 7, 8], [])
 }
+
+// Returns the scan in attenuations, with its faults put in before the logarithm or after it.
+fn attenuated(setup: Setup, is_in_counts: Bool) -> Scan {
+  if is_in_counts {
+    plain_scan.as_attenuations(Setup { ..setup, quantity: :counts }.scan())
+  } else {
+    Setup { ..setup, quantity: :attenuation }.scan()
+  }
+}
+
+// How far outside the cylinder's rim a detector is, on average over a full turn.
+fn past_the_rim(setup: Setup, detector: Int) -> F64 {
+  (F64(detector) - (setup.axis else panic("it's drawn"))).abs() - setup.radius
+}
+
+test "in attenuations, a block in the shadow is found alone, whenever its gain was put in" (
+  seed: Int,
+  drift: Drift,
+  is_in_counts: Bool,
+) {
+  var rng = random.new(seed)
+  var setup = any_object(edit rng, :full, :counts)
+  inside = lines_where(256, detector => past_the_rim(setup, detector) < -setup.offset - 4.0)
+  size = 2 + rng.below(31)
+  first = inside[rng.below(inside.size - size)]
+  setup.faults = [:in_detectors(first, first + size - 1, drift.harm)]
+  expect listed(attenuated(setup, is_in_counts)) == setup.planted()
+}
+
+// A fault on the rim may get the rim blamed, as README.md says.
+test "in attenuations, nothing sound is blamed away from the rim, beside a block or single faults" (
+  seed: Int,
+  drift: Drift,
+  is_in_counts: Bool,
+  place: Place,
+) {
+  var rng = random.new(seed)
+  var setup = any_object(edit rng, :full, :counts)
+  period = 6 + rng.below(7)
+  setup.faults = each(
+    [place.in_detectors(32, drift.harm)],
+    in_each(lines_where(256, detector => detector % period == 2), drift.harm),
+  )
+
+  faulty = setup.planted().0
+  expect find(attenuated(setup, is_in_counts)).suspects.all(suspect => {
+    faulty.has(suspect) or -setup.offset - 12.0 < past_the_rim(setup, suspect) < setup.offset
+  })
+}
+
+test "a first or last detector that's off by a twentieth is found alone, near any failed block" (
+  seed: Int,
+  is_last: Bool,
+  failure: Failure,
+) {
+  var rng = random.new(seed)
+  (gap, size) = (3 + rng.below(8), 1 + rng.below(8))
+  (end, first) = if is_last { (255, 256 - gap - size) } else { (0, gap) }
+  faults: List<plain_scan.Fault> = [
+    :in_detectors(end, end, :times(each(0.95, 1.05))),
+    :in_detectors(first, first + size - 1, failure.harm),
+  ]
+  setup = Setup { ..plain_scan.turned, faults, seed }
+  expect listed(setup.scan()) == setup.planted()
+}
