@@ -167,9 +167,9 @@ fn Search.cheapest(self, cuts: [Cut], edges: Edges) -> List<Stretch> {
       if is_at_edge and guesses >= guess { continue }
       size = end - cuts[first].line
 
-      // It counts once for a lone view. Otherwise a dim one at an edge could be taken for sound,
-      // and the views from there to a dropped run for a block.
-      times = if @kind == :views and size == 1 { 1.0 } else { 2.0 }
+      // It counts once for a lone line. Otherwise a faint one at an edge could be taken for sound,
+      // and the lines from there to a failed block for part of that.
+      times = if size == 1 { 1.0 } else { 2.0 }
       edge = block.cost_at(edges, size)
       fit = if is_at_edge { edge + times * guesses } else { block.misfit() + guesses }
       cost = block.blame + fit + costs[last + 1]
