@@ -3,6 +3,7 @@
 // These are only proposals. It's for src/agreement.stet to count how often they disagree.
 import ./grid { Grid, lines_where }
 import ./looks { Look }
+import ./scan { Quantity }
 import ./steps { Kind, Step, slight }
 import ./stretch { Stretch }
 
@@ -46,9 +47,10 @@ pub fn find(
   kind: Kind,
   measured: [Step],
   seen: [Look],
+  quantity: Quantity = :counts,
   stuck: Set<Size> = Set(),
 ) -> List<Stretch> {
-  search = Search { lines, kind, steps: measured, looks: seen }
+  search = Search { lines, kind, quantity, steps: measured, looks: seen }
   var is_member = List.filled_by(lines.height(), line => stuck.has(line))
   for block in search.blocks_in(Stretch { start: 0, end: lines.height() }) {
     is_member[block.start..block.end].fill(true)
@@ -70,7 +72,7 @@ fn runs_of(is_member: [Bool]) -> List<Stretch> {
   runs
 }
 
-type Search { lines: read Grid, kind: Kind, steps: [Step], looks: [Look] }
+type Search { lines: read Grid, kind: Kind, quantity: Quantity, steps: [Step], looks: [Look] }
 
 // A place where a block may start or end. The lines from one cut to the next are all alike.
 data Cut {
@@ -78,6 +80,8 @@ data Cut {
   step: Step = Step {},
   // The sum of the steps so far.
   level: F64 = 0.0,
+  // A certain step between attenuations, as a difference and not a ratio.
+  shift: F64 = 0.0,
   cost_to_ignore: F64 = 0.0,
   cost_as_end: F64 = 0.0,
 }
@@ -135,7 +139,14 @@ fn Search.cut_at(self, line: Size, level: F64) -> Cut {
   // One stray reading makes a stuck line look live, so the two sides have to read differently too.
   is_end_of_stuck = sides.count(look => look == :stuck) == 1 and @reads_differently(line)
   cost_as_end = if is_end_of_stuck { 0.0 } else { guess * (1.0 - certainty) }
-  Cut { line, step, level, cost_to_ignore, cost_as_end }
+  has_shift = @quantity == :attenuation and certainty > 0.0
+  shift = if has_shift {
+    steps.shift_between(@lines.rows[line - 1], @lines.rows[line])
+  } else {
+    0.0
+  }
+
+  Cut { line, step, level, shift, cost_to_ignore, cost_as_end }
 }
 
 // Whether a line differs from the one before it, in level or in shape. Dark lines are noisy, so it
@@ -157,9 +168,11 @@ fn Search.cheapest(self, cuts: [Cut], edges: Edges) -> List<Stretch> {
   for first in reverse 0..cuts.size {
     costs[first] = cuts[first].cost_to_ignore + costs[first + 1]
     var block = Candidate { total: cuts[first].step, largest: cuts[first].step.size.abs() }
+    var shift = cuts[first].shift
     for last in first + 1..min(first + max_steps_in_block, cuts.size) {
       (start, end) = (cuts[last - 1].line, cuts[last].line)
       block.extend(@looks[start], F64(end - start) / F64(@looks.size), cuts[last].step)
+      shift += cuts[last].shift
       guesses = cuts[first].cost_as_end + cuts[last].cost_as_end
       is_at_edge = first == 0 or last == cuts.size - 1
 
@@ -171,7 +184,8 @@ fn Search.cheapest(self, cuts: [Cut], edges: Edges) -> List<Stretch> {
       // and the lines from there to a failed block for part of that.
       times = if size == 1 { 1.0 } else { 2.0 }
       edge = block.cost_at(edges, size)
-      fit = if is_at_edge { edge + times * guesses } else { block.misfit() + guesses }
+      misfit = min(block.misfit(), offset_misfit(shift, cuts[first], cuts[last]))
+      fit = if is_at_edge { edge + times * guesses } else { misfit + guesses }
       cost = block.blame + fit + costs[last + 1]
       if cost < costs[first] and stands_out(cuts, first, last) {
         (costs[first], ends[first]) = (cost, last)
@@ -190,6 +204,13 @@ fn Search.cheapest(self, cuts: [Cut], edges: Edges) -> List<Stretch> {
   }
 
   blocks
+}
+
+// A gain in the counts becomes an offset in attenuations, so a block's steps may add up to nothing
+// as differences instead. This is what it costs that they come to this total.
+fn offset_misfit(total: F64, into: Cut, out: Cut) -> F64 {
+  smaller = min(into.shift.abs(), out.shift.abs())
+  if smaller > 0.0 { total.abs() / smaller } else { F64.infinity() }
 }
 
 // Whether each line between two cuts differs in level from the lines outside, on one side at least.

@@ -161,6 +161,15 @@ pub fn are_level(first: [u16], second: [u16], kind: Kind, floor: Int = 0) -> Boo
   change_between(first, second, kind, floor).size.abs() < slight
 }
 
+// Returns the usual difference between two lines, in readings.
+pub fn shift_between(from: [u16], to: [u16]) -> F64 {
+  samples = min(from.size, max_samples)
+  median(List.filled_by(samples, sample => {
+    at = sample * from.size / samples
+    F64(to[at]) - F64(from[at])
+  }))
+}
+
 // How one line differs from another, whether by a fault or by the object's shape. The flicker is
 // how far it goes both ways at once.
 data Change { size: F64, scatter: F64, flicker: F64 }
