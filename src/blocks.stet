@@ -54,6 +54,7 @@ pub fn find(
   var is_member = List.filled_by(lines.height(), line => stuck.has(line))
   for block in search.blocks_in(Stretch { start: 0, end: lines.height() }) {
     is_member[block.start..block.end].fill(true)
+    for line in search.sound_in(block) { is_member[line] = stuck.has(line) }
   }
 
   runs_of(is_member)
@@ -99,6 +100,34 @@ fn Search.blocks_in(self, span: Stretch) -> List<Stretch> {
     live = @looks[block.start..block.end].count(look => look == :live)
     if live > @looks.size / 4 { @blocks_in(block) } else { [block] }
   })
+}
+
+// A step whose partner is lost in a rim is cheapest to explain by joining it to a fault nearby,
+// over the lines between. This returns those, since they're back at the level beyond one of its
+// ends.
+fn Search.sound_in(self, block: Stretch) -> List<Size> {
+  members = List.filled_by(block.size(), at => Size(block.start + at))
+  @back_at_level(members, 0) + @back_at_level(members.reversed(), 1)
+}
+
+// The members are in order from one end, and the step that leads to each is this far ahead of it.
+fn Search.back_at_level(self, members: [Size], ahead: Size) -> List<Size> {
+  var sound = List<Size>(), level = 0.0
+  for at, line in members {
+    step = @steps.get(line + ahead) else Step {}
+    is_sure = step.certain() > 0.0 and step.size.abs() > slight / 2.0
+
+    // The level is unknown beyond an end that's a guess, and beyond lines that hide the slope.
+    if (at == 0 and not is_sure) or @looks[line] == :stuck { break }
+    if is_sure {
+      level += step.size
+      if level.abs() < min(least_contrast, step.size.abs() / 2.0) { level = 0.0 }
+    }
+
+    if level == 0.0 { sound.push(line) }
+  }
+
+  sound
 }
 
 // The first cut and the last are the edges of the span.
