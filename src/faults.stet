@@ -253,7 +253,9 @@ fn survey(
   }
 
   if kind == :detectors {
-    for detector in tube.air_around(lines, measured, quantity, floor) {
+    var air = tube.air_around(lines, measured, quantity, floor)
+    if quantity == :attenuation { air.append(looks.noisy_air(lines, seen, floor)) }
+    for detector in air {
       if seen[detector] is :live | :still { seen[detector] = :clear }
     }
   }

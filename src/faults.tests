@@ -1306,3 +1306,12 @@ test "a first or last detector that's off by a twentieth is found alone, near an
   setup = Setup { ..plain_scan.turned, faults, seed }
   expect listed(setup.scan()) == setup.planted()
 }
+
+test "a weak first detector isn't taken for the air, in attenuations whose air reads above 0" {
+  counts = plain_with(1, (_, _, reading) => min(reading, 39_000))
+  scan = plain_scan.changed(plain_scan.as_attenuations(counts), (_, detector, reading) => {
+    if detector == 0 { reading / 2 } else { reading }
+  })
+
+  expect listed(scan) == ([0], [])
+}

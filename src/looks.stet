@@ -13,7 +13,7 @@ pub type Look =
   | stuck
   // It's at an end of the row, and mostly reads saturated air, or an attenuation of nothing.
   | air
-  // It reads like the air beside a centered tube. Only src/tube.stet can tell that.
+  // It reads like the air beside a centered tube, or like air with noise in attenuations.
   | clear
 
 // The second grid is the first, transposed.
@@ -197,8 +197,10 @@ fn dimmest_air(ranges: [Range], live: [Size]) -> Int {
 fn find_saturated_air(detectors: Grid, ranges: [Range], looks: [Look]) -> List<Size> {
   working = lines_where(looks.size, detector => looks[detector] != :stuck)
   highest = working.map(detector => ranges[detector].highest).max() else return []
-  (left, right) =
-    (leading(detectors, working, highest), leading(detectors, working.reversed(), highest))
+  (left, right) = (
+    leading(detectors, working, highest, highest),
+    leading(detectors, working.reversed(), highest, highest),
+  )
   if left.is_empty() or right.is_empty() or left.size + right.size == 2 { [] } else { left + right }
 }
 
@@ -207,13 +209,23 @@ fn find_empty_air(detectors: Grid, ranges: [Range], looks: [Look]) -> List<Size>
     looks.size,
     detector => looks[detector] == :live or ranges[detector].lowest == 0,
   )
-  leading(detectors, row, 0) + leading(detectors, row.reversed(), 0)
+  leading(detectors, row, 0, 0) + leading(detectors, row.reversed(), 0, 0)
 }
 
-// Returns the detectors at the start of a row that give this reading in half of the views or more.
-fn leading(detectors: Grid, row: [Size], reading: u16) -> List<Size> {
+// Returns the detectors at each end whose attenuations are mostly just noise. No gain shows in
+// them.
+pub fn noisy_air(detectors: Grid, looks: [Look], floor: Int) -> List<Size> {
+  row = lines_where(looks.size, detector => looks[detector] != :stuck)
+  (left, right) = (leading(detectors, row, 0, floor), leading(detectors, row.reversed(), 0, floor))
+
+  // If only one end reads so low, that may be its fault.
+  if left.is_empty() or right.is_empty() { [] } else { left + right }
+}
+
+// Returns the detectors at the start of a row that read in this range in half of the views or more.
+fn leading(detectors: Grid, row: [Size], low: Int, high: Int) -> List<Size> {
   end = row.find_where(
-    detector => 2 * detectors.rows[detector].count(own => own == reading) < detectors.width
+    detector => 2 * detectors.rows[detector].count(own => low <= own <= high) < detectors.width
   )
   copy row[..end else row.size]
 }
