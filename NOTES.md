@@ -1,7 +1,7 @@
 # Notes
 
 ## Open questions
-None.
+- Is rule 8 meant to hold for a fault on the object's rim too? An earlier ticket settled that a block's end that doesn't show is guessed, and that's kept. So sound detectors may still be listed there, most of all in attenuations, as README.md says.
 
 ## Rules that must always hold
 1. The value under the cursor is the integer in the file, whatever the zoom or the contrast.
@@ -11,7 +11,7 @@ None.
 5. The lit track goes through the readings whose rays cross the point under the slice's cursor.
 6. The cursor is always on a reading that's on the screen.
 7. Looking at a scan never changes its file. Nor does writing a report, whatever has happened to the scan's name.
-8. A sound detector or view isn't blamed for lying next to a faulty one, or a block of them.
+8. A sound detector or view isn't blamed for lying next to a faulty one, or a block of them, in counts or in attenuations.
 9. The slice, the track, the ray and the ring radius all go by the axis that the screen shows, however it was set.
 10. Setting the axis changes no reading and no fault, and doesn't move the sinogram's cursor.
 11. A suspect's or a bad view's readings never pull the axis that's found.
@@ -36,10 +36,10 @@ None.
 - The tolerance is about three times the noise nearby, and half of that for a block that's stuck darker than air.
 - A detector that passes that test is looked at again, if 60 views or more are good. It looks faint if, over the views, it's steadily off by 1.75% or more from the line between its neighbors, and in the same way from the slope on each side. Its count is then of the views in which it's off that line by a third of its fault, and by 1% at least. Rule 2 holds for it too, so it may be missed when nearly half of the views are bad.
 - Neighbors are the nearest detectors or views that seem to work. Beside a block the tolerance is wider, and one that seems sound isn't judged at all if blocks cut it off on both sides. The first and the last are judged although a block lies a few lines from them.
-- The members of a block disagree wherever either of its ends breaks with the level and the slope outside it, except where they read like the lines on both sides. So the status line usually gives them all the same count. Faults that touch make one block.
+- The members of a block disagree wherever either of its ends breaks with the level and the slope outside it, except where they read like the lines on both sides. So the status line usually gives them all the same count. Faults that touch make one block, but lines that are back at the level outside it are no part of it.
 - Stuck detectors that lie side by side, and are darker than air, are a block, however close they read to their neighbors. Rule 2 holds for them too, so they're missed if both ends agree with those in half of the views.
 - A garbled line serves as no neighbor. That's one that jumps about from one reading to the next, by over an eighth of its level and five times as much as is usual.
-- Detectors that read like the air beside a centered tube belong to no block. The wall's own detectors may be suspected.
+- Detectors that read like the air beside a centered tube belong to no block, and nor do those at the ends of a scan of attenuations that mostly read just noise. The wall's own detectors may be suspected.
 - A weak or strong block is reported up to a quarter of the row or of the scan. A tube that slowly fades is no fault.
 - Detectors are judged on the good views alone. The count of views that the status line gives for a suspect has no bad ones in it.
 - In a scan of attenuations, a weak or strong block that sees only air may be missed, since its readings are only noise.

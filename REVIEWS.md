@@ -1,5 +1,7 @@
 # Reviews
 
+Since these were written, bugs 1, 2 and 4 of the first review and 1 to 3 of the second have been fixed, and `f` now refuses when a detector that fails in some of the views would pull the axis. README.md gives the rest as limits.
+
 ## 2027-01-07, at 13b9de1
 I ran the built program on a terminal. It got 1,200 drawn scans with planted faults, 700 faults swept along one scan, and 700 tiny or senseless scans with random keys and screen sizes. I also tried uneven and saturated air, broken PGMs, odd values of `--axis`, 4,096 square of noise, and keys typed in a burst. Reports went to links, folders, a pipe, devices and the scan itself. Nothing panicked, and the reports that I compared with the screen agreed with it.
 
