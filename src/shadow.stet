@@ -1,6 +1,5 @@
 // Finds an object's shadow in a profile, which has the attenuation at each detector along the row.
 // Air may have any level there, so it's taken from the ends.
-import arrays
 import ./grid { lines_where }
 import ./steps { mean, median }
 import ./stretch { Stretch }
@@ -79,8 +78,8 @@ pub fn air_in(profile: [F64], faintest_shade: F64) -> List<Size> {
   require profile.size >= shortest_row
 
   runs = runs_above(profile, clearer_end(profile) + faintest_shade)
-  gaps = [runs.first()?.start else profile.size, profile.size - (runs.last()?.end else 0)]
-  [left, right] = arrays.map(gaps, gap => max(gap * 3 / 4, margin_of(profile)))
+  (before, after) = (runs.first()?.start else profile.size, profile.size - (runs.last()?.end else 0))
+  (left, right) = (max(before * 3 / 4, margin_of(profile)), max(after * 3 / 4, margin_of(profile)))
   lines_where(profile.size, at => at < left or at >= profile.size - right)
 }
 
