@@ -81,7 +81,7 @@ data Cut {
   step: Step = Step {},
   // The sum of the steps so far.
   level: F64 = 0.0,
-  // A certain step between attenuations, as a difference and not a ratio.
+  // A certain or abrupt step between attenuations, as a difference and not a ratio.
   shift: F64 = 0.0,
   cost_to_ignore: F64 = 0.0,
   cost_as_end: F64 = 0.0,
@@ -168,7 +168,7 @@ fn Search.cut_at(self, line: Size, level: F64) -> Cut {
   // One stray reading makes a stuck line look live, so the two sides have to read differently too.
   is_end_of_stuck = sides.count(look => look == :stuck) == 1 and @reads_differently(line)
   cost_as_end = if is_end_of_stuck { 0.0 } else { guess * (1.0 - certainty) }
-  has_shift = @quantity == :attenuation and certainty > 0.0
+  has_shift = @quantity == :attenuation and (certainty > 0.0 or step.is_abrupt)
   shift = if has_shift {
     steps.shift_between(@lines.rows[line - 1], @lines.rows[line])
   } else {
@@ -213,8 +213,8 @@ fn Search.cheapest(self, cuts: [Cut], edges: Edges) -> List<Stretch> {
       // and the lines from there to a failed block for part of that.
       times = if size == 1 { 1.0 } else { 2.0 }
       edge = block.cost_at(edges, size)
-      misfit = min(block.misfit(), offset_misfit(shift, cuts[first], cuts[last]))
-      fit = if is_at_edge { edge + times * guesses } else { misfit + guesses }
+      misfit = min(block.misfit() + guesses, offset_misfit(shift, cuts[first], cuts[last]))
+      fit = if is_at_edge { edge + times * guesses } else { misfit }
       cost = block.blame + fit + costs[last + 1]
       if cost < costs[first] and stands_out(cuts, first, last) {
         (costs[first], ends[first]) = (cost, last)
@@ -236,7 +236,8 @@ fn Search.cheapest(self, cuts: [Cut], edges: Edges) -> List<Stretch> {
 }
 
 // A gain in the counts becomes an offset in attenuations, so a block's steps may add up to nothing
-// as differences instead. This is what it costs that they come to this total.
+// as differences instead. This is what it costs that they come to this total. Two that match are no
+// guess.
 fn offset_misfit(total: F64, into: Cut, out: Cut) -> F64 {
   smaller = min(into.shift.abs(), out.shift.abs())
   if smaller > 0.0 { total.abs() / smaller } else { F64.infinity() }

@@ -1256,18 +1256,29 @@ fn past_the_rim(setup: Setup, detector: Int) -> F64 {
   (F64(detector) - (setup.axis else panic("it's drawn"))).abs() - setup.radius
 }
 
+fn check_in_shadow(seed: Int, drift: Drift, is_in_counts: Bool, clearance: F64) {
+  var rng = random.new(seed)
+  var setup = any_object(edit rng, :full, :counts)
+  inside = lines_where(256, detector => past_the_rim(setup, detector) < -setup.offset - clearance)
+  size = 2 + rng.below(31)
+  first = inside[rng.below(inside.size - size)]
+  setup.faults = [:in_detectors(first, first + size - 1, drift.harm)]
+  expect listed(attenuated(setup, is_in_counts)) == setup.planted()
+}
+
 test "in attenuations, a block in the shadow is found alone, whenever its gain was put in" (
   seed: Int,
   drift: Drift,
   is_in_counts: Bool,
 ) {
-  var rng = random.new(seed)
-  var setup = any_object(edit rng, :full, :counts)
-  inside = lines_where(256, detector => past_the_rim(setup, detector) < -setup.offset - 4.0)
-  size = 2 + rng.below(31)
-  first = inside[rng.below(inside.size - size)]
-  setup.faults = [:in_detectors(first, first + size - 1, drift.harm)]
-  expect listed(attenuated(setup, is_in_counts)) == setup.planted()
+  // A step of a tenth can be lost in the steep edge, as README.md says.
+  clearance = if drift is :barely_weak | :barely_strong { 12.0 } else { 4.0 }
+  check_in_shadow(seed, drift, is_in_counts, clearance)
+}
+
+test "in attenuations, a block is found whole where it ends on a steep slope, or reads 0" {
+  (seed, drift, is_in_counts) = each((11, Drift.barely_strong, false), (1273, Drift.strong, true))
+  check_in_shadow(seed, drift, is_in_counts, 4.0)
 }
 
 // A fault on the rim may get the rim blamed, as README.md says.

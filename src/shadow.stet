@@ -78,7 +78,8 @@ pub fn air_in(profile: [F64], faintest_shade: F64) -> List<Size> {
   require profile.size >= shortest_row
 
   runs = runs_above(profile, clearer_end(profile) + faintest_shade)
-  (before, after) = (runs.first()?.start else profile.size, profile.size - (runs.last()?.end else 0))
+  (before, after) =
+    (runs.first()?.start else profile.size, profile.size - (runs.last()?.end else 0))
   (left, right) = (max(before * 3 / 4, margin_of(profile)), max(after * 3 / 4, margin_of(profile)))
   lines_where(profile.size, at => at < left or at >= profile.size - right)
 }

@@ -281,7 +281,15 @@ fn slope_at(changes: [Change], calm: [Size], line: Size, kind: Kind, quantity: Q
     steeper
   }
 
-  Slope { likeliest, least: min(flatter, steepest), most: max(flatter, steepest) }
+  (least, most) = (min(flatter, steepest), max(flatter, steepest))
+
+  // An attenuation is steep as a ratio for a long way in from the rim, so the calm lines are too
+  // far off to give its slope there.
+  Slope {
+    likeliest: if quantity == :attenuation { likeliest.clamp(least, most) } else { likeliest },
+    least,
+    most,
+  }
 }
 
 // It takes two changes that go the same way to make a slope.
