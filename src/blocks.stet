@@ -48,9 +48,10 @@ pub fn find(
   measured: [Step],
   seen: [Look],
   quantity: Quantity = :counts,
+  floor: Int = 0,
   stuck: Set<Size> = Set(),
 ) -> List<Stretch> {
-  search = Search { lines, kind, quantity, steps: measured, looks: seen }
+  search = Search { lines, kind, quantity, floor, steps: measured, looks: seen }
   var is_member = List.filled_by(lines.height(), line => stuck.has(line))
   for block in search.blocks_in(Stretch { start: 0, end: lines.height() }) {
     is_member[block.start..block.end].fill(true)
@@ -73,7 +74,14 @@ fn runs_of(is_member: [Bool]) -> List<Stretch> {
   runs
 }
 
-type Search { lines: read Grid, kind: Kind, quantity: Quantity, steps: [Step], looks: [Look] }
+type Search {
+  lines: read Grid,
+  kind: Kind,
+  quantity: Quantity,
+  floor: Int,
+  steps: [Step],
+  looks: [Look],
+}
 
 // A place where a block may start or end. The lines from one cut to the next are all alike.
 data Cut {
@@ -89,7 +97,7 @@ data Cut {
 
 fn Search.blocks_in(self, span: Stretch) -> List<Stretch> {
   cuts = @cuts_in(span)
-  is_level = steps.are_level(@lines.rows[span.end - 1], @lines.rows[span.start], @kind)
+  is_level = steps.are_level(@lines.rows[span.end - 1], @lines.rows[span.start], @kind, @floor)
   var blocks = @cheapest(cuts, if is_level { :both_odd } else { :unlike })
   if is_level and blocks.count(block => block.start == span.start or block.end == span.end) == 1 {
     blocks = @cheapest(cuts, :one_odd)

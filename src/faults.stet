@@ -262,7 +262,7 @@ fn survey(
 
   stuck = Set.of(if kind == :detectors { looks.stuck_in_shadow(lines, seen, quantity) } else { [] })
   Layout {
-    blocks: blocks.find(lines, kind, measured, seen, quantity, stuck),
+    blocks: blocks.find(lines, kind, measured, seen, quantity, floor, stuck),
     is_seam: steps.find_seams(measured),
     stuck,
   }

@@ -1161,6 +1161,14 @@ test "weak or strong views are found alone, in a run or recurring, however much 
   expect listed(setup.scan()) == setup.planted()
 }
 
+test "a strong first view that recurs is found in half a turn, where the air's noise hid it" {
+  var rng = random.new(11)
+  period = 4 + rng.below(9)
+  faults = in_every(period, rng.below(period), :times(1.1))
+  setup = Setup { ..any_object(edit rng, :half, :attenuation), faults }
+  expect listed(setup.scan()) == ([], lines_where(180, view => view % 6 == 0))
+}
+
 // These detectors give their reading from one view in all of them.
 fn frozen(scan: Scan, first: Size, last: Size, moment: Size) -> Scan {
   scan_by(180, 256, (view, detector) => {
