@@ -1,12 +1,6 @@
-import ./grid { Grid }
+import ./plain_scan { numbered_scan }
 
-// Each reading says where it is: 1203 is in view 12, at detector 3.
-fn numbered_study() -> Study {
-  rows = List.filled_by(60, view => List.filled_by(100, detector => u16(100 * view + detector)))
-  Study.new("test", Scan { readings: Grid.new(100, rows) })
-}
-
-const numbered = numbered_study()
+const numbered = Study.new("test", numbered_scan(60))
 
 fn after(commands: [Command]) -> App {
   var app = App.new(numbered)

@@ -115,6 +115,12 @@ fn spoil(edit counts: [F64], harm: Harm, edit rng: random.Rng) {
   }
 }
 
+// Each reading says where it is: 1203 is in view 12, at detector 3.
+pub fn numbered_scan(height: Size) -> Scan {
+  rows = List.filled_by(height, view => List.filled_by(100, detector => u16(100 * view + detector)))
+  Scan { readings: Grid.new(100, rows) }
+}
+
 pub fn changed(scan: Scan, change: fn(Size, Size, u16) -> u16) -> Scan {
   rows = List.filled_by(scan.readings.height(), view => {
     List.filled_by(scan.readings.width, at => change(view, at, scan.readings.rows[view][at]))

@@ -1,9 +1,8 @@
 import random
-import extra/term_ui as ui
 import ./app { Study }
 import ./plain_scan { Fault, Harm, Place, Setup, turned, turned_faults }
 import ./scan { Scan }
-import ./view
+import ./screen { Screen }
 
 fn turned_with(faults: List<Fault>) -> Scan { Setup { ..turned, faults }.scan() }
 
@@ -78,16 +77,6 @@ test "the scan's name is uncut, and can't add a line" {
   expect lines.size == 4 and lines[0] == "{shown}: 256 detectors, 180 views over 360°"
 }
 
-fn screen_after(edit app: App, typed: Str) -> Text {
-  var session = ui.Session.new((80, 24))
-  session.send_keys(typed)
-  frame = session.render((edit provider) => with ui.View = edit provider {
-    view.show(edit app, :characters, _ => :no_report_file)
-  })
-
-  frame.text()
-}
-
 const word_ends = ascii_set(", \n")
 
 fn word_after(screen: Str, marker: Str) -> Text {
@@ -100,7 +89,7 @@ type Stop { place: Int, remark: Text }
 
 // Presses a jump key until it comes around again. Returns the stops in rising order.
 fn stops_of(
-  edit app: App,
+  edit screen: Screen,
   key: Str,
   before_place: Str,
   finding: Str,
@@ -108,9 +97,9 @@ fn stops_of(
 ) -> List<Stop> {
   var stops = List<Stop>()
   loop {
-    screen = screen_after(edit app, key)
-    some(said) = screen.cut_text(finding).1 else break
-    place = word_after(screen, before_place).to_int() else panic("that's no number")
+    shown = screen.press(key).text()
+    some(said) = shown.cut_text(finding).1 else break
+    place = word_after(shown, before_place).to_int() else panic("that's no number")
     if stops.any(stop => stop.place == place) { break }
     stops.push(Stop { place, remark: word_after(said, before_remark) })
   }
@@ -130,12 +119,13 @@ fn numbered(noun: Str, run: [Stop]) -> Text {
 
 // Copies the findings from the screen, as an engineer would by hand.
 fn copied_report(take app: App) -> Text {
-  screen = screen_after(edit app, "")
-  var copied = "{screen.cut_text("  ").0.trim()}\naxis {word_after(screen, " axis ")}\n"
-  if screen.contains("│Too few good views") { copied.add("too few good views\n") }
-  if screen.contains("│0 suspect detectors") { copied.add("no suspect detectors\n") }
+  var screen = Screen { app }
+  opening = screen.press("").text()
+  var copied = "{opening.cut_text("  ").0.trim()}\naxis {word_after(opening, " axis ")}\n"
+  if opening.contains("│Too few good views") { copied.add("too few good views\n") }
+  if opening.contains("│0 suspect detectors") { copied.add("no suspect detectors\n") }
 
-  suspects = stops_of(edit app, "n", "at detector ", " Suspect ", "ring radius ")
+  suspects = stops_of(edit screen, "n", "at detector ", " Suspect ", "ring radius ")
   for run in suspects.chunks_by(stop => stop.sound_before(suspects)) {
     radii = run.map(stop => stop.remark).sorted_by(radius => radius.pad_start(8))
     (least, greatest) = (radii[0], radii[radii.size - 1])
@@ -143,8 +133,8 @@ fn copied_report(take app: App) -> Text {
     copied.add(if least == greatest { "\n" } else { " to {greatest}\n" })
   }
 
-  if screen.contains("│0 bad views") { copied.add("no bad views\n") }
-  views = stops_of(edit app, "v", ", view ", " Bad view ", ": ")
+  if opening.contains("│0 bad views") { copied.add("no bad views\n") }
+  views = stops_of(edit screen, "v", ", view ", " Bad view ", ": ")
   for run in views.chunks_by(stop => (stop.sound_before(views), stop.remark)) {
     copied.add("{numbered("view", run)}: {run[0].remark}\n")
   }

@@ -1,41 +1,16 @@
-// A Session runs the view with no terminal.
-import extra/tui { Frame }
 import ./app { Study }
 import ./geometry { Along, Point }
 import ./grid { Grid }
 import ./phantom
-import ./plain_scan { Setup }
+import ./plain_scan { Setup, numbered_scan }
 import ./scan { Scan }
+import ./screen { Screen, screen_after }
 import ./slice
 
 const right = "\x1b[C"
 const shift_down = "\x1b[1;2B"
 
-// Each reading says where it is: 1203 is in view 12, at detector 3.
-fn numbered_scan() -> Scan {
-  rows = List.filled_by(40, view => List.filled_by(100, detector => u16(100 * view + detector)))
-  Scan { readings: Grid.new(100, rows) }
-}
-
-const numbered = Study.new("numbered.pgm", numbered_scan())
-
-// The outcome is what comes of pressing r.
-fn render(
-  edit session: ui.Session,
-  edit app: App,
-  ink: Ink = :characters,
-  outcome: Message = :report_written,
-) -> Frame {
-  session.render((edit provider) => with ui.View = edit provider {
-    show(edit app, ink, _ => outcome)
-  })
-}
-
-fn screen_after(study: Study, typed: Str) -> Text {
-  var app = App.new(study), session = ui.Session.new((80, 24))
-  session.send_keys(typed)
-  render(edit session, edit app).text()
-}
+const numbered = Study.new("numbered.pgm", numbered_scan(40))
 
 test "the screen names the scan, and gives the reading under the cursor" {
   screen = screen_after(numbered, "")
@@ -49,13 +24,6 @@ test "keys move the cursor, and pan" {
   expect screen_after(numbered, "+{shift_down}H").contains("Reading 2537 at")
 }
 
-fn app_after(typed: Str) -> App {
-  var app = App.new(numbered), session = ui.Session.new((80, 24))
-  session.send_keys(typed)
-  _ = render(edit session, edit app)
-  app
-}
-
 // Each set of keys below is in this order: left, right, up and down.
 const headings: List<(Int, Int)> = [(-1, 0), (1, 0), (0, -1), (0, 1)]
 
@@ -67,17 +35,19 @@ test "each key that moves or pans the sinogram goes its own way, at its own pace
     (["\x1b[1;2D", "\x1b[1;2C", "\x1b[1;2A", "\x1b[1;2B"], 13, 5),
   )
   way = each(0..4)
-  app = app_after("+{typed[way]}")
-  expect app.detectors.cursor == 50 + across * headings[way].0
-  expect app.views.cursor == 20 + down * headings[way].1
+  var screen = Screen(numbered)
+  _ = screen.press("+{typed[way]}")
+  expect screen.app.detectors.cursor == 50 + across * headings[way].0
+  expect screen.app.views.cursor == 20 + down * headings[way].1
 }
 
 test "each key that moves the slice's point goes its own way, at its own pace" {
   (typed, pace) = each((["a", "d", "w", "s"], 3), (["A", "D", "W", "S"], 1))
   way = each(0..4)
-  app = app_after(typed[way])
-  expect app.slice_column.cursor == 30 + pace * headings[way].0
-  expect app.slice_row.cursor == 73 + pace * headings[way].1
+  var screen = Screen(numbered)
+  _ = screen.press(typed[way])
+  expect screen.app.slice_column.cursor == 30 + pace * headings[way].0
+  expect screen.app.slice_row.cursor == 73 + pace * headings[way].1
 }
 
 test "zoom and contrast change the picture, and not the reading" {
@@ -124,10 +94,9 @@ fn keys_for(choices: [u8]) -> Text {
 type Choices = List<u8> where it.size <= 24
 
 test "after any keys, the screen has the cursor and its stored integer" (choices: Choices) {
-  var app = App.new(numbered), session = ui.Session.new((80, 24))
-  session.send_keys(keys_for(choices))
-  frame = render(edit session, edit app)
-  (view, detector) = (app.views.cursor, app.detectors.cursor)
+  var screen = Screen(numbered)
+  frame = screen.press(keys_for(choices))
+  (view, detector) = (screen.app.views.cursor, screen.app.detectors.cursor)
   expect frame.text()
     .contains("Reading {100 * view + detector} at detector {detector}, view {view} ")
   cursors = frame.runs().join([]).filter(run => run.style.reverse and run.style.color == :cyan)
@@ -135,8 +104,9 @@ test "after any keys, the screen has the cursor and its stored integer" (choices
 }
 
 test "a screen of any size can be drawn" (columns: u8, rows: u8, ink: Ink) {
-  var app = App.new(numbered), session = ui.Session.new((Int(columns), Int(rows) / 4))
-  expect render(edit session, edit app, ink).columns == columns
+  session = ui.Session.new((Int(columns), Int(rows) / 4))
+  var screen = Screen { app: App.new(numbered), session, ink }
+  expect screen.press("").columns == columns
 }
 
 // A scan of one pin, whose shadow is the only thing in the sinogram.
@@ -183,7 +153,7 @@ test "the screen says where the point's track crosses the cursor's view" {
 
 // Detectors 20 and 70 are stuck, view 5 is dropped, and half of view 30 is too bright.
 fn faulty_scan() -> Scan {
-  var rows = numbered_scan().readings.rows
+  var rows = numbered_scan(40).readings.rows
   for edit view in rows { (view[20], view[70]) = (9999, 9999) }
   rows[5].fill(0)
   rows[30][..50].fill(9999)
@@ -267,10 +237,9 @@ test "? lists the keys, which rest until it's closed" {
 }
 
 test "q quits, even from the list of keys" {
-  var app = App.new(numbered), session = ui.Session.new((80, 24))
-  session.send_keys(each("q", "?q"))
-  _ = render(edit session, edit app)
-  expect session.has_quit()
+  var screen = Screen(numbered)
+  _ = screen.press(each("q", "?q"))
+  expect screen.session.has_quit()
 }
 
 // The plain scan, with detector 100 dead and so many views dropped from the start.
@@ -302,7 +271,7 @@ test "however many views are lost, a dead detector is listed or the list says it
 ) {
   total = 8 + Int(views) % 24
   lost = Int(losses) % (total + 1)
-  var rows = copy numbered_scan().readings.rows[..total]
+  var rows = copy numbered_scan(40).readings.rows[..total]
   for edit view in rows { view[20] = 0 }
   for edit view in rows[..lost] { view.fill(0) }
   screen = screen_after(Study.new("lost.pgm", Scan { readings: Grid.new(100, rows) }), "")
@@ -328,13 +297,6 @@ test "a faint detector is listed, with a count of the views that show it" {
 
 const turned = Study.new("turned.pgm", plain_scan.turned.scan())
 
-fn screen_at(study: Study, axis: Along, typed: Str) -> Text {
-  var app = App.new(study), session = ui.Session.new((80, 24))
-  app.set_axis(axis)
-  session.send_keys(typed)
-  render(edit session, edit app).text()
-}
-
 // These take the cursor from view 90, where it starts.
 fn keys_to_view(view: Int) -> Text {
   (if view < 90 { "k" } else { "j" }).repeat((view - 90).abs())
@@ -342,7 +304,7 @@ fn keys_to_view(view: Int) -> Text {
 
 test "with the axis set, Enter goes to the pin's shadow, and the ray crosses the point" {
   (view, detector) = each((0, 73), (45, 121), (90, 207), (135, 159))
-  screen = screen_at(turned, 139.8, "{keys_to_view(view)}\r")
+  screen = screen_after(turned, "{keys_to_view(view)}\r", axis: 139.8)
   expect screen.contains("axis 139.8") and screen.contains("at detector {detector}, view {view} ")
   expect screen.contains("Point (-67.0, -19.0) is behind detector {detector} ")
   expect turned.scan.readings.rows[view][detector] < 18_000
@@ -374,7 +336,7 @@ test "keys move the axis by half a detector or by five, as far as the ends of th
     ("\{", "122.5"),
   )
   expect screen_after(turned, typed).contains("axis {axis}")
-  expect screen_at(numbered, 0.3, each("<", "\{")).contains("axis 0.0")
+  expect screen_after(numbered, each("<", "\{"), axis: 0.3).contains("axis 0.0")
 }
 
 test "F brings back the screen that it opened with" {
@@ -382,7 +344,7 @@ test "F brings back the screen that it opened with" {
 }
 
 test "with the axis at the end of the row, the point is out of sight in some views" {
-  screen = screen_at(turned, 253.0, "}\r")
+  screen = screen_after(turned, "}\r", axis: 253.0)
   expect screen.contains("axis 255.0") and screen.contains("at detector 128, view 90 ")
   expect screen.contains("Point (-67.0, -19.0) is out of sight in this view")
 }
@@ -403,7 +365,7 @@ const turned_faulty =
 
 test "a ring's radius is its detector's distance from the axis, and the faults stay as they are" {
   (axis, radius) = each<(Along, Str)>((127.5, "27.5"), (139.8, "39.8"), (0.0, "100.0"))
-  screen = screen_at(turned_faulty, axis, "N")
+  screen = screen_after(turned_faulty, "N", axis: axis)
   expect screen.contains("at detector 100, ") and screen.contains("ring radius {radius}\n")
   expect screen.contains("│17 suspect detectors") and screen.contains("│11 bad views")
   expect (turned_faulty.faults.suspects, turned_faulty.faults.bad_views)
@@ -412,7 +374,8 @@ test "a ring's radius is its detector's distance from the axis, and the faults s
 
 test "the axis's mark is above the cursor on its detector, and hides no suspect's arrow" {
   typed = each("n", "+n", "++n", "++++n")
-  lines = screen_at(faulty, 70.0, typed).lines()[2..19].map(line => copy line.char_list()[..55])
+  lines =
+    screen_after(faulty, typed, axis: 70.0).lines()[2..19].map(line => copy line.char_list()[..55])
   column = lines.filter_map(line => line.find('+'))[0]
   expect lines[0][column] == '▼' and lines[16][column] == '▲'
 }
@@ -421,11 +384,12 @@ test "the axis's mark follows it, for as long as it's in sight" {
   // At the closest zoom, 50 cells show detectors 46 to 53.
   (axis, column) =
     each<(Along, Size?)>((45.4, none), (45.5, 4), (49.5, 29), (50.0, 32), (53.4, 53), (53.5, none))
-  expect screen_at(numbered, axis, "++++").lines()[2].char_list().find('▼') == column
+  expect screen_after(numbered, "++++", axis: axis).lines()[2].char_list().find('▼') == column
 }
 
 test "the axis's mark spoils no detector's number" (place: u16) {
-  ruler = screen_at(numbered, Along.units(Int(place) % 991), "").lines()[2].char_list()[1..55]
+  ruler =
+    screen_after(numbered, "", axis: Along.units(Int(place) % 991)).lines()[2].char_list()[1..55]
   words = ruler.map(cell => "{cell}").join("").words().map(word => "{word}")
   expect words.count(word => word == "▼") == 1 and words.size >= 5
   expect words.all(word => ["▼", "0", "24", "48", "72", "96"].has(word))
@@ -433,19 +397,18 @@ test "the axis's mark spoils no detector's number" (place: u16) {
 
 test "f finds the axis, wherever it was, and the screen is as if she had set it there" {
   start = each<Along>(0.0, 127.5, 255.0)
-  expect screen_at(turned, start, "f") == screen_at(turned, 139.8, "")
+  expect screen_after(turned, "f", axis: start) == screen_after(turned, "", axis: 139.8)
 }
 
 test "f leaves the faults, the cursor and the sinogram's part of the scan as they were" {
-  var app = App.new(turned_faulty), session = ui.Session.new((80, 24))
-  session.send_keys("++Nv")
-  _ = render(edit session, edit app)
-  before = copy app
-  session.send_keys("f")
-  screen = render(edit session, edit app).text()
-  expect 138.8 <= app.geometry.axis() <= 140.8
-  expect screen.contains("ring radius {app.geometry.axis() - 100.0}\n")
-  expect app.views == before.views and app.detectors == before.detectors
+  var screen = Screen(turned_faulty)
+  _ = screen.press("++Nv")
+  before = copy screen.app
+  text = screen.press("f").text()
+  after = screen.app
+  expect 138.8 <= after.geometry.axis() <= 140.8
+  expect text.contains("ring radius {after.geometry.axis() - 100.0}\n")
+  expect after.views == before.views and after.detectors == before.detectors
 }
 
 test "if f finds no axis, it stays where it was, and the screen says so" {
@@ -454,7 +417,7 @@ test "if f finds no axis, it stays where it was, and the screen says so" {
     Setup { ..plain_scan.turned, axis: 200.0 },
     Setup { ..plain_scan.turned, faults: [:in_views(0, 89, :set_to(0.0))] },
   )
-  screen = screen_at(Study.new("scans/".repeat(20), setup.scan()), 130.0, "f")
+  screen = screen_after(Study.new("scans/".repeat(20), setup.scan()), "f", axis: 130.0)
   expect screen.contains("Can't find the axis") and screen.contains("axis 130.0")
 }
 
@@ -471,9 +434,8 @@ test "r says what came of it beside the axis, and changes nothing else" {
     (:no_report_file, "Start with --report NAME"),
   )
   study = Study { ..faulty, name: each("s.pgm", "scans/".repeat(20)) }
-  var app = App.new(study), session = ui.Session.new((80, 24))
-  session.send_keys("+nVm>r")
-  lines = render(edit session, edit app, outcome: outcome).text().lines()
+  var screen = Screen { app: App.new(study), outcome }
+  lines = screen.press("+nVm>r").text().lines()
   expect lines[0].ends_with(" {wording}  axis 50.0")
   expect study.name != "s.pgm" or lines[0].starts_with(" s.pgm: 100 detectors, 40 views over 360°")
   expect lines[1..] == screen_after(study, "+nVm>").lines()[1..]
