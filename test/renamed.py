@@ -1,12 +1,10 @@
 #!/usr/bin/env python3
 """Changes the scan's names on a real disk while the screen is open, and then presses r."""
 import os
-import pty
-import select
-import subprocess
 import tempfile
-import termios
 from pathlib import Path
+
+from terminal import Program
 
 SCAN = b"P2 3 3 4095\n1 2 3\n4 1234 6\n7 8 9\n"
 
@@ -31,32 +29,12 @@ def check(scan, report, change, message, kept):
     Path("other.pgm").write_bytes(b"P2 1 1 9\n1\n")
     Path("out.txt").write_bytes(b"x" * len(SCAN))
     os.symlink("m.pgm", "latest")
-    ours, theirs = pty.openpty()
-    termios.tcsetwinsize(theirs, (24, 80))
-    program = subprocess.Popen(
-        [os.environ["PROGRAM"], scan, "--report", report],
-        stdin=theirs,
-        stdout=theirs,
-        env={**os.environ, "TERM": "xterm-256color"},
-    )
-    os.close(theirs)
-
-    def wait_for(text):
-        drawn = b""
-        while text not in drawn:
-            assert select.select([ours], [], [], 60)[0], f"{change.__name__}: no {text}"
-            drawn += os.read(ours, 1 << 16)
-
-    try:
-        wait_for(b"Reading 1234")
+    with Program([scan, "--report", report]) as program:
+        program.wait_for(b"Reading 1234")
         change()
-        os.write(ours, b"r")
-        wait_for(message)
-        os.write(ours, b"q")
-        wait_for(b"\x1b[?1049l")  # This puts the shell's screen back.
-        assert program.wait(30) == 0
-    finally:
-        program.kill()
+        program.press(b"r")
+        program.wait_for(message)
+        program.quit()
 
     assert Path(kept).read_bytes() == SCAN
     if message == b"Report written":
