@@ -4,7 +4,7 @@ import sockets { FakeSignals }
 import system { FakeDisk, FakeEnv, FakeLog, FakeStdin, FakeStdout }
 import tasks
 import unix { FakeTerminal }
-import ./plain_scan { Setup, turned, turned_faults }
+import ./plain_scan { Setup, numbered_scan, turned, turned_faults }
 
 fn disk_with_scans() -> FakeDisk {
   var disk = FakeDisk.new()
@@ -41,10 +41,31 @@ fn run(arguments: Str, keys: Str = "") -> u8 {
 
 fn has_logged(message: Str) -> Bool { Log.lines.any(line => line.contains(message)) }
 
+fn save_raw(path: Str, scan: Scan) {
+  var file = List<u8>()
+  for reading in scan.readings.rows.join([]) { file.put_le16(reading) }
+  Fs.files[path] = file
+}
+
+fn save_pgm(path: Str, scan: Scan) {
+  var file = copy "P5 {scan.readings.width} {scan.readings.height()} 65535\n".bytes
+  for reading in scan.readings.rows.join([]) { file.put_be16(reading) }
+  Fs.files[path] = file
+}
+
 test "a PGM is shown until q, and then the terminal is put back" {
   expect run("scan.pgm") == 0 and Terminal.mode is :normal
   expect Stdout.out.contains("scan.pgm: 3 detectors, 3 views over 360°")
   expect Stdout.out.contains("Reading 1234 at detector 1, view 1")
+}
+
+test "the pictures are drawn in grays, or with NO_COLOR in characters" {
+  has_color = each(true, false)
+  Env.vars["TERM"] = "xterm-256color"
+  if not has_color { Env.vars["NO_COLOR"] = "1" }
+  save_pgm("n.pgm", numbered_scan(40))
+  expect run("n.pgm") == 0 and Stdout.out.contains("Reading 2050 at detector 50, view 20")
+  expect Stdout.out.contains("▀") == has_color and Stdout.out.contains("*") != has_color
 }
 
 test "a raw file is shown with the width and the arc that are given" {
@@ -108,12 +129,6 @@ test "an axis that isn't a number within the row is refused before the screen op
   expect has_logged("--axis") and Stdout.out.is_empty()
 }
 
-fn save_raw(path: Str, scan: Scan) {
-  var file = List<u8>()
-  for reading in scan.readings.rows.join([]) { file.put_le16(reading) }
-  Fs.files[path] = file
-}
-
 test "--axis auto opens with the axis that's found" {
   save_raw("turned.raw", turned.scan())
   expect run("turned.raw --raw 256 --axis auto") == 0
@@ -132,12 +147,7 @@ test "--axis auto opens at the middle, and says so, if none is found" {
 }
 
 fn save_faulty_pgm() {
-  var file = copy "P5 256 180 65535\n".bytes
-  for reading in Setup { ..turned, faults: turned_faults }.scan().readings.rows.join([]) {
-    file.put_be16(reading)
-  }
-
-  Fs.files["s.pgm"] = file
+  save_pgm("s.pgm", Setup { ..turned, faults: turned_faults }.scan())
 }
 
 test "r replaces what was in the file with the findings" {
@@ -173,6 +183,39 @@ test "a made-up scan has a report too" {
   expect run("--seed 2 --report out.txt", "r") == 0
   expect io.read_text("out.txt")
     .starts_with("Made-up scan, seed 2: 512 detectors, 720 views over 360°\naxis 255.5\n")
+}
+
+test "a scan of one reading has no axis to find, and still has a report" {
+  io.save("one.pgm", "P2 1 1 9\n7")
+  Stdin.after(200ms, "}f")
+  expect run("one.pgm --report out.txt", "r") == 0
+  expect Stdout.out.contains("Reading 7 at detector 0, view 0")
+  expect Stdout.out.contains("Can't find the axis") and io.read_text("out.txt") == """
+    one.pgm: 1 detector, 1 view over 360°
+    axis 0.0
+    no suspect detectors
+    no bad views
+
+    """
+}
+
+test "a raw half turn of attenuations is reported about the axis that's found" {
+  counts = Setup { ..turned, shape: Geometry { ..turned.shape, arc: :half } }.scan()
+  save_raw(
+    "t.raw",
+    plain_scan.changed(plain_scan.as_attenuations(counts), (view, detector, reading) => {
+      if 20 <= view <= 22 { 0 } else if detector == 100 { 30_000 } else { reading }
+    }),
+  )
+
+  expect run("t.raw --raw 256 --arc half --attenuation --axis auto --report out.txt", "m++]r") == 0
+  expect io.read_text("out.txt") == """
+    t.raw: 256 detectors, 180 views over 180°
+    axis 139.8
+    detector 100: ring radius 39.8
+    views 20-22: dropped
+
+    """
 }
 
 test "nothing is written until she presses r" {
@@ -239,6 +282,26 @@ test "an old report is still replaced once the scan has been renamed" {
   report_after("scan.pgm --report out.txt", () => io.rename("scan.pgm", "renamed"))
   expect Stdout.out.contains("Report written") and io.read_text("out.txt") == small_report
   expect io.read("renamed") == scan
+}
+
+test "the report doesn't replace a scan whose folder has been renamed" {
+  io.make_folders("d")
+  save_pgm("d/n.pgm", numbered_scan(40))
+  scan = io.read("d/n.pgm")
+  report_after("d/n.pgm --report e/n.pgm", () => io.rename("d", "e"))
+  expect Stdout.out.contains("Can't write the report") and io.read("e/n.pgm") == scan
+}
+
+test "the report is still written once the scan has been deleted" {
+  save_pgm("n.pgm", numbered_scan(40))
+  report_after("n.pgm --report out.txt", () => io.remove("n.pgm"))
+  expect Stdout.out.contains("Report written") and io.read_text("out.txt") == """
+    n.pgm: 100 detectors, 40 views over 360°
+    axis 49.5
+    no suspect detectors
+    no bad views
+
+    """
 }
 
 type Name = m | other | out

@@ -9,6 +9,8 @@ import ./slice
 
 const right = "\x1b[C"
 const shift_down = "\x1b[1;2B"
+const page_up = "\x1b[5~"
+const page_down = "\x1b[6~"
 
 const numbered = Study.new("numbered.pgm", numbered_scan(40))
 
@@ -22,6 +24,13 @@ test "keys move the cursor, and pan" {
   expect screen_after(numbered, "hhjlkk").contains("Reading 1949 at")
   expect screen_after(numbered, right).contains("Reading 2053 at")
   expect screen_after(numbered, "+{shift_down}H").contains("Reading 2537 at")
+}
+
+test "= zooms in, and Page Down and Page Up pan" {
+  var screen = Screen(numbered)
+  lower = screen.press("={page_down}").text()
+  expect lower.contains("Sinogram ×2") and lower.contains("Reading 2550 at detector 50, view 25")
+  expect screen.press(page_up.repeat(2)).text().contains("Reading 1550 at detector 50, view 15")
 }
 
 // Each set of keys below is in this order: left, right, up and down.
@@ -107,6 +116,19 @@ test "a screen of any size can be drawn" (columns: u8, rows: u8, ink: Ink) {
   session = ui.Session.new((Int(columns), Int(rows) / 4))
   var screen = Screen { app: App.new(numbered), session, ink }
   expect screen.press("").columns == columns
+}
+
+test "resizing the terminal keeps the zoom, the axis and the cursor" {
+  var screen = Screen(numbered)
+  small = screen.press("++ljj>").text()
+  screen.session.resize((120, 40))
+  large = screen.press("").text()
+  for text in ["Sinogram ×4", "axis 50.0", "Reading 2251 at detector 51, view 22"] {
+    expect small.contains(text) and large.contains(text)
+  }
+
+  screen.session.resize((80, 24))
+  expect large != small and screen.press("").text() == small
 }
 
 // A scan of one pin, whose shadow is the only thing in the sinogram.
