@@ -296,8 +296,8 @@ fn place_of(line: Int, trusted: [Size]) -> Size {
   trusted.partition_point(other => other < line)
 }
 
-// Lines that are farther than this from a block lie beyond some other block.
-const block_reach = 8
+// Neighbors that are farther than this from a line, or from its block, lie beyond another block.
+const close_reach = 8
 
 // Returns the ends of a line's block, or of the line alone, that have trusted lines beyond them.
 fn ends_of(line: Size, trusted: [Size], layout: Layout) -> List<End> {
@@ -320,7 +320,7 @@ fn ends_of(line: Size, trusted: [Size], layout: Layout) -> List<End> {
   (low, high) = (place_of(own.start, trusted), place_of(own.end, trusted))
   var start: Size = 0, end = trusted.size
   if block is not none {
-    close = (place_of(own.start - block_reach, trusted), place_of(own.end + block_reach, trusted))
+    close = (place_of(own.start - close_reach, trusted), place_of(own.end + close_reach, trusted))
     if close.0 < low or high < close.1 { (start, end) = close }
   }
 
@@ -436,7 +436,7 @@ fn disagrees(lines: Grid, line: Size, at: Size, yardstick: Yardstick) -> Bool {
 
       // The object may have turned back behind a block, so that the far lines show no slope. The
       // near ones still do, in the part of their spread that isn't noise.
-      if (far[1] - line).abs() > block_reach {
+      if (far[1] - line).abs() > close_reach {
         drift = max(drift, 3 * (spread_of(lines, near, at) - yardstick.tolerance))
       }
 

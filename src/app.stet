@@ -1,5 +1,4 @@
 // What the engineer is looking at, and what she can do to it. This knows nothing about the screen.
-import ./axis { Axis }
 import ./axis_finder
 import ./contrast { Adjustment, Contrast }
 import ./faults { Faults }
@@ -8,6 +7,7 @@ import ./grid { Extent }
 import ./jump { Way }
 import ./scan { Scan }
 import ./slice
+import ./viewport { Viewport }
 
 pub table Heading | x: Int | y: Int {
   left            | -1     | 0
@@ -19,9 +19,9 @@ pub table Heading | x: Int | y: Int {
 // A stride is a small share of what's shown, and a step is a single reading.
 pub type Pace = stride | step
 
-fn Pace.along(self, axis: Axis) -> Size {
+fn Pace.along(self, viewport: Viewport) -> Size {
   match self {
-    :stride => axis.stride()
+    :stride => viewport.stride()
     :step => 1
   }
 }
@@ -83,17 +83,16 @@ pub fn Study.flaw_of(self, view: Size) -> Flaw {
 pub type App {
   // This is frozen because the App is copied for each key.
   pub readonly study: Frozen<Study>,
-  // This has the axis that the object turns about, as she has set it. The scan's own geometry
-  // always has that at the middle.
+  // This has the axis that the object turns about, as she has set it.
   pub readonly geometry: Geometry,
   pub readonly pictures: Frozen<slice.Pictures>,
-  pub readonly views: Axis,
-  pub readonly detectors: Axis,
+  pub readonly views: Viewport,
+  pub readonly detectors: Viewport,
   pub readonly magnification: Extent = 1,
   pub readonly contrast: Contrast,
   // The slice's cursor. It starts off the axis, where its track is wavy.
-  pub readonly slice_column: Axis = Axis.at(30, slice.size),
-  pub readonly slice_row: Axis = Axis.at(73, slice.size),
+  pub readonly slice_column: Viewport = Viewport.at(30, slice.size),
+  pub readonly slice_row: Viewport = Viewport.at(73, slice.size),
   pub readonly shows_highlights: Bool = true,
   // Whether the slice does without the faults. The sinogram never does.
   pub readonly is_mended: Bool = false,
@@ -113,10 +112,10 @@ pub fn App.new(take study: Study) -> App {
   claim identical(result.study.value, old study)
   claim result.geometry.axis() == result.geometry.middle()
 
-  shape = study.scan.geometry()
+  shape = study.scan.centered_geometry()
   pictures = Frozen.of(slice.reconstruct(study.projections, shape))
-  views = Axis.new(study.scan.readings.height())
-  detectors = Axis.new(study.scan.readings.width)
+  views = Viewport.new(study.scan.readings.height())
+  detectors = Viewport.new(study.scan.readings.width)
   contrast = Contrast.fitted(study.scan.readings, views.shown, detectors.shown)
   App { study: Frozen.of(study), geometry: shape, pictures, views, detectors, contrast }
 }

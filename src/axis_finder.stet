@@ -40,7 +40,7 @@ const air_samples = 251
 // Returns none rather than guess.
 pub fn find(scan: Scan, found: Faults) -> Along? {
   // The answer is within the row, and there's none unless most of the views are good.
-  claim if result is some(axis) { 0.0 <= axis <= scan.geometry().last() }
+  claim if result is some(axis) { 0.0 <= axis <= scan.centered_geometry().last() }
   claim result is none
     or 2 * lines_where(scan.readings.rows.size, view => not found.bad_views.has(view)).size
       > scan.readings.rows.size
@@ -63,7 +63,7 @@ fn Evidence.new(scan: Scan, found: Faults) -> Evidence {
   views = lines_where(scan.readings.height(), view => not found.bad_views.has(view))
   detectors = lines_where(scan.readings.width, detector => not found.suspects.has(detector))
   rows = parallel.map(views, view => detectors.map(detector => scan.readings.rows[view][detector]))
-  Evidence { geometry: scan.geometry(), quantity: scan.quantity, views, detectors, rows }
+  Evidence { geometry: scan.centered_geometry(), quantity: scan.quantity, views, detectors, rows }
 }
 
 fn Evidence.axis(self) -> Along? {

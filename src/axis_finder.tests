@@ -118,7 +118,7 @@ test "any readings at all can be searched" (
   })
 
   scan = Scan { readings: Grid.new(detectors, rows), quantity }
-  if axis_of(scan) is some(axis) { expect 0.0 <= axis <= scan.geometry().last() }
+  if axis_of(scan) is some(axis) { expect 0.0 <= axis <= scan.centered_geometry().last() }
 }
 
 test "a centered cylinder's axis is found, and a centered tube's is near or not found at all" {

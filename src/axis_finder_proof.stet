@@ -28,7 +28,7 @@ spec fn are_alike(one: Scan, other: Scan, found: Faults) -> Bool {
 }
 
 spec fn Evidence.is_taken_from(self, scan: Scan, found: Faults) -> Bool {
-  @geometry == scan.geometry()
+  @geometry == scan.centered_geometry()
     and @quantity == scan.quantity
     and are_all_but(@views, scan.readings.rows.size, found.bad_views)
     and are_all_but(@detectors, scan.readings.width, found.suspects)

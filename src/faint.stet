@@ -24,7 +24,7 @@ const min_views = 60
 const max_samples = 251
 
 // The far end of a faint block is looked for within this many detectors.
-const block_reach = 34
+const far_end_reach = 34
 
 // Looks among the working detectors, which are in order. Readings below the floor count as equal.
 pub fn find(detectors: Grid, working: [Size], floor: Int) -> Map<Size, Share> {
@@ -135,7 +135,7 @@ fn Search.shows_past_neighbors(self, detector: Size, offset: F64) -> Bool {
 // own at the far end of each, which bends the row by half of the offset, one way and then the
 // other.
 fn Search.is_between_blocks(self, detector: Size, offset: F64) -> Bool {
-  @sides_of(detector, block_reach).all(side => {
+  @sides_of(detector, far_end_reach).all(side => {
     bends = List.filled_by(max(side.size - 2, 0), at => {
       @offset(side[at + 1], side[at], side[at + 2]).usual / offset
     })

@@ -7,6 +7,7 @@ pub type Quantity = counts | attenuation
 
 pub data Scan { readings: Grid, arc: Arc = :full, quantity: Quantity = :counts }
 
-pub fn Scan.geometry(self) -> Geometry {
+// A file doesn't say where the axis is, so this puts it at the middle of the row.
+pub fn Scan.centered_geometry(self) -> Geometry {
   Geometry { views: @readings.height(), detectors: @readings.width, arc: @arc }
 }

@@ -85,7 +85,7 @@ fn densities(projections: [Projection], geometry: Geometry) -> List<List<F64>> {
 }
 
 fn project(scan: Scan, omitted: Omitted) -> List<Projection> {
-  geometry = scan.geometry()
+  geometry = scan.centered_geometry()
   attenuations = List.filled_by(65536, reading => attenuation(reading, scan.quantity))
   groups = Stretch { start: 0, end: geometry.views }.parts(min(geometry.views, max_angles))
     .map(group => kept_in(group, omitted.views))

@@ -2,11 +2,11 @@ import ./geometry { Along, Arc }
 import ./phantom
 
 fn densities_of(scan: Scan, omitted: Omitted = Omitted {}) -> List<List<F64>> {
-  densities(project(scan, omitted), scan.geometry())
+  densities(project(scan, omitted), scan.centered_geometry())
 }
 
 fn pictures_of(scan: Scan, omitted: Omitted) -> Pictures {
-  reconstruct(Projections(scan, omitted), scan.geometry())
+  reconstruct(Projections(scan, omitted), scan.centered_geometry())
 }
 
 // Returns the mean distance from the test object's true density, away from its edges.

@@ -2,7 +2,7 @@
 import ./app { App }
 
 pub fn heading(app: App) -> Text {
-  geometry = app.study.scan.geometry()
+  geometry = app.geometry
   detectors = geometry.detectors.with_noun("detector", "detectors")
   views = geometry.views.with_noun("view", "views")
   "{app.study.name}: {detectors}, {views} over {geometry.arc.degrees}°"
@@ -13,7 +13,7 @@ pub fn reading(app: App) -> Text {
     " Reading {app.study.scan.readings.rows[app.views.cursor][app.detectors.cursor]} at detector {app.detectors.cursor}, view {app.views.cursor} "
   )
 
-  degrees = app.study.scan.geometry().degrees(app.views.cursor).to_fixed(1)
+  degrees = app.geometry.degrees(app.views.cursor).to_fixed(1)
   " Reading {app.reading()} at detector {app.detectors.cursor}, view {app.views.cursor} ({degrees}°)"
 }
 

@@ -236,7 +236,8 @@ test "each member of a block is listed, marked, jumped to and left out of the me
 
   (detectors, views) = setup.planted()
   omitted = slice.Omitted { detectors: Set.of(detectors), views: Set.of(views) }
-  mended = slice.reconstruct(slice.Projections(study.scan, omitted), study.scan.geometry()).mended
+  mended =
+    slice.reconstruct(slice.Projections(study.scan, omitted), study.scan.centered_geometry()).mended
   expect App.new(study).pictures.mended.rows == mended.rows
 }
 

@@ -10,22 +10,26 @@ const closest = 8
 // A stride takes the cursor across what's shown in about this many keys.
 const strides = 48
 
-pub type Axis { pub readonly total: Extent, pub readonly shown: Stretch, pub readonly cursor: Size }
+pub type Viewport {
+  pub readonly total: Extent,
+  pub readonly shown: Stretch,
+  pub readonly cursor: Size,
+}
   // The cursor is always on a reading that's shown.
   claim @shown.start <= @cursor < @shown.end <= @total
 
-pub fn Axis.new(total: Extent) -> Axis { Axis.at(total / 2, total) }
+pub fn Viewport.new(total: Extent) -> Viewport { Viewport.at(total / 2, total) }
 
-pub fn Axis.at(cursor: Size, total: Extent) -> Axis {
+pub fn Viewport.at(cursor: Size, total: Extent) -> Viewport {
   require cursor < total
 
   claim result.total == total and result.shown == Stretch { start: 0, end: total }
 
-  Axis { total, shown: Stretch { start: 0, end: total }, cursor }
+  Viewport { total, shown: Stretch { start: 0, end: total }, cursor }
 }
 
 // Stops at either end, and scrolls no further than it has to.
-pub fn Axis.move_by(edit self, distance: Int) {
+pub fn Viewport.move_by(edit self, distance: Int) {
   claim @cursor == (old @cursor + distance).clamp(0, @total - 1)
   claim @total == old @total and @shown.size() == (old @shown).size()
 
@@ -33,10 +37,10 @@ pub fn Axis.move_by(edit self, distance: Int) {
   @place(cursor, @shown.start, @shown.size())
 }
 
-pub fn Axis.stride(self) -> Size { @shown.size().ceil_div(strides) }
+pub fn Viewport.stride(self) -> Size { @shown.size().ceil_div(strides) }
 
 // Slides what's shown by this many quarters of its size, and takes the cursor along.
-pub fn Axis.pan(edit self, quarters: Int) {
+pub fn Viewport.pan(edit self, quarters: Int) {
   claim @total == old @total and @shown.size() == (old @shown).size()
 
   wanted = quarters * @shown.size().ceil_div(4)
@@ -45,7 +49,7 @@ pub fn Axis.pan(edit self, quarters: Int) {
 }
 
 // Moves the cursor, and brings it to the middle.
-pub fn Axis.jump_to(edit self, index: Size) {
+pub fn Viewport.jump_to(edit self, index: Size) {
   require index < @total
 
   claim @cursor == index and @total == old @total
@@ -54,22 +58,22 @@ pub fn Axis.jump_to(edit self, index: Size) {
 }
 
 // Stays where it is if there's nowhere to go.
-pub fn Axis.jump_among(edit self, places: [Size], way: Way) {
+pub fn Viewport.jump_among(edit self, places: [Size], way: Way) {
   if jump.target(places, @cursor, way) is some(index) { @jump_to(index) }
 }
 
 // Shows one part in `magnification` of the readings, around the cursor.
-pub fn Axis.magnify(edit self, magnification: Extent) {
+pub fn Viewport.magnify(edit self, magnification: Extent) {
   claim @cursor == old @cursor and @total == old @total
 
   size = max(@total.ceil_div(magnification), min(@total, closest))
   @place(@cursor, @cursor - size / 2, size)
 }
 
-pub fn Axis.is_closest(self) -> Bool { @shown.size() <= closest }
+pub fn Viewport.is_closest(self) -> Bool { @shown.size() <= closest }
 
 // Starts as near to `wanted_start` as it can, with the cursor in sight and nothing past the ends.
-fn Axis.place(edit self, cursor: Size, wanted_start: Int, size: Extent) {
+fn Viewport.place(edit self, cursor: Size, wanted_start: Int, size: Extent) {
   require cursor < @total, size <= @total
 
   start = wanted_start.clamp(max(cursor + 1 - size, 0), min(cursor, @total - size))
