@@ -237,7 +237,7 @@ fn choose_yardstick(
   place = place_of(line, trusted)
   nearby = bends[max(place - noise_reach - 1, 0)..min(place + noise_reach, bends.size)]
   prove nearby == fairness.bends_near(lines, trusted, place)
-  (usual_bend, level) = (usual(nearby), mean(lines.rows[line]))
+  (usual_bend, level) = (usual(nearby), mean_reading(lines.rows[line]))
   noise = tolerance(usual_bend, lines.width, level)
 
   // At an edge the far lines give the slope, which they overstate if they lie beyond a gap.
@@ -351,7 +351,7 @@ fn one_sided_tolerance(lines: Grid, trusted: [Size], place: Size) -> Size {
   nearby = trusted[max(place - 3, 0)..].first_items(7)
   slopes = List.filled_by(nearby.size - 1, at => mean_difference(lines, nearby[at], nearby[at + 1]))
   prove slopes == fairness.slopes_near(lines, trusted, place)
-  max(3 * usual(slopes), mean(lines.rows[trusted[place]]) / 30)
+  max(3 * usual(slopes), mean_reading(lines.rows[trusted[place]]) / 30)
 }
 
 fn usual(amounts: [Int]) -> Int {
@@ -363,7 +363,7 @@ fn usual(amounts: [Int]) -> Int {
   middle
 }
 
-fn mean(line: [u16]) -> Int { line.sum(reading => Int(reading)) / line.size }
+fn mean_reading(line: [u16]) -> Int { line.sum(reading => Int(reading)) / line.size }
 
 fn mean_difference(lines: Grid, first: Size, second: Size) -> Int {
   claim result == fairness.slope_between(lines, first, second)
@@ -427,12 +427,12 @@ fn disagrees(lines: Grid, line: Size, at: Size, yardstick: Yardstick) -> Bool {
   reading = Int(lines.rows[line][at])
   (low, high) = match yardstick.neighbors {
     :around(before, after) => {
-      (first, second) = (median(lines, before, at), median(lines, after, at))
+      (first, second) = (median_at(lines, before, at), median_at(lines, after, at))
       (min(first, second), max(first, second))
     }
     :beside(near, far) => {
-      level = median(lines, near, at)
-      var drift = 2 * (level - median(lines, far, at)).abs()
+      level = median_at(lines, near, at)
+      var drift = 2 * (level - median_at(lines, far, at)).abs()
 
       // The object may have turned back behind a block, so that the far lines show no slope. The
       // near ones still do, in the part of their spread that isn't noise.
@@ -445,8 +445,8 @@ fn disagrees(lines: Grid, line: Size, at: Size, yardstick: Yardstick) -> Bool {
     :outside(first, last) => {
       // With one side to go by, a faulty line could match it by chance, across the object's slope.
       if first != last
-          and 2 * (reading - median(lines, first.near, at)).abs() <= yardstick.tolerance
-          and 2 * (reading - median(lines, last.near, at)).abs() <= yardstick.tolerance {
+          and 2 * (reading - median_at(lines, first.near, at)).abs() <= yardstick.tolerance
+          and 2 * (reading - median_at(lines, last.near, at)).abs() <= yardstick.tolerance {
         return false
       }
 
@@ -471,13 +471,13 @@ fn disagrees(lines: Grid, line: Size, at: Size, yardstick: Yardstick) -> Bool {
 fn breaks(lines: Grid, end: End, at: Size, tolerance: Size) -> Bool {
   claim result == is_break(lines, end, at, tolerance)
 
-  level = median(lines, end.near, at)
-  ahead = 2 * level - median(lines, end.far, at)
+  level = median_at(lines, end.near, at)
+  ahead = 2 * level - median_at(lines, end.far, at)
   reading = Int(lines.rows[end.line][at])
   reading < min(level, ahead) - tolerance or reading > max(level, ahead) + tolerance
 }
 
-fn median(lines: Grid, trio: Trio, at: Size) -> Int {
+fn median_at(lines: Grid, trio: Trio, at: Size) -> Int {
   (a, b, c) = (lines.rows[trio[0]][at], lines.rows[trio[1]][at], lines.rows[trio[2]][at])
   max(min(a, b), min(max(a, b), c))
 }

@@ -7,12 +7,11 @@ import ./agreement
 import ./beam
 import ./faults { Faults }
 import ./geometry { Along, Geometry }
-import ./grid { Extent, lines_where }
+import ./grid { lines_where }
 import ./scan { Quantity, Scan }
 import ./shadow { Shadow }
 import ./slice
-import ./steps { mean, median }
-import ./stretch { Stretch }
+import ./stats { mean, median, sampled }
 import ./wave { Sample }
 
 // Fewer views than this don't show how well they fit a wave.
@@ -75,7 +74,7 @@ fn Evidence.axis(self) -> Along? {
 
   attenuations = List.filled_by(65536, reading => slice.attenuation(reading, @quantity))
   if @fills_the_row(attenuations) { return none }
-  faintest = median(@sampled(noise_samples).map(view => {
+  faintest = median(sampled(@rows.size, noise_samples, view => {
     shadow.faintest(@rows[view].map(reading => attenuations[reading]))
   }))
 
@@ -122,11 +121,6 @@ fn Evidence.are_enough(self, views: Size) -> Bool {
   2 * views > @geometry.views and views >= fewest_views
 }
 
-// Returns up to this many rows, spread over the scan.
-fn Evidence.sampled(self, most: Extent) -> List<Size> {
-  Stretch { start: 0, end: @rows.size }.parts(min(@rows.size, most)).map(part => part.start)
-}
-
 // The views are added up for this, since noise hides a gentle slope in just one.
 fn Evidence.fills_the_row(self, attenuations: [F64]) -> Bool {
   var total = List.filled(@detectors.size, 0.0)
@@ -140,7 +134,7 @@ fn Evidence.fills_the_row(self, attenuations: [F64]) -> Bool {
 // Returns the attenuation that each detector reaches in an eighth of the views. That shows the beam
 // even where most of the air's readings are cut off.
 fn Evidence.darkest(self, attenuations: [F64]) -> List<F64> {
-  views = @sampled(air_samples)
+  views = sampled(@rows.size, air_samples, view => view)
   parallel.filled_by(@detectors.size, at => {
     views.map(view => attenuations[@rows[view][at]]).sorted()[(views.size - 1) * 7 / 8]
   })

@@ -6,7 +6,7 @@
 import parallel
 import ./agreement { Share, line_reach }
 import ./grid { Grid, lines_where }
-import ./steps { in_common, median }
+import ./stats { in_common, median, sampled }
 
 // A fault of 3% clears this with room for noise. Sound gains, which may differ by 1%, don't.
 const least_offset = 0.0175
@@ -20,7 +20,7 @@ const hint = 0.01
 // With fewer views, noise could pass for a fault.
 const min_views = 60
 
-// This many views are enough to size an offset. It's a prime, so as not to beat with a pattern.
+// This many views are enough to size an offset.
 const max_samples = 251
 
 // The far end of a faint block is looked for within this many detectors.
@@ -29,10 +29,9 @@ const far_end_reach = 34
 // Looks among the working detectors, which are in order. Readings below the floor count as equal.
 pub fn find(detectors: Grid, working: [Size], floor: Int) -> Map<Size, Share> {
   if detectors.width < min_views { return Map() }
-  samples = min(detectors.width, max_samples)
-  levels = parallel.map(detectors.rows, row => List.filled_by(samples, sample => {
-    F64(max(row[sample * row.size / samples], max(floor, 1))).ln()
-  }))
+  levels = parallel.map(detectors.rows, row => {
+    sampled(row.size, max_samples, view => F64(max(row[view], max(floor, 1))).ln())
+  })
 
   // A sound detector between two faint ones stands out too, until those are passed over.
   first_look = Search { levels, others: working }

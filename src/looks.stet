@@ -4,6 +4,7 @@
 import parallel
 import ./grid { Grid, lines_where }
 import ./scan { Quantity }
+import ./stats { median, sampled }
 
 pub type Look =
   | live
@@ -242,15 +243,11 @@ pub fn find_garbled(lines: Grid) -> List<Bool> {
 // A line's median reading, and the median size of its second difference.
 data Texture { level: Int, roughness: Int }
 
-// This many places are enough to give a texture. It's a prime, so as not to beat with a pattern.
+// This many places are enough to give a texture.
 const max_samples = 251
 
 fn texture_of(line: [u16]) -> Texture {
-  inner = line.size - 2
-  samples = min(inner, max_samples)
-  places = List.filled_by(samples, sample => 1 + sample * inner / samples)
+  places = sampled(line.size - 2, max_samples, at => 1 + at)
   bends = places.map(at => (Int(line[at - 1]) - 2 * Int(line[at]) + Int(line[at + 1])).abs())
   Texture { level: median(places.map(at => Int(line[at]))), roughness: median(bends) }
 }
-
-fn median(amounts: [Int]) -> Int { amounts.sorted()[(amounts.size - 1) / 2] }

@@ -1,7 +1,7 @@
 // Finds an object's shadow in a profile, which has the attenuation at each detector along the row.
 // Air may have any level there, so it's taken from the ends.
 import ./grid { lines_where }
-import ./steps { mean, median }
+import ./stats { mean, median }
 import ./stretch { Stretch }
 
 // A shadow is at least this many detectors wide, and so is the air at each end of the row.

@@ -6,6 +6,7 @@
 import parallel
 import ./grid { Grid, lines_where }
 import ./scan { Quantity }
+import ./stats { in_common, median, sampled }
 
 // What a grid's lines are.
 pub type Kind = detectors | views
@@ -59,7 +60,7 @@ const rim_overshoot = 2.3
 // detectors from its mirror image. Farther off than that, a rim moves too much to leave a step.
 const twin_reach = 12
 
-// This many readings are enough to size a step. It's a prime, so as not to beat with a pattern.
+// This many readings are enough to size a step.
 const max_samples = 1021
 
 // Returns the step into each line from the one before it. There's none into the first. Readings
@@ -163,11 +164,7 @@ pub fn are_level(first: [u16], second: [u16], kind: Kind, floor: Int = 0) -> Boo
 
 // Returns the usual difference between two lines, in readings.
 pub fn shift_between(from: [u16], to: [u16]) -> F64 {
-  samples = min(from.size, max_samples)
-  median(List.filled_by(samples, sample => {
-    at = sample * from.size / samples
-    F64(to[at]) - F64(from[at])
-  }))
+  median(sampled(from.size, max_samples, at => F64(to[at]) - F64(from[at])))
 }
 
 // How one line differs from another, whether by a fault or by the object's shape. The flicker is
@@ -175,10 +172,8 @@ pub fn shift_between(from: [u16], to: [u16]) -> F64 {
 data Change { size: F64, scatter: F64, flicker: F64 }
 
 fn change_between(from: [u16], to: [u16], kind: Kind, floor: Int = 0) -> Change {
-  samples = min(from.size, max_samples)
   var blanks = 0
-  var ratios = List.filled_by(samples, sample => {
-    at = sample * from.size / samples
+  var ratios = sampled(from.size, max_samples, at => {
     if max(from[at], to[at]) <= floor { blanks += 1 }
 
     // The 1 gives a reading of 0 a logarithm.
@@ -186,6 +181,7 @@ fn change_between(from: [u16], to: [u16], kind: Kind, floor: Int = 0) -> Change 
   })
 
   ratios.sort()
+  samples = ratios.size
   (low, high) = ranked(ratios, samples / 4)
 
   // A gain doesn't show where two views both read nothing, as air does in attenuations. Those
@@ -317,13 +313,6 @@ fn is_steep_and_mirrored(changes: [Change], detector: Size) -> Bool {
 
   median(misfits) < slight / 4.0
 }
-
-// Returns the value that's nearest to 0 if they all have the same sign, and otherwise 0.
-pub fn in_common(values: [F64]) -> F64 { 0.0.clamp(values.min() else 0.0, values.max() else 0.0) }
-
-pub fn median(values: [F64]) -> F64 { values.sorted()[(values.size - 1) / 2] }
-
-pub fn mean(values: [F64]) -> F64 { values.sum() / F64(values.size) }
 
 fn around<T>(items: [T], at: Size, reach: Size) -> [T] {
   items[max(at - reach, 0)..min(at + reach + 1, items.size)]

@@ -2,7 +2,8 @@
 // detectors in every view, so the air beyond it would pass for a block at each end of the row.
 import ./grid { Grid, lines_where }
 import ./scan { Quantity }
-import ./steps { Step, in_common, slight }
+import ./stats { in_common }
+import ./steps { Step, slight }
 
 // A rim that stays put has nothing but air this many detectors outside of it.
 const clearance = 3

@@ -1,6 +1,6 @@
 // Fits a sine wave, of one period to a turn, to values at known angles, by least squares.
 import math { dot }
-import ./steps { mean, median }
+import ./stats { mean, median }
 
 pub data Sample { degrees: F64, value: F64 }
 
