@@ -139,12 +139,12 @@ spec fn middle_of(lines: Grid, trio: Trio, at: Int) -> Int {
 // What's known of a grid before its lines are judged. The blocks are in order. A seam is a line at
 // which the level shifts, as it does at the end of a block that's too faint or too wide to be
 // found. A faint line seems to be off in the same way all along, and has to show that by its share.
-// The stuck ones are those that can't be air.
+// Detectors that are stuck in the shadow are darker than air, so they can't be that.
 pub data Layout {
   blocks: List<Stretch>,
   is_seam: List<Bool>,
   faint: Map<Size, Share> = Map(),
-  stuck: Set<Size> = Set(),
+  stuck_in_shadow: Set<Size> = Set(),
 }
 
 pub fn Layout.block_with(self, line: Size) -> Stretch? {
@@ -246,7 +246,7 @@ fn choose_yardstick(
   if block is some(found) and (found.size() > 1 or is_beyond_gap) {
     // The tolerance allows for noise in the line as well as its neighbors, and a stuck one has
     // none.
-    allowance = if layout.stuck.has(line) { noise.ceil_div(2) } else { noise }
+    allowance = if layout.stuck_in_shadow.has(line) { noise.ceil_div(2) } else { noise }
     return Yardstick { neighbors: :outside(first, last), tolerance: allowance }
   }
 

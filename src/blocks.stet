@@ -15,8 +15,8 @@ const guess = 0.33
 const loose_fit = 0.1
 
 // A block that reaches an edge of the grid has just one step, and the other edge to go by. It's
-// likely if the edges differ, or if it's stuck. Otherwise it's unlikely, and more so without one at
-// each. But a fault that recurs along the grid can leave a single line at both.
+// likely if the edges differ, or if it has failed. Otherwise it's unlikely, and more so without one
+// at each. But a fault that recurs along the grid can leave a single line at both.
 table Edges | cost: F64 | cost_if_single: F64 {
   unlike    | 0.05      | 0.05
   both_odd  | 0.45      | 0.05
@@ -25,10 +25,10 @@ table Edges | cost: F64 | cost_if_single: F64 {
 
 // What it would cost to blame the whole grid, if all of its lines had this look.
 table cost_of_blame(look: Look) -> F64 {
-  :live          => 2.0
-  :still         => 0.001
-  :stuck         => -0.001
-  :air or :clear => F64.infinity()
+  :live                          => 2.0
+  :still                         => 0.001
+  :failed                        => -0.001
+  :clipped_air or :unclipped_air => F64.infinity()
 }
 
 // The lines of a block differ from sound ones by at least this much, which is half of a tenth.
@@ -126,7 +126,7 @@ fn Search.back_at_level(self, members: [Size], ahead: Size) -> List<Size> {
     is_sure = step.certain() > 0.0 and step.size.abs() > slight / 2.0
 
     // The level is unknown beyond an end that's a guess, and beyond lines that hide the slope.
-    if (at == 0 and not is_sure) or @looks[line] == :stuck { break }
+    if (at == 0 and not is_sure) or @looks[line] == :failed { break }
     if is_sure {
       level += step.size
       if level.abs() < min(least_contrast, step.size.abs() / 2.0) { level = 0.0 }
@@ -156,26 +156,26 @@ fn Search.cut_at(self, line: Size, level: F64) -> Cut {
   sides = @looks[line - 1..=line]
 
   // Air reads the same through a fault, so it can hide a step of any size.
-  if sides.count(look => look == :air) == 1 and step.certain() < slight {
+  if sides.count(look => look == :clipped_air) == 1 and step.certain() < slight {
     (step.least, step.most) = (-F64.infinity(), F64.infinity())
   }
 
-  // Stuck detectors hide the slope that would account for a step near them. But the object's own
+  // Failed detectors hide the slope that would account for a step near them. But the object's own
   // steps vary along the line, as a fault's don't.
   if @kind == :detectors
-      and not sides.has(:stuck)
-      and @looks[max(line - 3, 0)..min(line + 3, @looks.size)].has(:stuck) {
+      and not sides.has(:failed)
+      and @looks[max(line - 3, 0)..min(line + 3, @looks.size)].has(:failed) {
     step = step.widened(3.0 * step.scatter)
   }
 
   certainty = weight(step.certain())
 
   // A step out of the air may be the object's own edge, so it isn't worth a guess.
-  cost_to_ignore = if sides.has(:air) { 0.9 * guess * certainty } else { certainty }
+  cost_to_ignore = if sides.has(:clipped_air) { 0.9 * guess * certainty } else { certainty }
 
-  // One stray reading makes a stuck line look live, so the two sides have to read differently too.
-  is_end_of_stuck = sides.count(look => look == :stuck) == 1 and @reads_differently(line)
-  cost_as_end = if is_end_of_stuck { 0.0 } else { guess * (1.0 - certainty) }
+  // One stray reading makes a failed line look live, so the two sides have to read differently too.
+  is_end_of_failure = sides.count(look => look == :failed) == 1 and @reads_differently(line)
+  cost_as_end = if is_end_of_failure { 0.0 } else { guess * (1.0 - certainty) }
   has_shift = @quantity == :attenuation and (certainty > 0.0 or step.is_abrupt)
   shift = if has_shift {
     steps.shift_between(@lines.rows[line - 1], @lines.rows[line])
@@ -267,7 +267,7 @@ type Candidate {
   blame: F64 = 0.0,
   has_live: Bool = false,
   has_flat: Bool = false,
-  is_stuck: Bool = true,
+  have_all_failed: Bool = true,
 }
 
 // Takes in a further share of the grid's lines.
@@ -276,11 +276,11 @@ fn Candidate.extend(edit self, look: Look, share: F64, step_out: Step) {
   @largest = max(@largest, step_out.size.abs())
   @blame += cost_of_blame(look) * share
   if look == :live { @has_live = true } else { @has_flat = true }
-  if look != :stuck { @is_stuck = false }
+  if look != :failed { @have_all_failed = false }
 }
 
 fn Candidate.cost_at(self, edges: Edges, lines: Int) -> F64 {
-  if @is_stuck { return Edges.unlike.cost }
+  if @have_all_failed { return Edges.unlike.cost }
   if lines == 1 { edges.cost_if_single } else { edges.cost }
 }
 
@@ -289,8 +289,8 @@ fn Candidate.cost_at(self, edges: Edges, lines: Int) -> F64 {
 fn Candidate.misfit(self) -> F64 {
   is_on_the_level = @total.scatter == 0.0 and @total.most - @total.least < slight / 10.0
 
-  // Flat lines that aren't all stuck hide no step that's as large as a blackout.
-  can_hide = @is_stuck or @total.size.abs() < blackout
+  // Flat lines that haven't all failed hide no step that's as large as a blackout.
+  can_hide = @have_all_failed or @total.size.abs() < blackout
   if not @has_live and not is_on_the_level and can_hide { return 0.0 }
 
   // Lines that are mostly blacked out hide it too, though they look live.

@@ -3,7 +3,7 @@
 fn blocks_of(runs: [(Size, u16)]) -> List<(Int, Int)> {
   readings = runs.flat_map(((count, reading)) => List.filled(count, reading))
   lines = Grid.new(1, readings.map(reading => [reading]))
-  seen = readings.map(reading => if reading == 0 { Look.stuck } else { :live })
+  seen = readings.map(reading => if reading == 0 { Look.failed } else { :live })
   find(lines, :detectors, steps.measure(lines, :detectors), seen)
     .map(block => (Int(block.start), block.end - 1))
 }

@@ -191,7 +191,7 @@ pub spec fn has_fair_tolerance(
 
   curve = 2 + min((if is_lopsided { 10 * bend } else { 3 * bend }) / lines.width, level / 200)
   most = max(noise, max(curve, slope))
-  if chosen.neighbors is :outside(_, _) and layout.stuck.has(line) {
+  if chosen.neighbors is :outside(_, _) and layout.stuck_in_shadow.has(line) {
     noise <= 2 * chosen.tolerance <= most + 1
   } else {
     noise <= chosen.tolerance <= most

@@ -185,15 +185,13 @@ fn find_bad_views(
     every view, is_bad in result.0 { not (is_bad and consults(verdict.yardstick, view)) }
   }
 
-  // A repeat is stuck on the view before it, so a run of them may be any length.
-  var seen = looks.of_views(views, detectors)
-  for view in repeats { seen[view] = :stuck }
+  seen = looks.of_views(views, detectors, repeats)
   is_garbled = looks.find_garbled(views)
   is_lost =
     List.filled_by(views.height(), view => is_dropped(views.rows[view]) or repeats.has(view))
   is_doubtful = List.filled_by(
     views.height(),
-    view => seen[view] == :stuck or is_garbled[view] or is_lost[view],
+    view => seen[view] == :failed or is_garbled[view] or is_lost[view],
   )
 
   quarter = Kind.views.allowed(views.width)
@@ -216,7 +214,7 @@ fn find_suspects(
   half = Kind.detectors.allowed(views)
   is_garbled = looks.find_garbled(detectors)
   var is_doubtful =
-    List.filled_by(seen.size, detector => seen[detector] == :stuck or is_garbled[detector])
+    List.filled_by(seen.size, detector => seen[detector] == :failed or is_garbled[detector])
   floor = looks.noise_floor(detectors, quantity)
   var layout = survey(detectors, :detectors, seen, quantity, floor)
   var (verdicts, trial) = judge(detectors, layout, is_doubtful, half)
@@ -256,7 +254,7 @@ fn survey(
     var air = tube.air_around(lines, measured, quantity, floor)
     if quantity == :attenuation { air.append(looks.noisy_air(lines, seen, floor)) }
     for detector in air {
-      if seen[detector] is :live | :still { seen[detector] = :clear }
+      if seen[detector] is :live | :still { seen[detector] = :unclipped_air }
     }
   }
 
@@ -264,7 +262,7 @@ fn survey(
   Layout {
     blocks: blocks.find(lines, kind, measured, seen, quantity, floor, stuck),
     is_seam: steps.find_seams(measured),
-    stuck,
+    stuck_in_shadow: stuck,
   }
 }
 

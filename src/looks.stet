@@ -10,33 +10,38 @@ pub type Look =
   | live
   // It's flat, but it may only be seeing air.
   | still
-  // It's flat where a sound line wouldn't be: dead, stuck or dark.
-  | stuck
-  // It's at an end of the row, and mostly reads saturated air, or an attenuation of nothing.
-  | air
+  // It shows nothing of the object, where a sound line would. It's dead, stuck or dark, or it's a
+  // view that repeats the one before it.
+  | failed
+  // It's at an end of the row, and mostly reads saturated air, or an attenuation of 0. It would
+  // read the same through a fault.
+  | clipped_air
   // It reads like the air beside a centered tube, or like air with noise in attenuations.
-  | clear
+  | unclipped_air
 
 // The second grid is the first, transposed.
-pub fn of_views(views: Grid, detectors: Grid) -> List<Look> {
+pub fn of_views(views: Grid, detectors: Grid, repeats: [Size]) -> List<Look> {
   // A stuck detector would give a dropped view some spread. But if nearly all of them are flat,
   // it's because the object looks the same from every side.
   is_stuck = find_flat(ranges_of(detectors, []))
   stuck = lines_where(views.width, detector => is_stuck[detector])
   skipped = if views.width - stuck.size > views.width / 8 { stuck } else { [] }
-  find_flat(ranges_of(views, skipped)).map(is_flat => if is_flat { Look.stuck } else { :live })
+  var looks =
+    find_flat(ranges_of(views, skipped)).map(is_flat => if is_flat { Look.failed } else { :live })
+  for view in repeats { looks[view] = :failed }
+  looks
 }
 
 pub fn of_detectors(detectors: Grid, quantity: Quantity) -> List<Look> {
   ranges = ranges_of(detectors, [])
-  var looks = find_stuck(ranges, quantity)
+  var looks = find_failed(ranges, quantity)
   air = match quantity {
     :counts => find_saturated_air(detectors, ranges, looks)
     :attenuation => find_empty_air(detectors, ranges, looks)
   }
 
-  for detector in air { looks[detector] = :air }
-  for detector in find_frozen(detectors, ranges, looks) { looks[detector] = :stuck }
+  for detector in air { looks[detector] = :clipped_air }
+  for detector in find_frozen(detectors, ranges, looks) { looks[detector] = :failed }
   looks
 }
 
@@ -52,14 +57,14 @@ fn find_frozen(detectors: Grid, ranges: [Range], looks: [Look]) -> List<Size> {
   if frozen.is_empty() or 2 * detectors.rows.count(is_noisy) > looks.size { frozen } else { [] }
 }
 
-// Air that's saturated, or has no noise, looks stuck if there's a live detector beyond it. So this
-// returns just the stuck ones that are darker than air.
+// Air that's saturated, or has no noise, seems to have failed if there's a live detector beyond it.
+// So this returns just the failed ones that are darker than air, which are surely stuck.
 pub fn stuck_in_shadow(detectors: Grid, looks: [Look], quantity: Quantity) -> List<Size> {
   view = detectors.rows.map(detector => Int(detector[0]))
   high = ample(view)
   lines_where(looks.size, detector => {
     depth = if quantity == :counts { high - view[detector] } else { view[detector] }
-    looks[detector] == :stuck and depth * negligible > high
+    looks[detector] == :failed and depth * negligible > high
   })
 }
 
@@ -169,14 +174,14 @@ fn find_live(ranges: [Range]) -> List<Size> {
 
 // A detector that only ever sees air may be flat too, but those are all toward the ends of the row,
 // and their counts are high.
-fn find_stuck(ranges: [Range], quantity: Quantity) -> List<Look> {
+fn find_failed(ranges: [Range], quantity: Quantity) -> List<Look> {
   live = find_live(ranges)
   dimmest = if quantity == :counts { dimmest_air(ranges, live) } else { 0 }
   List.filled_by(ranges.size, detector => {
     range = ranges[detector]
     place = live.partition_point(other => other < detector)
     if live.get(place) == some(detector) { return Look.live }
-    if 0 < place < live.size or range.highest < dimmest { return :stuck }
+    if 0 < place < live.size or range.highest < dimmest { return :failed }
 
     // Without noise, a centered cylinder's shadow is flat, but it differs from one to the next.
     is_repeated = ranges.get(detector - 1) == some(range) or ranges.get(detector + 1) == some(range)
@@ -196,7 +201,7 @@ fn dimmest_air(ranges: [Range], live: [Size]) -> Int {
 // Air that saturates the detectors can look just like a stuck block. It's taken for air if both
 // ends of the working row give the highest reading of all, unless it's just one detector at each.
 fn find_saturated_air(detectors: Grid, ranges: [Range], looks: [Look]) -> List<Size> {
-  working = lines_where(looks.size, detector => looks[detector] != :stuck)
+  working = lines_where(looks.size, detector => looks[detector] != :failed)
   highest = working.map(detector => ranges[detector].highest).max() else return []
   (left, right) = (
     leading(detectors, working, highest, highest),
@@ -216,7 +221,7 @@ fn find_empty_air(detectors: Grid, ranges: [Range], looks: [Look]) -> List<Size>
 // Returns the detectors at each end whose attenuations are mostly just noise. No gain shows in
 // them.
 pub fn noisy_air(detectors: Grid, looks: [Look], floor: Int) -> List<Size> {
-  row = lines_where(looks.size, detector => looks[detector] != :stuck)
+  row = lines_where(looks.size, detector => looks[detector] != :failed)
   (left, right) = (leading(detectors, row, 0, floor), leading(detectors, row.reversed(), 0, floor))
 
   // If only one end reads so low, that may be its fault.

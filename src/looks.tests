@@ -1,20 +1,26 @@
-// Takes the range of each detector. Returns the first letter of its look, or x if it's stuck.
+table letter_for(look: Look) -> Str {
+  :live          => "l"
+  :still         => "s"
+  :failed        => "x"
+  :clipped_air   => "a"
+  :unclipped_air => "u"
+}
+
+// Takes the range of each detector, and returns a letter for each one's look.
 fn looks_of(ranges: [(u16, u16)], quantity: Quantity = :counts) -> Text {
   detectors = Grid.new(3, ranges.map(((low, high)) => [low, (low + high) / 2, high]))
-  of_detectors(detectors, quantity)
-    .map(look => if look == :stuck { "x" } else { look.name.first_bytes(1) })
-    .join("")
+  of_detectors(detectors, quantity).map(look => letter_for(look)).join("")
 }
 
 const shadow: List<(u16, u16)> = List.filled(5, (2000, 3000))
 
 fn pair_at(reading: u16) -> List<(u16, u16)> { List.filled(2, (reading, reading)) }
 
-test "flat detectors between live ones are stuck, however bright they are" {
+test "flat detectors between live ones have failed, however bright they are" {
   expect looks_of(shadow + pair_at(each(0, 2500, 4095)) + shadow) == "lllllxxlllll"
 }
 
-test "flat detectors at an end are stuck if they're too dim for air" {
+test "flat detectors at an end have failed if they're too dim for air" {
   expect looks_of(shadow + pair_at(1000)) == "lllllxx"
   expect looks_of(shadow + pair_at(4095)) == "lllllss"
 }
