@@ -1,10 +1,10 @@
 // Finds the blocks of faulty lines that best explain the steps in a grid. A step doesn't say which
 // of its sides is at fault, so each way of explaining them all has a cost, and the cheapest wins.
 // These are only proposals. It's for src/agreement.stet to count how often they disagree.
-import ./grid { Grid, lines_where }
+import ./grid { lines_where }
+import ./lines { Lines }
 import ./looks { Look }
-import ./scan { Quantity }
-import ./steps { Kind, Step, slight }
+import ./steps { Step, slight }
 import ./stretch { Stretch }
 
 // Leaving a certain step unexplained costs 1, and the other costs are in proportion to that. This
@@ -42,18 +42,10 @@ const max_steps_in_block = 128
 
 // The blocks are in order, and none touches another. They take in the lines that are surely stuck,
 // which needn't make a step, since they may lie between the levels on their two sides.
-pub fn find(
-  lines: Grid,
-  kind: Kind,
-  measured: [Step],
-  seen: [Look],
-  quantity: Quantity = :counts,
-  floor: Int = 0,
-  stuck: Set<Size> = Set(),
-) -> List<Stretch> {
-  search = Search { lines, kind, quantity, floor, steps: measured, looks: seen }
-  var is_member = List.filled_by(lines.height(), line => stuck.has(line))
-  for block in search.blocks_in(Stretch { start: 0, end: lines.height() }) {
+pub fn find(lines: Lines, measured: [Step], seen: [Look], stuck: Set<Size>) -> List<Stretch> {
+  search = Search { lines, steps: measured, looks: seen }
+  var is_member = List.filled_by(lines.count(), line => stuck.has(line))
+  for block in search.blocks_in(Stretch { start: 0, end: lines.count() }) {
     is_member[block.start..block.end].fill(true)
     for line in search.sound_in(block) { is_member[line] = stuck.has(line) }
   }
@@ -74,14 +66,7 @@ fn runs_of(is_member: [Bool]) -> List<Stretch> {
   runs
 }
 
-type Search {
-  lines: read Grid,
-  kind: Kind,
-  quantity: Quantity,
-  floor: Int,
-  steps: [Step],
-  looks: [Look],
-}
+type Search { lines: Lines, steps: [Step], looks: [Look] }
 
 // A place where a block may start or end. The lines from one cut to the next are all alike.
 data Cut {
@@ -97,7 +82,7 @@ data Cut {
 
 fn Search.blocks_in(self, span: Stretch) -> List<Stretch> {
   cuts = @cuts_in(span)
-  is_level = steps.are_level(@lines.rows[span.end - 1], @lines.rows[span.start], @kind, @floor)
+  is_level = steps.are_level(@lines, span.end - 1, span.start)
   var blocks = @cheapest(cuts, if is_level { :both_odd } else { :unlike })
   if is_level and blocks.count(block => block.start == span.start or block.end == span.end) == 1 {
     blocks = @cheapest(cuts, :one_odd)
@@ -162,7 +147,7 @@ fn Search.cut_at(self, line: Size, level: F64) -> Cut {
 
   // Failed detectors hide the slope that would account for a step near them. But the object's own
   // steps vary along the line, as a fault's don't.
-  if @kind == :detectors
+  if @lines.kind == :detectors
       and not sides.has(:failed)
       and @looks[max(line - 3, 0)..min(line + 3, @looks.size)].has(:failed) {
     step = step.widened(3.0 * step.scatter)
@@ -176,13 +161,8 @@ fn Search.cut_at(self, line: Size, level: F64) -> Cut {
   // One stray reading makes a failed line look live, so the two sides have to read differently too.
   is_end_of_failure = sides.count(look => look == :failed) == 1 and @reads_differently(line)
   cost_as_end = if is_end_of_failure { 0.0 } else { guess * (1.0 - certainty) }
-  has_shift = @quantity == :attenuation and (certainty > 0.0 or step.is_abrupt)
-  shift = if has_shift {
-    steps.shift_between(@lines.rows[line - 1], @lines.rows[line])
-  } else {
-    0.0
-  }
-
+  has_shift = @lines.quantity == :attenuation and (certainty > 0.0 or step.is_abrupt)
+  shift = if has_shift { steps.difference_into(@lines, line) } else { 0.0 }
   Cut { line, step, level, shift, cost_to_ignore, cost_as_end }
 }
 

@@ -1,11 +1,14 @@
+import ./grid { Grid }
+import ./plain_scan { lines_of_counts }
+
 // Takes runs of detectors, as a count and a reading, in which 0 is a dead one. Returns the first
 // and the last detector of each block.
 fn blocks_of(runs: [(Size, u16)]) -> List<(Int, Int)> {
   readings = runs.flat_map(((count, reading)) => List.filled(count, reading))
-  lines = Grid.new(1, readings.map(reading => [reading]))
+  column = Grid.new(1, readings.map(reading => [reading]))
+  lines = lines_of_counts(column, :detectors)
   seen = readings.map(reading => if reading == 0 { Look.failed } else { :live })
-  find(lines, :detectors, steps.measure(lines, :detectors), seen)
-    .map(block => (Int(block.start), block.end - 1))
+  find(lines, steps.measure(lines), seen, Set()).map(block => (Int(block.start), block.end - 1))
 }
 
 test "two steps that cancel make a block, even if fewer lines lie between it and the edge" {

@@ -5,7 +5,8 @@
 // An offset is the logarithm of the ratio of a reading to the straight line through two others.
 import parallel
 import ./agreement { Share, line_reach }
-import ./grid { Grid, lines_where }
+import ./grid { lines_where }
+import ./lines { Lines }
 import ./stats { in_common, median, sampled }
 
 // A fault of 3% clears this with room for noise. Sound gains, which may differ by 1%, don't.
@@ -26,11 +27,12 @@ const max_samples = 251
 // The far end of a faint block is looked for within this many detectors.
 const far_end_reach = 34
 
-// Looks among the working detectors, which are in order. Readings below the floor count as equal.
-pub fn find(detectors: Grid, working: [Size], floor: Int) -> Map<Size, Share> {
-  if detectors.width < min_views { return Map() }
-  levels = parallel.map(detectors.rows, row => {
-    sampled(row.size, max_samples, view => F64(max(row[view], max(floor, 1))).ln())
+// Looks among the working detectors, which are in order.
+pub fn find(detectors: Lines, working: [Size]) -> Map<Size, Share> {
+  if detectors.grid.width < min_views { return Map() }
+  least = max(detectors.floor, 1)  // A reading of 0 has no logarithm.
+  levels = parallel.map(detectors.grid.rows, row => {
+    sampled(row.size, max_samples, view => F64(max(row[view], least)).ln())
   })
 
   // A sound detector between two faint ones stands out too, until those are passed over.

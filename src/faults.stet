@@ -6,9 +6,10 @@ import ./blocks
 import ./faint
 import ./fairness { Round, Trial }
 import ./grid { Grid, is_rising, lines_where }
+import ./lines { Kind, Lines }
 import ./looks { Look }
 import ./scan { Quantity, Scan }
-import ./steps { Kind }
+import ./steps
 import ./tube
 
 pub data Faults {
@@ -196,8 +197,8 @@ fn find_bad_views(
 
   quarter = Kind.views.allowed(views.width)
   floor = looks.noise_floor(detectors, quantity)
-  (verdicts, trial) =
-    judge(views, survey(views, :views, seen, quantity, floor, repeats), is_doubtful, quarter)
+  lines = Lines { grid: views, kind: :views, quantity, floor }
+  (verdicts, trial) = judge(views, survey(lines, seen, repeats), is_doubtful, quarter)
   is_bad =
     List.filled_by(views.height(), view => is_lost[view] or verdicts[view].disagreements > quarter)
 
@@ -216,12 +217,13 @@ fn find_suspects(
   var is_doubtful =
     List.filled_by(seen.size, detector => seen[detector] == :failed or is_garbled[detector])
   floor = looks.noise_floor(detectors, quantity)
-  var layout = survey(detectors, :detectors, seen, quantity, floor)
+  lines = Lines { grid: detectors, kind: :detectors, quantity, floor }
+  var layout = survey(lines, seen)
   var (verdicts, trial) = judge(detectors, layout, is_doubtful, half)
 
   // A faint fault only shows against close neighbors, so the glaring ones have to be known first.
   working = lines_where(detectors.height(), detector => verdicts[detector].disagreements <= half)
-  layout.faint = faint.find(detectors, working, floor)
+  layout.faint = faint.find(lines, working)
   if not layout.faint.is_empty() {
     for detector, _ in layout.faint { is_doubtful[detector] = true }
     (verdicts, trial) = judge(detectors, layout, is_doubtful, half)
@@ -234,15 +236,8 @@ fn find_suspects(
   )
 }
 
-fn survey(
-  lines: Grid,
-  kind: Kind,
-  take seen: List<Look>,
-  quantity: Quantity,
-  floor: Int,
-  repeats: [Size] = [],
-) -> Layout {
-  var measured = steps.measure(lines, kind, quantity, floor)
+fn survey(lines: Lines, take seen: List<Look>, repeats: [Size] = []) -> Layout {
+  var measured = steps.measure(lines)
 
   // The object goes on turning while views are repeated, which makes a step after them. That part
   // of the step varies along the line, as a fault's doesn't.
@@ -250,17 +245,17 @@ fn survey(
     if edit measured.get(line + 1) is some(step) { step = step.widened(step.scatter / 2.0) }
   }
 
-  if kind == :detectors {
-    var air = tube.air_around(lines, measured, quantity, floor)
-    if quantity == :attenuation { air.append(looks.noisy_air(lines, seen, floor)) }
+  if lines.kind == :detectors {
+    var air = tube.air_around(lines, measured)
+    if lines.quantity == :attenuation { air.append(looks.noisy_air(lines, seen)) }
     for detector in air {
       if seen[detector] is :live | :still { seen[detector] = :unclipped_air }
     }
   }
 
-  stuck = Set.of(if kind == :detectors { looks.stuck_in_shadow(lines, seen, quantity) } else { [] })
+  stuck = Set.of(if lines.kind == :detectors { looks.stuck_in_shadow(lines, seen) } else { [] })
   Layout {
-    blocks: blocks.find(lines, kind, measured, seen, quantity, floor, stuck),
+    blocks: blocks.find(lines, measured, seen, stuck),
     is_seam: steps.find_seams(measured),
     stuck_in_shadow: stuck,
   }

@@ -3,6 +3,7 @@
 // lines, which would be taken for noise.
 import parallel
 import ./grid { Grid, lines_where }
+import ./lines { Lines }
 import ./scan { Quantity }
 import ./stats { median, sampled }
 
@@ -59,11 +60,11 @@ fn find_frozen(detectors: Grid, ranges: [Range], looks: [Look]) -> List<Size> {
 
 // Air that's saturated, or has no noise, seems to have failed if there's a live detector beyond it.
 // So this returns just the failed ones that are darker than air, which are surely stuck.
-pub fn stuck_in_shadow(detectors: Grid, looks: [Look], quantity: Quantity) -> List<Size> {
-  view = detectors.rows.map(detector => Int(detector[0]))
+pub fn stuck_in_shadow(detectors: Lines, looks: [Look]) -> List<Size> {
+  view = detectors.grid.rows.map(detector => Int(detector[0]))
   high = ample(view)
   lines_where(looks.size, detector => {
-    depth = if quantity == :counts { high - view[detector] } else { view[detector] }
+    depth = if detectors.quantity == :counts { high - view[detector] } else { view[detector] }
     looks[detector] == :failed and depth * negligible > high
   })
 }
@@ -220,9 +221,10 @@ fn find_empty_air(detectors: Grid, ranges: [Range], looks: [Look]) -> List<Size>
 
 // Returns the detectors at each end whose attenuations are mostly just noise. No gain shows in
 // them.
-pub fn noisy_air(detectors: Grid, looks: [Look], floor: Int) -> List<Size> {
+pub fn noisy_air(detectors: Lines, looks: [Look]) -> List<Size> {
   row = lines_where(looks.size, detector => looks[detector] != :failed)
-  (left, right) = (leading(detectors, row, 0, floor), leading(detectors, row.reversed(), 0, floor))
+  left = leading(detectors.grid, row, 0, detectors.floor)
+  right = leading(detectors.grid, row.reversed(), 0, detectors.floor)
 
   // If only one end reads so low, that may be its fault.
   if left.is_empty() or right.is_empty() { [] } else { left + right }

@@ -2,6 +2,7 @@
 import random
 import ./geometry { Geometry }
 import ./grid { Grid }
+import ./lines { Kind, Lines }
 import ./scan { Quantity, Scan }
 
 pub const detectors = 256
@@ -113,6 +114,11 @@ fn spoil(edit counts: [F64], harm: Harm, edit rng: random.Rng) {
       :garbled(low, high) => low + (high - low) * rng.float()
     }
   }
+}
+
+// Counts have no noise floor.
+pub fn lines_of_counts(grid: Grid, kind: Kind) -> Lines {
+  Lines { grid, kind, quantity: :counts, floor: 0 }
 }
 
 // Each reading says where it is: 1203 is in view 12, at detector 3.

@@ -4,21 +4,9 @@
 // A step is the logarithm of a ratio. So 0.1 is about a tenth, and the steps into a weak block and
 // out of it add up to nothing.
 import parallel
-import ./grid { Grid, lines_where }
-import ./scan { Quantity }
+import ./grid { lines_where }
+import ./lines { Kind, Lines }
 import ./stats { in_common, median, sampled }
-
-// What a grid's lines are.
-pub type Kind = detectors | views
-
-// A fault has to show in more than this many of a line's readings.
-pub fn Kind.allowed(self, readings: Size) -> Size {
-  match self {
-    :detectors => readings / 2
-    // Much of a row can be air, where a fault may not show, so a quarter of it is enough.
-    :views => readings / 4
-  }
-}
 
 pub data Step {
   // The likeliest size, and the range that the noise and the object's own slopes leave open.
@@ -63,16 +51,10 @@ const twin_reach = 12
 // This many readings are enough to size a step.
 const max_samples = 1021
 
-// Returns the step into each line from the one before it. There's none into the first. Readings
-// that are below the floor count as equal.
-pub fn measure(
-  lines: Grid,
-  kind: Kind,
-  quantity: Quantity = :counts,
-  floor: Int = 0,
-) -> List<Step> {
-  changes = without_flicker(parallel.filled_by(lines.height(), line => {
-    change_between(lines.rows[max(line - 1, 0)], lines.rows[line], kind, floor)
+// Returns the step into each line from the one before it. There's none into the first.
+pub fn measure(lines: Lines) -> List<Step> {
+  changes = without_flicker(parallel.filled_by(lines.count(), line => {
+    change_between(lines, max(line - 1, 0), line)
   }))
 
   shape = without_spikes(changes)
@@ -84,7 +66,7 @@ pub fn measure(
 
   calm = lines_where(changes.size, line => is_calm(shape, line))
   slopes = List.filled_by(changes.size, line => {
-    slope = slope_at(shape, calm, line, kind, quantity)
+    slope = slope_at(shape, calm, line, lines)
     if shape[line].size == changes[line].size { return slope }
 
     // The lines on either side of a spike give the slope under it.
@@ -93,9 +75,9 @@ pub fn measure(
 
   steps = List.filled_by(
     changes.size,
-    line => step_into(changes, shape, line, slopes[line], jitter, kind),
+    line => step_into(changes, shape, line, slopes[line], jitter, lines.kind),
   )
-  if kind == :views { return steps }
+  if lines.kind == :views { return steps }
 
   // A centered object has the same slopes on both sides of the axis, which sizes a step on its rim.
   List.filled_by(changes.size, detector => {
@@ -105,7 +87,7 @@ pub fn measure(
     }
 
     slope = Slope { ..slopes[detector], likeliest: -changes[twin].size }
-    step_into(changes, shape, detector, slope, jitter, kind)
+    step_into(changes, shape, detector, slope, jitter, lines.kind)
   })
 }
 
@@ -158,12 +140,13 @@ pub fn find_seams(steps: [Step]) -> List<Bool> {
   is_seam
 }
 
-pub fn are_level(first: [u16], second: [u16], kind: Kind, floor: Int = 0) -> Bool {
-  change_between(first, second, kind, floor).size.abs() < slight
+pub fn are_level(lines: Lines, first: Size, second: Size) -> Bool {
+  change_between(lines, first, second).size.abs() < slight
 }
 
-// Returns the usual difference between two lines, in readings.
-pub fn shift_between(from: [u16], to: [u16]) -> F64 {
+// Returns the usual difference between a line and the one before it, in readings.
+pub fn difference_into(lines: Lines, line: Size) -> F64 {
+  (from, to) = (lines.grid.rows[line - 1], lines.grid.rows[line])
   median(sampled(from.size, max_samples, at => F64(to[at]) - F64(from[at])))
 }
 
@@ -171,7 +154,8 @@ pub fn shift_between(from: [u16], to: [u16]) -> F64 {
 // how far it goes both ways at once.
 data Change { size: F64, scatter: F64, flicker: F64 }
 
-fn change_between(from: [u16], to: [u16], kind: Kind, floor: Int = 0) -> Change {
+fn change_between(lines: Lines, first: Size, second: Size) -> Change {
+  (from, to, floor) = (lines.grid.rows[first], lines.grid.rows[second], lines.floor)
   var blanks = 0
   var ratios = sampled(from.size, max_samples, at => {
     if max(from[at], to[at]) <= floor { blanks += 1 }
@@ -187,14 +171,14 @@ fn change_between(from: [u16], to: [u16], kind: Kind, floor: Int = 0) -> Change 
   // A gain doesn't show where two views both read nothing, as air does in attenuations. Those
   // ratios of 1 would make a step look half its size, so the rest go by themselves, if there are
   // enough.
-  if kind == :views and samples - blanks > samples / 8 {
+  if lines.kind == :views and samples - blanks > samples / 8 {
     start = ratios.partition_point(ratio => ratio < 1.0)
     ratios.remove_range(start, start + blanks)
   }
 
   // The greatest fall, and the greatest rise, that enough of the line shows. They cross if exactly
   // half of a detector's readings change, which isn't enough.
-  (fall, rise) = ranked(ratios, min(kind.allowed(samples), ratios.size / 2))
+  (fall, rise) = ranked(ratios, min(lines.kind.allowed(samples), ratios.size / 2))
   Change {
     size: if fall > rise { in_common([fall, rise]) } else { (fall + rise) / 2.0 },
     scatter: (high - low) / 2.0,
@@ -248,7 +232,7 @@ fn is_calm(changes: [Change], line: Size) -> Bool {
 // How much of a change the object itself may account for.
 data Slope { likeliest: F64, least: F64, most: F64 }
 
-fn slope_at(changes: [Change], calm: [Size], line: Size, kind: Kind, quantity: Quantity) -> Slope {
+fn slope_at(changes: [Change], calm: [Size], line: Size, lines: Lines) -> Slope {
   place = calm.partition_point(other => other < line)
   nearest = calm[max(place - 1, 0)..min(place + 1, calm.size)]
   likeliest = in_common(nearest.map(other => {
@@ -256,18 +240,18 @@ fn slope_at(changes: [Change], calm: [Size], line: Size, kind: Kind, quantity: Q
   }))
 
   // Turning an object hides none of it, so between calm views even a smooth dip is a fault.
-  if kind == :views and nearest.size == 2 {
+  if lines.kind == :views and nearest.size == 2 {
     return Slope { likeliest, least: likeliest, most: likeliest }
   }
 
   sides = slopes_beside(changes, line).sorted_by(side => side.abs())
   (flatter, steeper) = (sides[0], sides[1])
   is_at_edge = line <= 2 or line >= changes.size - 2
-  is_at_rim = kind == :detectors and line > 0 and may_be_rim(changes, line)
+  is_at_rim = lines.kind == :detectors and line > 0 and may_be_rim(changes, line)
 
   // Noise can hide the start of an attenuation's climb, but not the air itself, which is level.
   is_near_air = flatter.abs() < slight or around(changes, line, 3).any(change => change.size == 0.0)
-  is_out_of_air = is_at_rim and quantity == :attenuation and is_near_air
+  is_out_of_air = is_at_rim and lines.quantity == :attenuation and is_near_air
   steepest = if (is_at_edge or is_out_of_air) and steeper.abs() >= slight {
     // Readings that climb from nothing start as steeply as you like.
     steeper * F64.infinity()
@@ -282,7 +266,11 @@ fn slope_at(changes: [Change], calm: [Size], line: Size, kind: Kind, quantity: Q
   // An attenuation is steep as a ratio for a long way in from the rim, so the calm lines are too
   // far off to give its slope there.
   Slope {
-    likeliest: if quantity == :attenuation { likeliest.clamp(least, most) } else { likeliest },
+    likeliest: if lines.quantity == :attenuation {
+      likeliest.clamp(least, most)
+    } else {
+      likeliest
+    },
     least,
     most,
   }

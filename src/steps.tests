@@ -1,6 +1,10 @@
-import ./plain_scan { Setup }
+import ./grid { Grid }
+import ./plain_scan { Setup, lines_of_counts }
 
-fn across(setup: Setup) -> List<Step> { measure(setup.scan().readings.transposed(), :detectors) }
+fn across(setup: Setup) -> List<Step> {
+  detectors = setup.scan().readings.transposed()
+  measure(lines_of_counts(detectors, :detectors))
+}
 
 fn certain_in(steps: [Step]) -> List<Size> {
   lines_where(steps.size, line => steps[line].certain() > slight)
@@ -31,11 +35,12 @@ test "a step has to show in over half of the views, or over a quarter of the det
   )
   var rows = List.filled(16, List.filled(20, u16(1000)))
   for edit row in rows[8..] { row[..wrong].fill(500) }
-  expect certain_in(measure(Grid.new(20, rows), kind)) == if shows { [8] } else { [] }
+  expect certain_in(measure(lines_of_counts(Grid.new(20, rows), kind)))
+    == if shows { [8] } else { [] }
 }
 
 test "a flickering line makes no step" {
   var rows = List.filled(16, List.filled(20, u16(1000)))
   rows[8] = List.filled_by(20, at => u16(if at < 12 { 1200 } else { 800 }))
-  expect certain_in(measure(Grid.new(20, rows), :detectors)).is_empty()
+  expect certain_in(measure(lines_of_counts(Grid.new(20, rows), :detectors))).is_empty()
 }

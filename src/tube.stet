@@ -1,7 +1,7 @@
 // Finds the air around a tube that's centered on the axis. Its wall makes a sharp step at the same
 // detectors in every view, so the air beyond it would pass for a block at each end of the row.
-import ./grid { Grid, lines_where }
-import ./scan { Quantity }
+import ./grid { lines_where }
+import ./lines { Lines }
 import ./stats { in_common }
 import ./steps { Step, slight }
 
@@ -10,14 +10,14 @@ const clearance = 3
 
 // Returns no detectors unless there's such a tube. Any that don't read like the air just outside of
 // it are left out, since they may be faulty.
-pub fn air_around(detectors: Grid, measured: [Step], quantity: Quantity, floor: Int) -> List<Size> {
+pub fn air_around(detectors: Lines, measured: [Step]) -> List<Size> {
   // Each half has its steps in order from the end of the row to the axis.
   left = copy measured[..measured.size / 2]
   right =
     List.filled_by(left.size, at => if at == 0 { Step {} } else { measured[measured.size - at] })
   deepening = List.filled_by(left.size, at => {
     shared = in_common([left[at].change, -right[at].change])
-    if quantity == :counts { -shared } else { shared }
+    if detectors.quantity == :counts { -shared } else { shared }
   })
 
   // Outside the rim, the readings have to be level, and the same in every view.
@@ -40,9 +40,8 @@ pub fn air_around(detectors: Grid, measured: [Step], quantity: Quantity, floor: 
   }
 
   lines_where(measured.size, detector => {
-    min(detector, last - detector) < rim and samples.all(sample => {
-      steps.are_level(detectors.rows[sample], detectors.rows[detector], :detectors, floor)
-    })
+    min(detector, last - detector) < rim
+      and samples.all(sample => { steps.are_level(detectors, sample, detector) })
   })
 }
 

@@ -1,10 +1,11 @@
-import ./plain_scan { Fault, Setup }
+import ./plain_scan { Fault, Setup, lines_of_counts }
 
 const hollow = Setup { offset: 0.0, bore: 95.0, density: 0.02, seed: 1 }
 
 fn air_in(setup: Setup) -> List<Size> {
-  detectors = setup.scan().readings.transposed()
-  air_around(detectors, steps.measure(detectors, :detectors), :counts, 0)
+  readings = setup.scan().readings.transposed()
+  detectors = lines_of_counts(readings, :detectors)
+  air_around(detectors, steps.measure(detectors))
 }
 
 test "a centered tube's air reaches from each end of the row to its rim" {
