@@ -144,7 +144,7 @@ pub data Layout {
   blocks: List<Stretch>,
   is_seam: List<Bool>,
   faint: Map<Size, Share> = Map(),
-  stuck_in_shadow: Set<Size> = Set(),
+  stuck_in_shadow: Set<Size>,
 }
 
 pub fn Layout.block_with(self, line: Size) -> Stretch? {

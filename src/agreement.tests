@@ -1,5 +1,9 @@
+fn empty_layout(lines: Grid) -> Layout {
+  Layout { blocks: [], is_seam: List.filled(lines.height(), false), stuck_in_shadow: Set() }
+}
+
 fn judge_singly(lines: Grid, trusted: [Size]) -> List<Verdict> {
-  judge(lines, trusted, Layout { blocks: [], is_seam: List.filled(lines.height(), false) })
+  judge(lines, trusted, empty_layout(lines))
 }
 
 // Returns the lines that disagree, in a grid that has one reading in each line.
@@ -62,7 +66,7 @@ test "a block's lines disagree wherever one of its ends breaks with the slope ou
   }))
 
   trusted = grid.lines_where(30, line => not (10 <= line < 20))
-  layout = Layout { blocks: [Stretch { start: 10, end: 20 }], is_seam: List.filled(30, false) }
+  layout = Layout { ..empty_layout(lines), blocks: [Stretch { start: 10, end: 20 }] }
   verdicts = judge(lines, trusted, layout)
   expect verdicts.map(verdict => Int(verdict.disagreements))
     == List.filled_by(30, line => Int(10 <= line < 20))
@@ -76,12 +80,7 @@ test "a faint line disagrees where it strays from the line through its neighbors
     if line == 4 { [u16(reading), u16(reading)] } else { [10_000, u16(6000 + 1000 * line)] }
   }))
 
-  layout = Layout {
-    blocks: [],
-    is_seam: List.filled(9, false),
-    faint: Map.of_pairs([(Size(4), Share(share))]),
-  }
-
+  layout = Layout { ..empty_layout(lines), faint: Map.of_pairs([(Size(4), Share(share))]) }
   expect judge(lines, [0, 1, 2, 3, 6, 7, 8], layout)[4].disagreements == count
 }
 

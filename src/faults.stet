@@ -1,16 +1,13 @@
 // Picks out a scan's suspect detectors and bad views.
 part bad_view_proof
 
-import ./agreement { Layout, Verdict, consults, odd_count }
-import ./blocks
-import ./faint
+import ./agreement { Verdict, consults, odd_count }
 import ./fairness { Round, Trial }
 import ./grid { Grid, is_rising, lines_where }
-import ./lines { Kind, Lines }
-import ./looks { Look }
+import ./lines { Kind }
+import ./looks
 import ./scan { Quantity, Scan }
-import ./steps
-import ./tube
+import ./survey { Survey }
 
 pub data Faults {
   suspects: List<Size>,
@@ -186,19 +183,16 @@ fn find_bad_views(
     every view, is_bad in result.0 { not (is_bad and consults(verdict.yardstick, view)) }
   }
 
-  seen = looks.of_views(views, detectors, repeats)
-  is_garbled = looks.find_garbled(views)
   is_lost =
     List.filled_by(views.height(), view => is_dropped(views.rows[view]) or repeats.has(view))
-  is_doubtful = List.filled_by(
-    views.height(),
-    view => seen[view] == :failed or is_garbled[view] or is_lost[view],
-  )
+
+  // These are bad however they're judged, so they mustn't serve as neighbors.
+  var surveyed = survey.of_views(views, detectors, quantity, repeats)
+  surveyed.is_doubtful =
+    List.filled_by(views.height(), view => surveyed.is_doubtful[view] or is_lost[view])
 
   quarter = Kind.views.allowed(views.width)
-  floor = looks.noise_floor(detectors, quantity)
-  lines = Lines { grid: views, kind: :views, quantity, floor }
-  (verdicts, trial) = judge(views, survey(lines, seen, repeats), is_doubtful, quarter)
+  (verdicts, trial) = judge(surveyed, quarter)
   is_bad =
     List.filled_by(views.height(), view => is_lost[view] or verdicts[view].disagreements > quarter)
 
@@ -211,23 +205,13 @@ fn find_suspects(
   views: Size,
   quantity: Quantity,
 ) -> (List<Size>, List<Verdict>, ProofOnly<Trial>) {
-  seen = looks.of_detectors(detectors, quantity)
   half = Kind.detectors.allowed(views)
-  is_garbled = looks.find_garbled(detectors)
-  var is_doubtful =
-    List.filled_by(seen.size, detector => seen[detector] == :failed or is_garbled[detector])
-  floor = looks.noise_floor(detectors, quantity)
-  lines = Lines { grid: detectors, kind: :detectors, quantity, floor }
-  var layout = survey(lines, seen)
-  var (verdicts, trial) = judge(detectors, layout, is_doubtful, half)
-
-  // A faint fault only shows against close neighbors, so the glaring ones have to be known first.
-  working = lines_where(detectors.height(), detector => verdicts[detector].disagreements <= half)
-  layout.faint = faint.find(lines, working)
-  if not layout.faint.is_empty() {
-    for detector, _ in layout.faint { is_doubtful[detector] = true }
-    (verdicts, trial) = judge(detectors, layout, is_doubtful, half)
-  }
+  var surveyed = survey.of_detectors(detectors, quantity)
+  var (verdicts, trial) = judge(surveyed, half)
+  surveyed.add_faint(
+    lines_where(detectors.height(), detector => verdicts[detector].disagreements <= half)
+  )
+  if not surveyed.layout.faint.is_empty() { (verdicts, trial) = judge(surveyed, half) }
 
   (
     lines_where(detectors.height(), detector => verdicts[detector].disagreements > half),
@@ -236,39 +220,13 @@ fn find_suspects(
   )
 }
 
-fn survey(lines: Lines, take seen: List<Look>, repeats: [Size] = []) -> Layout {
-  var measured = steps.measure(lines)
-
-  // The object goes on turning while views are repeated, which makes a step after them. That part
-  // of the step varies along the line, as a fault's doesn't.
-  for line in repeats {
-    if edit measured.get(line + 1) is some(step) { step = step.widened(step.scatter / 2.0) }
-  }
-
-  if lines.kind == :detectors {
-    var air = tube.air_around(lines, measured)
-    if lines.quantity == :attenuation { air.append(looks.noisy_air(lines, seen)) }
-    for detector in air {
-      if seen[detector] is :live | :still { seen[detector] = :unclipped_air }
-    }
-  }
-
-  stuck = Set.of(if lines.kind == :detectors { looks.stuck_in_shadow(lines, seen) } else { [] })
-  Layout {
-    blocks: blocks.find(lines, measured, seen, stuck),
-    is_seam: steps.find_seams(measured),
-    stuck_in_shadow: stuck,
-  }
-}
-
 // Faulty lines that are side by side can hide each other, and make a sound one look odd. So a line
 // serves as a neighbor only for as long as it passes, and never if it's doubtful or in a block.
-fn judge(
-  lines: Grid,
-  layout: Layout,
-  is_doubtful: [Bool],
-  allowed: Size,
-) -> (List<Verdict>, ProofOnly<Trial>) {
+fn judge(surveyed: Survey, allowed: Size) -> (List<Verdict>, ProofOnly<Trial>) {
+  spec lines = surveyed.lines.grid
+  spec layout = surveyed.layout
+  spec is_doubtful = surveyed.is_doubtful
+
   claim result.1.reaches(result.0)
     and identical(result.1, Trial { lines, layout, is_doubtful, allowed, rounds: result.1.rounds })
   claim result.0.size == lines.rows.size
@@ -284,8 +242,10 @@ fn judge(
     }
   }
 
-  var trusted =
-    lines_where(lines.height(), line => not is_doubtful[line] and layout.block_with(line) is none)
+  var trusted = lines_where(
+    surveyed.lines.count(),
+    line => not surveyed.is_doubtful[line] and surveyed.layout.block_with(line) is none,
+  )
   spec var rounds: List<Round> = []
   loop {
     invariant every line in trusted { line < lines.rows.size and not is_doubtful[line] }
@@ -295,7 +255,7 @@ fn judge(
       trusted == rounds[rounds.size - 1].survivors(allowed)
     }
 
-    verdicts = agreement.judge(lines, trusted, layout)
+    verdicts = agreement.judge(surveyed.lines.grid, trusted, surveyed.layout)
     spec rounds += [Round { trusted, verdicts }]
     if trusted.all(line => verdicts[line].disagreements <= allowed) {
       return (verdicts, proof_only(Trial { lines, layout, is_doubtful, allowed, rounds }))

@@ -1,4 +1,4 @@
-// Says how each line of a scan looks by itself. Flat lines would agree with each other, however
+// Says how each line of a scan looks. Flat lines would agree with each other, however
 // many of them there were in a row, so they have to be told from live ones first. So do garbled
 // lines, which would be taken for noise.
 import parallel
@@ -6,6 +6,8 @@ import ./grid { Grid, lines_where }
 import ./lines { Lines }
 import ./scan { Quantity }
 import ./stats { median, sampled }
+import ./steps { Step }
+import ./tube
 
 pub type Look =
   | live
@@ -33,7 +35,17 @@ pub fn of_views(views: Grid, detectors: Grid, repeats: [Size]) -> List<Look> {
   looks
 }
 
-pub fn of_detectors(detectors: Grid, quantity: Quantity) -> List<Look> {
+pub fn of_detectors(detectors: Lines, measured: [Step]) -> List<Look> {
+  var looks = by_range(detectors.grid, detectors.quantity)
+  for detector in tube.air_around(detectors, measured) + find_noisy_air(detectors, looks) {
+    if looks[detector] is :live | :still { looks[detector] = :unclipped_air }
+  }
+
+  looks
+}
+
+// Gives the looks that the range of each detector's readings shows.
+fn by_range(detectors: Grid, quantity: Quantity) -> List<Look> {
   ranges = ranges_of(detectors, [])
   var looks = find_failed(ranges, quantity)
   air = match quantity {
@@ -221,7 +233,8 @@ fn find_empty_air(detectors: Grid, ranges: [Range], looks: [Look]) -> List<Size>
 
 // Returns the detectors at each end whose attenuations are mostly just noise. No gain shows in
 // them.
-pub fn noisy_air(detectors: Lines, looks: [Look]) -> List<Size> {
+fn find_noisy_air(detectors: Lines, looks: [Look]) -> List<Size> {
+  if detectors.quantity == :counts { return [] }
   row = lines_where(looks.size, detector => looks[detector] != :failed)
   left = leading(detectors.grid, row, 0, detectors.floor)
   right = leading(detectors.grid, row.reversed(), 0, detectors.floor)

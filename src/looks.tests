@@ -9,7 +9,7 @@ table letter_for(look: Look) -> Str {
 // Takes the range of each detector, and returns a letter for each one's look.
 fn looks_of(ranges: [(u16, u16)], quantity: Quantity = :counts) -> Text {
   detectors = Grid.new(3, ranges.map(((low, high)) => [low, (low + high) / 2, high]))
-  of_detectors(detectors, quantity).map(look => letter_for(look)).join("")
+  by_range(detectors, quantity).map(look => letter_for(look)).join("")
 }
 
 const shadow: List<(u16, u16)> = List.filled(5, (2000, 3000))

@@ -91,6 +91,16 @@ pub fn measure(lines: Lines) -> List<Step> {
   })
 }
 
+// The object goes on turning while views are repeated, which makes a step after them. That part of
+// the step varies along the line, as a fault's doesn't.
+pub fn allowing_for_repeats(take steps: List<Step>, repeats: [Size]) -> List<Step> {
+  for view in repeats {
+    if edit steps.get(view + 1) is some(step) { step = step.widened(step.scatter / 2.0) }
+  }
+
+  steps
+}
+
 fn step_into(
   changes: [Change],
   shape: [Change],
