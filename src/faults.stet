@@ -99,40 +99,34 @@ pub fn find(scan: Scan) -> Faults {
   claim if not result.good_views.is_empty() {
     is_taken_from(result.detector_trial.lines, views, result.good_views)
       and result.suspects
-        == find_suspects(result.detector_trial.lines, views.height(), scan.quantity).0
+        == find_suspects(result.detector_trial.lines, views.height(), scan.quantity).suspects
   }
 
   transposed = scan.readings.transposed()
   repeats = find_repeats(scan.readings, transposed)
-  (is_bad, view_verdicts, view_trial) =
+  ViewFindings { is_bad, judgment: of_views } =
     find_bad_views(scan.readings, transposed, repeats, scan.quantity)
   bad_views = lines_where(is_bad.size, view => is_bad[view])
   good_views = lines_where(is_bad.size, view => not is_bad[view])
-  if good_views.is_empty() {
-    return Faults {
+  DetectorFindings { suspects, judgment: of_detectors } = if good_views.is_empty() {
+    spec no_trial = Trial { ..of_views.trial, rounds: [] }
+    DetectorFindings {
       suspects: [],
-      bad_views,
-      good_views,
-      repeats,
-      detector_verdicts: [],
-      view_verdicts,
-      detector_trial: proof_only(Trial { ..view_trial, rounds: [] }),
-      view_trial,
+      judgment: Judgment { verdicts: [], trial: proof_only(no_trial) },
     }
+  } else {
+    find_suspects(transposed.with_columns(good_views), scan.readings.height(), scan.quantity)
   }
 
-  evidence = transposed.with_columns(good_views)
-  (suspects, detector_verdicts, detector_trial) =
-    find_suspects(evidence, scan.readings.height(), scan.quantity)
   Faults {
     suspects,
     bad_views,
     good_views,
     repeats,
-    detector_verdicts,
-    view_verdicts,
-    detector_trial,
-    view_trial,
+    detector_verdicts: of_detectors.verdicts,
+    view_verdicts: of_views.verdicts,
+    detector_trial: of_detectors.trial,
+    view_trial: of_views.trial,
   }
 }
 
@@ -161,83 +155,86 @@ fn find_repeats(views: Grid, detectors: Grid) -> List<Size> {
   if equal.is_empty() or looks.has_noise(detectors) { equal } else { [] }
 }
 
-// Says of each view whether it's bad.
+// A verdict for each line, and for claims, how those came about.
+data Judgment { verdicts: List<Verdict>, trial: ProofOnly<Trial> }
+
+data ViewFindings { is_bad: List<Bool>, judgment: Judgment }
+data DetectorFindings { suspects: List<Size>, judgment: Judgment }
+
 fn find_bad_views(
   views: Grid,
   detectors: Grid,
   repeats: [Size],
   quantity: Quantity,
-) -> (List<Bool>, List<Verdict>, ProofOnly<Trial>) {
-  claim result.2.reaches(result.1)
-    and identical(result.2.lines, views)
-    and result.2.allowed == views.width / 4
-  claim result.0.size == views.rows.size and result.1.size == views.rows.size
-  claim every view, verdict in result.1 {
-    result.0[view]
+) -> ViewFindings {
+  claim result.judgment.trial.reaches(result.judgment.verdicts)
+    and identical(result.judgment.trial.lines, views)
+    and result.judgment.trial.allowed == views.width / 4
+  claim result.is_bad.size == views.rows.size and result.judgment.verdicts.size == views.rows.size
+  claim every view, verdict in result.judgment.verdicts {
+    result.is_bad[view]
       == (is_blank(views.rows[view])
         or repeats.has(view)
         or 4 * odd_count(views, view, verdict.yardstick) > views.width)
   }
 
-  claim every verdict in result.1 {
-    every view, is_bad in result.0 { not (is_bad and consults(verdict.yardstick, view)) }
+  claim every verdict in result.judgment.verdicts {
+    every view, is_bad in result.is_bad { not (is_bad and consults(verdict.yardstick, view)) }
   }
 
+  // A lost view is bad however it's judged, so it mustn't serve as a neighbor.
   is_lost =
     List.filled_by(views.height(), view => is_dropped(views.rows[view]) or repeats.has(view))
-
-  // These are bad however they're judged, so they mustn't serve as neighbors.
   var surveyed = survey.of_views(views, detectors, quantity, repeats)
   surveyed.is_doubtful =
     List.filled_by(views.height(), view => surveyed.is_doubtful[view] or is_lost[view])
 
   quarter = Kind.views.allowed(views.width)
-  (verdicts, trial) = judge(surveyed, quarter)
-  is_bad =
-    List.filled_by(views.height(), view => is_lost[view] or verdicts[view].disagreements > quarter)
+  judgment = judge(surveyed, quarter)
+  is_bad = List.filled_by(views.height(), view => {
+    is_lost[view] or judgment.verdicts[view].disagreements > quarter
+  })
 
-  (is_bad, verdicts, trial)
+  ViewFindings { is_bad, judgment }
 }
 
 // The grid has only the good views, but `views` counts them all.
-fn find_suspects(
-  detectors: Grid,
-  views: Size,
-  quantity: Quantity,
-) -> (List<Size>, List<Verdict>, ProofOnly<Trial>) {
+fn find_suspects(detectors: Grid, views: Size, quantity: Quantity) -> DetectorFindings {
   half = Kind.detectors.allowed(views)
   var surveyed = survey.of_detectors(detectors, quantity)
-  var (verdicts, trial) = judge(surveyed, half)
-  surveyed.add_faint(
-    lines_where(detectors.height(), detector => verdicts[detector].disagreements <= half)
-  )
-  if not surveyed.layout.faint.is_empty() { (verdicts, trial) = judge(surveyed, half) }
+  var judgment = judge(surveyed, half)
+  working = lines_where(detectors.height(), line => judgment.verdicts[line].disagreements <= half)
+  surveyed.add_faint(working)
+  if not surveyed.layout.faint.is_empty() { judgment = judge(surveyed, half) }
 
-  (
-    lines_where(detectors.height(), detector => verdicts[detector].disagreements > half),
-    verdicts,
-    trial,
-  )
+  suspects = lines_where(detectors.height(), line => judgment.verdicts[line].disagreements > half)
+  DetectorFindings { suspects, judgment }
 }
 
 // Faulty lines that are side by side can hide each other, and make a sound one look odd. So a line
 // serves as a neighbor only for as long as it passes, and never if it's doubtful or in a block.
-fn judge(surveyed: Survey, allowed: Size) -> (List<Verdict>, ProofOnly<Trial>) {
+fn judge(surveyed: Survey, allowed: Size) -> Judgment {
   spec lines = surveyed.lines.grid
   spec layout = surveyed.layout
   spec is_doubtful = surveyed.is_doubtful
 
-  claim result.1.reaches(result.0)
-    and identical(result.1, Trial { lines, layout, is_doubtful, allowed, rounds: result.1.rounds })
-  claim result.0.size == lines.rows.size
-  claim every line, verdict in result.0 {
+  claim result.trial.reaches(result.verdicts) and identical(result.trial, Trial {
+    lines,
+    layout,
+    is_doubtful,
+    allowed,
+    rounds: result.trial.rounds,
+  })
+
+  claim result.verdicts.size == lines.rows.size
+  claim every line, verdict in result.verdicts {
     verdict.disagreements == odd_count(lines, line, verdict.yardstick)
   }
 
-  claim every verdict in result.0 {
-    every other in 0..result.0.size {
+  claim every verdict in result.verdicts {
+    every other in 0..result.verdicts.size {
       if consults(verdict.yardstick, other) {
-        not is_doubtful[other] and result.0[other].disagreements <= allowed
+        not is_doubtful[other] and result.verdicts[other].disagreements <= allowed
       }
     }
   }
@@ -258,7 +255,8 @@ fn judge(surveyed: Survey, allowed: Size) -> (List<Verdict>, ProofOnly<Trial>) {
     verdicts = agreement.judge(surveyed.lines.grid, trusted, surveyed.layout)
     spec rounds += [Round { trusted, verdicts }]
     if trusted.all(line => verdicts[line].disagreements <= allowed) {
-      return (verdicts, proof_only(Trial { lines, layout, is_doubtful, allowed, rounds }))
+      spec trial = Trial { lines, layout, is_doubtful, allowed, rounds }
+      return Judgment { verdicts, trial: proof_only(trial) }
     }
 
     trusted.retain(line => verdicts[line].disagreements <= allowed)
