@@ -68,14 +68,22 @@ fn runs_of(is_member: [Bool]) -> List<Stretch> {
 
 type Search { lines: Lines, steps: [Step], looks: [Look] }
 
+// A change in level, measured in both of the ways in which a block's steps may add up to nothing.
+// A gain makes a ratio. But a gain in the counts becomes a difference in attenuations.
+data Rise { ratio: Step = Step {}, difference: F64 = 0.0 }
+
+fn Rise.plus(self, other: Rise) -> Rise {
+  Rise { ratio: @ratio.plus(other.ratio), difference: @difference + other.difference }
+}
+
 // A place where a block may start or end. The lines from one cut to the next are all alike.
 data Cut {
   line: Size,
-  step: Step = Step {},
+  is_edge: Bool = false,
+  // This has a difference only for a certain or abrupt step between attenuations.
+  rise: Rise = Rise {},
   // The sum of the steps so far.
   level: F64 = 0.0,
-  // A certain or abrupt step between attenuations, as a difference and not a ratio.
-  shift: F64 = 0.0,
   cost_to_ignore: F64 = 0.0,
   cost_as_end: F64 = 0.0,
 }
@@ -125,7 +133,7 @@ fn Search.back_at_level(self, members: [Size], ahead: Size) -> List<Size> {
 
 // The first cut and the last are the edges of the span.
 fn Search.cuts_in(self, span: Stretch) -> List<Cut> {
-  var cuts: List<Cut> = [Cut { line: span.start }], level = 0.0
+  var cuts: List<Cut> = [Cut { line: span.start, is_edge: true }], level = 0.0
   for line in span.start + 1..span.end {
     if @steps[line].size.abs() > slight / 2.0 or @looks[line] != @looks[line - 1] {
       level += @steps[line].size
@@ -133,7 +141,7 @@ fn Search.cuts_in(self, span: Stretch) -> List<Cut> {
     }
   }
 
-  cuts + [Cut { line: span.end }]
+  cuts + [Cut { line: span.end, is_edge: true }]
 }
 
 fn Search.cut_at(self, line: Size, level: F64) -> Cut {
@@ -161,9 +169,9 @@ fn Search.cut_at(self, line: Size, level: F64) -> Cut {
   // One stray reading makes a failed line look live, so the two sides have to read differently too.
   is_end_of_failure = sides.count(look => look == :failed) == 1 and @reads_differently(line)
   cost_as_end = if is_end_of_failure { 0.0 } else { guess * (1.0 - certainty) }
-  has_shift = @lines.quantity == :attenuation and (certainty > 0.0 or step.is_abrupt)
-  shift = if has_shift { steps.difference_into(@lines, line) } else { 0.0 }
-  Cut { line, step, level, shift, cost_to_ignore, cost_as_end }
+  has_difference = @lines.quantity == :attenuation and (certainty > 0.0 or step.is_abrupt)
+  difference = if has_difference { steps.difference_into(@lines, line) } else { 0.0 }
+  Cut { line, rise: Rise { ratio: step, difference }, level, cost_to_ignore, cost_as_end }
 }
 
 // Whether a line differs from the one before it, in level or in shape. Dark lines are noisy, so it
@@ -177,42 +185,35 @@ fn Search.reads_differently(self, line: Size) -> Bool {
 // Goes from 0 for a step that's too slight to matter, to 1 for one that's most of a tenth.
 fn weight(size: F64) -> F64 { (size / slight - 0.75).clamp(0.0, 1.0) }
 
+// The cheapest way to explain a cut and all those after it. The end is the cut that closes the
+// block that starts there, or none if this cut is ignored.
+data Choice { cost: F64, end: Size? = none }
+
+// Works back from the last cut, since each choice depends on those after it.
 fn Search.cheapest(self, cuts: [Cut], edges: Edges) -> List<Stretch> {
-  // For each cut, the least that it and those after it can cost, and the cut that ends the block
-  // that then starts there, if one does.
-  var costs = List.filled(cuts.size + 1, 0.0)
-  var ends: List<Size?> = List.filled(cuts.size, none)
-  for first in reverse 0..cuts.size {
-    costs[first] = cuts[first].cost_to_ignore + costs[first + 1]
-    var block = Candidate { total: cuts[first].step, largest: cuts[first].step.size.abs() }
-    var shift = cuts[first].shift
-    for last in first + 1..min(first + max_steps_in_block, cuts.size) {
-      (start, end) = (cuts[last - 1].line, cuts[last].line)
-      block.extend(@looks[start], F64(end - start) / F64(@looks.size), cuts[last].step)
-      shift += cuts[last].shift
-      guesses = cuts[first].cost_as_end + cuts[last].cost_as_end
-      is_at_edge = first == 0 or last == cuts.size - 1
+  var choices = List.filled(cuts.size + 1, Choice { cost: 0.0 })
+  for first in reverse 0..cuts.size { choices[first] = @choose(cuts, first, choices, edges) }
+  chosen_blocks(cuts, choices)
+}
 
-      // At an edge, one end has to stand for both, and can't be a pure guess.
-      if is_at_edge and guesses >= guess { continue }
-      size = end - cuts[first].line
-
-      // It counts once for a lone line. Otherwise a faint one at an edge could be taken for sound,
-      // and the lines from there to a failed block for part of that.
-      times = if size == 1 { 1.0 } else { 2.0 }
-      edge = block.cost_at(edges, size)
-      misfit = min(block.misfit() + guesses, offset_misfit(shift, cuts[first], cuts[last]))
-      fit = if is_at_edge { edge + times * guesses } else { misfit }
-      cost = block.blame + fit + costs[last + 1]
-      if cost < costs[first] and stands_out(cuts, first, last) {
-        (costs[first], ends[first]) = (cost, last)
-      }
-    }
+// Weighs ignoring a cut against each block that could start there.
+fn Search.choose(self, cuts: [Cut], first: Size, choices: [Choice], edges: Edges) -> Choice {
+  var best = Choice { cost: cuts[first].cost_to_ignore + choices[first + 1].cost }
+  var block = Candidate(cuts[first])
+  for last in first + 1..min(first + max_steps_in_block, cuts.size) {
+    block.extend_to(cuts[last], @looks)
+    cost = block.cost(edges) + choices[last + 1].cost
+    if cost < best.cost and stands_out(cuts, first, last) { best = Choice { cost, end: last } }
   }
 
+  best
+}
+
+// Follows the choices from the first cut to the last.
+fn chosen_blocks(cuts: [Cut], choices: [Choice]) -> List<Stretch> {
   var blocks = List<Stretch>(), first = 0
   while first < cuts.size {
-    if ends[first] is some(last) {
+    if choices[first].end is some(last) {
       blocks.push(Stretch { start: cuts[first].line, end: cuts[last].line })
       first = last
     }
@@ -223,14 +224,6 @@ fn Search.cheapest(self, cuts: [Cut], edges: Edges) -> List<Stretch> {
   blocks
 }
 
-// A gain in the counts becomes an offset in attenuations, so a block's steps may add up to nothing
-// as differences instead. This is what it costs that they come to this total. Two that match are no
-// guess.
-fn offset_misfit(total: F64, into: Cut, out: Cut) -> F64 {
-  smaller = min(into.shift.abs(), out.shift.abs())
-  if smaller > 0.0 { total.abs() / smaller } else { F64.infinity() }
-}
-
 // Whether each line between two cuts differs in level from the lines outside, on one side at least.
 fn stands_out(cuts: [Cut], first: Size, last: Size) -> Bool {
   cuts[first..last].all(cut => {
@@ -239,10 +232,12 @@ fn stands_out(cuts: [Cut], first: Size, last: Size) -> Bool {
   })
 }
 
-// A possible block. The total is of its steps, from the one that leads in to the one that leads
-// out.
+// A possible block, from the cut that leads into it to the one that leads out.
 type Candidate {
-  total: Step,
+  into: read Cut,
+  out: read Cut,
+  // The sum of its steps, with those two, and the size of the largest.
+  total: Rise,
   largest: F64,
   blame: F64 = 0.0,
   has_live: Bool = false,
@@ -250,33 +245,63 @@ type Candidate {
   have_all_failed: Bool = true,
 }
 
-// Takes in a further share of the grid's lines.
-fn Candidate.extend(edit self, look: Look, share: F64, step_out: Step) {
-  @total = @total.plus(step_out)
-  @largest = max(@largest, step_out.size.abs())
-  @blame += cost_of_blame(look) * share
-  if look == :live { @has_live = true } else { @has_flat = true }
-  if look != :failed { @have_all_failed = false }
+// It has no lines until it's extended.
+fn Candidate.new(into: Cut) -> Candidate {
+  Candidate { into, out: into, total: into.rise, largest: into.rise.ratio.size.abs() }
 }
 
-fn Candidate.cost_at(self, edges: Edges, lines: Int) -> F64 {
-  if @have_all_failed { return Edges.unlike.cost }
-  if lines == 1 { edges.cost_if_single } else { edges.cost }
+// Takes in the lines as far as the next cut.
+fn Candidate.extend_to(edit self, next: Cut, seen: [Look]) {
+  look = seen[@out.line]
+  @blame += cost_of_blame(look) * (F64(next.line - @out.line) / F64(seen.size))
+  if look == :live { @has_live = true } else { @has_flat = true }
+  if look != :failed { @have_all_failed = false }
+  @total = @total.plus(next.rise)
+  @largest = max(@largest, next.rise.ratio.size.abs())
+  @out = next
+}
+
+// A block costs the blame for its lines, and whatever is doubtful about its steps.
+fn Candidate.cost(self, edges: Edges) -> F64 {
+  guesses = @into.cost_as_end + @out.cost_as_end
+  if @into.is_edge or @out.is_edge { return @blame + @cost_at_edge(edges, guesses) }
+
+  // Two differences that match are no guess.
+  @blame + min(@misfit_as_ratios() + guesses, @misfit_as_differences())
+}
+
+// At an edge, one end has to stand for both. So it can't be a pure guess, and its cost counts
+// twice.
+fn Candidate.cost_at_edge(self, edges: Edges, guesses: F64) -> F64 {
+  if guesses >= guess { return F64.infinity() }
+  priced = if @have_all_failed { Edges.unlike } else { edges }
+
+  // It counts once for a lone line. Otherwise a faint one at an edge could be taken for sound, and
+  // the lines from there to a failed block for part of that.
+  if @out.line - @into.line == 1 { return priced.cost_if_single + guesses }
+  priced.cost + 2.0 * guesses
 }
 
 // What it costs that the steps don't add up to nothing. Those of flat lines needn't, since they
 // hide the object's slope, unless it's perfectly level on both sides of them.
-fn Candidate.misfit(self) -> F64 {
-  is_on_the_level = @total.scatter == 0.0 and @total.most - @total.least < slight / 10.0
+fn Candidate.misfit_as_ratios(self) -> F64 {
+  total = @total.ratio
+  is_on_the_level = total.scatter == 0.0 and total.most - total.least < slight / 10.0
 
   // Flat lines that haven't all failed hide no step that's as large as a blackout.
-  can_hide = @have_all_failed or @total.size.abs() < blackout
+  can_hide = @have_all_failed or total.size.abs() < blackout
   if not @has_live and not is_on_the_level and can_hide { return 0.0 }
 
   // Lines that are mostly blacked out hide it too, though they look live.
-  if @has_flat or @largest > blackout { return guess * weight(@total.size.abs()) }
+  if @has_flat or @largest > blackout { return guess * weight(total.size.abs()) }
 
   // To be out by the largest step, or by a fifth, is as bad as leaving a step unexplained.
-  @total.certain() / @largest.clamp(slight, 0.2)
-    + loose_fit * weight(@total.size.abs() - @total.scatter)
+  total.certain() / @largest.clamp(slight, 0.2)
+    + loose_fit * weight(total.size.abs() - total.scatter)
+}
+
+// What it costs that the differences don't add up to nothing. Both ends have to have one.
+fn Candidate.misfit_as_differences(self) -> F64 {
+  smaller = min(@into.rise.difference.abs(), @out.rise.difference.abs())
+  if smaller > 0.0 { @total.difference.abs() / smaller } else { F64.infinity() }
 }
