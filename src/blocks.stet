@@ -4,12 +4,16 @@
 import ./grid { lines_where }
 import ./lines { Lines }
 import ./looks { Look }
-import ./steps { Step, slight }
+import ./steps { Step, noticeable, slight }
 import ./stretch { Stretch }
 
 // Leaving a certain step unexplained costs 1, and the other costs are in proportion to that. This
 // one is for a guess, such as where a block ends when no step there is certain.
 const guess = 0.33
+
+// For ignoring a step out of clipped air, which may be the object's own edge. It's just under a
+// guess, so that no block is guessed at only to explain that step.
+const edge_of_air = 0.9 * guess
 
 // For a block whose steps could add up to nothing, but don't seem to.
 const loose_fit = 0.1
@@ -36,6 +40,19 @@ const least_contrast = 0.05
 
 // Lines behind a step of this size keep under a seventh of their level, in most of their readings.
 const blackout = 2.0
+
+// Steps that fail to add up by a fifth are as bad as one that's unexplained, however large they
+// are.
+const gross_misfit = 0.2
+
+// Steps that are known this exactly leave no room for a slope between them.
+const exact = slight / 10.0
+
+// A step's scatter takes in half of its readings, and this many times as much takes in nearly all.
+const scatter_margin = 3.0
+
+// The slope under a step is taken from this many lines on each side of it.
+const slope_reach = 3
 
 // This keeps the search linear. A block of any width has just two steps, unless it's uneven.
 const max_steps_in_block = 128
@@ -107,21 +124,29 @@ fn Search.blocks_in(self, span: Stretch) -> List<Stretch> {
 // over the lines between. This returns those, since they're back at the level beyond one of its
 // ends.
 fn Search.sound_in(self, block: Stretch) -> List<Size> {
-  members = List.filled_by(block.size(), at => Size(block.start + at))
-  @back_at_level(members, 0) + @back_at_level(members.reversed(), 1)
+  @back_at_level(block, :forward) + @back_at_level(block, :backward)
 }
 
-// The members are in order from one end, and the step that leads to each is this far ahead of it.
-fn Search.back_at_level(self, members: [Size], ahead: Size) -> List<Size> {
+type Walk = forward | backward
+
+// Walks through a block from one end, and adds up the sure steps on the way.
+fn Search.back_at_level(self, block: Stretch, walk: Walk) -> List<Size> {
   var sound = List<Size>(), level = 0.0
-  for at, line in members {
-    step = @steps.get(line + ahead) else Step {}
-    is_sure = step.certain() > 0.0 and step.size.abs() > slight / 2.0
+  for at in 0..block.size() {
+    (line, step) = match walk {
+      :forward => (block.start + at, @steps[block.start + at])
+      // There's no step beyond the last line of the grid.
+      :backward => (block.end - 1 - at, @steps.get(block.end - at) else Step {})
+    }
+
+    is_sure = step.certain() > 0.0 and step.size.abs() > noticeable
 
     // The level is unknown beyond an end that's a guess, and beyond lines that hide the slope.
     if (at == 0 and not is_sure) or @looks[line] == :failed { break }
     if is_sure {
       level += step.size
+
+      // What's left is only error if it's too small for a block, and this step undid most of it.
       if level.abs() < min(least_contrast, step.size.abs() / 2.0) { level = 0.0 }
     }
 
@@ -135,7 +160,7 @@ fn Search.back_at_level(self, members: [Size], ahead: Size) -> List<Size> {
 fn Search.cuts_in(self, span: Stretch) -> List<Cut> {
   var cuts: List<Cut> = [Cut { line: span.start, is_edge: true }], level = 0.0
   for line in span.start + 1..span.end {
-    if @steps[line].size.abs() > slight / 2.0 or @looks[line] != @looks[line - 1] {
+    if @steps[line].size.abs() > noticeable or @looks[line] != @looks[line - 1] {
       level += @steps[line].size
       cuts.push(@cut_at(line, level))
     }
@@ -157,14 +182,12 @@ fn Search.cut_at(self, line: Size, level: F64) -> Cut {
   // steps vary along the line, as a fault's don't.
   if @lines.kind == :detectors
       and not sides.has(:failed)
-      and @looks[max(line - 3, 0)..min(line + 3, @looks.size)].has(:failed) {
-    step = step.widened(3.0 * step.scatter)
+      and @looks[max(line - slope_reach, 0)..min(line + slope_reach, @looks.size)].has(:failed) {
+    step = step.widened(scatter_margin * step.scatter)
   }
 
   certainty = weight(step.certain())
-
-  // A step out of the air may be the object's own edge, so it isn't worth a guess.
-  cost_to_ignore = if sides.has(:clipped_air) { 0.9 * guess * certainty } else { certainty }
+  cost_to_ignore = if sides.has(:clipped_air) { edge_of_air * certainty } else { certainty }
 
   // One stray reading makes a failed line look live, so the two sides have to read differently too.
   is_end_of_failure = sides.count(look => look == :failed) == 1 and @reads_differently(line)
@@ -179,11 +202,14 @@ fn Search.cut_at(self, line: Size, level: F64) -> Cut {
 fn Search.reads_differently(self, line: Size) -> Bool {
   difference = max(@steps[line].size.abs(), @steps[line].scatter)
   nearby = @steps[max(line - 1, 1)..min(line + 2, @steps.size)]
-  difference > slight / 2.0 and nearby.any(other => difference > 3.0 * other.scatter)
+  difference > noticeable and nearby.any(other => difference > scatter_margin * other.scatter)
 }
 
-// Goes from 0 for a step that's too slight to matter, to 1 for one that's most of a tenth.
-fn weight(size: F64) -> F64 { (size / slight - 0.75).clamp(0.0, 1.0) }
+// A step of up to this share of `slight`, which comes to 3%, is too small to matter.
+const weightless = 0.75
+
+// Goes from 0 for such a step, to 1 for one of 7%, which is most of a tenth.
+fn weight(size: F64) -> F64 { (size / slight - weightless).clamp(0.0, 1.0) }
 
 // The cheapest way to explain a cut and all those after it. The end is the cut that closes the
 // block that starts there, or none if this cut is ignored.
@@ -286,7 +312,7 @@ fn Candidate.cost_at_edge(self, edges: Edges, guesses: F64) -> F64 {
 // hide the object's slope, unless it's perfectly level on both sides of them.
 fn Candidate.misfit_as_ratios(self) -> F64 {
   total = @total.ratio
-  is_on_the_level = total.scatter == 0.0 and total.most - total.least < slight / 10.0
+  is_on_the_level = total.scatter == 0.0 and total.most - total.least < exact
 
   // Flat lines that haven't all failed hide no step that's as large as a blackout.
   can_hide = @have_all_failed or total.size.abs() < blackout
@@ -295,8 +321,8 @@ fn Candidate.misfit_as_ratios(self) -> F64 {
   // Lines that are mostly blacked out hide it too, though they look live.
   if @has_flat or @largest > blackout { return guess * weight(total.size.abs()) }
 
-  // To be out by the largest step, or by a fifth, is as bad as leaving a step unexplained.
-  total.certain() / @largest.clamp(slight, 0.2)
+  // To be out by the largest step is as bad as leaving a step unexplained.
+  total.certain() / @largest.clamp(slight, gross_misfit)
     + loose_fit * weight(total.size.abs() - total.scatter)
 }
 

@@ -40,6 +40,15 @@ pub fn Step.plus(self, other: Step) -> Step {
 // Levels that are closer than this count as the same. It's well short of the tenth that's a fault.
 pub const slight = 0.04
 
+// A change of half as much is still worth a look, since it may be what shows of a larger one.
+pub const noticeable = slight / 2.0
+
+// The two sides of a centered object usually mirror each other's changes more closely than this.
+const mirror_tolerance = slight / 4.0
+
+// A sound line's change may differ from the last by this many times as much as is usual.
+const jitter_margin = 3.0
+
 // At a cylinder's rim, the change can overshoot the slope inside by this many times the difference
 // between that and the slope outside.
 const rim_overshoot = 2.3
@@ -119,7 +128,7 @@ fn step_into(
     usual_scatter = max(usual_scatter, median(around(changes, line, 1).map(other => other.scatter)))
   }
 
-  noise = max(3.0 * jitter, max(usual_scatter, change.flicker))
+  noise = max(jitter_margin * jitter, max(usual_scatter, change.flicker))
   excesses = slopes_beside(shape, line).map(side => shape[line].size - side)
   Step {
     size: change.size - slope.likeliest,
@@ -232,7 +241,7 @@ fn is_spike(changes: [Change], line: Size) -> Bool {
   out = in_common([near[3] - near[1], near[3] - near[4]])
   roughness = (near[1] - near[0]).abs() + (near[5] - near[4]).abs()
   height = in_common([into, -out]).abs()
-  height > slight / 2.0 and height > 2.0 * (into + out).abs() and height > roughness
+  height > noticeable and height > 2.0 * (into + out).abs() and height > roughness
 }
 
 fn is_calm(changes: [Change], line: Size) -> Bool {
@@ -309,7 +318,7 @@ fn is_steep_and_mirrored(changes: [Change], detector: Size) -> Bool {
     (changes[detector + offset].size + changes[changes.size - detector - offset].size).abs()
   })
 
-  median(misfits) < slight / 4.0
+  median(misfits) < mirror_tolerance
 }
 
 fn around<T>(items: [T], at: Size, reach: Size) -> [T] {

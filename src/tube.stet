@@ -3,7 +3,7 @@
 import ./grid { lines_where }
 import ./lines { Lines }
 import ./stats { in_common }
-import ./steps { Step, slight }
+import ./steps { Step, noticeable }
 
 // A rim that stays put has nothing but air this many detectors outside of it.
 const clearance = 3
@@ -21,9 +21,9 @@ pub fn air_around(detectors: Lines, measured: [Step]) -> List<Size> {
   })
 
   // Outside the rim, the readings have to be level, and the same in every view.
-  rim = deepening.find_where(amount => amount > slight / 2.0) else return []
+  rim = deepening.find_where(amount => amount > noticeable) else return []
   air = max(rim - clearance, 0)
-  if deepening[air..rim].any(amount => amount < -slight / 2.0) { return [] }
+  if deepening[air..rim].any(amount => amount < -noticeable) { return [] }
   if 2.0 * min(left[air].scatter, right[air].scatter) > deepening[rim] { return [] }
 
   (on_left, on_right) = (findings(left, deepening, rim), findings(right, deepening, rim))
@@ -52,13 +52,13 @@ data Findings { has_wall: Bool, has_fault: Bool }
 fn findings(half: [Step], deepening: [F64], rim: Size) -> Findings {
   var found = Findings { has_wall: false, has_fault: false }
   for at in max(rim - clearance, 0)..half.size {
-    if half[at].certain() <= slight / 2.0 { continue }
+    if half[at].certain() <= noticeable { continue }
     if 2.0 * deepening[at].abs() <= half[at].size.abs() {
       found.has_fault = true
     } else if at >= rim and bends_slope(deepening, at) {
       // A solid cylinder's shadow never fades, and deepens less at each step in from its rim.
       if not (0.0 < deepening[at] < deepening[at - 1])
-          or deepening[at..].any(amount => amount < -slight / 2.0) {
+          or deepening[at..].any(amount => amount < -noticeable) {
         found.has_wall = true
       }
     }
@@ -72,5 +72,5 @@ fn bends_slope(deepening: [F64], at: Size) -> Bool {
   near = List.filled_by(5, offset => deepening.get(at + offset - 2) else 0.0)
   height = in_common([near[2] - near[1], near[2] - near[3]]).abs()
   beside = [near[0], near[1], near[3], near[4]].sorted()
-  beside[3] - beside[0] >= min(height / 8.0, slight / 2.0)
+  beside[3] - beside[0] >= min(height / 8.0, noticeable)
 }
