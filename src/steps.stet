@@ -263,36 +263,53 @@ fn slope_at(changes: [Change], calm: [Size], line: Size, lines: Lines) -> Slope 
     return Slope { likeliest, least: likeliest, most: likeliest }
   }
 
-  sides = slopes_beside(changes, line).sorted_by(side => side.abs())
-  (flatter, steeper) = (sides[0], sides[1])
-  is_at_edge = line <= 2 or line >= changes.size - 2
+  sides = sides_of(changes, line)
+  steepest = sides.steepest_on(terrain_at(changes, line, sides, lines))
+  (least, most) = (min(sides.flatter, steepest), max(sides.flatter, steepest))
+  match lines.quantity {
+    :counts => Slope { likeliest, least, most }
+    // An attenuation is steep as a ratio for a long way in from the rim, so the calm lines are too
+    // far off to give its slope there.
+    :attenuation => Slope { likeliest: likeliest.clamp(least, most), least, most }
+  }
+}
+
+// The slopes on the two sides of a line.
+data Sides { flatter: F64, steeper: F64 }
+
+fn sides_of(changes: [Change], line: Size) -> Sides {
+  slopes = slopes_beside(changes, line).sorted_by(slope => slope.abs())
+  Sides { flatter: slopes[0], steeper: slopes[1] }
+}
+
+// What the object may be doing at a line. On a cliff, its readings climb from nothing, or from
+// beyond the edge of the grid.
+type Terrain = smooth | rim | cliff
+
+fn Sides.steepest_on(self, terrain: Terrain) -> F64 {
+  match terrain {
+    :smooth => @steeper
+    :rim => @steeper + rim_overshoot * (@steeper - @flatter)
+    :cliff => @steeper * F64.infinity()
+  }
+}
+
+fn terrain_at(changes: [Change], line: Size, sides: Sides, lines: Lines) -> Terrain {
   is_at_rim = lines.kind == :detectors and line > 0 and may_be_rim(changes, line)
-
-  // Noise can hide the start of an attenuation's climb, but not the air itself, which is level.
-  is_near_air = flatter.abs() < slight or around(changes, line, 3).any(change => change.size == 0.0)
-  is_out_of_air = is_at_rim and lines.quantity == :attenuation and is_near_air
-  steepest = if (is_at_edge or is_out_of_air) and steeper.abs() >= slight {
-    // Readings that climb from nothing start as steeply as you like.
-    steeper * F64.infinity()
-  } else if is_at_rim {
-    steeper + rim_overshoot * (steeper - flatter)
-  } else {
-    steeper
+  is_out_of_air = is_at_rim and lines.quantity == :attenuation and is_near_air(changes, line, sides)
+  if (is_at_edge(changes, line) or is_out_of_air) and sides.steeper.abs() >= slight {
+    return :cliff
   }
 
-  (least, most) = (min(flatter, steepest), max(flatter, steepest))
+  if is_at_rim { :rim } else { :smooth }
+}
 
-  // An attenuation is steep as a ratio for a long way in from the rim, so the calm lines are too
-  // far off to give its slope there.
-  Slope {
-    likeliest: if lines.quantity == :attenuation {
-      likeliest.clamp(least, most)
-    } else {
-      likeliest
-    },
-    least,
-    most,
-  }
+// Whether one side has too few changes to give a slope. There's none into the first line.
+fn is_at_edge(changes: [Change], line: Size) -> Bool { line <= 2 or line >= changes.size - 2 }
+
+// Noise can hide the start of an attenuation's climb, but not the air itself, which is level.
+fn is_near_air(changes: [Change], line: Size, sides: Sides) -> Bool {
+  sides.flatter.abs() < slight or around(changes, line, 3).any(change => change.size == 0.0)
 }
 
 // It takes two changes that go the same way to make a slope.
@@ -313,7 +330,7 @@ fn may_be_rim(changes: [Change], detector: Size) -> Bool {
 }
 
 fn is_steep_and_mirrored(changes: [Change], detector: Size) -> Bool {
-  if is_calm(changes, detector) or not (2 < detector < changes.size - 2) { return false }
+  if is_calm(changes, detector) or is_at_edge(changes, detector) { return false }
   misfits = [-2, -1, 0, 1, 2].map(offset => {
     (changes[detector + offset].size + changes[changes.size - detector - offset].size).abs()
   })
