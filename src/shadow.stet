@@ -32,21 +32,8 @@ pub fn find(profile: [F64], faintest_shade: F64) -> Shadow {
   margin = margin_of(profile)
   if runs[0].start < margin or runs[runs.size - 1].end > profile.size - margin { return :runs_off }
 
-  // Noise in the air far away would have a lot of leverage. So only the runs are weighed, with the
-  // faint fringes beside them, which have to be equal so as not to lean either way.
-  var is_weighed = List.filled(profile.size, false)
-  for run in runs {
-    fringe = min(1 + run.size() / 4, min(run.start, profile.size - run.end))
-    is_weighed[run.start - fringe..run.end + fringe].fill(true)
-  }
-
-  // Attenuations are cut off at 0, which raises the mean of the air but not its median.
-  var clear = List<F64>()
-  for at, value in profile {
-    if not (is_weighed[at] and margin <= at < profile.size - margin) { clear.push(value) }
-  }
-
-  air = median(clear)
+  is_weighed = with_fringes(runs, profile.size)
+  air = air_level(profile, is_weighed)
   var mass = 0.0, moment = 0.0
   for at, value in profile {
     if not is_weighed[at] { continue }
@@ -56,9 +43,37 @@ pub fn find(profile: [F64], faintest_shade: F64) -> Shadow {
 
   if mass <= 0.0 { return :missing }
   middle = moment / mass
+  :whole(middle, moment_error(profile, is_weighed, middle) / mass)
+}
 
-  // Noise bends the profile, by six times its own variance. So does detail that's finer than a
-  // detector, which is weighed differently from one view to the next.
+// Noise in the air far away would have a lot of leverage. So only the runs are weighed, with the
+// faint fringes beside them, which have to be equal so as not to lean either way.
+fn with_fringes(runs: [Stretch], detectors: Size) -> List<Bool> {
+  var is_weighed = List.filled(detectors, false)
+  for run in runs {
+    fringe = min(1 + run.size() / 4, min(run.start, detectors - run.end))
+    is_weighed[run.start - fringe..run.end + fringe].fill(true)
+  }
+
+  is_weighed
+}
+
+// Goes by the margins and all that isn't weighed. Attenuations are cut off at 0, which raises the
+// mean of the air but not its median.
+fn air_level(profile: [F64], is_weighed: [Bool]) -> F64 {
+  margin = margin_of(profile)
+  var air = List<F64>()
+  for at, value in profile {
+    if not (is_weighed[at] and margin <= at < profile.size - margin) { air.push(value) }
+  }
+
+  median(air)
+}
+
+// Returns about how far the shadow's moment about its middle may be out. Noise bends the profile,
+// by six times its own variance. So does detail that's finer than a detector, which is weighed
+// differently from one view to the next.
+fn moment_error(profile: [F64], is_weighed: [Bool], middle: F64) -> F64 {
   var variance = 0.0
   for at in 1..profile.size - 1 {
     if is_weighed[at] {
@@ -66,7 +81,7 @@ pub fn find(profile: [F64], faintest_shade: F64) -> Shadow {
     }
   }
 
-  :whole(middle, variance.sqrt() / mass)
+  variance.sqrt()
 }
 
 fn bend_at(profile: [F64], at: Size) -> F64 {
