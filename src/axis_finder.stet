@@ -14,6 +14,19 @@ import ./slice
 import ./stats { mean, median, sampled }
 import ./wave { Sample }
 
+// Why no axis is found. Each case is one of the reasons that README.md gives. Several may hold,
+// as when noise breaks up a faint shadow, and then the search fails with the first that it meets.
+type Refusal =
+  | too_few_views
+  | too_few_detectors
+  | no_shadow
+  | runs_off
+  | noise
+  | uneven_beam
+  | passing_fault
+  | hidden_by_suspects
+  | outside_the_row
+
 // Fewer views than this don't show how well they fit a wave.
 const fewest_views = 8
 
@@ -24,9 +37,11 @@ const max_error = 0.15
 // That's a cautious figure, which is usually several times what it does.
 const max_doubt = 2.0
 
-// An uneven beam may move the axis by this many detectors. A view is kept if that's all that a
-// stray reading does to it.
-const max_pull = 0.25
+// An uneven beam may move the axis by this many detectors.
+const max_beam_pull = 0.25
+
+// A view is kept if a stray reading moves its middle by no more than this, beyond what noise does.
+const stray_margin = 0.25
 
 // A fault that comes and goes takes the middle off its wave, and moves the axis by up to 2.3 times
 // as much. So the middle may stray by only this much more than it would in a sound scan.
@@ -44,7 +59,8 @@ pub fn find(scan: Scan, found: Faults) -> Along? {
     or 2 * lines_where(scan.readings.rows.size, view => not found.bad_views.has(view)).size
       > scan.readings.rows.size
 
-  Evidence(scan, found).axis()
+  axis = Evidence(scan, found).axis() catch Refusal(_) { return none }
+  axis
 }
 
 // The readings of the sound detectors in the good views. The search sees no others.
@@ -65,48 +81,76 @@ fn Evidence.new(scan: Scan, found: Faults) -> Evidence {
   Evidence { geometry: scan.centered_geometry(), quantity: scan.quantity, views, detectors, rows }
 }
 
-fn Evidence.axis(self) -> Along? {
-  claim if result is some(axis) {
-    0.0 <= axis <= @geometry.last() and 2 * @views.size > @geometry.views
+fn Evidence.axis(self) -> Along {
+  claim if succeeds {
+    0.0 <= result <= @geometry.last() and 2 * @views.size > @geometry.views
   }
 
-  if @detectors.size < shadow.shortest_row or not @are_enough(@views.size) { return none }
+  if not @are_enough(@views.size) { fail Refusal.too_few_views }
+  if @detectors.size < shadow.shortest_row { fail Refusal.too_few_detectors }
 
   attenuations = List.filled_by(65536, reading => slice.attenuation(reading, @quantity))
-  if @fills_the_row(attenuations) { return none }
+  if @fills_the_row(attenuations) { fail Refusal.runs_off }
   faintest = median(sampled(@rows.size, noise_samples, view => {
     shadow.faintest(@rows[view].map(reading => attenuations[reading]))
   }))
 
-  level = try @level_of(@shadows(attenuations, List.filled(@detectors.size, 0.0), faintest))
-
-  // The beam behind the object is only a guess, so the answer mustn't hang on it.
-  if beam.shade(@detectors, @darkest(attenuations), faintest) is some(shade) {
-    other = try @level_of(@shadows(attenuations, shade, faintest))
-    if (other - level).abs() > max_pull { return none }
-  }
-
-  @geometry.nearest(F64(@detectors[0]) + level)
+  no_shade = List.filled(@detectors.size, 0.0)
+  center = @center_of(@sightings(attenuations, no_shade, faintest))
+  if @hangs_on_the_beam(center, attenuations, faintest) { fail Refusal.uneven_beam }
+  @geometry.nearest(F64(@detectors[0]) + center) else fail Refusal.outside_the_row
 }
 
-// Returns the place that the shadow's middle swings about, if that's clear.
-fn Evidence.level_of(self, shadows: [(Shadow, Shadow)]) -> F64? {
+// The beam behind the object is only a guess, so the answer has to be about the same without it.
+fn Evidence.hangs_on_the_beam(self, center: F64, attenuations: [F64], faintest: F64) -> Bool {
+  shade = beam.shade(@detectors, @darkest(attenuations), faintest) else return false
+  other = @center_of(@sightings(attenuations, shade, faintest)) catch Refusal(_) { return true }
+  (other - center).abs() > max_beam_pull
+}
+
+// One view's shadow, with each suspect filled in from the sound detector before it, and from the
+// one after it.
+data Sighting { filled_from_before: Shadow, filled_from_after: Shadow }
+
+fn Sighting.runs_off(self) -> Bool {
+  @filled_from_before is :runs_off or @filled_from_after is :runs_off
+}
+
+// Returns the place that the shadow's middle swings about, from the first sound detector.
+fn Evidence.center_of(self, sightings: [Sighting]) -> F64 {
+  if keeps_running_off(sightings) { fail Refusal.runs_off }
+
   var middles = List<Sample>(), doubts = List<F64>(), blurs = List<F64>()
-  for at, pair in shadows {
-    // One stray reading can make it seem to run off, but not in two views running.
-    if runs_off(pair) and shadows.get(at + 1) is some(next) and runs_off(next) { return none }
-    (:whole(one, blur), :whole(other, _)) = pair else continue
+  for at, sighting in sightings {
+    :whole(one, blur) = sighting.filled_from_before else continue
+    :whole(other, _) = sighting.filled_from_after else continue
     middles.push(Sample { degrees: @geometry.degrees(@views[at]), value: (one + other) / 2.0 })
     doubts.push((one - other).abs() / 2.0)
     blurs.push(blur)
   }
 
-  if not @are_enough(middles.size) { return none }
-  middles = wave.without_strays(middles, max_pull)
-  if not @are_enough(middles.size) { return none }
+  if not @are_enough(middles.size) { fail Refusal.no_shadow }
+  middles = wave.without_strays(middles, stray_margin)
+  if not @are_enough(middles.size) { fail Refusal.too_few_views }
+
   (fit, doubt) = (wave.fit(middles), mean(doubts))
-  is_steady = fit.scatter <= (max_scatter + doubt).hypot(sound_scatter(blurs))
-  if is_steady and fit.error <= max_error and doubt <= max_doubt { fit.level } else { none }
+  if not (doubt <= max_doubt) { fail Refusal.hidden_by_suspects }
+  if not follows_its_wave(fit, doubt, blurs) { fail Refusal.passing_fault }
+  if not (fit.error <= max_error) { fail Refusal.noise }
+  fit.center
+}
+
+// One stray reading can make the shadow seem to run off, but not in two views running.
+fn keeps_running_off(sightings: [Sighting]) -> Bool {
+  for at in 1..sightings.size {
+    if sightings[at - 1].runs_off() and sightings[at].runs_off() { return true }
+  }
+
+  false
+}
+
+fn follows_its_wave(fit: wave.Fit, doubt: F64, blurs: [F64]) -> Bool {
+  fit.scatter <= (max_scatter + doubt).hypot(sound_scatter(blurs))
 }
 
 // The most that the middle strays in a sound scan, which is less sure in a few views. A fault blurs
@@ -114,8 +158,6 @@ fn Evidence.level_of(self, shadows: [(Shadow, Shadow)]) -> F64? {
 fn sound_scatter(blurs: [F64]) -> F64 {
   blurs.sorted()[blurs.size / 3] * (1.1 + 1.5 / F64(blurs.size).sqrt())
 }
-
-fn runs_off(pair: (Shadow, Shadow)) -> Bool { pair is (:runs_off, _) | (_, :runs_off) }
 
 fn Evidence.are_enough(self, views: Size) -> Bool {
   2 * views > @geometry.views and views >= fewest_views
@@ -140,24 +182,15 @@ fn Evidence.darkest(self, attenuations: [F64]) -> List<F64> {
   })
 }
 
-// Returns each view's shadow twice, with the suspects filled in from one side and from the other.
-// They're measured from the first sound detector, with the beam's shade taken out.
-fn Evidence.shadows(
-  self,
-  attenuations: [F64],
-  shade: [F64],
-  faintest: F64,
-) -> List<(Shadow, Shadow)> {
+// The shadows are measured from the first sound detector, with the beam's shade taken out.
+fn Evidence.sightings(self, attenuations: [F64], shade: [F64], faintest: F64) -> List<Sighting> {
   // For each detector, the nearest sound one at or before it, and the nearest at or after it.
   (first, last) = (@detectors[0], @detectors[@detectors.size - 1])
   places = List.filled_by(last - first + 1, step => first + step)
   before = places.map(place => @detectors.partition_point(sound => sound <= place) - 1)
   after = places.map(place => @detectors.partition_point(sound => sound < place))
-  parallel.map(
-    @rows,
-    row => (
-      shadow.find(before.map(at => attenuations[row[at]] - shade[at]), faintest),
-      shadow.find(after.map(at => attenuations[row[at]] - shade[at]), faintest),
-    ),
-  )
+  parallel.map(@rows, row => Sighting {
+    filled_from_before: shadow.find(before.map(at => attenuations[row[at]] - shade[at]), faintest),
+    filled_from_after: shadow.find(after.map(at => attenuations[row[at]] - shade[at]), faintest),
+  })
 }

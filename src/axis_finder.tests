@@ -106,6 +106,35 @@ test "no axis is found if a dead block hides the rim, or the object is lost in t
   expect axis_of(setup.scan()) is none
 }
 
+fn refusal_of(scan: Scan) -> Refusal? {
+  _ = Evidence(scan, faults.find(scan)).axis() catch Refusal(reason) { return reason }
+  none
+}
+
+test "each refusal has its own reason" {
+  (setup, reason) = each<(Setup, Refusal)>(
+    (Setup { ..turned, faults: [:in_views(0, 89, :set_to(0.0))] }, :too_few_views),
+    (
+      Setup { radius: 0.0, seed: 1, shape: Geometry { ..turned.shape, detectors: 8 } },
+      :too_few_detectors,
+    ),
+    (Setup { radius: 0.0, seed: 1 }, :no_shadow),
+    (Setup { ..turned, axis: 200.0 }, :runs_off),
+    (Setup { ..turned, rods: [], density: 0.0007, shape: over(:half, 30) }, :noise),
+    (Setup { ..turned, dimming: 0.1 }, :uneven_beam),
+    (Setup { ..turned, faults: [:in_detectors(190, 225, :set_to(0.0))] }, :hidden_by_suspects),
+  )
+  expect refusal_of(setup.scan()) == reason
+}
+
+test "a detector that's dead in half of the views is refused as a passing fault" {
+  passing = changed(turned.scan(), (view, detector, reading) => {
+    if detector == 20 and view < 90 { 0 } else { reading }
+  })
+
+  expect refusal_of(passing) == :passing_fault
+}
+
 test "any readings at all can be searched" (
   levels: [u16; 24],
   width: u8,

@@ -4,9 +4,9 @@ import ./stats { mean, median }
 
 pub data Sample { degrees: F64, value: F64 }
 
-// The level is what the wave swings about. The scatter is how far the values stray from the wave,
-// and the error is the standard one that this gives the level.
-pub data Fit { level: F64, cos: F64, sin: F64, scatter: F64, error: F64 }
+// The center is what the wave swings about. The scatter is how far the values stray from the wave,
+// and the error is the standard one that this gives the center.
+pub data Fit { center: F64, cos: F64, sin: F64, scatter: F64, error: F64 }
 
 // The angles have to differ.
 pub fn fit(samples: [Sample]) -> Fit {
@@ -19,12 +19,12 @@ pub fn fit(samples: [Sample]) -> Fit {
   rest = sin.minus(sin.slope_on(cos), cos)
   leverage =
     1.0 / F64(samples.size) + cos.mean.powi(2) / cos.square() + rest.mean.powi(2) / rest.square()
-  Fit { level: misfit.mean, cos: on_cos, sin: on_sin, scatter, error: scatter * leverage.sqrt() }
+  Fit { center: misfit.mean, cos: on_cos, sin: on_sin, scatter, error: scatter * leverage.sqrt() }
 }
 
 fn Fit.miss(self, sample: Sample) -> F64 {
   angle = sample.degrees.to_radians()
-  (sample.value - @level - @cos * angle.cos() - @sin * angle.sin()).abs()
+  (sample.value - @center - @cos * angle.cos() - @sin * angle.sin()).abs()
 }
 
 // A stray is off the wave by this many times the median miss, which is over five times the noise.
