@@ -573,22 +573,27 @@ test "a centered cylinder's rims and air aren't suspected in a scan of attenuati
   expect listed(setup.scan()) == ([], [])
 }
 
-fn check_centered(seed: Int, arc: Arc, quantity: Quantity) {
-  var rng = random.new(seed)
-  setup = Setup { ..near_the_axis(edit rng, arc), offset: 3.0 * rng.float(), quantity }
-  expect find(setup.scan()).suspects.is_empty()
-}
-
 test "a sound cylinder has no suspects, in counts or attenuations, however well it's centered" (
   seed: Int,
   arc: Arc,
   quantity: Quantity,
 ) {
-  check_centered(seed, arc, quantity)
+  var rng = random.new(seed)
+  setup = Setup { ..near_the_axis(edit rng, arc), offset: 3.0 * rng.float(), quantity }
+  expect find(setup.scan()).suspects.is_empty()
 }
 
 test "the detector behind the middle of a cylinder isn't suspected in a scan without noise" {
-  check_centered(887, :half, :attenuation)
+  nearly_centered = Setup {
+    ..lopsided,
+    radius: 33.096079083936516,
+    offset: 0.50357273533135,
+    bearing: 68.9870118107227,
+    quantity: :attenuation,
+  }
+
+  expect find(nearly_centered.scan()).suspects.is_empty()
+
   shape = Geometry { ..lopsided.shape, detectors: 127 }
   setup = Setup {
     ..lopsided,
@@ -602,8 +607,13 @@ test "the detector behind the middle of a cylinder isn't suspected in a scan wit
 }
 
 test "a rim that hardly moves isn't a block, where noise hides how an attenuation starts" {
-  (seed, arc) = each((2507, Arc.half), (38810, Arc.full))
-  check_centered(seed, arc, :attenuation)
+  (arc, radius, offset, bearing, seed) = each(
+    (Arc.half, 28.98571423748705, 1.1846835430659235, 331.650981398679, 843),
+    (Arc.full, 50.50327436734684, 1.218233330151563, 144.37576771024183, 104),
+  )
+  shape = Geometry { ..lopsided.shape, arc }
+  setup = Setup { ..lopsided, shape, radius, offset, bearing, seed, quantity: :attenuation }
+  expect find(setup.scan()).suspects.is_empty()
 }
 
 fn in_each(detectors: [Size], harm: Harm) -> List<plain_scan.Fault> {
@@ -617,7 +627,7 @@ test "sound detectors between two dead ones aren't blamed, though they hardly va
   expect listed(setup.scan()) == (dead, [])
 }
 
-fn check_strewn(seed: Int, arc: Arc) {
+test "dead detectors that are strewn over the row are found alone" (seed: Int, arc: Arc) {
   var rng = random.new(seed)
   var dead: List<Size> = []
   for detector in 0..128 {
@@ -634,12 +644,22 @@ fn check_strewn(seed: Int, arc: Arc) {
   expect find(setup.scan()).suspects == dead
 }
 
-test "dead detectors that are strewn over the row are found alone" (seed: Int, arc: Arc) {
-  check_strewn(seed, arc)
-}
-
 test "the air between dead detectors isn't stuck because the air beyond them is a little noisier" {
-  check_strewn(36944, :full)
+  setup = Setup {
+    ..lopsided,
+    shape: Geometry { ..lopsided.shape, arc: :full },
+    radius: 29.929388216575298,
+    offset: 9.680054456414698,
+    bearing: 19.127292455593587,
+    density: 0.04090769971456436,
+    seed: 536,
+    faults: in_each(
+      [9, 12, 16, 21, 29, 31, 39, 52, 54, 85, 98, 100, 105, 106, 115, 126],
+      :set_to(0.0),
+    ),
+  }
+
+  expect find(setup.scan()).suspects == setup.planted().0
 }
 
 test "a wide dark block that starts at the middle of the cylinder is found" {
@@ -810,10 +830,8 @@ test "any runs of repeated views are found whole and alone" (
   expect find(plain_scan.with_repeats(setup.scan(), lost)).bad_views == lost
 }
 
-fn check_repeated_reading(place: Place, detector: Size, seed: Int) {
+fn check_repeated_reading(lost: [Size], detector: Size, seed: Int) {
   // It's dead in just under half of the views, and the copies would tip it over.
-  (first, last) = place.among(88, 22)
-  lost = run_of(first + 1, last - first + 1)
   scan = dead_for(89 + lost.size, detector, detector, seed)
 
   // So may noise in the views where it works, which it does just as well if the copies are blank.
@@ -831,11 +849,12 @@ test "a reading that's repeated is no more evidence against its detector" (
   detector: u8,
   seed: Int,
 ) {
-  check_repeated_reading(place, detector, seed)
+  (first, last) = place.among(88, 22)
+  check_repeated_reading(run_of(first + 1, last - first + 1), detector, seed)
 }
 
 test "noise in two views tips a detector that's dead in 89, with a repeat or without" {
-  check_repeated_reading(Place { seed: 0, size: 0 }, 123, 7)
+  check_repeated_reading([56], 123, 7)
 }
 
 test "a simulated scan's equal views aren't bad, whatever else is wrong with it" {
@@ -918,22 +937,86 @@ test "the air beside any centered tube isn't suspected, in counts or attenuation
 }
 
 test "sound detectors on a steep slope aren't joined to the dead ones around them" {
-  (seed, arc) = each(
-    (6765, Arc.half),
-    (12185, Arc.half),
-    (29991, Arc.half),
-    (31987, Arc.half),
-    (59826, Arc.full),
+  setup = each(
+    Setup {
+      ..lopsided,
+      radius: 43.80965349512232,
+      offset: 11.058644623692345,
+      bearing: 82.47468396731152,
+      density: 0.042473485120638754,
+      faults: in_each(
+        [14, 30, 31, 32, 35, 45, 53, 64, 73, 74, 94, 106, 111, 115, 117, 121],
+        :set_to(0.0),
+      ),
+    },
+    Setup {
+      ..lopsided,
+      radius: 55.065632629629995,
+      offset: 10.799219608950974,
+      bearing: 259.10955164038586,
+      density: 0.04696881970131455,
+      seed: 432,
+      faults: in_each([2, 10, 15, 46, 53, 76, 90, 95, 99, 102, 103, 104, 125], :set_to(0.0)),
+    },
+    Setup {
+      ..lopsided,
+      radius: 50.28606424280727,
+      offset: 7.722895678557409,
+      bearing: 112.50684533134432,
+      density: 0.04520895569631031,
+      seed: 897,
+      faults: in_each([8, 28, 40, 67, 78, 86, 100, 105, 116, 117, 118], :set_to(0.0)),
+    },
+    Setup {
+      ..lopsided,
+      radius: 51.67083398578179,
+      offset: 6.522779830102819,
+      bearing: 272.695453282554,
+      density: 0.040086166855099775,
+      seed: 559,
+      faults: in_each([4, 6, 9, 17, 37, 66, 73, 74, 75, 117, 121, 122, 124, 127], :set_to(0.0)),
+    },
+    Setup {
+      ..lopsided,
+      shape: Geometry { ..lopsided.shape, arc: :full },
+      radius: 49.81673883107456,
+      offset: 6.162589097975426,
+      bearing: 100.82228641199767,
+      density: 0.04671617303411778,
+      faults: in_each(
+        [4, 10, 11, 45, 53, 64, 75, 76, 85, 86, 89, 99, 102, 105, 106, 107, 110, 111, 118],
+        :set_to(0.0),
+      ),
+    },
   )
-  check_strewn(seed, arc)
+  expect find(setup.scan()).suspects == setup.planted().0
 }
 
 test "air without noise isn't blamed between a dead detector at the edge and a dead block" {
-  check_strewn(5449, :half)
+  setup = Setup {
+    ..lopsided,
+    radius: 54.630621808542486,
+    offset: 12.522275653482156,
+    bearing: 114.60470922094181,
+    density: 0.032629929592825846,
+    faults: in_each([0, 4, 5, 6, 8, 13, 19, 31, 33, 48, 54, 57, 74, 99, 112, 127], :set_to(0.0)),
+  }
+
+  expect find(setup.scan()).suspects == setup.planted().0
 }
 
 test "a dead detector at the edge is found, though others hide the rim that's near it" {
-  check_strewn(49821, :half)
+  setup = Setup {
+    ..lopsided,
+    radius: 51.778453606283335,
+    offset: 9.539848890975385,
+    bearing: 232.8974944529832,
+    density: 0.04716978227822507,
+    seed: 424,
+    faults: in_each([0, 4, 5, 8, 19, 37, 44, 47, 53, 58, 73], :set_to(0.0)),
+  }
+
+  expect find(setup.scan()).suspects == setup.planted().0
 }
 
 test "a detector that's off by 3% is found alone, in the air, on the slope and in the middle" {
@@ -1131,16 +1214,20 @@ test "in attenuations, views that are off by a tenth are found alone, however of
   expect listed(setup.scan()) == setup.planted()
 }
 
+fn cylinder_with_pin(radius: F64) -> Setup {
+  pin = plain_scan.Rod { x: -0.7 * radius, y: -0.2 * radius, radius: 4.0, density: 0.1 }
+  Setup { radius, rods: [pin] }
+}
+
 // Draws a cylinder with a pin, whose shadow covers from half of the row to three quarters.
 fn any_object(edit rng: random.Rng, arc: Arc, quantity: Quantity) -> Setup {
   radius = 64.0 + 30.0 * rng.float()
   Setup {
+    ..cylinder_with_pin(radius),
     seed: rng.below(1_000_000),
-    radius,
     offset: 5.0 + 10.0 * rng.float(),
     bearing: 360.0 * rng.float(),
     density: (0.6 + 0.7 * rng.float()) / radius,
-    rods: [plain_scan.Rod { x: -0.7 * radius, y: -0.2 * radius, radius: 4.0, density: 0.1 }],
     axis: 115.0 + 25.0 * rng.float(),
     shape: Geometry { ..plain_scan.turned.shape, arc },
     quantity,
@@ -1162,10 +1249,18 @@ test "weak or strong views are found alone, in a run or recurring, however much 
 }
 
 test "a strong first view that recurs is found in half a turn, where the air's noise hid it" {
-  var rng = random.new(11)
-  period = 4 + rng.below(9)
-  faults = in_every(period, rng.below(period), :times(1.1))
-  setup = Setup { ..any_object(edit rng, :half, :attenuation), faults }
+  setup = Setup {
+    ..cylinder_with_pin(71.35782174585106),
+    faults: in_every(6, 0, :times(1.1)),
+    seed: 443774,
+    offset: 5.852519754702143,
+    bearing: 110.40181125799498,
+    density: 0.013435152989373134,
+    axis: 139.8940245145427,
+    shape: Geometry { ..plain_scan.turned.shape, arc: :half },
+    quantity: :attenuation,
+  }
+
   expect listed(setup.scan()) == ([], lines_where(180, view => view % 6 == 0))
 }
 
@@ -1264,7 +1359,13 @@ fn past_the_rim(setup: Setup, detector: Int) -> F64 {
   (F64(detector) - (setup.axis else panic("it's drawn"))).abs() - setup.radius
 }
 
-fn check_in_shadow(seed: Int, drift: Drift, is_in_counts: Bool, clearance: F64) {
+test "in attenuations, a block in the shadow is found alone, whenever its gain was put in" (
+  seed: Int,
+  drift: Drift,
+  is_in_counts: Bool,
+) {
+  // A step of a tenth can be lost in the steep edge, as README.md says.
+  clearance = if drift is :barely_weak | :barely_strong { 12.0 } else { 4.0 }
   var rng = random.new(seed)
   var setup = any_object(edit rng, :full, :counts)
   inside = lines_where(256, detector => past_the_rim(setup, detector) < -setup.offset - clearance)
@@ -1274,19 +1375,29 @@ fn check_in_shadow(seed: Int, drift: Drift, is_in_counts: Bool, clearance: F64) 
   expect listed(attenuated(setup, is_in_counts)) == setup.planted()
 }
 
-test "in attenuations, a block in the shadow is found alone, whenever its gain was put in" (
-  seed: Int,
-  drift: Drift,
-  is_in_counts: Bool,
-) {
-  // A step of a tenth can be lost in the steep edge, as README.md says.
-  clearance = if drift is :barely_weak | :barely_strong { 12.0 } else { 4.0 }
-  check_in_shadow(seed, drift, is_in_counts, clearance)
-}
-
 test "in attenuations, a block is found whole where it ends on a steep slope, or reads 0" {
-  (seed, drift, is_in_counts) = each((11, Drift.barely_strong, false), (1273, Drift.strong, true))
-  check_in_shadow(seed, drift, is_in_counts, 4.0)
+  on_the_slope = Setup {
+    ..cylinder_with_pin(70.69822649851699),
+    faults: [:in_detectors(164, 180, :times(1.1))],
+    seed: 87234,
+    offset: 7.452607248617015,
+    bearing: 159.75899254206803,
+    density: 0.009330875971025776,
+    axis: 122.66679244847188,
+  }
+
+  reads_zero = Setup {
+    ..cylinder_with_pin(70.18383476486886),
+    faults: [:in_detectors(184, 196, :times(1.5))],
+    seed: 649936,
+    offset: 5.139188438229435,
+    bearing: 114.89620504180745,
+    density: 0.010106692993301187,
+    axis: 136.29448842368632,
+  }
+
+  (setup, is_in_counts) = each((on_the_slope, false), (reads_zero, true))
+  expect listed(attenuated(setup, is_in_counts)) == setup.planted()
 }
 
 // A fault on the rim may get the rim blamed, as README.md says.

@@ -98,6 +98,16 @@ pub fn Setup.scan(self) -> Scan {
   Scan { readings: Grid.new(@shape.detectors, rows), arc: @shape.arc, quantity: @quantity }
 }
 
+// Many tests keep a scan that once went wrong, as a Setup with a seed. Other noise would leave them
+// passing, but no longer on those scans.
+test "a setup's seed still gives the same readings" {
+  (quantity, total) =
+    each((Quantity.counts, 26_885_562_688_138), (Quantity.attenuation, 8_159_779_215_681))
+  faults: List<Fault> = [:in_detectors(9, 12, :garbled(0.0, 9000.0)), :in_views(5, 6, :times(0.8))]
+  readings = Setup { ..turned, faults, quantity }.scan().readings.rows.join([])
+  expect List.filled_by(readings.size, at => (at + 1) * readings[at]).sum() == total
+}
+
 fn Setup.beam_at(self, detector: Size) -> F64 {
   last = F64(@shape.detectors - 1)
   off_middle = (2.0 * F64(detector) - last) / (last + 1.0)
