@@ -2,7 +2,7 @@ import random
 import ./geometry { Arc }
 import ./grid { Grid }
 import ./phantom
-import ./plain_scan { Place, Rod, Setup, as_attenuations, changed, turned }
+import ./plain_scan { Place, Rod, Setup, as_attenuations, changed, off_until, recurring, turned }
 
 fn axis_of(scan: Scan) -> Along? { find(scan, faults.find(scan)) }
 
@@ -128,11 +128,7 @@ test "each refusal has its own reason" {
 }
 
 test "a detector that's dead in half of the views is refused as a passing fault" {
-  passing = changed(turned.scan(), (view, detector, reading) => {
-    if detector == 20 and view < 90 { 0 } else { reading }
-  })
-
-  expect refusal_of(passing) == :passing_fault
+  expect refusal_of(off_until(turned.scan(), 90, [20], 0)) == :passing_fault
 }
 
 test "any readings at all can be searched" (
@@ -283,7 +279,6 @@ test "thin pins are no reason to refuse, though the detectors catch them unevenl
 }
 
 test "the axis is found in attenuations although every tenth view is off" {
-  harm: plain_scan.Harm = :times(each(1.1, 0.9))
-  faults = List.filled_by(18, step => plain_scan.Fault.in_views(10 * step, 10 * step, harm))
+  faults = recurring(:views, 10, 0, :times(each(1.1, 0.9)))
   expect is_within(axis_of(Setup { ..turned, faults, quantity: :attenuation }.scan()), 0.5, 139.8)
 }

@@ -1,22 +1,12 @@
 import random
 import ./geometry { Arc, Geometry, Point }
 import ./phantom { Disk, Fault }
-import ./plain_scan { Harm, Place, Setup }
+import ./plain_scan { Harm, Place, Setup, changed, in_each, off_until, recurring, run_of, scan_by }
 
 const small = Geometry { views: 72, detectors: 96, arc: :full }
 
 fn faults_with(planted: [Fault]) -> Faults {
   find(phantom.scan_of(phantom.test_object, small, planted, 7))
-}
-
-fn scan_by(views: Size, detectors: Size, reading: fn(Int, Int) -> u16) -> Scan {
-  rows =
-    List.filled_by(views, view => List.filled_by(detectors, detector => reading(view, detector)))
-  Scan { readings: Grid.new(detectors, rows) }
-}
-
-fn run_of(first: Size, count: Size) -> List<Size> {
-  List.filled_by(count, step => Size(first + step))
 }
 
 test "a made-up scan's faults are found, and no others" (seed: Int, arc: Arc, extra: u8) {
@@ -323,18 +313,9 @@ test "a block is found on a centered cylinder, and in the air around a pin" {
   expect listed(setup.scan()) == setup.planted()
 }
 
-// Returns the plain scan, with each reading passed through a function of its view and detector.
-fn plain_with(seed: Int?, change: fn(Int, Int, u16) -> u16) -> Scan {
-  plain = Setup { seed }.scan()
-  scan_by(180, 256, (view, detector) => change(view, detector, plain.readings.rows[view][detector]))
-}
-
 test "a block is suspected only if it's off in more than half of the views" {
   (wrong, is_suspect) = each((90, false), (91, true))
-  scan = plain_with(each(none, 1), (view, detector, reading) => {
-    if view < wrong and 80 <= detector < 96 { reading / 2 } else { reading }
-  })
-
+  scan = off_until(Setup { seed: each(none, 1) }.scan(), wrong, run_of(80, 16), 50)
   expect listed(scan) == (if is_suspect { run_of(80, 16) } else { [] }, [])
 }
 
@@ -349,7 +330,7 @@ test "a run of views is bad only if it's off at more than a quarter of the detec
 
 test "saturated air isn't suspected, even beside a sharp edge" {
   is_sharp = each(false, true)
-  scan = plain_with(each(none, 1), (_, detector, reading) => {
+  scan = changed(Setup { seed: each(none, 1) }.scan(), (_, detector, reading) => {
     if is_sharp and not (30 <= detector < 226) { 65535 } else { min(reading, 36000) }
   })
 
@@ -357,7 +338,7 @@ test "saturated air isn't suspected, even beside a sharp edge" {
 }
 
 test "a scan of attenuations has its blocks found, and its air left alone" {
-  scan = plain_with(none, (_, detector, reading) => {
+  scan = changed(Setup {}.scan(), (_, detector, reading) => {
     attenuation = 40000 - reading
     if detector >= 240 {
       12345
@@ -616,13 +597,9 @@ test "a rim that hardly moves isn't a block, where noise hides how an attenuatio
   expect find(setup.scan()).suspects.is_empty()
 }
 
-fn in_each(detectors: [Size], harm: Harm) -> List<plain_scan.Fault> {
-  detectors.map(detector => plain_scan.Fault.in_detectors(detector, detector, harm))
-}
-
 test "sound detectors between two dead ones aren't blamed, though they hardly vary" {
   dead: List<Size> = [40, 46]
-  faults = in_each(dead, :set_to(0.0))
+  faults = in_each(:detectors, dead, :set_to(0.0))
   setup = Setup { faults, radius: 40.0, offset: 14.0, density: 0.04, seed: 1 }
   expect listed(setup.scan()) == (dead, [])
 }
@@ -636,7 +613,7 @@ test "dead detectors that are strewn over the row are found alone" (seed: Int, a
 
   setup = Setup {
     ..near_the_axis(edit rng, arc),
-    faults: in_each(dead, :set_to(0.0)),
+    faults: in_each(:detectors, dead, :set_to(0.0)),
     offset: 6.0 + 8.0 * rng.float(),
     density: 0.02 + 0.03 * rng.float(),
   }
@@ -654,6 +631,7 @@ test "the air between dead detectors isn't stuck because the air beyond them is 
     density: 0.04090769971456436,
     seed: 536,
     faults: in_each(
+      :detectors,
       [9, 12, 16, 21, 29, 31, 39, 52, 54, 85, 98, 100, 105, 106, 115, 126],
       :set_to(0.0),
     ),
@@ -667,11 +645,11 @@ test "a wide dark block that starts at the middle of the cylinder is found" {
 }
 
 test "sound views aren't blamed when the first, the last and one more are dropped" {
-  check([Size(0), 9, 179].map(view => plain_scan.Fault.in_views(view, view, :set_to(0.0))))
+  check(in_each(:views, [0, 9, 179], :set_to(0.0)))
 }
 
 test "sound detectors aren't blamed when those at both ends and one more are dead" {
-  check(in_each([0, 9, 255], :set_to(0.0)))
+  check(in_each(:detectors, [0, 9, 255], :set_to(0.0)))
 }
 
 test "failed lines at both ends of the scan, and any fault between them, are found alone" (
@@ -696,7 +674,7 @@ test "failed lines at both ends of the scan, and any fault between them, are fou
 }
 
 test "a dead block is found although some of its detectors give a stray count" {
-  scan = plain_with(each(none, 1), (view, detector, reading) => {
+  scan = changed(Setup { seed: each(none, 1) }.scan(), (view, detector, reading) => {
     if not (150 <= detector < 174) { return reading }
     if view == detector - 100 and detector % 3 == 2 { 30_000 } else { 0 }
   })
@@ -712,7 +690,7 @@ test "a few stray counts don't hide any part of a dead block or a dropped run" (
 ) {
   var rng = random.new(strays)
   (first, last) = if is_run { place.among(180, 22) } else { place.among(256, 32) }
-  scan = plain_with(seed, (view, detector, reading) => {
+  scan = changed(Setup { seed }.scan(), (view, detector, reading) => {
     if not (first <= (if is_run { view } else { detector }) <= last) { return reading }
     if rng.chance(0.002) { u16(rng.below(65536)) } else { 0 }
   })
@@ -721,15 +699,9 @@ test "a few stray counts don't hide any part of a dead block or a dropped run" (
   expect listed(scan) == if is_run { ([], failed) } else { (failed, []) }
 }
 
-// These detectors read nothing in so many views, and work in the rest.
-fn dead_for(views: Int, first: Int, last: Int, seed: Int?) -> Scan {
-  plain_with(seed, (view, detector, reading) => {
-    if view < views and first <= detector <= last { 0 } else { reading }
-  })
-}
-
 test "sound detectors aren't blamed beside a block that's dead in only most of the views" {
-  expect listed(dead_for(130, 180, 209, each(none, 1))) == (run_of(180, 30), [])
+  dead = run_of(180, 30)
+  expect listed(off_until(Setup { seed: each(none, 1) }.scan(), 130, dead, 0)) == (dead, [])
 }
 
 test "any block that's dead in most of the views is found whole and alone" (
@@ -739,37 +711,29 @@ test "any block that's dead in most of the views is found whole and alone" (
 ) {
   // A wide block hides the most of the slope.
   (first, last) = each(place, Place { ..place, size: 31 }).among(256, 32)
-  scan = dead_for(179 - Int(extra) % 89, first, last, seed)
-  expect listed(scan) == (run_of(first, last - first + 1), [])
+  dead = run_of(first, last - first + 1)
+  expect listed(off_until(Setup { seed }.scan(), 179 - Int(extra) % 89, dead, 0)) == (dead, [])
 }
 
 test "every fourth detector, or every fourth view, is found if it's halved" {
-  check(in_each(lines_where(256, detector => detector % 4 == 1), :times(0.5)))
-  views = lines_where(180, view => view % 4 == 1)
-  check(views.map(view => plain_scan.Fault.in_views(view, view, :times(0.5))))
+  check(recurring(:detectors, 4, 1, :times(0.5)))
+  check(recurring(:views, 4, 1, :times(0.5)))
 }
 
 test "faults that recur all through the scan aren't taken for noise" (
   spacing: u8,
   phase: u8,
   drift: Drift,
-  is_run: Bool,
+  kind: Kind,
   seed: Int?,
 ) {
   period = 4 + Int(spacing) % 9
-  lines = lines_where(if is_run { 180 } else { 256 }, line => line % period == Int(phase) % period)
-  faults = if is_run {
-    lines.map(view => plain_scan.Fault.in_views(view, view, drift.harm))
-  } else {
-    in_each(lines, drift.harm)
-  }
-
-  setup = Setup { faults, seed }
+  setup = Setup { faults: recurring(kind, period, Int(phase) % period, drift.harm), seed }
   expect listed(setup.scan()) == setup.planted()
 }
 
 test "a faint fault that recurs is found, even if it falls on both ends of the row" {
-  check(in_each(lines_where(256, detector => detector % 5 == 0), :times(each(0.9, 1.1))))
+  check(recurring(:detectors, 5, 0, :times(each(0.9, 1.1))))
 }
 
 test "a long run of garbled views, or a wide block of garbled detectors, is found" {
@@ -832,13 +796,10 @@ test "any runs of repeated views are found whole and alone" (
 
 fn check_repeated_reading(lost: [Size], detector: Size, seed: Int) {
   // It's dead in just under half of the views, and the copies would tip it over.
-  scan = dead_for(89 + lost.size, detector, detector, seed)
+  scan = off_until(Setup { seed }.scan(), 89 + lost.size, [detector], 0)
 
   // So may noise in the views where it works, which it does just as well if the copies are blank.
-  blanked = find(scan_by(180, 256, (view, at) => {
-    if lost.has(view) { 0 } else { scan.readings.rows[view][at] }
-  }))
-
+  blanked = find(changed(scan, (view, _, reading) => if lost.has(view) { 0 } else { reading }))
   is_tipped = blanked.detector_verdicts[detector].disagreements > 90
   expect listed(plain_scan.with_repeats(scan, lost))
     == (if is_tipped { [detector] } else { [] }, lost)
@@ -945,6 +906,7 @@ test "sound detectors on a steep slope aren't joined to the dead ones around the
       bearing: 82.47468396731152,
       density: 0.042473485120638754,
       faults: in_each(
+        :detectors,
         [14, 30, 31, 32, 35, 45, 53, 64, 73, 74, 94, 106, 111, 115, 117, 121],
         :set_to(0.0),
       ),
@@ -956,7 +918,11 @@ test "sound detectors on a steep slope aren't joined to the dead ones around the
       bearing: 259.10955164038586,
       density: 0.04696881970131455,
       seed: 432,
-      faults: in_each([2, 10, 15, 46, 53, 76, 90, 95, 99, 102, 103, 104, 125], :set_to(0.0)),
+      faults: in_each(
+        :detectors,
+        [2, 10, 15, 46, 53, 76, 90, 95, 99, 102, 103, 104, 125],
+        :set_to(0.0),
+      ),
     },
     Setup {
       ..lopsided,
@@ -965,7 +931,7 @@ test "sound detectors on a steep slope aren't joined to the dead ones around the
       bearing: 112.50684533134432,
       density: 0.04520895569631031,
       seed: 897,
-      faults: in_each([8, 28, 40, 67, 78, 86, 100, 105, 116, 117, 118], :set_to(0.0)),
+      faults: in_each(:detectors, [8, 28, 40, 67, 78, 86, 100, 105, 116, 117, 118], :set_to(0.0)),
     },
     Setup {
       ..lopsided,
@@ -974,7 +940,11 @@ test "sound detectors on a steep slope aren't joined to the dead ones around the
       bearing: 272.695453282554,
       density: 0.040086166855099775,
       seed: 559,
-      faults: in_each([4, 6, 9, 17, 37, 66, 73, 74, 75, 117, 121, 122, 124, 127], :set_to(0.0)),
+      faults: in_each(
+        :detectors,
+        [4, 6, 9, 17, 37, 66, 73, 74, 75, 117, 121, 122, 124, 127],
+        :set_to(0.0),
+      ),
     },
     Setup {
       ..lopsided,
@@ -984,6 +954,7 @@ test "sound detectors on a steep slope aren't joined to the dead ones around the
       bearing: 100.82228641199767,
       density: 0.04671617303411778,
       faults: in_each(
+        :detectors,
         [4, 10, 11, 45, 53, 64, 75, 76, 85, 86, 89, 99, 102, 105, 106, 107, 110, 111, 118],
         :set_to(0.0),
       ),
@@ -999,7 +970,11 @@ test "air without noise isn't blamed between a dead detector at the edge and a d
     offset: 12.522275653482156,
     bearing: 114.60470922094181,
     density: 0.032629929592825846,
-    faults: in_each([0, 4, 5, 6, 8, 13, 19, 31, 33, 48, 54, 57, 74, 99, 112, 127], :set_to(0.0)),
+    faults: in_each(
+      :detectors,
+      [0, 4, 5, 6, 8, 13, 19, 31, 33, 48, 54, 57, 74, 99, 112, 127],
+      :set_to(0.0),
+    ),
   }
 
   expect find(setup.scan()).suspects == setup.planted().0
@@ -1013,7 +988,7 @@ test "a dead detector at the edge is found, though others hide the rim that's ne
     bearing: 232.8974944529832,
     density: 0.04716978227822507,
     seed: 424,
-    faults: in_each([0, 4, 5, 8, 19, 37, 44, 47, 53, 58, 73], :set_to(0.0)),
+    faults: in_each(:detectors, [0, 4, 5, 8, 19, 37, 44, 47, 53, 58, 73], :set_to(0.0)),
   }
 
   expect find(setup.scan()).suspects == setup.planted().0
@@ -1026,20 +1001,14 @@ test "a detector that's off by 3% is found alone, in the air, on the slope and i
 
 test "faint detectors are found among dropped views" {
   check(
-    in_each([34, 170], :times(0.97))
-      + in_each([90], :times(1.03))
+    in_each(:detectors, [34, 170], :times(0.97))
+      + in_each(:detectors, [90], :times(1.03))
       + [:in_views(100, 103, :set_to(0.0))]
   )
 }
 
 test "a detector that's halved in a third of the views isn't suspected" {
-  scan = plain_with(1, (view, detector, reading) => if view < 60 and detector == 70 {
-    reading / 2
-  } else {
-    reading
-  })
-
-  expect listed(scan) == ([], [])
+  expect listed(off_until(Setup { seed: 1 }.scan(), 60, [70], 50)) == ([], [])
 }
 
 // Each detector gets a gain of its own, within half a percent of right.
@@ -1077,23 +1046,20 @@ test "a faint detector is found if it's off in most of the views, and never if i
   percent = 100 + (3 + rng.below(8)) * if rng.chance(0.5) { 1 } else { -1 }
   (wrong, noise, is_suspect) =
     each<(Int, Int?, Bool)>((90, none, false), (70, seed, false), (140, seed, true))
-  scan = plain_with(noise, (view, place, reading) => {
-    if view < wrong and place == detector { u16(Int(reading) * percent / 100) } else { reading }
-  })
-
+  scan = off_until(Setup { seed: noise }.scan(), wrong, [Size(detector)], percent)
   expect listed(scan) == (if is_suspect { [Size(detector)] } else { [] }, [])
 }
 
 test "sound detectors aren't blamed among faint ones" (gap: u8, place: u8, seed: Int) {
   var rng = random.new(seed)
   first = 40 + Int(place) % 170
-  faults = in_each([first, first + 1 + Int(gap) % 7], faint(edit rng))
+  faults = in_each(:detectors, [first, first + 1 + Int(gap) % 7], faint(edit rng))
   expect blames_nothing_sound(Setup { faults, seed })
 }
 
 test "a faint detector on a centered rim may be missed, but gets no neighbor blamed" {
   detector = each(23..35)
-  faults = in_each([detector], :times(each(0.97, 1.03)))
+  faults = in_each(:detectors, [detector], :times(each(0.97, 1.03)))
   expect blames_nothing_sound(Setup { faults, offset: 0.0, seed: each(none, 1) })
 }
 
@@ -1107,9 +1073,9 @@ test "a sound detector isn't taken for a faint one between faint blocks, or past
 }
 
 test "faint detectors are found two apart, beside a dead one, and every fourth" {
-  check(in_each([60, 62], :times(0.97)))
-  check(in_each([60], :set_to(0.0)) + in_each([each(61, 62)], :times(1.03)))
-  check(in_each(lines_where(256, detector => detector % 4 == 1), :times(0.97)))
+  check(in_each(:detectors, [60, 62], :times(0.97)))
+  check(in_each(:detectors, [60], :set_to(0.0)) + in_each(:detectors, [each(61, 62)], :times(1.03)))
+  check(recurring(:detectors, 4, 1, :times(0.97)))
 }
 
 test "gains within half a percent make no suspects, in two dozen views or more" (
@@ -1129,11 +1095,7 @@ test "gains within half a percent make no suspects, in two dozen views or more" 
 
 test "a detector that's off in half of the views, beside a rim, gets no sound ones blamed" {
   (faulty, percent) = each((18, 110), (38, 90))
-  scan = plain_with(none, (view, detector, reading) => {
-    if view < 90 and detector == faulty { u16(Int(reading) * percent / 100) } else { reading }
-  })
-
-  expect listed(scan) == ([], [])
+  expect listed(off_until(Setup {}.scan(), 90, [faulty], percent)) == ([], [])
 }
 
 test "the first or last view isn't blamed because a run of lost views lies a few views from it" {
@@ -1202,14 +1164,9 @@ test "the first or last view isn't blamed beside any run of repeats" (
   expect find(plain_scan.with_repeats(setup.scan(), lost)).bad_views == lost
 }
 
-fn in_every(period: Size, phase: Size, harm: Harm) -> List<plain_scan.Fault> {
-  lines_where(180, view => view % period == phase)
-    .map(view => plain_scan.Fault.in_views(view, view, harm))
-}
-
 test "in attenuations, views that are off by a tenth are found alone, however often they recur" {
   (period, gain) = each((10, 1.1), (10, 0.9), (4, 1.1), (5, 1.1), (8, 1.1))
-  faults = in_every(period, 0, :times(gain))
+  faults = recurring(:views, period, 0, :times(gain))
   setup = Setup { ..plain_scan.turned, faults, quantity: :attenuation, seed: each(1..4) }
   expect listed(setup.scan()) == setup.planted()
 }
@@ -1243,7 +1200,8 @@ test "weak or strong views are found alone, in a run or recurring, however much 
 ) {
   var rng = random.new(seed)
   period = 4 + rng.below(9)
-  faults = each([run.in_views(22, drift.harm)], in_every(period, rng.below(period), drift.harm))
+  faults =
+    each([run.in_views(22, drift.harm)], recurring(:views, period, rng.below(period), drift.harm))
   setup = Setup { ..any_object(edit rng, arc, quantity), faults }
   expect listed(setup.scan()) == setup.planted()
 }
@@ -1251,7 +1209,7 @@ test "weak or strong views are found alone, in a run or recurring, however much 
 test "a strong first view that recurs is found in half a turn, where the air's noise hid it" {
   setup = Setup {
     ..cylinder_with_pin(71.35782174585106),
-    faults: in_every(6, 0, :times(1.1)),
+    faults: recurring(:views, 6, 0, :times(1.1)),
     seed: 443774,
     offset: 5.852519754702143,
     bearing: 110.40181125799498,
@@ -1266,8 +1224,8 @@ test "a strong first view that recurs is found in half a turn, where the air's n
 
 // These detectors give their reading from one view in all of them.
 fn frozen(scan: Scan, first: Size, last: Size, moment: Size) -> Scan {
-  scan_by(180, 256, (view, detector) => {
-    scan.readings.rows[if first <= detector <= last { moment } else { view }][detector]
+  changed(scan, (_, detector, reading) => {
+    if first <= detector <= last { scan.readings.rows[moment][detector] } else { reading }
   })
 }
 
@@ -1287,8 +1245,7 @@ test "a block that's stuck near the level of the shadow is found whole" {
 
 test "air that's flat because it's saturated, or reads 0, is no stuck block" {
   setup = Setup { ..plain_scan.turned, seed: each(1..4) }
-  counts = setup.scan().readings
-  saturated = scan_by(180, 256, (view, detector) => min(counts.rows[view][detector], 30_000))
+  saturated = changed(setup.scan(), (_, _, reading) => min(reading, 30_000))
   expect listed(each(saturated, Setup { ..setup, quantity: :attenuation }.scan())) == ([], [])
 }
 
@@ -1302,7 +1259,7 @@ test "any frozen block is found whole if an end is mostly wrong, and nothing sou
   var rng = random.new(seed)
   sound = any_object(edit rng, arc, quantity).scan()
   (first, last) = place.among(256, 32)
-  scan = Scan { ..sound, readings: frozen(sound, first, last, Int(moment) % 180).readings }
+  scan = frozen(sound, first, last, Int(moment) % 180)
   (suspects, bad_views) = listed(scan)
   expect bad_views.is_empty() and suspects.all(suspect => first <= suspect <= last)
 
@@ -1319,7 +1276,7 @@ test "any frozen block is found whole if an end is mostly wrong, and nothing sou
 }
 
 test "saturated air isn't taken for a stuck block because the detector beyond it is weak" {
-  scan = plain_with(1, (view, detector, reading) => {
+  scan = changed(Setup { seed: 1 }.scan(), (view, detector, reading) => {
     if detector == 0 and view < 90 { reading / 2 } else { min(reading, 36_000) }
   })
 
@@ -1410,10 +1367,8 @@ test "in attenuations, nothing sound is blamed away from the rim, beside a block
   var rng = random.new(seed)
   var setup = any_object(edit rng, :full, :counts)
   period = 6 + rng.below(7)
-  setup.faults = each(
-    [place.in_detectors(32, drift.harm)],
-    in_each(lines_where(256, detector => detector % period == 2), drift.harm),
-  )
+  setup.faults =
+    each([place.in_detectors(32, drift.harm)], recurring(:detectors, period, 2, drift.harm))
 
   faulty = setup.planted().0
   expect find(attenuated(setup, is_in_counts)).suspects.all(suspect => {
@@ -1438,8 +1393,8 @@ test "a first or last detector that's off by a twentieth is found alone, near an
 }
 
 test "a weak first detector isn't taken for the air, in attenuations whose air reads above 0" {
-  counts = plain_with(1, (_, _, reading) => min(reading, 39_000))
-  scan = plain_scan.changed(plain_scan.as_attenuations(counts), (_, detector, reading) => {
+  counts = changed(Setup { seed: 1 }.scan(), (_, _, reading) => min(reading, 39_000))
+  scan = changed(plain_scan.as_attenuations(counts), (_, detector, reading) => {
     if detector == 0 { reading / 2 } else { reading }
   })
 

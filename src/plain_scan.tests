@@ -1,7 +1,7 @@
 // A scan of one cylinder, for tests to plant faults in.
 import random
 import ./geometry { Geometry }
-import ./grid { Grid }
+import ./grid { Grid, lines_where }
 import ./lines { Kind, Lines }
 import ./scan { Quantity, Scan }
 
@@ -13,6 +13,19 @@ pub type Harm = times(F64) | set_to(F64) | garbled(F64, F64)
 
 // The first and the last line are both included.
 pub type Fault = in_detectors(Size, Size, Harm) | in_views(Size, Size, Harm)
+
+pub fn in_each(kind: Kind, lines: [Size], harm: Harm) -> List<Fault> {
+  lines.map(line => match kind {
+    :detectors => Fault.in_detectors(line, line, harm)
+    :views => :in_views(line, line, harm)
+  })
+}
+
+// The fault comes once in each period, all through a scan of the usual size.
+pub fn recurring(kind: Kind, period: Size, phase: Size, harm: Harm) -> List<Fault> {
+  count = if kind == :views { views } else { detectors }
+  in_each(kind, lines_where(count, line => line % period == phase), harm)
+}
 
 // A further cylinder, at a place that's measured from the axis, in detectors.
 pub data Rod { x: F64, y: F64, radius: F64, density: F64 }
@@ -131,18 +144,34 @@ pub fn lines_of_counts(grid: Grid, kind: Kind) -> Lines {
   Lines { grid, kind, quantity: :counts, floor: 0 }
 }
 
-// Each reading says where it is: 1203 is in view 12, at detector 3.
-pub fn numbered_scan(height: Size) -> Scan {
-  rows = List.filled_by(height, view => List.filled_by(100, detector => u16(100 * view + detector)))
-  Scan { readings: Grid.new(100, rows) }
+pub fn scan_by(height: Size, width: Size, reading: fn(Size, Size) -> u16) -> Scan {
+  rows = List.filled_by(height, view => List.filled_by(width, detector => reading(view, detector)))
+  Scan { readings: Grid.new(width, rows) }
 }
 
+// Each reading says where it is: 1203 is in view 12, at detector 3.
+pub fn numbered_scan(height: Size) -> Scan {
+  scan_by(height, 100, (view, detector) => u16(100 * view + detector))
+}
+
+// Passes each reading through a function of its view, its detector and itself.
 pub fn changed(scan: Scan, change: fn(Size, Size, u16) -> u16) -> Scan {
-  rows = List.filled_by(scan.readings.height(), view => {
-    List.filled_by(scan.readings.width, at => change(view, at, scan.readings.rows[view][at]))
+  made = scan_by(scan.readings.height(), scan.readings.width, (view, detector) => {
+    change(view, detector, scan.readings.rows[view][detector])
   })
 
-  Scan { ..scan, readings: Grid.new(scan.readings.width, rows) }
+  Scan { ..scan, readings: made.readings }
+}
+
+// These detectors give a percentage of their readings until this view, and work from then on.
+pub fn off_until(scan: Scan, end: Size, faulty: [Size], percent: Int) -> Scan {
+  changed(scan, (view, detector, reading) => {
+    if view < end and faulty.has(detector) { u16(Int(reading) * percent / 100) } else { reading }
+  })
+}
+
+pub fn run_of(first: Size, count: Size) -> List<Size> {
+  List.filled_by(count, step => Size(first + step))
 }
 
 // The faults stay in the counts, so a gain becomes an offset.
