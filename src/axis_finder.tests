@@ -1,6 +1,7 @@
 import random
 import ./geometry { Arc }
 import ./grid { Grid }
+import ./objects { placed_anywhere }
 import ./phantom
 import ./plain_scan { Place, Rod, Setup, as_attenuations, changed, off_until, recurring, turned }
 
@@ -210,14 +211,8 @@ test "one stray reading at the end of the row is no fault, and no reason to refu
 
 // Draws the turned scan's object at any density from light to heavy, about any axis that it fits.
 fn any_turned(edit rng: random.Rng, arc: Arc) -> Setup {
-  Setup {
-    ..turned,
-    seed: rng.below(1_000_000),
-    density: 0.003 + 0.01 * rng.float(),
-    bearing: 360.0 * rng.float(),
-    axis: 115.0 + 25.0 * rng.float(),
-    shape: over(arc),
-  }
+  density = 0.003 + 0.01 * rng.float()
+  placed_anywhere(edit rng, Setup { ..turned, density }, arc)
 }
 
 test "whatever the beam's curve and tilt, the axis is right or refused" (seed: Int, arc: Arc) {

@@ -1,5 +1,6 @@
 import random
 import ./geometry { Arc, Geometry, Point }
+import ./objects { any_object, cylinder_with_pin, hollow, lopsided, near_the_axis }
 import ./phantom { Disk, Fault }
 import ./plain_scan { Harm, Place, Setup, changed, in_each, off_until, recurring, run_of, scan_by }
 
@@ -404,16 +405,6 @@ test "a garbled first view is bad, and no detector is blamed for it" {
   expect listed(scan) == ([], [0])
 }
 
-// This cylinder stays to one side of the axis all through its half turn, so its rims hardly move,
-// and don't mirror each other.
-const lopsided = Setup {
-  shape: Geometry { views: 90, detectors: 128, arc: :half },
-  radius: 50.75,
-  offset: 2.0,
-  bearing: 90.0,
-  density: 0.025,
-}
-
 test "a single fault doesn't make a block with a rim that stays put for half a turn" {
   faults: List<plain_scan.Fault> =
     each([], [:in_detectors(100, 100, :times(0.5))], [:in_detectors(0, 0, :set_to(0.0))])
@@ -494,18 +485,6 @@ test "the first or last view isn't bad because the shadow turns back near it" {
   shape = Geometry { ..lopsided.shape, arc: :full }
   setup = Setup { ..lopsided, shape, offset: each(2.0, 7.0), bearing: each(14.0, 342.0) }
   expect listed(setup.scan()) == ([], [])
-}
-
-// Draws a cylinder that's only a little off center, since those leave the most misleading steps.
-fn near_the_axis(edit rng: random.Rng, arc: Arc) -> Setup {
-  Setup {
-    ..lopsided,
-    shape: Geometry { ..lopsided.shape, arc },
-    radius: 24.0 + 32.0 * rng.float(),
-    offset: 2.0 + 6.0 * rng.float(),
-    bearing: 360.0 * rng.float(),
-    seed: if rng.chance(0.8) { rng.below(1000) } else { none },
-  }
 }
 
 // A fault on the rim itself is left to the plain tests above, since README.md allows it to go
@@ -851,8 +830,6 @@ fn suspects_in_air(setup: Setup) -> List<Size> {
   find(setup.scan()).suspects.filter(detector => (F64(detector) - axis).abs() > setup.radius + 3.0)
 }
 
-const hollow = Setup { offset: 0.0, bore: 95.0, density: 0.02 }
-
 test "the air beside a centered tube isn't suspected" {
   setup = Setup { ..hollow, seed: each(1, none) }
   expect suspects_in_air(setup).is_empty() and find(setup.scan()).bad_views.is_empty()
@@ -1169,26 +1146,6 @@ test "in attenuations, views that are off by a tenth are found alone, however of
   faults = recurring(:views, period, 0, :times(gain))
   setup = Setup { ..plain_scan.turned, faults, quantity: :attenuation, seed: each(1..4) }
   expect listed(setup.scan()) == setup.planted()
-}
-
-fn cylinder_with_pin(radius: F64) -> Setup {
-  pin = plain_scan.Rod { x: -0.7 * radius, y: -0.2 * radius, radius: 4.0, density: 0.1 }
-  Setup { radius, rods: [pin] }
-}
-
-// Draws a cylinder with a pin, whose shadow covers from half of the row to three quarters.
-fn any_object(edit rng: random.Rng, arc: Arc, quantity: Quantity) -> Setup {
-  radius = 64.0 + 30.0 * rng.float()
-  Setup {
-    ..cylinder_with_pin(radius),
-    seed: rng.below(1_000_000),
-    offset: 5.0 + 10.0 * rng.float(),
-    bearing: 360.0 * rng.float(),
-    density: (0.6 + 0.7 * rng.float()) / radius,
-    axis: 115.0 + 25.0 * rng.float(),
-    shape: Geometry { ..plain_scan.turned.shape, arc },
-    quantity,
-  }
 }
 
 test "weak or strong views are found alone, in a run or recurring, however much air there is" (

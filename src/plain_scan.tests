@@ -8,6 +8,19 @@ import ./scan { Quantity, Scan }
 pub const detectors = 256
 pub const views = 180
 
+const air_count = 40_000.0
+
+// A scan of attenuations is made in two ways, since a fault may come after the logarithm or before
+// it. A Setup plants its faults after, where a gain stays a ratio. `as_attenuations` converts
+// counts that already have theirs, so a gain becomes an offset.
+//
+// The first scale was chosen for the earliest tests, and the second came with the owner's cases.
+// Both stay, since tests keep scans that once went wrong at each, and rounding depends on it.
+const setup_scale = 15_000.0
+const converted_scale = 10_000.0
+
+fn attenuation_of(count: F64, scale: F64) -> F64 { max(0.0, -scale * (count / air_count).ln()) }
+
 // A garbled reading is drawn at random from between two limits.
 pub type Harm = times(F64) | set_to(F64) | garbled(F64, F64)
 
@@ -93,7 +106,7 @@ pub fn Setup.scan(self) -> Scan {
     }
 
     if @quantity == :attenuation {
-      for edit count in counts { count = max(0.0, -15_000.0 * (count / 40_000.0).ln()) }
+      for edit count in counts { count = attenuation_of(count, setup_scale) }
     }
 
     for fault in @faults {
@@ -124,7 +137,7 @@ test "a setup's seed still gives the same readings" {
 fn Setup.beam_at(self, detector: Size) -> F64 {
   last = F64(@shape.detectors - 1)
   off_middle = (2.0 * F64(detector) - last) / (last + 1.0)
-  40_000.0 * (1.0 - @dimming * off_middle.powi(2)) * (1.0 + @tilt * F64(detector) / last)
+  air_count * (1.0 - @dimming * off_middle.powi(2)) * (1.0 + @tilt * F64(detector) / last)
 }
 
 fn half_chord(radius: F64, miss: F64) -> F64 { max(0.0, radius * radius - miss * miss).sqrt() }
@@ -174,10 +187,9 @@ pub fn run_of(first: Size, count: Size) -> List<Size> {
   List.filled_by(count, step => Size(first + step))
 }
 
-// The faults stay in the counts, so a gain becomes an offset.
 pub fn as_attenuations(counts: Scan) -> Scan {
   scan = changed(counts, (_, _, count) => {
-    u16((10_000.0 * (40_000.0 / F64(count)).ln()).round().to_int_clamped(0, 65535))
+    u16(attenuation_of(F64(count), converted_scale).round().to_int_clamped(0, 65535))
   })
 
   Scan { ..scan, quantity: :attenuation }

@@ -1,6 +1,7 @@
+import ./objects
 import ./plain_scan { Fault, Setup, lines_of_counts }
 
-const hollow = Setup { offset: 0.0, bore: 95.0, density: 0.02, seed: 1 }
+const hollow = Setup { ..objects.hollow, seed: 1 }
 
 fn air_in(setup: Setup) -> List<Size> {
   readings = setup.scan().readings.transposed()
