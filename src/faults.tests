@@ -1,13 +1,13 @@
 import random
-import ./geometry { Arc, Geometry, Point }
-import ./objects { any_object, cylinder_with_pin, hollow, lopsided, near_the_axis }
-import ./phantom { Disk, Fault }
-import ./plain_scan { Harm, Place, Setup, changed, in_each, off_until, recurring, run_of, scan_by }
-
-const small = Geometry { views: 72, detectors: 96, arc: :full }
-
-fn faults_with(planted: [Fault]) -> Faults {
-  find(phantom.scan_of(phantom.test_object, small, planted, 7))
+import ./geometry { Arc, Geometry }
+import ./objects { any_object, cylinder_with_pin, lopsided, near_the_axis }
+import ./phantom
+import ./plain_scan {
+  Fault, Harm, Place, Setup, as_attenuations, changed, in_each, off_until, recurring, run_of,
+  scan_by, turned, with_repeats,
+}
+import ./fault_tests/helpers {
+  Drift, Failure, blames_nothing_sound, check_listed, faults_with, listed,
 }
 
 test "a made-up scan's faults are found, and no others" (seed: Int, arc: Arc, extra: u8) {
@@ -22,23 +22,6 @@ test "a made-up scan's faults are found, and no others" (seed: Int, arc: Arc, ex
 
   found = find(phantom.make_up(shape, seed))
   expect found.suspects == detectors.sorted() and found.bad_views == views.sorted()
-}
-
-test "a sound scanner has no faults" {
-  found = faults_with([])
-  expect found.suspects.is_empty() and found.bad_views.is_empty()
-}
-
-test "the edge of a centered cylinder isn't a fault, though it's in one place in every view" {
-  cylinder = Disk { center: Point { x: 0.0, y: 0.0 }, radius: each(0.3, 0.7, 0.95), density: 1.0 }
-  found = find(phantom.scan_of([cylinder], small, [], 3))
-  expect found.suspects.is_empty() and found.bad_views.is_empty()
-}
-
-test "a pin isn't a fault, though it lingers where its track turns" {
-  pin = Disk { center: Point { x: each(0.1, 0.5), y: 0.0 }, radius: 0.015, density: 30.0 }
-  found = find(phantom.scan_of([pin], small, [], 3))
-  expect found.suspects.is_empty() and found.bad_views.is_empty()
 }
 
 test "a detector is suspected only if it's off in more than half of the views" {
@@ -72,19 +55,20 @@ test "whatever one row holds, no detector is blamed for it" (row: [u16; 16], pla
 
 test "dead detectors are found, side by side and at the ends of the row" {
   dead = run_of(each(0, 30, 84), each(1, 2, 12))
-  found = faults_with(dead.map(detector => Fault.detector_gain(detector, 0.0)))
+  found = faults_with(dead.map(detector => phantom.Fault.detector_gain(detector, 0.0)))
   expect found.suspects == dead and found.bad_views.is_empty()
 }
 
 test "up to three weak detectors side by side are found, and their neighbors aren't blamed" {
   weak = run_of(each(25, 48), each(1, 2, 3))
-  expect faults_with(weak.map(detector => Fault.detector_gain(detector, 0.7))).suspects == weak
+  expect faults_with(weak.map(detector => phantom.Fault.detector_gain(detector, 0.7))).suspects
+    == weak
 }
 
 test "a run of dropped or dark views is found, even at the ends of the scan" {
   dropped = run_of(each(0, 30, 64), each(1, 8))
   gain = each(0.0, 0.002)
-  found = faults_with(dropped.map(view => Fault.view_gain(view, gain)))
+  found = faults_with(dropped.map(view => phantom.Fault.view_gain(view, gain)))
   expect found.bad_views == dropped and found.suspects.is_empty()
 }
 
@@ -102,14 +86,6 @@ test "a dead block is found although a dropped view crosses it" {
   expect found.suspects == run_of(10, 6) and found.bad_views == [3]
 }
 
-test "air that reads zero in a scan of attenuations isn't a dead block" {
-  scan = scan_by(12, 40, (view, detector) => {
-    if 8 <= detector < 32 { u16(5000 + 10 * view) } else { 0 }
-  })
-
-  expect find(Scan { ..scan, quantity: :attenuation }).suspects.is_empty()
-}
-
 test "a scan of any size can be searched, even if it's blank" {
   views = each(1..5)
   detectors = each(1..5)
@@ -118,24 +94,9 @@ test "a scan of any size can be searched, even if it's blank" {
   expect found.bad_views == run_of(0, if detectors > 1 { views } else { 0 })
 }
 
-fn listed(scan: Scan) -> (List<Size>, List<Size>) {
-  found = find(scan)
-  (found.suspects, found.bad_views)
-}
-
 test "dropped views are found although a stuck detector crosses them" {
-  faults: List<plain_scan.Fault> = [
-    :in_views(100, 107, :set_to(0.0)),
-    :in_detectors(60, 60, :set_to(65535.0)),
-  ]
+  faults: List<Fault> = [:in_views(100, 107, :set_to(0.0)), :in_detectors(60, 60, :set_to(65535.0))]
   expect listed(Setup { faults, seed: each(none, 1) }.scan()) == ([60], run_of(100, 8))
-}
-
-table Failure | harm: Harm {
-  dead        | :set_to(0.0)
-  stuck       | :set_to(12345.0)
-  stuck_high  | :set_to(65535.0)
-  dark        | :times(0.002)
 }
 
 test "any failed run of views is found, whatever failed block crosses it" (
@@ -144,10 +105,7 @@ test "any failed run of views is found, whatever failed block crosses it" (
   is_run_first: Bool,
   seed: Int?,
 ) {
-  var faults: List<plain_scan.Fault> = [
-    run.0.in_views(80, run.1.harm),
-    block.0.in_detectors(64, block.1.harm),
-  ]
+  var faults: List<Fault> = [run.0.in_views(80, run.1.harm), block.0.in_detectors(64, block.1.harm)]
   if not is_run_first { faults.reverse() }
   setup = Setup { faults, seed }
   expect find(setup.scan()).bad_views == setup.planted().1
@@ -178,53 +136,22 @@ test "a dead block doesn't make a bad view of the one where the shadow turns bac
   expect listed(setup.scan()) == (run_of(13, 16), [])
 }
 
-test "a sound cylinder has no bad views, even without noise" (radius: u8, offset: u8) {
-  setup = Setup { radius: F64(10 + Int(radius) % 140), offset: F64(offset % 64) }
-  expect find(setup.scan()).bad_views.is_empty()
-}
-
-fn check(faults: [plain_scan.Fault]) {
-  setup = Setup { faults, seed: each(none, 1) }
-  expect listed(setup.scan()) == setup.planted()
-}
-
-test "a weak module is found" { check([:in_detectors(80, 95, :times(0.8))]) }
+test "a weak module is found" { check_listed([:in_detectors(80, 95, :times(0.8))]) }
 
 test "a narrow weak block and a wide strong one are found" {
-  check([:in_detectors(70, 73, :times(0.5)), :in_detectors(144, 175, :times(1.1))])
+  check_listed([:in_detectors(70, 73, :times(0.5)), :in_detectors(144, 175, :times(1.1))])
 }
 
 test "runs of dim views are found" {
-  check([:in_views(0, 4, :times(0.6)), :in_views(100, 107, :times(0.6))])
+  check_listed([:in_views(0, 4, :times(0.6)), :in_views(100, 107, :times(0.6))])
 }
 
 test "a stuck module at the end of the row is found" {
-  check([:in_detectors(240, 255, :set_to(12345.0))])
+  check_listed([:in_detectors(240, 255, :set_to(12345.0))])
 }
 
 test "a weak module and a dim run that crosses it are found" {
-  check([:in_detectors(80, 95, :times(0.8)), :in_views(100, 107, :times(0.6))])
-}
-
-test "a sound scan of a cylinder or a pin has no faults, even if it's centered" {
-  (radius, offset) = each((100.0, 10.0), (100.0, 0.0), (12.0, 60.0))
-  expect listed(Setup { radius, offset, seed: each(none, 1) }.scan()) == ([], [])
-}
-
-test "a tube that slowly fades is no fault" {
-  faults = List.filled_by(
-    180,
-    view => plain_scan.Fault.in_views(view, view, :times(1.0 - F64(view) / 1800.0)),
-  )
-  expect listed(Setup { faults, seed: each(none, 1) }.scan()) == ([], [])
-}
-
-table Drift     | harm: Harm {
-  half          | :times(0.5)
-  weak          | :times(0.8)
-  barely_weak   | :times(0.9)
-  barely_strong | :times(1.1)
-  strong        | :times(1.5)
+  check_listed([:in_detectors(80, 95, :times(0.8)), :in_views(100, 107, :times(0.6))])
 }
 
 test "any weak or strong block, and any such run across it, are found whole and alone" (
@@ -265,7 +192,7 @@ test "the sound lines between two weak or strong blocks aren't blamed" (
 ) {
   (first, last) = place.among(if is_run { 150 } else { 226 }, 22)
   next = last + 1 + Int(gap) % 8
-  faults: List<plain_scan.Fault> = if is_run {
+  faults: List<Fault> = if is_run {
     [:in_views(first, last, drifts.0.harm), :in_views(next, next + 15, drifts.1.harm)]
   } else {
     [:in_detectors(first, last, drifts.0.harm), :in_detectors(next, next + 15, drifts.1.harm)]
@@ -278,23 +205,18 @@ test "the sound lines between two weak or strong blocks aren't blamed" (
 test "a run of views is found if the tube dips by degrees" {
   gains =
     each([0.9, 0.8, 0.7, 0.6, 0.6, 0.7, 0.8, 0.9], [0.5, 0.6, 0.7, 0.75, 0.8, 0.84, 0.87, 0.9])
-  check(
-    List.filled_by(8, step => plain_scan.Fault.in_views(40 + step, 40 + step, :times(gains[step])))
-  )
+  check_listed(List.filled_by(8, step => Fault.in_views(40 + step, 40 + step, :times(gains[step]))))
 }
 
 test "a module is found if its detectors are weak by different amounts" {
   gains = [0.8, 0.6, 0.85, 0.7, 0.5, 0.9, 0.65, 0.75]
-  check(
-    List.filled_by(
-      8,
-      step => plain_scan.Fault.in_detectors(70 + step, 70 + step, :times(gains[step])),
-    )
+  check_listed(
+    List.filled_by(8, step => Fault.in_detectors(70 + step, 70 + step, :times(gains[step])))
   )
 }
 
 test "a block is found if it's stuck between the levels on its two sides, or touches a dead one" {
-  check([
+  check_listed([
     :in_detectors(40, 71, :set_to(20000.0)),
     :in_detectors(150, 159, :set_to(0.0)),
     :in_detectors(160, 175, :times(0.8)),
@@ -329,15 +251,6 @@ test "a run of views is bad only if it's off at more than a quarter of the detec
   expect listed(scan) == ([], if is_bad { run_of(30, 8) } else { [] })
 }
 
-test "saturated air isn't suspected, even beside a sharp edge" {
-  is_sharp = each(false, true)
-  scan = changed(Setup { seed: each(none, 1) }.scan(), (_, detector, reading) => {
-    if is_sharp and not (30 <= detector < 226) { 65535 } else { min(reading, 36000) }
-  })
-
-  expect listed(scan) == ([], [])
-}
-
 test "a scan of attenuations has its blocks found, and its air left alone" {
   scan = changed(Setup {}.scan(), (_, detector, reading) => {
     attenuation = 40000 - reading
@@ -361,19 +274,13 @@ test "any readings at all can be searched" (readings: [u16; 60], width: u8, quan
 }
 
 test "blocks that lie close together in the air are told apart" {
-  check([:in_detectors(0, 0, :times(0.9)), :in_detectors(1, 16, :times(1.1))])
-  check([:in_detectors(0, 6, :times(0.9)), :in_detectors(13, 28, :times(1.1))])
-  check([:in_detectors(0, 10, :times(1.1)), :in_detectors(15, 30, :times(0.5))])
+  check_listed([:in_detectors(0, 0, :times(0.9)), :in_detectors(1, 16, :times(1.1))])
+  check_listed([:in_detectors(0, 6, :times(0.9)), :in_detectors(13, 28, :times(1.1))])
+  check_listed([:in_detectors(0, 10, :times(1.1)), :in_detectors(15, 30, :times(0.5))])
 }
 
 test "a dark block is found although it hides nearly all of the object" {
-  check([:in_detectors(43, 230, :times(0.002))])
-}
-
-fn blames_nothing_sound(setup: Setup) -> Bool {
-  (suspects, bad_views) = listed(setup.scan())
-  (detectors, views) = setup.planted()
-  suspects.all(suspect => detectors.has(suspect)) and bad_views.all(view => views.has(view))
+  check_listed([:in_detectors(43, 230, :times(0.002))])
 }
 
 test "sound detectors aren't blamed beside a block that's too faint to report" {
@@ -393,7 +300,10 @@ test "nothing sound is blamed beside a faint block, or one that takes half of th
 
 test "a faint single fault is found, even at an edge" {
   (detector, view) = each((0, 0), (1, 1), (130, 90), (254, 178), (255, 179))
-  check([:in_detectors(detector, detector, :times(0.96)), :in_views(view, view, :times(0.96))])
+  check_listed([
+    :in_detectors(detector, detector, :times(0.96)),
+    :in_views(view, view, :times(0.96)),
+  ])
 }
 
 test "a garbled first view is bad, and no detector is blamed for it" {
@@ -406,7 +316,7 @@ test "a garbled first view is bad, and no detector is blamed for it" {
 }
 
 test "a single fault doesn't make a block with a rim that stays put for half a turn" {
-  faults: List<plain_scan.Fault> =
+  faults: List<Fault> =
     each([], [:in_detectors(100, 100, :times(0.5))], [:in_detectors(0, 0, :set_to(0.0))])
   setup = Setup { ..lopsided, faults, seed: each(1..4) }
   expect listed(setup.scan()) == setup.planted()
@@ -433,8 +343,7 @@ test "a faint single fault on a slope isn't taken for a shift in level" {
 }
 
 test "noise in the air of a scan of attenuations makes no run of bad views" {
-  faults: List<plain_scan.Fault> =
-    each([], [:in_views(62, 62, :times(0.5))], [:in_views(62, 69, :times(0.8))])
+  faults: List<Fault> = each([], [:in_views(62, 62, :times(0.5))], [:in_views(62, 69, :times(0.8))])
   setup = Setup {
     faults,
     seed: each(1..9),
@@ -471,20 +380,10 @@ test "whatever a bad view holds, it neither makes a suspect nor clears one" (row
   }
 }
 
-test "the middle of a nearly centered cylinder isn't stuck, even without noise" {
-  expect listed(Setup { ..lopsided, radius: 25.86, offset: 1.04, bearing: 82.7 }.scan()) == ([], [])
-}
-
 test "a single fault just inside a nearly centered rim is found alone" {
-  faults: List<plain_scan.Fault> = [:in_detectors(28, 28, :times(0.8))]
+  faults: List<Fault> = [:in_detectors(28, 28, :times(0.8))]
   setup = Setup { ..lopsided, faults, radius: 37.475, offset: 0.732, bearing: 91.4 }
   expect listed(setup.scan()) == ([28], [])
-}
-
-test "the first or last view isn't bad because the shadow turns back near it" {
-  shape = Geometry { ..lopsided.shape, arc: :full }
-  setup = Setup { ..lopsided, shape, offset: each(2.0, 7.0), bearing: each(14.0, 342.0) }
-  expect listed(setup.scan()) == ([], [])
 }
 
 // A fault on the rim itself is left to the plain tests above, since README.md allows it to go
@@ -520,60 +419,10 @@ test "each detector of a half turn is found alone when it's dead or halved" {
 }
 
 test "the views where the shadow turns back aren't blamed for a dropped one beside them" {
-  faults: List<plain_scan.Fault> = [:in_views(86, 86, :set_to(0.0))]
+  faults: List<Fault> = [:in_views(86, 86, :set_to(0.0))]
   shape = Geometry { ..lopsided.shape, arc: :full }
   setup = Setup { ..lopsided, faults, shape, radius: 45.0, offset: 6.1, bearing: 338.0 }
   expect listed(setup.scan()) == ([], [86])
-}
-
-test "a centered cylinder's rims and air aren't suspected in a scan of attenuations" {
-  (radius, offset, arc) = each((45.8, 0.75, Arc.full), (46.1, 0.34, Arc.half))
-  shape = Geometry { ..lopsided.shape, arc }
-  setup = Setup { ..lopsided, shape, radius, offset, quantity: :attenuation, seed: each(none, 1) }
-  expect listed(setup.scan()) == ([], [])
-}
-
-test "a sound cylinder has no suspects, in counts or attenuations, however well it's centered" (
-  seed: Int,
-  arc: Arc,
-  quantity: Quantity,
-) {
-  var rng = random.new(seed)
-  setup = Setup { ..near_the_axis(edit rng, arc), offset: 3.0 * rng.float(), quantity }
-  expect find(setup.scan()).suspects.is_empty()
-}
-
-test "the detector behind the middle of a cylinder isn't suspected in a scan without noise" {
-  nearly_centered = Setup {
-    ..lopsided,
-    radius: 33.096079083936516,
-    offset: 0.50357273533135,
-    bearing: 68.9870118107227,
-    quantity: :attenuation,
-  }
-
-  expect find(nearly_centered.scan()).suspects.is_empty()
-
-  shape = Geometry { ..lopsided.shape, detectors: 127 }
-  setup = Setup {
-    ..lopsided,
-    shape,
-    radius: each(24.0, 33.0),
-    offset: 0.0,
-    quantity: each(Quantity.all),
-  }
-
-  expect listed(setup.scan()) == ([], [])
-}
-
-test "a rim that hardly moves isn't a block, where noise hides how an attenuation starts" {
-  (arc, radius, offset, bearing, seed) = each(
-    (Arc.half, 28.98571423748705, 1.1846835430659235, 331.650981398679, 843),
-    (Arc.full, 50.50327436734684, 1.218233330151563, 144.37576771024183, 104),
-  )
-  shape = Geometry { ..lopsided.shape, arc }
-  setup = Setup { ..lopsided, shape, radius, offset, bearing, seed, quantity: :attenuation }
-  expect find(setup.scan()).suspects.is_empty()
 }
 
 test "sound detectors between two dead ones aren't blamed, though they hardly vary" {
@@ -620,15 +469,15 @@ test "the air between dead detectors isn't stuck because the air beyond them is 
 }
 
 test "a wide dark block that starts at the middle of the cylinder is found" {
-  check([:in_detectors(139, 214, :times(0.002))])
+  check_listed([:in_detectors(139, 214, :times(0.002))])
 }
 
 test "sound views aren't blamed when the first, the last and one more are dropped" {
-  check(in_each(:views, [0, 9, 179], :set_to(0.0)))
+  check_listed(in_each(:views, [0, 9, 179], :set_to(0.0)))
 }
 
 test "sound detectors aren't blamed when those at both ends and one more are dead" {
-  check(in_each(:detectors, [0, 9, 255], :set_to(0.0)))
+  check_listed(in_each(:detectors, [0, 9, 255], :set_to(0.0)))
 }
 
 test "failed lines at both ends of the scan, and any fault between them, are found alone" (
@@ -645,7 +494,7 @@ test "failed lines at both ends of the scan, and any fault between them, are fou
   failed: Harm = if is_dark { :times(0.002) } else { :set_to(0.0) }
   parts = [(0, start, failed), (between, between, each(failed, :times(0.5))), (end, last, failed)]
   faults = parts.map(((from, to, harm)) => {
-    if is_run { plain_scan.Fault.in_views(from, to, harm) } else { :in_detectors(from, to, harm) }
+    if is_run { Fault.in_views(from, to, harm) } else { :in_detectors(from, to, harm) }
   })
 
   setup = Setup { faults, seed }
@@ -695,8 +544,8 @@ test "any block that's dead in most of the views is found whole and alone" (
 }
 
 test "every fourth detector, or every fourth view, is found if it's halved" {
-  check(recurring(:detectors, 4, 1, :times(0.5)))
-  check(recurring(:views, 4, 1, :times(0.5)))
+  check_listed(recurring(:detectors, 4, 1, :times(0.5)))
+  check_listed(recurring(:views, 4, 1, :times(0.5)))
 }
 
 test "faults that recur all through the scan aren't taken for noise" (
@@ -712,12 +561,12 @@ test "faults that recur all through the scan aren't taken for noise" (
 }
 
 test "a faint fault that recurs is found, even if it falls on both ends of the row" {
-  check(recurring(:detectors, 5, 0, :times(each(0.9, 1.1))))
+  check_listed(recurring(:detectors, 5, 0, :times(each(0.9, 1.1))))
 }
 
 test "a long run of garbled views, or a wide block of garbled detectors, is found" {
   harm: Harm = :garbled(0.0, 65535.0)
-  check([each(:in_views(100, 119, harm), :in_detectors(110, 139, harm))])
+  check_listed([each(:in_views(100, 119, harm), :in_detectors(110, 139, harm))])
 }
 
 test "any garbled run or block is found whole and alone" (
@@ -745,7 +594,7 @@ test "a dark run or block is found whole, even if one line of it is too noisy to
   (first, last) = place.among(if is_run { 180 } else { 256 }, 8)
   noisiest = each(first..last + 1)
   (dark, noisier) = (Harm.garbled(2600.0, 3600.0), Harm.garbled(2300.0, 3900.0))
-  faults: List<plain_scan.Fault> = if is_run {
+  faults: List<Fault> = if is_run {
     [:in_views(first, last, dark), :in_views(noisiest, noisiest, noisier)]
   } else {
     [:in_detectors(first, last, dark), :in_detectors(noisiest, noisiest, noisier)]
@@ -757,7 +606,7 @@ test "a dark run or block is found whole, even if one line of it is too noisy to
 
 test "a view that repeats the one before it is bad, and the first of them isn't" {
   lost: List<Size> = each([100], [100, 140, 141, 142])
-  expect listed(plain_scan.with_repeats(Setup { seed: 1 }.scan(), lost)) == ([], lost)
+  expect listed(with_repeats(Setup { seed: 1 }.scan(), lost)) == ([], lost)
 }
 
 test "any runs of repeated views are found whole and alone" (
@@ -770,7 +619,7 @@ test "any runs of repeated views are found whole and alone" (
   setup = Setup { ..near_the_axis(edit rng, arc), offset: 30.0 * rng.float(), seed, quantity }
   extents = runs.map(run => run.among(89, 15))
   lost = lines_where(90, view => extents.any(((first, last)) => first < view <= last + 1))
-  expect find(plain_scan.with_repeats(setup.scan(), lost)).bad_views == lost
+  expect find(with_repeats(setup.scan(), lost)).bad_views == lost
 }
 
 fn check_repeated_reading(lost: [Size], detector: Size, seed: Int) {
@@ -780,8 +629,7 @@ fn check_repeated_reading(lost: [Size], detector: Size, seed: Int) {
   // So may noise in the views where it works, which it does just as well if the copies are blank.
   blanked = find(changed(scan, (view, _, reading) => if lost.has(view) { 0 } else { reading }))
   is_tipped = blanked.detector_verdicts[detector].disagreements > 90
-  expect listed(plain_scan.with_repeats(scan, lost))
-    == (if is_tipped { [detector] } else { [] }, lost)
+  expect listed(with_repeats(scan, lost)) == (if is_tipped { [detector] } else { [] }, lost)
 }
 
 test "a reading that's repeated is no more evidence against its detector" (
@@ -798,7 +646,7 @@ test "noise in two views tips a detector that's dead in 89, with a repeat or wit
 }
 
 test "a simulated scan's equal views aren't bad, whatever else is wrong with it" {
-  faults: List<plain_scan.Fault> = each(
+  faults: List<Fault> = each(
     [],
     [:in_views(20, 119, :set_to(0.0))],
     [:in_views(50, 57, :times(0.6)), :in_detectors(100, 100, :times(0.5))],
@@ -814,64 +662,14 @@ test "a simulated scan's equal views aren't bad, whatever else is wrong with it"
 test "sound views aren't blamed for how far the object turned during a long run of repeats" {
   shape = Geometry { ..lopsided.shape, arc: :full }
   setup = Setup { ..lopsided, shape, radius: 56.0, offset: 29.6, bearing: 231.6, seed: each(1..4) }
-  expect listed(plain_scan.with_repeats(setup.scan(), run_of(64, 17))) == ([], run_of(64, 17))
+  expect listed(with_repeats(setup.scan(), run_of(64, 17))) == ([], run_of(64, 17))
 }
 
 test "a dim run is found whole, however long its last view is repeated" {
   setup = Setup { faults: [:in_views(60, 67, :times(0.8))], seed: 1 }
   repeats = each(1, 8, 70)
-  scan = plain_scan.with_repeats(setup.scan(), run_of(68, repeats))
+  scan = with_repeats(setup.scan(), run_of(68, repeats))
   expect listed(scan) == ([], run_of(60, 8 + repeats))
-}
-
-// Returns the suspects that are more than three detectors outside of a centered object's shadow.
-fn suspects_in_air(setup: Setup) -> List<Size> {
-  axis = F64(setup.shape.detectors - 1) / 2.0
-  find(setup.scan()).suspects.filter(detector => (F64(detector) - axis).abs() > setup.radius + 3.0)
-}
-
-test "the air beside a centered tube isn't suspected" {
-  setup = Setup { ..hollow, seed: each(1, none) }
-  expect suspects_in_air(setup).is_empty() and find(setup.scan()).bad_views.is_empty()
-}
-
-test "the air isn't suspected beside a wall that's steepest in its middle" {
-  shape = Geometry { ..lopsided.shape, arc: :full }
-  setup = Setup { ..hollow, shape, radius: 50.64, bore: 47.57, density: 0.0268, seed: each(1..4) }
-  expect suspects_in_air(setup).is_empty()
-}
-
-test "a weak block is found at one end of the row or at both, with or without a tube" {
-  (left, right) = (
-    plain_scan.Fault.in_detectors(0, 15, :times(0.8)),
-    plain_scan.Fault.in_detectors(240, 255, :times(0.8)),
-  )
-  faults: List<plain_scan.Fault> = each([left], [left, right])
-  plain = Setup { faults, seed: 1 }
-  expect listed(plain.scan()) == plain.planted()
-
-  // The wall itself may be suspected.
-  (suspects, bad_views) = listed(Setup { ..hollow, faults, seed: 1 }.scan())
-  off_the_wall = suspects.filter(detector => not (28 <= min(detector, 255 - detector) <= 32))
-  expect (off_the_wall, bad_views) == plain.planted()
-}
-
-test "the air beside any centered tube isn't suspected, in counts or attenuations" (
-  seed: Int,
-  arc: Arc,
-  quantity: Quantity,
-) {
-  var rng = random.new(seed)
-
-  // Thin walls leave the sharpest steps, so each draw tries several.
-  for _ in 0..8 {
-    cylinder = near_the_axis(edit rng, arc)
-    radius = 36.0 + 24.0 * rng.float()
-    bore = radius - 0.7 * (3.0 * rng.float()).exp()
-    density = 0.01 + 0.05 * rng.float()
-    expect suspects_in_air(Setup { ..cylinder, radius, bore, offset: 0.0, density, quantity })
-      .is_empty()
-  }
 }
 
 test "sound detectors on a steep slope aren't joined to the dead ones around them" {
@@ -973,11 +771,11 @@ test "a dead detector at the edge is found, though others hide the rim that's ne
 
 test "a detector that's off by 3% is found alone, in the air, on the slope and in the middle" {
   detector = each(2, 19, 28, 37, 70, 127, 218, 253)
-  check([:in_detectors(detector, detector, :times(each(0.97, 1.03)))])
+  check_listed([:in_detectors(detector, detector, :times(each(0.97, 1.03)))])
 }
 
 test "faint detectors are found among dropped views" {
-  check(
+  check_listed(
     in_each(:detectors, [34, 170], :times(0.97))
       + in_each(:detectors, [90], :times(1.03))
       + [:in_views(100, 103, :set_to(0.0))]
@@ -986,13 +784,6 @@ test "faint detectors are found among dropped views" {
 
 test "a detector that's halved in a third of the views isn't suspected" {
   expect listed(off_until(Setup { seed: 1 }.scan(), 60, [70], 50)) == ([], [])
-}
-
-// Each detector gets a gain of its own, within half a percent of right.
-fn sound_gains(edit rng: random.Rng, detectors: Size) -> List<plain_scan.Fault> {
-  List.filled_by(detectors, detector => {
-    plain_scan.Fault.in_detectors(detector, detector, :times(0.995 + 0.01 * rng.float()))
-  })
 }
 
 // Returns a gain that's off by 3% or a little more, either way.
@@ -1041,7 +832,7 @@ test "a faint detector on a centered rim may be missed, but gets no neighbor bla
 }
 
 test "a sound detector isn't taken for a faint one between faint blocks, or past one at an end" {
-  faults: List<plain_scan.Fault> = each(
+  faults: List<Fault> = each(
     [:in_detectors(50, 59, :times(0.97)), :in_detectors(61, 62, :times(0.97))],
     [:in_detectors(206, 254, :times(0.95))],
     [:in_detectors(2, 86, :times(1.06))],
@@ -1050,24 +841,11 @@ test "a sound detector isn't taken for a faint one between faint blocks, or past
 }
 
 test "faint detectors are found two apart, beside a dead one, and every fourth" {
-  check(in_each(:detectors, [60, 62], :times(0.97)))
-  check(in_each(:detectors, [60], :set_to(0.0)) + in_each(:detectors, [each(61, 62)], :times(1.03)))
-  check(recurring(:detectors, 4, 1, :times(0.97)))
-}
-
-test "gains within half a percent make no suspects, in two dozen views or more" (
-  seed: Int,
-  views: u8,
-) {
-  var rng = random.new(seed)
-  setup = Setup {
-    faults: sound_gains(edit rng, 256),
-    seed,
-    offset: each(10.0, 0.0),
-    shape: Geometry { views: 24 + Int(views) % 157, detectors: 256, arc: :full },
-  }
-
-  expect find(setup.scan()).suspects.is_empty()
+  check_listed(in_each(:detectors, [60, 62], :times(0.97)))
+  check_listed(
+    in_each(:detectors, [60], :set_to(0.0)) + in_each(:detectors, [each(61, 62)], :times(1.03))
+  )
+  check_listed(recurring(:detectors, 4, 1, :times(0.97)))
 }
 
 test "a detector that's off in half of the views, beside a rim, gets no sound ones blamed" {
@@ -1088,7 +866,7 @@ test "the first or last view isn't blamed because a run of lost views lies a few
   }
 
   lost = run_of(2, 1) + run_of(5, 11)
-  expect find(plain_scan.with_repeats(setup.scan(), lost)).bad_views == lost
+  expect find(with_repeats(setup.scan(), lost)).bad_views == lost
 }
 
 test "any row can be searched for faint detectors" (
@@ -1101,14 +879,14 @@ test "any row can be searched for faint detectors" (
 }
 
 // The first view or the last has this gain, and a run of dropped views starts so far from it.
-fn dim_at_an_end(is_last: Bool, gain: F64, gap: Size, run: Size) -> List<plain_scan.Fault> {
+fn dim_at_an_end(is_last: Bool, gain: F64, gap: Size, run: Size) -> List<Fault> {
   (end, first) = if is_last { (179, 180 - gap - run) } else { (0, gap) }
   [:in_views(end, end, :times(gain)), :in_views(first, first + run - 1, :set_to(0.0))]
 }
 
 test "a dim first or last view is found, though a run of dropped ones lies near it" {
   faults = dim_at_an_end(each(false, true), each(0.95, 0.97), 4, 4)
-  setup = Setup { ..plain_scan.turned, faults, seed: each(none, 1) }
+  setup = Setup { ..turned, faults, seed: each(none, 1) }
   expect listed(setup.scan()) == setup.planted()
 }
 
@@ -1121,7 +899,7 @@ test "a first or last view that's off by a twentieth is found alone, near any dr
 ) {
   gain = if is_dim { 0.95 } else { 1.05 }
   faults = dim_at_an_end(is_last, gain, 3 + Int(gap) % 6, 1 + Int(run) % 12)
-  setup = Setup { ..plain_scan.turned, faults, seed }
+  setup = Setup { ..turned, faults, seed }
   expect listed(setup.scan()) == setup.planted()
 }
 
@@ -1138,13 +916,13 @@ test "the first or last view isn't blamed beside any run of repeats" (
     distance == single or gap <= distance < gap + run
   })
 
-  expect find(plain_scan.with_repeats(setup.scan(), lost)).bad_views == lost
+  expect find(with_repeats(setup.scan(), lost)).bad_views == lost
 }
 
 test "in attenuations, views that are off by a tenth are found alone, however often they recur" {
   (period, gain) = each((10, 1.1), (10, 0.9), (4, 1.1), (5, 1.1), (8, 1.1))
   faults = recurring(:views, period, 0, :times(gain))
-  setup = Setup { ..plain_scan.turned, faults, quantity: :attenuation, seed: each(1..4) }
+  setup = Setup { ..turned, faults, quantity: :attenuation, seed: each(1..4) }
   expect listed(setup.scan()) == setup.planted()
 }
 
@@ -1172,7 +950,7 @@ test "a strong first view that recurs is found in half a turn, where the air's n
     bearing: 110.40181125799498,
     density: 0.013435152989373134,
     axis: 139.8940245145427,
-    shape: Geometry { ..plain_scan.turned.shape, arc: :half },
+    shape: Geometry { ..turned.shape, arc: :half },
     quantity: :attenuation,
   }
 
@@ -1190,20 +968,14 @@ test "a block that freezes in the shadow is found whole" {
   first = each(160, 96)
 
   // In draw 104 the block's ends happen to read most like their neighbors.
-  scan = Setup { ..plain_scan.turned, seed: each(1, 2, 3, 104) }.scan()
+  scan = Setup { ..turned, seed: each(1, 2, 3, 104) }.scan()
   expect listed(frozen(scan, first, first + 31, 0)) == (run_of(first, 32), [])
 }
 
 test "a block that's stuck near the level of the shadow is found whole" {
-  faults: List<plain_scan.Fault> = [:in_detectors(128, 159, :set_to(each(17000.0, 17200.0)))]
-  setup = Setup { ..plain_scan.turned, faults, seed: each(1..4) }
+  faults: List<Fault> = [:in_detectors(128, 159, :set_to(each(17000.0, 17200.0)))]
+  setup = Setup { ..turned, faults, seed: each(1..4) }
   expect listed(setup.scan()) == setup.planted()
-}
-
-test "air that's flat because it's saturated, or reads 0, is no stuck block" {
-  setup = Setup { ..plain_scan.turned, seed: each(1..4) }
-  saturated = changed(setup.scan(), (_, _, reading) => min(reading, 30_000))
-  expect listed(each(saturated, Setup { ..setup, quantity: :attenuation }.scan())) == ([], [])
 }
 
 test "any frozen block is found whole if an end is mostly wrong, and nothing sound is blamed" (
@@ -1232,17 +1004,9 @@ test "any frozen block is found whole if an end is mostly wrong, and nothing sou
   }
 }
 
-test "saturated air isn't taken for a stuck block because the detector beyond it is weak" {
-  scan = changed(Setup { seed: 1 }.scan(), (view, detector, reading) => {
-    if detector == 0 and view < 90 { reading / 2 } else { min(reading, 36_000) }
-  })
-
-  expect listed(scan) == ([], [])
-}
-
 test "a stuck block in the air gets no sound detector blamed for having noise" {
   setup = Setup {
-    ..plain_scan.turned,
+    ..turned,
     quantity: :attenuation,
     faults: [:in_detectors(227, 250, :set_to(18.0))],
   }
@@ -1251,18 +1015,15 @@ test "a stuck block in the air gets no sound detector blamed for having noise" {
 }
 
 test "the sound detectors between a faint first one and a dead block aren't blamed" {
-  faults: List<plain_scan.Fault> = [
-    :in_detectors(0, 0, :times(0.95)),
-    :in_detectors(5, 8, :set_to(0.0)),
-  ]
-  setup = Setup { ..plain_scan.turned, faults, seed: each(none, 1, 2, 3) }
+  faults: List<Fault> = [:in_detectors(0, 0, :times(0.95)), :in_detectors(5, 8, :set_to(0.0))]
+  setup = Setup { ..turned, faults, seed: each(none, 1, 2, 3) }
   expect listed(setup.scan()) == ([0, 5, 6, 7, 8], [])
 }
 
 // Returns the scan in attenuations, with its faults put in before the logarithm or after it.
 fn attenuated(setup: Setup, is_in_counts: Bool) -> Scan {
   if is_in_counts {
-    plain_scan.as_attenuations(Setup { ..setup, quantity: :counts }.scan())
+    as_attenuations(Setup { ..setup, quantity: :counts }.scan())
   } else {
     Setup { ..setup, quantity: :attenuation }.scan()
   }
@@ -1341,17 +1102,17 @@ test "a first or last detector that's off by a twentieth is found alone, near an
   var rng = random.new(seed)
   (gap, size) = (3 + rng.below(8), 1 + rng.below(8))
   (end, first) = if is_last { (255, 256 - gap - size) } else { (0, gap) }
-  faults: List<plain_scan.Fault> = [
+  faults: List<Fault> = [
     :in_detectors(end, end, :times(each(0.95, 1.05))),
     :in_detectors(first, first + size - 1, failure.harm),
   ]
-  setup = Setup { ..plain_scan.turned, faults, seed }
+  setup = Setup { ..turned, faults, seed }
   expect listed(setup.scan()) == setup.planted()
 }
 
 test "a weak first detector isn't taken for the air, in attenuations whose air reads above 0" {
   counts = changed(Setup { seed: 1 }.scan(), (_, _, reading) => min(reading, 39_000))
-  scan = changed(plain_scan.as_attenuations(counts), (_, detector, reading) => {
+  scan = changed(as_attenuations(counts), (_, detector, reading) => {
     if detector == 0 { reading / 2 } else { reading }
   })
 
