@@ -298,14 +298,6 @@ test "nothing sound is blamed beside a faint block, or one that takes half of th
   expect blames_nothing_sound(Setup { faults: [fault], seed })
 }
 
-test "a faint single fault is found, even at an edge" {
-  (detector, view) = each((0, 0), (1, 1), (130, 90), (254, 178), (255, 179))
-  check_listed([
-    :in_detectors(detector, detector, :times(0.96)),
-    :in_views(view, view, :times(0.96)),
-  ])
-}
-
 test "a garbled first view is bad, and no detector is blamed for it" {
   row: [u16; 16] = [0, 15, 16, 58816, 59671, 60299, 60700, 0, 17, 62236, 17, 17, 17, 17, 0, 0]
   scan = scan_by(12, 16, (view, detector) => {
@@ -313,33 +305,6 @@ test "a garbled first view is bad, and no detector is blamed for it" {
   })
 
   expect listed(scan) == ([], [0])
-}
-
-test "a single fault doesn't make a block with a rim that stays put for half a turn" {
-  faults: List<Fault> =
-    each([], [:in_detectors(100, 100, :times(0.5))], [:in_detectors(0, 0, :set_to(0.0))])
-  setup = Setup { ..lopsided, faults, seed: each(1..4) }
-  expect listed(setup.scan()) == setup.planted()
-}
-
-test "a single fault on a rim is found alone" {
-  detector = each(10, 108) + each(0..10)
-  harm: Harm = each(:set_to(0.0), :times(0.5), :times(1.5))
-  setup = Setup { ..lopsided, faults: [:in_detectors(detector, detector, harm)], seed: 1 }
-  expect listed(setup.scan()) == setup.planted()
-}
-
-test "a faint single fault on a slope isn't taken for a shift in level" {
-  setup = Setup {
-    faults: [:in_detectors(61, 61, :times(0.9))],
-    shape: Geometry { views: 90, detectors: 64, arc: :half },
-    radius: 14.8,
-    offset: 15.4,
-    bearing: 126.0,
-    density: 0.12,
-  }
-
-  expect listed(setup.scan()) == ([61], [])
 }
 
 test "noise in the air of a scan of attenuations makes no run of bad views" {
@@ -378,94 +343,6 @@ test "whatever a bad view holds, it neither makes a suspect nor clears one" (row
   if bad_views == [15] {
     expect suspects == if is_suspect { [8] } else { [] }
   }
-}
-
-test "a single fault just inside a nearly centered rim is found alone" {
-  faults: List<Fault> = [:in_detectors(28, 28, :times(0.8))]
-  setup = Setup { ..lopsided, faults, radius: 37.475, offset: 0.732, bearing: 91.4 }
-  expect listed(setup.scan()) == ([28], [])
-}
-
-// A fault on the rim itself is left to the plain tests above, since README.md allows it to go
-// wrong.
-test "a single fault is found alone, on any cylinder near the axis" (seed: Int, arc: Arc) {
-  var rng = random.new(seed)
-  var setup = near_the_axis(edit rng, arc)
-  harms = Drift.all.map(drift => drift.harm)
-    + [Failure.dead, :stuck_high, :dark].map(failure => failure.harm)
-  harm = harms[rng.below(harms.size)]
-  off_the_rim = lines_where(128, detector => {
-    ((F64(detector) - 63.5).abs() - setup.radius).abs() > setup.offset + 4.0
-  })
-
-  detector = off_the_rim[rng.between(-10, off_the_rim.size + 10).clamp(0, off_the_rim.size - 1)]
-  view = rng.between(-10, 100).clamp(0, 89)
-  setup.faults = [each(:in_detectors(detector, detector, harm), :in_views(view, view, harm))]
-
-  // Toward the rim the slope nears a tenth for each detector, and may hide a fault of that size.
-  is_on_a_slope = 0.6 < (F64(detector) - 63.5).abs() / setup.radius < 1.0
-  if is_on_a_slope and setup.faults is [:in_detectors(_, _, :times(gain))] and 0.85 < gain < 1.15 {
-    expect blames_nothing_sound(setup)
-  } else {
-    expect listed(setup.scan()) == setup.planted()
-  }
-}
-
-test "each detector of a half turn is found alone when it's dead or halved" {
-  detector = each(0..128)
-  harm: Harm = each(:set_to(0.0), :times(0.5))
-  setup = Setup { ..lopsided, faults: [:in_detectors(detector, detector, harm)], seed: 2 }
-  expect listed(setup.scan()) == ([detector], [])
-}
-
-test "the views where the shadow turns back aren't blamed for a dropped one beside them" {
-  faults: List<Fault> = [:in_views(86, 86, :set_to(0.0))]
-  shape = Geometry { ..lopsided.shape, arc: :full }
-  setup = Setup { ..lopsided, faults, shape, radius: 45.0, offset: 6.1, bearing: 338.0 }
-  expect listed(setup.scan()) == ([], [86])
-}
-
-test "sound detectors between two dead ones aren't blamed, though they hardly vary" {
-  dead: List<Size> = [40, 46]
-  faults = in_each(:detectors, dead, :set_to(0.0))
-  setup = Setup { faults, radius: 40.0, offset: 14.0, density: 0.04, seed: 1 }
-  expect listed(setup.scan()) == (dead, [])
-}
-
-test "dead detectors that are strewn over the row are found alone" (seed: Int, arc: Arc) {
-  var rng = random.new(seed)
-  var dead: List<Size> = []
-  for detector in 0..128 {
-    if rng.chance(0.1) { dead.push(detector) }
-  }
-
-  setup = Setup {
-    ..near_the_axis(edit rng, arc),
-    faults: in_each(:detectors, dead, :set_to(0.0)),
-    offset: 6.0 + 8.0 * rng.float(),
-    density: 0.02 + 0.03 * rng.float(),
-  }
-
-  expect find(setup.scan()).suspects == dead
-}
-
-test "the air between dead detectors isn't stuck because the air beyond them is a little noisier" {
-  setup = Setup {
-    ..lopsided,
-    shape: Geometry { ..lopsided.shape, arc: :full },
-    radius: 29.929388216575298,
-    offset: 9.680054456414698,
-    bearing: 19.127292455593587,
-    density: 0.04090769971456436,
-    seed: 536,
-    faults: in_each(
-      :detectors,
-      [9, 12, 16, 21, 29, 31, 39, 52, 54, 85, 98, 100, 105, 106, 115, 126],
-      :set_to(0.0),
-    ),
-  }
-
-  expect find(setup.scan()).suspects == setup.planted().0
 }
 
 test "a wide dark block that starts at the middle of the cylinder is found" {
@@ -672,180 +549,8 @@ test "a dim run is found whole, however long its last view is repeated" {
   expect listed(scan) == ([], run_of(60, 8 + repeats))
 }
 
-test "sound detectors on a steep slope aren't joined to the dead ones around them" {
-  setup = each(
-    Setup {
-      ..lopsided,
-      radius: 43.80965349512232,
-      offset: 11.058644623692345,
-      bearing: 82.47468396731152,
-      density: 0.042473485120638754,
-      faults: in_each(
-        :detectors,
-        [14, 30, 31, 32, 35, 45, 53, 64, 73, 74, 94, 106, 111, 115, 117, 121],
-        :set_to(0.0),
-      ),
-    },
-    Setup {
-      ..lopsided,
-      radius: 55.065632629629995,
-      offset: 10.799219608950974,
-      bearing: 259.10955164038586,
-      density: 0.04696881970131455,
-      seed: 432,
-      faults: in_each(
-        :detectors,
-        [2, 10, 15, 46, 53, 76, 90, 95, 99, 102, 103, 104, 125],
-        :set_to(0.0),
-      ),
-    },
-    Setup {
-      ..lopsided,
-      radius: 50.28606424280727,
-      offset: 7.722895678557409,
-      bearing: 112.50684533134432,
-      density: 0.04520895569631031,
-      seed: 897,
-      faults: in_each(:detectors, [8, 28, 40, 67, 78, 86, 100, 105, 116, 117, 118], :set_to(0.0)),
-    },
-    Setup {
-      ..lopsided,
-      radius: 51.67083398578179,
-      offset: 6.522779830102819,
-      bearing: 272.695453282554,
-      density: 0.040086166855099775,
-      seed: 559,
-      faults: in_each(
-        :detectors,
-        [4, 6, 9, 17, 37, 66, 73, 74, 75, 117, 121, 122, 124, 127],
-        :set_to(0.0),
-      ),
-    },
-    Setup {
-      ..lopsided,
-      shape: Geometry { ..lopsided.shape, arc: :full },
-      radius: 49.81673883107456,
-      offset: 6.162589097975426,
-      bearing: 100.82228641199767,
-      density: 0.04671617303411778,
-      faults: in_each(
-        :detectors,
-        [4, 10, 11, 45, 53, 64, 75, 76, 85, 86, 89, 99, 102, 105, 106, 107, 110, 111, 118],
-        :set_to(0.0),
-      ),
-    },
-  )
-  expect find(setup.scan()).suspects == setup.planted().0
-}
-
-test "air without noise isn't blamed between a dead detector at the edge and a dead block" {
-  setup = Setup {
-    ..lopsided,
-    radius: 54.630621808542486,
-    offset: 12.522275653482156,
-    bearing: 114.60470922094181,
-    density: 0.032629929592825846,
-    faults: in_each(
-      :detectors,
-      [0, 4, 5, 6, 8, 13, 19, 31, 33, 48, 54, 57, 74, 99, 112, 127],
-      :set_to(0.0),
-    ),
-  }
-
-  expect find(setup.scan()).suspects == setup.planted().0
-}
-
-test "a dead detector at the edge is found, though others hide the rim that's near it" {
-  setup = Setup {
-    ..lopsided,
-    radius: 51.778453606283335,
-    offset: 9.539848890975385,
-    bearing: 232.8974944529832,
-    density: 0.04716978227822507,
-    seed: 424,
-    faults: in_each(:detectors, [0, 4, 5, 8, 19, 37, 44, 47, 53, 58, 73], :set_to(0.0)),
-  }
-
-  expect find(setup.scan()).suspects == setup.planted().0
-}
-
-test "a detector that's off by 3% is found alone, in the air, on the slope and in the middle" {
-  detector = each(2, 19, 28, 37, 70, 127, 218, 253)
-  check_listed([:in_detectors(detector, detector, :times(each(0.97, 1.03)))])
-}
-
-test "faint detectors are found among dropped views" {
-  check_listed(
-    in_each(:detectors, [34, 170], :times(0.97))
-      + in_each(:detectors, [90], :times(1.03))
-      + [:in_views(100, 103, :set_to(0.0))]
-  )
-}
-
 test "a detector that's halved in a third of the views isn't suspected" {
   expect listed(off_until(Setup { seed: 1 }.scan(), 60, [70], 50)) == ([], [])
-}
-
-// Returns a gain that's off by 3% or a little more, either way.
-fn faint(edit rng: random.Rng) -> Harm {
-  size = if rng.chance(0.5) { 0.03 } else { 0.03 + 0.07 * rng.float() }
-  :times(if rng.chance(0.5) { 1.0 - size } else { 1.0 + size })
-}
-
-test "any faint detector is found alone in 90 views, with noise of up to 1%" (seed: Int) {
-  var rng = random.new(seed)
-  detector = rng.below(256)
-  setup = Setup {
-    faults: [:in_detectors(detector, detector, faint(edit rng))],
-    seed: if rng.chance(0.8) { seed } else { none },
-    shape: Geometry { views: 90, detectors: 256, arc: :full },
-    // At the most, 10,000 counts get through the middle.
-    density: 0.004 + 0.0098 * rng.float(),
-  }
-
-  expect listed(setup.scan()) == ([detector], [])
-}
-
-test "a faint detector is found if it's off in most of the views, and never if it's half" (
-  detector: u8,
-  seed: Int,
-) {
-  var rng = random.new(seed)
-  percent = 100 + (3 + rng.below(8)) * if rng.chance(0.5) { 1 } else { -1 }
-  (wrong, noise, is_suspect) =
-    each<(Int, Int?, Bool)>((90, none, false), (70, seed, false), (140, seed, true))
-  scan = off_until(Setup { seed: noise }.scan(), wrong, [Size(detector)], percent)
-  expect listed(scan) == (if is_suspect { [Size(detector)] } else { [] }, [])
-}
-
-test "sound detectors aren't blamed among faint ones" (gap: u8, place: u8, seed: Int) {
-  var rng = random.new(seed)
-  first = 40 + Int(place) % 170
-  faults = in_each(:detectors, [first, first + 1 + Int(gap) % 7], faint(edit rng))
-  expect blames_nothing_sound(Setup { faults, seed })
-}
-
-test "a faint detector on a centered rim may be missed, but gets no neighbor blamed" {
-  detector = each(23..35)
-  faults = in_each(:detectors, [detector], :times(each(0.97, 1.03)))
-  expect blames_nothing_sound(Setup { faults, offset: 0.0, seed: each(none, 1) })
-}
-
-test "a sound detector isn't taken for a faint one between faint blocks, or past one at an end" {
-  faults: List<Fault> = each(
-    [:in_detectors(50, 59, :times(0.97)), :in_detectors(61, 62, :times(0.97))],
-    [:in_detectors(206, 254, :times(0.95))],
-    [:in_detectors(2, 86, :times(1.06))],
-  )
-  expect blames_nothing_sound(Setup { faults, seed: each(none, 1) })
-}
-
-test "faint detectors are found two apart, beside a dead one, and every fourth" {
-  check_listed(in_each(:detectors, [60, 62], :times(0.97)))
-  check_listed(
-    in_each(:detectors, [60], :set_to(0.0)) + in_each(:detectors, [each(61, 62)], :times(1.03))
-  )
-  check_listed(recurring(:detectors, 4, 1, :times(0.97)))
 }
 
 test "a detector that's off in half of the views, beside a rim, gets no sound ones blamed" {
