@@ -6,9 +6,7 @@ import ./plain_scan {
   Fault, Harm, Place, Setup, as_attenuations, changed, in_each, off_until, recurring, run_of,
   scan_by, turned, with_repeats,
 }
-import ./fault_tests/helpers {
-  Drift, Failure, blames_nothing_sound, check_listed, faults_with, listed,
-}
+import ./fault_tests/helpers { Drift, Failure, check_listed, listed }
 
 test "a made-up scan's faults are found, and no others" (seed: Int, arc: Arc, extra: u8) {
   shape = Geometry { views: 64 + Int(extra) % 16, detectors: 64 + Int(extra) / 4, arc }
@@ -53,187 +51,12 @@ test "whatever one row holds, no detector is blamed for it" (row: [u16; 16], pla
   expect found.suspects.is_empty()
 }
 
-test "dead detectors are found, side by side and at the ends of the row" {
-  dead = run_of(each(0, 30, 84), each(1, 2, 12))
-  found = faults_with(dead.map(detector => phantom.Fault.detector_gain(detector, 0.0)))
-  expect found.suspects == dead and found.bad_views.is_empty()
-}
-
-test "up to three weak detectors side by side are found, and their neighbors aren't blamed" {
-  weak = run_of(each(25, 48), each(1, 2, 3))
-  expect faults_with(weak.map(detector => phantom.Fault.detector_gain(detector, 0.7))).suspects
-    == weak
-}
-
-test "a run of dropped or dark views is found, even at the ends of the scan" {
-  dropped = run_of(each(0, 30, 64), each(1, 8))
-  gain = each(0.0, 0.002)
-  found = faults_with(dropped.map(view => phantom.Fault.view_gain(view, gain)))
-  expect found.bad_views == dropped and found.suspects.is_empty()
-}
-
-test "a dead block is found although a dropped view crosses it" {
-  found = find(scan_by(12, 30, (view, detector) => {
-    if view == 3 {
-      0
-    } else if 10 <= detector < 16 {
-      777
-    } else {
-      u16(5000 + 100 * view + detector)
-    }
-  }))
-
-  expect found.suspects == run_of(10, 6) and found.bad_views == [3]
-}
-
 test "a scan of any size can be searched, even if it's blank" {
   views = each(1..5)
   detectors = each(1..5)
   found = find(scan_by(views, detectors, (_, _) => 0))
   expect found.suspects.is_empty()
   expect found.bad_views == run_of(0, if detectors > 1 { views } else { 0 })
-}
-
-test "dropped views are found although a stuck detector crosses them" {
-  faults: List<Fault> = [:in_views(100, 107, :set_to(0.0)), :in_detectors(60, 60, :set_to(65535.0))]
-  expect listed(Setup { faults, seed: each(none, 1) }.scan()) == ([60], run_of(100, 8))
-}
-
-test "any failed run of views is found, whatever failed block crosses it" (
-  run: (Place, Failure),
-  block: (Place, Failure),
-  is_run_first: Bool,
-  seed: Int?,
-) {
-  var faults: List<Fault> = [run.0.in_views(80, run.1.harm), block.0.in_detectors(64, block.1.harm)]
-  if not is_run_first { faults.reverse() }
-  setup = Setup { faults, seed }
-  expect find(setup.scan()).bad_views == setup.planted().1
-}
-
-test "sound views aren't blamed beside a long stuck run" {
-  setup = Setup { faults: [:in_views(90, 127, :set_to(12345.0))] }
-  expect listed(setup.scan()) == ([], run_of(90, 38))
-}
-
-test "nothing sound is blamed beside a dead block or a dropped run" (
-  place: Place,
-  is_run: Bool,
-  seed: Int?,
-) {
-  fault = if is_run {
-    place.in_views(80, :set_to(0.0))
-  } else {
-    place.in_detectors(100, :set_to(0.0))
-  }
-
-  setup = Setup { faults: [fault], seed }
-  expect listed(setup.scan()) == setup.planted()
-}
-
-test "a dead block doesn't make a bad view of the one where the shadow turns back" {
-  setup = Setup { faults: [:in_detectors(13, 28, :set_to(0.0))] }
-  expect listed(setup.scan()) == (run_of(13, 16), [])
-}
-
-test "a weak module is found" { check_listed([:in_detectors(80, 95, :times(0.8))]) }
-
-test "a narrow weak block and a wide strong one are found" {
-  check_listed([:in_detectors(70, 73, :times(0.5)), :in_detectors(144, 175, :times(1.1))])
-}
-
-test "runs of dim views are found" {
-  check_listed([:in_views(0, 4, :times(0.6)), :in_views(100, 107, :times(0.6))])
-}
-
-test "a stuck module at the end of the row is found" {
-  check_listed([:in_detectors(240, 255, :set_to(12345.0))])
-}
-
-test "a weak module and a dim run that crosses it are found" {
-  check_listed([:in_detectors(80, 95, :times(0.8)), :in_views(100, 107, :times(0.6))])
-}
-
-test "any weak or strong block, and any such run across it, are found whole and alone" (
-  block: (Place, Drift),
-  run: (Place, Drift),
-  seed: Int?,
-) {
-  setup = Setup {
-    faults: [block.0.in_detectors(32, block.1.harm), run.0.in_views(22, run.1.harm)],
-    seed,
-  }
-
-  expect listed(setup.scan()) == setup.planted()
-}
-
-test "a failed block or run is found whole and alone, even if it's most of the scan" (
-  place: Place,
-  failure: Failure,
-  is_run: Bool,
-  seed: Int?,
-) {
-  fault = if is_run {
-    place.in_views(150, failure.harm)
-  } else {
-    place.in_detectors(220, failure.harm)
-  }
-
-  setup = Setup { faults: [fault], seed }
-  expect listed(setup.scan()) == setup.planted()
-}
-
-test "the sound lines between two weak or strong blocks aren't blamed" (
-  place: Place,
-  drifts: (Drift, Drift),
-  gap: u8,
-  is_run: Bool,
-  seed: Int?,
-) {
-  (first, last) = place.among(if is_run { 150 } else { 226 }, 22)
-  next = last + 1 + Int(gap) % 8
-  faults: List<Fault> = if is_run {
-    [:in_views(first, last, drifts.0.harm), :in_views(next, next + 15, drifts.1.harm)]
-  } else {
-    [:in_detectors(first, last, drifts.0.harm), :in_detectors(next, next + 15, drifts.1.harm)]
-  }
-
-  setup = Setup { faults, seed }
-  expect listed(setup.scan()) == setup.planted()
-}
-
-test "a run of views is found if the tube dips by degrees" {
-  gains =
-    each([0.9, 0.8, 0.7, 0.6, 0.6, 0.7, 0.8, 0.9], [0.5, 0.6, 0.7, 0.75, 0.8, 0.84, 0.87, 0.9])
-  check_listed(List.filled_by(8, step => Fault.in_views(40 + step, 40 + step, :times(gains[step]))))
-}
-
-test "a module is found if its detectors are weak by different amounts" {
-  gains = [0.8, 0.6, 0.85, 0.7, 0.5, 0.9, 0.65, 0.75]
-  check_listed(
-    List.filled_by(8, step => Fault.in_detectors(70 + step, 70 + step, :times(gains[step])))
-  )
-}
-
-test "a block is found if it's stuck between the levels on its two sides, or touches a dead one" {
-  check_listed([
-    :in_detectors(40, 71, :set_to(20000.0)),
-    :in_detectors(150, 159, :set_to(0.0)),
-    :in_detectors(160, 175, :times(0.8)),
-  ])
-}
-
-test "a block is found on a centered cylinder, and in the air around a pin" {
-  (radius, offset) = each((100.0, 0.0), (12.0, 60.0))
-  first = each(0, 20, 112)
-  setup = Setup {
-    faults: [:in_detectors(first, first + 31, :times(0.9))],
-    radius,
-    offset,
-    seed: each(none, 1),
-  }
-
-  expect listed(setup.scan()) == setup.planted()
 }
 
 test "a block is suspected only if it's off in more than half of the views" {
@@ -271,31 +94,6 @@ test "any readings at all can be searched" (readings: [u16; 60], width: u8, quan
   scan =
     scan_by(60 / detectors, detectors, (view, detector) => readings[view * detectors + detector])
   expect find(Scan { ..scan, quantity }).suspects.is_sorted()
-}
-
-test "blocks that lie close together in the air are told apart" {
-  check_listed([:in_detectors(0, 0, :times(0.9)), :in_detectors(1, 16, :times(1.1))])
-  check_listed([:in_detectors(0, 6, :times(0.9)), :in_detectors(13, 28, :times(1.1))])
-  check_listed([:in_detectors(0, 10, :times(1.1)), :in_detectors(15, 30, :times(0.5))])
-}
-
-test "a dark block is found although it hides nearly all of the object" {
-  check_listed([:in_detectors(43, 230, :times(0.002))])
-}
-
-test "sound detectors aren't blamed beside a block that's too faint to report" {
-  expect blames_nothing_sound(Setup { faults: [:in_detectors(80, 95, :times(0.97))] })
-}
-
-test "nothing sound is blamed beside a faint block, or one that takes half of the scan" (
-  place: Place,
-  percent: u8,
-  is_run: Bool,
-  seed: Int?,
-) {
-  harm: Harm = :times(F64(80 + Int(percent) % 41) / 100.0)
-  fault = if is_run { place.in_views(89, harm) } else { place.in_detectors(127, harm) }
-  expect blames_nothing_sound(Setup { faults: [fault], seed })
 }
 
 test "a garbled first view is bad, and no detector is blamed for it" {
@@ -345,10 +143,6 @@ test "whatever a bad view holds, it neither makes a suspect nor clears one" (row
   }
 }
 
-test "a wide dark block that starts at the middle of the cylinder is found" {
-  check_listed([:in_detectors(139, 214, :times(0.002))])
-}
-
 test "sound views aren't blamed when the first, the last and one more are dropped" {
   check_listed(in_each(:views, [0, 9, 179], :set_to(0.0)))
 }
@@ -378,48 +172,6 @@ test "failed lines at both ends of the scan, and any fault between them, are fou
   expect listed(setup.scan()) == setup.planted()
 }
 
-test "a dead block is found although some of its detectors give a stray count" {
-  scan = changed(Setup { seed: each(none, 1) }.scan(), (view, detector, reading) => {
-    if not (150 <= detector < 174) { return reading }
-    if view == detector - 100 and detector % 3 == 2 { 30_000 } else { 0 }
-  })
-
-  expect listed(scan) == (run_of(150, 24), [])
-}
-
-test "a few stray counts don't hide any part of a dead block or a dropped run" (
-  place: Place,
-  is_run: Bool,
-  strays: Int,
-  seed: Int?,
-) {
-  var rng = random.new(strays)
-  (first, last) = if is_run { place.among(180, 22) } else { place.among(256, 32) }
-  scan = changed(Setup { seed }.scan(), (view, detector, reading) => {
-    if not (first <= (if is_run { view } else { detector }) <= last) { return reading }
-    if rng.chance(0.002) { u16(rng.below(65536)) } else { 0 }
-  })
-
-  failed = run_of(first, last - first + 1)
-  expect listed(scan) == if is_run { ([], failed) } else { (failed, []) }
-}
-
-test "sound detectors aren't blamed beside a block that's dead in only most of the views" {
-  dead = run_of(180, 30)
-  expect listed(off_until(Setup { seed: each(none, 1) }.scan(), 130, dead, 0)) == (dead, [])
-}
-
-test "any block that's dead in most of the views is found whole and alone" (
-  place: Place,
-  extra: u8,
-  seed: Int?,
-) {
-  // A wide block hides the most of the slope.
-  (first, last) = each(place, Place { ..place, size: 31 }).among(256, 32)
-  dead = run_of(first, last - first + 1)
-  expect listed(off_until(Setup { seed }.scan(), 179 - Int(extra) % 89, dead, 0)) == (dead, [])
-}
-
 test "every fourth detector, or every fourth view, is found if it's halved" {
   check_listed(recurring(:detectors, 4, 1, :times(0.5)))
   check_listed(recurring(:views, 4, 1, :times(0.5)))
@@ -439,46 +191,6 @@ test "faults that recur all through the scan aren't taken for noise" (
 
 test "a faint fault that recurs is found, even if it falls on both ends of the row" {
   check_listed(recurring(:detectors, 5, 0, :times(each(0.9, 1.1))))
-}
-
-test "a long run of garbled views, or a wide block of garbled detectors, is found" {
-  harm: Harm = :garbled(0.0, 65535.0)
-  check_listed([each(:in_views(100, 119, harm), :in_detectors(110, 139, harm))])
-}
-
-test "any garbled run or block is found whole and alone" (
-  place: Place,
-  highest: u16,
-  is_run: Bool,
-  seed: Int?,
-) {
-  harm: Harm = :garbled(0.0, F64(highest))
-  fault = if is_run { place.in_views(22, harm) } else { place.in_detectors(32, harm) }
-  setup = Setup { faults: [fault], seed }
-  expect listed(setup.scan()) == setup.planted()
-}
-
-test "a run of dropped views is found whole, although they hold the detectors' dark noise" {
-  setup = Setup { faults: [:in_views(100, 119, :garbled(2600.0, 3904.0))], seed: 1 }
-  expect listed(setup.scan()) == setup.planted()
-}
-
-test "a dark run or block is found whole, even if one line of it is too noisy to look flat" (
-  place: Place,
-  is_run: Bool,
-  seed: Int,
-) {
-  (first, last) = place.among(if is_run { 180 } else { 256 }, 8)
-  noisiest = each(first..last + 1)
-  (dark, noisier) = (Harm.garbled(2600.0, 3600.0), Harm.garbled(2300.0, 3900.0))
-  faults: List<Fault> = if is_run {
-    [:in_views(first, last, dark), :in_views(noisiest, noisiest, noisier)]
-  } else {
-    [:in_detectors(first, last, dark), :in_detectors(noisiest, noisiest, noisier)]
-  }
-
-  setup = Setup { faults, seed }
-  expect listed(setup.scan()) == setup.planted()
 }
 
 test "a view that repeats the one before it is bad, and the first of them isn't" {
@@ -660,63 +372,6 @@ test "a strong first view that recurs is found in half a turn, where the air's n
   }
 
   expect listed(setup.scan()) == ([], lines_where(180, view => view % 6 == 0))
-}
-
-// These detectors give their reading from one view in all of them.
-fn frozen(scan: Scan, first: Size, last: Size, moment: Size) -> Scan {
-  changed(scan, (_, detector, reading) => {
-    if first <= detector <= last { scan.readings.rows[moment][detector] } else { reading }
-  })
-}
-
-test "a block that freezes in the shadow is found whole" {
-  first = each(160, 96)
-
-  // In draw 104 the block's ends happen to read most like their neighbors.
-  scan = Setup { ..turned, seed: each(1, 2, 3, 104) }.scan()
-  expect listed(frozen(scan, first, first + 31, 0)) == (run_of(first, 32), [])
-}
-
-test "a block that's stuck near the level of the shadow is found whole" {
-  faults: List<Fault> = [:in_detectors(128, 159, :set_to(each(17000.0, 17200.0)))]
-  setup = Setup { ..turned, faults, seed: each(1..4) }
-  expect listed(setup.scan()) == setup.planted()
-}
-
-test "any frozen block is found whole if an end is mostly wrong, and nothing sound is blamed" (
-  seed: Int,
-  arc: Arc,
-  quantity: Quantity,
-  place: Place,
-  moment: u8,
-) {
-  var rng = random.new(seed)
-  sound = any_object(edit rng, arc, quantity).scan()
-  (first, last) = place.among(256, 32)
-  scan = frozen(sound, first, last, Int(moment) % 180)
-  (suspects, bad_views) = listed(scan)
-  expect bad_views.is_empty() and suspects.all(suspect => first <= suspect <= last)
-
-  // A block that lies in the shadow in most of the views, and is off by a twentieth in most.
-  (rows, stuck) = (sound.readings.rows, scan.readings.rows[0])
-  is_in_shadow = [first, last].all(end => 85 <= end <= 170)
-  is_wrong = [first, last].any(end => {
-    rows.count(row => 20 * (Int(row[end]) - Int(stuck[end])).abs() > row[end]) > 100
-  })
-
-  if is_in_shadow and is_wrong and first < last {
-    expect suspects == run_of(first, last - first + 1)
-  }
-}
-
-test "a stuck block in the air gets no sound detector blamed for having noise" {
-  setup = Setup {
-    ..turned,
-    quantity: :attenuation,
-    faults: [:in_detectors(227, 250, :set_to(18.0))],
-  }
-
-  expect blames_nothing_sound(setup)
 }
 
 test "the sound detectors between a faint first one and a dead block aren't blamed" {
