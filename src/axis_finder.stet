@@ -14,7 +14,7 @@ import ./slice
 import ./stats { mean, median, sampled }
 import ./wave { Sample }
 
-// Why no axis is found. Each case is one of the reasons that README.md gives. Several may hold,
+// Why no axis is found. Each case is one of the reasons that LIMITS.md gives. Several may hold,
 // as when noise breaks up a faint shadow, and then the search fails with the first that it meets.
 type Refusal =
   | too_few_views

@@ -56,7 +56,7 @@ test "in attenuations, a block in the shadow is found alone, whenever its gain w
   drift: Drift,
   is_in_counts: Bool,
 ) {
-  // A step of a tenth can be lost in the steep edge, as README.md says.
+  // A step of a tenth can be lost in the steep edge, as LIMITS.md says.
   clearance = if drift is :barely_weak | :barely_strong { 12.0 } else { 4.0 }
   var rng = random.new(seed)
   var setup = any_object(edit rng, :full, :counts)
@@ -92,7 +92,7 @@ test "in attenuations, a block is found whole where it ends on a steep slope, or
   expect listed(attenuated(setup, is_in_counts)) == setup.planted()
 }
 
-// A fault on the rim may get the rim blamed, as README.md says.
+// A fault on the rim may get the rim blamed, as LIMITS.md says.
 test "in attenuations, nothing sound is blamed away from the rim, beside a block or single faults" (
   seed: Int,
   drift: Drift,

@@ -61,7 +61,7 @@ test "the views where the shadow turns back aren't blamed for a dropped one besi
   expect listed(setup.scan()) == ([], [86])
 }
 
-// A fault on the rim itself is left to the plain tests above, since README.md allows it to go
+// A fault on the rim itself is left to the plain tests above, since LIMITS.md allows it to go
 // wrong.
 test "a single fault is found alone, on any cylinder near the axis" (seed: Int, arc: Arc) {
   var rng = random.new(seed)
