@@ -185,6 +185,27 @@ test "a made-up scan has a report too" {
     .starts_with("Made-up scan, seed 2: 512 detectors, 720 views over 360°\naxis 255.5\n")
 }
 
+test "the first run in README.md goes as it says" {
+  // Ctrl-L draws the whole screen, and not just what has changed.
+  Stdin.after(200ms, "fn++cv\x0c")
+  expect run("--seed 2 --axis 240 --report out.txt", "mr") == 0
+  expect Stdout.out.contains("axis 240.0") and Stdout.out.contains("axis 255.5")
+  expect Stdout.out.contains("Suspect 3 of 4: disagrees in 717 of 720 views, ring radius 4.5")
+  expect Stdout.out.contains("Bad view 3 of 3: disagrees at 511 of 512 detectors")
+  expect io.read_text("out.txt") == """
+    Made-up scan, seed 2: 512 detectors, 720 views over 360°
+    axis 255.5
+    detector 105: ring radius 150.5
+    detector 205: ring radius 50.5
+    detector 260: ring radius 4.5
+    detector 358: ring radius 102.5
+    view 26: dropped
+    view 313: dropped
+    view 569: disagrees
+
+    """
+}
+
 test "a scan of one reading has no axis to find, and still has a report" {
   io.save("one.pgm", "P2 1 1 9\n7")
   Stdin.after(200ms, "}f")
