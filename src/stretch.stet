@@ -8,8 +8,6 @@ pub fn Stretch.size(self) -> Int { @end - @start }
 
 pub fn Stretch.has(self, index: Int) -> Bool { @start <= index < @end }
 
-pub fn Stretch.middle(self) -> Size { (@start + @end) / 2 }
-
 // Returns what one of `parts` equal parts covers. If there are more parts than things to cover,
 // several of them cover the same one.
 pub fn Stretch.part(self, index: Size, parts: Extent) -> Stretch {
