@@ -15,6 +15,7 @@
 12. A report is written whole or not at all.
 
 ## Other rules
+These are the ones that README.md doesn't give, there or in LIMITS.md and PROOFS.md.
 
 ### Scans
 - Detectors and views are numbered from 0. Rays are parallel, and views are evenly spaced.
